@@ -1,11 +1,11 @@
 // Who may see and do what. Queries and mutations get their rows from these functions, and don't
 // test the user themselves.
 import server/backend { User }
-import ./roles { Role }
+import ./roles
 import ./state { Routine, State }
 
 fn may_follow(user: User, routine: Routine) -> Bool {
-  user.role >= Role.staff.rank() or routine.author_id == user.id
+  roles.is_senior(user.role) or routine.author_id == user.id
 }
 
 // The routines whose whole record the user may see, with their ids, oldest first.

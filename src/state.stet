@@ -27,8 +27,7 @@ pub const store_options: saved_state.Options = saved_state.Options {
   members: members.Options {
     token_transport: :cookie,
     names: :confirmed_emails,
-    // So that an admin who leaves can be removed by another. Any admin can then demote or disable
-    // the rest, so say that in your README.
+    // So that an admin who leaves can be removed by another.
     top_role: Role.admin.rank(),
   },
 }
@@ -36,7 +35,7 @@ pub const store_options: saved_state.Options = saved_state.Options {
 pub State is saved_state.Stored {
   keeps_members = true
   keeps_jobs = true
-  staff_role = Role.staff.rank()  // The lowest rank for an export that takes `Staff`.
+  staff_role = Role.senior.rank()  // The lowest rank for an export that takes `Staff`.
 
   // This runs after every change, whichever mutation, job or sign-up made it. If a rule is broken,
   // nothing is saved. To add a rule, copy one of these, and test it in state.tests.
@@ -46,11 +45,11 @@ pub State is saved_state.Stored {
 
     only_own_name = names.all_changes(before.names, (member_id, _, _) => member_id == tx.user_id)
     tx.guard_rule(
-      "only staff can set someone else's name",
-      only_own_name or tx.role >= Role.staff.rank(),
+      "only a senior can set someone else's name",
+      only_own_name or tx.role >= Role.senior.rank(),
     )
 
-    only_staff = routines.all_changes(before.routines, (_, _, _) => tx.role >= Role.staff.rank())
-    tx.guard_rule("only staff assign or change a routine", only_staff)
+    only_staff = routines.all_changes(before.routines, (_, _, _) => tx.role >= Role.senior.rank())
+    tx.guard_rule("only a senior assigns or changes a routine", only_staff)
   }
 }

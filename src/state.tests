@@ -10,15 +10,15 @@ fn is_allowed(user_id: Str, role: Int = 0, make_edit: fn(edit State)) -> Bool {
   tx.broken_rule is none  // It's an Error, whose text() is the rule's message, or else its name.
 }
 
-test "only staff can set someone else's name" {
+test "only a senior can set someone else's name" {
   expect is_allowed("ann", current => current.names.put("ann", "Ann"))
   expect not is_allowed("bo", current => current.names.put("ann", "Ann"))
-  expect is_allowed("bo", Role.staff.rank(), current => current.names.put("ann", "Ann"))
+  expect is_allowed("bo", Role.senior.rank(), current => current.names.put("ann", "Ann"))
 }
 
-test "only staff assign or change a routine" {
+test "only a senior assigns or changes a routine" {
   details = Details { title: "Bleed the loop" }
   routine = Routine { details, author_id: "ann", assigned_by: "sam", assigned_at: Moment.epoch() }
-  expect is_allowed("sam", Role.staff.rank(), current => current.routines.put("1", routine))
+  expect is_allowed("sam", Role.senior.rank(), current => current.routines.put("1", routine))
   expect not is_allowed("ann", current => current.routines.put("1", routine))
 }

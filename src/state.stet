@@ -1,21 +1,82 @@
-// What the server saves, and the rules that it follows. Rows are held in memory, and each change is
-// synced to a log on disk before the reply is sent.
+// What the server saves. Rows are held in memory, and each change is synced to a log on disk before
+// the reply is sent.
 import server/members
+import server/private_rows { Private }
 import server/saved_state
 import server/store
-import ../share/assignment { Details }
+import ../share/assignment { Details, Title }
+import ../share/marks { Mark, Status, are_all_clear }
+import ../share/wording { Note, Wording }
 import ./roles { Role }
+import ./rules
 
 // A form shows the message that follows each `where`.
 pub type UserName = Text
   where not it.is_blank() and it.char_count() <= 100, "Enter a name of up to 100 characters."
 
-pub data Routine { details: Details, author_id: Text, assigned_by: Text, assigned_at: Moment }
+pub data Routine {
+  details: Details,
+  author_id: Text,
+  past_authors: List<Text> = [],  // They've seen its steps, so they can't test it.
+  assigned_by: Text,
+  assigned_at: Moment,
+  is_retired: Bool = false,
+}
+
+pub fn Routine.has_author(self, person_id: Str) -> Bool {
+  @author_id == person_id or @past_authors.has(person_id)
+}
+
+// The title is a part of what's tested, so a version keeps the one that it was handed in under.
+pub data Version {
+  title: Title,
+  wording: Private<Wording>,  // Its owner is the version's author.
+  step_count: Size,
+  change_note: Note = "",
+  handed_in_at: Moment,
+}
+
+pub fn Version.author_id(self) -> Text { @wording.owner }
+
+// Which senior confirmed a trial or set it aside.
+pub data Closing { senior_id: Text, at: Moment }
+
+pub data Trial {
+  version: Int,
+  marks: List<Mark>,  // one for each step, in order
+  status: Status = :arranged,
+  arranged_by: Text,
+  arranged_at: Moment,
+  senior_note: Note = "",
+  closing: Closing? = none,
+} where status.is_open == (closing is none)
+
+pub fn Trial.is_pass(self) -> Bool {
+  claim result
+    == (@status is :confirmed and @marks.size > 0 and every mark in @marks { mark is :clear })
+
+  // The crew never relies on a step that was skipped or that needed help, or on an unwatched trial.
+  claim if any mark in @marks { mark is :unmarked | :needed_help(_) } { not result }
+  claim if @closing is none or @status is :set_aside { not result }
+
+  @status is :confirmed and are_all_clear(@marks)
+}
+
+// The version that's in the handbook, and whose trial put it there.
+pub data Pass { version: Int, tester_id: Text }
 
 pub type State {
   // By user id. Show these to others, and not email addresses.
   pub names: store.Table<Text, UserName> = store.Table(),
-  pub routines: store.Table<Text, Routine> = store.Table(),  // by id
+  pub routines: store.Table<Text, Routine> = store.Table(),         // by id
+  pub drafts: store.Table<Text, Private<Wording>> = store.Table(),  // by routine
+
+  // By routine and number, from 1.
+  pub versions: store.Table<(Text, Int), Version> = store.Table(),
+
+  // By routine and tester, which leaves no room for anyone's second trial of a routine.
+  pub trials: store.Table<(Text, Text), Trial> = store.Table(),
+  pub handbook: store.Table<Text, Pass> = store.Table(),  // by routine
 }
 
 pub State is store.Tables
@@ -37,19 +98,105 @@ pub State is saved_state.Stored {
   keeps_jobs = true
   staff_role = Role.senior.rank()  // The lowest rank for an export that takes `Staff`.
 
-  // This runs after every change, whichever mutation, job or sign-up made it. If a rule is broken,
-  // nothing is saved. To add a rule, copy one of these, and test it in state.tests.
+  // This runs after every change, and nothing is saved if a rule is broken. For each rule that's
+  // followed by `proved require`, `stet prove` also shows that no mutation can break it.
   fn rules(before: State, after: State, edit tx: saved_state.Tx) {
-    // A new table won't compile until it's listed here. Give it a rule, or write `name: _`.
-    State { names, routines } = after
+    // A new table won't compile until it's listed here.
+    State { names, routines: _, drafts: _, versions, trials: _, handbook: _ } = after
 
     only_own_name = names.all_changes(before.names, (member_id, _, _) => member_id == tx.user_id)
     tx.guard_rule(
       "only a senior can set someone else's name",
-      only_own_name or tx.role >= Role.senior.rank(),
+      only_own_name or roles.is_senior(tx.role),
     )
 
-    only_staff = routines.all_changes(before.routines, (_, _, _) => tx.role >= Role.senior.rank())
-    tx.guard_rule("only a senior assigns or changes a routine", only_staff)
+    // This looks inside a private row, which the helpers in rules.stet aren't allowed to do.
+    steps_are_counted = versions.all_changes(before.versions, (_, _, new_version) => {
+      version = new_version else return true
+      words = version.wording.read(private_rows.read_as(version.author_id())) else return false
+      words.steps.size == version.step_count
+    })
+
+    tx.guard_rule("a version's count of steps is right", steps_are_counted)
+
+    kept_seniors = tx.keeps_rule(
+      "only a senior assigns or changes a routine",
+      rules.only_seniors_assign(before, after, tx.role),
+    )
+    proved require kept_seniors
+
+    kept_authors =
+      tx.keeps_rule("a routine remembers its authors", rules.authors_are_remembered(before, after))
+    proved require kept_authors
+
+    kept_drafts = tx.keeps_rule(
+      "only its writer changes a draft",
+      rules.only_writers_change_drafts(before, after, tx.user_id),
+    )
+    proved require kept_drafts
+
+    kept_handing_in = tx.keeps_rule(
+      "only a routine's author hands in a version",
+      rules.only_authors_hand_in(before, after, tx.user_id),
+    )
+    proved require kept_handing_in
+
+    kept_versions =
+      tx.keeps_rule("a version never changes", rules.versions_are_fixed(before, after))
+    proved require kept_versions
+
+    kept_testers =
+      tx.keeps_rule("nobody tests their own routine", rules.authors_never_test(before, after))
+    proved require kept_testers
+
+    kept_open_testers = tx.keeps_rule(
+      "nobody becomes the author during their trial",
+      rules.testers_never_become_authors(before, after),
+    )
+    proved require kept_open_testers
+
+    kept_attached = tx.keeps_rule(
+      "a trial that has begun stays, on its own version",
+      rules.trials_stay_attached(before, after),
+    )
+    proved require kept_attached
+
+    kept_coverage =
+      tx.keeps_rule("a trial has one mark for each step", rules.marks_cover_steps(before, after))
+    proved require kept_coverage
+
+    kept_closed =
+      tx.keeps_rule("a closed trial never changes", rules.closed_trials_are_fixed(before, after))
+    proved require kept_closed
+
+    kept_marks = tx.keeps_rule(
+      "only the tester marks steps, during the trial",
+      rules.only_testers_mark(before, after, tx.user_id),
+    )
+    proved require kept_marks
+
+    kept_order = tx.keeps_rule(
+      "a trial is moved on by the right person, in order",
+      rules.trials_move_in_order(before, after, tx.user_id, tx.role),
+    )
+    proved require kept_order
+
+    kept_confirmers = tx.keeps_rule(
+      "nobody confirms a trial of their own words",
+      rules.authors_never_confirm(before, after, tx.user_id),
+    )
+    proved require kept_confirmers
+
+    kept_earned = tx.keeps_rule(
+      "only a confirmed, all-clear trial passes a version",
+      rules.passes_are_earned(before, after),
+    )
+    proved require kept_earned
+
+    kept_listed = tx.keeps_rule(
+      "a version that passes goes in the handbook",
+      rules.passes_are_listed(before, after),
+    )
+    proved require kept_listed
   }
 }

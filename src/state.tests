@@ -1,24 +1,152 @@
-// These tests break each rule in `State.rules` on purpose. The mutations never do, so nothing else
-// would notice if a rule were weakened or removed. The same works for a rule that you add.
+// These tests break each rule on purpose. The mutations never do, so nothing else would notice if a
+// rule were weakened or removed. Ann is the author, Bo and Cy are apprentices, and Sam is a senior.
+import ../share/wording { Step }
 
-// Returns whether the rules let `user_id` make this edit to an empty State.
-fn is_allowed(user_id: Str, role: Int = 0, make_edit: fn(edit State)) -> Bool {
-  before = State {}
-  var after = copy before, tx = saved_state.fake_tx(user_id, Moment.epoch(), role)
+fn routine_by(author_id: Str, past_authors: List<Text> = []) -> Routine {
+  details = Details { title: "Bleed the loop" }
+  Routine { details, author_id, past_authors, assigned_by: "sam", assigned_at: Moment.epoch() }
+}
+
+fn version_by(author_id: Str, first_step: Str = "Open it", step_count: Size = 2) -> Version {
+  words = Wording { steps: [Step { id: 1, text: first_step }, Step { id: 2, text: "Close it" }] }
+  Version {
+    title: "Bleed the loop",
+    wording: Private(author_id, words),
+    step_count,
+    handed_in_at: Moment.epoch(),
+  }
+}
+
+fn trial(status: Status, marks: List<Mark> = [:clear, :clear], version: Int = 1) -> Trial {
+  closing = if status.is_open {
+    none
+  } else {
+    some(Closing { senior_id: "sam", at: Moment.epoch() })
+  }
+
+  Trial { version, marks, status, arranged_by: "sam", arranged_at: Moment.epoch(), closing }
+}
+
+const blank: List<Mark> = [:unmarked, :unmarked]
+const stuck: List<Mark> = [:clear, :needed_help("Which valve?")]
+
+// Returns the name of the rule that the edit breaks, or "". It starts from two versions and a
+// draft by Ann, and Bo's trial.
+fn broken_rule(user_id: Str, bos: Trial = trial(:handed_in), make_edit: fn(edit State)) -> Text {
+  var before = State {}
+  before.routines.insert("r", routine_by("ann", past_authors: ["di"]))
+  before.drafts.insert("r", Private("ann", Wording {}))
+  for number in 1..=2 { before.versions.insert(("r", number), version_by("ann")) }
+  before.trials.insert(("r", "bo"), bos)
+
+  role = if user_id == "sam" or user_id.ends_with(" promoted") {
+    Role.senior
+  } else {
+    Role.apprentice
+  }
+
+  var after = copy before, tx = saved_state.fake_tx(user_id.cut(' ').0, Moment.epoch(), role.rank())
   make_edit(edit after)
   saved_state.run_rules(before, after, edit tx)
-  tx.broken_rule is none  // It's an Error, whose text() is the rule's message, or else its name.
+  if tx.broken_rule is some(rule) { "{rule.text()}" } else { "" }
+}
+
+fn trial_rule(user_id: Str, from: Trial, to: Trial) -> Text {
+  broken_rule(user_id, bos: from, db => db.trials.put(("r", "bo"), to))
+}
+
+fn pass(edit db: State, marks: List<Mark> = [:clear, :clear], version: Int = 1) {
+  db.trials.put(("r", "bo"), trial(:confirmed, marks: marks))
+  db.handbook.put("r", Pass { version, tester_id: "bo" })
 }
 
 test "only a senior can set someone else's name" {
-  expect is_allowed("ann", current => current.names.put("ann", "Ann"))
-  expect not is_allowed("bo", current => current.names.put("ann", "Ann"))
-  expect is_allowed("bo", Role.senior.rank(), current => current.names.put("ann", "Ann"))
+  expect broken_rule(each("ann", "sam"), db => db.names.put("ann", "Ann")) == ""
+  expect broken_rule("bo", db => db.names.put("ann", "Ann")).contains("someone else's name")
 }
 
-test "only a senior assigns or changes a routine" {
-  details = Details { title: "Bleed the loop" }
-  routine = Routine { details, author_id: "ann", assigned_by: "sam", assigned_at: Moment.epoch() }
-  expect is_allowed("sam", Role.senior.rank(), current => current.routines.put("1", routine))
-  expect not is_allowed("ann", current => current.routines.put("1", routine))
+test "only a senior assigns a routine, and its authors aren't forgotten" {
+  expect broken_rule("sam", db => db.routines.put("new", routine_by("ann"))) == ""
+  expect broken_rule("ann", db => db.routines.put("new", routine_by("ann")))
+    .contains("only a senior")
+  expect broken_rule("sam", db => db.routines.put("r", routine_by("cy", past_authors: [
+    "di", "ann",
+  ]))) == ""
+  forgetful = routine_by("cy", past_authors: [each("di", "ann")])
+  expect broken_rule("sam", db => db.routines.put("r", forgetful)).contains("remembers")
+}
+
+test "only its writer changes a draft" {
+  expect broken_rule("ann", db => db.drafts.remove("r")) == ""
+  expect broken_rule("sam", db => db.drafts.remove("r")).contains("draft")
+  changed = Private(each("ann", "bo"), Wording { needs: "A wrench" })
+  expect broken_rule("bo", db => db.drafts.put("r", changed)).contains("draft")
+}
+
+test "only the author hands in a version, and it never changes" {
+  expect broken_rule("ann", db => db.versions.put(("r", 3), version_by("ann"))) == ""
+  forged = version_by(each("ann", "cy"))
+  expect broken_rule("cy", db => db.versions.put(("r", 3), forged)).contains("author hands in")
+  reworded = version_by("ann", first_step: "Shut it")
+  expect broken_rule("ann", db => db.versions.put(("r", 1), reworded)).contains("never changes")
+  miscounted = version_by("ann", step_count: 1)
+  expect broken_rule("ann", db => db.versions.put(("r", 3), miscounted)).contains("count of steps")
+}
+
+test "nobody tests their own routine" {
+  arranged = trial(:arranged, marks: blank)
+  expect broken_rule("sam", db => db.trials.put(("r", "cy"), arranged)) == ""
+  author = each("ann", "di")
+  expect broken_rule("sam", db => db.trials.put(("r", author), arranged)).contains("their own")
+  to_tester = routine_by("bo", past_authors: ["di", "ann"])
+  expect broken_rule("sam", db => db.routines.put("r", to_tester)).contains("during their trial")
+}
+
+test "a trial that has begun can't be erased, reset or moved to another version" {
+  (arranged, begun) = (trial(:arranged, marks: blank), trial(:under_way, marks: blank))
+  expect broken_rule("sam", bos: arranged, db => db.trials.remove(("r", "bo"))) == ""
+  expect broken_rule("sam", bos: begun, db => db.trials.remove(("r", "bo"))).contains("stays")
+  expect trial_rule("sam", begun, arranged).contains("stays")
+  expect trial_rule("sam", begun, trial(:under_way, marks: blank, version: 2)).contains("stays")
+}
+
+test "a trial has one mark for each step" {
+  short = trial(:arranged, marks: [:unmarked])
+  expect broken_rule("sam", db => db.trials.put(("r", "cy"), short)).contains("each step")
+  expect trial_rule("bo", trial(:under_way), trial(:under_way, marks: [:clear]))
+    .contains("each step")
+}
+
+test "only the tester marks steps, during the trial" {
+  expect trial_rule("bo", trial(:under_way, marks: stuck), trial(:under_way)) == ""
+  other = each("ann", "sam")
+  expect trial_rule(other, trial(:under_way, marks: stuck), trial(:under_way))
+    .contains("marks steps")
+  expect trial_rule("bo", trial(:handed_in, marks: stuck), trial(:handed_in))
+    .contains("marks steps")
+  expect broken_rule("sam", db => db.trials.put(("r", "cy"), trial(:arranged)))
+    .contains("marks steps")
+}
+
+test "only another senior confirms a trial, once it's handed in" {
+  expect broken_rule("sam", db => pass(edit db)) == ""
+  expect broken_rule(each("bo", "cy", "bo promoted"), db => pass(edit db)).contains("right person")
+  expect broken_rule("sam", bos: trial(:under_way), db => pass(edit db)).contains("in order")
+  expect broken_rule("ann promoted", db => pass(edit db)).contains("own words")
+  expect trial_rule("sam", trial(:under_way), trial(:handed_in)).contains("right person")
+}
+
+test "a closed trial never changes" {
+  closed = trial(each(Status.confirmed, Status.set_aside), marks: stuck)
+  expect trial_rule("sam", closed, trial(:under_way, marks: stuck)).contains("closed trial")
+}
+
+test "a version is in the handbook just when a confirmed trial marks every step clear" {
+  marks = each(stuck, blank)
+  expect broken_rule("sam", bos: trial(:handed_in, marks: marks), db => pass(edit db, marks: marks))
+    .contains("all-clear")
+  expect broken_rule("sam", db => pass(edit db, version: 2)).contains("all-clear")
+  unconfirmed = Pass { version: 1, tester_id: "bo" }
+  expect broken_rule("sam", db => db.handbook.put("r", unconfirmed)).contains("all-clear")
+  expect trial_rule("sam", trial(:handed_in), trial(:confirmed)).contains("goes in the handbook")
 }

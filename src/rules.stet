@@ -1,0 +1,142 @@
+// The rules in NOTES.md that are about saved data. Each compares the State before a change with the
+// State after it, and `State.rules` applies them all.
+import ../share/marks { Status }
+import ./roles
+import ./state { Pass, State }
+
+// ## Routines
+
+pub fn only_seniors_assign(before: State, after: State, rank: Int) -> Bool {
+  after.routines.all_changes(before.routines, (_, _, _) => roles.is_senior(rank))
+}
+
+pub fn authors_are_remembered(before: State, after: State) -> Bool {
+  after.routines.all_changes(before.routines, (id, old_routine, new_routine) => {
+    previous = old_routine else return true
+    routine = new_routine else return false
+    previous.past_authors.all(author_id => routine.past_authors.has(author_id))
+      and (routine.has_author(previous.author_id) or not before.versions.has((id, 1)))
+  })
+}
+
+// ## Writing
+
+// A draft may also go when its routine is given to someone else.
+pub fn only_writers_change_drafts(before: State, after: State, user_id: Str) -> Bool {
+  after.drafts.all_changes(before.drafts, (id, old_draft, new_draft) => {
+    may_replace = old_draft is not some(replaced)
+      or replaced.owner == user_id
+      or after.routines.get(id)?.author_id != replaced.owner
+    may_replace and (new_draft is none or new_draft?.owner == user_id)
+  })
+}
+
+pub fn only_authors_hand_in(before: State, after: State, user_id: Str) -> Bool {
+  after.versions.all_changes(before.versions, ((id, _), _, version) => {
+    version?.author_id() == user_id and before.routines.get(id)?.author_id == user_id
+  })
+}
+
+pub fn versions_are_fixed(before: State, after: State) -> Bool {
+  after.versions.all_old_rows(before.versions, _ => false)
+}
+
+// ## Who may test
+
+pub fn authors_never_test(before: State, after: State) -> Bool {
+  after.trials.all_changes(before.trials, ((id, tester_id), old_trial, new_trial) => {
+    (none, some(trial)) = (old_trial, new_trial) else return true
+    after.routines.get(id) is some(routine)
+      and not routine.has_author(tester_id)
+      and after.versions.get((id, trial.version))?.author_id() != tester_id
+  })
+}
+
+pub fn testers_never_become_authors(before: State, after: State) -> Bool {
+  after.routines.all_changes(before.routines, (id, old_routine, new_routine) => {
+    routine = new_routine else return true
+    old_routine?.author_id == routine.author_id
+      or after.trials.get((id, routine.author_id))?.status.is_open != true
+  })
+}
+
+// A tester has just one row for a routine, so this also stops them from trying a later version.
+pub fn trials_stay_attached(before: State, after: State) -> Bool {
+  after.trials.all_changes(before.trials, (_, old_trial, new_trial) => {
+    previous = old_trial else return true
+    trial = new_trial else return previous.status is :arranged
+    trial.version == previous.version
+      and (trial.status is not :arranged or previous.status is :arranged)
+  })
+}
+
+// ## Trials
+
+pub fn marks_cover_steps(before: State, after: State) -> Bool {
+  after.trials.all_changes(before.trials, ((id, _), old_trial, new_trial) => {
+    trial = new_trial else return true
+    match old_trial {
+      some(previous) => previous.marks.size == trial.marks.size
+      none => after.versions.get((id, trial.version))?.step_count == trial.marks.size
+    }
+  })
+}
+
+pub fn closed_trials_are_fixed(before: State, after: State) -> Bool {
+  after.trials.all_old_rows(before.trials, trial => trial.status.is_open)
+}
+
+pub fn only_testers_mark(before: State, after: State, user_id: Str) -> Bool {
+  after.trials.all_changes(before.trials, ((_, tester_id), old_trial, new_trial) => {
+    trial = new_trial else return true
+    previous = old_trial else return trial.marks.all(mark => mark is :unmarked)
+    trial.marks == previous.marks or (tester_id == user_id and previous.status is :under_way)
+  })
+}
+
+pub fn trials_move_in_order(before: State, after: State, user_id: Str, rank: Int) -> Bool {
+  after.trials.all_changes(before.trials, ((_, tester_id), old_trial, new_trial) => {
+    (from, to) = (old_trial?.status, new_trial?.status)
+    from == to or may_move(from, to, tester_id == user_id, roles.is_senior(rank))
+  })
+}
+
+// A status is none before a trial is arranged, and after it's called off.
+table may_move(from: Status?, to: Status?, is_tester: Bool, is_senior: Bool) -> Bool {
+  none             | some(:arranged)  | _     | true => true
+  some(:arranged)  | none             | _     | true => true
+  some(:arranged)  | some(:under_way) | true  | _    => true
+  some(:under_way) | some(:handed_in) | true  | _    => true
+  some(:under_way) | some(:set_aside) | _     | true => true
+  some(:handed_in) | some(:under_way) | _     | true => true
+  some(:handed_in) | some(:set_aside) | _     | true => true
+  some(:handed_in) | some(:confirmed) | false | true => true
+  _                | _                | _     | _    => false
+}
+
+pub fn authors_never_confirm(before: State, after: State, user_id: Str) -> Bool {
+  after.trials.all_changes(before.trials, ((id, _), _, new_trial) => {
+    trial = new_trial else return true
+    trial.status is not :confirmed
+      or after.versions.get((id, trial.version))?.author_id() != user_id
+  })
+}
+
+// ## The handbook
+
+pub fn passes_are_earned(before: State, after: State) -> Bool {
+  after.handbook.all_changes(before.handbook, (id, _, new_pass) => {
+    pass = new_pass else return false
+    trial = after.trials.get((id, pass.tester_id)) else return false
+    trial.version == pass.version
+      and trial.status is :confirmed
+      and trial.marks.all(mark => mark is :clear)
+  })
+}
+
+pub fn passes_are_listed(before: State, after: State) -> Bool {
+  after.trials.all_changes(before.trials, ((id, tester_id), _, new_trial) => {
+    trial = new_trial else return true
+    not trial.is_pass() or after.handbook.get(id) == Pass { version: trial.version, tester_id }
+  })
+}

@@ -10,6 +10,8 @@
   --night: #0b2a3c;
 }
 
+.badges { --gap: 0.5rem }
+.field-pair { --column-width: 10rem; --gap: 1rem }
 .password-form { max-width: 28rem }
 
 /* ## Signing in */

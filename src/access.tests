@@ -1,9 +1,12 @@
 import server/access_test { Customer }
 import server/scenarios { anonymous }
 import server/two_worlds
+import ../share/assignment { Details }
 import ./account { joined, signed_in }
+import ./crew { hire }
 import ./main { play }
 import ./people { invited }
+import ./routines
 
 // This fails if a user can see or change what's another's, or use what's only for staff. It finds
 // each export by itself, so keep it when you replace the example. If the app is meant to share
@@ -35,15 +38,21 @@ test "only a senior can tell what a member's email address is" with scenarios {
 // This is called for each of two users, on one server. If the test can't make an export work, it
 // prints a line to add here, and a release waits for that.
 fn set_up_users(name: Str) -> Customer {
-  (user, signed_out, admin) = (joined(name), joined("old-{name}"), signed_in("admin"))
+  (author, signed_out, admin) = (hire(name), joined("old-{name}"), signed_in("admin"))
   expect signed_out.post("/_calls/sign_out", "").status() == 204
-  ((clerk, _), (leaver, leaver_id)) =
-    (invited("clerk-{name}", :senior), invited("left-{name}", :senior))
+  (senior, leaver) = (hire("senior-{name}", :senior), hire("left-{name}", :senior))
+  _ = senior.send(Server.routines.assign(Details { title: "Routine of {name}" }, author.id))
   Customer {
-    people: [user],
-    staff: [copy admin, copy clerk],  // They may see every user's data.
-    staff_only: ["/_calls/people/*"],
+    people: [author.client],
+    staff: [copy admin, senior.client],  // They may see every apprentice's routines.
+    staff_only: only_for_seniors,
     refused: [(signed_out, "/_calls/account/me")],
-    leavers: [(leaver, admin.new_call(Server.people.set_disabled(leaver_id, true)))],
+    leavers: [(leaver.client, admin.new_call(Server.people.set_disabled(leaver.id, true)))],
   }
 }
+
+const only_for_seniors: List<Text> = [
+  "/_calls/people/*",
+  "/_calls/apprentices/*",
+  "/_calls/routines/assign",
+]

@@ -1,16 +1,94 @@
 // The routines that seniors have assigned.
-import server/backend { User }
-import ../share/assignment { Details }
+import calls
+import fields
+import time
+import unicode
+import server/backend { Now, Staff, Tx, User }
+import ../share/assignment { Area, Details }
+import ../share/stage { Stage }
 import ./access
 import ./account { name_of }
-import ./state { State }
+import ./apprentices
+import ./progress
+import ./state { Routine, State }
+import ./village
 
-pub data Summary { key id: Text, details: Details, author: Text }
+pub data Summary {
+  key id: Text,
+  title: Text,
+  area: Area,
+  author: Text,
+  stage: Stage,
+  latest_version: Int,
+  due: time.Date?,
+  is_overdue: Bool,
+}
 
-export query list(user: User, db: State) -> List<Summary> {
-  access.routines(db, user).map(((id, routine)) => Summary {
+pub Summary is fields.Fields
+
+pub fn summarize(db: State, now: Moment, id: Str, routine: Routine) -> Summary {
+  due = progress.due_date(db, id, routine)
+  Summary {
     id,
-    details: routine.details,
+    title: routine.details.title,
+    area: routine.details.area,
     author: name_of(db, routine.author_id),
+    stage: progress.stage_of(db, id),
+    latest_version: progress.latest_version(db, id),
+    due,
+    is_overdue: has_passed(due, now),
+  }
+}
+
+fn has_passed(date: time.Date?, now: Moment) -> Bool {
+  date is some(day) and day < village.today(now)
+}
+
+export query list(user: User, db: State, now: Now) -> List<Summary> {
+  access.routines(db, user).map(((id, routine)) => summarize(db, now, id, routine))
+}
+
+// Returns the new routine's id.
+export mutation assign(
+  senior: Staff,
+  edit db: State,
+  edit tx: Tx,
+  details: Details,
+  author_id: Text,
+) -> Text {
+  id = tx.new_id()
+  check_title(db, id, details.title)
+  check_due(details.due, tx.now)
+  check_author(tx, author_id)
+  db.routines.insert(id, Routine {
+    details,
+    author_id,
+    assigned_by: senior.id,
+    assigned_at: tx.now,
   })
+
+  id
+}
+
+// With two routines of one name, the crew couldn't tell which to follow.
+fn check_title(db: State, id: Str, title: Str) {
+  for row in db.routines.all() {
+    other = row.value()
+    is_same = unicode.name_key(other.details.title) == unicode.name_key(title)
+    if is_same and row.key() != id and not other.is_retired {
+      fail calls.invalid("Another routine already has that name.", field: "title")
+    }
+  }
+}
+
+fn check_due(due: time.Date?, now: Moment) {
+  if has_passed(due, now) {
+    fail calls.invalid("That date has already passed.", field: "due")
+  }
+}
+
+fn check_author(tx: Tx, author_id: Str) {
+  if not apprentices.is_active(tx.members.get(author_id)) {
+    fail calls.invalid("Choose one of the apprentices.", field: "author_id")
+  }
 }

@@ -36,7 +36,7 @@ pub view Shell(children: view()) in Layout {
     <header>
       <a class="brand" href="/"><Icon name={icons.droplets}/>"Can Someone Else Follow It"</a>
       <nav>
-        <NavLink section=""><Icon name={icons.clipboard_list}/>"Routines"</NavLink>
+        <NavLink section="routines"><Icon name={icons.clipboard_list}/>"Routines"</NavLink>
         if @me.is_senior {
           <NavLink section="people"><Icon name={icons.users}/>"People"</NavLink>
         }

@@ -1,0 +1,38 @@
+// The people in the scenes, and the things that they often do. Sam is a senior, Ann is the
+// apprentice who writes, and Bo and Cy are the apprentices who test.
+import calls { ExportCall }
+import test_tabs { BrowserTab }
+import server/scenarios { TestClient }
+import ../share/assignment { Details }
+import ./main { play }
+import ./people { invited }
+import ./roles { Role }
+import ./routines
+
+pub data Actor { client: TestClient, id: Text }
+
+pub fn hire(name: Str, role: Role = :apprentice) -> Actor {
+  (client, id) = invited(name, role)
+  Actor { client, id }
+}
+
+// `id` is the routine that Sam has assigned to Ann.
+pub data Crew { sam: Actor, ann: Actor, bo: Actor, cy: Actor, id: Text }
+
+pub fn Crew.new() -> Crew {
+  (sam, ann, bo, cy) = (hire("Sam", :senior), hire("Ann"), hire("Bo"), hire("Cy"))
+  details = Details { title: "Bleed the loop", area: :loops, brief: "As we did on Friday." }
+  id = sam.send(Server.routines.assign(details, ann.id))
+  Crew { sam, ann, bo, cy, id }
+}
+
+pub fn with_crew(scene: fn(Crew)) { play(() => scene(Crew())) }
+
+pub fn Actor.send<T: Owned>(self, call: ExportCall<T>) -> T { @client.send(call) }
+pub fn Actor.open_tab(self, path: Str) -> BrowserTab { @client.open_tab(path) }
+
+// Returns what they're told when the call is refused, or "" if it isn't.
+pub fn Actor.refusal<T: Owned>(self, call: ExportCall<T>) -> Text {
+  _ = @client.send(call) catch error { return copy error.message }
+  ""
+}

@@ -1,0 +1,37 @@
+// How far a routine has got. This is worked out from its versions and trials, and never saved.
+import time
+import ../share/stage { Stage }
+import ./state { Routine, State, Trial }
+
+// This is 0 until a version has been handed in.
+pub fn latest_version(db: State, id: Str) -> Int { db.versions.count_under(id) }
+
+// A routine's trials, each with its tester's id, oldest first.
+pub fn trials(db: State, id: Str) -> List<(Text, Trial)> {
+  rows = db.trials.all().under(id).map(row => (row.key().1, row.value()))
+  rows.sorted_by(((_, trial)) => (trial.version, trial.arranged_at))
+}
+
+// A routine has at most one open trial at a time.
+pub fn open_trial(db: State, id: Str) -> (Text, Trial)? {
+  trials(db, id).first_where(((_, trial)) => trial.status.is_open)
+}
+
+pub fn stage_of(db: State, id: Str) -> Stage {
+  if db.routines.get(id)?.is_retired == true { return :retired }
+  if open_trial(db, id) is some((_, trial)) {
+    return if trial.status is :handed_in { :to_confirm } else { :in_trial }
+  }
+
+  latest = latest_version(db, id)
+  if latest == 0 { return :writing }
+  if db.handbook.get(id)?.version == latest { return :passed }
+  was_tried =
+    trials(db, id).any(((_, trial)) => trial.version == latest and trial.status is :confirmed)
+  if was_tried { :revising } else { :needs_tester }
+}
+
+// A due date is for the first version, so it stops counting once that's handed in.
+pub fn due_date(db: State, id: Str, routine: Routine) -> time.Date? {
+  if stage_of(db, id) is :writing { routine.details.due } else { none }
+}

@@ -1,6 +1,9 @@
 // The words of a procedure.
+import json { Json }
+import unicode
 
 pub const max_steps = 60
+pub const step_id_limit = 1 << 50
 
 pub type Instruction = Text
   where it.char_count() <= 600, "Keep a step to 600 characters, or split it."
@@ -10,9 +13,43 @@ pub type Needs = Text where it.char_count() <= 1_000, "Keep this to 1,000 charac
 pub type Note = Text where it.char_count() <= 500, "Keep the note to 500 characters."
 
 // A step keeps its id through revisions, so that a tester's note can follow it when it's moved.
-pub data Step { key id: Int, text: Instruction = "", caution: Caution = "" }
+pub type StepId = Int where 0 <= it < step_id_limit
+
+pub data Step { key id: StepId, text: Instruction = "", caution: Caution = "" }
 
 pub type Steps = List<Step> where it.size <= max_steps, "A procedure can have up to 60 steps."
 
 // `needs` is what to have at hand before the first step.
 pub data Wording { needs: Needs = "", steps: Steps = [] }
+
+// All of a Wording is its author's to set, so the page and the store share the type.
+pub Wording is Json
+
+// Trims each text, and leaves out the steps that have nothing in them.
+pub fn Wording.tidied(self) -> Wording {
+  steps = @steps
+    .map(step => Step {
+      id: step.id,
+      text: unicode.trim(step.text),
+      caution: unicode.trim(step.caution),
+    })
+    .filter(step => not (step.text.is_empty() and step.caution.is_empty()))
+  Wording { needs: unicode.trim(@needs), steps }
+}
+
+// Whether a reader would see no difference, whatever the steps' ids are.
+pub fn Wording.reads_like(self, other: Wording) -> Bool {
+  @needs == other.needs and @steps.map(without_id) == other.steps.map(without_id)
+}
+
+fn without_id(step: Step) -> Step { Step { ..step, id: 0 } }
+
+pub fn Wording.has_distinct_ids(self) -> Bool {
+  Set.of(@steps.map(step => step.id)).size == @steps.size
+}
+
+test "tidying keeps every step that says something, in order" (typed: Wording) {
+  kept = typed.steps.filter(step => not unicode.trim("{step.text}{step.caution}").is_empty())
+  expect typed.tidied().steps.map(step => step.id) == kept.map(step => step.id)
+  expect typed.tidied().tidied() == typed.tidied()
+}

@@ -8,11 +8,55 @@
   --font-heading: Charter, "Bitstream Charter", "Iowan Old Style", Georgia, serif;
   --radius: 10px;
   --night: #0b2a3c;
+  --clear: light-dark(#15693f, #74d6a0);
+  --clear-wash: light-dark(#e7f6ed, #12301f);
+  --stuck: light-dark(#8a4a00, #f5bd66);
+  --stuck-wash: light-dark(#fff3dc, #382710);
+  --caution: light-dark(#a3241b, #ffa79e);
+  --caution-wash: light-dark(#fdeeec, #3a1815);
 }
 
+main { overflow-wrap: anywhere }
+table { overflow-wrap: normal }
+.reading { width: 100%; max-width: 48rem; margin-inline: auto }
+.eyebrow { color: var(--primary-text); font-size: 0.8rem; font-weight: 600; letter-spacing: 0.06em; text-transform: uppercase }
+.note { padding: 0.25rem 1rem; border-inline-start: 3px solid var(--primary); white-space: pre-line }
 .badges { --gap: 0.5rem }
 .field-pair { --column-width: 10rem; --gap: 1rem }
 .password-form { max-width: 28rem }
+
+/* ## Steps */
+
+.needs { padding: 0.9rem 1.1rem; border-radius: var(--radius); background: var(--muted) }
+.needs p, .step-text, .caution span { white-space: pre-line }
+.steps { margin: 0; padding: 0; list-style: none }
+.step { display: flex; gap: 1rem; margin: 0; padding-block: 1rem; break-inside: avoid }
+.step + .step { border-top: 1px solid var(--border) }
+.step-number {
+  display: grid;
+  flex: none;
+  place-items: center;
+  width: 2rem;
+  height: 2rem;
+  border-radius: 50%;
+  background: var(--primary);
+  color: var(--primary-foreground);
+  font-weight: 650;
+}
+.step-body { display: grid; flex: 1; gap: 0.5rem; min-width: 0 }
+.step-text { padding-top: 0.1rem; font-size: 1.1rem }
+.caution { padding: 0.4rem 0.75rem; border-radius: var(--radius); background: var(--caution-wash); color: var(--caution) }
+p.caution { display: flex; gap: 0.5rem }
+p.caution svg { flex: none; margin-top: 0.2rem }
+
+/* ## Writing */
+
+.step-editors > li { align-items: start; gap: 0.5rem }
+.step-editors textarea { min-height: 2.75rem }
+.step-editors .step-body { gap: 0.35rem }
+.step-tools { --gap: 0 }
+.step-tools button { color: var(--muted-foreground) }
+.add-step { width: 100%; border-style: dashed }
 
 /* ## Signing in */
 

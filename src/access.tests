@@ -3,7 +3,7 @@ import server/scenarios { anonymous }
 import server/two_worlds
 import ../share/assignment { Details }
 import ./account { joined, signed_in }
-import ./crew { hire }
+import ./crew { Crew, hire }
 import ./main { play }
 import ./people { invited }
 import ./routines
@@ -38,17 +38,26 @@ test "only a senior can tell what a member's email address is" with scenarios {
 // This is called for each of two users, on one server. If the test can't make an export work, it
 // prints a line to add here, and a release waits for that.
 fn set_up_users(name: Str) -> Customer {
-  (author, signed_out, admin) = (hire(name), joined("old-{name}"), signed_in("admin"))
+  (signed_out, admin, leaver) =
+    (joined("old-{name}"), signed_in("admin"), hire("left-{name}", :senior))
   expect signed_out.post("/_calls/sign_out", "").status() == 204
-  (senior, leaver) = (hire("senior-{name}", :senior), hire("left-{name}", :senior))
-  _ = senior.send(Server.routines.assign(Details { title: "Routine of {name}" }, author.id))
+  crew = busy_crew(name)
   Customer {
-    people: [author.client],
-    staff: [copy admin, senior.client],  // They may see every apprentice's routines.
+    people: [crew.ann.client, crew.bo.client, crew.cy.client],
+    staff: [copy admin, crew.sam.client],  // They may see every apprentice's routines.
     staff_only: only_for_seniors,
     refused: [(signed_out, "/_calls/account/me")],
     leavers: [(leaver.client, admin.new_call(Server.people.set_disabled(leaver.id, true)))],
   }
+}
+
+// Makes the calls that only work in the right order, with `name` in every text.
+fn busy_crew(name: Str) -> Crew {
+  (sam, ann) = (hire("senior-{name}", :senior), hire(name))
+  id = sam.send(Server.routines.assign(Details { title: "Routine of {name}" }, ann.id))
+  crew = Crew { sam, ann, bo: hire("bo-{name}"), cy: hire("cy-{name}"), id }
+  crew.hand_in(["First step of {name}", "Second step of {name}"])
+  crew
 }
 
 const only_for_seniors: List<Text> = [

@@ -1,13 +1,15 @@
 // The people in the scenes, and the things that they often do. Sam is a senior, Ann is the
 // apprentice who writes, and Bo and Cy are the apprentices who test.
-import calls { ExportCall }
+import calls { Edit, ExportCall, Seen }
 import test_tabs { BrowserTab }
 import server/scenarios { TestClient }
 import ../share/assignment { Details }
+import ../share/wording { Step, Wording }
 import ./main { play }
 import ./people { invited }
 import ./roles { Role }
 import ./routines
+import ./writing
 
 pub data Actor { client: TestClient, id: Text }
 
@@ -35,4 +37,25 @@ pub fn Actor.open_tab(self, path: Str) -> BrowserTab { @client.open_tab(path) }
 pub fn Actor.refusal<T: Owned>(self, call: ExportCall<T>) -> Text {
   _ = @client.send(call) catch error { return copy error.message }
   ""
+}
+
+// ## Writing
+
+pub fn words(texts: [Str]) -> Wording {
+  Wording { steps: List.filled_by(texts.size, index => Step { id: index, text: texts[index] }) }
+}
+
+pub fn Crew.save_draft(self, typed: Wording) {
+  saved = @ann.send(Server.writing.desk(@id)).wording
+  _ = @ann.send(Server.writing.save(@id, Edit.of(saved, typed)))
+}
+
+pub fn Crew.hand_in_draft(self, change_note: Str = "") {
+  proposal = @ann.send(Server.writing.review(@id)).proposal
+  @ann.send(Server.writing.hand_in(Seen.of(proposal), change_note))
+}
+
+pub fn Crew.hand_in(self, texts: [Str]) {
+  @save_draft(words(texts))
+  @hand_in_draft()
 }

@@ -59,7 +59,7 @@ export mutation assign(
   id = tx.new_id()
   check_title(db, id, details.title)
   check_due(details.due, tx.now)
-  check_author(tx, author_id)
+  check_author(db, tx, id, author_id)
   db.routines.insert(id, Routine {
     details,
     author_id,
@@ -87,8 +87,12 @@ fn check_due(due: time.Date?, now: Moment) {
   }
 }
 
-fn check_author(tx: Tx, author_id: Str) {
+fn check_author(db: State, tx: Tx, id: Str, author_id: Str) {
   if not apprentices.is_active(tx.members.get(author_id)) {
     fail calls.invalid("Choose one of the apprentices.", field: "author_id")
+  }
+
+  if db.trials.get((id, author_id))?.status.is_open == true {
+    fail calls.invalid("They're testing this routine, so they can't write it.", field: "author_id")
   }
 }

@@ -7,8 +7,10 @@ import ./account_screen
 import ./home_screen
 import ./people_screen
 import ./reset_screens
+import ./review_screen
 import ./routines_screen
 import ./sign_in { Welcome }
+import ./write_screen
 
 // The page's settings, which an ordinary app leaves as they are.
 const config = site.Config {}

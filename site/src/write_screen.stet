@@ -1,0 +1,140 @@
+// Where an author writes a routine's steps.
+import drafts
+import editing { Draft }
+import icons { Icon }
+import router
+import extra/sortable { Sortable }
+import widgets/toasts
+import ../../share/wording { Step, Wording, max_steps, step_id_limit }
+import ../../src/writing
+import ./layout { Shell }
+
+view WriteScreen(id: Text) at "/routines/{id}/write" in Shell {
+  live desk = await Server.writing.desk(id)
+  var draft = Draft.of(@desk.wording)
+  var wants_review = false
+
+  <title>"Write: {@desk.title}"</title>
+  <hgroup class="reading">
+    <p class="eyebrow">"Writing version {@desk.number}"</p>
+    <h1>{@desk.title}</h1>
+    <p>
+      "Write for someone who has never done this. Give each step one action, and say how to tell that it worked."
+    </p>
+  </hgroup>
+  if not @desk.brief.is_blank() {
+    <p class="reading note"><b>"From the senior: "</b>{@desk.brief}</p>
+  }
+  <form
+    class="reading"
+    edits={edit @draft}
+    key={id}
+    on.submit={
+      await Server.writing.save(id, form)
+      if @wants_review {
+        router.push("/routines/{id}/review")
+      } else {
+        toasts.show("Your draft is saved.", kind: :success)
+      }
+    }
+  >
+    <label>
+      "Before you start"
+      <textarea
+        value={edit @draft.needs}
+        placeholder="Tools, keys, safety gear, and who to tell"
+      ></textarea>
+    </label>
+    <StepList wording={edit @draft}/>
+    <drafts.Autosave name="steps"/>
+    <footer>
+      <button on.click={@wants_review = false}>"Save draft"</button>
+      <button class="primary" on.click={@wants_review = true}>"Save and read it through"</button>
+    </footer>
+  </form>
+}
+
+// A step's place in the draft, which is all that the sortable list needs to know of it.
+data Slot { id: Int, index: Size }
+
+view StepList(edit wording: Draft<Wording>) {
+  live slots = List.filled_by(@wording.steps.size, index => Slot {
+    id: @wording.steps[index].id.value() else 0,
+    index,
+  })
+
+  fn add_step() {
+    id = Random.below(step_id_limit)
+    @wording.steps.add().id.set(id)
+    Window.focus("step-{id}")
+  }
+
+  fn move_step(from: Size, to: Size) {
+    step = @wording.steps.remove(from)
+    @wording.steps.insert(to, step)
+  }
+
+  <Sortable
+    class="step-editors"
+    items={@slots}
+    id={slot => slot.id}
+    name={slot => "step {slot.index + 1}"}
+    label="Steps"
+    by_handle_only={true}
+    on.move={move_step(value.from.index, value.to.index)}
+  >
+    view row(slot) {
+      <StepFields
+        step={edit @wording.steps[slot.index]}
+        slot={slot}
+        on.remove={_ = @wording.steps.remove(slot.index)}
+      />
+    }
+  </Sortable>
+  <button type="button" class="add-step" disabled={@slots.size >= max_steps} on.click={add_step()}>
+    <Icon name={icons.plus}/>"Add a step"
+  </button>
+}
+
+view StepFields(edit step: Draft<Step>, slot: Slot, on.remove) {
+  live number = slot.index + 1
+  var wants_caution = false
+
+  <span class="step-number">"{@number}"</span>
+  <div class="step-body">
+    if @wants_caution or not @step.caution.text().is_empty() {
+      <textarea
+        id="caution-{slot.id}"
+        class="caution"
+        aria-label="Caution for step {@number}"
+        placeholder="What could hurt someone, or freeze a line?"
+        value={edit @step.caution}
+        on.input={@wants_caution = true}
+      ></textarea>
+    }
+    <textarea id="step-{slot.id}" aria-label="Step {@number}" value={edit @step.text}></textarea>
+    <div class="row step-tools">
+      if not @wants_caution and @step.caution.text().is_empty() {
+        <button
+          type="button"
+          class="ghost small"
+          aria-label="Add a caution to step {@number}"
+          on.click={
+            @wants_caution = true
+            Window.focus("caution-{slot.id}")
+          }
+        >
+          <Icon name={icons.triangle_alert}/>"Add a caution"
+        </button>
+      }
+      <button
+        type="button"
+        class="ghost small end"
+        aria-label="Remove step {@number}"
+        on.click={on.remove()}
+      >
+        "Remove"
+      </button>
+    </div>
+  </div>
+}

@@ -1,0 +1,106 @@
+import test_tabs { css }
+import server/scenarios { kill, start }
+import ./crew { with_crew, words }
+
+with scenarios
+
+test "a draft lasts through a restart, and only its author can read or change it" {
+  with_crew(crew => {
+    crew.save_draft(words(["Open the vent"]))
+    kill()
+    start([])
+    saved = crew.ann.send(Server.writing.desk(crew.id)).wording
+    expect saved == words(["Open the vent"])
+
+    proposal = crew.ann.send(Server.writing.review(crew.id)).proposal
+    for (other, refusal) in [
+      (crew.sam, "Only its author can write this routine."),
+      (crew.bo, "That routine doesn't exist, or isn't assigned to you."),
+    ] {
+      expect other.refusal(Server.writing.desk(crew.id)) == refusal
+      expect other.refusal(Server.writing.review(crew.id)) == refusal
+      expect other.refusal(Server.writing.save(crew.id, Edit.of(saved, words(["No"])))) == refusal
+      expect other.refusal(Server.writing.hand_in(Seen.of(proposal), "")) == refusal
+    }
+  })
+}
+
+test "a version needs a step, and something new" {
+  with_crew(crew => {
+    expect crew.hand_in([" "]) fails e and e.message == "Write at least one step first."
+    crew.hand_in(["Open the vent"])
+    expect crew.hand_in(["", "Open the vent "]) fails e
+      and e.message == "Nothing has changed since version 1."
+
+    crew.save_draft(Wording { steps: [Step { id: 1, caution: "It's hot" }] })
+    expect crew.ann.send(Server.writing.review(crew.id)).obstacle
+      == "Step 1 has a caution, but doesn't say what to do."
+    expect crew.save_draft(Wording { steps: [Step { id: 1 }, Step { id: 1 }] }) fails e
+      and e.message == "Two of those steps have the same id."
+  })
+}
+
+test "a screen that's behind can't overwrite a draft, or hand in words that it didn't show" {
+  with_crew(crew => {
+    crew.save_draft(words(["Open the vent"]))
+    seen = crew.ann.send(Server.writing.review(crew.id)).proposal
+    crew.save_draft(words(["Shut the vent"]))
+    expect crew.ann.send(Server.writing.hand_in(Seen.of(seen), "")) fails e
+      and e.code == "changed_elsewhere"
+    expect crew.ann.send(Server.writing.save(crew.id, Edit.of(seen.wording, words([
+      "Wait",
+    ])))) fails e and e.code == "changed_elsewhere"
+  })
+}
+
+// ## Through the page
+
+test "an author writes, reorders and removes steps, and hands them in" with test_tabs {
+  with_crew(crew => {
+    tab = crew.ann.open_tab("/routines/{crew.id}/write")
+    expect tab.is_visible("From the senior: As we did on Friday.")
+    tab.type("Before you start", "A bucket")
+    for index, text in ["Shut the vent", "Make coffee", "Open the vent"] {
+      tab.type("Step {index + 1}", text)
+      tab.click("Add a step")
+    }
+
+    tab.click("Add a caution to step 3")
+    tab.type("Caution for step 3", "It's hot")
+    tab.click("Remove step 2")
+    tab.press_in("Move step 2", "space")
+    tab.press("up")
+    tab.press("space")
+    tab.click("Save and read it through")
+    expect tab.texts(css(".needs p")) == ["A bucket"]
+    expect tab.texts(css(".step")) == ["1 Caution: It's hot Open the vent", "2 Shut the vent"]
+
+    tab.click("Hand in version 1")
+    expect tab.is_visible("Needs a tester")
+  })
+}
+
+test "steps that weren't saved are back after a reload" with test_tabs {
+  with_crew(crew => {
+    tab = crew.ann.open_tab("/routines/{crew.id}/write")
+    tab.type("Step 1", "Open the vent")
+    tab.click("Save draft")
+    expect tab.is_visible("Your draft is saved.")
+    tab.click("Add a step")
+    tab.type("Step 2", "Shut the vent")
+    tab.reload()
+    expect tab.value("Step 1") == "Open the vent" and tab.value("Step 2") == "Shut the vent"
+  })
+}
+
+test "a step that's too long is explained, and an empty draft can't be handed in" with test_tabs {
+  with_crew(crew => {
+    tab = crew.ann.open_tab("/routines/{crew.id}/write")
+    tab.type("Step 1", "a".repeat(601))
+    tab.click("Save draft")
+    expect tab.is_visible("Keep a step to 600 characters, or split it.")
+    tab.type("Step 1", "")
+    tab.click("Save and read it through")
+    expect tab.is_visible("Write at least one step first.") and tab.is_disabled("Hand in version 1")
+  })
+}

@@ -12,6 +12,9 @@ pub type Caution = Text where it.char_count() <= 300, "Keep a caution to 300 cha
 pub type Needs = Text where it.char_count() <= 1_000, "Keep this to 1,000 characters."
 pub type Note = Text where it.char_count() <= 500, "Keep the note to 500 characters."
 
+pub type Reason = Text
+  where not it.is_blank() and it.char_count() <= 500, "Say why, in up to 500 characters."
+
 // A step keeps its id through revisions, so that a tester's note can follow it when it's moved.
 pub type StepId = Int where 0 <= it < step_id_limit
 

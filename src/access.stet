@@ -1,11 +1,11 @@
 // Who may see and do what. Queries and mutations get their rows from these functions, and don't
 // test the user themselves.
 import calls
-import server/backend { User }
+import server/backend { Staff, Tx, User }
 import server/private_rows
 import ../share/wording { Wording }
 import ./roles
-import ./state { Routine, State }
+import ./state { Routine, State, Trial }
 
 // ## Routines
 
@@ -35,6 +35,67 @@ pub fn routine_to_write(db: State, user: User, id: Str) -> Routine {
   }
 
   found
+}
+
+pub fn routine_to_manage(db: State, _senior: Staff, id: Str) -> Routine {
+  db.routines.get(id) else fail calls.not_found("That routine doesn't exist.")
+}
+
+// ## Trials
+
+// Returns why someone can't be a routine's next tester, or none if they can.
+pub fn tester_refusal(db: State, id: Str, routine: Routine, person_id: Str) -> Str? {
+  claim (result is none)
+    == (person_id != routine.author_id
+      and not routine.past_authors.has(person_id)
+      and db.trials.row((id, person_id)) is none)
+
+  if routine.has_author(person_id) { return "An author can't test their own routine." }
+  if db.trials.has((id, person_id)) {
+    return "They've already tried this routine, so they'd be working from memory."
+  }
+
+  none
+}
+
+const no_trial = "That trial has been called off, or isn't yours."
+
+pub fn trial(db: State, user: User, id: Str, tester_id: Str) -> Trial {
+  may_see = tester_id == user.id or (db.routines.get(id) is some(found) and may_follow(user, found))
+  if not may_see { fail calls.not_found(no_trial) }
+  db.trials.get((id, tester_id)) else fail calls.not_found(no_trial)
+}
+
+pub fn trial_to_begin(db: State, user: User, id: Str) -> Trial {
+  own = trial(db, user, id, user.id)
+  if roles.with_rank(user.role) is not :apprentice {
+    fail calls.forbidden(
+      "Only an apprentice can test a routine. Ask a senior to call this trial off."
+    )
+  }
+
+  own
+}
+
+pub fn may_supervise(db: State, user: User, id: Str, tester_id: Str, trial: Trial) -> Bool {
+  roles.is_senior(user.role) and is_impartial(db, user.id, id, tester_id, trial)
+}
+
+pub fn trial_to_supervise(db: State, tx: Tx, id: Str, tester_id: Str) -> Trial {
+  require roles.is_senior(tx.role)
+
+  found =
+    db.trials.get((id, tester_id)) else fail calls.not_found("That trial has been called off.")
+  if not is_impartial(db, tx.user_id, id, tester_id, found) {
+    fail calls.forbidden("Another senior has to decide this trial, since you had a part in it.")
+  }
+
+  found
+}
+
+// A tester or an author may have been made a senior since the trial was arranged.
+fn is_impartial(db: State, person_id: Str, id: Str, tester_id: Str, trial: Trial) -> Bool {
+  person_id != tester_id and db.versions.get((id, trial.version))?.author_id() != person_id
 }
 
 // ## Words

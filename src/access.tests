@@ -7,6 +7,7 @@ import ./crew { Crew, hire }
 import ./main { play }
 import ./people { invited }
 import ./routines
+import ./trials
 
 // This fails if a user can see or change what's another's, or use what's only for staff. It finds
 // each export by itself, so keep it when you replace the example. If the app is meant to share
@@ -57,6 +58,9 @@ fn busy_crew(name: Str) -> Crew {
   id = sam.send(Server.routines.assign(Details { title: "Routine of {name}" }, ann.id))
   crew = Crew { sam, ann, bo: hire("bo-{name}"), cy: hire("cy-{name}"), id }
   crew.hand_in(["First step of {name}", "Second step of {name}"])
+  crew.run_trial(crew.bo, [:clear, :needed_help("Note of {name}")])
+  crew.arrange(crew.cy)
+  crew.cy.send(Server.trials.begin(id))
   crew
 }
 
@@ -64,4 +68,5 @@ const only_for_seniors: List<Text> = [
   "/_calls/people/*",
   "/_calls/apprentices/*",
   "/_calls/routines/assign",
+  "/_calls/supervising/*",
 ]

@@ -4,11 +4,15 @@ import calls { Edit, ExportCall, Seen }
 import test_tabs { BrowserTab }
 import server/scenarios { TestClient }
 import ../share/assignment { Details }
+import ../share/marks { Mark }
+import ../share/stage { Stage }
 import ../share/wording { Step, Wording }
 import ./main { play }
 import ./people { invited }
 import ./roles { Role }
-import ./routines
+import ./routines { Summary }
+import ./supervising
+import ./trials { Scorecard }
 import ./writing
 
 pub data Actor { client: TestClient, id: Text }
@@ -39,7 +43,15 @@ pub fn Actor.refusal<T: Owned>(self, call: ExportCall<T>) -> Text {
   ""
 }
 
+pub fn Crew.summary(self) -> Summary {
+  copy (@sam.send(Server.routines.list()).first_where(it => it.id == @id) else panic("not listed"))
+}
+
+pub fn Crew.stage(self) -> Stage { @summary().stage }
+
 // ## Writing
+
+pub const two_steps: [Str] = ["Open the vent", "Shut the valve"]
 
 pub fn words(texts: [Str]) -> Wording {
   Wording { steps: List.filled_by(texts.size, index => Step { id: index, text: texts[index] }) }
@@ -58,4 +70,32 @@ pub fn Crew.hand_in_draft(self, change_note: Str = "") {
 pub fn Crew.hand_in(self, texts: [Str]) {
   @save_draft(words(texts))
   @hand_in_draft()
+}
+
+// ## Trials
+
+pub const all_clear: List<Mark> = [:clear, :clear]
+pub const stuck: List<Mark> = [:clear, :needed_help("Which valve?")]
+
+// The tester's scorecard, as Sam sees it now.
+pub fn Crew.card(self, tester: Actor) -> Seen<Scorecard> {
+  Seen.of(@sam.send(Server.trials.sheet(@id, tester.id)).report.card)
+}
+
+pub fn Crew.arrange(self, tester: Actor) {
+  @sam.send(Server.supervising.arrange(@id, @summary().latest_version, tester.id))
+}
+
+pub fn Crew.carry_out(self, tester: Actor, marks: [Mark]) {
+  tester.send(Server.trials.begin(@id))
+  for index, mark in marks { tester.send(Server.trials.mark(@id, index, mark)) }
+  tester.send(Server.trials.hand_in(@card(tester)))
+}
+
+pub fn Crew.confirm(self, tester: Actor) { @sam.send(Server.supervising.confirm(@card(tester))) }
+
+pub fn Crew.run_trial(self, tester: Actor, marks: [Mark]) {
+  @arrange(tester)
+  @carry_out(tester, marks)
+  @confirm(tester)
 }

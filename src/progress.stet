@@ -31,6 +31,14 @@ pub fn stage_of(db: State, id: Str) -> Stage {
   if was_tried { :revising } else { :needs_tester }
 }
 
+// Returns why a trial of this version can't be arranged now, or none if it can.
+pub fn obstacle_to_trial(db: State, id: Str, number: Int) -> Str? {
+  if number != latest_version(db, id) { return "A newer version has been handed in." }
+  if db.handbook.get(id)?.version == number { return "That version has already passed." }
+  if open_trial(db, id) is not none { return "This routine is already in a trial." }
+  none
+}
+
 // A due date is for the first version, so it stops counting once that's handed in.
 pub fn due_date(db: State, id: Str, routine: Routine) -> time.Date? {
   if stage_of(db, id) is :writing { routine.details.due } else { none }

@@ -8,6 +8,8 @@ import ./people
 import ./reset
 import ./routines
 import ./state { database }
+import ./supervising
+import ./trials
 import ./writing
 
 // To keep one user from filling the server, add `calls_per_tenant` (`stet doc OVERLOAD`).
@@ -24,6 +26,8 @@ pub fn add(edit router: backend.Router) {
   routines.add_routes(edit router)
   people.add_routes(edit router)
   reset.add_routes(edit router)
+  supervising.add_routes(edit router)
+  trials.add_routes(edit router)
   writing.add_routes(edit router)
   backend.add_sign_out(edit router, database)
   router.background(() => account_mail.send_codes(database))

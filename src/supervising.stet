@@ -1,0 +1,99 @@
+// What a senior does about trials.
+import calls { Seen }
+import server/backend { Staff, Tx }
+import ../share/wording { Reason }
+import ./access
+import ./apprentices
+import ./progress
+import ./state { Closing, Pass, State, Trial }
+import ./trials { Scorecard, check_status }
+
+export mutation arrange(
+  senior: Staff,
+  edit db: State,
+  edit tx: Tx,
+  id: Text,
+  number: Int,
+  tester_id: Text,
+) {
+  routine = access.routine_to_manage(db, senior, id)
+  if routine.is_retired { fail calls.invalid("This routine has been retired.") }
+  version =
+    db.versions.get((id, number)) else fail calls.invalid("That version hasn't been handed in.")
+  if progress.obstacle_to_trial(db, id, number) is some(reason) { fail calls.invalid(reason) }
+  if access.tester_refusal(db, id, routine, tester_id) is some(reason) {
+    fail calls.invalid(reason)
+  }
+
+  // The routine's list of authors should have them already. The rule doesn't rest on that.
+  is_other_apprentice =
+    apprentices.is_active(tx.members.get(tester_id)) and tester_id != version.author_id()
+  if not is_other_apprentice {
+    fail calls.invalid("The tester has to be another apprentice.")
+  }
+
+  trial = Trial {
+    version: number,
+    marks: List.filled(version.step_count, :unmarked),
+    arranged_by: senior.id,
+    arranged_at: tx.now,
+  }
+
+  db.trials.insert((id, tester_id), trial)
+}
+
+// The tester hasn't seen the steps yet, so they can be asked again.
+export mutation call_off(_: Staff, edit db: State, edit tx: Tx, seen: Seen<Scorecard>) {
+  check_status(seen_trial(db, tx, seen), :arranged)
+  db.trials.remove(key_of(seen))
+}
+
+// The senior vouches that the marks are what they saw. If all are clear, the version passes.
+export mutation confirm(senior: Staff, edit db: State, edit tx: Tx, seen: Seen<Scorecard>) {
+  trial = seen_trial(db, tx, seen)
+  check_status(trial, :handed_in)
+  closing = Closing { senior_id: senior.id, at: tx.now }
+  confirmed = Trial { ..trial, status: :confirmed, closing }
+  (id, tester_id) = key_of(seen)
+  if confirmed.is_pass() {
+    db.handbook.put(id, Pass { version: confirmed.version, tester_id })
+  }
+
+  db.trials.put((id, tester_id), confirmed)
+}
+
+// A senior can't change a mark, so one who saw something else asks the tester to.
+export mutation send_back(
+  _: Staff,
+  edit db: State,
+  edit tx: Tx,
+  seen: Seen<Scorecard>,
+  reason: Reason,
+) {
+  trial = seen_trial(db, tx, seen)
+  check_status(trial, :handed_in)
+  db.trials.put(key_of(seen), Trial { ..trial, status: :under_way, senior_note: reason })
+}
+
+// Ends a trial without a result, as when it was interrupted or nobody watched it.
+export mutation set_aside(
+  senior: Staff,
+  edit db: State,
+  edit tx: Tx,
+  seen: Seen<Scorecard>,
+  reason: Reason,
+) {
+  trial = seen_trial(db, tx, seen)
+  if trial.status is not :under_way { check_status(trial, :handed_in) }
+  closing = Closing { senior_id: senior.id, at: tx.now }
+  db.trials.put(key_of(seen), Trial { ..trial, status: :set_aside, senior_note: reason, closing })
+}
+
+fn key_of(seen: Seen<Scorecard>) -> (Text, Text) { (seen.value.routine_id, seen.value.tester_id) }
+
+fn seen_trial(db: State, tx: Tx, seen: Seen<Scorecard>) -> Trial {
+  (id, tester_id) = key_of(seen)
+  trial = access.trial_to_supervise(db, tx, id, tester_id)
+  seen.check_unchanged(Scorecard(id, tester_id, trial))
+  trial
+}

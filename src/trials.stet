@@ -1,0 +1,104 @@
+// A trial's sheet, and what the tester does with it. supervising.stet has the senior's side.
+import calls { Seen }
+import server/backend { User }
+import ../share/marks { Mark, Status }
+import ../share/wording { Wording }
+import ./access
+import ./account { name_of }
+import ./state { State, Trial }
+
+// All that a decision about a trial rests on. The page passes it back, so that nobody hands in or
+// confirms marks that they haven't seen.
+pub data Scorecard {
+  routine_id: Text,
+  tester_id: Text,
+  version: Int,
+  status: Status,
+  marks: List<Mark>,
+}
+
+pub fn Scorecard.new(routine_id: Str, tester_id: Str, trial: Trial) -> Scorecard {
+  Scorecard {
+    routine_id,
+    tester_id,
+    version: trial.version,
+    status: trial.status,
+    marks: trial.marks,
+  }
+}
+
+// `senior` and `at` say who closed the trial and when, or who arranged it while it's open.
+pub data Report { card: Scorecard, tester: Text, senior: Text, at: Moment, senior_note: Text }
+
+pub fn Report.new(db: State, routine_id: Str, tester_id: Str, trial: Trial) -> Report {
+  Report {
+    card: Scorecard(routine_id, tester_id, trial),
+    tester: name_of(db, tester_id),
+    senior: name_of(db, trial.closing?.senior_id else trial.arranged_by),
+    at: trial.closing?.at else trial.arranged_at,
+    senior_note: trial.senior_note,
+  }
+}
+
+// `wording` is none for a tester who hasn't begun.
+pub data Sheet {
+  title: Text,
+  author: Text,
+  wording: Wording?,
+  report: Report,
+  is_tester: Bool,
+  may_supervise: Bool,
+}
+
+export query sheet(user: User, db: State, id: Text, tester_id: Text) -> Sheet {
+  trial = access.trial(db, user, id, tester_id)
+  version = db.versions.get((id, trial.version)) else panic("a trial's version is never removed")
+  Sheet {
+    title: version.title,
+    author: name_of(db, version.author_id()),
+    wording: access.wording(db, user, id, trial.version),
+    report: Report(db, id, tester_id, trial),
+    is_tester: user.id == tester_id,
+    may_supervise: access.may_supervise(db, user, id, tester_id, trial),
+  }
+}
+
+// From here on the tester has seen the steps, so this is their one trial of the routine.
+export mutation begin(user: User, edit db: State, id: Text) {
+  trial = access.trial_to_begin(db, user, id)
+  if trial.status is :arranged {
+    db.trials.put((id, user.id), Trial { ..trial, status: :under_way })
+  }
+}
+
+export mutation mark(user: User, edit db: State, id: Text, index: Int, mark: Mark) {
+  var trial = access.trial(db, user, id, user.id)
+  check_status(trial, :under_way)
+  if not (0 <= index < trial.marks.size) { fail calls.invalid("This version has no such step.") }
+  trial.marks[index] = mark
+  db.trials.put((id, user.id), trial)
+}
+
+export mutation hand_in(user: User, edit db: State, seen: Seen<Scorecard>) {
+  id = seen.value.routine_id
+  trial = access.trial(db, user, id, user.id)
+  check_status(trial, :under_way)
+  seen.check_unchanged(Scorecard(id, user.id, trial))
+  if trial.marks.find(:unmarked) is some(index) {
+    fail calls.invalid("Mark step {index + 1} first.")
+  }
+
+  db.trials.put((id, user.id), Trial { ..trial, status: :handed_in })
+}
+
+pub fn check_status(trial: Trial, wanted: Status) {
+  if trial.status != wanted { fail calls.invalid(describe(trial.status)) }
+}
+
+table describe(status: Status) -> Str {
+  :arranged  => "This trial hasn't begun yet."
+  :under_way => "This trial is under way."
+  :handed_in => "This trial has already been handed in."
+  :confirmed => "This trial has already been confirmed."
+  :set_aside => "This trial has been set aside."
+}

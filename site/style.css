@@ -58,6 +58,42 @@ p.caution svg { flex: none; margin-top: 0.2rem }
 .step-tools button { color: var(--muted-foreground) }
 .add-step { width: 100%; border-style: dashed }
 
+/* ## The handbook */
+
+.chapter { display: flex; align-items: center; gap: 0.6rem }
+.chapter svg { color: var(--primary-text) }
+.entry-cards {
+  display: grid;
+  grid-template-columns: repeat(auto-fill, minmax(min(100%, 19rem), 1fr));
+  gap: 0.75rem;
+  padding: 0;
+  list-style: none;
+}
+.entry-cards li { margin: 0 }
+.entry-cards a { display: grid; align-content: space-between; gap: 0.4rem; height: 100%; color: inherit; text-decoration: none }
+.entry-cards a:hover { border-color: var(--primary) }
+.entry-cards strong { font: 700 1.15rem/1.3 var(--font-heading) }
+.seal { display: flex; gap: 0.6rem; padding: 0.7rem 1rem; border-radius: var(--radius); background: var(--clear-wash); color: var(--clear) }
+.seal svg { flex: none; width: 1.4rem; height: 1.4rem }
+.step > input[type=checkbox] { flex: none; width: 1.9rem; height: 1.9rem; margin: 0 }
+.step.done .step-text { color: var(--muted-foreground) }
+.step.done .step-number { background: var(--muted); color: var(--muted-foreground) }
+.action-bar {
+  display: flex;
+  flex-wrap: wrap;
+  align-items: center;
+  gap: 0.75rem;
+  padding-top: 1rem;
+  border-top: 1px solid var(--border);
+}
+.paper-page + .paper-page { break-before: page }
+
+@media print {
+  .action-bar, .screen-only, .shell > header { display: none }
+  .step-number { border: 1px solid; background: none; color: inherit }
+  .caution { border: 1px solid }
+}
+
 /* ## Signing in */
 
 .welcome {

@@ -5,7 +5,7 @@ import server/backend { Staff, Tx, User }
 import server/private_rows
 import ../share/wording { Wording }
 import ./roles
-import ./state { Routine, State, Trial }
+import ./state { Pass, Routine, State, Trial }
 
 // ## Routines
 
@@ -39,6 +39,12 @@ pub fn routine_to_write(db: State, user: User, id: Str) -> Routine {
 
 pub fn routine_to_manage(db: State, _senior: Staff, id: Str) -> Routine {
   db.routines.get(id) else fail calls.not_found("That routine doesn't exist.")
+}
+
+// Everyone who is signed in may see a routine that's in the handbook.
+pub fn published(db: State, id: Str) -> (Routine, Pass)? {
+  found = try db.routines.get(id)
+  if found.is_retired { none } else { (found, try db.handbook.get(id)) }
 }
 
 // ## Trials
@@ -120,7 +126,7 @@ pub fn wording(db: State, user: User, id: Str, number: Int) -> Wording? {
   }
 
   (found, version) = (try db.routines.get(id), try db.versions.get((id, number)))
-  is_published = db.handbook.get(id)?.version == number and not found.is_retired
+  is_published = published(db, id) is some((_, pass)) and pass.version == number
   has_begun = db.trials.get((id, user.id)) is some(trial)
     and trial.version == number
     and trial.status is not :arranged

@@ -4,6 +4,7 @@ import server/http
 import ./account
 import ./account_mail
 import ./apprentices
+import ./handbook
 import ./people
 import ./reset
 import ./routines
@@ -23,6 +24,7 @@ pub fn config() -> http.Config {
 pub fn add(edit router: backend.Router) {
   account.add_routes(edit router)
   apprentices.add_routes(edit router)
+  handbook.add_routes(edit router)
   routines.add_routes(edit router)
   people.add_routes(edit router)
   reset.add_routes(edit router)

@@ -37,6 +37,7 @@ pub view Shell(children: view()) in Layout {
       <a class="brand" href="/"><Icon name={icons.droplets}/>"Can Someone Else Follow It"</a>
       <nav>
         <NavLink section="routines"><Icon name={icons.clipboard_list}/>"Routines"</NavLink>
+        <NavLink section="handbook"><Icon name={icons.book_open}/>"Handbook"</NavLink>
         if @me.is_senior {
           <NavLink section="people"><Icon name={icons.users}/>"People"</NavLink>
         }

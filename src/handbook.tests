@@ -1,0 +1,71 @@
+import test_tabs { css }
+import server/scenarios { anonymous, becomes_true }
+import ../share/assignment { Details }
+import ./crew { Crew, all_clear, hire, stuck, two_steps, with_crew, words }
+import ./routines
+
+with scenarios
+
+test "the handbook keeps the last version that passed, until another does" {
+  with_crew(crew => {
+    kit = hire("Kit", :crew)
+    crew.hand_in(two_steps)
+    crew.arrange(crew.bo)
+    crew.carry_out(crew.bo, all_clear)
+    expect kit.send(Server.handbook.entries()).is_empty()
+    expect kit.refusal(Server.handbook.entry(crew.id)) == "That procedure isn't in the handbook."
+
+    crew.confirm(crew.bo)
+    crew.hand_in(["Open the new vent", "Shut the valve"])
+    crew.run_trial(crew.cy, stuck)
+    expect kit.send(Server.handbook.entry(crew.id)).wording == words(two_steps)
+
+    crew.hand_in(["Open the new vent", "Shut the red valve"])
+    crew.run_trial(hire("Di"), all_clear)
+    expect kit.send(Server.handbook.entries()).map(it => (it.version, it.tester)) == [(3, "Di")]
+    expect anonymous().send(Server.handbook.entries()) fails e and e.kind is :signed_out
+  })
+}
+
+test "the crew find a procedure by its chapter or its words, and can print them all"
+    with test_tabs {
+  with_crew(crew => {
+    details = Details { title: "Light the boiler", area: :heat }
+    boiler = Crew { ..crew, id: crew.sam.send(Server.routines.assign(details, crew.ann.id)) }
+    boiler.hand_in(["Press the red button"])
+    boiler.run_trial(crew.bo, [:clear])
+    crew.hand_in(two_steps)
+    crew.run_trial(crew.bo, all_clear)
+
+    tab = hire("Kit", :crew).open_tab("/handbook")
+    expect tab.texts(css("main section")) == [
+      "Heat and boilers Light the boiler 1 step · Ann · Mar 1, 2027",
+      "Circulation loops Bleed the loop 2 steps · Ann · Mar 1, 2027",
+    ]
+    tab.type("Search", "VALVE bleed")
+    expect tab.texts(css(".entry-cards strong")) == ["Bleed the loop"]
+    tab.type("Search", "red valve")
+    expect tab.is_visible("No procedure mentions that.")
+    tab.click("Paper copy")
+    expect tab.texts(css(".step"))
+      == ["1 Press the red button", "1 Open the vent", "2 Shut the valve"]
+  })
+}
+
+test "a reader ticks off steps, and is told if a newer version replaces them" with test_tabs {
+  with_crew(crew => {
+    crew.hand_in(two_steps)
+    crew.run_trial(crew.bo, all_clear)
+    tab = hire("Kit", :crew).open_tab("/handbook")
+    tab.click("Bleed the loop")
+    expect tab.texts(css(".seal"))
+      == ["Written by Ann. Bo followed it without help, and Sam confirmed that on Mar 1, 2027."]
+    tab.click("Step 1 is done")
+    expect tab.is_visible("1 of 2 done")
+
+    crew.hand_in(["Stop the pump", "Open the vent", "Shut the valve"])
+    crew.run_trial(crew.cy, [:clear, :clear, :clear])
+    expect becomes_true(5s, () => tab.is_visible("0 of 3 done"))
+    expect tab.has_text(css("article"), "A newer version passed")
+  })
+}

@@ -94,6 +94,31 @@ p.caution svg { flex: none; margin-top: 0.2rem }
   .caution { border: 1px solid }
 }
 
+/* ## Marks */
+
+.clear { --mark: var(--clear); --mark-wash: var(--clear-wash) }
+.stuck { --mark: var(--stuck); --mark-wash: var(--stuck-wash) }
+.unmarked { --mark: var(--muted-foreground); --mark-wash: var(--muted) }
+.mark-note { display: flex; gap: 0.5rem; color: var(--mark); font-size: 0.925rem; white-space: pre-line }
+.mark-note svg { flex: none; margin-top: 0.2rem }
+.mark-note.stuck { padding: 0.5rem 0.75rem; border-radius: var(--radius); background: var(--mark-wash) }
+.mark-buttons { display: grid; grid-template-columns: 1fr 1fr; gap: 0.5rem; max-width: 24rem }
+.mark-buttons button { min-height: 3rem; white-space: nowrap }
+.mark-buttons [aria-pressed=true] { border-color: var(--mark); background: var(--mark); color: var(--mark-wash) }
+.mark-strip { display: flex; flex-wrap: wrap; gap: 3px }
+.mark-strip span {
+  width: 1.5rem;
+  border-radius: 5px;
+  background: var(--mark-wash);
+  color: var(--mark);
+  font-size: 0.75rem;
+  font-weight: 600;
+  line-height: 1.5rem;
+  text-align: center;
+}
+.mark-strip .stuck { background: var(--mark); color: var(--mark-wash) }
+.tally { display: grid; gap: 0.25rem; font-size: 0.9rem }
+
 /* ## Signing in */
 
 .welcome {

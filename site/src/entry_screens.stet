@@ -31,7 +31,12 @@ view Checklist(entry: Entry) {
       <li class="step" class.done={@is_done[index]}>
         <span class="step-number">"{index + 1}"</span>
         <div class="step-body"><StepWords step={step}/></div>
-        <input type="checkbox" aria-label="Step {index + 1} is done" data-never-store="" checked={edit @is_done[index]}/>
+        <input
+          type="checkbox"
+          aria-label="Step {index + 1} is done"
+          data-never-store=""
+          checked={edit @is_done[index]}
+        />
       </li>
     }
   </ol>
@@ -47,7 +52,9 @@ view PaperCopyScreen() at "/handbook/all" in Shell {
   <title>"The crew's handbook"</title>
   <div class="reading row screen-only">
     <p>"Keep a copy in the water plant, for when the power or the network is out."</p>
-    <button class="primary end" on.click={Window.print()}><Icon name={icons.printer}/>"Print"</button>
+    <button class="primary end" on.click={Window.print()}>
+      <Icon name={icons.printer}/>"Print"
+    </button>
   </div>
   for entry in @entries {
     <article class="reading stack paper-page">
@@ -64,6 +71,8 @@ view EntryHeading(entry: Entry) {
   </hgroup>
   <p class="seal">
     <Icon name={icons.badge_check}/>
-    <span>"Written by {entry.author}. {entry.tester} followed it without help, and {entry.senior} confirmed that on {locale.moment_date(entry.passed_at)}."</span>
+    <span>
+      "Written by {entry.author}. {entry.tester} followed it without help, and {entry.senior} confirmed that on {locale.moment_date(entry.passed_at)}."
+    </span>
   </p>
 }

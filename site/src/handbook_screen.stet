@@ -21,9 +21,16 @@ view HandbookScreen(edit search: Text = "") at "/handbook" in Shell {
     }
   </header>
   if @entries.is_empty() {
-    <p class="empty">"Nothing is in the handbook yet. A procedure appears here when it passes its trial."</p>
+    <p class="empty">
+      "Nothing is in the handbook yet. A procedure appears here when it passes its trial."
+    </p>
   } else {
-    <input type="search" aria-label="Search" placeholder="Search for a routine, a valve, a tool…" value={edit @search}/>
+    <input
+      type="search"
+      aria-label="Search"
+      placeholder="Search for a routine, a valve, a tool…"
+      value={edit @search}
+    />
     if @found.is_empty() { <p class="empty">"No procedure mentions that."</p> }
   }
   for area in Area.all key area {

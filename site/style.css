@@ -119,6 +119,20 @@ p.caution svg { flex: none; margin-top: 0.2rem }
 .mark-strip .stuck { background: var(--mark); color: var(--mark-wash) }
 .tally { display: grid; gap: 0.25rem; font-size: 0.9rem }
 
+/* ## A routine's record */
+
+.next-move { display: flex; flex-wrap: wrap; align-items: center; gap: 0.75rem; border-inline-start: 4px solid var(--primary) }
+.next-move > :first-child { flex: 1 1 18rem; font-size: 1.1rem }
+.next-move > .alert { flex-basis: 100% }
+.record { display: grid; gap: 2rem 3.5rem; align-items: start; grid-template-columns: minmax(0, 1fr) }
+.record aside { display: grid; gap: 1.75rem }
+.record aside h2 { margin-bottom: 0.4rem; font-size: 1.1rem }
+.trial-list .mark-strip { margin-top: 0.4rem }
+
+@media (min-width: 56rem) {
+  .record { grid-template-columns: minmax(0, 1fr) 18rem }
+}
+
 /* ## Signing in */
 
 .welcome {

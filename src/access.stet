@@ -37,6 +37,8 @@ pub fn routine_to_write(db: State, user: User, id: Str) -> Routine {
   found
 }
 
+pub fn may_manage(user: User) -> Bool { roles.is_senior(user.role) }
+
 pub fn routine_to_manage(db: State, _senior: Staff, id: Str) -> Routine {
   db.routines.get(id) else fail calls.not_found("That routine doesn't exist.")
 }

@@ -5,6 +5,7 @@ import ./account
 import ./account_mail
 import ./apprentices
 import ./handbook
+import ./history
 import ./people
 import ./reset
 import ./routines
@@ -25,6 +26,7 @@ pub fn add(edit router: backend.Router) {
   account.add_routes(edit router)
   apprentices.add_routes(edit router)
   handbook.add_routes(edit router)
+  history.add_routes(edit router)
   routines.add_routes(edit router)
   people.add_routes(edit router)
   reset.add_routes(edit router)

@@ -17,7 +17,6 @@ export mutation arrange(
   tester_id: Text,
 ) {
   routine = access.routine_to_manage(db, senior, id)
-  if routine.is_retired { fail calls.invalid("This routine has been retired.") }
   version =
     db.versions.get((id, number)) else fail calls.invalid("That version hasn't been handed in.")
   if progress.obstacle_to_trial(db, id, number) is some(reason) { fail calls.invalid(reason) }

@@ -8,6 +8,7 @@ import ./entry_screens
 import ./handbook_screen
 import ./home_screen
 import ./people_screen
+import ./record_screen
 import ./reset_screens
 import ./review_screen
 import ./routines_screen

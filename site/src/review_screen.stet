@@ -34,7 +34,7 @@ view HandInForm(proposal: Proposal, obstacle: Text?) {
     class="card"
     on.submit={
       await Server.writing.hand_in(@decision.seen, form)
-      router.push("/routines")
+      router.push("/routines/{proposal.id}")
     }
   >
     if obstacle is some(reason) {

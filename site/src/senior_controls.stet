@@ -21,7 +21,7 @@ pub view SeniorButtons(card: Scorecard, tester: Str) {
       <button
         on.click={
           await Server.supervising.call_off(@decision.seen)
-          router.replace("/routines")
+          router.replace("/routines/{card.routine_id}")
         }
       >
         "Call off"
@@ -50,10 +50,10 @@ pub view SeniorButtons(card: Scorecard, tester: Str) {
       on.give={
         match objection {
           :send_back => await Server.supervising.send_back(@decision.seen, value)
-          // A senior watches the marks change, so only the server's check applies here.
+          // allow(unchecked-edit): the marks keep changing as the senior watches.
           :set_aside => await Server.supervising.set_aside(calls.Seen.of(card), value)
         }
-        @objection = none
+        if @objection == objection { @objection = none }
       }
     />
   }

@@ -1,0 +1,69 @@
+// Says what a routine is waiting for, and offers the button for it to whoever can press it.
+import ../../src/history { FreshTesters, Record }
+import ../../src/supervising
+
+pub view NextMove(record: Record, testers: FreshTesters) {
+  live summary = record.summary
+
+  <div class="card next-move">
+    <p>{explain(record)}</p>
+    if record.open_trial is some(report) {
+      <a class="button primary" href="/trials/{@summary.id}/{report.card.tester_id}">
+        "Open the trial"
+      </a>
+    }
+    if record.versions.any(version => version.outcome is :in_handbook) {
+      <a class="button" href="/handbook/{@summary.id}">"See it in the handbook"</a>
+    }
+    if record.may_write {
+      <a
+        class="button"
+        class.primary={@summary.stage is :writing | :revising}
+        href="/routines/{@summary.id}/write"
+      >
+        if record.versions.is_empty() { "Write the steps" } else { "Revise the steps" }
+      </a>
+    }
+    if testers.count == 0 and @summary.stage is :writing | :needs_tester | :revising {
+      <p class="alert warning">
+        "There's no apprentice left who can test this. It can pass once a new one joins."
+      </p>
+    } else if record.may_arrange {
+      <ArrangeForm record={record} testers={testers}/>
+    }
+  </div>
+}
+
+fn explain(record: Record) -> Text {
+  (author, latest) = (record.summary.author, record.summary.latest_version)
+  tester = record.open_trial?.tester else ""
+  match record.summary.stage {
+    :writing => "{author} is writing the first version."
+    :needs_tester => "Version {latest} is ready for a senior to arrange its trial."
+    :in_trial => "{tester} is testing version {latest}."
+    :to_confirm => "{tester} has marked every step. A senior has to confirm the trial."
+    :revising => "Version {latest} is back with {author} to revise."
+    :passed => "Version {latest} passed. Someone else could follow it."
+    :retired => "This routine is retired, so it isn't in the handbook."
+  }
+}
+
+view ArrangeForm(record: Record, testers: FreshTesters) {
+  live summary = record.summary
+  live is_first_try = @summary.stage is :needs_tester
+
+  <form
+    class="row"
+    on.submit={await Server.supervising.arrange(@summary.id, @summary.latest_version, form)}
+  >
+    <div>
+      <select name="tester_id" aria-label="Tester" required>
+        <option value="">"Choose a tester"</option>
+        for tester in testers.choices { <option value={tester.id}>{tester.name}</option> }
+      </select>
+    </div>
+    <button class.primary={@is_first_try}>
+      if @is_first_try { "Arrange the trial" } else { "Try it again unchanged" }
+    </button>
+  </form>
+}

@@ -1,0 +1,93 @@
+// A routine's whole record, for its author and the seniors.
+import server/backend { Now, User }
+import ../share/assignment { Details }
+import ../share/wording { Wording }
+import ./access
+import ./account { name_of }
+import ./apprentices { Apprentice }
+import ./progress
+import ./routines { Summary }
+import ./state { database, State, Version }
+import ./trials { Report }
+
+// A version that has passed leaves the handbook when a later one passes, or a senior takes it out.
+pub type Outcome = undecided | needed_help | passed_earlier | in_handbook
+
+pub data TriedVersion {
+  key number: Int,
+  title: Text,
+  author: Text,
+  handed_in_at: Moment,
+  change_note: Text,
+  wording: Wording,
+  outcome: Outcome,
+  reports: List<Report>,
+}
+
+pub data Record {
+  summary: Summary,
+  details: Details,
+  assigned_by: Text,
+  assigned_at: Moment,
+  versions: List<TriedVersion>,  // oldest first
+  open_trial: Report?,
+  may_write: Bool,
+  may_manage: Bool,
+  may_arrange: Bool,
+}
+
+export query record(user: User, db: State, now: Now, id: Text) -> Record {
+  routine = access.routine(db, user, id)
+  latest = progress.latest_version(db, id)
+  Record {
+    summary: routines.summarize(db, now, id, routine),
+    details: routine.details,
+    assigned_by: name_of(db, routine.assigned_by),
+    assigned_at: routine.assigned_at,
+    versions: db.versions.all()
+      .under(id)
+      .map(row => tried_version(db, user, id, row.key().1, row.value())),
+    open_trial: progress.open_trial(db, id)
+      .map(((tester_id, trial)) => Report(db, id, tester_id, trial)),
+    may_write: access.may_write(user, routine),
+    may_manage: access.may_manage(user),
+    may_arrange: access.may_manage(user)
+      and latest > 0
+      and progress.obstacle_to_trial(db, id, latest) is none,
+  }
+}
+
+fn tried_version(db: State, user: User, id: Str, number: Int, version: Version) -> TriedVersion {
+  its_trials = progress.trials(db, id).filter(((_, trial)) => trial.version == number)
+  outcome: Outcome = if access.published(db, id) is some((_, pass)) and pass.version == number {
+    :in_handbook
+  } else if its_trials.any(((_, trial)) => trial.is_pass()) {
+    :passed_earlier
+  } else if its_trials.any(((_, trial)) => trial.status is :confirmed) {
+    :needed_help
+  } else {
+    :undecided
+  }
+
+  TriedVersion {
+    number,
+    title: version.title,
+    author: name_of(db, version.author_id()),
+    handed_in_at: version.handed_in_at,
+    change_note: version.change_note,
+    wording: access.wording(db, user, id, number) else panic("they may see the whole routine"),
+    outcome,
+    reports: its_trials.map(((tester_id, trial)) => Report(db, id, tester_id, trial)),
+  }
+}
+
+// The apprentices who could still test a routine. Only a senior, who picks one, gets their names.
+pub data FreshTesters { count: Int, choices: List<Apprentice> }
+
+export query fresh_testers(user: User, id: Text) -> FreshTesters {
+  db = database.state()
+  routine = access.routine(db, user, id)
+  fresh = apprentices.active(db, database.members())
+    .filter(it => access.tester_refusal(db, id, routine, it.id) is none)
+  FreshTesters { count: fresh.size, choices: if access.may_manage(user) { fresh } else { [] } }
+}

@@ -1,0 +1,71 @@
+import test_tabs { css }
+import server/scenarios
+import ./crew { all_clear, hire, stuck, two_steps, with_crew }
+import ./supervising
+
+with scenarios
+
+test "each version shows its own words and its own testers' marks" with test_tabs {
+  with_crew(crew => {
+    crew.hand_in(two_steps)
+    crew.run_trial(crew.bo, stuck)
+    crew.run_trial(hire("Di"), [:needed_help(""), :needed_help("There are two.")])
+    crew.hand_in(["Stop the pump", "Open the vent", "Shut the red valve"])
+    crew.run_trial(crew.cy, [:clear, :clear, :clear])
+
+    tab = crew.ann.open_tab("/routines/{crew.id}")
+    expect tab.texts(css(".byline")) == ["In the handbook By Ann, Mar 1, 2027"]
+    expect tab.texts(css(".step"))[2] == "3 Shut the red valve Clear to Cy"
+    expect tab.texts(css(".trial-list a")) == ["Cy, version 2", "Di, version 1", "Bo, version 1"]
+    expect tab.texts(css(".trial-list .stuck")) == ["1", "2", "2"]
+
+    tab.click("Version 1")
+    expect tab.texts(css(".byline .badge")) == ["Needed help"]
+    expect tab.texts(css(".step")) == [
+      "1 Open the vent Clear to Bo Di needed help",
+      "2 Shut the valve Bo needed help: Which valve? Di needed help: There are two.",
+    ]
+
+    tab.click("Version 2")
+    tab.click("Show changes")
+    expect tab.texts(css(".changes ins")) == ["Stop the pump", "red"]
+  })
+}
+
+test "a senior is offered only fresh testers, and is told when there are none" with test_tabs {
+  with_crew(crew => {
+    crew.hand_in(two_steps)
+    crew.run_trial(crew.bo, stuck)
+    crew.hand_in(["Open the vent", "Shut the red valve"])
+    expect not crew.ann.open_tab("/routines/{crew.id}").is_visible("Arrange the trial")
+
+    expect crew.ann.send(Server.history.fresh_testers(crew.id))
+      == FreshTesters { count: 1, choices: [] }
+
+    tab = crew.sam.open_tab("/routines/{crew.id}")
+    expect tab.texts(css("option")) == ["Choose a tester", "Cy"] and tab.is_visible("1 tester left")
+    tab.type("Tester", "Cy")
+    tab.click("Arrange the trial")
+    expect tab.is_visible("Cy is testing version 2.")
+
+    crew.carry_out(crew.cy, all_clear)
+    crew.sam.send(Server.supervising.set_aside(crew.card(crew.cy), "Nobody watched."))
+    tab.reload()
+    expect tab.has_text(css(".next-move"), "There's no apprentice left who can test this.")
+    expect tab.is_visible("No confirmed trial") and not tab.is_visible("Clear to Cy")
+  })
+}
+
+test "a tester can't open the routine's record, or another tester's trial" {
+  with_crew(crew => {
+    crew.hand_in(two_steps)
+    crew.run_trial(crew.bo, stuck)
+    crew.arrange(crew.cy)
+    for other in [crew.bo, crew.cy, hire("Kit", :crew)] {
+      expect other.send(Server.history.record(crew.id)) fails e and e.kind is :not_found
+      expect other.send(Server.history.fresh_testers(crew.id)) fails e and e.kind is :not_found
+    }
+
+    expect crew.cy.send(Server.trials.sheet(crew.id, crew.bo.id)) fails e and e.kind is :not_found
+  })
+}

@@ -4,11 +4,15 @@ import server/backend { Tx, User }
 import server/private_rows { Private }
 import ../share/wording { Note, Step, Wording }
 import ./access
+import ./account { name_of }
 import ./progress
 import ./state { Routine, State, Version }
 
+// A place where a tester needed help. `step` is as it was worded for them.
+pub data Snag { step: Step, tester: Text, note: Note }
+
 // What the author has in front of them as they write version `number`.
-pub data Desk { title: Text, brief: Text, number: Int, wording: Wording }
+pub data Desk { title: Text, brief: Text, number: Int, wording: Wording, snags: List<Snag> }
 
 export query desk(user: User, db: State, id: Text) -> Desk {
   routine = access.routine_to_write(db, user, id)
@@ -17,6 +21,7 @@ export query desk(user: User, db: State, id: Text) -> Desk {
     brief: routine.details.brief,
     number: progress.latest_version(db, id) + 1,
     wording: current_draft(db, user, id),
+    snags: latest_snags(db, user, id),
   }
 }
 
@@ -28,6 +33,24 @@ fn current_draft(db: State, user: User, id: Str) -> Wording {
 
 fn latest_wording(db: State, user: User, id: Str) -> Wording? {
   access.wording(db, user, id, progress.latest_version(db, id))
+}
+
+// Where testers got stuck, in the confirmed trials of the latest version.
+fn latest_snags(db: State, user: User, id: Str) -> List<Snag> {
+  tested = latest_wording(db, user, id) else return []
+  var snags = List<Snag>()
+  for (tester_id, trial) in progress.trials(db, id) {
+    if trial.version != progress.latest_version(db, id) or trial.status is not :confirmed {
+      continue
+    }
+
+    for index, mark in trial.marks {
+      :needed_help(note) = mark else continue
+      snags.push(Snag { step: tested.steps[index], tester: name_of(db, tester_id), note })
+    }
+  }
+
+  snags
 }
 
 // allow(mass-assignment): the author sets all of a Wording.

@@ -1,6 +1,6 @@
 import test_tabs { css }
 import server/scenarios { kill, start }
-import ./crew { with_crew, words }
+import ./crew { stuck, two_steps, with_crew, words }
 
 with scenarios
 
@@ -102,5 +102,26 @@ test "a step that's too long is explained, and an empty draft can't be handed in
     tab.type("Step 1", "")
     tab.click("Save and read it through")
     expect tab.is_visible("Write at least one step first.") and tab.is_disabled("Hand in version 1")
+  })
+}
+
+test "a tester's note stays beside its step while the author revises" with test_tabs {
+  with_crew(crew => {
+    crew.hand_in(two_steps)
+    crew.run_trial(crew.bo, stuck)
+    tab = crew.ann.open_tab("/routines/{crew.id}")
+    tab.click("Revise the steps")
+    expect tab.texts(css(".step-editors > li")).map(it => it.contains("Which valve?"))
+      == [false, true]
+    tab.click("Remove step 1")
+    tab.type("Step 1", "Shut the red valve")
+    expect tab.is_visible("Bo needed help: Which valve?")
+      and tab.is_visible("It said: “Shut the valve”")
+
+    tab.click("Save and read it through")
+    tab.type("What did you change?", "Named the valve.")
+    tab.click("Hand in version 2")
+    expect tab.is_visible("What changed: Named the valve.")
+    expect crew.ann.send(Server.writing.desk(crew.id)).snags.is_empty()
   })
 }

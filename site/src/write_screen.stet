@@ -6,8 +6,9 @@ import router
 import extra/sortable { Sortable }
 import widgets/toasts
 import ../../share/wording { Step, Wording, max_steps, step_id_limit }
-import ../../src/writing
+import ../../src/writing { Snag }
 import ./layout { Shell }
+import ./mark_views { MarkNote }
 
 view WriteScreen(id: Text) at "/routines/{id}/write" in Shell {
   live desk = await Server.writing.desk(id)
@@ -45,7 +46,7 @@ view WriteScreen(id: Text) at "/routines/{id}/write" in Shell {
         placeholder="Tools, keys, safety gear, and who to tell"
       ></textarea>
     </label>
-    <StepList wording={edit @draft}/>
+    <StepList wording={edit @draft} snags={@desk.snags}/>
     <drafts.Autosave name="steps"/>
     <footer>
       <button on.click={@wants_review = false}>"Save draft"</button>
@@ -57,7 +58,7 @@ view WriteScreen(id: Text) at "/routines/{id}/write" in Shell {
 // A step's place in the draft, which is all that the sortable list needs to know of it.
 data Slot { id: Int, index: Size }
 
-view StepList(edit wording: Draft<Wording>) {
+view StepList(edit wording: Draft<Wording>, snags: [Snag]) {
   live slots = List.filled_by(@wording.steps.size, index => Slot {
     id: @wording.steps[index].id.value() else 0,
     index,
@@ -87,6 +88,7 @@ view StepList(edit wording: Draft<Wording>) {
       <StepFields
         step={edit @wording.steps[slot.index]}
         slot={slot}
+        snags={snags.filter(snag => snag.step.id == slot.id)}
         on.remove={_ = @wording.steps.remove(slot.index)}
       />
     }
@@ -96,7 +98,7 @@ view StepList(edit wording: Draft<Wording>) {
   </button>
 }
 
-view StepFields(edit step: Draft<Step>, slot: Slot, on.remove) {
+view StepFields(edit step: Draft<Step>, slot: Slot, snags: [Snag], on.remove) {
   live number = slot.index + 1
   var wants_caution = false
 
@@ -113,6 +115,12 @@ view StepFields(edit step: Draft<Step>, slot: Slot, on.remove) {
       ></textarea>
     }
     <textarea id="step-{slot.id}" aria-label="Step {@number}" value={edit @step.text}></textarea>
+    for index, snag in snags key index {
+      <MarkNote tester={snag.tester} mark={:needed_help(snag.note)}/>
+    }
+    if snags.first() is some(snag) and snag.step.text != @step.text.text() {
+      <small class="muted">"It said: “{snag.step.text}”"</small>
+    }
     <div class="row step-tools">
       if not @wants_caution and @step.caution.text().is_empty() {
         <button

@@ -70,5 +70,6 @@ const only_for_seniors: List<Text> = [
   "/_calls/people/*",
   "/_calls/apprentices/*",
   "/_calls/routines/assign",
+  "/_calls/managing/*",
   "/_calls/supervising/*",
 ]

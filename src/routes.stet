@@ -6,6 +6,7 @@ import ./account_mail
 import ./apprentices
 import ./handbook
 import ./history
+import ./managing
 import ./people
 import ./reset
 import ./routines
@@ -27,6 +28,7 @@ pub fn add(edit router: backend.Router) {
   apprentices.add_routes(edit router)
   handbook.add_routes(edit router)
   history.add_routes(edit router)
+  managing.add_routes(edit router)
   routines.add_routes(edit router)
   people.add_routes(edit router)
   reset.add_routes(edit router)

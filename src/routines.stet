@@ -71,23 +71,34 @@ export mutation assign(
 }
 
 // With two routines of one name, the crew couldn't tell which to follow.
-fn check_title(db: State, id: Str, title: Str) {
-  for row in db.routines.all() {
-    other = row.value()
-    is_same = unicode.name_key(other.details.title) == unicode.name_key(title)
-    if is_same and row.key() != id and not other.is_retired {
-      fail calls.invalid("Another routine already has that name.", field: "title")
-    }
+pub fn check_title(db: State, id: Str, title: Str) {
+  others = db.routines.all().keys().filter(other_id => other_id != id)
+  taken = others.flat_map(other_id => titles_in_use(db, other_id))
+  if taken.any(other => unicode.name_key(other) == unicode.name_key(title)) {
+    fail calls.invalid("Another routine already has that name.", field: "title")
   }
 }
 
-fn check_due(due: time.Date?, now: Moment) {
+// A routine that has been renamed can still be in the handbook, or get there, under an old title.
+pub fn titles_in_use(db: State, id: Str) -> List<Text> {
+  routine = db.routines.get(id) else return []
+  if routine.is_retired { return [] }
+  var titles: List<Text> = [routine.details.title]
+  latest = progress.latest_version(db, id)
+  for number in [latest, db.handbook.get(id)?.version else latest] {
+    if db.versions.get((id, number)) is some(version) { titles.push(version.title) }
+  }
+
+  titles
+}
+
+pub fn check_due(due: time.Date?, now: Moment) {
   if has_passed(due, now) {
     fail calls.invalid("That date has already passed.", field: "due")
   }
 }
 
-fn check_author(db: State, tx: Tx, id: Str, author_id: Str) {
+pub fn check_author(db: State, tx: Tx, id: Str, author_id: Str) {
   if not apprentices.is_active(tx.members.get(author_id)) {
     fail calls.invalid("Choose one of the apprentices.", field: "author_id")
   }

@@ -124,9 +124,10 @@ pub fn authors_never_confirm(before: State, after: State, user_id: Str) -> Bool 
 
 // ## The handbook
 
-pub fn passes_are_earned(before: State, after: State) -> Bool {
+// A senior may take a procedure out, but nobody can put one in without its trial.
+pub fn passes_are_earned(before: State, after: State, rank: Int) -> Bool {
   after.handbook.all_changes(before.handbook, (id, _, new_pass) => {
-    pass = new_pass else return false
+    pass = new_pass else return roles.is_senior(rank)
     trial = after.trials.get((id, pass.tester_id)) else return false
     trial.version == pass.version
       and trial.status is :confirmed

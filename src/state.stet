@@ -189,7 +189,7 @@ pub State is saved_state.Stored {
 
     kept_earned = tx.keeps_rule(
       "only a confirmed, all-clear trial passes a version",
-      rules.passes_are_earned(before, after),
+      rules.passes_are_earned(before, after, tx.role),
     )
     proved require kept_earned
 

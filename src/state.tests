@@ -31,13 +31,14 @@ const blank: List<Mark> = [:unmarked, :unmarked]
 const stuck: List<Mark> = [:clear, :needed_help("Which valve?")]
 
 // Returns the name of the rule that the edit breaks, or "". It starts from two versions and a
-// draft by Ann, and Bo's trial.
+// draft by Ann, Bo's trial, and another routine that's in the handbook.
 fn broken_rule(user_id: Str, bos: Trial = trial(:handed_in), make_edit: fn(edit State)) -> Text {
   var before = State {}
   before.routines.insert("r", routine_by("ann", past_authors: ["di"]))
   before.drafts.insert("r", Private("ann", Wording {}))
   for number in 1..=2 { before.versions.insert(("r", number), version_by("ann")) }
   before.trials.insert(("r", "bo"), bos)
+  before.handbook.insert("other", Pass { version: 1, tester_id: "cy" })
 
   role = if user_id == "sam" or user_id.ends_with(" promoted") {
     Role.senior
@@ -149,4 +150,9 @@ test "a version is in the handbook just when a confirmed trial marks every step 
   unconfirmed = Pass { version: 1, tester_id: "bo" }
   expect broken_rule("sam", db => db.handbook.put("r", unconfirmed)).contains("all-clear")
   expect trial_rule("sam", trial(:handed_in), trial(:confirmed)).contains("goes in the handbook")
+}
+
+test "only a senior takes a procedure out of the handbook" {
+  expect broken_rule("sam", db => db.handbook.remove("other")) == ""
+  expect broken_rule("ann", db => db.handbook.remove("other")).contains("all-clear")
 }

@@ -1,11 +1,13 @@
 // The forms in which a senior says what a routine is, and who will write it.
+import calls
 import editing { Draft }
 import widgets/dialog
 import widgets/toasts
 import ../../share/assignment { Area, Details }
 import ../../src/apprentices
 import ./layout { Field }
-import ../../src/routines
+import ../../src/managing
+import ../../src/routines { Summary }
 
 pub view AssignDialog(on.close) {
   var draft = Draft<Details>.blank()
@@ -26,6 +28,51 @@ pub view AssignDialog(on.close) {
       <footer>
         <button type="button" on.click={on.close()}>"Cancel"</button>
         <button class="primary">"Assign"</button>
+      </footer>
+    </form>
+  </dialog.Dialog>
+}
+
+pub view DetailsDialog(id: Str, details: Details, on.close) {
+  var draft = Draft.of(details)
+
+  <dialog.Dialog aria-label="Details" on.close={on.close()}>
+    <form
+      edits={edit @draft}
+      key={id}
+      on.submit={
+        await Server.managing.change_details(id, form)
+        on.close()
+      }
+    >
+      <h2>"This routine's details"</h2>
+      <DetailFields details={edit @draft}/>
+      <footer>
+        <button type="button" on.click={on.close()}>"Cancel"</button>
+        <button class="primary">"Save"</button>
+      </footer>
+    </form>
+  </dialog.Dialog>
+}
+
+pub view ReassignDialog(summary: Summary, on.close) {
+  live decision = calls.deciding_on(summary)
+
+  <dialog.Dialog aria-label="Another author" on.close={on.close()}>
+    <form
+      on.submit={
+        await Server.managing.reassign(@decision.seen, form)
+        on.close()
+      }
+    >
+      <h2>"Who takes over from {summary.author}?"</h2>
+      <p>
+        "They'll start from the latest version. A draft that hasn't been handed in is discarded."
+      </p>
+      <AuthorField/>
+      <footer>
+        <button type="button" on.click={on.close()}>"Cancel"</button>
+        <button class="primary">"Reassign"</button>
       </footer>
     </form>
   </dialog.Dialog>

@@ -3,6 +3,7 @@ import locale
 import ../../src/history { FreshTesters, Record }
 import ./badges { StageBadge }
 import ./layout { Shell }
+import ./manage_menu { ManageMenu }
 import ./mark_views { MarkStrip }
 import ./next_move { NextMove }
 import ./version_tabs { VersionTabs }
@@ -22,6 +23,7 @@ view RecordScreen(id: Text) at "/routines/{id}" in Shell {
       </p>
     </hgroup>
     <StageBadge summary={@summary}/>
+    if @record.may_manage { <ManageMenu record={@record}/> }
   </header>
   <NextMove record={@record} testers={@testers}/>
   <div class="record">

@@ -7,7 +7,7 @@
   --font-size: 16px;
   --font-heading: Charter, "Bitstream Charter", "Iowan Old Style", Georgia, serif;
   --radius: 10px;
-  --night: #0b2a3c;
+  --winter-sky: linear-gradient(140deg, #0b2a3c 30%, #0b5f86 78%, #23858a);
   --clear: light-dark(#15693f, #74d6a0);
   --clear-wash: light-dark(#e7f6ed, #12301f);
   --stuck: light-dark(#8a4a00, #f5bd66);
@@ -133,6 +133,16 @@ p.caution svg { flex: none; margin-top: 0.2rem }
   .record { grid-template-columns: minmax(0, 1fr) 18rem }
 }
 
+/* ## Today */
+
+.greeting { padding: clamp(1.25rem, 4vw, 2.25rem); border-radius: calc(var(--radius) * 1.5); background: var(--winter-sky) }
+.greeting h1, .greeting p { color: white }
+.tasks { display: grid; gap: 0.6rem; padding: 0; list-style: none }
+.tasks:not(:has(li)) { display: none }
+.tasks li { display: flex; flex-wrap: wrap; align-items: center; gap: 0.6rem 1rem; margin: 0; padding-block: 0.9rem }
+.tasks li > div { flex: 1 1 16rem }
+.tasks strong { font: 700 1.15rem/1.3 var(--font-heading) }
+
 /* ## Signing in */
 
 .welcome {
@@ -143,7 +153,7 @@ p.caution svg { flex: none; margin-top: 0.2rem }
   gap: 2rem 5rem;
   min-height: 100dvh;
   padding: 1.5rem;
-  background: linear-gradient(165deg, var(--night) 35%, #0b5f86 80%, #2c9a9a);
+  background: var(--winter-sky);
 }
 .welcome > :first-child { max-width: 28rem; color: white }
 .welcome > :first-child svg { width: 3rem; height: 3rem; color: #8fdcf0 }

@@ -74,6 +74,11 @@ pub fn trial(db: State, user: User, id: Str, tester_id: Str) -> Trial {
   db.trials.get((id, tester_id)) else fail calls.not_found(no_trial)
 }
 
+// The trials in which the user is the tester, each with its routine's id.
+pub fn own_trials(db: State, user: User) -> List<(Text, Trial)> {
+  db.routines.all().keys().filter_map(id => (id, try db.trials.get((id, user.id))))
+}
+
 pub fn trial_to_begin(db: State, user: User, id: Str) -> Trial {
   own = trial(db, user, id, user.id)
   if roles.with_rank(user.role) is not :apprentice {

@@ -47,8 +47,7 @@ export query record(user: User, db: State, now: Now, id: Text) -> Record {
     versions: db.versions.all()
       .under(id)
       .map(row => tried_version(db, user, id, row.key().1, row.value())),
-    open_trial: progress.open_trial(db, id)
-      .map(((tester_id, trial)) => Report(db, id, tester_id, trial)),
+    open_trial: trials.open_report(db, id),
     may_write: access.may_write(user, routine),
     may_manage: access.may_manage(user),
     may_arrange: access.may_manage(user)

@@ -5,6 +5,7 @@ import ../share/marks { Mark, Status }
 import ../share/wording { Wording }
 import ./access
 import ./account { name_of }
+import ./progress
 import ./state { State, Trial }
 
 // All that a decision about a trial rests on. The page passes it back, so that nobody hands in or
@@ -38,6 +39,11 @@ pub fn Report.new(db: State, routine_id: Str, tester_id: Str, trial: Trial) -> R
     at: trial.closing?.at else trial.arranged_at,
     senior_note: trial.senior_note,
   }
+}
+
+pub fn open_report(db: State, id: Str) -> Report? {
+  (tester_id, trial) = try progress.open_trial(db, id)
+  Report(db, id, tester_id, trial)
 }
 
 // `wording` is none for a tester who hasn't begun.

@@ -36,9 +36,10 @@ pub view Shell(children: view()) in Layout {
     <header>
       <a class="brand" href="/"><Icon name={icons.droplets}/>"Can Someone Else Follow It"</a>
       <nav>
-        <NavLink section="routines"><Icon name={icons.clipboard_list}/>"Routines"</NavLink>
+        <NavLink section=""><Icon name={icons.sunrise}/>"Today"</NavLink>
         <NavLink section="handbook"><Icon name={icons.book_open}/>"Handbook"</NavLink>
         if @me.is_senior {
+          <NavLink section="routines"><Icon name={icons.clipboard_list}/>"Routines"</NavLink>
           <NavLink section="people"><Icon name={icons.users}/>"People"</NavLink>
         }
       </nav>

@@ -1,0 +1,50 @@
+// What's waiting for the person who is signed in.
+import time
+import server/backend { Now, User }
+import ../share/stage { Stage }
+import ./access
+import ./progress
+import ./routines { Summary, summarize }
+import ./state { Routine, State }
+import ./trials { Report }
+
+pub type Duty = confirm | supervise | arrange | revise | write | chase
+
+// `trial` is the routine's open one.
+pub data Task { duty: Duty, summary: Summary, trial: Report? }
+
+// Those that keep someone else waiting come first, and then those that are due soonest.
+export query tasks(user: User, db: State, now: Now) -> List<Task> {
+  access.routines(db, user)
+    .filter_map(((id, routine)) => task_for(db, user, now, id, routine))
+    .sorted_by(it => (Int(it.duty), it.summary.due is none, it.summary.due else time.date(now)))
+}
+
+fn task_for(db: State, user: User, now: Moment, id: Str, routine: Routine) -> Task? {
+  summary = summarize(db, now, id, routine)
+  duty = try duty_of(summary.stage, access.may_write(user, routine), summary.is_overdue)
+  Task { duty, summary, trial: trials.open_report(db, id) }
+}
+
+// Anyone who sees a routine and isn't its author is a senior.
+table duty_of(stage: Stage, is_author: Bool, is_overdue: Bool) -> Duty? {
+  :writing      | true  | _    => :write
+  :revising     | true  | _    => :revise
+  :writing      | false | true => :chase
+  :needs_tester | false | _    => :arrange
+  :in_trial     | false | _    => :supervise
+  :to_confirm   | false | _    => :confirm
+  _             | _     | _    => none
+}
+
+pub data OwnTrial { title: Text, report: Report }
+
+// The trials in which the user is the tester, newest first.
+export query own_trials(user: User, db: State) -> List<OwnTrial> {
+  own = access.own_trials(db, user).map(((id, trial)) => OwnTrial {
+    title: db.versions.get((id, trial.version))?.title else panic("a version is never removed"),
+    report: Report(db, id, user.id, trial),
+  })
+
+  own.sorted_by(it => it.report.at).reversed()
+}

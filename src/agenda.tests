@@ -1,0 +1,78 @@
+import test_tabs { css }
+import time
+import server/scenarios { wait }
+import ../share/assignment { Details }
+import ./crew { Crew, all_clear, stuck, two_steps, with_crew }
+
+with scenarios
+
+// What Sam, Ann and Bo are each asked to do.
+fn cards(crew: Crew) -> List<Text> {
+  [crew.sam, crew.ann, crew.bo].map(person => {
+    tab = person.open_tab("/")
+    shown = tab.texts(css(".tasks p")).join(" ")
+    tab.close()
+    shown
+  })
+}
+
+test "at each stage, the routine is on the list of whoever has to act" with test_tabs {
+  with_crew(crew => {
+    expect cards(crew) == ["", "Write up what you were taught.", ""]
+    crew.hand_in(two_steps)
+    expect cards(crew) == ["Ann has handed in version 1.", "", ""]
+    crew.arrange(crew.bo)
+    expect cards(crew) == ["Bo is testing Ann's steps.", "", "Sam has asked you to test this."]
+    crew.carry_out(crew.bo, stuck)
+    expect cards(crew) == ["Bo has handed in their marks.", "", ""]
+
+    tab = crew.sam.open_tab("/")
+    for label in ["Check the marks", "Confirm the trial", "Yes, confirm"] { tab.click(label) }
+    expect cards(crew) == ["", "Version 1 has come back to you.", ""]
+    crew.hand_in(["Open the vent", "Shut the red valve"])
+    crew.run_trial(crew.cy, all_clear)
+    expect cards(crew) == ["", "", ""]
+    expect crew.ann.open_tab("/").texts(css(".own-routines li")) == ["Bleed the loop Passed"]
+    expect crew.bo.open_tab("/").texts(css(".own-trials li"))
+      == ["Bleed the loop 1 clear, 1 needed help · Mar 1, 2027 Confirmed"]
+  })
+}
+
+test "the soonest write-up comes first, and a senior hears of a late one" with test_tabs {
+  with_crew(crew => {
+    for (title, day) in [("Later", "2027-03-20"), ("Sooner", "2027-03-02")] {
+      _ = crew.sam.send(
+        Server.routines.assign(Details { title, due: time.Date.parse(day) }, crew.ann.id)
+      )
+    }
+
+    wait(72h)
+    ann = crew.ann.open_tab("/")
+    expect ann.texts(css(".tasks strong")) == ["Sooner", "Later", "Bleed the loop"]
+    expect ann.is_visible("3 things are waiting for you.")
+    expect crew.sam.open_tab("/").texts(css(".tasks li"))
+      == ["Sooner Ann hasn't handed it in. Was due Mar 2, 2027 Open"]
+  })
+}
+
+test "a senior's figures count a routine that's being revised in the handbook too" with test_tabs {
+  with_crew(crew => {
+    for title in ["One", "Two"] {
+      _ = crew.sam.send(Server.routines.assign(Details { title }, crew.bo.id))
+    }
+
+    crew.hand_in(two_steps)
+    crew.run_trial(crew.bo, all_clear)
+    crew.hand_in(["Open the new vent", "Shut the valve"])
+    tab = crew.sam.open_tab("/")
+    expect tab.texts(css(".stats dd")) == ["2", "1", "0", "1"]
+    crew.arrange(crew.cy)
+    crew.carry_out(crew.cy, stuck)
+    tab.reload()
+    expect tab.texts(css(".stats dd")) == ["2", "0", "1", "1"]
+    crew.confirm(crew.cy)
+    tab.reload()
+    expect tab.texts(css(".stats dd")) == ["3", "0", "0", "1"]
+    expect tab.texts(css(".entry-cards strong")) == ["Bleed the loop"]
+  })
+}

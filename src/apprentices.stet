@@ -1,7 +1,9 @@
 // The apprentices, who are the only people that can be asked to write or to test.
+import fields
 import server/backend { Staff }
 import server/members { Member, Members }
 import ./account { name_of }
+import ./progress
 import ./roles
 import ./state { database, State }
 
@@ -21,3 +23,44 @@ pub fn active(db: State, everyone: Members) -> List<Apprentice> {
 }
 
 export query list(_: Staff) -> List<Apprentice> { active(database.state(), database.members()) }
+
+pub data PassedRoutine { key id: Text, title: Text }
+
+// `tested` counts their confirmed trials of other people's routines.
+pub data Standing {
+  id: Text,
+  name: Text,
+  in_progress: Int = 0,
+  tested: Int = 0,
+  passed: List<PassedRoutine> = [],
+}
+
+pub Standing is fields.Fields
+
+export query standings(_: Staff) -> List<Standing> {
+  db = database.state()
+  active(db, database.members()).map(apprentice => standing_of(db, apprentice))
+}
+
+fn standing_of(db: State, apprentice: Apprentice) -> Standing {
+  var standing = Standing { id: apprentice.id, name: apprentice.name }
+  for (id, routine) in db.routines.all().to_list() {
+    if routine.author_id == apprentice.id and progress.stage_of(db, id) is not :passed | :retired {
+      standing.in_progress += 1
+    }
+
+    if db.trials.get((id, apprentice.id))?.status == :confirmed { standing.tested += 1 }
+    if has_passed(db, id, apprentice.id) {
+      standing.passed.push(PassedRoutine { id, title: routine.details.title })
+    }
+  }
+
+  standing
+}
+
+// A pass is theirs for good, even if the routine is later retired or given to someone else.
+fn has_passed(db: State, id: Str, author_id: Str) -> Bool {
+  progress.trials(db, id).any(((_, trial)) => {
+    trial.is_pass() and db.versions.get((id, trial.version))?.author_id() == author_id
+  })
+}

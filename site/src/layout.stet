@@ -40,6 +40,7 @@ pub view Shell(children: view()) in Layout {
         <NavLink section="handbook"><Icon name={icons.book_open}/>"Handbook"</NavLink>
         if @me.is_senior {
           <NavLink section="routines"><Icon name={icons.clipboard_list}/>"Routines"</NavLink>
+          <NavLink section="apprentices"><Icon name={icons.hard_hat}/>"Apprentices"</NavLink>
           <NavLink section="people"><Icon name={icons.users}/>"People"</NavLink>
         }
       </nav>

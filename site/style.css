@@ -7,6 +7,7 @@
   --font-size: 16px;
   --font-heading: Charter, "Bitstream Charter", "Iowan Old Style", Georgia, serif;
   --radius: 10px;
+  --spacing: 4.5px;
   --winter-sky: linear-gradient(140deg, #0b2a3c 30%, #0b5f86 78%, #23858a);
   --clear: light-dark(#15693f, #74d6a0);
   --clear-wash: light-dark(#e7f6ed, #12301f);
@@ -17,13 +18,17 @@
 }
 
 main { overflow-wrap: anywhere }
+main > section { border-top: 1px solid var(--border) }
 table { overflow-wrap: normal }
+:is(.step-body, .next-move, .action-bar, .tally, .reading, .record .stack) > p { max-width: none; margin: 0 }
 .reading { width: 100%; max-width: 48rem; margin-inline: auto }
+.reading > form, main > form.card { max-width: none }
 .eyebrow { color: var(--primary-text); font-size: 0.8rem; font-weight: 600; letter-spacing: 0.06em; text-transform: uppercase }
 .note { padding: 0.25rem 1rem; border-inline-start: 3px solid var(--primary); white-space: pre-line }
-.badges { --gap: 0.5rem }
+.badges { --gap: 0.5rem; flex-wrap: wrap }
+.badges a { height: auto; white-space: normal; text-decoration: none }
 .field-pair { --column-width: 10rem; --gap: 1rem }
-.password-form { max-width: 28rem }
+main > form.password-form { max-width: 28rem }
 
 /* ## Steps */
 
@@ -51,15 +56,17 @@ p.caution svg { flex: none; margin-top: 0.2rem }
 
 /* ## Writing */
 
-.step-editors > li { align-items: start; gap: 0.5rem }
-.step-editors textarea { min-height: 2.75rem }
+.step-editors > li { align-items: start; gap: 0.5rem; padding-block: 0.75rem 0.4rem }
+.step-editors textarea { min-height: 2.5rem; resize: none }
+.step-editors label { color: var(--caution); font-size: 0.9rem }
 .step-editors .step-body { gap: 0.35rem }
 .step-tools { --gap: 0 }
 .step-tools button { color: var(--muted-foreground) }
-.add-step { width: 100%; border-style: dashed }
+.add-step { width: 100% }
 
 /* ## The handbook */
 
+main > input[type=search] { width: 100%; max-width: 32rem; height: 2.75rem }
 .chapter { display: flex; align-items: center; gap: 0.6rem }
 .chapter svg { color: var(--primary-text) }
 .entry-cards {
@@ -78,6 +85,8 @@ p.caution svg { flex: none; margin-top: 0.2rem }
 .step > input[type=checkbox] { flex: none; width: 1.9rem; height: 1.9rem; margin: 0 }
 .step.done .step-text { color: var(--muted-foreground) }
 .step.done .step-number { background: var(--muted); color: var(--muted-foreground) }
+.action-bar button { min-height: 2.75rem }
+.action-bar .row button { flex-grow: 1 }
 .action-bar {
   display: flex;
   flex-wrap: wrap;
@@ -121,7 +130,8 @@ p.caution svg { flex: none; margin-top: 0.2rem }
 
 /* ## A routine's record */
 
-.next-move { display: flex; flex-wrap: wrap; align-items: center; gap: 0.75rem; border-inline-start: 4px solid var(--primary) }
+.next-move { display: flex; flex-wrap: wrap; align-items: center; gap: 0.75rem; margin-bottom: 1.75rem }
+.next-move form > div { min-width: 11rem }
 .next-move > :first-child { flex: 1 1 18rem; font-size: 1.1rem }
 .next-move > .alert { flex-basis: 100% }
 .record { display: grid; gap: 2rem 3.5rem; align-items: start; grid-template-columns: minmax(0, 1fr) }
@@ -137,10 +147,12 @@ p.caution svg { flex: none; margin-top: 0.2rem }
 
 .greeting { padding: clamp(1.25rem, 4vw, 2.25rem); border-radius: calc(var(--radius) * 1.5); background: var(--winter-sky) }
 .greeting h1, .greeting p { color: white }
-.tasks { display: grid; gap: 0.6rem; padding: 0; list-style: none }
+.tasks { display: grid; gap: 0.6rem; margin-bottom: 2rem; padding: 0; list-style: none }
 .tasks:not(:has(li)) { display: none }
 .tasks li { display: flex; flex-wrap: wrap; align-items: center; gap: 0.6rem 1rem; margin: 0; padding-block: 0.9rem }
 .tasks li > div { flex: 1 1 16rem }
+.own-routines li { flex-wrap: wrap }
+.own-routines li > div { flex: 1 1 14rem }
 .tasks strong { font: 700 1.15rem/1.3 var(--font-heading) }
 
 /* ## Signing in */

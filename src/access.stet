@@ -18,6 +18,10 @@ pub fn routines(db: State, user: User) -> List<(Text, Routine)> {
   db.routines.all().to_list().filter(((_, routine)) => may_follow(user, routine))
 }
 
+pub fn may_see_record(db: State, user: User, id: Str) -> Bool {
+  db.routines.get(id) is some(found) and may_follow(user, found)
+}
+
 pub fn routine(db: State, user: User, id: Str) -> Routine {
   if db.routines.get(id) is some(found) and may_follow(user, found) { return found }
   fail calls.not_found("That routine doesn't exist, or isn't assigned to you.")
@@ -69,8 +73,7 @@ pub fn tester_refusal(db: State, id: Str, routine: Routine, person_id: Str) -> S
 const no_trial = "That trial has been called off, or isn't yours."
 
 pub fn trial(db: State, user: User, id: Str, tester_id: Str) -> Trial {
-  may_see = tester_id == user.id or (db.routines.get(id) is some(found) and may_follow(user, found))
-  if not may_see { fail calls.not_found(no_trial) }
+  if tester_id != user.id and not may_see_record(db, user, id) { fail calls.not_found(no_trial) }
   db.trials.get((id, tester_id)) else fail calls.not_found(no_trial)
 }
 

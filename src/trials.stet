@@ -54,6 +54,7 @@ pub data Sheet {
   report: Report,
   is_tester: Bool,
   may_supervise: Bool,
+  may_see_record: Bool,
 }
 
 export query sheet(user: User, db: State, id: Text, tester_id: Text) -> Sheet {
@@ -66,6 +67,7 @@ export query sheet(user: User, db: State, id: Text, tester_id: Text) -> Sheet {
     report: Report(db, id, tester_id, trial),
     is_tester: user.id == tester_id,
     may_supervise: access.may_supervise(db, user, id, tester_id, trial),
+    may_see_record: access.may_see_record(db, user, id),
   }
 }
 

@@ -67,6 +67,8 @@ test "an author writes, reorders and removes steps, and hands them in" with test
 
     tab.click("Add a caution to step 3")
     tab.type("Caution for step 3", "It's hot")
+    tab.click("Remove step 1")
+    tab.click("Undo")
     tab.click("Remove step 2")
     tab.press_in("Move step 2", "space")
     tab.press("up")

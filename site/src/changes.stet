@@ -18,9 +18,13 @@ fn paragraphs(wording: Wording) -> List<Paragraph> {
     all.push(Paragraph { spans: [Span { text: "Before you start: {wording.needs}" }] })
   }
 
-  for step in wording.steps {
-    caution = if step.caution.is_empty() { "" } else { "Caution: {step.caution} — " }
-    all.push(Paragraph { kind: :numbered(1), spans: [Span { text: "{caution}{step.text}" }] })
+  for index, step in wording.steps {
+    caution = if step.caution.is_empty() { "" } else { "Caution: {step.caution}\n" }
+    all.push(Paragraph {
+      kind: :other("Step"),
+      label: "{index + 1}.",
+      spans: [Span { text: "{caution}{step.text}" }],
+    })
   }
 
   all

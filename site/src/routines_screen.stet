@@ -44,8 +44,7 @@ view RoutineTable(summaries: List<Summary>) {
     data_table.column("stage", "Stage", options: @stages),
     data_table.column("latest_version", "Version"),
   ]
-  live table =
-    data_table.table(summaries, summary => summary.id, @columns, default_sort: "stage,title")
+  live table = data_table.table(summaries, summary => summary.id, @columns, default_sort: "stage")
 
   <data_table.DataTable table={@table} label="Routines">
     view cell(summary, field) {

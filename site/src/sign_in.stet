@@ -46,7 +46,7 @@ view SignInForm() {
         if @is_joining { "Back" } else { "Create an account" }
       </button>
     } else {
-      <small class="muted">"New to the crew? Ask a senior operator to invite you."</small>
+      <small class="muted">"New to the crew? Ask a senior to invite you."</small>
     }
   </div>
 }

@@ -16,6 +16,9 @@ view TrialScreen(id: Text, tester_id: Text) at "/trials/{id}/{tester_id}" in She
 
   <title>"Trial: {@sheet.title}"</title>
   <article class="reading stack">
+    if @sheet.may_see_record {
+      <nav><a href="/routines/{id}">"← All versions and trials"</a></nav>
+    }
     <hgroup>
       <p class="eyebrow">"Trial of version {@card.version} · {@card.status.label}"</p>
       <h1>{@sheet.title}</h1>

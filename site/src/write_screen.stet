@@ -75,6 +75,16 @@ view StepList(edit wording: Draft<Wording>, snags: [Snag]) {
     @wording.steps.insert(to, step)
   }
 
+  action remove_step(index: Size) {
+    overlap if running
+
+    step = @wording.steps.remove(index)
+    if step.text.text().is_blank() and step.caution.text().is_blank() { return }
+    if await toasts.show_with_button("Step {index + 1} was removed.", "Undo") {
+      @wording.steps.insert(min(index, @wording.steps.size), step)
+    }
+  }
+
   <Sortable
     class="step-editors"
     items={@slots}
@@ -89,7 +99,7 @@ view StepList(edit wording: Draft<Wording>, snags: [Snag]) {
         step={edit @wording.steps[slot.index]}
         slot={slot}
         snags={snags.filter(snag => snag.step.id == slot.id)}
-        on.remove={_ = @wording.steps.remove(slot.index)}
+        on.remove={remove_step(slot.index)}
       />
     }
   </Sortable>
@@ -105,14 +115,17 @@ view StepFields(edit step: Draft<Step>, slot: Slot, snags: [Snag], on.remove) {
   <span class="step-number">"{@number}"</span>
   <div class="step-body">
     if @wants_caution or not @step.caution.text().is_empty() {
-      <textarea
-        id="caution-{slot.id}"
-        class="caution"
-        aria-label="Caution for step {@number}"
-        placeholder="What could hurt someone, or freeze a line?"
-        value={edit @step.caution}
-        on.input={@wants_caution = true}
-      ></textarea>
+      <label>
+        "Caution"
+        <textarea
+          id="caution-{slot.id}"
+          class="caution"
+          aria-label="Caution for step {@number}"
+          placeholder="What could hurt someone, or freeze a line?"
+          value={edit @step.caution}
+          on.input={@wants_caution = true}
+        ></textarea>
+      </label>
     }
     <textarea id="step-{slot.id}" aria-label="Step {@number}" value={edit @step.text}></textarea>
     for index, snag in snags key index {

@@ -82,3 +82,14 @@ test "a routine is assigned once, even if it's sent again after a restart" {
     expect crew.bo.send(Server.routines.list()).size == 1
   })
 }
+
+test "a routine still names its author once their invitation is withdrawn" {
+  play(() => {
+    sam = hire("Sam", :senior)
+    sam.send(Server.people.invite("Di", "di@example.com", :apprentice))
+    di_id = sam.send(Server.apprentices.list())[0].id
+    _ = sam.send(Server.routines.assign(Details { title: "Test the chlorine" }, di_id))
+    sam.send(Server.people.withdraw(di_id))
+    expect sam.send(Server.routines.list())[0].author == "Di"
+  })
+}

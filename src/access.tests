@@ -1,17 +1,21 @@
+import calls { Edit, Seen }
 import server/access_test { Customer }
-import server/scenarios { anonymous }
+import server/scenarios { Reply, anonymous }
 import server/two_worlds
 import ../share/assignment { Details }
+import ../share/marks { Mark }
 import ./account { joined, signed_in }
-import ./crew { Crew, hire }
+import ./crew { Crew, hire, stuck, two_steps, words }
 import ./main { play }
 import ./people { invited }
 import ./routines
 import ./trials
+import ./writing
+import ./supervising
+import ./managing
 
-// This fails if a user can see or change what's another's, or use what's only for staff. It finds
-// each export by itself, so keep it when you replace the example. If the app is meant to share
-// something, list that here.
+// This fails if an apprentice can see or change what's another's, or use what's only for seniors.
+// It finds each export by itself.
 test "each route keeps users apart" with scenarios {
   set_time_limit(5m)
   access_test.run(play, set_up_users, [
@@ -22,9 +26,8 @@ test "each route keeps users apart" with scenarios {
   ])
 }
 
-// The test above lets a `:shared` route send anything. This one plays a scene twice, changing only
-// a secret, and fails if any route then sends an outsider something different. Copy it for each
-// thing that your app hides, such as a private title or a bid.
+// The test above lets a `:shared` route send anything. The next three each play a scene twice,
+// changing only a secret, and fail if any route then sends an outsider something different.
 test "only a senior can tell what a member's email address is" with scenarios {
   set_time_limit(5m)
   two_worlds.run(play, worlds => {
@@ -35,7 +38,50 @@ test "only a senior can tell what a member's email address is" with scenarios {
       () => admin.post_call(Server.people.invite("Ann", "ann@example.com", :apprentice)),
       () => admin.post_call(Server.people.invite("Ann", "amy@example.com", :apprentice)),
     )
+    expect bo.send(Server.managing.take_out_of_handbook("", 1)) fails e and e.kind is :forbidden
   })
+}
+
+test "not even a senior can tell what's in a draft" with scenarios {
+  set_time_limit(5m)
+  two_worlds.run(play, worlds => {
+    crew = Crew()
+    blank = crew.ann.send(Server.writing.desk(crew.id)).wording
+    _ = worlds.secretly(
+      owner: crew.ann.client,
+      outsiders: [crew.sam.client, crew.bo.client],
+      () => crew.ann.client.post_call(
+        Server.writing.save(crew.id, Edit.of(blank, words(two_steps)))
+      ),
+    )
+  })
+}
+
+test "a tester who hasn't begun can't tell what the steps say, or where others stuck"
+    with scenarios {
+  set_time_limit(5m)
+  two_worlds.run(
+    play,
+    worlds => {
+      crew = Crew()
+      _ = worlds.secretly_either(
+        owner: crew.ann.client,
+        outsiders: [crew.cy.client, hire("Kit", :crew).client],
+        () => write_and_try(crew, two_steps, stuck),
+        () => write_and_try(crew, ["Stop the pump", "Wait"], stuck.reversed()),
+      )
+      crew.arrange(crew.cy)
+      _ = crew.cy.send(Server.trials.sheet(crew.id, crew.cy.id))
+    },
+    except: ["POST /_calls/trials/begin"],
+  )
+}
+
+fn write_and_try(crew: Crew, steps: [Str], marks: [Mark]) -> Reply {
+  crew.hand_in(steps)
+  crew.arrange(crew.bo)
+  crew.carry_out(crew.bo, marks)
+  crew.sam.client.post_call(Server.supervising.confirm(crew.card(crew.bo)))
 }
 
 // This is called for each of two users, on one server. If the test can't make an export work, it
@@ -59,6 +105,24 @@ fn busy_crew(name: Str) -> Crew {
   (sam, ann) = (hire("senior-{name}", :senior), hire(name))
   id = sam.send(Server.routines.assign(Details { title: "Routine of {name}" }, ann.id))
   crew = Crew { sam, ann, bo: hire("bo-{name}"), cy: hire("cy-{name}"), id }
+  spare = Crew {
+    ..crew,
+    id: sam.send(Server.routines.assign(Details { title: "Spare of {name}" }, ann.id)),
+  }
+
+  for is_retired in [true, false] {
+    sam.send(Server.managing.set_retired(Seen.of(spare.summary()), is_retired))
+  }
+
+  bos = Crew {
+    ..crew,
+    ann: crew.bo,
+    id: sam.send(Server.routines.assign(Details { title: "Trial for {name}" }, crew.bo.id)),
+  }
+
+  bos.hand_in(["Step for {name}"])
+  bos.arrange(ann)
+
   crew.hand_in(["First step of {name}", "Second step of {name}"])
   crew.run_trial(crew.bo, [:clear, :needed_help("Note of {name}")])
   crew.arrange(crew.cy)

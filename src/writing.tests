@@ -53,6 +53,16 @@ test "a screen that's behind can't overwrite a draft, or hand in words that it d
   })
 }
 
+test "the longest procedure can be saved again and handed in" {
+  with_crew(crew => {
+    (text, caution) = ("🧊".repeat(600), "🔥".repeat(300))
+    steps = List.filled_by(60, index => Step { id: index, text, caution })
+    for needs in ["", "🔧".repeat(1_000)] { crew.save_draft(Wording { needs, steps }) }
+    crew.hand_in_draft()
+    expect crew.stage() is :needs_tester
+  })
+}
+
 // ## Through the page
 
 test "an author writes, reorders and removes steps, and hands them in" with test_tabs {

@@ -1,0 +1,159 @@
+// What happens when people act at once or in any order, and when the server fails.
+import calls { Seen }
+import tasks
+import server/scenarios
+import ./crew { Actor, Crew, all_clear, hire, stuck, two_steps, with_crew, words }
+import ./handbook
+import ./history
+import ./managing
+import ./supervising
+import ./writing
+
+with scenarios
+
+test "of two seniors who arrange a trial at once, one succeeds" {
+  with_crew(crew => {
+    (seniors, testers) = ([crew.sam, hire("Sue", :senior)], [crew.bo, crew.cy])
+    crew.hand_in(two_steps)
+    simulate(only: [], () => {
+      refusals = tasks.map_index(
+        2,
+        i => seniors[i].refusal(Server.supervising.arrange(crew.id, 1, testers[i].id)),
+      )
+      expect refusals.sorted() == ["", "This routine is already in a trial."]
+    })
+  })
+}
+
+test "a trial that's arranged as a revision arrives is of the words that the senior saw" {
+  with_crew(crew => {
+    crew.hand_in(two_steps)
+    crew.save_draft(words(["Something else"]))
+    proposal = Seen.of(crew.ann.send(Server.writing.review(crew.id)).proposal)
+    simulate(only: [], () => {
+      refusals = tasks.map_index(2, i => match i {
+        0 => crew.sam.refusal(Server.supervising.arrange(crew.id, 1, crew.bo.id))
+        else => crew.ann.refusal(Server.writing.hand_in(proposal, ""))
+      })
+
+      expect refusals.count(it => it == "") == 1
+      record = crew.sam.send(Server.history.record(crew.id))
+      expect record.versions.map(it => it.reports.size)
+        == if refusals[0] == "" { [1] } else { [0, 0] }
+    })
+  })
+}
+
+test "if one senior confirms as another sets aside, the handbook follows the first" {
+  with_crew(crew => {
+    sue = hire("Sue", :senior)
+    crew.hand_in(two_steps)
+    crew.arrange(crew.bo)
+    crew.carry_out(crew.bo, all_clear)
+    card = crew.card(crew.bo)
+    simulate(only: [], () => {
+      refusals = tasks.map_index(2, i => match i {
+        0 => crew.sam.refusal(Server.supervising.confirm(card))
+        else => sue.refusal(Server.supervising.set_aside(card, "Nobody watched."))
+      })
+
+      expect refusals.count(it => it == "") == 1
+      expect sue.send(Server.handbook.entries()).is_empty() == (refusals[1] == "")
+    })
+  })
+}
+
+test "a confirmation and its pass are saved together, even if the server or its disk fails" {
+  with_crew(crew => {
+    crew.hand_in(two_steps)
+    crew.arrange(crew.bo)
+    crew.carry_out(crew.bo, all_clear)
+    confirming = Server.supervising.confirm(crew.card(crew.bo))
+    same_call = crew.sam.client.with_header("idempotency-key", "confirm")
+    _ = simulate(() => same_call.post_call(confirming))
+    is_confirmed = crew.card(crew.bo).value.status is :confirmed
+    expect crew.cy.send(Server.handbook.entries()).is_empty() != is_confirmed
+    same_call.send(confirming)
+    expect crew.stage() is :passed
+  })
+}
+
+// ## Any order
+
+type Who = Int where 0 <= it <= 2
+
+type Move =
+  | revise
+  | arrange(Who)
+  | carry_out(is_clear: Bool)
+  | confirm
+  | send_back
+  | set_aside
+  | call_off
+  | reassign(Who)
+
+// What the test has seen succeed, which it keeps without the server's help.
+data Diary {
+  author: Who = 0,
+  tester: Who = 1,
+  wrote: List<Who> = [0],
+  tried: List<Who> = [],
+  revisions: Int = 0,
+  on_trial: Int = 0,
+  was_clear: Bool = false,
+  passed: Int? = none,
+}
+
+test "whatever people try, the handbook has just the words that a fresh tester found clear" (
+  moves: [Move; 40],
+) {
+  set_time_limit(5m)
+  with_crew(crew => {
+    var diary = Diary {}
+    crew.hand_in(["Wording 0", "Finish"])
+    for move in moves {
+      make_move(crew, edit diary, move) catch calls.CallError(refusal) {
+        expect refusal.kind is :invalid | :not_found
+      }
+
+      published = crew.sam.send(Server.handbook.entries()).first()?.wording.steps[0].text
+      expect published == diary.passed.map(revision => "Wording {revision}")
+    }
+  })
+}
+
+fn make_move(crew: Crew, edit diary: Diary, move: Move) {
+  people = [crew.ann, crew.bo, crew.cy]
+  tester = people[diary.tester]
+  match move {
+    :revise => {
+      Crew { ..crew, ann: people[diary.author] }.hand_in([
+        "Wording {diary.revisions + 1}",
+        "Finish",
+      ])
+      diary.revisions += 1
+      diary.wrote.push(diary.author)
+    }
+    :arrange(who) => {
+      crew.arrange(people[who])
+      expect not diary.wrote.has(who) and not diary.tried.has(who)
+      (diary.tester, diary.on_trial, diary.was_clear) = (who, diary.revisions, false)
+    }
+    :carry_out(is_clear) => {
+      crew.carry_out(tester, if is_clear { all_clear } else { stuck })
+      diary.tried.push(diary.tester)
+      diary.was_clear = is_clear
+    }
+    :confirm => {
+      crew.confirm(tester)
+      if diary.was_clear { diary.passed = diary.on_trial }
+    }
+    :send_back => crew.sam.send(Server.supervising.send_back(crew.card(tester), "Look again."))
+    :set_aside => crew.sam.send(Server.supervising.set_aside(crew.card(tester), "No time."))
+    :call_off => crew.sam.send(Server.supervising.call_off(crew.card(tester)))
+    :reassign(who) => {
+      crew.sam.send(Server.managing.reassign(Seen.of(crew.summary()), people[who].id))
+      diary.author = who
+    }
+  }
+}

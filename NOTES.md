@@ -14,7 +14,7 @@
 6. Only the tester marks the steps, and only while their trial is under way.
 7. Only a senior assigns a routine, or arranges or confirms a trial. Nobody confirms their own trial, or a trial of their own words.
 8. A trial that has been confirmed or set aside never changes.
-9. Only its writer can read or change a draft.
+9. Only its writer can read or edit a draft.
 10. Until a version passes, its steps are shown only to the seniors, the routine's author, and a tester who has begun a trial of that version.
 
 | Who | Sees | Does |
@@ -22,7 +22,20 @@
 | A visitor | The sign-in form | Nothing. People join by invitation |
 | Crew | The handbook | Reads and prints it |
 | An apprentice | The handbook, their own routines with every version and trial, and their own trials | Writes, revises and tests |
-| A senior operator | Everything but other people's drafts | Assigns and retires routines, runs trials, and invites and disables crew and apprentices |
-| An admin | The same as a senior | The same, and gives roles |
+| A senior operator | Everything but other people's drafts | Assigns and retires routines, runs trials, and invites, disables and switches crew and apprentices |
+| An admin | The same as a senior | The same, and makes seniors and admins |
 
 ## Other rules
+- A routine has one open trial at a time, of its latest version. Meanwhile the author can keep drafting, but can't hand in, and the routine can't be retired.
+- A trial that's called off before it begins doesn't use up its tester. One that's set aside does.
+- Every step has to be marked before the marks are handed in. A note on a step that needed help is optional.
+- A senior can't change a mark. They send the trial back or set it aside, and have to say why. Any senior may decide a trial, and not just the one who arranged it.
+- A version has 1 to 60 steps, and has to differ from the one before it. Its text is trimmed, and blank steps are dropped.
+- The title is part of what's tested, so renaming a routine doesn't change its title in the handbook until a new version passes. No two routines that are in use share a name.
+- The handbook keeps the last version that passed while a revision is written and tested. A senior can take it out, and then only another clear trial puts the routine back.
+- A retired routine is out of the handbook, and nobody writes or tests it, until a senior brings it back.
+- Giving a routine to another author discards the draft. The old author may test it only if no version had been handed in by then.
+- An apprentice's pass stays theirs, even if the routine is later reassigned, retired or taken out of the handbook.
+- A routine stays with its author until a senior reassigns it, even if their role changes or they leave. Only someone who is an apprentice at the time can be assigned one, be picked as a tester or begin a trial. That includes a former senior, who may have read the steps.
+- A due date is for the first version, ends at midnight in Alaska, and can't be set in the past. Being late blocks nothing.
+- Ticks on a page of the handbook only keep the reader's place, and aren't saved.

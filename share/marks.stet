@@ -11,6 +11,8 @@ pub table Status | label: Str             | is_open: Bool {
   set_aside      | "Set aside"            | false
 }
 
+claim every status: Status { status.is_open == (status is not :confirmed | :set_aside) }
+
 pub fn are_all_clear(marks: [Mark]) -> Bool {
   claim result == (marks.size > 0 and every mark in marks { mark == :clear })
 

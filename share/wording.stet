@@ -56,3 +56,9 @@ test "tidying keeps every step that says something, in order" (typed: Wording) {
   expect typed.tidied().steps.map(step => step.id) == kept.map(step => step.id)
   expect typed.tidied().tidied() == typed.tidied()
 }
+
+expect not Wording { needs: "A wrench" }.reads_like(Wording {})
+
+expect not Wording { steps: [Step { id: 1, caution: "Hot" }] }.reads_like(Wording {
+  steps: [Step { id: 1 }],
+})

@@ -76,3 +76,20 @@ test "a senior's figures count a routine that's being revised in the handbook to
     expect tab.texts(css(".entry-cards strong")) == ["Bleed the loop"]
   })
 }
+
+test "the three newest passes are shown, newest first" with test_tabs {
+  with_crew(crew => {
+    for title in ["B", "D", "A", "C"] {
+      other = Crew {
+        ..crew,
+        id: crew.sam.send(Server.routines.assign(Details { title }, crew.ann.id)),
+      }
+
+      other.hand_in(two_steps)
+      other.run_trial(crew.bo, all_clear)
+      wait(1h)
+    }
+
+    expect crew.cy.open_tab("/").texts(css(".entry-cards strong")) == ["C", "A", "D"]
+  })
+}

@@ -3,6 +3,9 @@ import server/scenarios { anonymous, becomes_true }
 import ../share/assignment { Details }
 import ./crew { Crew, all_clear, hire, stuck, two_steps, with_crew, words }
 import ./routines
+import ./supervising
+import ./managing
+import ./trials
 
 with scenarios
 
@@ -67,5 +70,18 @@ test "a reader ticks off steps, and is told if a newer version replaces them" wi
     crew.run_trial(crew.cy, [:clear, :clear, :clear])
     expect becomes_true(5s, () => tab.is_visible("0 of 3 done"))
     expect tab.has_text(css("article"), "A newer version passed")
+  })
+}
+
+test "a pass names who wrote and who confirmed it, whoever else had the routine" {
+  with_crew(crew => {
+    crew.hand_in(two_steps)
+    crew.arrange(crew.bo)
+    crew.carry_out(crew.bo, all_clear)
+    hire("Sue", :senior).send(Server.supervising.confirm(crew.card(crew.bo)))
+    crew.sam.send(Server.managing.reassign(calls.Seen.of(crew.summary()), crew.cy.id))
+    shown = crew.bo.send(Server.handbook.entry(crew.id))
+    expect shown.author == "Ann" and shown.senior == "Sue"
+    expect crew.bo.send(Server.trials.sheet(crew.id, crew.bo.id)).report.senior == "Sue"
   })
 }

@@ -91,6 +91,7 @@ type Move =
   | set_aside
   | call_off
   | reassign(Who)
+  | whole_trial(Who, Bool)  // Single moves seldom get as far as a pass.
 
 // What the test has seen succeed, which it keeps without the server's help.
 data Diary {
@@ -147,6 +148,11 @@ fn make_move(crew: Crew, edit diary: Diary, move: Move) {
     :confirm => {
       crew.confirm(tester)
       if diary.was_clear { diary.passed = diary.on_trial }
+    }
+    :whole_trial(who, is_clear) => {
+      for part in [Move.arrange(who), :carry_out(is_clear), :confirm] {
+        make_move(crew, edit diary, part)
+      }
     }
     :send_back => crew.sam.send(Server.supervising.send_back(crew.card(tester), "Look again."))
     :set_aside => crew.sam.send(Server.supervising.set_aside(crew.card(tester), "No time."))

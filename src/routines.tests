@@ -1,6 +1,6 @@
 import test_tabs { css }
 import server/scenarios { anonymous, kill, start, wait }
-import ./crew { hire, with_crew }
+import ./crew { Crew, hire, with_crew }
 import ./main { play }
 import ./people
 
@@ -37,14 +37,16 @@ test "a senior assigns a routine, but not for a day that has passed" with test_t
   })
 }
 
-test "a routine is overdue once its day has ended in the village" {
+test "a routine is overdue once its day has ended in the village, until it's handed in" {
   with_crew(crew => {
     details = Details { title: "Test the chlorine", due: time.Date.parse("2027-03-01") }
-    _ = crew.sam.send(Server.routines.assign(details, crew.bo.id))
+    id = crew.sam.send(Server.routines.assign(details, crew.bo.id))
     wait(23h)
     expect not crew.bo.send(Server.routines.list())[0].is_overdue
     wait(1h)
     expect crew.bo.send(Server.routines.list())[0].is_overdue
+    Crew { ..crew, ann: crew.bo, id }.hand_in(["Fill the vial"])
+    expect not crew.bo.send(Server.routines.list())[0].is_overdue
   })
 }
 

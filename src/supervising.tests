@@ -129,6 +129,18 @@ test "a senior can't confirm marks that have changed since they looked" {
   })
 }
 
+test "a tester can't hand in marks that were changed on another device" {
+  with_crew(crew => {
+    crew.hand_in(["Open the vent"])
+    crew.arrange(crew.bo)
+    crew.bo.send(Server.trials.begin(crew.id))
+    crew.bo.send(Server.trials.mark(crew.id, 0, :needed_help("")))
+    as_it_was = crew.card(crew.bo)
+    crew.bo.send(Server.trials.mark(crew.id, 0, :clear))
+    expect crew.bo.send(Server.trials.hand_in(as_it_was)) fails e and e.code == "changed_elsewhere"
+  })
+}
+
 test "neither the tester nor the author can confirm, even once they're made a senior" {
   with_crew(crew => {
     crew.hand_in(two_steps)

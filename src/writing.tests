@@ -120,7 +120,11 @@ test "a step that's too long is explained, and an empty draft can't be handed in
 test "a tester's note stays beside its step while the author revises" with test_tabs {
   with_crew(crew => {
     crew.hand_in(two_steps)
-    crew.run_trial(crew.bo, stuck)
+    crew.arrange(crew.bo)
+    crew.carry_out(crew.bo, stuck)
+    expect crew.ann.send(Server.writing.desk(crew.id)).snags.is_empty()
+    crew.confirm(crew.bo)
+
     tab = crew.ann.open_tab("/routines/{crew.id}")
     tab.click("Revise the steps")
     expect tab.texts(css(".step-editors > li")).map(it => it.contains("Which valve?"))

@@ -39,7 +39,7 @@ export mutation reassign(
   check_author(db, tx, id, author_id)
 
   // Until there's a version, the old author has seen nothing that a tester will be given.
-  if db.versions.has((id, 1)) { routine.past_authors.push(routine.author_id) }
+  if progress.latest_version(db, id) > 0 { routine.past_authors.push(routine.author_id) }
   routine.author_id = author_id
   db.routines.put(id, routine)
   if db.drafts.get(id)?.owner != author_id { db.drafts.remove(id) }

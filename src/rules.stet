@@ -15,7 +15,7 @@ pub fn authors_are_remembered(before: State, after: State) -> Bool {
     previous = old_routine else return true
     routine = new_routine else return false
     previous.past_authors.all(author_id => routine.past_authors.has(author_id))
-      and (routine.has_author(previous.author_id) or not before.versions.has((id, 1)))
+      and (routine.has_author(previous.author_id) or before.versions.count_under(id) == 0)
   })
 }
 

@@ -20,7 +20,7 @@
 main { overflow-wrap: anywhere }
 main > section { border-top: 1px solid var(--border) }
 table { overflow-wrap: normal }
-:is(.step-body, .next-move, .action-bar, .tally, .reading, .record .stack) > p { max-width: none; margin: 0 }
+:is(.step-body, .next-move, .action-bar, .tally, article.reading, .record .stack) > p { max-width: none; margin: 0 }
 .reading { width: 100%; max-width: 48rem; margin-inline: auto }
 .reading > form, main > form.card { max-width: none }
 .eyebrow { color: var(--primary-text); font-size: 0.8rem; font-weight: 600; letter-spacing: 0.06em; text-transform: uppercase }
@@ -29,6 +29,11 @@ table { overflow-wrap: normal }
 .badges a { height: auto; white-space: normal; text-decoration: none }
 .field-pair { --column-width: 10rem; --gap: 1rem }
 main > form.password-form { max-width: 28rem }
+
+/* On a tablet, the bar has room for the links but not for the names. */
+@media (min-width: 40rem) and (max-width: 74rem) {
+  .bar-label { display: none }
+}
 
 /* ## Steps */
 
@@ -58,7 +63,7 @@ p.caution svg { flex: none; margin-top: 0.2rem }
 
 .step-editors > li { align-items: start; gap: 0.5rem; padding-block: 0.75rem 0.4rem }
 .step-editors textarea { min-height: 2.5rem; resize: none }
-.step-editors label { color: var(--caution); font-size: 0.9rem }
+.step-editors label { color: var(--caution) }
 .step-editors .step-body { gap: 0.35rem }
 .step-tools { --gap: 0 }
 .step-tools button { color: var(--muted-foreground) }

@@ -1,5 +1,6 @@
 // The frame around the screens.
 import avatar { Avatar }
+import drafts
 import icons { Icon }
 import router
 import widgets/dialog
@@ -34,7 +35,9 @@ pub view Shell(children: view()) in Layout {
 
   <div class="shell">
     <header>
-      <a class="brand" href="/"><Icon name={icons.droplets}/>"Can Someone Else Follow It"</a>
+      <a class="brand" href="/" aria-label="Can Someone Else Follow It">
+        <Icon name={icons.droplets}/><span class="bar-label">"Can Someone Else Follow It"</span>
+      </a>
       <nav>
         <NavLink section=""><Icon name={icons.sunrise}/>"Today"</NavLink>
         <NavLink section="handbook"><Icon name={icons.book_open}/>"Handbook"</NavLink>
@@ -44,15 +47,15 @@ pub view Shell(children: view()) in Layout {
           <NavLink section="people"><Icon name={icons.users}/>"People"</NavLink>
         }
       </nav>
-      <menus.Menu class="ghost account" aria-label="Account">
+      <menus.Menu class="ghost" aria-label="Account">
         view label() {
-          <Avatar name={@me.name}/><span class="wide-only">{@me.name}</span>
+          <Avatar name={@me.name}/><span class="bar-label wide-only">{@me.name}</span>
         }
         <menus.MenuLink href="/account">"Change password"</menus.MenuLink>
         <menus.MenuItem on.click={Server.sign_out("/")}>"Sign out"</menus.MenuItem>
       </menus.Menu>
     </header>
-    <main class="flow">children()</main>
+    <main class="flow">children()<drafts.UnsavedDrafts/></main>
   </div>
 }
 

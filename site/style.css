@@ -31,7 +31,7 @@ table { overflow-wrap: normal }
 main > form.password-form { max-width: 28rem }
 
 /* On a tablet, the bar has room for the links but not for the names. */
-@media (min-width: 40rem) and (max-width: 74rem) {
+@media (48rem < width <= 74rem) {
   .bar-label { display: none }
 }
 

@@ -41,6 +41,17 @@ pub fn versions_are_fixed(before: State, after: State) -> Bool {
   after.versions.all_old_rows(before.versions, _ => false)
 }
 
+// The latest version is found by counting them, so there can't be a gap in their numbers.
+pub fn versions_are_numbered_in_order(before: State, after: State) -> Bool {
+  after.versions.all_changes(before.versions, ((id, number), _, _) => {
+    number == before.versions.count_under(id) + 1
+  })
+}
+
+pub fn versions_have_steps(before: State, after: State) -> Bool {
+  after.versions.all_new_values(before.versions, version => version.step_count, count => count > 0)
+}
+
 // ## Who may test
 
 pub fn authors_never_test(before: State, after: State) -> Bool {
@@ -124,14 +135,26 @@ pub fn authors_never_confirm(before: State, after: State, user_id: Str) -> Bool 
 
 // ## The handbook
 
-// A senior may take a procedure out, but nobody can put one in without its trial.
-pub fn passes_are_earned(before: State, after: State, rank: Int) -> Bool {
+pub fn only_seniors_change_handbook(before: State, after: State, rank: Int) -> Bool {
+  after.handbook.all_changes(before.handbook, (_, _, _) => roles.is_senior(rank))
+}
+
+pub fn passes_are_earned(before: State, after: State) -> Bool {
   after.handbook.all_changes(before.handbook, (id, _, new_pass) => {
-    pass = new_pass else return roles.is_senior(rank)
+    pass = new_pass else return true
     trial = after.trials.get((id, pass.tester_id)) else return false
     trial.version == pass.version
       and trial.status is :confirmed
+      and not trial.marks.is_empty()
       and trial.marks.all(mark => mark is :clear)
+  })
+}
+
+// A trial is confirmed once, so an old one can't bring back what was taken out or replaced.
+pub fn passes_are_fresh(before: State, after: State) -> Bool {
+  after.handbook.all_changes(before.handbook, (id, _, new_pass) => {
+    pass = new_pass else return true
+    before.trials.get((id, pass.tester_id))?.status == :handed_in
   })
 }
 

@@ -117,7 +117,8 @@ pub State is saved_state.Stored {
       words.steps.size == version.step_count
     })
 
-    tx.guard_rule("a version's count of steps is right", steps_are_counted)
+    kept_count = tx.keeps_rule("a version's count of steps is right", steps_are_counted)
+    proved require kept_count
 
     kept_seniors = tx.keeps_rule(
       "only a senior assigns or changes a routine",
@@ -144,6 +145,15 @@ pub State is saved_state.Stored {
     kept_versions =
       tx.keeps_rule("a version never changes", rules.versions_are_fixed(before, after))
     proved require kept_versions
+
+    kept_numbers = tx.keeps_rule(
+      "a version takes the next number",
+      rules.versions_are_numbered_in_order(before, after),
+    )
+    proved require kept_numbers
+
+    kept_steps = tx.keeps_rule("a version has a step", rules.versions_have_steps(before, after))
+    proved require kept_steps
 
     kept_testers =
       tx.keeps_rule("nobody tests their own routine", rules.authors_never_test(before, after))
@@ -187,11 +197,23 @@ pub State is saved_state.Stored {
     )
     proved require kept_confirmers
 
+    kept_handbook = tx.keeps_rule(
+      "only a senior changes the handbook",
+      rules.only_seniors_change_handbook(before, after, tx.role),
+    )
+    proved require kept_handbook
+
     kept_earned = tx.keeps_rule(
       "only a confirmed, all-clear trial passes a version",
-      rules.passes_are_earned(before, after, tx.role),
+      rules.passes_are_earned(before, after),
     )
     proved require kept_earned
+
+    kept_fresh = tx.keeps_rule(
+      "a version enters the handbook only as its trial is confirmed",
+      rules.passes_are_fresh(before, after),
+    )
+    proved require kept_fresh
 
     kept_listed = tx.keeps_rule(
       "a version that passes goes in the handbook",

@@ -94,6 +94,13 @@ test "only the author hands in a version, and it never changes" {
   expect broken_rule("ann", db => db.versions.put(("r", 3), miscounted)).contains("count of steps")
 }
 
+test "a version takes the next number, and has a step" {
+  expect broken_rule("ann", db => db.versions.put(("r", each(0, 4)), version_by("ann")))
+    .contains("next number")
+  empty = Version { ..version_by("ann"), wording: Private("ann", Wording {}), step_count: 0 }
+  expect broken_rule("ann", db => db.versions.put(("r", 3), empty)).contains("has a step")
+}
+
 test "nobody tests their own routine" {
   arranged = trial(:arranged, marks: blank)
   expect broken_rule("sam", db => db.trials.put(("r", "cy"), arranged)) == ""
@@ -154,5 +161,17 @@ test "a version is in the handbook just when a confirmed trial marks every step 
 
 test "only a senior takes a procedure out of the handbook" {
   expect broken_rule("sam", db => db.handbook.remove("other")) == ""
-  expect broken_rule("ann", db => db.handbook.remove("other")).contains("all-clear")
+  expect broken_rule("ann", db => db.handbook.remove("other"))
+    .contains("senior changes the handbook")
+}
+
+test "a trial that was confirmed earlier can't put its version back in the handbook" {
+  old_pass = Pass { version: 1, tester_id: "bo" }
+  expect broken_rule("sam", bos: trial(:confirmed), db => db.handbook.put("r", old_pass))
+    .contains("only as its trial is confirmed")
+}
+
+test "a trial with no marks passes nothing" {
+  expect broken_rule("sam", bos: trial(:handed_in, marks: []), db => pass(edit db, marks: []))
+    .contains("all-clear")
 }

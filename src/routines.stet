@@ -50,7 +50,7 @@ export query list(user: User, db: State, now: Now) -> List<Summary> {
 
 // Returns the new routine's id.
 export mutation assign(
-  senior: Staff,
+  _: Staff,
   edit db: State,
   edit tx: Tx,
   details: Details,
@@ -63,7 +63,7 @@ export mutation assign(
   db.routines.insert(id, Routine {
     details,
     author_id,
-    assigned_by: senior.id,
+    assigned_by: tx.user_id,
     assigned_at: tx.now,
   })
 

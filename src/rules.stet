@@ -2,7 +2,7 @@
 // State after it, and `State.rules` applies them all.
 import ../share/marks { Status }
 import ./roles
-import ./state { Pass, State }
+import ./state { Closing, Pass, State }
 
 // ## Routines
 
@@ -130,6 +130,51 @@ pub fn authors_never_confirm(before: State, after: State, user_id: Str) -> Bool 
     trial = new_trial else return true
     trial.status is not :confirmed
       or after.versions.get((id, trial.version))?.author_id() != user_id
+  })
+}
+
+pub fn finished_trials_are_marked(before: State, after: State) -> Bool {
+  after.trials.all_changes(before.trials, (_, old_trial, new_trial) => {
+    (some(previous), some(trial)) = (old_trial, new_trial) else return true
+    is_being_handed_in = previous.status is :under_way and trial.status is :handed_in
+    not is_being_handed_in or trial.marks.all(mark => mark is not :unmarked)
+  })
+}
+
+// ## What's put in a senior's name
+
+pub fn assigners_are_named(before: State, after: State, user_id: Str, now: Moment) -> Bool {
+  after.routines.all_changes(before.routines, (_, old_routine, new_routine) => {
+    routine = new_routine else return true
+    routine.assigned_by == (old_routine?.assigned_by else user_id)
+      and routine.assigned_at == (old_routine?.assigned_at else now)
+  })
+}
+
+pub fn arrangers_are_named(before: State, after: State, user_id: Str, now: Moment) -> Bool {
+  after.trials.all_changes(before.trials, (_, old_trial, new_trial) => {
+    trial = new_trial else return true
+    trial.arranged_by == (old_trial?.arranged_by else user_id)
+      and trial.arranged_at == (old_trial?.arranged_at else now)
+  })
+}
+
+// The handbook prints this name and date.
+pub fn closers_are_named(before: State, after: State, user_id: Str, now: Moment) -> Bool {
+  after.trials.all_changes(before.trials, (_, _, new_trial) => {
+    closing = new_trial?.closing else return true
+    closing == Closing { senior_id: user_id, at: now }
+  })
+}
+
+// Only a senior can send a trial back or set it aside, so nobody else can write this note.
+pub fn notes_come_with_decisions(before: State, after: State) -> Bool {
+  after.trials.all_changes(before.trials, (_, old_trial, new_trial) => {
+    trial = new_trial else return true
+    match (old_trial?.status, trial.status) {
+      (some(:handed_in), :under_way) | (_, :set_aside) => not trial.senior_note.is_blank()
+      else => trial.senior_note == (old_trial?.senior_note else "")
+    }
   })
 }
 

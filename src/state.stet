@@ -197,6 +197,36 @@ pub State is saved_state.Stored {
     )
     proved require kept_confirmers
 
+    kept_marked = tx.keeps_rule(
+      "every step is marked before the marks are handed in",
+      rules.finished_trials_are_marked(before, after),
+    )
+    proved require kept_marked
+
+    kept_assigners = tx.keeps_rule(
+      "a routine names the senior who assigned it",
+      rules.assigners_are_named(before, after, tx.user_id, tx.now),
+    )
+    proved require kept_assigners
+
+    kept_arrangers = tx.keeps_rule(
+      "a trial names the senior who arranged it",
+      rules.arrangers_are_named(before, after, tx.user_id, tx.now),
+    )
+    proved require kept_arrangers
+
+    kept_closers = tx.keeps_rule(
+      "a trial names the senior who closed it",
+      rules.closers_are_named(before, after, tx.user_id, tx.now),
+    )
+    proved require kept_closers
+
+    kept_notes = tx.keeps_rule(
+      "a senior's note is their reason for sending back or setting aside",
+      rules.notes_come_with_decisions(before, after),
+    )
+    proved require kept_notes
+
     kept_handbook = tx.keeps_rule(
       "only a senior changes the handbook",
       rules.only_seniors_change_handbook(before, after, tx.role),

@@ -144,6 +144,57 @@ test "only another senior confirms a trial, once it's handed in" {
   expect trial_rule("sam", trial(:under_way), trial(:handed_in)).contains("right person")
 }
 
+test "every step is marked before the marks are handed in" {
+  expect trial_rule("bo", trial(:under_way, marks: stuck), trial(:handed_in, marks: stuck)) == ""
+  skipped: List<Mark> = [:clear, :unmarked]
+  expect trial_rule("bo", trial(:under_way, marks: skipped), trial(:handed_in, marks: skipped))
+    .contains("every step is marked")
+}
+
+const later = Moment.epoch() + 1h
+
+test "a routine names whoever assigned it, and when, for good" {
+  honest = routine_by("ann", past_authors: ["di"])
+  forged = each(Routine { ..honest, assigned_by: "sue" }, Routine { ..honest, assigned_at: later })
+  expect broken_rule("sam", db => db.routines.put(each("r", "new"), forged)).contains("assigned it")
+  taken_over = Routine { ..honest, assigned_by: "sue" }
+  expect broken_rule("sue promoted", db => db.routines.put("r", taken_over)).contains("assigned it")
+}
+
+test "a trial names whoever arranged it, and when, for good" {
+  honest = trial(:arranged, marks: blank)
+  forged = each(Trial { ..honest, arranged_by: "sue" }, Trial { ..honest, arranged_at: later })
+  expect broken_rule("sam", db => db.trials.put(("r", "cy"), forged)).contains("arranged it")
+  expect trial_rule(each("bo", "sam", "sue promoted"), honest, forged).contains("arranged it")
+}
+
+test "a trial names whoever closed it, and when" {
+  (open, status) = (trial(:handed_in, marks: stuck), each(Status.confirmed, Status.set_aside))
+  closed = Trial {
+    ..trial(status, marks: stuck),
+    senior_note: if status is :set_aside { "Why" } else { "" },
+  }
+
+  expect trial_rule("sam", open, closed) == ""
+  expect trial_rule("sue promoted", open, closed).contains("closed it")
+  misdated = Trial { ..closed, closing: Closing { senior_id: "sam", at: later } }
+  expect trial_rule("sam", open, misdated).contains("closed it")
+}
+
+test "a senior's note is written just when they send a trial back or set it aside" {
+  ended = trial(each(Status.under_way, Status.set_aside))
+  expect trial_rule("sam", trial(:handed_in), Trial { ..ended, senior_note: "Look again." }) == ""
+  expect trial_rule("sam", trial(:handed_in), Trial { ..ended, senior_note: " " })
+    .contains("senior's note")
+}
+
+test "nobody else can change a senior's note" {
+  sent_back = Trial { ..trial(:under_way), senior_note: "Look again." }
+  expect trial_rule(each("ann", "bo", "sam"), sent_back, trial(:under_way))
+    .contains("senior's note")
+  expect trial_rule("bo", sent_back, trial(:handed_in)).contains("senior's note")
+}
+
 test "a closed trial never changes" {
   closed = trial(each(Status.confirmed, Status.set_aside), marks: stuck)
   expect trial_rule("sam", closed, trial(:under_way, marks: stuck)).contains("closed trial")

@@ -34,7 +34,7 @@ export mutation arrange(
   trial = Trial {
     version: number,
     marks: List.filled(version.step_count, :unmarked),
-    arranged_by: senior.id,
+    arranged_by: tx.user_id,
     arranged_at: tx.now,
   }
 
@@ -48,10 +48,10 @@ export mutation call_off(_: Staff, edit db: State, edit tx: Tx, seen: Seen<Score
 }
 
 // The senior vouches that the marks are what they saw. If all are clear, the version passes.
-export mutation confirm(senior: Staff, edit db: State, edit tx: Tx, seen: Seen<Scorecard>) {
+export mutation confirm(_: Staff, edit db: State, edit tx: Tx, seen: Seen<Scorecard>) {
   trial = seen_trial(db, tx, seen)
   check_status(trial, :handed_in)
-  closing = Closing { senior_id: senior.id, at: tx.now }
+  closing = Closing { senior_id: tx.user_id, at: tx.now }
   confirmed = Trial { ..trial, status: :confirmed, closing }
   (id, tester_id) = key_of(seen)
   if confirmed.is_pass() {
@@ -76,7 +76,7 @@ export mutation send_back(
 
 // Ends a trial without a result, as when it was interrupted or nobody watched it.
 export mutation set_aside(
-  senior: Staff,
+  _: Staff,
   edit db: State,
   edit tx: Tx,
   seen: Seen<Scorecard>,
@@ -84,7 +84,7 @@ export mutation set_aside(
 ) {
   trial = seen_trial(db, tx, seen)
   if trial.status is not :under_way { check_status(trial, :handed_in) }
-  closing = Closing { senior_id: senior.id, at: tx.now }
+  closing = Closing { senior_id: tx.user_id, at: tx.now }
   db.trials.put(key_of(seen), Trial { ..trial, status: :set_aside, senior_note: reason, closing })
 }
 

@@ -4,6 +4,7 @@ import calls
 import server/backend { Staff, Tx, User }
 import server/private_rows
 import ../share/wording { Wording }
+import ./apprentices
 import ./roles
 import ./state { Pass, Routine, State, Trial }
 
@@ -82,9 +83,10 @@ pub fn own_trials(db: State, user: User) -> List<(Text, Trial)> {
   db.routines.all().keys().filter_map(id => (id, try db.trials.get((id, user.id))))
 }
 
-pub fn trial_to_begin(db: State, user: User, id: Str) -> Trial {
+// `user.role` was read when the request arrived, and they may have been promoted since.
+pub fn trial_to_begin(db: State, tx: Tx, user: User, id: Str) -> Trial {
   own = trial(db, user, id, user.id)
-  if roles.with_rank(user.role) is not :apprentice {
+  if not apprentices.is_active(tx.members.get(user.id)) {
     fail calls.forbidden(
       "Only an apprentice can test a routine. Ask a senior to call this trial off."
     )

@@ -2,11 +2,14 @@
 import calls { Seen }
 import tasks
 import server/scenarios
+import ./account { signed_in }
 import ./crew { Actor, Crew, all_clear, hire, stuck, two_steps, with_crew, words }
 import ./handbook
 import ./history
 import ./managing
+import ./people
 import ./supervising
+import ./trials
 import ./writing
 
 with scenarios
@@ -59,6 +62,24 @@ test "if one senior confirms as another sets aside, the handbook follows the fir
 
       expect refusals.count(it => it == "") == 1
       expect sue.send(Server.handbook.entries()).is_empty() == (refusals[1] == "")
+    })
+  })
+}
+
+test "a tester who is promoted as they begin is let in or told why not" {
+  with_crew(crew => {
+    admin = signed_in("admin")
+    crew.hand_in(two_steps)
+    crew.arrange(crew.bo)
+    simulate(only: [], () => {
+      refusals = tasks.map_index(2, i => match i {
+        0 => crew.bo.refusal(Server.trials.begin(crew.id))
+        else => Actor { client: admin, id: "" }.refusal(Server.people.set_role(crew.bo.id, :senior))
+      })
+
+      expect refusals[1] == ""
+      expect refusals[0] == "" or refusals[0].starts_with("Only an apprentice")
+      expect (crew.card(crew.bo).value.status is :under_way) == (refusals[0] == "")
     })
   })
 }

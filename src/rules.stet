@@ -1,8 +1,44 @@
 // The rules in NOTES.md that are about saved data. Each compares the State before a change with the
 // State after it, and `State.rules` applies them all.
+import server/members { Members }
 import ../share/marks { Status }
 import ./roles
+import ./roles { Role }
 import ./state { Closing, Pass, State }
+
+// ## People
+
+// The rules below trust a rank, so this says who can come by one.
+pub fn roles_are_given_from_above(everyone: Members, rank: Int) -> Bool {
+  everyone.new_roles().all(given => {
+    rank >= Role.admin.rank() or (roles.is_senior(rank) and not roles.is_senior(given.role))
+  })
+}
+
+// The mutations ask apprentices.stet. This doesn't, so that a slip there can't loosen the rules.
+fn is_apprentice(everyone: Members, person_id: Str) -> Bool {
+  everyone.get(person_id) is some(person)
+    and Role.apprentice.rank() <= person.role < Role.senior.rank()
+    and not person.disabled
+}
+
+pub fn authors_are_apprentices(before: State, after: State, everyone: Members) -> Bool {
+  after.routines.all_new_values(
+    before.routines,
+    routine => routine.author_id,
+    author_id => is_apprentice(everyone, author_id),
+  )
+}
+
+// This is asked when they're picked, and again when they begin.
+pub fn testers_are_apprentices(before: State, after: State, everyone: Members) -> Bool {
+  after.trials.all_changes(before.trials, ((_, tester_id), old_trial, new_trial) => {
+    match (old_trial?.status, new_trial?.status) {
+      (none, _) | (some(:arranged), some(:under_way)) => is_apprentice(everyone, tester_id)
+      else => true
+    }
+  })
+}
 
 // ## Routines
 

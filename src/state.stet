@@ -227,6 +227,18 @@ pub State is saved_state.Stored {
     )
     proved require kept_notes
 
+    kept_apprentice_authors = tx.keeps_rule(
+      "a routine is given to an apprentice",
+      rules.authors_are_apprentices(before, after, tx.members),
+    )
+    proved require kept_apprentice_authors
+
+    kept_apprentice_testers = tx.keeps_rule(
+      "a tester is an apprentice",
+      rules.testers_are_apprentices(before, after, tx.members),
+    )
+    proved require kept_apprentice_testers
+
     kept_handbook = tx.keeps_rule(
       "only a senior changes the handbook",
       rules.only_seniors_change_handbook(before, after, tx.role),
@@ -250,5 +262,11 @@ pub State is saved_state.Stored {
       rules.passes_are_listed(before, after),
     )
     proved require kept_listed
+
+    // A proof doesn't know that a change begins with no roles given, so this is only checked.
+    tx.guard_rule(
+      "only an admin makes a senior, and only a senior gives a role",
+      rules.roles_are_given_from_above(tx.members, tx.role),
+    )
   }
 }

@@ -1,6 +1,31 @@
 // These tests break each rule on purpose. The mutations never do, so nothing else would notice if a
 // rule were weakened or removed. Ann is the author, Bo and Cy are apprentices, and Sam is a senior.
+import clock { FakeRandom }
 import ../share/wording { Step }
+
+// Whoever is picked to write or to test needs an account. With one seed, each keeps their id.
+fn accounts() -> members.Members {
+  with Random = FakeRandom() {
+    var tx = saved_state.fake_tx("", Moment.epoch())
+    for name in ["cy", "kit", "gone"] {
+      id = members.add_account(edit tx, "{name}@example.com", members.no_password(), database).id
+      if name != "kit" { give_role(edit tx, id, :apprentice) }
+      if name == "gone" {
+        members.disable(edit tx, id, members.allowed_by_app(), database)
+      }
+    }
+
+    copy tx.members
+  }
+}
+
+fn give_role(edit tx: saved_state.Tx, id: Str, role: Role) {
+  members.set_role(edit tx, id, role.rank(), members.allowed_by_app(), database)
+}
+
+fn id_of(name: Str) -> Text {
+  accounts().any_by_name("{name}@example.com")?.id else panic("they have no account")
+}
 
 fn routine_by(author_id: Str, past_authors: List<Text> = []) -> Routine {
   details = Details { title: "Bleed the loop" }
@@ -47,6 +72,9 @@ fn broken_rule(user_id: Str, bos: Trial = trial(:handed_in), make_edit: fn(edit 
   }
 
   var after = copy before, tx = saved_state.fake_tx(user_id.cut(' ').0, Moment.epoch(), role.rank())
+
+  // Giving them their roles counts as a part of this change, which only a senior may do.
+  if role is :senior { tx.members = accounts() }
   make_edit(edit after)
   saved_state.run_rules(before, after, edit tx)
   if tx.broken_rule is some(rule) { "{rule.text()}" } else { "" }
@@ -67,10 +95,10 @@ test "only a senior can set someone else's name" {
 }
 
 test "only a senior assigns a routine, and its authors aren't forgotten" {
-  expect broken_rule("sam", db => db.routines.put("new", routine_by("ann"))) == ""
+  expect broken_rule("sam", db => db.routines.put("new", routine_by(id_of("cy")))) == ""
   expect broken_rule("ann", db => db.routines.put("new", routine_by("ann")))
     .contains("only a senior")
-  expect broken_rule("sam", db => db.routines.put("r", routine_by("cy", past_authors: [
+  expect broken_rule("sam", db => db.routines.put("r", routine_by(id_of("cy"), past_authors: [
     "di", "ann",
   ]))) == ""
   forgetful = routine_by("cy", past_authors: [each("di", "ann")])
@@ -103,7 +131,7 @@ test "a version takes the next number, and has a step" {
 
 test "nobody tests their own routine" {
   arranged = trial(:arranged, marks: blank)
-  expect broken_rule("sam", db => db.trials.put(("r", "cy"), arranged)) == ""
+  expect broken_rule("sam", db => db.trials.put(("r", id_of("cy")), arranged)) == ""
   author = each("ann", "di")
   expect broken_rule("sam", db => db.trials.put(("r", author), arranged)).contains("their own")
   to_tester = routine_by("bo", past_authors: ["di", "ann"])
@@ -225,4 +253,42 @@ test "a trial that was confirmed earlier can't put its version back in the handb
 test "a trial with no marks passes nothing" {
   expect broken_rule("sam", bos: trial(:handed_in, marks: []), db => pass(edit db, marks: []))
     .contains("all-clear")
+}
+
+test "only an apprentice who hasn't left is given a routine or a trial" {
+  other = each(id_of("kit"), id_of("gone"), "nobody")
+  expect broken_rule("sam", db => db.routines.put("new", routine_by(other)))
+    .contains("given to an apprentice")
+  expect broken_rule("sam", db => db.trials.put(("r", other), trial(:arranged, marks: blank)))
+    .contains("tester is an apprentice")
+}
+
+test "a tester begins only while they're an apprentice" {
+  (role, id) = (each(Role.crew, Role.apprentice, Role.senior, Role.admin), id_of("cy"))
+  var before = State {}, tx = saved_state.fake_tx(id, Moment.epoch(), role.rank())
+  before.trials.insert(("r", id), trial(:arranged, marks: blank))
+  var after = copy before
+  after.trials.put(("r", id), trial(:under_way, marks: blank))
+  tx.members = accounts()
+  give_role(edit tx, id, role)
+  expect rules.testers_are_apprentices(before, after, tx.members) == (role is :apprentice)
+}
+
+fn may_give(giver: Role, given: Role) -> Bool {
+  var tx = saved_state.fake_tx("giver", Moment.epoch(), giver.rank())
+  id = members.add_account(edit tx, "di@example.com", members.no_password(), database).id
+  give_role(edit tx, id, given)
+  saved_state.run_rules(State {}, State {}, edit tx)
+  tx.broken_rule is none
+}
+
+test may_give {
+  :admin, :admin           => true
+  :admin, :senior          => true
+  :senior, :admin          => false
+  :senior, :senior         => false
+  :senior, :apprentice     => true
+  :senior, :crew           => true
+  :apprentice, :apprentice => false
+  :crew, :crew             => false
 }

@@ -1,6 +1,6 @@
 // A trial's sheet, and what the tester does with it. supervising.stet has the senior's side.
 import calls { Seen }
-import server/backend { User }
+import server/backend { Tx, User }
 import ../share/marks { Mark, Status }
 import ../share/wording { Wording }
 import ./access
@@ -72,8 +72,8 @@ export query sheet(user: User, db: State, id: Text, tester_id: Text) -> Sheet {
 }
 
 // From here on the tester has seen the steps, so this is their one trial of the routine.
-export mutation begin(user: User, edit db: State, id: Text) {
-  trial = access.trial_to_begin(db, user, id)
+export mutation begin(user: User, edit db: State, edit tx: Tx, id: Text) {
+  trial = access.trial_to_begin(db, tx, user, id)
   if trial.status is :arranged {
     db.trials.put((id, user.id), Trial { ..trial, status: :under_way })
   }

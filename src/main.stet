@@ -18,7 +18,7 @@ import ./routes
 import ./state { database }
 
 // Nothing else can look at the words of a draft or of a version.
-claim never uses private_rows.read_as except [access.draft, access.wording, state.State.rules]
+claim never uses private_rows.read_as except [access.draft, access.wording, state.State.invariants]
 
 fn main() {
   system.private_file_modes()  // so that this machine's other users can't read what it saves

@@ -14,7 +14,15 @@ pub fn trials(db: State, id: Str) -> List<(Text, Trial)> {
 
 // A routine has at most one open trial at a time.
 pub fn open_trial(db: State, id: Str) -> (Text, Trial)? {
-  trials(db, id).first_where(((_, trial)) => trial.status.is_open)
+  claim if result is some((tester_id, trial)) {
+    db.trials.row((id, tester_id)) == trial and trial.status.is_open
+  } else {
+    every tester_id: Text { db.trials.row((id, tester_id))?.status.is_open != true }
+  }
+
+  rows = db.trials.all().under(id).to_list()
+  ((_, tester_id), trial) = try rows.first_where(((_, it)) => it.status.is_open)
+  (tester_id, trial)
 }
 
 pub fn stage_of(db: State, id: Str) -> Stage {

@@ -7,6 +7,7 @@ import server/store
 import ../share/assignment { Details, Title }
 import ../share/marks { Mark, Status, are_all_clear }
 import ../share/wording { Note, Wording }
+import ./invariants
 import ./roles { Role }
 import ./rules
 
@@ -102,23 +103,13 @@ pub State is saved_state.Stored {
   // followed by `proved require`, `stet prove` also shows that no mutation can break it.
   fn rules(before: State, after: State, edit tx: saved_state.Tx) {
     // A new table won't compile until it's listed here.
-    State { names, routines: _, drafts: _, versions, trials: _, handbook: _ } = after
+    State { names, routines: _, drafts: _, versions: _, trials: _, handbook: _ } = after
 
     only_own_name = names.all_changes(before.names, (member_id, _, _) => member_id == tx.user_id)
     tx.guard_rule(
       "only a senior can set someone else's name",
       only_own_name or roles.is_senior(tx.role),
     )
-
-    // This looks inside a private row, which the helpers in rules.stet aren't allowed to do.
-    steps_are_counted = versions.all_changes(before.versions, (_, _, new_version) => {
-      version = new_version else return true
-      words = version.wording.read(private_rows.read_as(version.author_id())) else return false
-      words.steps.size == version.step_count
-    })
-
-    kept_count = tx.keeps_rule("a version's count of steps is right", steps_are_counted)
-    proved require kept_count
 
     kept_seniors = tx.keeps_rule(
       "only a senior assigns or changes a routine",
@@ -268,5 +259,54 @@ pub State is saved_state.Stored {
       "only an admin makes a senior, and only a senior gives a role",
       rules.roles_are_given_from_above(tx.members, tx.role),
     )
+
+    // The tests that break a rule on purpose skip proofs, and package.stet lets nothing else.
+    if not tx.skips_proof {
+      proved require if invariants.is_valid(before) { invariants.is_valid(after) }
+    }
+  }
+
+  // This runs after `rules`, and on all the rows at a start.
+  fn invariants(before: State, after: State, edit checks: saved_state.Checks) {
+    // This looks inside a private row, which the helpers in invariants.stet aren't allowed to do.
+    steps_are_counted = after.versions.all_changes(before.versions, (_, _, new_version) => {
+      version = new_version else return true
+      words = version.wording.read(private_rows.read_as(version.author_id())) else return false
+      words.steps.size == version.step_count
+    })
+
+    kept_count = checks.keeps_rule("a version's count of steps is right", steps_are_counted)
+    proved require kept_count
+
+    // `rules` proves that each change keeps these. A start, whose `before` is empty, checks them on
+    // the rows that another release saved.
+    is_running = before.routines.size() > 0
+    checks.guard_rule(
+      "a draft is its routine's author's",
+      is_running or invariants.drafts_fit(after),
+    )
+    checks.guard_rule(
+      "a version has its number, a step and an author",
+      is_running or invariants.versions_fit(after),
+    )
+    checks.guard_rule(
+      "a trial covers someone else's version",
+      is_running or invariants.trials_fit(after),
+    )
+    checks.guard_rule(
+      "an open trial is of the latest version of someone else's routine, which is in use",
+      is_running or invariants.open_trials_fit(after),
+    )
+    checks.guard_rule(
+      "a routine has one open trial",
+      is_running or invariants.open_trials_are_alone(after),
+    )
+    checks.guard_rule(
+      "what's in the handbook has passed",
+      is_running or invariants.passes_fit(after),
+    )
+    proved require if invariants.is_valid(before) and checks.have_passed() {
+      invariants.is_valid(after)
+    }
   }
 }

@@ -27,12 +27,12 @@ fn id_of(name: Str) -> Text {
   accounts().any_by_name("{name}@example.com")?.id else panic("they have no account")
 }
 
-fn routine_by(author_id: Str, past_authors: List<Text> = []) -> Routine {
+pub fn routine_by(author_id: Str, past_authors: List<Text> = []) -> Routine {
   details = Details { title: "Bleed the loop" }
   Routine { details, author_id, past_authors, assigned_by: "sam", assigned_at: Moment.epoch() }
 }
 
-fn version_by(author_id: Str, first_step: Str = "Open it", step_count: Size = 2) -> Version {
+pub fn version_by(author_id: Str, first_step: Str = "Open it", step_count: Size = 2) -> Version {
   words = Wording { steps: [Step { id: 1, text: first_step }, Step { id: 2, text: "Close it" }] }
   Version {
     title: "Bleed the loop",
@@ -42,7 +42,7 @@ fn version_by(author_id: Str, first_step: Str = "Open it", step_count: Size = 2)
   }
 }
 
-fn trial(status: Status, marks: List<Mark> = [:clear, :clear], version: Int = 1) -> Trial {
+pub fn trial(status: Status, marks: List<Mark> = [:clear, :clear], version: Int = 1) -> Trial {
   closing = if status.is_open {
     none
   } else {
@@ -52,8 +52,8 @@ fn trial(status: Status, marks: List<Mark> = [:clear, :clear], version: Int = 1)
   Trial { version, marks, status, arranged_by: "sam", arranged_at: Moment.epoch(), closing }
 }
 
-const blank: List<Mark> = [:unmarked, :unmarked]
-const stuck: List<Mark> = [:clear, :needed_help("Which valve?")]
+pub const blank: List<Mark> = [:unmarked, :unmarked]
+pub const stuck: List<Mark> = [:clear, :needed_help("Which valve?")]
 
 // Returns the name of the rule that the edit breaks, or "". It starts from two versions and a
 // draft by Ann, Bo's trial, and another routine that's in the handbook.

@@ -55,6 +55,15 @@ pub fn authors_are_remembered(before: State, after: State) -> Bool {
   })
 }
 
+// Its draft may still be discarded, since a retired routine can be given to someone else.
+pub fn retired_routines_rest(before: State, after: State) -> Bool {
+  after.drafts.all_changes(before.drafts, (id, _, draft) => draft is none or is_in_use(before, id))
+    and after.versions.all_changes(before.versions, ((id, _), _, _) => is_in_use(before, id))
+    and after.trials.all_changes(before.trials, ((id, _), _, _) => is_in_use(before, id))
+}
+
+fn is_in_use(db: State, id: Str) -> Bool { db.routines.get(id)?.is_retired == false }
+
 // ## Writing
 
 // A draft may also go when its routine is given to someone else.
@@ -236,6 +245,14 @@ pub fn passes_are_fresh(before: State, after: State) -> Bool {
   after.handbook.all_changes(before.handbook, (id, _, new_pass) => {
     pass = new_pass else return true
     before.trials.get((id, pass.tester_id))?.status == :handed_in
+  })
+}
+
+// The crew is never sent back to words that a later version has corrected.
+pub fn handbook_never_goes_back(before: State, after: State) -> Bool {
+  after.handbook.all_changes(before.handbook, (_, old_pass, new_pass) => {
+    (some(previous), some(pass)) = (old_pass, new_pass) else return true
+    previous.version <= pass.version
   })
 }
 

@@ -260,9 +260,16 @@ pub State is saved_state.Stored {
       rules.roles_are_given_from_above(tx.members, tx.role),
     )
 
+    // These two are only true of a change that starts from valid rows, so they're proved below.
+    retired_rest = rules.retired_routines_rest(before, after)
+    tx.guard_rule("nobody writes or tests a retired routine", retired_rest)
+    never_goes_back = rules.handbook_never_goes_back(before, after)
+    tx.guard_rule("the handbook never goes back to an older version", never_goes_back)
+
     // The tests that break a rule on purpose skip proofs, and package.stet lets nothing else.
     if not tx.skips_proof {
       proved require if invariants.is_valid(before) { invariants.is_valid(after) }
+      proved require if invariants.is_valid(before) { retired_rest and never_goes_back }
     }
   }
 

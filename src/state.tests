@@ -55,16 +55,23 @@ pub fn trial(status: Status, marks: List<Mark> = [:clear, :clear], version: Int 
 pub const blank: List<Mark> = [:unmarked, :unmarked]
 pub const stuck: List<Mark> = [:clear, :needed_help("Which valve?")]
 
-// Returns the name of the rule that the edit breaks, or "". It starts from two versions and a
-// draft by Ann, Bo's trial, and another routine that's in the handbook.
-fn broken_rule(user_id: Str, bos: Trial = trial(:handed_in), make_edit: fn(edit State)) -> Text {
-  var before = State {}
-  before.routines.insert("r", routine_by("ann", past_authors: ["di"]))
-  before.drafts.insert("r", Private("ann", Wording {}))
-  for number in 1..=2 { before.versions.insert(("r", number), version_by("ann")) }
-  before.trials.insert(("r", "bo"), bos)
-  before.handbook.insert("other", Pass { version: 1, tester_id: "cy" })
+// Two versions and a draft by Ann, Bo's trial, and another routine that's in the handbook.
+fn usual_rows(bos: Trial = trial(:handed_in)) -> State {
+  var db = State {}
+  db.routines.insert("r", routine_by("ann", past_authors: ["di"]))
+  db.drafts.insert("r", Private("ann", Wording {}))
+  for number in 1..=2 { db.versions.insert(("r", number), version_by("ann")) }
+  db.trials.insert(("r", "bo"), bos)
+  db.handbook.insert("other", Pass { version: 1, tester_id: "cy" })
+  db
+}
 
+fn broken_rule(user_id: Str, bos: Trial = trial(:handed_in), make_edit: fn(edit State)) -> Text {
+  broken_from(usual_rows(bos: bos), user_id, make_edit)
+}
+
+// Returns the name of the first rule that the edit breaks, or "".
+fn broken_from(before: State, user_id: Str, make_edit: fn(edit State)) -> Text {
   role = if user_id == "sam" or user_id.ends_with(" promoted") {
     Role.senior
   } else {
@@ -291,4 +298,25 @@ test may_give {
   :senior, :crew           => true
   :apprentice, :apprentice => false
   :crew, :crew             => false
+}
+
+test "an older version doesn't replace a newer one in the handbook" {
+  var before = usual_rows()
+  before.handbook.put("r", Pass { version: 2, tester_id: "cy" })
+  expect broken_from(before, "sam", db => pass(edit db)).contains("never goes back")
+}
+
+test "nobody writes or tests a retired routine" {
+  var before = usual_rows(bos: trial(:under_way, marks: stuck))
+  before.routines.put("r", Routine { ..routine_by("ann"), is_retired: true })
+  (draft, arranged) =
+    (Private("ann", Wording { needs: "A wrench" }), trial(:arranged, marks: blank))
+  refusals = [
+    broken_from(before, "ann", db => db.drafts.put("r", draft)),
+    broken_from(before, "ann", db => db.versions.put(("r", 3), version_by("ann"))),
+    broken_from(before, "sam", db => db.trials.put(("r", id_of("cy")), arranged)),
+    broken_from(before, "bo", db => db.trials.put(("r", "bo"), trial(:under_way))),
+  ]
+  expect refusals.all(it => it.contains("retired routine"))
+  expect broken_from(before, "ann", db => db.drafts.remove("r")) == ""
 }

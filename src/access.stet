@@ -3,6 +3,7 @@
 import calls
 import server/backend { Staff, Tx, User }
 import server/private_rows
+import server/private_rows { Private }
 import ../share/wording { Wording }
 import ./apprentices
 import ./roles
@@ -120,21 +121,30 @@ fn is_impartial(db: State, person_id: Str, id: Str, tester_id: Str, trial: Trial
 // These two are the only ways to a procedure's words, as main.stet claims.
 
 pub fn draft(db: State, user: User, id: Str) -> Wording? {
-  claim if result is not none { db.drafts.row(id)?.owner == user.id }
+  claim (result is not none) == (db.drafts.row(id)?.owner == user.id)
+  claim if result is some(words) { db.drafts.row(id) == Private(user.id, words) }
 
   stored = try db.drafts.get(id)
   copy try stored.read(private_rows.read_as(user.id))
 }
 
 // A trial means little if the tester has already read the steps.
+pub spec fn may_read(db: State, user: User, id: Str, number: Int) -> Bool {
+  roles.is_senior(user.role)
+    or db.routines.row(id)?.author_id == user.id
+    or (db.handbook.row(id)?.version == number and db.routines.row(id)?.is_retired == false)
+    or (db.trials.row((id, user.id)) is some(own)
+      and own.version == number
+      and own.status is not :arranged)
+}
+
 pub fn wording(db: State, user: User, id: Str, number: Int) -> Wording? {
-  claim if result is not none {
-    roles.is_senior(user.role)
-      or db.routines.row(id)?.author_id == user.id
-      or db.handbook.row(id)?.version == number
-      or (db.trials.row((id, user.id)) is some(own)
-        and own.version == number
-        and own.status is not :arranged)
+  claim (result is not none)
+    == (db.routines.row(id) is not none
+      and db.versions.row((id, number)) is not none
+      and may_read(db, user, id, number))
+  claim if result is some(words) {
+    db.versions.row((id, number)) is some(version) and version.says(words)
   }
 
   (found, version) = (try db.routines.get(id), try db.versions.get((id, number)))

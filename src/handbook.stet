@@ -5,6 +5,7 @@ import ../share/assignment { Area }
 import ../share/wording { Wording }
 import ./access
 import ./account { name_of }
+import ./invariants { is_valid }
 import ./state { State }
 
 pub data Entry {
@@ -19,17 +20,56 @@ pub data Entry {
   passed_at: Moment,
 }
 
+spec fn is_listed(db: State, id: Str) -> Bool {
+  db.handbook.row(id) is not none and db.routines.row(id)?.is_retired == false
+}
+
+// What a reader takes for granted: someone other than the author followed these very words without
+// help, and the senior who is named confirmed it.
+spec fn can_be_relied_on(db: State, shown: Entry) -> Bool {
+  db.handbook.row(shown.id) is some(pass)
+    and db.versions.row((shown.id, shown.version)) is some(version)
+    and db.trials.row((shown.id, pass.tester_id)) is some(trial)
+    and trial.closing is some(closing)
+    and version.says(shown.wording)
+    and shown.title == version.title
+    and trial.version == shown.version
+    and trial.status is :confirmed
+    and not trial.marks.is_empty()
+    and trial.marks.all(mark => mark is :clear)
+    and pass.tester_id != version.author_id()
+    and shown.author == name_of(db, version.author_id())
+    and shown.tester == name_of(db, pass.tester_id)
+    and shown.senior == name_of(db, closing.senior_id)
+    and shown.passed_at == closing.at
+}
+
 // Gives them chapter by chapter, in the order of their titles.
 export query entries(user: User, db: State) -> List<Entry> {
+  claim succeeds
+  claim if is_valid(db) and succeeds {
+    every shown in result { can_be_relied_on(db, shown) }
+  }
+
+  claim if succeeds {
+    every id: Text { is_listed(db, id) == result.any(it => it.id == id) }
+  }
+
   listed = db.handbook.all().keys().filter_map(id => find_entry(db, user, id))
   listed.sorted_by(it => (Int(it.area), it.title.lower_ascii()))
 }
 
 export query entry(user: User, db: State, id: Text) -> Entry {
+  claim succeeds == is_listed(db, id)
+  claim if is_valid(db) and succeeds { result.id == id and can_be_relied_on(db, result) }
+
   find_entry(db, user, id) else fail calls.not_found("That procedure isn't in the handbook.")
 }
 
 fn find_entry(db: State, user: User, id: Str) -> Entry? {
+  claim (result is not none) == is_listed(db, id)
+  claim if is_valid(db) and result is some(shown) { shown.id == id and can_be_relied_on(db, shown) }
+
   (routine, pass) = try access.published(db, id)
   version = db.versions.get((id, pass.version)) else panic("a version is never removed")
   closing = db.trials.get((id, pass.tester_id))?.closing else panic("a pass has a confirmed trial")

@@ -39,6 +39,10 @@ pub data Version {
 
 pub fn Version.author_id(self) -> Text { @wording.owner }
 
+pub spec fn Version.says(self, words: Wording) -> Bool {
+  @wording == Private(@wording.owner, words)
+}
+
 // Which senior confirmed a trial or set it aside.
 pub data Closing { senior_id: Text, at: Moment }
 

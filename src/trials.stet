@@ -6,6 +6,7 @@ import ../share/wording { Wording }
 import ./access
 import ./account { name_of }
 import ./progress
+import ./roles
 import ./state { State, Trial }
 
 // All that a decision about a trial rests on. The page passes it back, so that nobody hands in or
@@ -58,6 +59,20 @@ pub data Sheet {
 }
 
 export query sheet(user: User, db: State, id: Text, tester_id: Text) -> Sheet {
+  // A trial is only ever shown with its own marks, beside the words that it was arranged for.
+  claim if succeeds {
+    db.trials.row((id, tester_id)) is some(trial)
+      and result.report.card.marks == trial.marks
+      and (result.wording is not some(words)
+        or (db.versions.row((id, trial.version)) is some(version) and version.says(words)))
+  }
+
+  claim succeeds
+    == (db.trials.row((id, tester_id)) is not none
+      and (user.id == tester_id
+        or (db.routines.row(id) is some(routine)
+          and (roles.is_senior(user.role) or routine.author_id == user.id))))
+
   trial = access.trial(db, user, id, tester_id)
   version = db.versions.get((id, trial.version)) else panic("a trial's version is never removed")
   Sheet {

@@ -4,6 +4,7 @@ import server/backend { Staff, Tx }
 import ../share/wording { Reason }
 import ./access
 import ./apprentices
+import ./invariants { is_valid }
 import ./progress
 import ./state { Closing, Pass, State, Trial }
 import ./trials { Scorecard, check_status }
@@ -16,6 +17,15 @@ export mutation arrange(
   number: Int,
   tester_id: Text,
 ) {
+  claim if is_valid(old db) {
+    succeeds
+      == (needs_tester(old db, id, number)
+        and is_fresh(old db, id, tester_id)
+        and apprentices.is_active((old tx).members.get(tester_id)))
+  }
+
+  claim if succeeds { db.trials.row((id, tester_id))?.version == number }
+
   routine = access.routine_to_manage(db, senior, id)
   version =
     db.versions.get((id, number)) else fail calls.invalid("That version hasn't been handed in.")
@@ -41,6 +51,21 @@ export mutation arrange(
   db.trials.insert((id, tester_id), trial)
 }
 
+spec fn needs_tester(db: State, id: Str, number: Int) -> Bool {
+  db.routines.row(id)?.is_retired == false
+    and db.versions.row((id, number)) is not none
+    and number == db.versions.count_in(:under(id))
+    and db.handbook.row(id)?.version != number
+    and every other_id: Text { db.trials.row((id, other_id))?.status.is_open != true }
+}
+
+spec fn is_fresh(db: State, id: Str, person_id: Str) -> Bool {
+  db.routines.row(id) is some(routine)
+    and person_id != routine.author_id
+    and not routine.past_authors.has(person_id)
+    and db.trials.row((id, person_id)) is none
+}
+
 // The tester hasn't seen the steps yet, so they can be asked again.
 export mutation call_off(_: Staff, edit db: State, edit tx: Tx, seen: Seen<Scorecard>) {
   check_status(seen_trial(db, tx, seen), :arranged)
@@ -49,6 +74,17 @@ export mutation call_off(_: Staff, edit db: State, edit tx: Tx, seen: Seen<Score
 
 // The senior vouches that the marks are what they saw. If all are clear, the version passes.
 export mutation confirm(_: Staff, edit db: State, edit tx: Tx, seen: Seen<Scorecard>) {
+  spec card = seen.value
+  spec had_a_part = (old tx).user_id == card.tester_id
+    or (old db).versions.row((card.routine_id, card.version))?.author_id() == (old tx).user_id
+  claim succeeds == (card.is_current(old db) and card.status is :handed_in and not had_a_part)
+  claim if succeeds { Scorecard { ..card, status: :confirmed }.is_current(db) }
+
+  // A revision that needed help doesn't cost the crew the procedure that they have.
+  claim if card.marks.any(mark => mark is not :clear) {
+    db.handbook.row(card.routine_id) == (old db).handbook.row(card.routine_id)
+  }
+
   trial = seen_trial(db, tx, seen)
   check_status(trial, :handed_in)
   closing = Closing { senior_id: tx.user_id, at: tx.now }

@@ -5,6 +5,7 @@ import ../share/marks { Mark, Status }
 import ../share/wording { Wording }
 import ./access
 import ./account { name_of }
+import ./apprentices
 import ./progress
 import ./roles
 import ./state { State, Trial }
@@ -27,6 +28,13 @@ pub fn Scorecard.new(routine_id: Str, tester_id: Str, trial: Trial) -> Scorecard
     status: trial.status,
     marks: trial.marks,
   }
+}
+
+pub spec fn Scorecard.is_current(self, db: State) -> Bool {
+  db.trials.row((@routine_id, @tester_id)) is some(trial)
+    and trial.version == @version
+    and trial.status == @status
+    and trial.marks == @marks
 }
 
 // `senior` and `at` say who closed the trial and when, or who arranged it while it's open.
@@ -88,6 +96,12 @@ export query sheet(user: User, db: State, id: Text, tester_id: Text) -> Sheet {
 
 // From here on the tester has seen the steps, so this is their one trial of the routine.
 export mutation begin(user: User, edit db: State, edit tx: Tx, id: Text) {
+  spec was = (old db).trials.row((id, user.id))
+  claim succeeds == (was is not none and apprentices.is_active((old tx).members.get(user.id)))
+  claim if succeeds and was?.status == :arranged {
+    db.trials.row((id, user.id))?.status == :under_way
+  }
+
   trial = access.trial_to_begin(db, tx, user, id)
   if trial.status is :arranged {
     db.trials.put((id, user.id), Trial { ..trial, status: :under_way })
@@ -95,6 +109,19 @@ export mutation begin(user: User, edit db: State, edit tx: Tx, id: Text) {
 }
 
 export mutation mark(user: User, edit db: State, id: Text, index: Int, mark: Mark) {
+  spec was = (old db).trials.row((id, user.id))
+  claim succeeds
+    == (was is some(open) and open.status is :under_way and 0 <= index < open.marks.size)
+
+  // A step is never saved as clear unless that's what its tester said.
+  claim if succeeds and was is some(open) {
+    db.trials.row((id, user.id)) is some(saved)
+      and saved.marks.size == open.marks.size
+      and every step in 0..open.marks.size {
+        saved.marks[step] == if step == index { mark } else { open.marks[step] }
+      }
+  }
+
   var trial = access.trial(db, user, id, user.id)
   check_status(trial, :under_way)
   if not (0 <= index < trial.marks.size) { fail calls.invalid("This version has no such step.") }
@@ -103,6 +130,14 @@ export mutation mark(user: User, edit db: State, id: Text, index: Int, mark: Mar
 }
 
 export mutation hand_in(user: User, edit db: State, seen: Seen<Scorecard>) {
+  spec card = seen.value
+  claim succeeds
+    == (card.tester_id == user.id
+      and card.is_current(old db)
+      and card.status is :under_way
+      and not card.marks.has(:unmarked))
+  claim if succeeds { Scorecard { ..card, status: :handed_in }.is_current(db) }
+
   id = seen.value.routine_id
   trial = access.trial(db, user, id, user.id)
   check_status(trial, :under_way)

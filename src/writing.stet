@@ -113,6 +113,13 @@ export mutation hand_in(
   seen: Seen<Proposal>,
   change_note: Note = "",
 ) {
+  // What's tested is what the author read through.
+  claim if succeeds {
+    db.versions.row((seen.value.id, seen.value.number)) is some(saved)
+      and saved.says(seen.value.wording)
+      and saved.title == seen.value.title
+  }
+
   id = seen.value.id
   routine = access.routine_to_write(db, user, id)
   Review { proposal, obstacle, .. } = review_of(db, user, id, routine)

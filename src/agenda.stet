@@ -16,7 +16,8 @@ pub data Task { duty: Duty, summary: Summary, trial: Report? }
 // Those that keep someone else waiting come first, and then those that are due soonest.
 export query tasks(user: User, db: State, now: Now) -> List<Task> {
   access.routines(db, user)
-    .filter_map(((id, routine)) => task_for(db, user, now, id, routine))
+    .map(((id, routine)) => task_for(db, user, now, id, routine))
+    .filter_map(it => it)
     .sorted_by(it => (Int(it.duty), it.summary.due is none, it.summary.due else time.date(now)))
 }
 

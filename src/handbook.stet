@@ -55,7 +55,7 @@ export query entries(user: User, db: State) -> List<Entry> {
     every id: Text { is_listed(db, id) == result.any(it => it.id == id) }
   }
 
-  listed = db.handbook.all().keys().filter_map(id => find_entry(db, user, id))
+  listed = db.handbook.all().keys().map(id => find_entry(db, user, id)).filter_map(it => it)
   listed.sorted_by(it => (Int(it.area), it.title.lower_ascii()))
 }
 

@@ -7,7 +7,7 @@ import ./account { name_of }
 import ./apprentices { Apprentice }
 import ./progress
 import ./routines { Summary }
-import ./state { database, State, Version }
+import ./state { database, State }
 import ./trials { Report }
 
 // A version that has passed leaves the handbook when a later one passes, or a senior takes it out.
@@ -44,9 +44,7 @@ export query record(user: User, db: State, now: Now, id: Text) -> Record {
     details: routine.details,
     assigned_by: name_of(db, routine.assigned_by),
     assigned_at: routine.assigned_at,
-    versions: db.versions.all()
-      .under(id)
-      .map(row => tried_version(db, user, id, row.key().1, row.value())),
+    versions: List.filled_by(latest, index => tried_version(db, user, id, index + 1)),
     open_trial: trials.open_report(db, id),
     may_write: access.may_write(user, routine),
     may_manage: access.may_manage(user),
@@ -56,7 +54,8 @@ export query record(user: User, db: State, now: Now, id: Text) -> Record {
   }
 }
 
-fn tried_version(db: State, user: User, id: Str, number: Int, version: Version) -> TriedVersion {
+fn tried_version(db: State, user: User, id: Str, number: Int) -> TriedVersion {
+  version = db.versions.get((id, number)) else panic("versions are numbered from 1, with no gaps")
   its_trials = progress.trials(db, id).filter(((_, trial)) => trial.version == number)
   outcome: Outcome = if access.published(db, id) is some((_, pass)) and pass.version == number {
     :in_handbook

@@ -2,6 +2,7 @@
 import calls { Edit, Seen }
 import server/backend { Tx, User }
 import server/private_rows { Private }
+import ../share/marks { Mark }
 import ../share/wording { Note, Step, Wording }
 import ./access
 import ./account { name_of }
@@ -38,15 +39,19 @@ fn latest_wording(db: State, user: User, id: Str) -> Wording? {
 // Where testers got stuck, in the confirmed trials of the latest version.
 fn latest_snags(db: State, user: User, id: Str) -> List<Snag> {
   tested = latest_wording(db, user, id) else return []
-  var snags = List<Snag>()
-  for (tester_id, trial) in progress.trials(db, id) {
-    if trial.version != progress.latest_version(db, id) or trial.status is not :confirmed {
-      continue
-    }
+  latest = progress.latest_version(db, id)
+  marks_by_tester = progress.trials(db, id)
+    .filter(((_, trial)) => trial.version == latest and trial.status is :confirmed)
+    .map(((tester_id, trial)) => (name_of(db, tester_id), trial.marks))
+  snags_in(tested, marks_by_tester)
+}
 
-    for index, mark in trial.marks {
+fn snags_in(tested: Wording, marks_by_tester: [(Text, List<Mark>)]) -> List<Snag> {
+  var snags = List<Snag>()
+  for (tester, marks) in marks_by_tester {
+    for index, mark in marks {
       :needed_help(note) = mark else continue
-      snags.push(Snag { step: tested.steps[index], tester: name_of(db, tester_id), note })
+      snags.push(Snag { step: tested.steps[index], tester, note })
     }
   }
 

@@ -1,0 +1,294 @@
+// Eight people make moves in any order, and the server has to agree with model.tests on which are
+// accepted, and on what each person sees afterward.
+import calls { CallError, Edit, ExportCall, Seen }
+import random { Rng }
+import server/scenarios { kill, start }
+import ../share/marks { Mark }
+import ../share/wording { Step, Wording }
+import ./account { signed_in }
+import ./crew { Actor, Crew, hire, with_crew, words }
+import ./handbook
+import ./history
+import ./managing
+import ./model { Act, Attempt, Decision, Model, Move, Who, reason }
+import ./people
+import ./roles { Role }
+import ./supervising
+import ./trials { Scorecard }
+import ./writing { Proposal }
+
+test "the server agrees with a plain model, whoever does what" (seed: u64) with scenarios {
+  set_time_limit(5m)
+  with_crew(crew => {
+    actors = [
+      crew.ann,
+      crew.bo,
+      crew.cy,
+      hire("Di"),
+      hire("Ed"),
+      hire("Flo"),
+      hire("Gus"),
+      crew.sam,
+    ]
+    var model = Model {}
+    for index, move in plan(seed) {
+      is_accepted = was_accepted(() => make_move(crew, actors, model, move))
+      expect (index, move, is_accepted) == (index, move, model.allows(move))
+      model.apply(move)
+      check_view(crew.id, actors, model, Who.all[index % Who.all.size])
+    }
+
+    for who in Who.all { check_view(crew.id, actors, model, who) }
+  })
+}
+
+// Without this, the test above could pass and never get far.
+test "a few plans have every kind of move accepted and refused, and the rare turns" {
+  var seen = Set<Text>()
+  for seed in 0..8 {
+    var model = Model {}, was_taken_out = false
+    for move in plan(u64(seed)) {
+      (is_allowed, earlier) = (model.allows(move), copy model)
+      model.apply(move)
+      seen.add("{kind_of(move.act)} {is_allowed}")
+      if move.act is :take_out(_) and is_allowed { was_taken_out = true }
+      if model.pass is not none and model.pass != earlier.pass {
+        if earlier.pass is not none {
+          seen.add("replaced")
+        } else if was_taken_out {
+          seen.add("put back")
+        }
+      }
+
+      if earlier.is_retired and model.published() is not none { seen.add("brought back") }
+      if move.act is :take_role(_) and model.open_trial()?.tester == move.by {
+        seen.add("tester moved")
+      }
+    }
+  }
+
+  for kind in "save hand_in arrange begin mark finish reassign set_retired take_out".words().list()
+      + Decision.all.map(it => it.name) {
+    expect (kind, seen.has("{kind} true"), seen.has("{kind} false")) == (kind, true, true)
+  }
+
+  for turn in ["replaced", "put back", "brought back", "tester moved"] {
+    expect (turn, seen.has(turn)) == (turn, true)
+  }
+}
+
+table kind_of(act: Act) -> Str {
+  :save(_)             => "save"
+  :hand_in             => "hand_in"
+  :arrange(_, _)       => "arrange"
+  :begin               => "begin"
+  :mark(_, _)          => "mark"
+  :finish              => "finish"
+  :decide(_, decision) => decision.name
+  :reassign(_)         => "reassign"
+  :set_retired(_)      => "set_retired"
+  :take_out(_)         => "take_out"
+  else                 => "other"
+}
+
+// ## Choosing moves
+
+// Moves at random seldom get as far as a pass, so half are the routine's usual next one.
+fn plan(seed: u64) -> List<Move> {
+  var rng = random.new(seed), model = Model {}, moves = List<Move>()
+  for _ in 0..120 {
+    var move = if rng.below(2) == 0 {
+      usual_move(edit rng, model)
+    } else {
+      odd_move(edit rng, model)
+    }
+
+    if rng.below(6) == 0 and move.act is not :take_role(_) { move.by = pick(edit rng, Who.all) }
+    model.apply(move)
+    moves.push(move)
+  }
+
+  moves
+}
+
+fn pick<T: Copy + Owned>(edit rng: Rng, choices: [T]) -> T { choices[rng.below(choices.size)] }
+
+fn usual_move(edit rng: Rng, model: Model) -> Move {
+  if model.is_retired { return Move { by: :sam, act: :set_retired(false) } }
+  if model.open_trial() is some(trial) {
+    mark: Mark = if rng.below(6) == 0 { :needed_help("Which one?") } else { :clear }
+    return match (trial.status, trial.marks.find(:unmarked)) {
+      (:arranged, _) if rng.below(6) == 0 => Move {
+        by: :sam,
+        act: :decide(trial.tester, :call_off),
+      }
+      (:arranged, _) => Move { by: trial.tester, act: :begin }
+      (:under_way, some(index)) => Move { by: trial.tester, act: :mark(index, mark) }
+      (:under_way, none) => Move { by: trial.tester, act: :finish }
+      _ if rng.below(3) == 0 => Move {
+        by: :sam,
+        act: :decide(trial.tester, pick(edit rng, Decision.all)),
+      }
+      else => Move { by: :sam, act: :decide(trial.tester, :confirm) }
+    }
+  }
+
+  tester = model.fresh_testers().first() else return odd_move(edit rng, model)
+  arrange = Move { by: :sam, act: :arrange(tester, model.versions.size) }
+  if model.allows(arrange) and rng.below(4) > 0 { return arrange }
+
+  hand_in = Move { by: model.author, act: :hand_in }
+  if model.allows(hand_in) {
+    hand_in
+  } else {
+    Move { by: model.author, act: :save("Turn valve {rng.below(9)}") }
+  }
+}
+
+fn odd_move(edit rng: Rng, model: Model) -> Move {
+  anyone = pick(edit rng, Who.all.filter(who => who is not :sam))  // Sam stays a senior.
+  tester = if rng.below(4) == 0 { anyone } else { model.open_trial()?.tester else anyone }
+  senior = pick(edit rng, Who.all.filter(who => model.is_senior(who)))
+  number = model.versions.size - pick(edit rng, [0, 0, 0, 1])
+  role =
+    pick(edit rng, [Role.crew, :senior, :admin, :apprentice, :apprentice, :apprentice, :apprentice])
+  mark = pick(edit rng, [Mark.unmarked, :clear, :needed_help("")])
+  (by, act): (Who, Act) = match rng.below(14) {
+    0 => (model.author, :save("Turn valve {rng.below(2)}"))
+    1 => (model.author, :hand_in)
+    2 => (senior, :arrange(anyone, number))
+    3 => (tester, :begin)
+    4 => (tester, :mark(rng.below(4) - 1, mark))
+    5 => (tester, :finish)
+    6 | 7 | 8 => (senior, :decide(tester, pick(edit rng, Decision.all)))
+    9 => (senior, if rng.below(2) == 0 { :reassign(anyone) } else { :restart })
+    10 => (senior, :set_retired(rng.below(4) > 0))
+    11 => (senior, :take_out(pick(edit rng, [number, model.pass?.version else 1])))
+    else => (pick(edit rng, [anyone, anyone, tester, model.author]), :take_role(role))
+  }
+
+  Move { by, act }
+}
+
+// ## Making them
+
+// Any other kind of failure, such as a broken rule's, fails the test.
+fn was_accepted(send: fn() fails CallError) -> Bool {
+  send() catch refusal {
+    expect refusal.kind is :invalid | :not_found | :forbidden
+    return false
+  }
+
+  true
+}
+
+fn wording_with(first_step: Str) -> Wording { words([first_step, "Finish"]) }
+
+fn desk_of(model: Model) -> Wording {
+  if model.on_desk() is some(text) {
+    wording_with(text)
+  } else {
+    Wording { steps: [Step { id: 0 }] }
+  }
+}
+
+fn card_of(id: Str, actors: [Actor], trial: Attempt) -> Scorecard {
+  Scorecard {
+    routine_id: id,
+    tester_id: actors[Int(trial.tester)].id,
+    version: trial.version,
+    status: trial.status,
+    marks: trial.marks,
+  }
+}
+
+// What a call says it has seen comes from the model, so even someone who can't see it makes the
+// call.
+fn make_move(crew: Crew, actors: [Actor], model: Model, move: Move) fails CallError {
+  (id, actor) = (crew.id, actors[Int(move.by)])
+  match move.act {
+    :save(text) =>
+      _ = actor.send(Server.writing.save(id, Edit.of(desk_of(model), wording_with(text))))
+    :hand_in => {
+      wording = if model.on_desk() is none { Wording {} } else { desk_of(model) }
+      proposal = Proposal { id, number: model.versions.size + 1, title: "Bleed the loop", wording }
+      actor.send(Server.writing.hand_in(Seen.of(proposal), ""))
+    }
+    :arrange(tester, number) =>
+      actor.send(Server.supervising.arrange(id, number, actors[Int(tester)].id))
+    :begin => actor.send(Server.trials.begin(id))
+    :mark(index, mark) => actor.send(Server.trials.mark(id, index, mark))
+    :finish => actor.send(Server.trials.hand_in(seen_card(id, actors, model, move.by)))
+    :decide(tester, decision) => actor.send(decide(seen_card(id, actors, model, tester), decision))
+    :reassign(author) =>
+      actor.send(Server.managing.reassign(Seen.of(crew.summary()), actors[Int(author)].id))
+    :set_retired(is_retired) =>
+      actor.send(Server.managing.set_retired(Seen.of(crew.summary()), is_retired))
+    :take_out(number) => actor.send(Server.managing.take_out_of_handbook(id, number))
+    :take_role(role) => signed_in("admin").send(Server.people.set_role(actor.id, role))
+    :restart => {
+      kill()
+      start([])
+    }
+  }
+}
+
+fn seen_card(id: Str, actors: [Actor], model: Model, tester: Who) -> Seen<Scorecard> {
+  Seen.of(card_of(id, actors, model.trial_of(tester)
+    else Attempt { tester, version: 1, senior: :sam }))
+}
+
+fn decide(card: Seen<Scorecard>, decision: Decision) -> ExportCall<()> {
+  match decision {
+    :confirm => Server.supervising.confirm(card)
+    :send_back => Server.supervising.send_back(card, reason)
+    :set_aside => Server.supervising.set_aside(card, reason)
+    :call_off => Server.supervising.call_off(card)
+  }
+}
+
+// ## What they see
+
+fn answer<T: Owned>(actor: Actor, call: ExportCall<T>) -> T? {
+  actor.send(call) catch refusal {
+    expect refusal.kind is :not_found | :forbidden
+    return none
+  }
+}
+
+fn check_view(id: Str, actors: [Actor], model: Model, who: Who) {
+  actor = actors[Int(who)]
+  entries = actor.send(Server.handbook.entries())
+  expect entries.size == Int(model.published() is not none)
+  if model.published() is some(pass) {
+    (entry, version) = (entries[0], model.versions[pass.version - 1])
+    expect entry.version == pass.version and entry.wording == wording_with(version.first_step)
+    expect [entry.author, entry.tester, entry.senior]
+      == [version.author, pass.tester, pass.senior].map(it => Text(it.shown))
+  }
+
+  desk = answer(actor, Server.writing.desk(id))
+  expect desk?.wording == if model.may_write(who) { some(desk_of(model)) } else { none }
+
+  record = answer(actor, Server.history.record(id))
+  expect (record is not none) == model.may_follow(who)
+  if record is some(shown) {
+    expect shown.summary.stage == model.stage() and shown.summary.author == model.author.shown
+    expect shown.versions.map(it => (it.author, it.wording))
+      == model.versions.map(it => (Text(it.author.shown), wording_with(it.first_step)))
+    expect shown.versions.flat_map(it => it.reports).map(it => it.card)
+      == model.trials.map(it => card_of(id, actors, it))
+    expect actor.send(Server.history.fresh_testers(id)).count == model.fresh_testers().size
+  }
+
+  for trial in model.trials {
+    sheet = answer(actor, Server.trials.sheet(id, actors[Int(trial.tester)].id))
+    expect (sheet is not none) == (model.may_follow(who) or trial.tester == who)
+    shown = sheet else continue
+    may_read = model.may_follow(who) or trial.status is not :arranged
+    tested = wording_with(model.versions[trial.version - 1].first_step)
+    expect shown.wording == if may_read { some(tested) } else { none }
+    expect shown.report.card == card_of(id, actors, trial)
+    expect shown.report.senior == trial.senior.shown and shown.report.senior_note == trial.note
+  }
+}

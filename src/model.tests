@@ -1,0 +1,184 @@
+// One routine as NOTES.md describes it, with no server. any_order.tests compares the two. This is
+// written from the notes, so don't have it call the server's code.
+import ../share/marks { Mark, Status }
+import ../share/stage { Stage }
+import ./roles { Role }
+
+pub table Who | shown: Str {
+  ann         | "Ann"
+  bo          | "Bo"
+  cy          | "Cy"
+  di          | "Di"
+  ed          | "Ed"
+  flo         | "Flo"
+  gus         | "Gus"
+  sam         | "Sam"
+}
+
+pub type Decision = confirm | send_back | set_aside | call_off
+
+// Every wording has two steps, and only the first varies.
+pub type Act =
+  | save(first_step: Text)
+  | hand_in
+  | arrange(tester: Who, number: Int)
+  | begin
+  | mark(index: Int, mark: Mark)
+  | finish
+  | decide(tester: Who, decision: Decision)
+  | reassign(author: Who)
+  | set_retired(is_retired: Bool)
+  | take_out(number: Int)
+  | take_role(role: Role)  // The admin gives it to them.
+  | restart
+
+pub data Move { by: Who, act: Act }
+
+pub data Written { author: Who, first_step: Text }
+
+pub data Attempt {
+  tester: Who,
+  version: Int,
+  senior: Who,
+  status: Status = :arranged,
+  marks: List<Mark> = [:unmarked, :unmarked],
+  note: Text = "",
+}
+
+pub data Model {
+  roles: List<Role> = Who.all.map(who => if who is :sam { Role.senior } else { Role.apprentice }),
+  author: Who = :ann,
+  past_authors: List<Who> = [],
+  draft: Text? = none,
+  versions: List<Written> = [],
+  trials: List<Attempt> = [],
+  pass: Attempt? = none,
+  is_retired: Bool = false,
+}
+
+pub const reason = "Look again."
+
+// ## Questions
+
+pub fn Model.is_senior(self, who: Who) -> Bool { @roles[Int(who)] is :senior | :admin }
+fn Model.is_apprentice(self, who: Who) -> Bool { @roles[Int(who)] is :apprentice }
+pub fn Model.may_follow(self, who: Who) -> Bool { @is_senior(who) or who == @author }
+pub fn Model.may_write(self, who: Who) -> Bool { who == @author and not @is_retired }
+
+pub fn Model.published(self) -> Attempt? {
+  if @is_retired { none } else { @pass }
+}
+
+pub fn Model.trial_of(self, who: Who) -> Attempt? { @trials.first_where(it => it.tester == who) }
+
+pub fn Model.open_trial(self) -> Attempt? {
+  @trials.first_where(it => it.status is :arranged | :under_way | :handed_in)
+}
+
+pub fn Model.fresh_testers(self) -> List<Who> {
+  Who.all.filter(who => {
+    @is_apprentice(who) and who != @author and not @past_authors.has(who) and @trial_of(who) is none
+  })
+}
+
+pub fn Model.on_desk(self) -> Text? {
+  if @draft is some(text) { text } else { @versions.last()?.first_step }
+}
+
+pub fn Model.stage(self) -> Stage {
+  latest = @versions.size
+  if @is_retired { return :retired }
+  if @open_trial() is some(open) {
+    return if open.status is :handed_in { :to_confirm } else { :in_trial }
+  }
+
+  if latest == 0 { return :writing }
+  if @pass?.version == latest { return :passed }
+  was_tried = @trials.any(it => it.version == latest and it.status is :confirmed)
+  if was_tried { :revising } else { :needs_tester }
+}
+
+// ## Moves
+
+pub fn Model.allows(self, move: Move) -> Bool {
+  (by, own) = (move.by, @trial_of(move.by))
+  is_at_rest = @open_trial() is none
+  match move.act {
+    :save(_) => @may_write(by)
+    :hand_in => @may_write(by) and is_at_rest and @on_desk() != @versions.last()?.first_step
+    :arrange(tester, number) => @is_senior(by)
+      and is_at_rest
+      and not @is_retired
+      and 1 <= number == @versions.size
+      and @pass?.version != number
+      and @fresh_testers().has(tester)
+    :begin => own is not none and @is_apprentice(by)
+    :mark(index, _) => own?.status == :under_way and 0 <= index <= 1
+    :finish => own is some(trial) and trial.status is :under_way and not trial.marks.has(:unmarked)
+    :decide(tester, decision) => @is_senior(by)
+      and @trial_of(tester) is some(trial)
+      and by != tester
+      and by != @versions[trial.version - 1].author
+      and status_allows(trial.status, decision)
+    :reassign(author) => @is_senior(by)
+      and author != @author
+      and @is_apprentice(author)
+      and @open_trial()?.tester != author
+    :set_retired(_) => @is_senior(by) and is_at_rest
+    :take_out(number) => @is_senior(by) and @pass?.version == number
+    :take_role(_) | :restart => true
+  }
+}
+
+table status_allows(status: Status, decision: Decision) -> Bool {
+  :arranged  | :call_off                            => true
+  :under_way | :set_aside                           => true
+  :handed_in | :confirm or :send_back or :set_aside => true
+  _          | _                                    => false
+}
+
+// A move that isn't allowed changes nothing.
+pub fn Model.apply(edit self, move: Move) {
+  if not @allows(move) { return }
+  by = move.by
+  match move.act {
+    :save(first_step) => @draft = first_step
+    :hand_in =>
+      @versions.push(Written { author: by, first_step: @draft.take() else panic("no draft") })
+    :arrange(tester, number) => @trials.push(Attempt { tester, version: number, senior: by })
+    :begin => @change_trial(by, it => {
+      if it.status is :arranged { it.status = :under_way }
+    })
+    :mark(index, mark) => @change_trial(by, it => { it.marks[index] = mark })
+    :finish => @change_trial(by, it => { it.status = :handed_in })
+    :decide(tester, decision) => @decide(by, tester, decision)
+    :reassign(author) => {
+      if not @versions.is_empty() { @past_authors.push(@author) }
+      (@author, @draft) = (author, none)
+    }
+    :set_retired(is_retired) => @is_retired = is_retired
+    :take_out(_) => @pass = none
+    :take_role(role) => @roles[Int(by)] = role
+    :restart => {}
+  }
+}
+
+fn Model.decide(edit self, senior: Who, tester: Who, decision: Decision) {
+  match decision {
+    :call_off => @trials.retain(it => it.tester != tester)
+    :send_back => @change_trial(tester, it => { (it.status, it.note) = (:under_way, reason) })
+    :set_aside => @change_trial(tester, it => {
+      (it.status, it.note, it.senior) = (:set_aside, reason, senior)
+    })
+    :confirm => {
+      @change_trial(tester, it => { (it.status, it.senior) = (:confirmed, senior) })
+      if @trial_of(tester)?.marks == [:clear, :clear] { @pass = @trial_of(tester) }
+    }
+  }
+}
+
+fn Model.change_trial(edit self, tester: Who, change: fn(edit Attempt)) {
+  for edit trial in @trials {
+    if trial.tester == tester { change(edit trial) }
+  }
+}

@@ -1,4 +1,4 @@
-import calls { Edit, Seen }
+import calls { Edit, ExportCall, Seen }
 import server/access_test { Customer }
 import server/scenarios { Reply, anonymous }
 import server/two_worlds
@@ -47,14 +47,45 @@ test "not even a senior can tell what's in a draft" with scenarios {
   two_worlds.run(play, worlds => {
     crew = Crew()
     blank = crew.ann.send(Server.writing.desk(crew.id)).wording
+    passed = Crew {
+      ..crew,
+      id: crew.sam.send(Server.routines.assign(Details { title: "Drain" }, crew.ann.id)),
+    }
+
+    passed.hand_in(["Drain"])
+    passed.run_trial(crew.bo, [:clear])
     _ = worlds.secretly(
       owner: crew.ann.client,
       outsiders: [crew.sam.client, crew.bo.client],
-      () => crew.ann.client.post_call(
-        Server.writing.save(crew.id, Edit.of(blank, words(two_steps)))
-      ),
+      () => {
+        passed.save_draft(words(["Refill"]))
+        crew.ann.client.post_call(Server.writing.save(crew.id, Edit.of(blank, words(two_steps))))
+      },
     )
+    try_seniors_calls(passed)
   })
+}
+
+// These only work with arguments that agree, which two_worlds can't make up. Bo is refused each,
+// and then Sam makes it. Bo ends as the author, and mustn't inherit Ann's draft.
+fn try_seniors_calls(crew: Crew) {
+  for is_retired in [true, false] {
+    try_both(crew, Server.managing.set_retired(Seen.of(crew.summary()), is_retired))
+  }
+
+  try_both(crew, Server.managing.take_out_of_handbook(crew.id, 1))
+  try_both(crew, Server.supervising.arrange(crew.id, 1, crew.cy.id))
+  try_both(crew, Server.supervising.call_off(crew.card(crew.cy)))
+  crew.arrange(crew.cy)
+  crew.carry_out(crew.cy, [:clear])
+  try_both(crew, Server.supervising.send_back(crew.card(crew.cy), "Again"))
+  try_both(crew, Server.supervising.set_aside(crew.card(crew.cy), "Again"))
+  try_both(crew, Server.managing.reassign(Seen.of(crew.summary()), crew.bo.id))
+}
+
+fn try_both(crew: Crew, call: ExportCall<()>) {
+  expect crew.bo.send(call) fails e and e.kind is :forbidden
+  crew.sam.send(call)
 }
 
 test "a tester who hasn't begun can't tell what the steps say, or where others stuck"
@@ -110,9 +141,12 @@ fn busy_crew(name: Str) -> Crew {
     id: sam.send(Server.routines.assign(Details { title: "Spare of {name}" }, ann.id)),
   }
 
-  for is_retired in [true, false] {
-    sam.send(Server.managing.set_retired(Seen.of(spare.summary()), is_retired))
-  }
+  // Calling it off leaves an `arrange` that the test can send again.
+  spare.hand_in(["Spare step of {name}"])
+  spare.arrange(crew.cy)
+  sam.send(Server.supervising.call_off(spare.card(crew.cy)))
+
+  _ = sam.send(Server.routines.assign(Details { title: "Unwritten of {name}" }, ann.id))
 
   bos = Crew {
     ..crew,
@@ -121,12 +155,16 @@ fn busy_crew(name: Str) -> Crew {
   }
 
   bos.hand_in(["Step for {name}"])
-  bos.arrange(ann)
-
   crew.hand_in(["First step of {name}", "Second step of {name}"])
   crew.run_trial(crew.bo, [:clear, :needed_help("Note of {name}")])
   crew.arrange(crew.cy)
   crew.cy.send(Server.trials.begin(id))
+
+  bos.arrange(ann)
+  for is_retired in [true, false] {
+    sam.send(Server.managing.set_retired(Seen.of(spare.summary()), is_retired))
+  }
+
   crew
 }
 

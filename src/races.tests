@@ -2,6 +2,7 @@
 import calls { Seen }
 import tasks
 import server/scenarios
+import ../share/stage { Stage }
 import ./account { signed_in }
 import ./crew { Actor, Crew, all_clear, hire, stuck, two_steps, with_crew, words }
 import ./handbook
@@ -62,6 +63,43 @@ test "if one senior confirms as another sets aside, the handbook follows the fir
 
       expect refusals.count(it => it == "") == 1
       expect sue.send(Server.handbook.entries()).is_empty() == (refusals[1] == "")
+    })
+  })
+}
+
+test "a routine isn't retired, or given to its tester, as a trial is arranged" {
+  with_crew(crew => {
+    crew.hand_in(two_steps)
+    seen = Seen.of(crew.summary())
+    at_once = [
+      Server.supervising.arrange(crew.id, 1, crew.bo.id),
+      Server.managing.set_retired(seen, true),
+      Server.managing.reassign(seen, crew.bo.id),
+    ]
+    simulate(only: [], () => {
+      refusals = tasks.map(at_once, call => crew.sam.refusal(call))
+      first = refusals.find("") else panic("all three were refused")
+      expect refusals.count(it => it == "") == 1
+      expect (crew.stage(), crew.summary().author)
+        == [(Stage.in_trial, Text("Ann")), (:retired, "Ann"), (:needs_tester, "Bo")][first]
+    })
+  })
+}
+
+test "taking a version out as the next one passes leaves the new one in the handbook" {
+  with_crew(crew => {
+    crew.hand_in(two_steps)
+    crew.run_trial(crew.bo, all_clear)
+    crew.hand_in(["Open the new vent", "Shut the valve"])
+    crew.arrange(crew.cy)
+    crew.carry_out(crew.cy, all_clear)
+    at_once = [
+      Server.supervising.confirm(crew.card(crew.cy)),
+      Server.managing.take_out_of_handbook(crew.id, 1),
+    ]
+    simulate(only: [], () => {
+      expect tasks.map(at_once, call => crew.sam.refusal(call))[0] == ""
+      expect crew.bo.send(Server.handbook.entry(crew.id)).version == 2
     })
   })
 }

@@ -6,6 +6,7 @@ import server/scenarios { kill, start }
 import ../share/marks { Mark }
 import ../share/wording { Step, Wording }
 import ./account { signed_in }
+import ./apprentices
 import ./crew { Actor, Crew, hire, with_crew, words }
 import ./handbook
 import ./history
@@ -279,6 +280,17 @@ fn check_view(id: Str, actors: [Actor], model: Model, who: Who) {
     expect shown.versions.flat_map(it => it.reports).map(it => it.card)
       == model.trials.map(it => card_of(id, actors, it))
     expect actor.send(Server.history.fresh_testers(id)).count == model.fresh_testers().size
+    expect shown.versions.first_where(it => it.outcome is :in_handbook)?.number
+      == model.published()?.version
+  }
+
+  standings = answer(actor, Server.apprentices.standings())
+  expect (standings is not none) == model.is_senior(who)
+  if standings is some(shown) {
+    expect shown.map(it => (it.name, not it.passed.is_empty()))
+      == Who.all
+        .filter(it => model.is_apprentice(it))
+        .map(it => (Text(it.shown), model.has_passed(it)))
   }
 
   for trial in model.trials {

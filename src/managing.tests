@@ -3,6 +3,7 @@ import time
 import server/scenarios { wait }
 import ./crew { Crew, all_clear, stuck, two_steps, with_crew, words }
 import ./handbook
+import ./history
 import ./writing
 
 with scenarios
@@ -21,7 +22,57 @@ test "a renamed routine keeps its tested title in the handbook" with test_tabs {
     expect crew.cy.send(Server.handbook.entry(crew.id)).title == "Bleed the loop"
 
     twin = Server.routines.assign(Details { title: "Bleed the loop" }, crew.bo.id)
-    expect crew.sam.refusal(twin) == "Another routine already has that name."
+    expect crew.sam.refusal(twin) == name_taken
+  })
+}
+
+const name_taken = "Another routine already has that name."
+
+fn rename(crew: Crew, title: Str) {
+  details = crew.sam.send(Server.history.record(crew.id)).details
+  _ = crew.sam.send(Server.managing.change_details(crew.id, Edit.of(details, Details {
+    ..details,
+    title,
+  })))
+}
+
+fn another(crew: Crew, title: Str) -> Crew {
+  Crew { ..crew, id: crew.sam.send(Server.routines.assign(Details { title }, crew.ann.id)) }
+}
+
+fn retire(crew: Crew, is_retired: Bool) {
+  crew.sam.send(Server.managing.set_retired(Seen.of(crew.summary()), is_retired))
+}
+
+test "a name is taken while it's a routine's own, its latest version's or in the handbook" {
+  with_crew(crew => {
+    crew.hand_in(two_steps)
+    crew.run_trial(crew.bo, all_clear)
+    for title in ["Replaced", "Latest"] {
+      rename(crew, title)
+      crew.hand_in(two_steps)  // The title is tested too, so a new one is enough of a change.
+    }
+
+    rename(crew, "Own")
+    other = another(crew, "Other")
+    for title in ["Own", "Latest", "Bleed the loop"] {
+      expect rename(other, title) fails e and e.message == name_taken
+    }
+
+    rename(other, "Replaced")
+  })
+}
+
+test "a retired routine frees its names, and can't come back while one is taken" {
+  with_crew(crew => {
+    crew.hand_in(two_steps)
+    rename(crew, "Own")
+    retire(crew, true)
+    other = another(crew, each("Own", "Bleed the loop"))
+    expect retire(crew, false) fails e and e.message == name_taken
+    rename(other, "Other")
+    retire(crew, false)
+    expect crew.stage() is :needs_tester
   })
 }
 

@@ -61,7 +61,7 @@ pub const reason = "Look again."
 // ## Questions
 
 pub fn Model.is_senior(self, who: Who) -> Bool { @roles[Int(who)] is :senior | :admin }
-fn Model.is_apprentice(self, who: Who) -> Bool { @roles[Int(who)] is :apprentice }
+pub fn Model.is_apprentice(self, who: Who) -> Bool { @roles[Int(who)] is :apprentice }
 pub fn Model.may_follow(self, who: Who) -> Bool { @is_senior(who) or who == @author }
 pub fn Model.may_write(self, who: Who) -> Bool { who == @author and not @is_retired }
 
@@ -78,6 +78,12 @@ pub fn Model.open_trial(self) -> Attempt? {
 pub fn Model.fresh_testers(self) -> List<Who> {
   Who.all.filter(who => {
     @is_apprentice(who) and who != @author and not @past_authors.has(who) and @trial_of(who) is none
+  })
+}
+
+pub fn Model.has_passed(self, who: Who) -> Bool {
+  @trials.any(it => {
+    it.status is :confirmed and it.marks == [:clear, :clear] and @versions[it.version - 1].author == who
   })
 }
 

@@ -110,6 +110,7 @@ test "only a senior assigns a routine, and its authors aren't forgotten" {
   ]))) == ""
   forgetful = routine_by("cy", past_authors: [each("di", "ann")])
   expect broken_rule("sam", db => db.routines.put("r", forgetful)).contains("remembers")
+  expect broken_rule("sam", db => db.routines.remove("r")).contains("remembers")
 }
 
 test "only its writer changes a draft" {

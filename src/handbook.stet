@@ -55,8 +55,12 @@ export query entries(user: User, db: State) -> List<Entry> {
     every id: Text { is_listed(db, id) == result.any(it => it.id == id) }
   }
 
-  listed = db.handbook.all().keys().map(id => find_entry(db, user, id)).filter_map(it => it)
-  listed.sorted_by(it => (Int(it.area), it.title.lower_ascii()))
+  found = db.handbook.all().keys().map(id => find_entry(db, user, id))
+  prove every id: Text {
+    if is_listed(db, id) { found.any(it => it?.id == id) }
+  }
+
+  found.filter_map(it => it).sorted_by(it => (Int(it.area), it.title.lower_ascii()))
 }
 
 export query entry(user: User, db: State, id: Text) -> Entry {
@@ -68,7 +72,9 @@ export query entry(user: User, db: State, id: Text) -> Entry {
 
 fn find_entry(db: State, user: User, id: Str) -> Entry? {
   claim (result is not none) == is_listed(db, id)
-  claim if is_valid(db) and result is some(shown) { shown.id == id and can_be_relied_on(db, shown) }
+  claim if result is some(shown) {
+    shown.id == id and (not is_valid(db) or can_be_relied_on(db, shown))
+  }
 
   (routine, pass) = try access.published(db, id)
   version = db.versions.get((id, pass.version)) else panic("a version is never removed")

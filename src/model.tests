@@ -83,7 +83,9 @@ pub fn Model.fresh_testers(self) -> List<Who> {
 
 pub fn Model.has_passed(self, who: Who) -> Bool {
   @trials.any(it => {
-    it.status is :confirmed and it.marks == [:clear, :clear] and @versions[it.version - 1].author == who
+    it.status is :confirmed
+      and it.marks == [:clear, :clear]
+      and @versions[it.version - 1].author == who
   })
 }
 

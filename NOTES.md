@@ -4,6 +4,7 @@
 - **What should happen when every apprentice has written or tried a routine?** A small crew can run out of testers. For now the routine waits for a new apprentice, and nobody can override that. The author and the seniors see how many testers are left.
 - **May someone try the same version twice?** The brief only bars those who tried an earlier one. For now they may not, since on a second go they'd be working from memory.
 - **May a version that needed help be tried by someone else, unchanged?** For now a senior may arrange that, and a clear trial then passes it. The first trial stays on the record.
+- **May a former author, who has since been made a senior, confirm a later version?** For now they may, even if the new author changed only a word. A version counts as the words of whoever handed it in.
 
 ## Rules that always hold
 1. A version passes only when a confirmed trial marks every one of its steps clear. It then goes in the handbook, and nothing else does.
@@ -15,7 +16,13 @@
 7. Only a senior assigns a routine, or arranges or confirms a trial. Nobody confirms their own trial, or a trial of their own words.
 8. A trial that has been confirmed or set aside never changes.
 9. Only its writer can read or edit a draft.
-10. Until a version passes, its steps are shown only to the seniors, the routine's author, and a tester who has begun a trial of that version.
+10. Until a version passes, its steps are shown only to the seniors, the routine's author, and a tester who has begun a trial of that version. That's so again once it has left the handbook.
+11. A version enters the handbook only as its trial is confirmed. So only another clear trial puts back a routine that a senior took out, and the handbook never goes back to an older version.
+12. A version has at least one step, and every step is marked before the marks are handed in.
+13. A record names the senior who really assigned, arranged or closed it. Only a senior writes a senior's note.
+14. Only someone who is an apprentice at the time can be assigned a routine, be picked as a tester or begin a trial.
+15. A routine has one open trial at a time, of its latest version.
+16. A retired routine is out of the handbook, and nobody writes or tests it, until a senior brings it back.
 
 | Who | Sees | Does |
 |-|-|-|
@@ -26,16 +33,16 @@
 | An admin | The same as a senior | The same, and makes seniors and admins |
 
 ## Other rules
-- A routine has one open trial at a time, of its latest version. Meanwhile the author can keep drafting, but can't hand in, and the routine can't be retired.
+- While a trial is open, the author can keep drafting, but can't hand in, and the routine can't be retired.
 - A trial that's called off before it begins doesn't use up its tester. One that's set aside does.
-- Every step has to be marked before the marks are handed in. A note on a step that needed help is optional.
-- A senior can't change a mark. They send the trial back or set it aside, and have to say why. Any senior may decide a trial, and not just the one who arranged it.
-- A version has 1 to 60 steps, and has to differ from the one before it. Its text is trimmed, and blank steps are dropped.
-- The title is part of what's tested, so renaming a routine doesn't change its title in the handbook until a new version passes. No two routines that are in use share a name.
-- The handbook keeps the last version that passed while a revision is written and tested. A senior can take it out, and then only another clear trial puts the routine back.
-- A retired routine is out of the handbook, and nobody writes or tests it, until a senior brings it back.
+- A note on a step that needed help is optional.
+- A senior can't change a mark. They send the trial back or set it aside, and have to say why. Any senior may decide a trial, and not just the one who arranged it, unless they're its tester or handed in its version.
+- A version has up to 60 steps, and has to differ from the one before it, if only in its title. Its text is trimmed, and blank steps are dropped.
+- The title is part of what's tested, so renaming a routine doesn't change its title in the handbook until a new version passes. No two routines that are in use share a name, counting their latest versions' titles and those in the handbook. So a retired one can't come back while another has its name.
+- The handbook keeps the last version that passed while a revision is written and tested. A senior can take it out.
+- A retired routine keeps its draft and its pass for when it's brought back. Meanwhile the seniors and its author can still read its record, and a tester their own trial.
 - Giving a routine to another author discards the draft. The old author may test it only if no version had been handed in by then.
 - An apprentice's pass stays theirs, even if the routine is later reassigned, retired or taken out of the handbook.
-- A routine stays with its author until a senior reassigns it, even if their role changes or they leave. Only someone who is an apprentice at the time can be assigned one, be picked as a tester or begin a trial. That includes a former senior, who may have read the steps.
+- A routine stays with its author until a senior reassigns it, even if their role changes or they leave. A tester who has begun may likewise finish in another role. A former senior who is now an apprentice may test, though they may have read the steps.
 - A due date is for the first version, ends at midnight in Alaska, and can't be set in the past. Being late blocks nothing.
 - Ticks on a page of the handbook only keep the reader's place, and aren't saved.

@@ -7,19 +7,33 @@ A web app for a village's water crew. A senior operator teaches a routine and as
 Open http://127.0.0.1:8081 and sign in. Invite at least two apprentices under People, and then assign a routine. People join only by invitation, and `stet run` prints the links that it would mail. An admin can do all that a senior can, and can demote or disable any other admin. `stet run --watch` and `stet test` need Node 22.15 or later.
 
 ## What's proved, and what's tested
-NOTES.md has the rules. `stet prove` shows that no call to the server breaks these, taking Stet's store and sign-in on trust:
-- A version enters the handbook only by a confirmed trial of it whose marks are all clear, and confirming such a trial enters it. A trial has as many marks as its version's count of steps. That the count matches the steps is checked on every change.
-- No trial is arranged for the routine's author, or for anyone who has been its author since it had a version.
-- A version never changes. A trial that has begun is never removed or moved to another version, so its tester can't be given another of that routine. A closed trial never changes.
-- Only the author hands in a version, and only the tester marks steps. Only a senior assigns a routine, or arranges or confirms a trial, and nobody confirms their own trial or one of their own words.
-- A saved draft can be read only for its writer. A version's steps can be read only for a senior, the routine's author or a tester who has begun it, unless it's the version that passed.
+NOTES.md has the rules. The proofs take Stet's store and sign-in on trust, and are about calls that end without a panic. The app can't know whether a senior really watched, and takes their word for it.
 
-The rest is only tested: that testers are apprentices, that a routine has one trial at a time, who sees notes and marks, that retired routines are hidden, that the queries return the right rows, and all that the page shows. The tests open the real page for several people, and include races, lost replies, crashes and moves in random order. The app can't know whether a senior really watched, and takes their word for it.
+**Proved of every change,** including one that's added later:
+- A version enters the handbook only as a senior confirms a trial of it that marks every step clear, and confirming such a trial enters it. So an earlier trial can't put back what was taken out, and a pass never replaces a newer one.
+- A version has at least one step, takes the next number and never changes. A trial has one mark for each of its steps, and the marks aren't handed in with one missing.
+- No trial is arranged for the routine's author, or for anyone who has been its author since it had a version. A trial that has begun is never removed or moved to another version, so its tester can't be given another of that routine. A closed trial never changes.
+- Someone is an apprentice, and not disabled, when they're given a routine, picked as a tester or begin a trial.
+- A routine has at most one open trial, which is of its latest version. A retired routine has none, and nobody writes or tests it.
+- Only the author saves a draft or hands in a version, and only the tester marks steps. Only a senior assigns a routine, or arranges or decides a trial, and nobody confirms their own trial or one of a version that they handed in.
+- The senior and the time that are recorded for assigning, arranging or closing are those of the call that did it. A senior's note changes only as a senior sends the trial back or sets it aside, and is then never blank.
+
+**Proved of particular calls:**
+- Arranging, beginning, marking, handing in marks and confirming are each accepted just when the rules allow. That a senior or an apprentice is recognized as one there is only tested.
+- A mark is saved as the tester gave it. The words that are handed in, and the marks that are handed in or confirmed, are those that the caller saw. Confirming a trial that needed help leaves that routine's page of the handbook as it was.
+- The handbook lists just the routines that have a pass and aren't retired. Each shows the very words that passed, with their author, their tester and the senior who confirmed it. Looking up a person's name is only tested.
+- A trial's sheet opens just for its tester, the routine's author and the seniors. It has that trial's marks, and never another version's words.
+- A draft can be opened only for its writer. A version's steps can be opened only for a senior, the routine's author or a tester who has begun it, unless it's in the handbook, which a retired routine isn't.
+- For anyone else, changing those words makes no difference to the reply or the refusal of the nine queries in src/privacy.stet. For the other queries and for mutations that's only tested, and nothing covers how long a reply takes.
+
+**Checked as the server runs:** on every change, that only an admin makes a senior or an admin, and that only a senior gives a role or sets someone else's name. At a start, it checks that rows which another release saved agree with one another, as src/invariants.stet says, and doesn't start if they don't.
+
+**Only tested:** that the other mutations accept a fair request, the rules on names and due dates, that a revision has to differ, who sees notes and marks outside a trial's sheet, what the other queries return, and all that the page shows. The tests open the real page for several people, and include races, lost replies and crashes. They also compare the server with a plain model of one routine, while eight people make moves in random order, retire it, take it out of the handbook and change roles. The gate tries each race in only a few orders, and `stet test --for 5m src/races.tests` tries more.
 
 ## Reading the code
-- src/ is the server. Start with state.stet (the data), rules.stet (what every change has to keep) and access.stet (who may see and do what). The other files export what the page calls.
+- src/ is the server. Start with state.stet (the data), rules.stet (what every change has to keep), invariants.stet (how the rows agree) and access.stet (who may see and do what). privacy.stet is only a proof, and most other files export what the page calls.
 - site/src/ is the page, with a file for each screen. share/ has the types that both sides use.
-- The .tests files are the tests, and src/crew.tests has the people in them. `stet test --scripts` also opens the built app in Chromium.
+- The .tests files are the tests, src/crew.tests has the people in them, and src/model.tests is the plain model. `stet test --scripts` also opens the built app in Chromium.
 - After changing a saved type, run `stet accept`. package.stet limits what the app can access.
 
 The page uses Stet's look, data tables, sortable list, diff view, dialogs, menus, tabs, toasts, avatars and icons. It leaves out the combobox, since a crew has few enough apprentices for a plain select, and tooltips, since it's mostly used by touch.

@@ -43,7 +43,7 @@ test "each link in the bar opens its own section" {
     tab = each(crew.sam, crew.ann, hire("Kit", :crew)).open_tab("/account")
     for label in tab.texts(css("header nav a")) {
       tab.click(css("header nav a", text: label))
-      expect tab.title() == label and tab.texts(css("[aria-current=page]")) == [label]
+      expect tab.title() == label and tab.texts(css("header [aria-current=page]")) == [label]
     }
   })
 }

@@ -1,6 +1,8 @@
 import server/scenarios
 import ./account { signed_in }
-import ./crew { all_clear, hire, stuck, two_steps, with_crew }
+import ./crew { Crew, all_clear, hire, stuck, two_steps, with_crew }
+import ./history
+import ./managing
 import ./people
 
 with scenarios
@@ -162,5 +164,33 @@ test "a tester who is no longer an apprentice can't begin" {
     crew.arrange(crew.bo)
     signed_in("admin").send(Server.people.set_role(crew.bo.id, each(:crew, :senior)))
     expect crew.bo.refusal(Server.trials.begin(crew.id)).starts_with("Only an apprentice")
+  })
+}
+
+test "a former author who is made a senior can't confirm their words under another's name" {
+  with_crew(crew => {
+    crew.hand_in(two_steps)
+    crew.sam.send(Server.managing.reassign(Seen.of(crew.summary()), crew.bo.id))
+    signed_in("admin").send(Server.people.set_role(crew.ann.id, :senior))
+    Crew { ..crew, ann: crew.bo }.hand_in(["Open the vent", "Shut the valve."])
+    crew.arrange(crew.cy)
+    crew.carry_out(crew.cy, all_clear)
+    expect crew.ann.refusal(Server.supervising.confirm(crew.card(crew.cy)))
+      .starts_with("Another senior has to")
+    expect not crew.ann.send(Server.trials.sheet(crew.id, crew.cy.id)).may_supervise
+    crew.confirm(crew.cy)
+    expect crew.stage() is :passed
+  })
+}
+
+// The tester is told to wait for whoever arranged the trial, so that has to be a senior who can
+// confirm it.
+test "an author who is made a senior can't arrange their routine's trial" {
+  with_crew(crew => {
+    crew.hand_in(two_steps)
+    signed_in("admin").send(Server.people.set_role(crew.ann.id, :senior))
+    expect crew.ann.refusal(Server.supervising.arrange(crew.id, 1, crew.bo.id))
+      .starts_with("Another senior has to")
+    expect not crew.ann.send(Server.history.record(crew.id)).may_arrange
   })
 }

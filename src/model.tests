@@ -64,6 +64,7 @@ pub fn Model.is_senior(self, who: Who) -> Bool { @roles[Int(who)] is :senior | :
 pub fn Model.is_apprentice(self, who: Who) -> Bool { @roles[Int(who)] is :apprentice }
 pub fn Model.may_follow(self, who: Who) -> Bool { @is_senior(who) or who == @author }
 pub fn Model.may_write(self, who: Who) -> Bool { who == @author and not @is_retired }
+pub fn Model.has_author(self, who: Who) -> Bool { who == @author or @past_authors.has(who) }
 
 pub fn Model.published(self) -> Attempt? {
   if @is_retired { none } else { @pass }
@@ -76,9 +77,7 @@ pub fn Model.open_trial(self) -> Attempt? {
 }
 
 pub fn Model.fresh_testers(self) -> List<Who> {
-  Who.all.filter(who => {
-    @is_apprentice(who) and who != @author and not @past_authors.has(who) and @trial_of(who) is none
-  })
+  Who.all.filter(who => @is_apprentice(who) and not @has_author(who) and @trial_of(who) is none)
 }
 
 pub fn Model.has_passed(self, who: Who) -> Bool {
@@ -115,6 +114,7 @@ pub fn Model.allows(self, move: Move) -> Bool {
     :save(_) => @may_write(by)
     :hand_in => @may_write(by) and is_at_rest and @on_desk() != @versions.last()?.first_step
     :arrange(tester, number) => @is_senior(by)
+      and not @has_author(by)
       and is_at_rest
       and not @is_retired
       and 1 <= number == @versions.size
@@ -126,7 +126,7 @@ pub fn Model.allows(self, move: Move) -> Bool {
     :decide(tester, decision) => @is_senior(by)
       and @trial_of(tester) is some(trial)
       and by != tester
-      and by != @versions[trial.version - 1].author
+      and not @has_author(by)
       and status_allows(trial.status, decision)
     :reassign(author) => @is_senior(by)
       and author != @author

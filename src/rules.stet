@@ -178,6 +178,13 @@ pub fn authors_never_confirm(before: State, after: State, user_id: Str) -> Bool 
   })
 }
 
+// A version can be an earlier author's words under a new author's name, so this goes by routine.
+pub fn authors_never_supervise(before: State, after: State, user_id: Str) -> Bool {
+  after.trials.all_changes(before.trials, ((id, tester_id), _, _) => {
+    tester_id == user_id or before.routines.get(id)?.has_author(user_id) != true
+  })
+}
+
 pub fn finished_trials_are_marked(before: State, after: State) -> Bool {
   after.trials.all_changes(before.trials, (_, old_trial, new_trial) => {
     (some(previous), some(trial)) = (old_trial, new_trial) else return true

@@ -222,6 +222,12 @@ pub State is saved_state.Stored {
     )
     proved require kept_notes
 
+    kept_supervisors = tx.keeps_rule(
+      "no author of a routine arranges or decides its trials",
+      rules.authors_never_supervise(before, after, tx.user_id),
+    )
+    proved require kept_supervisors
+
     kept_apprentice_authors = tx.keeps_rule(
       "a routine is given to an apprentice",
       rules.authors_are_apprentices(before, after, tx.members),

@@ -180,6 +180,21 @@ test "only another senior confirms a trial, once it's handed in" {
   expect trial_rule("sam", trial(:under_way), trial(:handed_in)).contains("right person")
 }
 
+test "no author of a routine, present or past, arranges or decides its trials" {
+  arranged = trial(:arranged, marks: blank)
+  author = each("ann", "di")
+  expect broken_rule("{author} promoted", bos: arranged, db => db.trials.remove(("r", "bo")))
+    .contains("no author of a routine")
+  expect broken_rule("{author} promoted", db => {
+    db.trials.put(("r", id_of("cy")), Trial { ..arranged, arranged_by: author })
+  }).contains("no author of a routine")
+
+  closing = Closing { senior_id: "di", at: Moment.epoch() }
+  confirmed = Trial { ..trial(:confirmed, marks: stuck), closing }
+  expect trial_rule("di promoted", trial(:handed_in, marks: stuck), confirmed)
+    .contains("no author of a routine")
+}
+
 test "every step is marked before the marks are handed in" {
   expect trial_rule("bo", trial(:under_way, marks: stuck), trial(:handed_in, marks: stuck)) == ""
   skipped: List<Mark> = [:clear, :unmarked]

@@ -4,7 +4,6 @@
 - **What should happen when every apprentice has written or tried a routine?** A small crew can run out of testers. For now the routine waits for a new apprentice, and nobody can override that. The author and the seniors see how many testers are left.
 - **May someone try the same version twice?** The brief only bars those who tried an earlier one. For now they may not, since on a second go they'd be working from memory.
 - **May a version that needed help be tried by someone else, unchanged?** For now a senior may arrange that, and a clear trial then passes it. The first trial stays on the record.
-- **May a former author, who has since been made a senior, confirm a later version?** For now they may, even if the new author changed only a word. A version counts as the words of whoever handed it in.
 
 ## Rules that always hold
 1. A version passes only when a confirmed trial marks every one of its steps clear. It then goes in the handbook, and nothing else does.
@@ -13,7 +12,7 @@
 4. A version's wording never changes once it's handed in, and a trial stays attached to the version that it was arranged for.
 5. Only a routine's author hands in a version of it.
 6. Only the tester marks the steps, and only while their trial is under way.
-7. Only a senior assigns a routine, or arranges or confirms a trial. Nobody confirms their own trial, or a trial of their own words.
+7. Only a senior assigns a routine, or arranges or confirms a trial. Nobody confirms their own trial. No author of a routine, present or past, arranges or decides its trials, even once they're a senior.
 8. A trial that has been confirmed or set aside never changes.
 9. Only its writer can read or edit a draft.
 10. Until a version passes, its steps are shown only to the seniors, the routine's author, and a tester who has begun a trial of that version. That's so again once it has left the handbook.
@@ -36,7 +35,7 @@
 - While a trial is open, the author can keep drafting, but can't hand in, and the routine can't be retired.
 - A trial that's called off before it begins doesn't use up its tester. One that's set aside does.
 - A note on a step that needed help is optional.
-- A senior can't change a mark. They send the trial back or set it aside, and have to say why. Any senior may decide a trial, and not just the one who arranged it, unless they're its tester or handed in its version.
+- A senior can't change a mark. They send the trial back or set it aside, and have to say why. Any senior may decide a trial, and not just the one who arranged it, unless they're its tester or one of the routine's authors.
 - A version has up to 60 steps, and has to differ from the one before it, if only in its title. Its text is trimmed, and blank steps are dropped.
 - The title is part of what's tested, so renaming a routine doesn't change its title in the handbook until a new version passes. No two routines that are in use share a name, counting their latest versions' titles and those in the handbook. So a retired one can't come back while another has its name.
 - The handbook keeps the last version that passed while a revision is written and tested. A senior can take it out.

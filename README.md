@@ -15,7 +15,7 @@ NOTES.md has the rules. The proofs take Stet's store and sign-in on trust, and a
 - No trial is arranged for the routine's author, or for anyone who has been its author since it had a version. A trial that has begun is never removed or moved to another version, so its tester can't be given another of that routine. A closed trial never changes.
 - Someone is an apprentice, and not disabled, when they're given a routine, picked as a tester or begin a trial.
 - A routine has at most one open trial, which is of its latest version. A retired routine has none, and nobody writes or tests it.
-- Only the author saves a draft or hands in a version, and only the tester marks steps. Only a senior assigns a routine, or arranges or decides a trial, and nobody confirms their own trial or one of a version that they handed in.
+- Only the author saves a draft or hands in a version, and only the tester marks steps. Only a senior assigns a routine. Only a senior arranges or decides its trials, and never one who is its author or has been its author since it had a version. Nobody confirms their own trial.
 - The senior and the time that are recorded for assigning, arranging or closing are those of the call that did it. A senior's note changes only as a senior sends the trial back or sets it aside, and is then never blank.
 
 **Proved of particular calls:**

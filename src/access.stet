@@ -72,6 +72,20 @@ pub fn tester_refusal(db: State, id: Str, routine: Routine, person_id: Str) -> S
   none
 }
 
+// The tester waits for whoever arranged the trial, so that has to be someone who can decide it.
+pub fn may_arrange(user: User, routine: Routine) -> Bool {
+  roles.is_senior(user.role) and not routine.has_author(user.id)
+}
+
+pub fn routine_to_arrange(db: State, senior: Staff, tx: Tx, id: Str) -> Routine {
+  found = routine_to_manage(db, senior, id)
+  if found.has_author(tx.user_id) {
+    fail calls.forbidden("Another senior has to arrange this trial, since you're one of its authors.")
+  }
+
+  found
+}
+
 const no_trial = "That trial has been called off, or isn't yours."
 
 pub fn trial(db: State, user: User, id: Str, tester_id: Str) -> Trial {
@@ -114,7 +128,9 @@ pub fn trial_to_supervise(db: State, tx: Tx, id: Str, tester_id: Str) -> Trial {
 
 // A tester or an author may have been made a senior since the trial was arranged.
 fn is_impartial(db: State, person_id: Str, id: Str, tester_id: Str, trial: Trial) -> Bool {
-  person_id != tester_id and db.versions.get((id, trial.version))?.author_id() != person_id
+  person_id != tester_id
+    and db.routines.get(id)?.has_author(person_id) != true
+    and db.versions.get((id, trial.version))?.author_id() != person_id
 }
 
 // ## Words

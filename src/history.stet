@@ -48,7 +48,7 @@ export query record(user: User, db: State, now: Now, id: Text) -> Record {
     open_trial: trials.open_report(db, id),
     may_write: access.may_write(user, routine),
     may_manage: access.may_manage(user),
-    may_arrange: access.may_manage(user)
+    may_arrange: access.may_arrange(user, routine)
       and latest > 0
       and progress.obstacle_to_trial(db, id, latest) is none,
   }

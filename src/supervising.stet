@@ -20,13 +20,14 @@ export mutation arrange(
   claim if is_valid(old db) {
     succeeds
       == (needs_tester(old db, id, number)
+        and not is_an_author(old db, id, (old tx).user_id)
         and is_fresh(old db, id, tester_id)
         and apprentices.is_active((old tx).members.get(tester_id)))
   }
 
   claim if succeeds { db.trials.row((id, tester_id))?.version == number }
 
-  routine = access.routine_to_manage(db, senior, id)
+  routine = access.routine_to_arrange(db, senior, tx, id)
   version =
     db.versions.get((id, number)) else fail calls.invalid("That version hasn't been handed in.")
   if progress.obstacle_to_trial(db, id, number) is some(reason) { fail calls.invalid(reason) }
@@ -59,11 +60,13 @@ spec fn needs_tester(db: State, id: Str, number: Int) -> Bool {
     and every other_id: Text { db.trials.row((id, other_id))?.status.is_open != true }
 }
 
-spec fn is_fresh(db: State, id: Str, person_id: Str) -> Bool {
+spec fn is_an_author(db: State, id: Str, person_id: Str) -> Bool {
   db.routines.row(id) is some(routine)
-    and person_id != routine.author_id
-    and not routine.past_authors.has(person_id)
-    and db.trials.row((id, person_id)) is none
+    and (person_id == routine.author_id or routine.past_authors.has(person_id))
+}
+
+spec fn is_fresh(db: State, id: Str, person_id: Str) -> Bool {
+  not is_an_author(db, id, person_id) and db.trials.row((id, person_id)) is none
 }
 
 // The tester hasn't seen the steps yet, so they can be asked again.
@@ -76,6 +79,7 @@ export mutation call_off(_: Staff, edit db: State, edit tx: Tx, seen: Seen<Score
 export mutation confirm(_: Staff, edit db: State, edit tx: Tx, seen: Seen<Scorecard>) {
   spec card = seen.value
   spec had_a_part = (old tx).user_id == card.tester_id
+    or is_an_author(old db, card.routine_id, (old tx).user_id)
     or (old db).versions.row((card.routine_id, card.version))?.author_id() == (old tx).user_id
   claim succeeds == (card.is_current(old db) and card.status is :handed_in and not had_a_part)
   claim if succeeds { Scorecard { ..card, status: :confirmed }.is_current(db) }

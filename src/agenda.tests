@@ -2,7 +2,9 @@ import test_tabs { css }
 import time
 import server/scenarios { wait }
 import ../share/assignment { Details }
+import ./account { signed_in }
 import ./crew { Crew, all_clear, stuck, two_steps, with_crew }
+import ./people
 
 with scenarios
 
@@ -35,6 +37,16 @@ test "at each stage, the routine is on the list of whoever has to act" with test
     expect crew.ann.open_tab("/").texts(css(".own-routines li")) == ["Bleed the loop Passed"]
     expect crew.bo.open_tab("/").texts(css(".own-trials li"))
       == ["Bleed the loop 1 clear, 1 needed help · Mar 1, 2027 Confirmed"]
+  })
+}
+
+test "a tester who is made a senior isn't asked to check their own marks" {
+  with_crew(crew => {
+    crew.hand_in(two_steps)
+    crew.arrange(crew.bo)
+    crew.carry_out(crew.bo, all_clear)
+    signed_in("admin").send(Server.people.set_role(crew.bo.id, :senior))
+    expect crew.bo.send(Server.agenda.tasks()).map(it => it.duty) == []
   })
 }
 

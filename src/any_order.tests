@@ -6,6 +6,7 @@ import server/scenarios { kill, start }
 import ../share/marks { Mark }
 import ../share/wording { Step, Wording }
 import ./account { signed_in }
+import ./agenda
 import ./apprentices
 import ./crew { Actor, Crew, hire, with_crew, words }
 import ./handbook
@@ -267,6 +268,8 @@ fn check_view(id: Str, actors: [Actor], model: Model, who: Who) {
     expect [entry.author, entry.tester, entry.senior]
       == [version.author, pass.tester, pass.senior].map(it => Text(it.shown))
   }
+
+  expect actor.send(Server.agenda.tasks()).first()?.duty == model.duty_of(who)
 
   desk = answer(actor, Server.writing.desk(id))
   expect desk?.wording == if model.may_write(who) { some(desk_of(model)) } else { none }

@@ -2,6 +2,7 @@
 // written from the notes, so don't have it call the server's code.
 import ../share/marks { Mark, Status }
 import ../share/stage { Stage }
+import ./agenda { Duty }
 import ./roles { Role }
 
 pub table Who | shown: Str {
@@ -103,6 +104,19 @@ pub fn Model.stage(self) -> Stage {
   if @pass?.version == latest { return :passed }
   was_tried = @trials.any(it => it.version == latest and it.status is :confirmed)
   if was_tried { :revising } else { :needs_tester }
+}
+
+// What's waiting for someone is the routine's next move, if they may make it.
+pub fn Model.duty_of(self, who: Who) -> Duty? {
+  may_supervise = @is_senior(who) and not @has_author(who) and @open_trial()?.tester != who
+  match @stage() {
+    :writing if who == @author => :write
+    :revising if who == @author => :revise
+    :needs_tester if may_supervise => :arrange
+    :in_trial if may_supervise => :supervise
+    :to_confirm if may_supervise => :confirm
+    else => none
+  }
 }
 
 // ## Moves

@@ -23,19 +23,24 @@ export query tasks(user: User, db: State, now: Now) -> List<Task> {
 
 fn task_for(db: State, user: User, now: Moment, id: Str, routine: Routine) -> Task? {
   summary = summarize(db, now, id, routine)
-  duty = try duty_of(summary.stage, access.may_write(user, routine), summary.is_overdue)
+  may_supervise = match progress.open_trial(db, id) {
+    some((tester_id, trial)) => access.may_supervise(db, user, id, tester_id, trial)
+    none => access.may_arrange(user, routine)
+  }
+
+  is_author = access.may_write(user, routine)
+  duty = try duty_of(summary.stage, is_author, may_supervise, summary.is_overdue)
   Task { duty, summary, trial: trials.open_report(db, id) }
 }
 
-// Anyone who sees a routine and isn't its author is a senior.
-table duty_of(stage: Stage, is_author: Bool, is_overdue: Bool) -> Duty? {
-  :writing      | true  | _    => :write
-  :revising     | true  | _    => :revise
-  :writing      | false | true => :chase
-  :needs_tester | false | _    => :arrange
-  :in_trial     | false | _    => :supervise
-  :to_confirm   | false | _    => :confirm
-  _             | _     | _    => none
+table duty_of(stage: Stage, is_author: Bool, may_supervise: Bool, is_overdue: Bool) -> Duty? {
+  :writing      | true | _    | _    => :write
+  :revising     | true | _    | _    => :revise
+  :writing      | _    | true | true => :chase
+  :needs_tester | _    | true | _    => :arrange
+  :in_trial     | _    | true | _    => :supervise
+  :to_confirm   | _    | true | _    => :confirm
+  _             | _    | _    | _    => none
 }
 
 pub data OwnTrial { title: Text, report: Report }

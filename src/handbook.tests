@@ -1,7 +1,8 @@
-import test_tabs { css }
-import server/scenarios { anonymous, becomes_true }
+import test_tabs { BrowserTab, css }
+import server/scenarios { anonymous, becomes_true, wait }
 import ../share/assignment { Details }
-import ./crew { Crew, all_clear, hire, stuck, two_steps, with_crew, words }
+import ../share/wording { Step, Wording }
+import ./crew { Actor, Crew, all_clear, hire, stuck, two_steps, with_crew, words }
 import ./routines
 import ./supervising
 import ./managing
@@ -71,6 +72,35 @@ test "a reader ticks off steps, and is told if a newer version replaces them" wi
     expect becomes_true(5s, () => tab.is_visible("0 of 3 done"))
     expect tab.has_text(css("article"), "A newer version passed")
   })
+}
+
+test "a reader who is far down the steps on a phone sees that they've been replaced"
+    with test_tabs {
+  with_crew(crew => {
+    publish_long(crew, "Old", crew.bo)
+    tab = hire("Kit", :crew).open_tab("/handbook/{crew.id}")
+    tab.resize(390, 800)
+    tab.click("Step 20 is done")
+    publish_long(crew, "New", crew.cy)
+    wait(5s)
+    expect is_on_screen(tab, css("article [role=alert]"))
+  })
+}
+
+fn publish_long(crew: Crew, word: Str, tester: Actor) {
+  crew.save_draft(Wording { steps: List.filled_by(25, id => Step { id, text: "{word} {id}" }) })
+  crew.hand_in_draft()
+  crew.run_trial(tester, List.filled(25, :clear))
+}
+
+// Whether it's all between the bars at the top and the bottom of a phone.
+fn is_on_screen(tab: BrowserTab, target: Str) -> Bool {
+  (box, top, bottom) = (
+    tab.bounding_box(target),
+    tab.bounding_box(css(".shell > header")),
+    tab.bounding_box(css("header nav")),
+  )
+  top.y + top.height <= box.y and box.y + box.height <= bottom.y
 }
 
 test "a pass names who wrote and who confirmed it, whoever else had the routine" {

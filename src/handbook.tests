@@ -74,16 +74,19 @@ test "a reader ticks off steps, and is told if a newer version replaces them" wi
   })
 }
 
-test "a reader who is far down the steps on a phone sees that they've been replaced"
+test "a reader on a phone sees the warning each time, wherever they are in the steps"
     with test_tabs {
   with_crew(crew => {
     publish_long(crew, "Old", crew.bo)
     tab = hire("Kit", :crew).open_tab("/handbook/{crew.id}")
     tab.resize(390, 800)
-    tab.click("Step 20 is done")
-    publish_long(crew, "New", crew.cy)
-    wait(5s)
-    expect is_on_screen(tab, css("article [role=alert]"))
+    step = each(1, 20, 25)
+    for (word, tester) in [("New", crew.cy), ("Newer", hire("Di"))] {
+      tab.click("Step {step} is done")
+      publish_long(crew, word, tester)
+      wait(5s)
+      expect tab.is_visible("{word} 0") and is_on_screen(tab, css("article [role=alert]"))
+    }
   })
 }
 

@@ -12,7 +12,8 @@ view EntryScreen(id: Text) at "/handbook/{id}" in Shell {
   <title>{@entry.title}</title>
   <article class="reading stack">
     if @entry.version != @opened_version {
-      <p class="alert warning" role="alert">
+      // Taking the focus brings this into view, for a reader who is far down the steps.
+      <p class="alert warning" role="alert" key={@entry.version} tabindex="-1" autofocus>
         "A newer version passed while you had this open, and your ticks were cleared. Read it again from the top."
       </p>
     }

@@ -1,5 +1,5 @@
 import test_tabs { css }
-import server/scenarios
+import server/scenarios { wait }
 import ./crew { all_clear, hire, stuck, two_steps, with_crew }
 import ./supervising
 
@@ -53,6 +53,22 @@ test "a senior is offered only fresh testers, and is told when there are none" w
     tab.reload()
     expect tab.has_text(css(".next-move"), "There's no apprentice left who can test this.")
     expect tab.is_visible("No confirmed trial") and not tab.is_visible("Clear to Cy")
+  })
+}
+
+test "a senior is stopped once if a revision arrives as they pick a tester" with test_tabs {
+  with_crew(crew => {
+    crew.hand_in(two_steps)
+    tab = crew.sam.open_tab("/routines/{crew.id}")
+    tab.type("Tester", "Bo")
+    crew.hand_in(["Something else"])
+    wait(each(0s, 3s))  // The page has heard of it, or it hasn't yet.
+    tab.click("Arrange the trial")
+    expect crew.stage() is :needs_tester
+
+    wait(3s)
+    tab.click("Arrange the trial")
+    expect tab.is_visible("Bo is testing version 2.")
   })
 }
 

@@ -80,7 +80,9 @@ pub fn may_arrange(user: User, routine: Routine) -> Bool {
 pub fn routine_to_arrange(db: State, senior: Staff, tx: Tx, id: Str) -> Routine {
   found = routine_to_manage(db, senior, id)
   if found.has_author(tx.user_id) {
-    fail calls.forbidden("Another senior has to arrange this trial, since you're one of its authors.")
+    fail calls.forbidden(
+      "Another senior has to arrange this trial, since you're one of its authors."
+    )
   }
 
   found

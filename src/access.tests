@@ -74,7 +74,7 @@ fn try_seniors_calls(crew: Crew) {
   }
 
   try_both(crew, Server.managing.take_out_of_handbook(crew.id, 1))
-  try_both(crew, Server.supervising.arrange(crew.id, 1, crew.cy.id))
+  try_both(crew, Server.supervising.arrange(crew.id, Seen.of(1), crew.cy.id))
   try_both(crew, Server.supervising.call_off(crew.card(crew.cy)))
   crew.arrange(crew.cy)
   crew.carry_out(crew.cy, [:clear])

@@ -217,7 +217,7 @@ fn make_move(crew: Crew, actors: [Actor], model: Model, move: Move) fails CallEr
       actor.send(Server.writing.hand_in(Seen.of(proposal), ""))
     }
     :arrange(tester, number) =>
-      actor.send(Server.supervising.arrange(id, number, actors[Int(tester)].id))
+      actor.send(Server.supervising.arrange(id, Seen.of(number), actors[Int(tester)].id))
     :begin => actor.send(Server.trials.begin(id))
     :mark(index, mark) => actor.send(Server.trials.mark(id, index, mark))
     :finish => actor.send(Server.trials.hand_in(seen_card(id, actors, model, move.by)))

@@ -83,7 +83,7 @@ pub fn Crew.card(self, tester: Actor) -> Seen<Scorecard> {
 }
 
 pub fn Crew.arrange(self, tester: Actor) {
-  @sam.send(Server.supervising.arrange(@id, @summary().latest_version, tester.id))
+  @sam.send(Server.supervising.arrange(@id, Seen.of(@summary().latest_version), tester.id))
 }
 
 pub fn Crew.carry_out(self, tester: Actor, marks: [Mark]) {

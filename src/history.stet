@@ -50,7 +50,7 @@ export query record(user: User, db: State, now: Now, id: Text) -> Record {
     may_manage: access.may_manage(user),
     may_arrange: access.may_arrange(user, routine)
       and latest > 0
-      and progress.obstacle_to_trial(db, id, latest) is none,
+      and progress.obstacle_to_trial(db, id) is none,
   }
 }
 

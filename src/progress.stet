@@ -39,11 +39,10 @@ pub fn stage_of(db: State, id: Str) -> Stage {
   if was_tried { :revising } else { :needs_tester }
 }
 
-// Returns why a trial of this version can't be arranged now, or none if it can.
-pub fn obstacle_to_trial(db: State, id: Str, number: Int) -> Str? {
+// Returns why a trial of the latest version can't be arranged now, or none if it can.
+pub fn obstacle_to_trial(db: State, id: Str) -> Str? {
   if db.routines.get(id)?.is_retired == true { return "This routine has been retired." }
-  if number != latest_version(db, id) { return "A newer version has been handed in." }
-  if db.handbook.get(id)?.version == number { return "That version has already passed." }
+  if db.handbook.get(id)?.version == latest_version(db, id) { return "That version has already passed." }
   if open_trial(db, id) is not none { return "This routine is already in a trial." }
   none
 }

@@ -22,7 +22,7 @@ test "of two seniors who arrange a trial at once, one succeeds" {
     simulate(only: [], () => {
       refusals = tasks.map_index(
         2,
-        i => seniors[i].refusal(Server.supervising.arrange(crew.id, 1, testers[i].id)),
+        i => seniors[i].refusal(Server.supervising.arrange(crew.id, Seen.of(1), testers[i].id)),
       )
       expect refusals.sorted() == ["", "This routine is already in a trial."]
     })
@@ -36,7 +36,7 @@ test "a trial that's arranged as a revision arrives is of the words that the sen
     proposal = Seen.of(crew.ann.send(Server.writing.review(crew.id)).proposal)
     simulate(only: [], () => {
       refusals = tasks.map_index(2, i => match i {
-        0 => crew.sam.refusal(Server.supervising.arrange(crew.id, 1, crew.bo.id))
+        0 => crew.sam.refusal(Server.supervising.arrange(crew.id, Seen.of(1), crew.bo.id))
         else => crew.ann.refusal(Server.writing.hand_in(proposal, ""))
       })
 
@@ -72,7 +72,7 @@ test "a routine isn't retired, or given to its tester, as a trial is arranged" {
     crew.hand_in(two_steps)
     seen = Seen.of(crew.summary())
     at_once = [
-      Server.supervising.arrange(crew.id, 1, crew.bo.id),
+      Server.supervising.arrange(crew.id, Seen.of(1), crew.bo.id),
       Server.managing.set_retired(seen, true),
       Server.managing.reassign(seen, crew.bo.id),
     ]

@@ -14,23 +14,30 @@ export mutation arrange(
   edit db: State,
   edit tx: Tx,
   id: Text,
-  number: Int,
+  seen_version: Seen<Int>,
   tester_id: Text,
 ) {
   claim if is_valid(old db) {
     succeeds
-      == (needs_tester(old db, id, number)
+      == (needs_tester(old db, id, seen_version.value)
         and not is_an_author(old db, id, (old tx).user_id)
         and is_fresh(old db, id, tester_id)
         and apprentices.is_active((old tx).members.get(tester_id)))
   }
 
-  claim if succeeds { db.trials.row((id, tester_id))?.version == number }
+  claim if succeeds {
+    db.trials.row((id, tester_id))?.version == seen_version.value
+  }
 
   routine = access.routine_to_arrange(db, senior, tx, id)
+  number = seen_version.value
   version =
     db.versions.get((id, number)) else fail calls.invalid("That version hasn't been handed in.")
-  if progress.obstacle_to_trial(db, id, number) is some(reason) { fail calls.invalid(reason) }
+  seen_version.check_unchanged(
+    progress.latest_version(db, id),
+    message: "A newer version has been handed in.",
+  )
+  if progress.obstacle_to_trial(db, id) is some(reason) { fail calls.invalid(reason) }
   if access.tester_refusal(db, id, routine, tester_id) is some(reason) {
     fail calls.invalid(reason)
   }

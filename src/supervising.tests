@@ -31,7 +31,7 @@ test "one step that needed help stops a pass, and the revision needs a new teste
     crew.hand_in(["Open the vent", "Shut the red valve"])
     expect crew.stage() is :needs_tester
     expect crew.arrange(crew.bo) fails e and e.message.contains("already tried this routine")
-    expect crew.sam.refusal(Server.supervising.arrange(crew.id, 1, crew.cy.id))
+    expect crew.sam.refusal(Server.supervising.arrange(crew.id, Seen.of(1), crew.cy.id))
       == "A newer version has been handed in."
     crew.run_trial(crew.cy, all_clear)
     expect crew.stage() is :passed
@@ -189,7 +189,7 @@ test "an author who is made a senior can't arrange their routine's trial" {
   with_crew(crew => {
     crew.hand_in(two_steps)
     signed_in("admin").send(Server.people.set_role(crew.ann.id, :senior))
-    expect crew.ann.refusal(Server.supervising.arrange(crew.id, 1, crew.bo.id))
+    expect crew.ann.refusal(Server.supervising.arrange(crew.id, Seen.of(1), crew.bo.id))
       .starts_with("Another senior has to")
     expect not crew.ann.send(Server.history.record(crew.id)).may_arrange
   })

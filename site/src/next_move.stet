@@ -1,4 +1,5 @@
 // Says what a routine is waiting for, and offers the button for it to whoever can press it.
+import calls
 import ../../src/history { FreshTesters, Record }
 import ../../src/supervising
 
@@ -51,10 +52,11 @@ fn explain(record: Record) -> Text {
 view ArrangeForm(record: Record, testers: FreshTesters) {
   live summary = record.summary
   live is_first_try = @summary.stage is :needs_tester
+  live decision = calls.deciding_on(@summary.latest_version)
 
   <form
     class="row"
-    on.submit={await Server.supervising.arrange(@summary.id, @summary.latest_version, form)}
+    on.submit={await Server.supervising.arrange(@summary.id, @decision.seen, form)}
   >
     <div>
       <select name="tester_id" aria-label="Tester" required>

@@ -66,6 +66,13 @@ test "only a senior assigns, only to an active apprentice, and under a new name"
   })
 }
 
+test "a name with a doubled space is the same name" {
+  with_crew(crew => {
+    twin = Server.routines.assign(Details { title: "Bleed  the loop" }, crew.bo.id)
+    expect crew.sam.refusal(twin) == "Another routine already has that name."
+  })
+}
+
 test "an apprentice's list has only their own routines" {
   with_crew(crew => {
     expect crew.ann.send(Server.routines.list()).map(it => it.title) == ["Bleed the loop"]

@@ -40,6 +40,12 @@ test "a version needs a step, and something new" {
   })
 }
 
+test "a step that has only an invisible character is blank" {
+  with_crew(crew => {
+    expect crew.hand_in(["\u{200B}"]) fails e and e.message == "Write at least one step first."
+  })
+}
+
 test "a screen that's behind can't overwrite a draft, or hand in words that it didn't show" {
   with_crew(crew => {
     crew.save_draft(words(["Open the vent"]))

@@ -36,8 +36,8 @@
 - A trial that's called off before it begins doesn't use up its tester. One that's set aside does.
 - A note on a step that needed help is optional.
 - A senior can't change a mark. They send the trial back or set it aside, and have to say why. Any senior may decide a trial, and not just the one who arranged it, unless they're its tester or one of the routine's authors.
-- A version has up to 60 steps, and has to differ from the one before it, if only in its title. Its text is trimmed, and blank steps are dropped.
-- The title is part of what's tested, so renaming a routine doesn't change its title in the handbook until a new version passes. No two routines that are in use share a name, counting their latest versions' titles and those in the handbook. So a retired one can't come back while another has its name.
+- A version has up to 60 steps, and has to differ from the one before it, if only in its title. Its text is trimmed, and steps that show nothing are dropped.
+- The title is part of what's tested, so renaming a routine doesn't change its title in the handbook until a new version passes. No two routines that are in use share a name, counting their latest versions' titles and those in the handbook, and ignoring case, extra spaces and invisible characters. So a retired one can't come back while another has its name.
 - The handbook keeps the last version that passed while a revision is written and tested. A senior can take it out.
 - A retired routine keeps its draft and its pass for when it's brought back. Meanwhile the seniors and its author can still read its record, and a tester their own trial.
 - Giving a routine to another author discards the draft. The old author may test it only if no version had been handed in by then.

@@ -28,16 +28,30 @@ pub data Wording { needs: Needs = "", steps: Steps = [] }
 // All of a Wording is its author's to set, so the page and the store share the type.
 pub Wording is Json
 
-// Trims each text, and leaves out the steps that have nothing in them.
+// The words that a reader sees, with one space between each two.
+pub fn as_read(text: Str) -> Text {
+  var shown = ""
+  for c in text.chars {
+    if c.is_space() {
+      shown.push(' ')
+    } else if not unicode.is_default_ignorable(c) {
+      shown.push_char(c)
+    }
+  }
+
+  shown.words().list().join(" ")
+}
+
+fn tidy(text: Str) -> Text {
+  if as_read(text).is_empty() { "" } else { unicode.trim(text) }
+}
+
+// Trims each text, and leaves out the steps that show nothing.
 pub fn Wording.tidied(self) -> Wording {
   steps = @steps
-    .map(step => Step {
-      id: step.id,
-      text: unicode.trim(step.text),
-      caution: unicode.trim(step.caution),
-    })
+    .map(step => Step { id: step.id, text: tidy(step.text), caution: tidy(step.caution) })
     .filter(step => not (step.text.is_empty() and step.caution.is_empty()))
-  Wording { needs: unicode.trim(@needs), steps }
+  Wording { needs: tidy(@needs), steps }
 }
 
 // Whether a reader would see no difference, whatever the steps' ids are.
@@ -52,7 +66,7 @@ pub fn Wording.has_distinct_ids(self) -> Bool {
 }
 
 test "tidying keeps every step that says something, in order" (typed: Wording) {
-  kept = typed.steps.filter(step => not unicode.trim("{step.text}{step.caution}").is_empty())
+  kept = typed.steps.filter(step => not as_read("{step.text}{step.caution}").is_empty())
   expect typed.tidied().steps.map(step => step.id) == kept.map(step => step.id)
   expect typed.tidied().tidied() == typed.tidied()
 }

@@ -6,6 +6,7 @@ import unicode
 import server/backend { Now, Staff, Tx, User }
 import ../share/assignment { Area, Details }
 import ../share/stage { Stage }
+import ../share/wording { as_read }
 import ./access
 import ./account { name_of }
 import ./apprentices
@@ -74,7 +75,8 @@ export mutation assign(
 pub fn check_title(db: State, id: Str, title: Str) {
   others = db.routines.all().keys().filter(other_id => other_id != id)
   taken = others.flat_map(other_id => titles_in_use(db, other_id))
-  if taken.any(other => unicode.name_key(other) == unicode.name_key(title)) {
+  wanted = unicode.name_key(as_read(title))
+  if taken.any(other => unicode.name_key(as_read(other)) == wanted) {
     fail calls.invalid("Another routine already has that name.", field: "title")
   }
 }

@@ -98,6 +98,18 @@ test "an author writes, reorders and removes steps, and hands them in" with test
   })
 }
 
+test "Undo puts a step back in its place, though another has been removed since" with test_tabs {
+  with_crew(crew => {
+    crew.save_draft(words(["Stop the pump", "Wait", "Shut the valve", "Open the drain"]))
+    tab = crew.ann.open_tab("/routines/{crew.id}/write")
+    tab.click("Remove step 3")
+    tab.click("Remove step 1")
+    tab.click(css(".toast:nth-of-type(2) button", text: "Undo"))
+    expect [1, 2, 3].map(number => tab.value("Step {number}"))
+      == ["Wait", "Shut the valve", "Open the drain"]
+  })
+}
+
 test "steps that weren't saved are back after a reload" with test_tabs {
   with_crew(crew => {
     tab = crew.ann.open_tab("/routines/{crew.id}/write")

@@ -58,11 +58,27 @@ view WriteScreen(id: Text) at "/routines/{id}/write" in Shell {
 // A step's place in the draft, which is all that the sortable list needs to know of it.
 data Slot { id: Int, index: Size }
 
+// Where a step goes among `ids`: after the nearest of them that was before it in `order`.
+fn place_of(id: Int, order: [Int], ids: [Int]) -> Size {
+  position = order.find(id) else panic("a removed step stays in the order")
+  previous = order[..position].last_where(it => ids.has(it)) else return 0
+  (ids.find(previous) else panic("it was just found")) + 1
+}
+
+// Puts back into `ids` those in `order` that it lacks, each in its place.
+fn with_removed(take ids: List<Int>, order: [Int]) -> List<Int> {
+  for id in order {
+    if not ids.has(id) { ids.insert(place_of(id, order, ids), id) }
+  }
+
+  ids
+}
+
 view StepList(edit wording: Draft<Wording>, snags: [Snag]) {
-  live slots = List.filled_by(@wording.steps.size, index => Slot {
-    id: @wording.steps[index].id.value() else 0,
-    index,
-  })
+  // Every step's id as of the last removal, including those that had gone, for Undo.
+  var order = List<Int>()
+  live ids: List<Int> = @wording.steps.map(step => step.id.value() else 0)
+  live slots = List.filled_by(@ids.size, index => Slot { id: @ids[index], index })
 
   fn add_step() {
     id = Random.below(step_id_limit)
@@ -78,10 +94,12 @@ view StepList(edit wording: Draft<Wording>, snags: [Snag]) {
   action remove_step(index: Size) {
     overlap if running
 
+    id = @ids[index]
+    @order = with_removed(@ids, @order)
     step = @wording.steps.remove(index)
     if step.text.text().is_blank() and step.caution.text().is_blank() { return }
     if await toasts.show_with_button("Step {index + 1} was removed.", "Undo") {
-      @wording.steps.insert(min(index, @wording.steps.size), step)
+      @wording.steps.insert(place_of(id, @order, @ids), step)
     }
   }
 

@@ -1,0 +1,38 @@
+// A tap in the wrong place, as with a glove or to put a phone's keyboard away, loses no typing.
+import test_tabs { BrowserTab, css }
+import server/scenarios
+import ./crew { Crew, two_steps, with_crew }
+
+with scenarios, test_tabs
+
+fn type_and_tap_outside(tab: BrowserTab, field: Str) {
+  tab.type(field, "Which vent?")
+  tab.point_at(css("dialog[open]"), -20.0, -20.0)
+  tab.pointer_down()
+  tab.pointer_up()
+  expect tab.count(css("dialog[open]")) == 1 and tab.value(field) == "Which vent?"
+}
+
+fn open_help(crew: Crew) -> BrowserTab {
+  crew.hand_in(two_steps)
+  crew.arrange(crew.bo)
+  tab = crew.bo.open_tab("/trials/{crew.id}/{crew.bo.id}")
+  tab.click("Show the steps and begin")
+  tab.click("Step 1 needed help")
+  tab
+}
+
+test "a tester's note outlasts a tap outside its dialog" {
+  with_crew(crew => type_and_tap_outside(open_help(crew), "Where did you get stuck?"))
+}
+
+test "a tester's note is still there to give again after a tap on Clear" {
+  with_crew(crew => {
+    tab = open_help(crew)
+    tab.type("Where did you get stuck?", "Which vent?")
+    tab.click("Mark as needing help")
+    for _ in 0..2 { tab.click("Step 1 was clear") }
+    tab.click("Step 1 needed help")
+    expect tab.value("Where did you get stuck?") == "Which vent?"
+  })
+}

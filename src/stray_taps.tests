@@ -36,3 +36,22 @@ test "a tester's note is still there to give again after a tap on Clear" {
     expect tab.value("Where did you get stuck?") == "Which vent?"
   })
 }
+
+type SeniorsDialog = assign | details | reason
+
+test "what a senior types in any dialog outlasts a tap outside it, and Escape still cancels" {
+  with_crew(crew => {
+    _ = open_help(crew)
+    (path, presses, field): (Text, List<Text>, Text) = match each(SeniorsDialog.all) {
+      :assign => ("/routines", ["Assign a routine"], "Note to the author")
+      :details => ("/routines/{crew.id}", ["Manage", "Edit the details"], "Note to the author")
+      :reason => ("/trials/{crew.id}/{crew.bo.id}", ["Set aside…"], "Why?")
+    }
+
+    tab = crew.sam.open_tab(path)
+    for label in presses { tab.click(label) }
+    type_and_tap_outside(tab, field)
+    tab.press("escape")
+    expect tab.count(css("dialog[open]")) == 0
+  })
+}

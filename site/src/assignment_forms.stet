@@ -12,7 +12,7 @@ import ../../src/routines { Summary }
 pub view AssignDialog(on.close) {
   var draft = Draft<Details>.blank()
 
-  <dialog.Dialog aria-label="New routine" on.close={on.close()}>
+  <dialog.AlertDialog aria-label="New routine" on.close={on.close()}>
     <form
       edits={edit @draft}
       key={1}
@@ -30,13 +30,13 @@ pub view AssignDialog(on.close) {
         <button class="primary">"Assign"</button>
       </footer>
     </form>
-  </dialog.Dialog>
+  </dialog.AlertDialog>
 }
 
 pub view DetailsDialog(id: Str, details: Details, on.close) {
   var draft = Draft.of(details)
 
-  <dialog.Dialog aria-label="Details" on.close={on.close()}>
+  <dialog.AlertDialog aria-label="Details" on.close={on.close()}>
     <form
       edits={edit @draft}
       key={id}
@@ -52,7 +52,7 @@ pub view DetailsDialog(id: Str, details: Details, on.close) {
         <button class="primary">"Save"</button>
       </footer>
     </form>
-  </dialog.Dialog>
+  </dialog.AlertDialog>
 }
 
 pub view ReassignDialog(summary: Summary, on.close) {

@@ -80,7 +80,7 @@ view ReasonDialog(objection: Objection, on.give: Reason, on.close) {
     await on.give(reason)
   }
 
-  <dialog.Dialog aria-label="Give a reason" on.close={on.close()}>
+  <dialog.AlertDialog aria-label="Give a reason" on.close={on.close()}>
     <form on.submit={give(form)}>
       <h2>"{objection.label} this trial?"</h2>
       <p>{objection.effect}</p>
@@ -90,5 +90,5 @@ view ReasonDialog(objection: Objection, on.give: Reason, on.close) {
         <button class="primary">{objection.label}</button>
       </footer>
     </form>
-  </dialog.Dialog>
+  </dialog.AlertDialog>
 }

@@ -9,6 +9,7 @@ import ./mark_views { MarkNote }
 
 pub view MarkButtons(id: Str, index: Int, mark: Mark) {
   var is_explaining = false
+  var cleared_note = ""  // Clear may have been a slip, so the note that it replaced is offered again.
   live note: Text = if mark is :needed_help(text) { text } else { "" }
 
   <div class="mark-buttons">
@@ -16,7 +17,10 @@ pub view MarkButtons(id: Str, index: Int, mark: Mark) {
       class="clear"
       aria-label="Step {index + 1} was clear"
       aria-pressed={mark is :clear}
-      on.click={await Server.trials.mark(id, index, :clear)}
+      on.click={
+        if mark is :needed_help(text) { @cleared_note = text }
+        await Server.trials.mark(id, index, :clear)
+      }
     >
       <Icon name={icons.check}/>"Clear"
     </button>
@@ -31,7 +35,7 @@ pub view MarkButtons(id: Str, index: Int, mark: Mark) {
   </div>
   if not @note.is_blank() { <MarkNote tester="You" mark={mark}/> }
   if @is_explaining {
-    <HelpDialog id={id} index={index} saved={@note} on.close={@is_explaining = false}/>
+    <HelpDialog id={id} index={index} saved={if mark is :clear { @cleared_note } else { @note }} on.close={@is_explaining = false}/>
   }
 }
 
@@ -44,7 +48,7 @@ view HelpDialog(id: Str, index: Int, saved: Str, on.close) {
     await on.close()
   }
 
-  <dialog.Dialog aria-label="Help with step {index + 1}" on.close={on.close()}>
+  <dialog.AlertDialog aria-label="Help with step {index + 1}" on.close={on.close()}>
     <form on.submit={save(form)}>
       <h2>"Step {index + 1}"</h2>
       <label>
@@ -61,7 +65,7 @@ view HelpDialog(id: Str, index: Int, saved: Str, on.close) {
         <button class="primary">"Mark as needing help"</button>
       </footer>
     </form>
-  </dialog.Dialog>
+  </dialog.AlertDialog>
 }
 
 pub view HandInButton(card: Scorecard) {

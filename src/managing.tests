@@ -163,3 +163,16 @@ test "a version that's taken out of the handbook stays out until a trial is clea
     expect crew.cy.send(Server.handbook.entries()).is_empty()
   })
 }
+
+test "a senior is asked before a retired routine's old steps go back to the crew" with test_tabs {
+  with_crew(crew => {
+    crew.hand_in(two_steps)
+    crew.run_trial(crew.bo, all_clear)
+    retire(crew, true)
+    tab = crew.sam.open_tab("/routines/{crew.id}")
+    tab.click("Manage")
+    tab.click("Bring it back")
+    expect crew.cy.send(Server.handbook.entries()).is_empty()
+    expect tab.has_text(css("dialog[open]"), "Version 1 will go back in the crew's handbook")
+  })
+}

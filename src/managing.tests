@@ -176,3 +176,21 @@ test "a senior is asked before a retired routine's old steps go back to the crew
     expect tab.has_text(css("dialog[open]"), "Version 1 will go back in the crew's handbook")
   })
 }
+
+test "a pass can be taken out on the page just when there is one, retired or not" with test_tabs {
+  with_crew(crew => {
+    (marks, is_retired) = (each(all_clear, stuck), each(false, true))
+    crew.hand_in(two_steps)
+    crew.run_trial(crew.bo, marks)
+    retire(crew, is_retired)
+    tab = crew.sam.open_tab("/routines/{crew.id}")
+    tab.click("Manage")
+    expect tab.is_visible("Take it out of the handbook") == (marks == all_clear)
+    if marks == all_clear {
+      for label in ["Take it out of the handbook", "Take it out", "Manage"] { tab.click(label) }
+    }
+
+    if is_retired { tab.click("Bring it back") }
+    expect crew.stage() is :revising and crew.cy.send(Server.handbook.entries()).is_empty()
+  })
+}

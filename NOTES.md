@@ -39,7 +39,7 @@
 - A version has up to 60 steps, and has to differ from the one before it, if only in its title. Its text is trimmed, and steps that show nothing are dropped.
 - The title is part of what's tested, so renaming a routine doesn't change its title in the handbook until a new version passes. No two routines that are in use share a name, counting their latest versions' titles and those in the handbook, and ignoring case, extra spaces and invisible characters. So a retired one can't come back while another has its name.
 - The handbook keeps the last version that passed while a revision is written and tested. A senior can take it out.
-- A retired routine keeps its draft and its pass for when it's brought back. Meanwhile the seniors and its author can still read its record, and a tester their own trial.
+- A retired routine keeps its draft and its pass for when it's brought back. A senior is asked before that pass goes back in the handbook, and can take it out first. Meanwhile the seniors and its author can still read its record, and a tester their own trial.
 - Giving a routine to another author discards the draft. The old author may test it only if no version had been handed in by then.
 - An apprentice's pass stays theirs, even if the routine is later reassigned, retired or taken out of the handbook.
 - A routine stays with its author until a senior reassigns it, even if their role changes or they leave. A tester who has begun may likewise finish in another role. A former senior who is now an apprentice may test, though they may have read the steps.

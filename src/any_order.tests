@@ -283,6 +283,7 @@ fn check_view(id: Str, actors: [Actor], model: Model, who: Who) {
     expect shown.versions.flat_map(it => it.reports).map(it => it.card)
       == model.trials.map(it => card_of(id, actors, it))
     expect actor.send(Server.history.fresh_testers(id)).count == model.fresh_testers().size
+    expect shown.passed_version == model.pass?.version
     expect shown.versions.first_where(it => it.outcome is :in_handbook)?.number
       == model.published()?.version
   }

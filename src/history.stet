@@ -31,6 +31,7 @@ pub data Record {
   assigned_at: Moment,
   versions: List<TriedVersion>,  // oldest first
   open_trial: Report?,
+  passed_version: Int?,  // It's in the handbook, or will be when a retired routine is brought back.
   may_write: Bool,
   may_manage: Bool,
   may_arrange: Bool,
@@ -46,6 +47,7 @@ export query record(user: User, db: State, now: Now, id: Text) -> Record {
     assigned_at: routine.assigned_at,
     versions: List.filled_by(latest, index => tried_version(db, user, id, index + 1)),
     open_trial: trials.open_report(db, id),
+    passed_version: db.handbook.get(id)?.version,
     may_write: access.may_write(user, routine),
     may_manage: access.may_manage(user),
     may_arrange: access.may_arrange(user, routine)

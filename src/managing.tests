@@ -142,6 +142,7 @@ test "a retired routine can't be read, written or tested until it's brought back
 
     tab.click("Manage")
     tab.click("Bring it back")
+    tab.click("Yes, bring it back")
     expect crew.cy.send(Server.handbook.entries()).size == 1
   })
 }

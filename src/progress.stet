@@ -42,7 +42,10 @@ pub fn stage_of(db: State, id: Str) -> Stage {
 // Returns why a trial of the latest version can't be arranged now, or none if it can.
 pub fn obstacle_to_trial(db: State, id: Str) -> Str? {
   if db.routines.get(id)?.is_retired == true { return "This routine has been retired." }
-  if db.handbook.get(id)?.version == latest_version(db, id) { return "That version has already passed." }
+  if db.handbook.get(id)?.version == latest_version(db, id) {
+    return "That version has already passed."
+  }
+
   if open_trial(db, id) is not none { return "This routine is already in a trial." }
   none
 }

@@ -18,32 +18,49 @@ pub view ManageMenu(record: Record) {
     skip if running
 
     question = "Take version {number} out of the handbook?"
-    detail = "The crew will stop seeing it. Only another clear trial can put it back."
+    detail = "The crew won't see it. Only another clear trial can put it back."
     if await dialog.confirm(question, detail: detail, accept: "Take it out", is_destructive: true) {
       await Server.managing.take_out_of_handbook(@id, number)
     }
   }
 
-  action set_retired(should_retire: Bool) {
+  action retire() {
     skip if running
 
     detail = "Nobody will write, test or follow it until it's brought back."
-    if not should_retire
-        or await dialog.confirm("Retire this routine?", detail: detail, accept: "Retire") {
-      await Server.managing.set_retired(@decision.seen, should_retire)
+    if await dialog.confirm("Retire this routine?", detail: detail, accept: "Retire") {
+      await Server.managing.set_retired(@decision.seen, true)
     }
+  }
+
+  action bring_back() {
+    skip if running
+
+    if record.passed_version is some(number) {
+      detail = "Version {number} will go back in the crew's handbook. If it's out of date, take it out first."
+      is_sure = await dialog.confirm(
+        "Bring this routine back?",
+        detail: detail,
+        accept: "Yes, bring it back",
+      )
+      if not is_sure { return }
+    }
+
+    await Server.managing.set_retired(@decision.seen, false)
   }
 
   <menus.Menu>
     view label() { "Manage"<Icon name={icons.chevron_down}/> }
     <MenuItem on.click={@is_editing = true}>"Edit the details"</MenuItem>
     <MenuItem on.click={@is_reassigning = true}>"Give it to another author"</MenuItem>
-    if record.versions.first_where(it => it.outcome is :in_handbook) is some(version) {
-      <MenuItem on.click={take_out(version.number)}>"Take it out of the handbook"</MenuItem>
+    if record.passed_version is some(number) {
+      <MenuItem on.click={take_out(number)}>"Take it out of the handbook"</MenuItem>
     }
-    <MenuItem on.click={set_retired(not @is_retired)}>
-      if @is_retired { "Bring it back" } else { "Retire it" }
-    </MenuItem>
+    if @is_retired {
+      <MenuItem on.click={bring_back()}>"Bring it back"</MenuItem>
+    } else {
+      <MenuItem on.click={retire()}>"Retire it"</MenuItem>
+    }
   </menus.Menu>
   if @is_editing {
     <DetailsDialog id={@id} details={record.details} on.close={@is_editing = false}/>

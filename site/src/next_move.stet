@@ -54,10 +54,7 @@ view ArrangeForm(record: Record, testers: FreshTesters) {
   live is_first_try = @summary.stage is :needs_tester
   live decision = calls.deciding_on(@summary.latest_version)
 
-  <form
-    class="row"
-    on.submit={await Server.supervising.arrange(@summary.id, @decision.seen, form)}
-  >
+  <form class="row" on.submit={await Server.supervising.arrange(@summary.id, @decision.seen, form)}>
     <div>
       <select name="tester_id" aria-label="Tester" required>
         <option value="">"Choose a tester"</option>

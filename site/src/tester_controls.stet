@@ -9,7 +9,9 @@ import ./mark_views { MarkNote }
 
 pub view MarkButtons(id: Str, index: Int, mark: Mark) {
   var is_explaining = false
-  var cleared_note = ""  // Clear may have been a slip, so the note that it replaced is offered again.
+
+  // Clear may have been a slip, so the note that it replaced is offered again.
+  var cleared_note = ""
   live note: Text = if mark is :needed_help(text) { text } else { "" }
 
   <div class="mark-buttons">
@@ -35,7 +37,12 @@ pub view MarkButtons(id: Str, index: Int, mark: Mark) {
   </div>
   if not @note.is_blank() { <MarkNote tester="You" mark={mark}/> }
   if @is_explaining {
-    <HelpDialog id={id} index={index} saved={if mark is :clear { @cleared_note } else { @note }} on.close={@is_explaining = false}/>
+    <HelpDialog
+      id={id}
+      index={index}
+      saved={if mark is :clear { @cleared_note } else { @note }}
+      on.close={@is_explaining = false}
+    />
   }
 }
 

@@ -1,9 +1,14 @@
 # Notes
 
 ## Open questions
-- **What should happen when every apprentice has written or tried a routine?** A small crew can run out of testers. For now the routine waits for a new apprentice, and nobody can override that. The author and the seniors see how many testers are left.
+- **What should happen when every apprentice has written or tried a routine?** A small crew can run out of testers. For now the routine waits for a new apprentice, and nobody can override that. The author and the seniors see how many testers are left. A senior can get round it by retiring the routine and assigning a new one of the same name, which everyone may test again.
 - **May someone try the same version twice?** The brief only bars those who tried an earlier one. For now they may not, since on a second go they'd be working from memory.
-- **May a version that needed help be tried by someone else, unchanged?** For now a senior may arrange that, and a clear trial then passes it. The first trial stays on the record.
+- **May a version that needed help be tried by someone else, unchanged?** For now a senior may arrange that, and a clear trial then passes it. The first trial stays on the record. The same goes for a version that a senior took out of the handbook as wrong.
+- **May someone test who already knows the steps?** The brief only bars authors and earlier testers. For now a former senior may, even one who watched an earlier trial. So may someone who has worked from the handbook's page, or who was replaced as author before there was a version.
+- **Should a step that was ever marked as needing help stop a pass?** For now only the marks that are confirmed count. A tester can change one to clear, even after a senior sends the trial back, and the confirmed sheet shows neither the old mark nor the senior's reason.
+- **Who gets the credit for a routine that changes hands?** For now it's whoever handed in the version that passed, even if they only changed a word. Who reassigned, retired or took out a routine isn't recorded, so its record names just the senior who first assigned it.
+- **Should there be a limit on versions?** For now there's none. An author who hands in about 1,200 of the largest size, which a script does in seconds, makes the routine's record too big to open, and takes about 900 MB of memory. A senior can disable them, but nothing removes a version.
+- **Should the seniors be told when an author leaves?** For now a routine that's waiting for a disabled author is on nobody's Today, unless its first version is overdue.
 
 ## Rules that always hold
 1. A version passes only when a confirmed trial marks every one of its steps clear. It then goes in the handbook, and nothing else does.
@@ -42,6 +47,6 @@
 - A retired routine keeps its draft and its pass for when it's brought back. A senior is asked before that pass goes back in the handbook, and can take it out first. Meanwhile the seniors and its author can still read its record, and a tester their own trial.
 - Giving a routine to another author discards the draft. The old author may test it only if no version had been handed in by then.
 - An apprentice's pass stays theirs, even if the routine is later reassigned, retired or taken out of the handbook.
-- A routine stays with its author until a senior reassigns it, even if their role changes or they leave. A tester who has begun may likewise finish in another role. A former senior who is now an apprentice may test, though they may have read the steps.
+- A routine stays with its author until a senior reassigns it, even if their role changes or they leave. A tester who has begun may likewise finish in another role.
 - A due date is for the first version, ends at midnight in Alaska, and can't be set in the past. Being late blocks nothing.
 - Ticks on a page of the handbook only keep the reader's place, and aren't saved.

@@ -16,10 +16,10 @@ NOTES.md has the rules. The proofs take Stet's store and sign-in on trust, and a
 - Someone is an apprentice, and not disabled, when they're given a routine, picked as a tester or begin a trial.
 - A routine has at most one open trial, which is of its latest version. A retired routine has none, and nobody writes or tests it.
 - Only the author saves a draft or hands in a version, and only the tester marks steps. Only a senior assigns a routine. Only a senior arranges or decides its trials, and never one who is its author or has been its author since it had a version. Nobody confirms their own trial.
-- The senior and the time that are recorded for assigning, arranging or closing are those of the call that did it. A senior's note changes only as a senior sends the trial back or sets it aside, and is then never blank.
+- The senior and the time that are recorded for first assigning, arranging or closing are those of the call that did it. A senior's note changes only as a senior sends the trial back or sets it aside, and is then never blank.
 
 **Proved of particular calls:**
-- Arranging, beginning, marking, handing in marks and confirming are each accepted just when the rules allow. That a senior or an apprentice is recognized as one there is only tested.
+- Arranging, beginning, marking, handing in marks and confirming are each accepted just when the rules allow, and so is a repeated Begin. That a senior or an apprentice is recognized as one there is only tested.
 - A mark is saved as the tester gave it. The words that are handed in, and the marks that are handed in or confirmed, are those that the caller saw. Confirming a trial that needed help leaves that routine's page of the handbook as it was.
 - The handbook lists just the routines that have a pass and aren't retired. Each shows the very words that passed, with their author, their tester and the senior who confirmed it. Looking up a person's name is only tested.
 - A trial's sheet opens just for its tester, the routine's author and the seniors. It has that trial's marks, and never another version's words.
@@ -28,7 +28,7 @@ NOTES.md has the rules. The proofs take Stet's store and sign-in on trust, and a
 
 **Checked as the server runs:** on every change, that only an admin makes a senior or an admin, and that only a senior gives a role or sets someone else's name. At a start, it checks that rows which another release saved agree with one another, as src/invariants.stet says, and doesn't start if they don't.
 
-**Only tested:** that the other mutations accept a fair request, the rules on names and due dates, that a revision has to differ, who sees notes and marks outside a trial's sheet, what the other queries return, and all that the page shows. The tests open the real page for several people, and include races, lost replies and crashes. They also compare the server with a plain model of one routine, while eight people make moves in random order, retire it, take it out of the handbook and change roles. The gate tries each race in only a few orders, and `stet test --for 5m src/races.tests` tries more.
+**Only tested:** that the other mutations accept a fair request, the rules on names and due dates, that a revision has to differ and each step has to say something, who sees notes and marks outside a trial's sheet, what the other queries return, and all that the page shows. The tests open the real page for several people, and include races, lost replies and crashes. They also compare the server with a plain model of one routine, while eight people make moves in random order, retire it, take it out of the handbook and change roles. That includes what's waiting for each of them. The gate tries each race in only a few orders, and `stet test --for 5m src/races.tests` tries more.
 
 ## Reading the code
 - src/ is the server. Start with state.stet (the data), rules.stet (what every change has to keep), invariants.stet (how the rows agree) and access.stet (who may see and do what). privacy.stet is only a proof, and most other files export what the page calls.

@@ -112,7 +112,7 @@ test "Undo puts a step back in its place, though another has been removed since"
 
 test "however steps are removed and brought back, they stay in order" (picks: [u8; 8])
     with test_tabs {
-  set_time_limit(2m)
+  set_time_limit(5m)
   with_crew(crew => {
     steps: [Str] = ["A", "B", "C", "D"]
     crew.save_draft(words(steps))

@@ -1,0 +1,54 @@
+// Starting on data that the built server of commit 0a3575e saved, before take-outs and send-backs
+// were kept. Sam assigned four routines to Ann:
+// - "Taken out": version 1 passed by Bo's trial, and Sam took it out.
+// - "Being tried again": the same, and then Cy began a trial of it.
+// - "Sent back": Bo handed in step 2 as needing help, and Sam sent that back.
+// - "Much revised": it has 52 versions, and the last passed by Bo's trial.
+import gzip
+import server/scenarios { TestClient, anonymous, checkpoint }
+import ./account { address_of, mailed_code, signed_in }
+import ./crew { Actor, Crew }
+import ./handbook
+import ./history
+import ./main { play }
+import ./people { id_of }
+import ./reset
+import ./routines
+
+with scenarios
+
+const journal: [u8] = embed "../test/earlier_journal.gz"
+
+// A scene hashes passwords more cheaply than a built server does, so they choose theirs again.
+fn returning(name: Str) -> TestClient {
+  since = checkpoint()
+  anonymous().send(Server.reset.send_link(address_of(name)))
+  anonymous().send(Server.reset.set_password(mailed_code(name, since), "a-password"))
+  signed_in(name)
+}
+
+fn with_earlier(title: Str, scene: fn(Crew)) {
+  play(files: [("data/state.1", gzip.decompress(journal))], () => {
+    admin = returning("admin")
+    [sam, ann, bo, cy] = ["Sam", "Ann", "Bo", "Cy"].map(name => Actor {
+      client: returning(name),
+      id: id_of(admin, name),
+    }) else panic("there are four")
+
+    found = sam.send(Server.routines.list()).first_where(it => it.title == title)
+    scene(Crew { sam, ann, bo, cy, id: found?.id else panic("not listed") })
+  })
+}
+
+test "earlier data opens, with every version, trial and pass" {
+  with_earlier("Much revised", crew => {
+    counts = crew.sam.send(Server.routines.list()).map(summary => {
+      versions = crew.sam.send(Server.history.record(summary.id)).versions
+      "{summary.title}: {versions.size} {versions.sum(it => it.reports.size)}"
+    })
+
+    expect counts
+      == ["Taken out: 1 1", "Being tried again: 1 2", "Sent back: 1 1", "Much revised: 52 1"]
+    expect crew.cy.send(Server.handbook.entries()).map(it => (it.id, it.version)) == [(crew.id, 52)]
+  })
+}

@@ -7,7 +7,7 @@
 import gzip
 import server/scenarios { TestClient, anonymous, checkpoint }
 import ./account { address_of, mailed_code, signed_in }
-import ./crew { Actor, Crew }
+import ./crew { Actor, Crew, all_clear, stuck }
 import ./handbook
 import ./history
 import ./main { play }
@@ -50,5 +50,23 @@ test "earlier data opens, with every version, trial and pass" {
     expect counts
       == ["Taken out: 1 1", "Being tried again: 1 2", "Sent back: 1 1", "Much revised: 52 1"]
     expect crew.cy.send(Server.handbook.entries()).map(it => (it.id, it.version)) == [(crew.id, 52)]
+  })
+}
+
+test "a version that was taken out earlier gets no new trial" {
+  with_earlier("Taken out", crew => {
+    expect not crew.sam.send(Server.history.record(crew.id)).may_arrange
+    expect crew.arrange(crew.cy) fails e and e.message.contains("taken out of the handbook")
+  })
+}
+
+test "a trial of one that had begun may finish, and is its last" {
+  with_earlier("Being tried again", crew => {
+    marks = each(all_clear, stuck)
+    crew.carry_out(crew.cy, marks)
+    crew.confirm(crew.cy)
+    expect crew.bo.send(Server.handbook.entries()).any(it => it.id == crew.id)
+      == (marks == all_clear)
+    expect not crew.sam.send(Server.history.record(crew.id)).may_arrange
   })
 }

@@ -62,6 +62,11 @@ test "a few plans have every kind of move accepted and refused, and the rare tur
         }
       }
 
+      if move.act is :arrange(_, _)
+          and Model { ..earlier, taken_out: [] }.allows(move) != is_allowed {
+        seen.add("barred")
+      }
+
       if earlier.is_retired and model.published() is not none { seen.add("brought back") }
       if move.act is :take_role(_) and model.open_trial()?.tester == move.by {
         seen.add("tester moved")
@@ -74,7 +79,7 @@ test "a few plans have every kind of move accepted and refused, and the rare tur
     expect (kind, seen.has("{kind} true"), seen.has("{kind} false")) == (kind, true, true)
   }
 
-  for turn in ["replaced", "put back", "brought back", "tester moved"] {
+  for turn in ["replaced", "put back", "barred", "brought back", "tester moved"] {
     expect (turn, seen.has(turn)) == (turn, true)
   }
 }
@@ -137,7 +142,7 @@ fn usual_move(edit rng: Rng, model: Model) -> Move {
 
   tester = model.fresh_testers().first() else return odd_move(edit rng, model)
   arrange = Move { by: :sam, act: :arrange(tester, model.versions.size) }
-  if model.allows(arrange) and rng.below(4) > 0 { return arrange }
+  if Model { ..model, taken_out: [] }.allows(arrange) and rng.below(4) > 0 { return arrange }
 
   hand_in = Move { by: model.author, act: :hand_in }
   if model.allows(hand_in) {

@@ -54,6 +54,7 @@ pub data Model {
   versions: List<Written> = [],
   trials: List<Attempt> = [],
   pass: Attempt? = none,
+  taken_out: List<Int> = [],
   is_retired: Bool = false,
 }
 
@@ -133,6 +134,7 @@ pub fn Model.allows(self, move: Move) -> Bool {
       and not @is_retired
       and 1 <= number == @versions.size
       and @pass?.version != number
+      and not @taken_out.has(number)
       and @fresh_testers().has(tester)
     :begin => own is not none and @is_apprentice(by)
     :mark(index, _) => own?.status == :under_way and 0 <= index <= 1
@@ -179,7 +181,10 @@ pub fn Model.apply(edit self, move: Move) {
       (@author, @draft) = (author, none)
     }
     :set_retired(is_retired) => @is_retired = is_retired
-    :take_out(_) => @pass = none
+    :take_out(number) => {
+      @pass = none
+      @taken_out.push(number)
+    }
     :take_role(role) => @roles[Int(by)] = role
     :restart => {}
   }

@@ -126,6 +126,16 @@ pub fn trials_stay_attached(before: State, after: State) -> Bool {
   })
 }
 
+// A version that has passed is in the handbook, or was replaced, or was taken out as wrong. This
+// goes by its trials, since those that were taken out by an earlier release left no other trace.
+pub fn passed_versions_rest(before: State, after: State) -> Bool {
+  after.trials.all_changes(before.trials, ((id, _), old_trial, new_trial) => {
+    (none, some(trial)) = (old_trial, new_trial) else return true
+    earlier = before.trials.all().under(id).to_list()
+    earlier.all(((_, other)) => other.version != trial.version or not other.is_pass())
+  })
+}
+
 // ## Trials
 
 pub fn marks_cover_steps(before: State, after: State) -> Bool {

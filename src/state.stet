@@ -166,6 +166,12 @@ pub State is saved_state.Stored {
     )
     proved require kept_attached
 
+    kept_passed = tx.keeps_rule(
+      "a version that has passed gets no new trial",
+      rules.passed_versions_rest(before, after),
+    )
+    proved require kept_passed
+
     kept_coverage =
       tx.keeps_rule("a trial has one mark for each step", rules.marks_cover_steps(before, after))
     proved require kept_coverage

@@ -154,6 +154,16 @@ test "a trial that has begun can't be erased, reset or moved to another version"
   expect trial_rule("sam", begun, trial(:under_way, marks: blank, version: 2)).contains("stays")
 }
 
+test "a version that has passed gets no new trial, though it has left the handbook" {
+  (marks, version) = (each(stuck, [:clear, :clear]), each(1, 2))
+  broken = broken_rule("sam", bos: trial(:confirmed, marks: marks), db => {
+    db.trials.put(("r", id_of("cy")), trial(:arranged, marks: blank, version: version))
+  })
+
+  is_barred = marks != stuck and version == 1
+  expect broken == if is_barred { "a version that has passed gets no new trial" } else { "" }
+}
+
 test "a trial has one mark for each step" {
   short = trial(:arranged, marks: [:unmarked])
   expect broken_rule("sam", db => db.trials.put(("r", "cy"), short)).contains("each step")

@@ -3,7 +3,7 @@
 ## Open questions
 - **What should happen when every apprentice has written or tried a routine?** A small crew can run out of testers. For now the routine waits for a new apprentice, and nobody can override that. The author and the seniors see how many testers are left. A senior can get round it by retiring the routine and assigning a new one of the same name, which everyone may test again.
 - **May someone try the same version twice?** The brief only bars those who tried an earlier one. For now they may not, since on a second go they'd be working from memory.
-- **May a version that needed help be tried by someone else, unchanged?** For now a senior may arrange that, and a clear trial then passes it. The first trial stays on the record. The same goes for a version that a senior took out of the handbook as wrong.
+- **May a version that needed help be tried by someone else, unchanged?** For now a senior may arrange that, and a clear trial then passes it. The first trial stays on the record.
 - **May someone test who already knows the steps?** The brief only bars authors and earlier testers. For now a former senior may, even one who watched an earlier trial. So may someone who has worked from the handbook's page, or who was replaced as author before there was a version.
 - **Should a step that was ever marked as needing help stop a pass?** For now only the marks that are confirmed count. A tester can change one to clear, even after a senior sends the trial back, and the confirmed sheet shows neither the old mark nor the senior's reason.
 - **Who gets the credit for a routine that changes hands?** For now it's whoever handed in the version that passed, even if they only changed a word. Who reassigned, retired or took out a routine isn't recorded, so its record names just the senior who first assigned it.
@@ -21,12 +21,13 @@
 8. A trial that has been confirmed or set aside never changes.
 9. Only its writer can read or edit a draft.
 10. Until a version passes, its steps are shown only to the seniors, the routine's author, and a tester who has begun a trial of that version. That's so again once it has left the handbook.
-11. A version enters the handbook only as its trial is confirmed. So only another clear trial puts back a routine that a senior took out, and the handbook never goes back to an older version.
+11. A version enters the handbook only as its trial is confirmed. The handbook never goes back to an older version.
 12. A version has at least one step, and every step is marked before the marks are handed in.
 13. A record names the senior who really assigned, arranged or closed it. Only a senior writes a senior's note.
 14. Only someone who is an apprentice at the time can be assigned a routine, be picked as a tester or begin a trial.
 15. A routine has one open trial at a time, of its latest version.
 16. A retired routine is out of the handbook, and nobody writes or tests it, until a senior brings it back.
+17. A version that was taken out of the handbook never gets a new trial. A later one can be tested as usual.
 
 | Who | Sees | Does |
 |-|-|-|
@@ -44,6 +45,7 @@
 - A version has up to 60 steps, and has to differ from the one before it, if only in its title. Its text is trimmed, and steps that show nothing are dropped.
 - The title is part of what's tested, so renaming a routine doesn't change its title in the handbook until a new version passes. No two routines that are in use share a name, counting their latest versions' titles and those in the handbook, and ignoring case, extra spaces and invisible characters. So a retired one can't come back while another has its name.
 - The handbook keeps the last version that passed while a revision is written and tested. A senior can take it out.
+- A version that an earlier release took out gets no new trial either, but one that was already open may finish, and may pass it.
 - A retired routine keeps its draft and its pass for when it's brought back. A senior is asked before that pass goes back in the handbook, and can take it out first. Meanwhile the seniors and its author can still read its record, and a tester their own trial.
 - Giving a routine to another author discards the draft. The old author may test it only if no version had been handed in by then.
 - An apprentice's pass stays theirs, even if the routine is later reassigned, retired or taken out of the handbook.

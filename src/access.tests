@@ -54,6 +54,7 @@ test "not even a senior can tell what's in a draft" with scenarios {
 
     passed.hand_in(["Drain"])
     passed.run_trial(crew.bo, [:clear])
+    passed.hand_in(["Drain it"])
     _ = worlds.secretly(
       owner: crew.ann.client,
       outsiders: [crew.sam.client, crew.bo.client],
@@ -74,7 +75,7 @@ fn try_seniors_calls(crew: Crew) {
   }
 
   try_both(crew, Server.managing.take_out_of_handbook(crew.id, 1))
-  try_both(crew, Server.supervising.arrange(crew.id, Seen.of(1), crew.cy.id))
+  try_both(crew, Server.supervising.arrange(crew.id, Seen.of(2), crew.cy.id))
   try_both(crew, Server.supervising.call_off(crew.card(crew.cy)))
   crew.arrange(crew.cy)
   crew.carry_out(crew.cy, [:clear])

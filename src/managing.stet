@@ -65,8 +65,8 @@ export mutation set_retired(
   for title in routines.titles_in_use(db, id) { check_title(db, id, title) }
 }
 
-// For a procedure that has become wrong, as when a pump is replaced. The routine goes back to its
-// author, and only another clear trial puts it in the handbook again.
+// For a procedure that has become wrong, as when a pump is replaced. That version gets no new
+// trial, so the routine is out of the handbook until a later one passes.
 export mutation take_out_of_handbook(_: Staff, edit db: State, id: Text, number: Int) {
   if db.handbook.get(id)?.version != number {
     fail calls.invalid("That version is no longer in the handbook.")

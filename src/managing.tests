@@ -147,7 +147,8 @@ test "a retired routine can't be read, written or tested until it's brought back
   })
 }
 
-test "a version that's taken out of the handbook stays out until a trial is clear" with test_tabs {
+test "a version that's taken out of the handbook stays out until a later one passes"
+    with test_tabs {
   with_crew(crew => {
     crew.hand_in(two_steps)
     crew.run_trial(crew.bo, all_clear)
@@ -160,6 +161,7 @@ test "a version that's taken out of the handbook stays out until a trial is clea
     tab.click("Take it out of the handbook")
     tab.click("Take it out")
     expect tab.is_visible("Needs revising") and tab.is_visible("Passed, no longer in the handbook")
+    crew.hand_in(["Open the new vent", "Shut the valve"])
     crew.run_trial(crew.cy, stuck)
     expect crew.cy.send(Server.handbook.entries()).is_empty()
   })

@@ -25,6 +25,20 @@ pub fn open_trial(db: State, id: Str) -> (Text, Trial)? {
   (tester_id, trial)
 }
 
+// This stays true of a version that has left the handbook.
+pub fn has_passed(db: State, id: Str, number: Int) -> Bool {
+  claim result == any tester_id: Text {
+    db.trials.row((id, tester_id)) is some(trial) and trial.version == number and trial.is_pass()
+  }
+
+  for (key, trial) in db.trials.all().under(id).to_list() {
+    prove identical(db.trials.row((id, key.1)), some(trial))
+    if trial.version == number and trial.is_pass() { return true }
+  }
+
+  false
+}
+
 pub fn stage_of(db: State, id: Str) -> Stage {
   if db.routines.get(id)?.is_retired == true { return :retired }
   if open_trial(db, id) is some((_, trial)) {
@@ -42,8 +56,10 @@ pub fn stage_of(db: State, id: Str) -> Stage {
 // Returns why a trial of the latest version can't be arranged now, or none if it can.
 pub fn obstacle_to_trial(db: State, id: Str) -> Str? {
   if db.routines.get(id)?.is_retired == true { return "This routine has been retired." }
-  if db.handbook.get(id)?.version == latest_version(db, id) {
-    return "That version has already passed."
+  latest = latest_version(db, id)
+  if db.handbook.get(id)?.version == latest { return "That version has already passed." }
+  if has_passed(db, id, latest) {
+    return "That version was taken out of the handbook, so it has to be revised."
   }
 
   if open_trial(db, id) is not none { return "This routine is already in a trial." }

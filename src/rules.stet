@@ -2,6 +2,7 @@
 // State after it, and `State.rules` applies them all.
 import server/members { Members }
 import ../share/marks { Status }
+import ./progress
 import ./roles
 import ./roles { Role }
 import ./state { Closing, Pass, State }
@@ -131,8 +132,7 @@ pub fn trials_stay_attached(before: State, after: State) -> Bool {
 pub fn passed_versions_rest(before: State, after: State) -> Bool {
   after.trials.all_changes(before.trials, ((id, _), old_trial, new_trial) => {
     (none, some(trial)) = (old_trial, new_trial) else return true
-    earlier = before.trials.all().under(id).to_list()
-    earlier.all(((_, other)) => other.version != trial.version or not other.is_pass())
+    not progress.has_passed(before, id, trial.version)
   })
 }
 

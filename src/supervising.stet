@@ -64,7 +64,11 @@ spec fn needs_tester(db: State, id: Str, number: Int) -> Bool {
     and db.versions.row((id, number)) is not none
     and number == db.versions.count_in(:under(id))
     and db.handbook.row(id)?.version != number
-    and every other_id: Text { db.trials.row((id, other_id))?.status.is_open != true }
+    and every other_id: Text {
+      if db.trials.row((id, other_id)) is some(other) {
+        not other.status.is_open and not (other.version == number and other.is_pass())
+      }
+    }
 }
 
 spec fn is_an_author(db: State, id: Str, person_id: Str) -> Bool {

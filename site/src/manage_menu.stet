@@ -18,7 +18,7 @@ pub view ManageMenu(record: Record) {
     skip if running
 
     question = "Take version {number} out of the handbook?"
-    detail = "The crew won't see it. Only another clear trial can put it back."
+    detail = "The crew won't see it. It can't be tried again, so a later version will have to pass."
     if await dialog.confirm(question, detail: detail, accept: "Take it out", is_destructive: true) {
       await Server.managing.take_out_of_handbook(@id, number)
     }

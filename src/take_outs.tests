@@ -1,7 +1,7 @@
 // A senior takes a version out of the handbook, as wrong.
-import test_tabs
-import server/scenarios
-import ./crew { Crew, all_clear, two_steps, with_crew }
+import test_tabs { BrowserTab, css }
+import server/scenarios { kill, start, wait }
+import ./crew { Crew, all_clear, two_steps, with_crew, words }
 import ./managing
 import ./handbook
 
@@ -36,5 +36,45 @@ test "taking a version out doesn't stop a trial of one that was already handed i
     crew.sam.send(Server.managing.take_out_of_handbook(crew.id, 1))
     crew.arrange(crew.cy)
     expect crew.stage() is :in_trial
+  })
+}
+
+fn open_dialog(crew: Crew) -> BrowserTab {
+  tab = crew.sam.open_tab("/routines/{crew.id}")
+  tab.click("Manage")
+  tab.click("Take it out of the handbook")
+  tab
+}
+
+const notice =
+  "Sam took version 1 out of the handbook on Mar 1, 2027, 9:00 AM: The pump was replaced"
+
+test "the record keeps why a version was taken out, and its author is told as they revise"
+    with test_tabs {
+  with_crew(crew => {
+    pass_first_version(crew)
+    sam = open_dialog(crew)
+    sam.type("Why?", " ")
+    sam.click("Take it out")
+    expect sam.is_visible("Say why, in up to 500 characters.") and crew.stage() is :passed
+    sam.type("Why?", "The pump was replaced")
+    sam.click("Take it out")
+    expect sam.texts(css(".take-out")) == [notice] and sam.count(css("dialog[open]")) == 0
+    expect not crew.bo.open_tab("/trials/{crew.id}/{crew.bo.id}").screen().contains("replaced")
+
+    crew.save_draft(words(revised))
+    ann = crew.ann.open_tab("/routines/{crew.id}/write")
+    expect ann.texts(css(".take-out")) == [notice]
+    crew.hand_in_draft()
+    ann.reload()
+    expect ann.is_visible("Writing version 3") and ann.count(css(".take-out")) == 0
+
+    crew.run_trial(crew.cy, all_clear)
+    kill()
+    start([])
+    ann.visit("/routines/{crew.id}")
+    expect ann.is_visible("In the handbook") and ann.count(css(".take-out")) == 0
+    ann.click("Version 1")
+    expect ann.texts(css(".take-out")) == [notice]
   })
 }

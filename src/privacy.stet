@@ -8,11 +8,14 @@ import ./handbook
 import ./history
 import ./roles
 import ./routines
-import ./state { State, Version }
+import ./state { State, TakeOut, Version }
 import ./trials
 import ./writing
 
-pub type Swap = draft(id: Text, other: Wording) | version(id: Text, number: Int, other: Wording)
+pub type Swap =
+  | draft(id: Text, other: Wording)
+  | version(id: Text, number: Int, other: Wording)
+  | take_out(id: Text, number: Int, other: TakeOut)
 
 type Verdict = ProofOnly<Bool>
 
@@ -37,20 +40,27 @@ inline fn is_blind_to<T: Owned, E: Owned>(
         wording: Private(version.author_id(), other),
       })
     }
+    :take_out(id, number, other) => {
+      if may_know_all(db, user, id) { return proof_only(true) }
+      db.take_outs.put((id, number), other)
+    }
   }
 
   after = outcome(() => ask(db))
   proof_only(identical(before, after))
 }
 
-// This doesn't ask access.stet, or a mistake there would change the rule along with the code.
+// These don't ask access.stet, or a mistake there would change the rule along with the code.
+fn may_know_all(db: State, user: User, id: Str) -> Bool {
+  roles.is_senior(user.role) or db.routines.get(id)?.author_id == user.id
+}
+
 fn may_know(db: State, user: User, id: Str, number: Int) -> Bool {
-  routine = db.routines.get(id)
-  is_published = db.handbook.get(id)?.version == number and routine?.is_retired == false
+  is_published = db.handbook.get(id)?.version == number and db.routines.get(id)?.is_retired == false
   has_begun = db.trials.get((id, user.id)) is some(own)
     and own.version == number
     and own.status is not :arranged
-  roles.is_senior(user.role) or routine?.author_id == user.id or is_published or has_begun
+  may_know_all(db, user, id) or is_published or has_begun
 }
 
 type Outcome<T, E> = replied(T) | refused(E)

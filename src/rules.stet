@@ -279,3 +279,26 @@ pub fn passes_are_listed(before: State, after: State) -> Bool {
     not trial.is_pass() or after.handbook.get(id) == Pass { version: trial.version, tester_id }
   })
 }
+
+pub fn removals_are_explained(before: State, after: State) -> Bool {
+  after.handbook.all_changes(before.handbook, (id, old_pass, new_pass) => {
+    (some(pass), none) = (old_pass, new_pass) else return true
+    after.take_outs.has((id, pass.version)) and not before.take_outs.has((id, pass.version))
+  })
+}
+
+pub fn take_outs_are_fixed(before: State, after: State) -> Bool {
+  after.take_outs.all_old_rows(before.take_outs, _ => false)
+}
+
+pub fn take_outs_are_true(before: State, after: State, user_id: Str, rank: Int, now: Moment) -> Bool {
+  after.take_outs.all_changes(before.take_outs, ((id, number), _, new_take_out) => {
+    take_out = new_take_out else return true
+    before.handbook.get(id)?.version == number
+      and not after.handbook.has(id)
+      and roles.is_senior(rank)
+      and take_out.senior_id == user_id
+      and take_out.at == now
+      and take_out.latest_version == before.versions.count_under(id)
+  })
+}

@@ -6,7 +6,7 @@ import server/saved_state
 import server/store
 import ../share/assignment { Details, Title }
 import ../share/marks { Mark, Status, are_all_clear }
-import ../share/wording { Note, Wording }
+import ../share/wording { Note, Reason, Wording }
 import ./invariants
 import ./roles { Role }
 import ./rules
@@ -70,6 +70,9 @@ pub fn Trial.is_pass(self) -> Bool {
 // The version that's in the handbook, and whose trial put it there.
 pub data Pass { version: Int, tester_id: Text }
 
+// Why a senior took a version out of the handbook. `latest_version` is the routine's at the time.
+pub data TakeOut { reason: Reason, senior_id: Text, at: Moment, latest_version: Int }
+
 pub type State {
   // By user id. Show these to others, and not email addresses.
   pub names: store.Table<Text, UserName> = store.Table(),
@@ -82,6 +85,9 @@ pub type State {
   // By routine and tester, which leaves no room for anyone's second trial of a routine.
   pub trials: store.Table<(Text, Text), Trial> = store.Table(),
   pub handbook: store.Table<Text, Pass> = store.Table(),  // by routine
+
+  // By routine and version. An earlier release took versions out without one.
+  pub take_outs: store.Table<(Text, Int), TakeOut> = store.Table(),
 }
 
 pub State is store.Tables
@@ -107,7 +113,8 @@ pub State is saved_state.Stored {
   // followed by `proved require`, `stet prove` also shows that no mutation can break it.
   fn rules(before: State, after: State, edit tx: saved_state.Tx) {
     // A new table won't compile until it's listed here.
-    State { names, routines: _, drafts: _, versions: _, trials: _, handbook: _ } = after
+    State { names, routines: _, drafts: _, versions: _, trials: _, handbook: _, take_outs: _ } =
+      after
 
     only_own_name = names.all_changes(before.names, (member_id, _, _) => member_id == tx.user_id)
     tx.guard_rule(
@@ -269,6 +276,22 @@ pub State is saved_state.Stored {
       rules.passes_are_listed(before, after),
     )
     proved require kept_listed
+
+    kept_removals = tx.keeps_rule(
+      "a version leaves the handbook with a reason, unless it's replaced",
+      rules.removals_are_explained(before, after),
+    )
+    proved require kept_removals
+
+    kept_take_outs =
+      tx.keeps_rule("a take-out never changes", rules.take_outs_are_fixed(before, after))
+    proved require kept_take_outs
+
+    kept_true_take_outs = tx.keeps_rule(
+      "a take-out says what happened, and names the senior who did it",
+      rules.take_outs_are_true(before, after, tx.user_id, tx.role, tx.now),
+    )
+    proved require kept_true_take_outs
 
     // A proof doesn't know that a change begins with no roles given, so this is only checked.
     tx.guard_rule(

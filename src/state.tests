@@ -271,10 +271,47 @@ test "a version is in the handbook just when a confirmed trial marks every step 
   expect trial_rule("sam", trial(:handed_in), trial(:confirmed)).contains("goes in the handbook")
 }
 
-test "only a senior takes a procedure out of the handbook" {
-  expect broken_rule("sam", db => db.handbook.remove("other")) == ""
-  expect broken_rule("ann", db => db.handbook.remove("other"))
-    .contains("senior changes the handbook")
+const sams_take_out = TakeOut {
+  reason: "A new pump",
+  senior_id: "sam",
+  at: Moment.epoch(),
+  latest_version: 0,
+}
+
+fn take_out(edit db: State, row: TakeOut = sams_take_out) {
+  db.handbook.remove("other")
+  db.take_outs.put(("other", 1), row)
+}
+
+test "only a senior takes a procedure out of the handbook, and says why" {
+  expect broken_rule("sam", db => take_out(edit db)) == ""
+  expect broken_rule("ann", db => take_out(edit db)).contains("senior changes the handbook")
+  expect broken_rule("sam", db => db.handbook.remove("other")).contains("with a reason")
+}
+
+test "a take-out is of the version that left, and names whoever did it, and when" {
+  forged = each(
+    TakeOut { ..sams_take_out, senior_id: "sue" },
+    TakeOut { ..sams_take_out, at: later },
+    TakeOut { ..sams_take_out, latest_version: 7 },
+  )
+  expect broken_rule("sam", db => take_out(edit db, row: forged)).contains("what happened")
+  expect broken_rule("sam", db => db.take_outs.put(("other", 1), sams_take_out))
+    .contains("what happened")
+  expect broken_rule("sam", db => {
+    take_out(edit db)
+    db.take_outs.put(("other", 2), sams_take_out)
+  }).contains("what happened")
+}
+
+test "a take-out never changes" {
+  var before = usual_rows()
+  take_out(edit before)
+  reworded = TakeOut { ..sams_take_out, reason: "No reason" }
+  expect broken_from(before, "sam", db => take_out(edit db, row: reworded))
+    .contains("never changes")
+  expect broken_from(before, "sam", db => db.take_outs.remove(("other", 1)))
+    .contains("never changes")
 }
 
 test "a trial that was confirmed earlier can't put its version back in the handbook" {

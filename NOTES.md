@@ -6,7 +6,7 @@
 - **May a version that needed help be tried by someone else, unchanged?** For now a senior may arrange that, and a clear trial then passes it. The first trial stays on the record.
 - **May someone test who already knows the steps?** The brief only bars authors and earlier testers. For now a former senior may, even one who watched an earlier trial. So may someone who has worked from the handbook's page, or who was replaced as author before there was a version.
 - **Should a step that was ever marked as needing help stop a pass?** For now only the marks that are confirmed count. A tester can change one to clear, even after a senior sends the trial back, and the confirmed sheet shows neither the old mark nor the senior's reason.
-- **Who gets the credit for a routine that changes hands?** For now it's whoever handed in the version that passed, even if they only changed a word. Who reassigned, retired or took out a routine isn't recorded, so its record names just the senior who first assigned it.
+- **Who gets the credit for a routine that changes hands?** For now it's whoever handed in the version that passed, even if they only changed a word. Who reassigned or retired a routine isn't recorded, so its record names just the senior who first assigned it.
 - **Should there be a limit on versions?** For now there's none. An author who hands in about 1,200 of the largest size, which a script does in seconds, makes the routine's record too big to open, and takes about 900 MB of memory. A senior can disable them, but nothing removes a version.
 - **Should the seniors be told when an author leaves?** For now a routine that's waiting for a disabled author is on nobody's Today, unless its first version is overdue.
 
@@ -28,6 +28,7 @@
 15. A routine has one open trial at a time, of its latest version.
 16. A retired routine is out of the handbook, and nobody writes or tests it, until a senior brings it back.
 17. A version that was taken out of the handbook never gets a new trial. A later one can be tested as usual.
+18. A senior has to say why they take a version out. That reason, the senior and the time never change, and only the routine's author and the seniors see them.
 
 | Who | Sees | Does |
 |-|-|-|
@@ -45,7 +46,8 @@
 - A version has up to 60 steps, and has to differ from the one before it, if only in its title. Its text is trimmed, and steps that show nothing are dropped.
 - The title is part of what's tested, so renaming a routine doesn't change its title in the handbook until a new version passes. No two routines that are in use share a name, counting their latest versions' titles and those in the handbook, and ignoring case, extra spaces and invisible characters. So a retired one can't come back while another has its name.
 - The handbook keeps the last version that passed while a revision is written and tested. A senior can take it out.
-- A version that an earlier release took out gets no new trial either, but one that was already open may finish, and may pass it.
+- The record shows a take-out with its version. The author also sees it while writing, until a version is handed in after it. One that was handed in before it doesn't count, since it may have the same mistake.
+- A version that an earlier release took out shows no reason. It gets no new trial either, but one that was already open may finish, and may pass it.
 - A retired routine keeps its draft and its pass for when it's brought back. A senior is asked before that pass goes back in the handbook, and can take it out first. Meanwhile the seniors and its author can still read its record, and a tester their own trial.
 - Giving a routine to another author discards the draft. The old author may test it only if no version had been handed in by then.
 - An apprentice's pass stays theirs, even if the routine is later reassigned, retired or taken out of the handbook.

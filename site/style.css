@@ -38,7 +38,7 @@ main > form.password-form { max-width: 28rem }
 /* ## Steps */
 
 .needs { padding: 0.9rem 1.1rem; border-radius: var(--radius); background: var(--muted) }
-.needs p, .step-text, .caution span { white-space: pre-line }
+.needs p, .step-text, .caution span, .take-out { white-space: pre-line }
 .steps { margin: 0; padding: 0; list-style: none }
 .step { display: flex; gap: 1rem; margin: 0; padding-block: 1rem; break-inside: avoid }
 .step + .step { border-top: 1px solid var(--border) }

@@ -38,7 +38,8 @@ test "only a senior can tell what a member's email address is" with scenarios {
       () => admin.post_call(Server.people.invite("Ann", "ann@example.com", :apprentice)),
       () => admin.post_call(Server.people.invite("Ann", "amy@example.com", :apprentice)),
     )
-    expect bo.send(Server.managing.take_out_of_handbook("", 1)) fails e and e.kind is :forbidden
+    expect bo.send(Server.managing.take_out_of_handbook("", 1, "A new pump")) fails e
+      and e.kind is :forbidden
   })
 }
 
@@ -74,7 +75,7 @@ fn try_seniors_calls(crew: Crew) {
     try_both(crew, Server.managing.set_retired(Seen.of(crew.summary()), is_retired))
   }
 
-  try_both(crew, Server.managing.take_out_of_handbook(crew.id, 1))
+  try_both(crew, Server.managing.take_out_of_handbook(crew.id, 1, "A new pump"))
   try_both(crew, Server.supervising.arrange(crew.id, Seen.of(2), crew.cy.id))
   try_both(crew, Server.supervising.call_off(crew.card(crew.cy)))
   crew.arrange(crew.cy)

@@ -231,7 +231,7 @@ fn make_move(crew: Crew, actors: [Actor], model: Model, move: Move) fails CallEr
       actor.send(Server.managing.reassign(Seen.of(crew.summary()), actors[Int(author)].id))
     :set_retired(is_retired) =>
       actor.send(Server.managing.set_retired(Seen.of(crew.summary()), is_retired))
-    :take_out(number) => actor.send(Server.managing.take_out_of_handbook(id, number))
+    :take_out(number) => actor.send(Server.managing.take_out_of_handbook(id, number, reason))
     :take_role(role) => signed_in("admin").send(Server.people.set_role(actor.id, role))
     :restart => {
       kill()
@@ -278,6 +278,10 @@ fn check_view(id: Str, actors: [Actor], model: Model, who: Who) {
 
   desk = answer(actor, Server.writing.desk(id))
   expect desk?.wording == if model.may_write(who) { some(desk_of(model)) } else { none }
+  if desk is some(shown) {
+    expect shown.take_outs.map(it => it.number)
+      == model.taken_out.filter(it => not it.is_answered).map(it => it.number)
+  }
 
   record = answer(actor, Server.history.record(id))
   expect (record is not none) == model.may_follow(who)
@@ -288,6 +292,8 @@ fn check_view(id: Str, actors: [Actor], model: Model, who: Who) {
     expect shown.versions.flat_map(it => it.reports).map(it => it.card)
       == model.trials.map(it => card_of(id, actors, it))
     expect actor.send(Server.history.fresh_testers(id)).count == model.fresh_testers().size
+    expect shown.versions.filter_map(it => it.take_out).map(it => (it.number, it.senior, it.reason))
+      == model.taken_out.map(it => (it.number, Text(it.senior.shown), Text(reason)))
     expect shown.passed_version == model.pass?.version
     expect shown.versions.first_where(it => it.outcome is :in_handbook)?.number
       == model.published()?.version

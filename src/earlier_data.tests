@@ -14,6 +14,8 @@ import ./main { play }
 import ./people { id_of }
 import ./reset
 import ./routines
+import ./writing
+import ./managing
 
 with scenarios
 
@@ -53,9 +55,11 @@ test "earlier data opens, with every version, trial and pass" {
   })
 }
 
-test "a version that was taken out earlier gets no new trial" {
+test "a version that was taken out earlier gets no new trial, and shows no reason" {
   with_earlier("Taken out", crew => {
-    expect not crew.sam.send(Server.history.record(crew.id)).may_arrange
+    record = crew.sam.send(Server.history.record(crew.id))
+    expect not record.may_arrange and record.versions[0].take_out is none
+    expect crew.ann.send(Server.writing.desk(crew.id)).take_outs.is_empty()
     expect crew.arrange(crew.cy) fails e and e.message.contains("taken out of the handbook")
   })
 }
@@ -68,5 +72,15 @@ test "a trial of one that had begun may finish, and is its last" {
     expect crew.bo.send(Server.handbook.entries()).any(it => it.id == crew.id)
       == (marks == all_clear)
     expect not crew.sam.send(Server.history.record(crew.id)).may_arrange
+  })
+}
+
+test "a version that passes again can be taken out again, now with a reason" {
+  with_earlier("Being tried again", crew => {
+    crew.carry_out(crew.cy, all_clear)
+    crew.confirm(crew.cy)
+    crew.sam.send(Server.managing.take_out_of_handbook(crew.id, 1, "Still wrong"))
+    record = crew.sam.send(Server.history.record(crew.id))
+    expect record.versions[0].take_out?.reason == "Still wrong"
   })
 }

@@ -8,6 +8,7 @@ import ./apprentices { Apprentice }
 import ./progress
 import ./routines { Summary }
 import ./state { database, State }
+import ./take_outs { Notice }
 import ./trials { Report }
 
 // A version that has passed leaves the handbook when a later one passes, or a senior takes it out.
@@ -21,6 +22,7 @@ pub data TriedVersion {
   change_note: Text,
   wording: Wording,
   outcome: Outcome,
+  take_out: Notice?,
   reports: List<Report>,
 }
 
@@ -77,6 +79,7 @@ fn tried_version(db: State, user: User, id: Str, number: Int) -> TriedVersion {
     change_note: version.change_note,
     wording: access.wording(db, user, id, number) else panic("they may see the whole routine"),
     outcome,
+    take_out: take_outs.notice(db, id, number),
     reports: its_trials.map(((tester_id, trial)) => Report(db, id, tester_id, trial)),
   }
 }

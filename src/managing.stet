@@ -2,10 +2,11 @@
 import calls { Edit, Seen }
 import server/backend { Staff, Tx }
 import ../share/assignment { Details }
+import ../share/wording { Reason }
 import ./access
 import ./progress
 import ./routines { Summary, check_author, check_due, check_title, summarize }
-import ./state { Routine, State }
+import ./state { Routine, State, TakeOut }
 
 export mutation change_details(
   senior: Staff,
@@ -67,12 +68,28 @@ export mutation set_retired(
 
 // For a procedure that has become wrong, as when a pump is replaced. That version gets no new
 // trial, so the routine is out of the handbook until a later one passes.
-export mutation take_out_of_handbook(_: Staff, edit db: State, id: Text, number: Int) {
+export mutation take_out_of_handbook(
+  _: Staff,
+  edit db: State,
+  edit tx: Tx,
+  id: Text,
+  number: Int,
+  reason: Reason,
+) {
+  claim succeeds == ((old db).handbook.row(id)?.version == number)
+  claim if succeeds { db.take_outs.row((id, number))?.reason == reason }
+
   if db.handbook.get(id)?.version != number {
     fail calls.invalid("That version is no longer in the handbook.")
   }
 
   db.handbook.remove(id)
+  db.take_outs.insert((id, number), TakeOut {
+    reason,
+    senior_id: tx.user_id,
+    at: tx.now,
+    latest_version: progress.latest_version(db, id),
+  })
 }
 
 fn seen_routine(db: State, senior: Staff, now: Moment, seen: Seen<Summary>) -> Routine {

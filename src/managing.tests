@@ -153,12 +153,13 @@ test "a version that's taken out of the handbook stays out until a later one pas
     crew.hand_in(two_steps)
     crew.run_trial(crew.bo, all_clear)
     expect not crew.ann.open_tab("/routines/{crew.id}").is_visible("Manage")
-    expect crew.sam.refusal(Server.managing.take_out_of_handbook(crew.id, 2))
+    expect crew.sam.refusal(Server.managing.take_out_of_handbook(crew.id, 2, "A new pump"))
       == "That version is no longer in the handbook."
 
     tab = crew.sam.open_tab("/routines/{crew.id}")
     tab.click("Manage")
     tab.click("Take it out of the handbook")
+    tab.type("Why?", "A new pump")
     tab.click("Take it out")
     expect tab.is_visible("Needs revising") and tab.is_visible("Passed, no longer in the handbook")
     crew.hand_in(["Open the new vent", "Shut the valve"])
@@ -190,7 +191,9 @@ test "a pass can be taken out on the page just when there is one, retired or not
     tab.click("Manage")
     expect tab.is_visible("Take it out of the handbook") == (marks == all_clear)
     if marks == all_clear {
-      for label in ["Take it out of the handbook", "Take it out", "Manage"] { tab.click(label) }
+      tab.click("Take it out of the handbook")
+      tab.type("Why?", "A new pump")
+      for label in ["Take it out", "Manage"] { tab.click(label) }
     }
 
     if is_retired { tab.click("Bring it back") }

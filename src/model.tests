@@ -46,6 +46,9 @@ pub data Attempt {
   note: Text = "",
 }
 
+// `is_answered` is set once a version has been handed in since.
+pub data Removal { number: Int, senior: Who, is_answered: Bool = false }
+
 pub data Model {
   roles: List<Role> = Who.all.map(who => if who is :sam { Role.senior } else { Role.apprentice }),
   author: Who = :ann,
@@ -54,7 +57,7 @@ pub data Model {
   versions: List<Written> = [],
   trials: List<Attempt> = [],
   pass: Attempt? = none,
-  taken_out: List<Int> = [],
+  taken_out: List<Removal> = [],
   is_retired: Bool = false,
 }
 
@@ -134,7 +137,7 @@ pub fn Model.allows(self, move: Move) -> Bool {
       and not @is_retired
       and 1 <= number == @versions.size
       and @pass?.version != number
-      and not @taken_out.has(number)
+      and not @taken_out.any(it => it.number == number)
       and @fresh_testers().has(tester)
     :begin => own is not none and @is_apprentice(by)
     :mark(index, _) => own?.status == :under_way and 0 <= index <= 1
@@ -167,8 +170,10 @@ pub fn Model.apply(edit self, move: Move) {
   by = move.by
   match move.act {
     :save(first_step) => @draft = first_step
-    :hand_in =>
+    :hand_in => {
       @versions.push(Written { author: by, first_step: @draft.take() else panic("no draft") })
+      for edit removal in @taken_out { removal.is_answered = true }
+    }
     :arrange(tester, number) => @trials.push(Attempt { tester, version: number, senior: by })
     :begin => @change_trial(by, it => {
       if it.status is :arranged { it.status = :under_way }
@@ -183,7 +188,7 @@ pub fn Model.apply(edit self, move: Move) {
     :set_retired(is_retired) => @is_retired = is_retired
     :take_out(number) => {
       @pass = none
-      @taken_out.push(number)
+      @taken_out.push(Removal { number, senior: by })
     }
     :take_role(role) => @roles[Int(by)] = role
     :restart => {}

@@ -95,11 +95,31 @@ test "taking a version out as the next one passes leaves the new one in the hand
     crew.carry_out(crew.cy, all_clear)
     at_once = [
       Server.supervising.confirm(crew.card(crew.cy)),
-      Server.managing.take_out_of_handbook(crew.id, 1),
+      Server.managing.take_out_of_handbook(crew.id, 1, "A new pump"),
     ]
     simulate(only: [], () => {
       expect tasks.map(at_once, call => crew.sam.refusal(call))[0] == ""
       expect crew.bo.send(Server.handbook.entry(crew.id)).version == 2
+    })
+  })
+}
+
+test "of two seniors who take a version out at once, the record has the one who did" {
+  with_crew(crew => {
+    (seniors, names) = ([crew.sam, hire("Sue", :senior)], ["Sam", "Sue"])
+    crew.hand_in(two_steps)
+    crew.run_trial(crew.bo, all_clear)
+    simulate(only: [], () => {
+      refusals = tasks.map_index(
+        2,
+        i => seniors[i].refusal(
+          Server.managing.take_out_of_handbook(crew.id, 1, "Says {names[i]}")
+        ),
+      )
+      expect refusals.sorted() == ["", "That version is no longer in the handbook."]
+      name = names[refusals.find("") else panic("both were refused")]
+      notice = crew.ann.send(Server.history.record(crew.id)).versions[0].take_out
+      expect notice?.senior == name and notice?.reason == "Says {name}"
     })
   })
 }

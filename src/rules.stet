@@ -291,7 +291,13 @@ pub fn take_outs_are_fixed(before: State, after: State) -> Bool {
   after.take_outs.all_old_rows(before.take_outs, _ => false)
 }
 
-pub fn take_outs_are_true(before: State, after: State, user_id: Str, rank: Int, now: Moment) -> Bool {
+pub fn take_outs_are_true(
+  before: State,
+  after: State,
+  user_id: Str,
+  rank: Int,
+  now: Moment,
+) -> Bool {
   after.take_outs.all_changes(before.take_outs, ((id, number), _, new_take_out) => {
     take_out = new_take_out else return true
     before.handbook.get(id)?.version == number

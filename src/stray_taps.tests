@@ -37,15 +37,18 @@ test "a tester's note is still there to give again after a tap on Clear" {
   })
 }
 
-type SeniorsDialog = assign | details | reason
+type SeniorsDialog = assign | details | reason | take_out
 
 test "what a senior types in any dialog outlasts a tap outside it, and Escape still cancels" {
   with_crew(crew => {
+    crew.hand_in(["Open the old vent"])
+    crew.run_trial(crew.cy, [:clear])
     _ = open_help(crew)
     (path, presses, field): (Text, List<Text>, Text) = match each(SeniorsDialog.all) {
       :assign => ("/routines", ["Assign a routine"], "Note to the author")
       :details => ("/routines/{crew.id}", ["Manage", "Edit the details"], "Note to the author")
       :reason => ("/trials/{crew.id}/{crew.bo.id}", ["Set aside…"], "Why?")
+      :take_out => ("/routines/{crew.id}", ["Manage", "Take it out of the handbook"], "Why?")
     }
 
     tab = crew.sam.open_tab(path)

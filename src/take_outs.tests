@@ -4,6 +4,7 @@ import server/scenarios { kill, start, wait }
 import ./crew { Crew, all_clear, two_steps, with_crew, words }
 import ./managing
 import ./handbook
+import ./writing
 
 with scenarios
 
@@ -17,7 +18,7 @@ const revised: [Str] = ["Open the new vent", "Shut the valve"]
 test "a version that was taken out gets no new trial, and its revision does" with test_tabs {
   with_crew(crew => {
     pass_first_version(crew)
-    crew.sam.send(Server.managing.take_out_of_handbook(crew.id, 1))
+    crew.sam.send(Server.managing.take_out_of_handbook(crew.id, 1, "A new pump"))
     tab = crew.sam.open_tab("/routines/{crew.id}")
     expect not tab.is_visible("Try it again unchanged") and not tab.is_visible("Tester")
     expect crew.arrange(crew.cy) fails e
@@ -33,9 +34,12 @@ test "taking a version out doesn't stop a trial of one that was already handed i
   with_crew(crew => {
     pass_first_version(crew)
     crew.hand_in(revised)
-    crew.sam.send(Server.managing.take_out_of_handbook(crew.id, 1))
+    crew.sam.send(Server.managing.take_out_of_handbook(crew.id, 1, "A new pump"))
     crew.arrange(crew.cy)
     expect crew.stage() is :in_trial
+
+    // Ann wrote version 2 without knowing the reason, so she's still told it.
+    expect crew.ann.send(Server.writing.desk(crew.id)).take_outs.map(it => it.number) == [1]
   })
 }
 
@@ -46,7 +50,7 @@ fn open_dialog(crew: Crew) -> BrowserTab {
   tab
 }
 
-const notice =
+const as_shown =
   "Sam took version 1 out of the handbook on Mar 1, 2027, 9:00 AM: The pump was replaced"
 
 test "the record keeps why a version was taken out, and its author is told as they revise"
@@ -59,12 +63,12 @@ test "the record keeps why a version was taken out, and its author is told as th
     expect sam.is_visible("Say why, in up to 500 characters.") and crew.stage() is :passed
     sam.type("Why?", "The pump was replaced")
     sam.click("Take it out")
-    expect sam.texts(css(".take-out")) == [notice] and sam.count(css("dialog[open]")) == 0
+    expect sam.texts(css(".take-out")) == [as_shown] and sam.count(css("dialog[open]")) == 0
     expect not crew.bo.open_tab("/trials/{crew.id}/{crew.bo.id}").screen().contains("replaced")
 
     crew.save_draft(words(revised))
     ann = crew.ann.open_tab("/routines/{crew.id}/write")
-    expect ann.texts(css(".take-out")) == [notice]
+    expect ann.texts(css(".take-out")) == [as_shown]
     crew.hand_in_draft()
     ann.reload()
     expect ann.is_visible("Writing version 3") and ann.count(css(".take-out")) == 0
@@ -75,6 +79,19 @@ test "the record keeps why a version was taken out, and its author is told as th
     ann.visit("/routines/{crew.id}")
     expect ann.is_visible("In the handbook") and ann.count(css(".take-out")) == 0
     ann.click("Version 1")
-    expect ann.texts(css(".take-out")) == [notice]
+    expect ann.texts(css(".take-out")) == [as_shown]
+  })
+}
+
+test "a reason that was typed for one version doesn't take out the next" with test_tabs {
+  with_crew(crew => {
+    pass_first_version(crew)
+    sam = open_dialog(crew)
+    sam.type("Why?", "The pump was replaced")
+    crew.hand_in(revised)
+    crew.run_trial(crew.cy, all_clear)
+    wait(3s)
+    sam.click("Take it out")
+    expect sam.is_visible("That version is no longer in the handbook.") and crew.stage() is :passed
   })
 }

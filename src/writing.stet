@@ -8,12 +8,20 @@ import ./access
 import ./account { name_of }
 import ./progress
 import ./state { Routine, State, Version }
+import ./take_outs { Notice }
 
 // A place where a tester needed help. `step` is as it was worded for them.
 pub data Snag { step: Step, tester: Text, note: Note }
 
 // What the author has in front of them as they write version `number`.
-pub data Desk { title: Text, brief: Text, number: Int, wording: Wording, snags: List<Snag> }
+pub data Desk {
+  title: Text,
+  brief: Text,
+  number: Int,
+  wording: Wording,
+  snags: List<Snag>,
+  take_outs: List<Notice>,
+}
 
 export query desk(user: User, db: State, id: Text) -> Desk {
   routine = access.routine_to_write(db, user, id)
@@ -23,6 +31,7 @@ export query desk(user: User, db: State, id: Text) -> Desk {
     number: progress.latest_version(db, id) + 1,
     wording: current_draft(db, user, id),
     snags: latest_snags(db, user, id),
+    take_outs: take_outs.unanswered(db, id),
   }
 }
 

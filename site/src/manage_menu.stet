@@ -6,6 +6,7 @@ import widgets/menus { MenuItem }
 import ../../src/history { Record }
 import ../../src/managing
 import ./assignment_forms { DetailsDialog, ReassignDialog }
+import ./reason_dialog { ReasonDialog }
 
 pub view ManageMenu(record: Record) {
   live id = record.summary.id
@@ -14,15 +15,8 @@ pub view ManageMenu(record: Record) {
   var is_editing = false
   var is_reassigning = false
 
-  action take_out(number: Int) {
-    skip if running
-
-    question = "Take version {number} out of the handbook?"
-    detail = "The crew won't see it. It can't be tried again, so a later version will have to pass."
-    if await dialog.confirm(question, detail: detail, accept: "Take it out", is_destructive: true) {
-      await Server.managing.take_out_of_handbook(@id, number)
-    }
-  }
+  // This keeps the version that the senior chose, since another may pass while they type.
+  var taking_out: Int? = none
 
   action retire() {
     skip if running
@@ -54,7 +48,7 @@ pub view ManageMenu(record: Record) {
     <MenuItem on.click={@is_editing = true}>"Edit the details"</MenuItem>
     <MenuItem on.click={@is_reassigning = true}>"Give it to another author"</MenuItem>
     if record.passed_version is some(number) {
-      <MenuItem on.click={take_out(number)}>"Take it out of the handbook"</MenuItem>
+      <MenuItem on.click={@taking_out = number}>"Take it out of the handbook"</MenuItem>
     }
     if @is_retired {
       <MenuItem on.click={bring_back()}>"Bring it back"</MenuItem>
@@ -67,5 +61,17 @@ pub view ManageMenu(record: Record) {
   }
   if @is_reassigning {
     <ReassignDialog summary={record.summary} on.close={@is_reassigning = false}/>
+  }
+  if @taking_out is some(number) {
+    <ReasonDialog
+      question="Take version {number} out of the handbook?"
+      effect="The crew won't see it, and it can't be tried again. Its author will see your reason."
+      accept="Take it out"
+      on.close={@taking_out = none}
+      on.give={
+        await Server.managing.take_out_of_handbook(@id, number, value)
+        if @taking_out == number { @taking_out = none }
+      }
+    />
   }
 }

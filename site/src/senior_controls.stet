@@ -3,9 +3,9 @@ import calls
 import router
 import widgets/dialog
 import ../../share/marks { are_all_clear }
-import ../../share/wording { Reason }
 import ../../src/supervising
 import ../../src/trials { Scorecard }
+import ./reason_dialog { ReasonDialog }
 
 table Objection | label: Str  | effect: Str {
   send_back     | "Send back" | "The tester can change their marks, and hand them in again."
@@ -45,7 +45,9 @@ pub view SeniorButtons(card: Scorecard, tester: Str) {
   </div>
   if @objection is some(objection) and card.status.is_open {
     <ReasonDialog
-      objection={objection}
+      question="{objection.label} this trial?"
+      effect={objection.effect}
+      accept={objection.label}
       on.close={@objection = none}
       on.give={
         match objection {
@@ -71,24 +73,4 @@ fn ask_to_confirm(tester: Str, will_pass: Bool) -> Bool {
     detail: effect,
     accept: "Yes, confirm",
   )
-}
-
-view ReasonDialog(objection: Objection, on.give: Reason, on.close) {
-  action give(reason: Reason) {
-    skip if running
-
-    await on.give(reason)
-  }
-
-  <dialog.AlertDialog aria-label="Give a reason" on.close={on.close()}>
-    <form on.submit={give(form)}>
-      <h2>"{objection.label} this trial?"</h2>
-      <p>{objection.effect}</p>
-      <label>"Why?" <textarea name="reason" required autofocus></textarea></label>
-      <footer>
-        <button type="button" on.click={on.close()}>"Cancel"</button>
-        <button class="primary">{objection.label}</button>
-      </footer>
-    </form>
-  </dialog.AlertDialog>
 }

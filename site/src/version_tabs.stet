@@ -6,6 +6,7 @@ import ../../src/history { TriedVersion }
 import ./changes { Changes }
 import ./mark_views { MarkNote }
 import ./procedure { Procedure }
+import ./take_out_note { TakeOutNote }
 
 pub view VersionTabs(versions: [TriedVersion], title: Str) {
   var chosen: Int? = none
@@ -32,6 +33,7 @@ pub view VersionTabs(versions: [TriedVersion], title: Str) {
           </label>
         }
       </div>
+      if version.take_out is some(notice) { <TakeOutNote notice={notice}/> }
       if version.title != title {
         <p class="muted">"It was handed in as “{version.title}”."</p>
       }

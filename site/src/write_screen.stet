@@ -9,6 +9,7 @@ import ../../share/wording { Step, Wording, max_steps, step_id_limit }
 import ../../src/writing { Snag }
 import ./layout { Shell }
 import ./mark_views { MarkNote }
+import ./take_out_note { TakeOutNote }
 
 view WriteScreen(id: Text) at "/routines/{id}/write" in Shell {
   live desk = await Server.writing.desk(id)
@@ -25,6 +26,9 @@ view WriteScreen(id: Text) at "/routines/{id}/write" in Shell {
   </hgroup>
   if not @desk.brief.is_blank() {
     <p class="reading note"><b>"From the senior: "</b>{@desk.brief}</p>
+  }
+  for notice in @desk.take_outs {
+    <div class="reading"><TakeOutNote notice={notice}/></div>
   }
   <form
     class="reading"

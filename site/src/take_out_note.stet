@@ -1,0 +1,9 @@
+// Who took a version out of the handbook, when and why.
+import locale
+import ../../src/take_outs { Notice }
+
+pub view TakeOutNote(notice: Notice) {
+  <p class="alert warning take-out">
+    "{notice.senior} took version {notice.number} out of the handbook on {locale.date_time(notice.at)}: {notice.reason}"
+  </p>
+}

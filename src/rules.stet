@@ -240,6 +240,37 @@ pub fn notes_come_with_decisions(before: State, after: State) -> Bool {
   })
 }
 
+// ## Send-backs
+
+// Marks that were handed in can only change after a send-back, so this loses none of them.
+pub fn sent_back_marks_are_kept(before: State, after: State) -> Bool {
+  after.trials.all_changes(before.trials, ((id, tester_id), old_trial, new_trial) => {
+    if old_trial?.status != :handed_in or new_trial?.status != :under_way { return true }
+    key = (id, tester_id, before.send_backs.count_under((id, tester_id)) + 1)
+    after.send_backs.has(key) and not before.send_backs.has(key)
+  })
+}
+
+pub fn send_backs_are_fixed(before: State, after: State) -> Bool {
+  after.send_backs.all_old_rows(before.send_backs, _ => false)
+}
+
+pub fn send_backs_are_true(before: State, after: State, user_id: Str, rank: Int, now: Moment) -> Bool {
+  after.send_backs.all_changes(before.send_backs, ((id, tester_id, number), _, new_send_back) => {
+    send_back = new_send_back else return true
+    previous = before.trials.get((id, tester_id)) else return false
+    trial = after.trials.get((id, tester_id)) else return false
+    previous.status is :handed_in
+      and trial.status is :under_way
+      and number == before.send_backs.count_under((id, tester_id)) + 1
+      and send_back.marks == previous.marks
+      and send_back.reason == trial.senior_note
+      and roles.is_senior(rank)
+      and send_back.senior_id == user_id
+      and send_back.at == now
+  })
+}
+
 // ## The handbook
 
 pub fn only_seniors_change_handbook(before: State, after: State, rank: Int) -> Bool {

@@ -67,6 +67,9 @@ pub fn Trial.is_pass(self) -> Bool {
   @status is :confirmed and are_all_clear(@marks)
 }
 
+// The marks that a tester had handed in, and why a senior sent them back.
+pub data SendBack { marks: List<Mark>, reason: Reason, senior_id: Text, at: Moment }
+
 // The version that's in the handbook, and whose trial put it there.
 pub data Pass { version: Int, tester_id: Text }
 
@@ -84,6 +87,9 @@ pub type State {
 
   // By routine and tester, which leaves no room for anyone's second trial of a routine.
   pub trials: store.Table<(Text, Text), Trial> = store.Table(),
+
+  // By routine, tester and number, from 1. An earlier release kept none.
+  pub send_backs: store.Table<(Text, Text, Int), SendBack> = store.Table(),
   pub handbook: store.Table<Text, Pass> = store.Table(),  // by routine
 
   // By routine and version. An earlier release took versions out without one.
@@ -113,8 +119,16 @@ pub State is saved_state.Stored {
   // followed by `proved require`, `stet prove` also shows that no mutation can break it.
   fn rules(before: State, after: State, edit tx: saved_state.Tx) {
     // A new table won't compile until it's listed here.
-    State { names, routines: _, drafts: _, versions: _, trials: _, handbook: _, take_outs: _ } =
-      after
+    State {
+      names,
+      routines: _,
+      drafts: _,
+      versions: _,
+      trials: _,
+      send_backs: _,
+      handbook: _,
+      take_outs: _,
+    } = after
 
     only_own_name = names.all_changes(before.names, (member_id, _, _) => member_id == tx.user_id)
     tx.guard_rule(
@@ -234,6 +248,22 @@ pub State is saved_state.Stored {
       rules.notes_come_with_decisions(before, after),
     )
     proved require kept_notes
+
+    kept_handed_in = tx.keeps_rule(
+      "marks that are sent back are kept",
+      rules.sent_back_marks_are_kept(before, after),
+    )
+    proved require kept_handed_in
+
+    kept_send_backs =
+      tx.keeps_rule("a send-back never changes", rules.send_backs_are_fixed(before, after))
+    proved require kept_send_backs
+
+    kept_true_send_backs = tx.keeps_rule(
+      "a send-back says what happened, and names the senior who did it",
+      rules.send_backs_are_true(before, after, tx.user_id, tx.role, tx.now),
+    )
+    proved require kept_true_send_backs
 
     kept_supervisors = tx.keeps_rule(
       "no author of a routine arranges or decides its trials",

@@ -244,7 +244,11 @@ test "a trial names whoever closed it, and when" {
 
 test "a senior's note is written just when they send a trial back or set it aside" {
   ended = trial(each(Status.under_way, Status.set_aside))
-  expect trial_rule("sam", trial(:handed_in), Trial { ..ended, senior_note: "Look again." }) == ""
+  expect broken_rule("sam", db => {
+    db.trials.put(("r", "bo"), Trial { ..ended, senior_note: "Look again." })
+    if ended.status is :under_way { db.send_backs.put(("r", "bo", 1), sams_send_back) }
+  }) == ""
+
   expect trial_rule("sam", trial(:handed_in), Trial { ..ended, senior_note: " " })
     .contains("senior's note")
 }
@@ -254,6 +258,47 @@ test "nobody else can change a senior's note" {
   expect trial_rule(each("ann", "bo", "sam"), sent_back, trial(:under_way))
     .contains("senior's note")
   expect trial_rule("bo", sent_back, trial(:handed_in)).contains("senior's note")
+}
+
+const sams_send_back = SendBack {
+  marks: [:clear, :clear],
+  reason: "Look again.",
+  senior_id: "sam",
+  at: Moment.epoch(),
+}
+
+fn send_back(edit db: State, row: SendBack = sams_send_back, number: Int = 1) {
+  db.trials.put(("r", "bo"), Trial { ..trial(:under_way), senior_note: "Look again." })
+  db.send_backs.put(("r", "bo", number), row)
+}
+
+test "marks that are sent back are kept, under the next number" {
+  expect broken_rule("sam", db => send_back(edit db)) == ""
+  expect trial_rule("sam", trial(:handed_in), Trial { ..trial(:under_way), senior_note: "Why" })
+    .contains("are kept")
+  expect broken_rule("sam", db => send_back(edit db, number: each(0, 2))).contains("are kept")
+}
+
+test "a send-back has the marks and the reason, and names whoever did it, and when" {
+  forged = each(
+    SendBack { ..sams_send_back, marks: stuck },
+    SendBack { ..sams_send_back, reason: "Another" },
+    SendBack { ..sams_send_back, senior_id: "sue" },
+    SendBack { ..sams_send_back, at: later },
+  )
+  expect broken_rule("sam", db => send_back(edit db, row: forged)).contains("what happened")
+  expect broken_rule("sam", db => db.send_backs.put(("r", each("bo", "cy"), 1), sams_send_back))
+    .contains("what happened")
+}
+
+test "a send-back never changes" {
+  var before = usual_rows()
+  send_back(edit before)
+  reworded = SendBack { ..sams_send_back, marks: stuck }
+  expect broken_from(before, "sam", db => send_back(edit db, row: reworded))
+    .contains("never changes")
+  expect broken_from(before, "sam", db => db.send_backs.remove(("r", "bo", 1)))
+    .contains("never changes")
 }
 
 test "a closed trial never changes" {

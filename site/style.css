@@ -132,6 +132,10 @@ main > input[type=search] { width: 100%; max-width: 32rem; height: 2.75rem }
 }
 .mark-strip .stuck { background: var(--mark); color: var(--mark-wash) }
 .tally { display: grid; gap: 0.25rem; font-size: 0.9rem }
+.send-backs { margin-top: 1rem }
+.send-backs ol { display: grid; gap: 0.6rem; margin-top: 0.75rem; padding: 0; list-style: none }
+.send-backs li { display: grid; gap: 0.6rem; margin: 0 }
+.send-backs p { max-width: none; margin: 0; white-space: pre-line }
 
 /* ## A routine's record */
 

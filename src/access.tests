@@ -114,6 +114,8 @@ fn write_and_try(crew: Crew, steps: [Str], marks: [Mark]) -> Reply {
   crew.hand_in(steps)
   crew.arrange(crew.bo)
   crew.carry_out(crew.bo, marks)
+  crew.sam.send(Server.supervising.send_back(crew.card(crew.bo), "Look again at: {steps[0]}"))
+  crew.carry_out(crew.bo, marks)
   crew.sam.client.post_call(Server.supervising.confirm(crew.card(crew.bo)))
 }
 

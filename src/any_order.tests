@@ -206,6 +206,7 @@ fn card_of(id: Str, actors: [Actor], trial: Attempt) -> Scorecard {
     version: trial.version,
     status: trial.status,
     marks: trial.marks,
+    times_sent_back: trial.sent_back.size,
   }
 }
 
@@ -317,5 +318,7 @@ fn check_view(id: Str, actors: [Actor], model: Model, who: Who) {
     expect shown.wording == if may_read { some(tested) } else { none }
     expect shown.report.card == card_of(id, actors, trial)
     expect shown.report.senior == trial.senior.shown and shown.report.senior_note == trial.note
+    expect shown.send_backs.map(it => (it.senior, it.marks))
+      == trial.sent_back.map(((senior, marks)) => (Text(senior.shown), marks))
   }
 }

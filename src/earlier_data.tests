@@ -16,6 +16,8 @@ import ./reset
 import ./routines
 import ./writing
 import ./managing
+import ./trials
+import ./supervising
 
 with scenarios
 
@@ -82,5 +84,16 @@ test "a version that passes again can be taken out again, now with a reason" {
     crew.sam.send(Server.managing.take_out_of_handbook(crew.id, 1, "Still wrong"))
     record = crew.sam.send(Server.history.record(crew.id))
     expect record.versions[0].take_out?.reason == "Still wrong"
+  })
+}
+
+test "a trial that was sent back earlier goes on, and keeps its later send-backs" {
+  with_earlier("Sent back", crew => {
+    sheet = crew.bo.send(Server.trials.sheet(crew.id, crew.bo.id))
+    expect sheet.report.senior_note == "Look again" and sheet.send_backs.is_empty()
+    crew.carry_out(crew.bo, stuck)
+    crew.sam.send(Server.supervising.send_back(crew.card(crew.bo), "Once more"))
+    expect crew.bo.send(Server.trials.sheet(crew.id, crew.bo.id)).send_backs.map(it => it.reason)
+      == ["Once more"]
   })
 }

@@ -44,6 +44,7 @@ pub data Attempt {
   status: Status = :arranged,
   marks: List<Mark> = [:unmarked, :unmarked],
   note: Text = "",
+  sent_back: List<(Who, List<Mark>)> = [],  // by which senior, oldest first
 }
 
 // `is_answered` is set once a version has been handed in since.
@@ -198,7 +199,10 @@ pub fn Model.apply(edit self, move: Move) {
 fn Model.decide(edit self, senior: Who, tester: Who, decision: Decision) {
   match decision {
     :call_off => @trials.retain(it => it.tester != tester)
-    :send_back => @change_trial(tester, it => { (it.status, it.note) = (:under_way, reason) })
+    :send_back => @change_trial(tester, it => {
+      (it.status, it.note) = (:under_way, reason)
+      it.sent_back.push((senior, it.marks))
+    })
     :set_aside => @change_trial(tester, it => {
       (it.status, it.note, it.senior) = (:set_aside, reason, senior)
     })

@@ -8,7 +8,7 @@ import ./handbook
 import ./history
 import ./roles
 import ./routines
-import ./state { State, TakeOut, Version }
+import ./state { SendBack, State, TakeOut, Version }
 import ./trials
 import ./writing
 
@@ -16,6 +16,7 @@ pub type Swap =
   | draft(id: Text, other: Wording)
   | version(id: Text, number: Int, other: Wording)
   | take_out(id: Text, number: Int, other: TakeOut)
+  | send_back(id: Text, tester_id: Text, number: Int, other: SendBack)
 
 type Verdict = ProofOnly<Bool>
 
@@ -43,6 +44,11 @@ inline fn is_blind_to<T: Owned, E: Owned>(
     :take_out(id, number, other) => {
       if may_know_all(db, user, id) { return proof_only(true) }
       db.take_outs.put((id, number), other)
+    }
+    :send_back(id, tester_id, number, other) => {
+      if may_know_all(db, user, id) or tester_id == user.id { return proof_only(true) }
+      if not db.send_backs.has((id, tester_id, number)) { return proof_only(true) }
+      db.send_backs.put((id, tester_id, number), other)
     }
   }
 

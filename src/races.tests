@@ -67,6 +67,24 @@ test "if one senior confirms as another sets aside, the handbook follows the fir
   })
 }
 
+test "of two seniors who send marks back at once, the sheet has the one who did" {
+  with_crew(crew => {
+    (seniors, names) = ([crew.sam, hire("Sue", :senior)], ["Sam", "Sue"])
+    crew.hand_in(two_steps)
+    crew.arrange(crew.bo)
+    crew.carry_out(crew.bo, stuck)
+    card = crew.card(crew.bo)
+    simulate(only: [], () => {
+      refusals =
+        tasks.map_index(2, i => seniors[i].refusal(Server.supervising.send_back(card, names[i])))
+      expect refusals.count(it => it == "") == 1
+      name: Text = names[refusals.find("") else panic("both were refused")]
+      sheet = crew.bo.send(Server.trials.sheet(crew.id, crew.bo.id))
+      expect sheet.send_backs.map(it => (it.senior, it.reason, it.marks)) == [(name, name, stuck)]
+    })
+  })
+}
+
 test "a routine isn't retired, or given to its tester, as a trial is arranged" {
   with_crew(crew => {
     crew.hand_in(two_steps)

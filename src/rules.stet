@@ -255,7 +255,13 @@ pub fn send_backs_are_fixed(before: State, after: State) -> Bool {
   after.send_backs.all_old_rows(before.send_backs, _ => false)
 }
 
-pub fn send_backs_are_true(before: State, after: State, user_id: Str, rank: Int, now: Moment) -> Bool {
+pub fn send_backs_are_true(
+  before: State,
+  after: State,
+  user_id: Str,
+  rank: Int,
+  now: Moment,
+) -> Bool {
   after.send_backs.all_changes(before.send_backs, ((id, tester_id, number), _, new_send_back) => {
     send_back = new_send_back else return true
     previous = before.trials.get((id, tester_id)) else return false

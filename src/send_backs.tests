@@ -56,3 +56,53 @@ test "a sheet keeps each send-back, and a senior is told of the steps that turne
     }
   })
 }
+
+fn question(crew: Crew) -> Text {
+  sam = crew.sam.open_tab("/trials/{crew.id}/{crew.bo.id}")
+  sam.click("Confirm the trial")
+  sam.texts(css("dialog[open] p")).join(" ")
+}
+
+fn send_back(crew: Crew, marks: [Mark]) {
+  crew.carry_out(crew.bo, marks)
+  crew.sam.send(Server.supervising.send_back(crew.card(crew.bo), "Look again"))
+}
+
+test "the question names a step once, and not one that still needs help" {
+  with_crew(crew => {
+    crew.hand_in(three_steps)
+    crew.arrange(crew.bo)
+    for _ in 0..2 {
+      send_back(crew, [:needed_help(""), :needed_help(""), :clear])
+    }
+
+    crew.carry_out(crew.bo, [:clear, :needed_help(""), :needed_help("")])
+    expect question(crew)
+      == "Step 1 was handed in earlier as needing help, and is now clear. It will go back to its author to revise."
+  })
+}
+
+test "a senior is stopped once if a step turned clear while they were being asked" {
+  with_crew(crew => {
+    crew.hand_in(three_steps)
+    crew.arrange(crew.bo)
+    crew.carry_out(crew.bo, three_clears)
+    sam = crew.sam.open_tab("/trials/{crew.id}/{crew.bo.id}")
+    sam.click("Confirm the trial")
+    expect not sam.screen().contains("earlier")
+
+    // The marks end as Sam saw them.
+    crew.sam.send(Server.supervising.send_back(crew.card(crew.bo), "Look again"))
+    send_back(crew, [:clear, :needed_help(""), :clear])
+    crew.carry_out(crew.bo, three_clears)
+    wait(each(0s, 3s))  // The page has heard of it, or it hasn't yet.
+    sam.click("Yes, confirm")
+    expect crew.stage() is :to_confirm
+
+    wait(3s)
+    sam.click("Confirm the trial")
+    expect sam.has_text(css("dialog[open]"), "Step 2 was handed in earlier")
+    sam.click("Yes, confirm")
+    expect crew.stage() is :passed
+  })
+}

@@ -6,7 +6,7 @@ import ./access
 import ./apprentices
 import ./invariants { is_valid }
 import ./progress
-import ./state { Closing, Pass, State, Trial }
+import ./state { Closing, Pass, SendBack, State, Trial }
 import ./trials { Scorecard, check_status }
 
 export mutation arrange(
@@ -122,7 +122,16 @@ export mutation send_back(
 ) {
   trial = seen_trial(db, tx, seen)
   check_status(trial, :handed_in)
-  db.trials.put(key_of(seen), Trial { ..trial, status: :under_way, senior_note: reason })
+  (id, tester_id) = key_of(seen)
+  number = db.send_backs.count_under((id, tester_id)) + 1
+  db.send_backs.insert((id, tester_id, number), SendBack {
+    marks: trial.marks,
+    reason,
+    senior_id: tx.user_id,
+    at: tx.now,
+  })
+
+  db.trials.put((id, tester_id), Trial { ..trial, status: :under_way, senior_note: reason })
 }
 
 // Ends a trial without a result, as when it was interrupted or nobody watched it.
@@ -144,6 +153,6 @@ fn key_of(seen: Seen<Scorecard>) -> (Text, Text) { (seen.value.routine_id, seen.
 fn seen_trial(db: State, tx: Tx, seen: Seen<Scorecard>) -> Trial {
   (id, tester_id) = key_of(seen)
   trial = access.trial_to_supervise(db, tx, id, tester_id)
-  seen.check_unchanged(Scorecard(id, tester_id, trial))
+  seen.check_unchanged(Scorecard(db, id, tester_id, trial))
   trial
 }

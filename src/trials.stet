@@ -8,6 +8,7 @@ import ./account { name_of }
 import ./apprentices
 import ./progress
 import ./roles
+import ./send_backs { SentBack }
 import ./state { State, Trial }
 
 // All that a decision about a trial rests on. The page passes it back, so that nobody hands in or
@@ -18,15 +19,17 @@ pub data Scorecard {
   version: Int,
   status: Status,
   marks: List<Mark>,
+  times_sent_back: Int,
 }
 
-pub fn Scorecard.new(routine_id: Str, tester_id: Str, trial: Trial) -> Scorecard {
+pub fn Scorecard.new(db: State, routine_id: Str, tester_id: Str, trial: Trial) -> Scorecard {
   Scorecard {
     routine_id,
     tester_id,
     version: trial.version,
     status: trial.status,
     marks: trial.marks,
+    times_sent_back: db.send_backs.count_under((routine_id, tester_id)),
   }
 }
 
@@ -35,6 +38,7 @@ pub spec fn Scorecard.is_current(self, db: State) -> Bool {
     and trial.version == @version
     and trial.status == @status
     and trial.marks == @marks
+    and db.send_backs.count_in(:under((@routine_id, @tester_id))) == @times_sent_back
 }
 
 // `senior` and `at` say who closed the trial and when, or who arranged it while it's open.
@@ -42,7 +46,7 @@ pub data Report { card: Scorecard, tester: Text, senior: Text, at: Moment, senio
 
 pub fn Report.new(db: State, routine_id: Str, tester_id: Str, trial: Trial) -> Report {
   Report {
-    card: Scorecard(routine_id, tester_id, trial),
+    card: Scorecard(db, routine_id, tester_id, trial),
     tester: name_of(db, tester_id),
     senior: name_of(db, trial.closing?.senior_id else trial.arranged_by),
     at: trial.closing?.at else trial.arranged_at,
@@ -61,6 +65,8 @@ pub data Sheet {
   author: Text,
   wording: Wording?,
   report: Report,
+  send_backs: List<SentBack>,  // oldest first
+  turned_clear: List<Int>,
   is_tester: Bool,
   may_supervise: Bool,
   may_see_record: Bool,
@@ -83,11 +89,14 @@ export query sheet(user: User, db: State, id: Text, tester_id: Text) -> Sheet {
 
   trial = access.trial(db, user, id, tester_id)
   version = db.versions.get((id, trial.version)) else panic("a trial's version is never removed")
+  earlier = send_backs.of_trial(db, id, tester_id)
   Sheet {
     title: version.title,
     author: name_of(db, version.author_id()),
     wording: access.wording(db, user, id, trial.version),
     report: Report(db, id, tester_id, trial),
+    turned_clear: send_backs.turned_clear(earlier, trial.marks),
+    send_backs: earlier,
     is_tester: user.id == tester_id,
     may_supervise: access.may_supervise(db, user, id, tester_id, trial),
     may_see_record: access.may_see_record(db, user, id),
@@ -141,7 +150,7 @@ export mutation hand_in(user: User, edit db: State, seen: Seen<Scorecard>) {
   id = seen.value.routine_id
   trial = access.trial(db, user, id, user.id)
   check_status(trial, :under_way)
-  seen.check_unchanged(Scorecard(id, user.id, trial))
+  seen.check_unchanged(Scorecard(db, id, user.id, trial))
   if trial.marks.find(:unmarked) is some(index) {
     fail calls.invalid("Mark step {index + 1} first.")
   }

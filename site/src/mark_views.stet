@@ -29,12 +29,16 @@ pub view MarkNote(tester: Str, mark: Mark) {
   if mark is :clear {
     <p class="mark-note clear"><Icon name={icons.check}/><span>"Clear to {tester}"</span></p>
   } else if mark is :needed_help(note) {
-    <p class="mark-note stuck">
-      <Icon name={icons.hand}/>
-      <span>
-        <b>"{tester} needed help"</b>
-        if not note.is_blank() { ": {note}" }
-      </span>
-    </p>
+    <HelpNote subject={tester} note={note}/>
   }
+}
+
+pub view HelpNote(subject: Str, note: Str) {
+  <p class="mark-note stuck">
+    <Icon name={icons.hand}/>
+    <span>
+      <b>"{subject} needed help"</b>
+      if not note.is_blank() { ": {note}" }
+    </span>
+  </p>
 }

@@ -1,5 +1,6 @@
 // What a senior presses to decide a trial.
 import calls
+import locale
 import router
 import widgets/dialog
 import ../../share/marks { are_all_clear }
@@ -12,7 +13,7 @@ table Objection | label: Str  | effect: Str {
   set_aside     | "Set aside" | "The trial won't count, and this tester can't try the routine again."
 }
 
-pub view SeniorButtons(card: Scorecard, tester: Str) {
+pub view SeniorButtons(card: Scorecard, tester: Str, turned_clear: [Int]) {
   live decision = calls.deciding_on(card)
   var objection: Objection? = none
 
@@ -34,7 +35,7 @@ pub view SeniorButtons(card: Scorecard, tester: Str) {
       <button
         class="primary"
         on.click={
-          if await ask_to_confirm(tester, are_all_clear(card.marks)) {
+          if await ask_to_confirm(tester, are_all_clear(card.marks), turned_clear) {
             await Server.supervising.confirm(@decision.seen)
           }
         }
@@ -61,16 +62,23 @@ pub view SeniorButtons(card: Scorecard, tester: Str) {
   }
 }
 
-fn ask_to_confirm(tester: Str, will_pass: Bool) -> Bool {
+fn ask_to_confirm(tester: Str, will_pass: Bool, turned_clear: [Int]) -> Bool {
   effect = if will_pass {
     "This version will pass, and go in the handbook."
   } else {
     "It will go back to its author to revise."
   }
 
+  numbers = locale.list(turned_clear.map(index => "{index + 1}"))
+  warning: Text = match turned_clear.size {
+    0 => ""
+    1 => "Step {numbers} was handed in earlier as needing help, and is now clear. "
+    else => "Steps {numbers} were handed in earlier as needing help, and are now clear. "
+  }
+
   await dialog.confirm(
     "Did you watch {tester}, and do these marks match what you saw?",
-    detail: effect,
+    detail: "{warning}{effect}",
     accept: "Yes, confirm",
   )
 }

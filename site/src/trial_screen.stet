@@ -2,9 +2,10 @@
 import icons { Icon }
 import locale
 import ../../share/marks { Mark, are_all_clear }
+import ../../src/send_backs { SentBack }
 import ../../src/trials { Report, Sheet }
 import ./layout { Shell }
-import ./mark_views { MarkNote, MarkStrip, tally }
+import ./mark_views { HelpNote, MarkNote, MarkStrip, tally }
 import ./procedure { Procedure }
 import ./senior_controls { SeniorButtons }
 import ./tester_controls { HandInButton, MarkButtons }
@@ -46,10 +47,15 @@ view TrialScreen(id: Text, tester_id: Text) at "/trials/{id}/{tester_id}" in She
         </div>
         if @is_marking { <HandInButton card={@card}/> }
         if @sheet.may_supervise {
-          <SeniorButtons card={@card} tester={@sheet.report.tester}/>
+          <SeniorButtons
+            card={@card}
+            tester={@sheet.report.tester}
+            turned_clear={@sheet.turned_clear}
+          />
         }
       </div>
     }
+    if not @sheet.send_backs.is_empty() { <SendBacks send_backs={@sheet.send_backs}/> }
   </article>
 }
 
@@ -94,4 +100,24 @@ view Outcome(report: Report) {
   } else {
     <p class="alert warning">"{confirmation} Help was needed, so it went back to its author."</p>
   }
+}
+
+view SendBacks(send_backs: [SentBack]) {
+  <section class="send-backs">
+    <h2>"Marks that were sent back"</h2>
+    <ol>
+      for position, sent_back in send_backs key position {
+        <li class="card">
+          <p>
+            "{sent_back.senior} sent these marks back on {locale.date_time(sent_back.at)}: {sent_back.reason}"
+          </p>
+          <MarkStrip marks={sent_back.marks}/>
+          for index, mark in sent_back.marks key index {
+            :needed_help(note) = mark else continue
+            <HelpNote subject="Step {index + 1}" note={note}/>
+          }
+        </li>
+      }
+    </ol>
+  </section>
 }

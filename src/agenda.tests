@@ -1,10 +1,12 @@
-import test_tabs { css }
+import calls { Seen }
+import test_tabs { BrowserTab, css }
 import time
 import server/scenarios { wait }
 import ../share/assignment { Details }
 import ./account { signed_in }
-import ./crew { Crew, all_clear, stuck, two_steps, with_crew }
-import ./people
+import ./crew { Crew, all_clear, hire, stuck, two_steps, with_crew }
+import ./managing
+import ./people { id_of }
 
 with scenarios
 
@@ -103,5 +105,66 @@ test "the three newest passes are shown, newest first" with test_tabs {
     }
 
     expect crew.cy.open_tab("/").texts(css(".entry-cards strong")) == ["C", "A", "D"]
+  })
+}
+
+// ## When an author leaves
+
+fn shown_cards(tab: BrowserTab) -> List<Text> { tab.texts(css(".tasks li")) }
+
+test "the seniors hear of each routine that's waiting for an author who has left" with test_tabs {
+  with_crew(crew => {
+    di = hire("Di")
+    [_, revising, passed, retired] = ["Late", "Revising", "Passed", "Retired"].map(title => {
+      due = if title == "Late" { time.Date.parse("2027-03-02") } else { none }
+      Crew {
+        ..crew,
+        ann: di,
+        id: crew.sam.send(Server.routines.assign(Details { title, due }, di.id)),
+      }
+    }) else panic("there are four")
+
+    for (routine, marks) in [(revising, stuck), (passed, all_clear)] {
+      routine.hand_in(two_steps)
+      routine.run_trial(crew.bo, marks)
+    }
+
+    crew.sam.send(Server.managing.set_retired(Seen.of(retired.summary()), true))
+    wait(72h)
+    sam = crew.sam.open_tab("/")
+    crew.sam.send(Server.people.set_disabled(di.id, true))
+    wait(3s)
+    for tab in [copy sam, signed_in("admin").open_tab("/")] {
+      expect shown_cards(tab) == [
+        "Late Di has left, so it needs another author. Was due Mar 2, 2027 Reassign",
+        "Revising Di has left, so it needs another author. Reassign",
+      ]
+    }
+
+    sam.click(css(".tasks li:last-child a"))
+    expect sam.is_visible("Di has left, so this routine needs another author.")
+    sam.click("Pick another author")
+    sam.type("Who will write it", "Ann")
+    sam.click("Reassign")
+    expect sam.is_visible("Version 1 is back with Ann to revise.")
+    expect not sam.is_visible("Pick another author")
+    expect shown_cards(crew.ann.open_tab("/"))[0]
+      == "Revising Version 1 has come back to you. Revise"
+
+    crew.sam.send(Server.people.set_disabled(di.id, false))
+    sam.click("Today")
+    expect shown_cards(sam) == ["Late Di hasn't handed it in. Was due Mar 2, 2027 Open"]
+  })
+}
+
+test "they also hear when its author's invitation is withdrawn" with test_tabs {
+  with_crew(crew => {
+    crew.sam.send(Server.people.invite("Ed", "ed@example.com", :apprentice))
+    ed_id = id_of(crew.sam.client, "Ed")
+    _ = crew.sam.send(Server.routines.assign(Details { title: "Drain" }, ed_id))
+    expect shown_cards(crew.sam.open_tab("/")) == []
+    crew.sam.send(Server.people.withdraw(ed_id))
+    expect shown_cards(crew.sam.open_tab("/"))
+      == ["Drain Ed has left, so it needs another author. Reassign"]
   })
 }

@@ -8,7 +8,7 @@ import ./routines { Summary, summarize }
 import ./state { Routine, State }
 import ./trials { Report }
 
-pub type Duty = confirm | supervise | arrange | revise | write | chase
+pub type Duty = confirm | supervise | arrange | reassign | revise | write | chase
 
 // `trial` is the routine's open one.
 pub data Task { duty: Duty, summary: Summary, trial: Report? }

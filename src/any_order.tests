@@ -22,7 +22,7 @@ import ./writing { Proposal }
 test "the server agrees with a plain model, whoever does what" (seed: u64) with scenarios {
   set_time_limit(5m)
   with_crew(crew => {
-    actors = [
+    var actors = [
       crew.ann,
       crew.bo,
       crew.cy,
@@ -34,10 +34,14 @@ test "the server agrees with a plain model, whoever does what" (seed: u64) with 
     ]
     var model = Model {}
     for index, move in plan(seed) {
-      is_accepted = was_accepted(() => make_move(crew, actors, model, move))
+      is_accepted =
+        was_accepted(model.has_left(move.by), () => make_move(crew, actors, model, move))
       expect (index, move, is_accepted) == (index, move, model.allows(move))
       model.apply(move)
+      if move.act == :set_disabled(false) { actors[Int(move.by)].client = signed_in(move.by.shown) }
+
       check_view(crew.id, actors, model, Who.all[index % Who.all.size])
+      expect crew.sam.send(Server.agenda.tasks()).first()?.duty == model.duty_of(:sam)
     }
 
     for who in Who.all { check_view(crew.id, actors, model, who) }
@@ -67,6 +71,7 @@ test "a few plans have every kind of move accepted and refused, and the rare tur
         seen.add("barred")
       }
 
+      if model.is_stalled() { seen.add("stalled {model.stage().name}") }
       if earlier.is_retired and model.published() is not none { seen.add("brought back") }
       if move.act is :take_role(_) and model.open_trial()?.tester == move.by {
         seen.add("tester moved")
@@ -79,7 +84,10 @@ test "a few plans have every kind of move accepted and refused, and the rare tur
     expect (kind, seen.has("{kind} true"), seen.has("{kind} false")) == (kind, true, true)
   }
 
-  for turn in ["replaced", "put back", "barred", "brought back", "tester moved"] {
+  for turn in [
+    "replaced", "put back", "barred", "brought back", "tester moved", "stalled writing",
+    "stalled revising",
+  ] {
     expect (turn, seen.has(turn)) == (turn, true)
   }
 }
@@ -110,7 +118,10 @@ fn plan(seed: u64) -> List<Move> {
       odd_move(edit rng, model)
     }
 
-    if rng.below(6) == 0 and move.act is not :take_role(_) { move.by = pick(edit rng, Who.all) }
+    if rng.below(6) == 0 and move.act is not :take_role(_) | :set_disabled(_) {
+      move.by = pick(edit rng, Who.all)
+    }
+
     model.apply(move)
     moves.push(move)
   }
@@ -122,6 +133,10 @@ fn pick<T: Copy + Owned>(edit rng: Rng, choices: [T]) -> T { choices[rng.below(c
 
 fn usual_move(edit rng: Rng, model: Model) -> Move {
   if model.is_retired { return Move { by: :sam, act: :set_retired(false) } }
+  if model.disabled.first() is some(who) and rng.below(2) == 0 {
+    return Move { by: who, act: :set_disabled(false) }
+  }
+
   if model.open_trial() is some(trial) {
     mark: Mark = if rng.below(6) == 0 { :needed_help("Which one?") } else { :clear }
     return match (trial.status, trial.marks.find(:unmarked)) {
@@ -160,7 +175,7 @@ fn odd_move(edit rng: Rng, model: Model) -> Move {
   role =
     pick(edit rng, [Role.crew, :senior, :admin, :apprentice, :apprentice, :apprentice, :apprentice])
   mark = pick(edit rng, [Mark.unmarked, :clear, :needed_help("")])
-  (by, act): (Who, Act) = match rng.below(14) {
+  (by, act): (Who, Act) = match rng.below(15) {
     0 => (model.author, :save("Turn valve {rng.below(2)}"))
     1 => (model.author, :hand_in)
     2 => (senior, :arrange(anyone, number))
@@ -171,6 +186,7 @@ fn odd_move(edit rng: Rng, model: Model) -> Move {
     9 => (senior, if rng.below(2) == 0 { :reassign(anyone) } else { :restart })
     10 => (senior, :set_retired(rng.below(4) > 0))
     11 => (senior, :take_out(pick(edit rng, [number, model.pass?.version else 1])))
+    12 => (pick(edit rng, [anyone, tester, model.author, model.author]), :set_disabled(true))
     else => (pick(edit rng, [anyone, anyone, tester, model.author]), :take_role(role))
   }
 
@@ -180,9 +196,14 @@ fn odd_move(edit rng: Rng, model: Model) -> Move {
 // ## Making them
 
 // Any other kind of failure, such as a broken rule's, fails the test.
-fn was_accepted(send: fn() fails CallError) -> Bool {
+fn was_accepted(has_left: Bool, send: fn() fails CallError) -> Bool {
   send() catch refusal {
-    expect refusal.kind is :invalid | :not_found | :forbidden
+    expect if has_left {
+      refusal.kind is :signed_out
+    } else {
+      refusal.kind is :invalid | :not_found | :forbidden
+    }
+
     return false
   }
 
@@ -234,6 +255,8 @@ fn make_move(crew: Crew, actors: [Actor], model: Model, move: Move) fails CallEr
       actor.send(Server.managing.set_retired(Seen.of(crew.summary()), is_retired))
     :take_out(number) => actor.send(Server.managing.take_out_of_handbook(id, number, reason))
     :take_role(role) => signed_in("admin").send(Server.people.set_role(actor.id, role))
+    :set_disabled(is_disabled) =>
+      signed_in("admin").send(Server.people.set_disabled(actor.id, is_disabled))
     :restart => {
       kill()
       start([])
@@ -266,6 +289,11 @@ fn answer<T: Owned>(actor: Actor, call: ExportCall<T>) -> T? {
 
 fn check_view(id: Str, actors: [Actor], model: Model, who: Who) {
   actor = actors[Int(who)]
+  if model.has_left(who) {
+    expect actor.send(Server.agenda.tasks()) fails e and e.kind is :signed_out
+    return
+  }
+
   entries = actor.send(Server.handbook.entries())
   expect entries.size == Int(model.published() is not none)
   if model.published() is some(pass) {

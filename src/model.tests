@@ -31,6 +31,7 @@ pub type Act =
   | set_retired(is_retired: Bool)
   | take_out(number: Int)
   | take_role(role: Role)  // The admin gives it to them.
+  | set_disabled(is_disabled: Bool)  // The admin does that to them.
   | restart
 
 pub data Move { by: Who, act: Act }
@@ -52,6 +53,7 @@ pub data Removal { number: Int, senior: Who, is_answered: Bool = false }
 
 pub data Model {
   roles: List<Role> = Who.all.map(who => if who is :sam { Role.senior } else { Role.apprentice }),
+  disabled: List<Who> = [],
   author: Who = :ann,
   past_authors: List<Who> = [],
   draft: Text? = none,
@@ -66,8 +68,9 @@ pub const reason = "Look again."
 
 // ## Questions
 
+pub fn Model.has_left(self, who: Who) -> Bool { @disabled.has(who) }
 pub fn Model.is_senior(self, who: Who) -> Bool { @roles[Int(who)] is :senior | :admin }
-pub fn Model.is_apprentice(self, who: Who) -> Bool { @roles[Int(who)] is :apprentice }
+pub fn Model.is_apprentice(self, who: Who) -> Bool { @roles[Int(who)] is :apprentice and not @has_left(who) }
 pub fn Model.may_follow(self, who: Who) -> Bool { @is_senior(who) or who == @author }
 pub fn Model.may_write(self, who: Who) -> Bool { who == @author and not @is_retired }
 pub fn Model.has_author(self, who: Who) -> Bool { who == @author or @past_authors.has(who) }
@@ -111,8 +114,11 @@ pub fn Model.stage(self) -> Stage {
   if was_tried { :revising } else { :needs_tester }
 }
 
+pub fn Model.is_stalled(self) -> Bool { @stage() is :writing | :revising and @has_left(@author) }
+
 // What's waiting for someone is the routine's next move, if they may make it.
 pub fn Model.duty_of(self, who: Who) -> Duty? {
+  if @is_stalled() and @is_senior(who) { return :reassign }
   may_supervise = @is_senior(who) and not @has_author(who) and @open_trial()?.tester != who
   match @stage() {
     :writing if who == @author => :write
@@ -129,6 +135,7 @@ pub fn Model.duty_of(self, who: Who) -> Duty? {
 pub fn Model.allows(self, move: Move) -> Bool {
   (by, own) = (move.by, @trial_of(move.by))
   is_at_rest = @open_trial() is none
+  if @has_left(by) and move.act is not :take_role(_) | :set_disabled(_) | :restart { return false }
   match move.act {
     :save(_) => @may_write(by)
     :hand_in => @may_write(by) and is_at_rest and @on_desk() != @versions.last()?.first_step
@@ -154,7 +161,7 @@ pub fn Model.allows(self, move: Move) -> Bool {
       and @open_trial()?.tester != author
     :set_retired(_) => @is_senior(by) and is_at_rest
     :take_out(number) => @is_senior(by) and @pass?.version == number
-    :take_role(_) | :restart => true
+    :take_role(_) | :set_disabled(_) | :restart => true
   }
 }
 
@@ -192,6 +199,10 @@ pub fn Model.apply(edit self, move: Move) {
       @taken_out.push(Removal { number, senior: by })
     }
     :take_role(role) => @roles[Int(by)] = role
+    :set_disabled(is_disabled) => {
+      @disabled.retain(who => who != by)
+      if is_disabled { @disabled.push(by) }
+    }
     :restart => {}
   }
 }

@@ -7,6 +7,7 @@ table button_label(duty: Duty) -> Str {
   :confirm   => "Check the marks"
   :supervise => "Watch the trial"
   :arrange   => "Pick a tester"
+  :reassign  => "Reassign"
   :revise    => "Revise"
   :write     => "Write"
   :chase     => "Open"
@@ -18,6 +19,7 @@ fn explain(item: Task) -> Text {
     :confirm => "{tester} has handed in their marks."
     :supervise => "{tester} is testing {author}'s steps."
     :arrange => "{author} has handed in version {item.summary.latest_version}."
+    :reassign => "{author} has left, so it needs another author."
     :revise => "Version {item.summary.latest_version} has come back to you."
     :write => "Write up what you were taught."
     :chase => "{author} hasn't handed it in."

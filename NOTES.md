@@ -7,7 +7,6 @@
 - **May someone test who already knows the steps?** The brief only bars authors and earlier testers. For now a former senior may, even one who watched an earlier trial. So may someone who has worked from the handbook's page, or who was replaced as author before there was a version.
 - **Who gets the credit for a routine that changes hands?** For now it's whoever handed in the version that passed, even if they only changed a word. Who reassigned or retired a routine isn't recorded, so its record names just the senior who first assigned it.
 - **Should there be a limit on versions?** For now there's none. An author who hands in about 1,200 of the largest size, which a script does in seconds, makes the routine's record too big to open, and takes about 900 MB of memory. A senior can disable them, but nothing removes a version.
-- **Should the seniors be told when an author leaves?** For now a routine that's waiting for a disabled author is on nobody's Today, unless its first version is overdue.
 
 ## Rules that always hold
 1. A version passes only when a confirmed trial marks every one of its steps clear. It then goes in the handbook, and nothing else does.
@@ -54,5 +53,6 @@
 - Giving a routine to another author discards the draft. The old author may test it only if no version had been handed in by then.
 - An apprentice's pass stays theirs, even if the routine is later reassigned, retired or taken out of the handbook.
 - A routine stays with its author until a senior reassigns it, even if their role changes or they leave. A tester who has begun may likewise finish in another role.
+- A routine that waits to be written or revised by an author who is disabled, or whose invitation was withdrawn, is on every senior's Today, once, even if it's overdue. Its card and its record say that the author has left.
 - A due date is for the first version, ends at midnight in Alaska, and can't be set in the past. Being late blocks nothing.
 - Ticks on a page of the handbook only keep the reader's place, and aren't saved.

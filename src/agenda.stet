@@ -1,11 +1,12 @@
 // What's waiting for the person who is signed in.
 import time
 import server/backend { Now, User }
+import server/members { Members }
 import ../share/stage { Stage }
 import ./access
 import ./progress
 import ./routines { Summary, summarize }
-import ./state { Routine, State }
+import ./state { database, Routine, State }
 import ./trials { Report }
 
 pub type Duty = confirm | supervise | arrange | reassign | revise | write | chase
@@ -13,16 +14,31 @@ pub type Duty = confirm | supervise | arrange | reassign | revise | write | chas
 // `trial` is the routine's open one.
 pub data Task { duty: Duty, summary: Summary, trial: Report? }
 
+export query tasks(user: User, now: Now) -> List<Task> {
+  tasks_of(database.state(), database.members(), user, now)
+}
+
 // Those that keep someone else waiting come first, and then those that are due soonest.
-export query tasks(user: User, db: State, now: Now) -> List<Task> {
+pub fn tasks_of(db: State, everyone: Members, user: User, now: Moment) -> List<Task> {
   access.routines(db, user)
-    .map(((id, routine)) => task_for(db, user, now, id, routine))
+    .map(((id, routine)) => task_for(db, everyone, user, now, id, routine))
     .filter_map(it => it)
     .sorted_by(it => (Int(it.duty), it.summary.due is none, it.summary.due else time.date(now)))
 }
 
-fn task_for(db: State, user: User, now: Moment, id: Str, routine: Routine) -> Task? {
+fn task_for(
+  db: State,
+  everyone: Members,
+  user: User,
+  now: Moment,
+  id: Str,
+  routine: Routine,
+) -> Task? {
   summary = summarize(db, now, id, routine)
+  if access.may_manage(user) and progress.is_stalled(summary.stage, everyone, routine) {
+    return Task { duty: :reassign, summary, trial: none }
+  }
+
   may_supervise = match progress.open_trial(db, id) {
     some((tester_id, trial)) => access.may_supervise(db, user, id, tester_id, trial)
     none => access.may_arrange(user, routine)

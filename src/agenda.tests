@@ -168,3 +168,14 @@ test "they also hear when its author's invitation is withdrawn" with test_tabs {
       == ["Drain Ed has left, so it needs another author. Reassign"]
   })
 }
+
+test "even a senior who was once its author hears of it" {
+  with_crew(crew => {
+    crew.hand_in(two_steps)
+    crew.run_trial(crew.bo, stuck)
+    crew.sam.send(Server.managing.reassign(Seen.of(crew.summary()), crew.cy.id))
+    signed_in("admin").send(Server.people.set_role(crew.ann.id, :senior))
+    crew.sam.send(Server.people.set_disabled(crew.cy.id, true))
+    expect crew.ann.send(Server.agenda.tasks()).map(it => it.duty) == [:reassign]
+  })
+}

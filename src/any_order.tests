@@ -323,6 +323,7 @@ fn check_view(id: Str, actors: [Actor], model: Model, who: Who) {
     expect actor.send(Server.history.fresh_testers(id)).count == model.fresh_testers().size
     expect shown.versions.filter_map(it => it.take_out).map(it => (it.number, it.senior, it.reason))
       == model.taken_out.map(it => (it.number, Text(it.senior.shown), Text(reason)))
+    expect shown.is_stalled == model.is_stalled()
     expect shown.passed_version == model.pass?.version
     expect shown.versions.first_where(it => it.outcome is :in_handbook)?.number
       == model.published()?.version

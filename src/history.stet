@@ -1,5 +1,6 @@
 // A routine's whole record, for its author and the seniors.
 import server/backend { Now, User }
+import server/members { Members }
 import ../share/assignment { Details }
 import ../share/wording { Wording }
 import ./access
@@ -28,6 +29,7 @@ pub data TriedVersion {
 
 pub data Record {
   summary: Summary,
+  is_stalled: Bool,  // It waits for an author who has left.
   details: Details,
   assigned_by: Text,
   assigned_at: Moment,
@@ -39,11 +41,17 @@ pub data Record {
   may_arrange: Bool,
 }
 
-export query record(user: User, db: State, now: Now, id: Text) -> Record {
+export query record(user: User, now: Now, id: Text) -> Record {
+  record_of(database.state(), database.members(), user, now, id)
+}
+
+pub fn record_of(db: State, everyone: Members, user: User, now: Moment, id: Str) -> Record {
   routine = access.routine(db, user, id)
   latest = progress.latest_version(db, id)
+  summary = routines.summarize(db, now, id, routine)
   Record {
-    summary: routines.summarize(db, now, id, routine),
+    is_stalled: progress.is_stalled(summary.stage, everyone, routine),
+    summary,
     details: routine.details,
     assigned_by: name_of(db, routine.assigned_by),
     assigned_at: routine.assigned_at,

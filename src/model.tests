@@ -30,7 +30,7 @@ pub type Act =
   | reassign(author: Who)
   | set_retired(is_retired: Bool)
   | take_out(number: Int)
-  | take_role(role: Role)  // The admin gives it to them.
+  | take_role(role: Role)            // The admin gives it to them.
   | set_disabled(is_disabled: Bool)  // The admin does that to them.
   | restart
 
@@ -70,7 +70,11 @@ pub const reason = "Look again."
 
 pub fn Model.has_left(self, who: Who) -> Bool { @disabled.has(who) }
 pub fn Model.is_senior(self, who: Who) -> Bool { @roles[Int(who)] is :senior | :admin }
-pub fn Model.is_apprentice(self, who: Who) -> Bool { @roles[Int(who)] is :apprentice and not @has_left(who) }
+
+pub fn Model.is_apprentice(self, who: Who) -> Bool {
+  @roles[Int(who)] is :apprentice and not @has_left(who)
+}
+
 pub fn Model.may_follow(self, who: Who) -> Bool { @is_senior(who) or who == @author }
 pub fn Model.may_write(self, who: Who) -> Bool { who == @author and not @is_retired }
 pub fn Model.has_author(self, who: Who) -> Bool { who == @author or @past_authors.has(who) }

@@ -1,6 +1,7 @@
 // Proves that no reply to a query, and no refusal, depends on words that its caller may not read.
 // Nothing calls this code. Each proof asks, swaps the words for any others, and asks again.
 import server/backend { Now, User }
+import server/members { Members }
 import server/private_rows { Private }
 import ../share/wording { Wording }
 import ./agenda
@@ -78,7 +79,8 @@ fn outcome<T: Owned, E: Owned>(ask: fn() -> T fails E) -> Outcome<T, E> {
 // ## The queries
 // Add one for each new query that takes `db`. A single proof of them all is too slow. They can
 // follow a query's reads of `db` in a list's `map`, but not in a loop, a `filter_map` or a table's
-// `map`.
+// `map`. A query that also reads the accounts can't take `db`, so it passes both to a function, and
+// that's what is proved.
 
 pub fn desk(edit db: State, user: User, swap: Swap, id: Text) -> Verdict fails nothing {
   claim result
@@ -99,10 +101,17 @@ pub fn sheet(edit db: State, user: User, swap: Swap, id: Text, tester_id: Text) 
   is_blind_to(edit db, user, swap, it => trials.sheet(user, it, id, tester_id))
 }
 
-pub fn record(edit db: State, user: User, swap: Swap, now: Now, id: Text) -> Verdict fails nothing {
+pub fn record(
+  edit db: State,
+  user: User,
+  swap: Swap,
+  everyone: Members,
+  now: Now,
+  id: Text,
+) -> Verdict fails nothing {
   claim result
 
-  is_blind_to(edit db, user, swap, it => history.record(user, it, now, id))
+  is_blind_to(edit db, user, swap, it => history.record_of(it, everyone, user, now, id))
 }
 
 pub fn entry(edit db: State, user: User, swap: Swap, id: Text) -> Verdict fails nothing {
@@ -123,10 +132,11 @@ pub fn list(edit db: State, user: User, swap: Swap, now: Now) -> Verdict fails n
   is_blind_to(edit db, user, swap, it => routines.list(user, it, now))
 }
 
-pub fn tasks(edit db: State, user: User, swap: Swap, now: Now) -> Verdict fails nothing {
+pub fn tasks(edit db: State, user: User, swap: Swap, everyone: Members, now: Now) -> Verdict
+    fails nothing {
   claim result
 
-  is_blind_to(edit db, user, swap, it => agenda.tasks(user, it, now))
+  is_blind_to(edit db, user, swap, it => agenda.tasks_of(it, everyone, user, now))
 }
 
 pub fn own_trials(edit db: State, user: User, swap: Swap) -> Verdict fails nothing {

@@ -1,5 +1,6 @@
 // How far a routine has got. This is worked out from its versions and trials, and never saved.
 import time
+import server/members { Members }
 import ../share/stage { Stage }
 import ./state { Routine, State, Trial }
 
@@ -51,6 +52,11 @@ pub fn stage_of(db: State, id: Str) -> Stage {
   was_tried =
     trials(db, id).any(((_, trial)) => trial.version == latest and trial.status is :confirmed)
   if was_tried { :revising } else { :needs_tester }
+}
+
+// Whether it waits for an author who has left. A withdrawn invitation leaves no account.
+pub fn is_stalled(stage: Stage, everyone: Members, routine: Routine) -> Bool {
+  stage is :writing | :revising and everyone.get(routine.author_id)?.disabled != false
 }
 
 // Returns why a trial of the latest version can't be arranged now, or none if it can.

@@ -2,12 +2,17 @@
 import calls
 import ../../src/history { FreshTesters, Record }
 import ../../src/supervising
+import ./assignment_forms { ReassignDialog }
 
 pub view NextMove(record: Record, testers: FreshTesters) {
   live summary = record.summary
+  var is_reassigning = false
 
   <div class="card next-move">
     <p>{explain(record)}</p>
+    if record.is_stalled and record.may_manage {
+      <button class="primary" on.click={@is_reassigning = true}>"Pick another author"</button>
+    }
     if record.open_trial is some(report) {
       <a class="button primary" href="/trials/{@summary.id}/{report.card.tester_id}">
         "Open the trial"
@@ -33,11 +38,18 @@ pub view NextMove(record: Record, testers: FreshTesters) {
       <ArrangeForm record={record} testers={testers}/>
     }
   </div>
+  if @is_reassigning {
+    <ReassignDialog summary={@summary} on.close={@is_reassigning = false}/>
+  }
 }
 
 fn explain(record: Record) -> Text {
   (author, latest) = (record.summary.author, record.summary.latest_version)
   tester = record.open_trial?.tester else ""
+  if record.is_stalled {
+    return "{author} has left, so this routine needs another author."
+  }
+
   match record.summary.stage {
     :writing => "{author} is writing the first version."
     :needs_tester => "Version {latest} is ready for a senior to arrange its trial."

@@ -4,10 +4,13 @@
 // - "Being tried again": the same, and then Cy began a trial of it.
 // - "Sent back": Bo handed in step 2 as needing help, and Sam sent that back.
 // - "Much revised": it has 52 versions, and the last passed by Bo's trial.
+import calls { Seen }
 import gzip
+import test_tabs { css }
 import server/scenarios { TestClient, anonymous, checkpoint }
+import ../share/assignment { Details }
 import ./account { address_of, mailed_code, signed_in }
-import ./crew { Actor, Crew, all_clear, stuck }
+import ./crew { Actor, Crew, all_clear, stuck, words }
 import ./handbook
 import ./history
 import ./main { play }
@@ -95,5 +98,21 @@ test "a trial that was sent back earlier goes on, and keeps its later send-backs
     crew.sam.send(Server.supervising.send_back(crew.card(crew.bo), "Once more"))
     expect crew.bo.send(Server.trials.sheet(crew.id, crew.bo.id)).send_backs.map(it => it.reason)
       == ["Once more"]
+  })
+}
+
+test "a routine that's over the limit on versions gets no more, and can be assigned anew"
+    with test_tabs {
+  with_earlier("Much revised", crew => {
+    crew.save_draft(words(["Wording 53"]))
+    ann = crew.ann.open_tab("/routines/{crew.id}/review")
+    expect ann.has_text(css("form"), "A routine can have up to 50 versions.")
+    expect ann.is_disabled("Hand in version 53") and ann.is_visible("Wording 53")
+
+    crew.sam.send(Server.managing.set_retired(Seen.of(crew.summary()), true))
+    id = crew.sam.send(Server.routines.assign(Details { title: "Much revised" }, crew.ann.id))
+    Crew { ..crew, id }.hand_in(["Wording 53"])
+    Crew { ..crew, id }.run_trial(crew.bo, [:clear])
+    expect crew.cy.send(Server.handbook.entries()).map(it => (it.id, it.version)) == [(id, 1)]
   })
 }

@@ -1,6 +1,7 @@
 import test_tabs { css }
 import server/scenarios { kill, start }
 import ./crew { stuck, two_steps, with_crew, words }
+import ./history
 
 with scenarios
 
@@ -59,13 +60,36 @@ test "a screen that's behind can't overwrite a draft, or hand in words that it d
   })
 }
 
+fn longest(number: Int) -> Wording {
+  (text, caution) = ("🧊".repeat(600), "🔥".repeat(300))
+  steps = List.filled_by(60, index => Step { id: index, text, caution })
+  Wording { needs: "{"🔧".repeat(998)}{number.zero_pad(2)}", steps }
+}
+
 test "the longest procedure can be saved again and handed in" {
   with_crew(crew => {
-    (text, caution) = ("🧊".repeat(600), "🔥".repeat(300))
-    steps = List.filled_by(60, index => Step { id: index, text, caution })
-    for needs in ["", "🔧".repeat(1_000)] { crew.save_draft(Wording { needs, steps }) }
+    for number in 1..=2 { crew.save_draft(longest(number)) }
     crew.hand_in_draft()
     expect crew.stage() is :needs_tester
+  })
+}
+
+const at_the_limit = "A routine can have up to 50 versions. Your draft is kept. A senior can retire this routine and assign it anew."
+
+test "a routine stops at 50 versions, and its record opens even if each is the longest" {
+  set_time_limit(5m)
+  with_crew(crew => {
+    for number in 1..=50 {
+      crew.save_draft(longest(number))
+      crew.hand_in_draft(change_note: "📝".repeat(500))
+    }
+
+    expect crew.hand_in(two_steps) fails e and e.message == at_the_limit
+    expect crew.ann.send(Server.writing.desk(crew.id)).wording == words(two_steps)
+    crew.run_trial(crew.bo, List.filled(60, :clear))
+    versions = crew.sam.send(Server.history.record(crew.id)).versions
+    expect versions.size == 50 and versions[49].wording == longest(50)
+    expect versions[49].outcome is :in_handbook
   })
 }
 

@@ -94,6 +94,11 @@ pub fn versions_are_numbered_in_order(before: State, after: State) -> Bool {
   })
 }
 
+// This isn't an invariant, since a routine that an earlier release saved may have more.
+pub fn versions_are_limited(before: State, after: State) -> Bool {
+  after.versions.all_changes(before.versions, ((_, number), _, _) => number <= 50)
+}
+
 pub fn versions_have_steps(before: State, after: State) -> Bool {
   after.versions.all_new_values(before.versions, version => version.step_count, count => count > 0)
 }

@@ -168,6 +168,12 @@ pub State is saved_state.Stored {
     )
     proved require kept_numbers
 
+    kept_limit = tx.keeps_rule(
+      "a routine gets no more than 50 versions",
+      rules.versions_are_limited(before, after),
+    )
+    proved require kept_limit
+
     kept_steps = tx.keeps_rule("a version has a step", rules.versions_have_steps(before, after))
     proved require kept_steps
 

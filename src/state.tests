@@ -137,6 +137,14 @@ test "a version takes the next number, and has a step" {
   expect broken_rule("ann", db => db.versions.put(("r", 3), empty)).contains("has a step")
 }
 
+test "a routine gets no more than 50 versions" {
+  number = each(50, 51, 60)
+  var before = usual_rows()
+  for earlier in 3..number { before.versions.insert(("r", earlier), version_by("ann")) }
+  expect broken_from(before, "ann", db => db.versions.put(("r", number), version_by("ann")))
+    == if number == 50 { "" } else { "a routine gets no more than 50 versions" }
+}
+
 test "nobody tests their own routine" {
   arranged = trial(:arranged, marks: blank)
   expect broken_rule("sam", db => db.trials.put(("r", id_of("cy")), arranged)) == ""

@@ -6,7 +6,6 @@
 - **May a version that needed help be tried by someone else, unchanged?** For now a senior may arrange that, and a clear trial then passes it. The first trial stays on the record.
 - **May someone test who already knows the steps?** The brief only bars authors and earlier testers. For now a former senior may, even one who watched an earlier trial. So may someone who has worked from the handbook's page, or who was replaced as author before there was a version.
 - **Who gets the credit for a routine that changes hands?** For now it's whoever handed in the version that passed, even if they only changed a word. Who reassigned or retired a routine isn't recorded, so its record names just the senior who first assigned it.
-- **Should there be a limit on versions?** For now there's none. An author who hands in about 1,200 of the largest size, which a script does in seconds, makes the routine's record too big to open, and takes about 900 MB of memory. A senior can disable them, but nothing removes a version.
 
 ## Rules that always hold
 1. A version passes only when a confirmed trial marks every one of its steps clear. It then goes in the handbook, and nothing else does.
@@ -28,6 +27,7 @@
 17. A version that was taken out of the handbook never gets a new trial. A later one can be tested as usual.
 18. A senior has to say why they take a version out. That reason, the senior and the time never change, and only the routine's author and the seniors see them.
 19. Every send-back is kept, with the marks and notes as they were handed in, the reason, the senior and the time. It never changes.
+20. A routine gets no more than 50 versions. One that an earlier release left with more keeps them all.
 
 | Who | Sees | Does |
 |-|-|-|
@@ -45,6 +45,7 @@
 - A trial's sheet shows its send-backs, oldest first, to all who may open it, even once it's closed. An earlier release kept none.
 - Only the confirmed marks decide a pass, since a tester can tap wrongly. The question before confirming names each step that was handed in as needing help in that trial, and is now clear. A senior is stopped once if there's been a send-back since they looked.
 - A version has up to 60 steps, and has to differ from the one before it, if only in its title. Its text is trimmed, and steps that show nothing are dropped.
+- In place of handing in a 51st version, the author is told of the limit, and keeps the draft. A senior can retire the routine and assign it anew.
 - The title is part of what's tested, so renaming a routine doesn't change its title in the handbook until a new version passes. No two routines that are in use share a name, counting their latest versions' titles and those in the handbook, and ignoring case, extra spaces and invisible characters. So a retired one can't come back while another has its name.
 - The handbook keeps the last version that passed while a revision is written and tested. A senior can take it out.
 - The record shows a take-out with its version. The author also sees it while writing, until a version is handed in after it. One that was handed in before it doesn't count, since it may have the same mistake.

@@ -2,6 +2,8 @@
 
 A web app for a village's water crew. A senior operator teaches a routine and assigns an apprentice to write it as numbered steps. Another apprentice, who hasn't seen those steps, carries them out while the senior watches, and marks each as clear or needing help. The author revises with those notes beside the steps. When a senior confirms a trial in which every step was clear, that version goes in the crew's handbook, to search, work from and print.
 
+A routine can have up to 50 versions. After that, a senior can retire it and assign it anew.
+
     ADMIN_NAME="Your name" ADMIN_EMAIL=you@example.com ADMIN_PASSWORD=… stet run --watch
 
 Open http://127.0.0.1:8081 and sign in. Invite at least two apprentices under People, and then assign a routine. People join only by invitation, and `stet run` prints the links that it would mail. An admin can do all that a senior can, and can demote or disable any other admin. `stet run --watch` and `stet test` need Node 22.15 or later.

@@ -10,6 +10,9 @@ import ./progress
 import ./state { Routine, State, Version }
 import ./take_outs { Notice }
 
+// With enough of them, a routine's record would be too big to open.
+const max_versions = 50
+
 // A place where a tester needed help. `step` is as it was worded for them.
 pub data Snag { step: Step, tester: Text, note: Note }
 
@@ -99,6 +102,10 @@ fn review_of(db: State, user: User, id: Str, routine: Routine) -> Review {
 }
 
 fn obstacle_to(db: State, proposal: Proposal, previous: Wording?) -> Text? {
+  if proposal.number > max_versions {
+    return "A routine can have up to {max_versions} versions. Your draft is kept. A senior can retire this routine and assign it anew."
+  }
+
   steps = proposal.wording.steps
   if steps.is_empty() { return "Write at least one step first." }
   if steps.find_where(step => step.text.is_empty()) is some(index) {

@@ -136,6 +136,11 @@ pub State is saved_state.Stored {
       only_own_name or roles.is_senior(tx.role),
     )
 
+    tx.guard_rule(
+      "a name is corrected by a senior, if it's theirs or they may change its owner's role",
+      rules.names_are_corrected_from_above(before, after, tx.members, tx.user_id, tx.role),
+    )
+
     kept_seniors = tx.keeps_rule(
       "only a senior assigns or changes a routine",
       rules.only_seniors_assign(before, after, tx.role),

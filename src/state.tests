@@ -416,6 +416,33 @@ test may_give {
   :crew, :crew             => false
 }
 
+fn may_correct(corrector: Role, owner: Role, is_own: Bool) -> Bool {
+  var setting_up = saved_state.fake_tx("", Moment.epoch()), before = State {}
+  id = members.add_account(edit setting_up, "di@example.com", members.no_password(), database).id
+  give_role(edit setting_up, id, owner)
+  before.names.put(id, "Dii")
+  var after = copy before
+  after.names.put(id, "Di")
+  user_id: Text = if is_own { copy id } else { "other" }
+  rules.names_are_corrected_from_above(before, after, setting_up.members, user_id, corrector.rank())
+}
+
+test may_correct {
+  :admin, :admin, false          => true
+  :senior, :admin, false         => false
+  :senior, :senior, false        => false
+  :senior, :senior, true         => true
+  :senior, :apprentice, false    => true
+  :apprentice, :apprentice, true => false
+  :apprentice, :crew, false      => false
+}
+
+test "an apprentice can't change the name that they have" {
+  var before = usual_rows()
+  before.names.put("ann", "Anne")
+  expect broken_from(before, "ann", db => db.names.put("ann", "Ann")).contains("is corrected by")
+}
+
 test "an older version doesn't replace a newer one in the handbook" {
   var before = usual_rows()
   before.handbook.put("r", Pass { version: 2, tester_id: "cy" })

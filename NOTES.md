@@ -55,5 +55,6 @@
 - An apprentice's pass stays theirs, even if the routine is later reassigned, retired or taken out of the handbook.
 - A routine stays with its author until a senior reassigns it, even if their role changes or they leave. A tester who has begun may likewise finish in another role.
 - A routine that waits to be written or revised by an author who is disabled, or whose invitation was withdrawn, is on every senior's Today, once, even if it's overdue. Its card and its record say that the author has left.
+- A senior can correct their own name, and that of anyone whose role they may change, within an invitation's limits. It then shows everywhere, on old records too.
 - A due date is for the first version, ends at midnight in Alaska, and can't be set in the past. Being late blocks nothing.
 - Ticks on a page of the handbook only keep the reader's place, and aren't saved.

@@ -2,12 +2,34 @@
 // test the user themselves.
 import calls
 import server/backend { Staff, Tx, User }
+import server/members { Member }
 import server/private_rows
 import server/private_rows { Private }
 import ../share/wording { Wording }
 import ./apprentices
-import ./roles
-import ./state { Pass, Routine, State, Trial }
+import ./roles { Role }
+import ./state { Pass, Routine, State, Trial, UserName }
+
+// ## People
+
+// This is the test that `members.set_role` makes.
+pub fn may_change_role(senior: Staff, member: Member) -> Bool {
+  member.role < senior.role
+    or (member.role == senior.role and senior.role >= Role.admin.rank() and member.id != senior.id)
+}
+
+pub fn may_correct_name(senior: Staff, member: Member) -> Bool {
+  member.id == senior.id or may_change_role(senior, member)
+}
+
+pub fn name_to_correct(db: State, senior: Staff, tx: Tx, id: Str) -> UserName {
+  member = tx.members.get(id) else fail calls.not_found("That person no longer has an account.")
+  if not may_correct_name(senior, member) {
+    fail calls.forbidden("Only an admin can correct their name.")
+  }
+
+  db.names.get(id) else panic("an account is added with its name")
+}
 
 // ## Routines
 

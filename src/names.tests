@@ -1,9 +1,13 @@
 // A senior corrects someone's name.
+import calls { Edit }
 import test_tabs { BrowserTab, css }
 import server/scenarios
 import ../share/assignment { Details }
 import ./account { address_of }
 import ./crew { Crew, all_clear, hire, two_steps, with_crew }
+import ./main { play }
+import ./people
+import ./roles { Role }
 import ./routines
 import ./supervising
 import ./managing
@@ -69,5 +73,46 @@ test "no screen still has anyone's old name" {
       expect (path, shown.contains("Person"), old_names.filter(name => shown.contains(name)))
         == (path, true, [])
     }
+  })
+}
+
+test "a senior corrects their own name, and just those of people whose role they may change" {
+  play(() => {
+    (role, other_role) = (each(Role.all), each(Role.all))
+    (bo, ann) = (hire("Bo", role), hire("Ann", other_role))
+    is_senior = role is :senior | :admin
+    may_correct_other = role is :admin or (role is :senior and other_role is :crew | :apprentice)
+    for (person, name, is_allowed) in [(bo, "Bo", is_senior), (ann, "Ann", may_correct_other)] {
+      reply = bo.client.post_call(Server.people.correct_name(person.id, Edit.of(name, "New")))
+      expect reply.status() == if is_allowed { 200 } else { 403 }
+      expect person.send(Server.account.me()).name == if is_allowed { "New" } else { name }
+    }
+
+    if is_senior {
+      expect bo.open_tab("/people").is_visible("Change ann@example.com") == may_correct_other
+    }
+
+    expect (bo.refusal(Server.people.set_role(ann.id, :crew)) == "") == may_correct_other
+  })
+}
+
+test "a name has an invitation's limit, and one that's just been corrected isn't overwritten" {
+  with_crew(crew => {
+    tab = crew.sam.open_tab("/people")
+    correct(tab, "Ann", "🧊".repeat(101))
+    expect tab.is_visible("Enter a name of up to 100 characters.")
+    tab.type("The right name", "🧊".repeat(100))
+    tab.click("Save")
+    expect crew.summary().author == "🧊".repeat(100)
+    expect crew.sam.send(Server.people.correct_name(crew.ann.id, Edit.of("Ann", "Annie"))) fails e
+      and e.code == "changed_elsewhere"
+  })
+}
+
+test "a senior's own menu has nothing else" {
+  with_crew(crew => {
+    tab = crew.sam.open_tab("/people")
+    tab.click("Change sam@example.com")
+    expect tab.texts(css("[role=menuitem]")) == ["Correct the name"]
   })
 }

@@ -1,16 +1,17 @@
 // What seniors and admins do to other people's accounts. Each can change those of a lower rank, and
-// admins can also demote or disable each other. Nobody can change their own, so an admin is always
-// left.
+// admins can also demote or disable each other. Nobody can demote or disable themselves, so an
+// admin is always left.
 //
 // Nothing here sets a password or an address, since whoever can do that can sign in as anyone, and
 // read what's private to them. People choose their own passwords, by a link that's mailed to them.
-import calls
+import calls { Edit }
 import fields
 import settings
 import server/backend { After, Staff, Tx }
 import server/config
 import server/members
 import server/password_reset
+import ./access
 import ./account
 import ./account { UserName }
 import ./account_mail
@@ -41,6 +42,7 @@ pub data Person {
   is_invited: Bool,
   is_disabled: Bool,
   may_change: Bool,
+  may_correct_name: Bool,
 }
 
 pub Person is fields.Fields
@@ -53,8 +55,8 @@ export query list(staff: Staff) -> List<Person> {
     role: roles.with_rank(member.role),
     is_invited: member.invited,
     is_disabled: member.disabled,
-    may_change: member.role < staff.role
-      or (member.role == staff.role and staff.role >= Role.admin.rank() and member.id != staff.id),
+    may_change: access.may_change_role(staff, member),
+    may_correct_name: access.may_correct_name(staff, member),
   })
 }
 
@@ -94,6 +96,19 @@ export mutation withdraw(staff: Staff, edit _db: State, edit tx: Tx, id: Text) {
 export mutation set_role(staff: Staff, edit _db: State, edit tx: Tx, id: Text, role: Role) {
   check_may_give(staff, role)
   members.set_role(edit tx, id, role.rank(), members.as_staff(staff), database)
+}
+
+// Every row has people by their ids, so this shows on old records too.
+export mutation correct_name(
+  staff: Staff,
+  edit db: State,
+  edit tx: Tx,
+  id: Text,
+  change: Edit<UserName>,
+) -> UserName {
+  name = change.over(access.name_to_correct(db, staff, tx, id))
+  db.names.put(id, name)
+  name
 }
 
 // For someone who has left. They're signed out and can't sign in, and their rows stay.

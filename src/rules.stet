@@ -16,9 +16,16 @@ pub fn roles_are_given_from_above(everyone: Members, rank: Int) -> Bool {
   })
 }
 
-pub fn names_are_corrected_from_above(before: State, after: State, everyone: Members, user_id: Str, rank: Int) -> Bool {
+pub fn names_are_corrected_from_above(
+  before: State,
+  after: State,
+  everyone: Members,
+  user_id: Str,
+  rank: Int,
+) -> Bool {
   after.names.all_changes(before.names, (person_id, old_name, _) => {
-    is_above = everyone.get(person_id) is some(person) and (person.role < rank or rank >= Role.admin.rank())
+    is_above =
+      everyone.get(person_id) is some(person) and (person.role < rank or rank >= Role.admin.rank())
     old_name is none or (roles.is_senior(rank) and (person_id == user_id or is_above))
   })
 }

@@ -13,7 +13,7 @@ import ./account { address_of, mailed_code, signed_in }
 import ./crew { Actor, Crew, all_clear, stuck, words }
 import ./handbook
 import ./history
-import ./main { play }
+import ./main { play_on }
 import ./people { id_of }
 import ./reset
 import ./routines
@@ -35,7 +35,7 @@ fn returning(name: Str) -> TestClient {
 }
 
 fn with_earlier(title: Str, scene: fn(Crew)) {
-  play(files: [("data/state.1", gzip.decompress(journal))], () => {
+  play_on([("data/state.1", gzip.decompress(journal))], () => {
     admin = returning("admin")
     [sam, ann, bo, cy] = ["Sam", "Ann", "Bo", "Cy"].map(name => Actor {
       client: returning(name),

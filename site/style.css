@@ -38,7 +38,7 @@ main > form.password-form { max-width: 28rem }
 /* ## Steps */
 
 .needs { padding: 0.9rem 1.1rem; border-radius: var(--radius); background: var(--muted) }
-.needs p, .step-text, .caution span, .take-out { white-space: pre-line }
+.needs p, .step-text, .caution span { white-space: pre-line }
 .steps { margin: 0; padding: 0; list-style: none }
 .step { display: flex; gap: 1rem; margin: 0; padding-block: 1rem; break-inside: avoid }
 .step + .step { border-top: 1px solid var(--border) }
@@ -146,6 +146,7 @@ main > input[type=search] { width: 100%; max-width: 32rem; height: 2.75rem }
 .record { display: grid; gap: 2rem 3.5rem; align-items: start; grid-template-columns: minmax(0, 1fr) }
 .record aside { display: grid; gap: 1.75rem }
 .record aside h2 { margin-bottom: 0.4rem; font-size: 1.1rem }
+.take-out { max-width: none; white-space: pre-line }
 .trial-list .mark-strip { margin-top: 0.4rem }
 
 @media (min-width: 56rem) {

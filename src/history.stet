@@ -71,7 +71,7 @@ fn tried_version(db: State, user: User, id: Str, number: Int) -> TriedVersion {
   its_trials = progress.trials(db, id).filter(((_, trial)) => trial.version == number)
   outcome: Outcome = if access.published(db, id) is some((_, pass)) and pass.version == number {
     :in_handbook
-  } else if progress.has_passed(db, id, number) {
+  } else if its_trials.any(((_, trial)) => trial.is_pass()) {
     :passed_earlier
   } else if its_trials.any(((_, trial)) => trial.status is :confirmed) {
     :needed_help

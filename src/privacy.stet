@@ -1,5 +1,6 @@
-// Proves that no reply to a query, and no refusal, depends on words that its caller may not read.
-// Nothing calls this code. Each proof asks, swaps the words for any others, and asks again.
+// Proves that no reply to a query, and no refusal, depends on words that its caller may not read: a
+// draft, a version, a take-out or a send-back. Nothing calls this code. Each proof asks, swaps the
+// words for any others, and asks again.
 import server/backend { Now, User }
 import server/members { Members }
 import server/private_rows { Private }

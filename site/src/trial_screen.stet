@@ -103,7 +103,7 @@ view Outcome(report: Report) {
 }
 
 view SendBacks(send_backs: [SentBack]) {
-  <section class="send-backs">
+  <div class="send-backs">
     <h2>"Marks that were sent back"</h2>
     <ol>
       for position, sent_back in send_backs key position {
@@ -119,5 +119,5 @@ view SendBacks(send_backs: [SentBack]) {
         </li>
       }
     </ol>
-  </section>
+  </div>
 }

@@ -1,16 +1,14 @@
 # Notes
 
 ## Open questions
-- **What should happen when every apprentice has written or tried a routine?** A small crew can run out of testers. For now the routine waits for a new apprentice, and nobody can override that. The author and the seniors see how many testers are left. A senior can get round it by retiring the routine and assigning a new one of the same name, which everyone may test again.
-- **May someone try the same version twice?** The brief only bars those who tried an earlier one. For now they may not, since on a second go they'd be working from memory.
-- **May a version that needed help be tried by someone else, unchanged?** For now a senior may arrange that, and a clear trial then passes it. The first trial stays on the record.
-- **May someone test who already knows the steps?** The brief only bars authors and earlier testers. For now a former senior may, even one who watched an earlier trial. So may someone who has worked from the handbook's page, or who was replaced as author before there was a version.
-- **Who gets the credit for a routine that changes hands?** For now it's whoever handed in the version that passed, even if they only changed a word. Who reassigned or retired a routine isn't recorded, so its record names just the senior who first assigned it.
+- **Should a later version that repeats taken-out steps be barred too?** For now only the version itself is. An author can hand in the same steps under a new title, or change them and then change them back, and a senior may have that tested.
+- **Should there be a limit on send-backs?** For now there's none. A trial's sheet still opens with 1,000 of the largest size, and doesn't with 1,500. Each takes a senior and the tester.
+- **Does any routine already have over a thousand of the largest versions?** It keeps them all, so its record still wouldn't open, and that's where the page offers to retire it.
 
 ## Rules that always hold
 1. A version passes only when a confirmed trial marks every one of its steps clear. It then goes in the handbook, and nothing else does.
 2. Nobody tests a routine that they're an author of.
-3. Nobody who has begun a trial of a routine tests it again.
+3. Nobody who has begun a trial of a routine tests it again, whether in the same version or a later one.
 4. A version's wording never changes once it's handed in, and a trial stays attached to the version that it was arranged for.
 5. Only a routine's author hands in a version of it.
 6. Only the tester marks the steps, and only while their trial is under way.
@@ -34,10 +32,14 @@
 | A visitor | The sign-in form | Nothing. People join by invitation |
 | Crew | The handbook | Reads and prints it |
 | An apprentice | The handbook, their own routines with every version and trial, and their own trials | Writes, revises and tests |
-| A senior operator | Everything but other people's drafts | Assigns and retires routines, runs trials, and invites, disables and switches crew and apprentices |
+| A senior operator | Everything but other people's drafts | Assigns and retires routines, runs trials, and invites, renames, disables and switches crew and apprentices |
 | An admin | The same as a senior | The same, and makes seniors and admins |
 
 ## Other rules
+- When every apprentice has written or tried a routine, it waits for a new one, and nobody can override that. The author and the seniors see how many testers are left. A routine that's retired and assigned anew is a new routine, which everyone may test again.
+- Someone else may try, unchanged, a version that needed help, and a clear trial then passes it. The first trial stays on the record.
+- Former seniors and those who have read the handbook's page may test. The senior who picks the tester judges that.
+- Credit goes to whoever handed in the version that passed. Who reassigned or retired a routine isn't recorded, so its record names the senior who first assigned it.
 - While a trial is open, the author can keep drafting, but can't hand in, and the routine can't be retired.
 - A trial that's called off before it begins doesn't use up its tester. One that's set aside does.
 - A note on a step that needed help is optional.

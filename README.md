@@ -13,7 +13,9 @@ NOTES.md has the rules. The proofs take Stet's store and sign-in on trust, and a
 
 **Proved of every change,** including one that's added later:
 - A version enters the handbook only as a senior confirms a trial of it that marks every step clear, and confirming such a trial enters it. So an earlier trial can't put back what was taken out, and a pass never replaces a newer one.
-- A version has at least one step, takes the next number and never changes. A trial has one mark for each of its steps, and the marks aren't handed in with one missing.
+- No trial is arranged for a version that has passed, so none is for one that was taken out. Unless a later pass replaces it, a version only leaves the handbook with a take-out, or while its routine is retired. A take-out has a reason, names the senior and the time of that call, and never changes.
+- Whenever marks are sent back, they're saved as they were handed in, with the reason, and the senior and the time of that call. A send-back is saved at no other time, and never changes.
+- A version has at least one step, takes the next number, which is at most 50, and never changes. A trial has one mark for each of its steps, and the marks aren't handed in with one missing.
 - No trial is arranged for the routine's author, or for anyone who has been its author since it had a version. A trial that has begun is never removed or moved to another version, so its tester can't be given another of that routine. A closed trial never changes.
 - Someone is an apprentice, and not disabled, when they're given a routine, picked as a tester or begin a trial.
 - A routine has at most one open trial, which is of its latest version. A retired routine has none, and nobody writes or tests it.
@@ -21,21 +23,21 @@ NOTES.md has the rules. The proofs take Stet's store and sign-in on trust, and a
 - The senior and the time that are recorded for first assigning, arranging or closing are those of the call that did it. A senior's note changes only as a senior sends the trial back or sets it aside, and is then never blank.
 
 **Proved of particular calls:**
-- Arranging, beginning, marking, handing in marks and confirming are each accepted just when the rules allow, and so is a repeated Begin. That a senior or an apprentice is recognized as one there is only tested.
-- A mark is saved as the tester gave it. The words that are handed in, and the marks that are handed in or confirmed, are those that the caller saw. Confirming a trial that needed help leaves that routine's page of the handbook as it was.
+- Arranging, beginning, marking, handing in marks, confirming and taking out are each accepted just when the rules allow, and so is a repeated Begin. That a senior or an apprentice is recognized as one there is only tested.
+- A mark is saved as the tester gave it, and a take-out's reason as the senior did. The words that are handed in, and the marks that are handed in or confirmed, are those that the caller saw, with no send-back since. Confirming a trial that needed help leaves that routine's page of the handbook as it was.
 - The handbook lists just the routines that have a pass and aren't retired. Each shows the very words that passed, with their author, their tester and the senior who confirmed it. Looking up a person's name is only tested.
-- A trial's sheet opens just for its tester, the routine's author and the seniors. It has that trial's marks, and never another version's words.
+- A trial's sheet opens just for its tester, the routine's author and the seniors. It has that trial's marks, and never another version's words. The steps to name before confirming are just those that needed help in one of the sheet's send-backs and are now clear. That the sheet has every send-back, and that the question names those steps, is only tested.
 - A draft can be opened only for its writer. A version's steps can be opened only for a senior, the routine's author or a tester who has begun it, unless it's in the handbook, which a retired routine isn't.
-- For anyone else, changing those words makes no difference to the reply or the refusal of the nine queries in src/privacy.stet. For the other queries and for mutations that's only tested, and nothing covers how long a reply takes.
+- For anyone else, changing those words makes no difference to the reply or the refusal of the nine queries in src/privacy.stet. Nor does changing a take-out, except for the author and the seniors, or what a send-back says, except for them and its tester. Two of the nine, Today's tasks and the record, are proved of the function that they pass the saved data to. For the other queries and for mutations that's only tested, and nothing covers how long a reply takes.
 
-**Checked as the server runs:** on every change, that only an admin makes a senior or an admin, and that only a senior gives a role or sets someone else's name. At a start, it checks that rows which another release saved agree with one another, as src/invariants.stet says, and doesn't start if they don't.
+**Checked as the server runs:** on every change, that only an admin makes a senior or an admin, that only a senior gives a role or sets someone else's name, and that a name is only corrected by a senior, if it's their own or they may change its owner's role. At a start, it checks that rows which another release saved agree with one another, as src/invariants.stet says, and doesn't start if they don't.
 
-**Only tested:** that the other mutations accept a fair request, the rules on names and due dates, that a revision has to differ and each step has to say something, who sees notes and marks outside a trial's sheet, what the other queries return, and all that the page shows. The tests open the real page for several people, and include races, lost replies and crashes. They also compare the server with a plain model of one routine, while eight people make moves in random order, retire it, take it out of the handbook and change roles. That includes what's waiting for each of them. The gate tries each race in only a few orders, and `stet test --for 5m src/races.tests` tries more.
+**Only tested:** that the other mutations accept a fair request, where a take-out is shown, that the seniors hear when an author has left, that a corrected name shows everywhere, that the data of the release before take-outs had reasons still opens, the rules on names and due dates, that a revision has to differ and each step has to say something, who sees a trial's present notes and marks outside its sheet, what the other queries return, and all that the page shows. The tests open the real page for several people, and include races, lost replies and crashes. They also compare the server with a plain model of one routine, while eight people make moves in random order, retire it, take it out of the handbook, change roles, leave and come back. That includes what's waiting for each of them. The gate tries each race in only a few orders, and `stet test --for 5m src/races.tests` tries more.
 
 ## Reading the code
 - src/ is the server. Start with state.stet (the data), rules.stet (what every change has to keep), invariants.stet (how the rows agree) and access.stet (who may see and do what). privacy.stet is only a proof, and most other files export what the page calls.
 - site/src/ is the page, with a file for each screen. share/ has the types that both sides use.
-- The .tests files are the tests, src/crew.tests has the people in them, and src/model.tests is the plain model. `stet test --scripts` also opens the built app in Chromium.
+- The .tests files are the tests, src/crew.tests has the people in them, and src/model.tests is the plain model. src/earlier_data.tests starts on a journal that an earlier build saved. `stet test --scripts` also opens the built app in Chromium.
 - After changing a saved type, run `stet accept`. package.stet limits what the app can access.
 
 The page uses Stet's look, data tables, sortable list, diff view, dialogs, menus, tabs, toasts, avatars and icons. It leaves out the combobox, since a crew has few enough apprentices for a plain select, and tooltips, since it's mostly used by touch.

@@ -1,9 +1,7 @@
 # Notes
 
 ## Open questions
-- **Should a later version that repeats taken-out steps be barred too?** For now only the version itself is. An author can hand in the same steps under a new title, or change them and then change them back, and a senior may have that tested.
-- **Should there be a limit on send-backs?** For now there's none. A trial's sheet still opens with 1,000 of the largest size, and doesn't with 1,500. Each takes a senior and the tester.
-- **Does any routine already have over a thousand of the largest versions?** It keeps them all, so its record still wouldn't open, and that's where the page offers to retire it.
+None.
 
 ## Rules that always hold
 1. A version passes only when a confirmed trial marks every one of its steps clear. It then goes in the handbook, and nothing else does.
@@ -22,17 +20,23 @@
 14. Only someone who is an apprentice at the time can be assigned a routine, be picked as a tester or begin a trial.
 15. A routine has one open trial at a time, of its latest version.
 16. A retired routine is out of the handbook, and nobody writes or tests it, until a senior brings it back.
-17. A version that was taken out of the handbook never gets a new trial. A later one can be tested as usual.
+17. A version that was taken out of the handbook never gets a new trial. A later one can be tested as usual, even if it repeats those steps, which the senior who arranges its trial judges.
 18. A senior has to say why they take a version out. That reason, the senior and the time never change, and only the routine's author and the seniors see them.
-19. Every send-back is kept, with the marks and notes as they were handed in, the reason, the senior and the time. It never changes.
+19. Every send-back is kept, with the marks and notes as they were handed in, the reason, the senior and the time. It never changes, and there's no limit on how many there are.
 20. A routine gets no more than 50 versions. One that an earlier release left with more keeps them all.
+21. A flag and its warning stay on the exact step and version that the flagger read, which was in the handbook when it was flagged.
+22. Once saved, no flag, decision or lifting changes or disappears, and each names who really made it, and when.
+23. No flag, decision or lifting changes a version's words, or which version is in the handbook. Nor does it use up a tester, or cost anyone their pass.
+24. Only a senior who isn't one of a routine's authors, present or past, decides its flags or lifts its warnings. A flag is decided once, while it waits, and a warning is lifted once, while it stands.
+25. Only the flagger, the routine's author and the seniors see who flagged a step, the note, or why it was dismissed or lifted.
+26. A retired routine's flags rest. None is raised, decided or lifted, or is on a senior's card, until it's brought back.
 
 | Who | Sees | Does |
 |-|-|-|
 | A visitor | The sign-in form | Nothing. People join by invitation |
-| Crew | The handbook | Reads and prints it |
-| An apprentice | The handbook, their own routines with every version and trial, and their own trials | Writes, revises and tests |
-| A senior operator | Everything but other people's drafts | Assigns and retires routines, runs trials, and invites, renames, disables and switches crew and apprentices |
+| Crew | The handbook, and their own flags | Reads and prints it, and flags a step that's wrong |
+| An apprentice | The handbook, their own routines with every version, trial and flag, and their own trials and flags | Writes, revises, tests and flags |
+| A senior operator | Everything but other people's drafts | Assigns and retires routines, runs trials, raises and decides flags, and invites, renames, disables and switches crew and apprentices |
 | An admin | The same as a senior | The same, and makes seniors and admins |
 
 ## Other rules
@@ -60,3 +64,17 @@
 - A senior can correct their own name, and that of anyone whose role they may change, within an invitation's limits. It then shows everywhere, on old records too.
 - A due date is for the first version, ends at midnight in Alaska, and can't be set in the past. Being late blocks nothing.
 - Ticks on a page of the handbook only keep the reader's place, and aren't saved.
+
+### Flags
+- Anyone who is signed in can flag a step on its page of the handbook, and keeps their ticks. It's refused if the version that they were reading has left, or if their own earlier flag on that step is waiting or has a standing warning.
+- A flag's note, a warning, and the reason for a dismissal or a lifting are each required, and limited like a send-back's reason. There's no limit on how many flags there are.
+- While a flag waits, every reader sees that its step has been flagged, on paper too, but not how many times.
+- People see all their own flags on Today, newest first, with what became of each. That has the step's number and the senior's words, and never the step's words.
+- A senior dismisses a flag with a reason, or upholds it with a warning, on the routine's record. It may be their own flag. The record shows every flag under its version and step, with each decision and lifting, who and when.
+- A senior who may decide a routine's waiting flags has one card for it on Today, which counts them. If the routine needs something else of them too, the same card says both.
+- A warning stands at the top of its step for everyone, on paper too, with the senior and the date, and is set apart as not tested. The handbook's contents mark the procedures that have one.
+- While a warning stands on the latest version, the routine needs revising, and stays in the handbook. Lifting the last one makes it passed again, unless it was taken out. A later version that has been handed in carries on as usual.
+- While writing, the author sees each standing warning and its flag's note beside that step, even if it's moved, or above the steps if it's gone.
+- The question before confirming a trial that would pass shows the routine's standing warnings and waiting flags, even if their version was taken out. A senior is stopped once if a flag has been raised or decided since they were asked.
+- When a later version passes, the old one's warnings end for good, and its waiting flags lapse undecided. Neither moves to the new version.
+- A take-out lapses waiting flags too. Its warnings still stand for the author, until they're lifted or a later version passes.

@@ -34,8 +34,10 @@ fn returning(name: Str) -> TestClient {
   signed_in(name)
 }
 
-fn with_earlier(title: Str, scene: fn(Crew)) {
-  play_on([("data/state.1", gzip.decompress(journal))], () => {
+fn with_earlier(title: Str, scene: fn(Crew)) { with_journal(journal, title, scene) }
+
+fn with_journal(saved: [u8], title: Str, scene: fn(Crew)) {
+  play_on([("data/state.1", gzip.decompress(saved))], () => {
     admin = returning("admin")
     [sam, ann, bo, cy] = ["Sam", "Ann", "Bo", "Cy"].map(name => Actor {
       client: returning(name),
@@ -114,5 +116,31 @@ test "a routine that's over the limit on versions gets no more, and can be assig
     Crew { ..crew, id }.hand_in(["Wording 53"])
     Crew { ..crew, id }.run_trial(crew.bo, [:clear])
     expect crew.cy.send(Server.handbook.entries()).map(it => (it.id, it.version)) == [(id, 1)]
+  })
+}
+
+// ## Before flags
+// The built server of commit bf88282 saved this. Version 1 of each routine passed by Bo's trial:
+// - "In the handbook": Sam sent Bo's marks back once.
+// - "Taken out": Sam then took it out.
+
+const before_flags: [u8] = embed "../test/journal_before_flags.gz"
+
+test "data from before flags opens, with its pass, its take-out and its send-back" with test_tabs {
+  with_journal(before_flags, "In the handbook", crew => {
+    summaries = crew.sam.send(Server.routines.list())
+    expect summaries.map(it => "{it.title}: {it.stage.label}")
+      == ["In the handbook: Passed", "Taken out: Needs revising"]
+
+    tab = crew.ann.open_tab("/routines/{summaries[1].id}")
+    expect tab.texts(css(".take-out"))
+      == ["Sam took version 1 out of the handbook on Jan 9, 2027, 6:45 AM: A new pump"]
+    tab.visit("/trials/{crew.id}/{crew.bo.id}")
+    expect tab.texts(css(".send-backs li p")) == [
+      "Sam sent these marks back on Jan 9, 2027, 6:45 AM: Look again",
+      "Step 2 needed help: Which valve?",
+    ]
+    tab.visit("/handbook/{crew.id}")
+    expect tab.texts(css(".step-body")) == ["Open the vent", "Shut the red valve", "Read the gauge"]
   })
 }

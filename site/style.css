@@ -137,6 +137,12 @@ main > input[type=search] { width: 100%; max-width: 32rem; height: 2.75rem }
 .send-backs li { display: grid; gap: 0.6rem; margin: 0 }
 .send-backs p { max-width: none; margin: 0; white-space: pre-line }
 
+/* ## Flags */
+
+.flag-button { justify-self: start; min-height: 2.5rem; margin-inline-start: -0.6rem; color: var(--muted-foreground) }
+.flagged { display: flex; gap: 0.5rem; padding-top: 0.25rem; color: var(--stuck); font-size: 0.925rem }
+.flagged svg { flex: none; margin-top: 0.2rem }
+
 /* ## A routine's record */
 
 .next-move { display: flex; flex-wrap: wrap; align-items: center; gap: 0.75rem; margin-bottom: 1.75rem }

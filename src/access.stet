@@ -7,6 +7,7 @@ import server/private_rows
 import server/private_rows { Private }
 import ../share/wording { Wording }
 import ./apprentices
+import ./flags
 import ./roles { Role }
 import ./state { Pass, Routine, State, Trial, UserName }
 
@@ -155,6 +156,22 @@ fn is_impartial(db: State, person_id: Str, id: Str, tester_id: Str, trial: Trial
   person_id != tester_id
     and db.routines.get(id)?.has_author(person_id) != true
     and db.versions.get((id, trial.version))?.author_id() != person_id
+}
+
+// ## Flags
+
+// Returns why someone can't flag a step again, or none if they can.
+pub fn flag_refusal(db: State, id: Str, version: Int, index: Int, person_id: Str) -> Str? {
+  own = flags.on_version(db, id, version).filter(key => {
+    flag = flags.flag_at(db, key)
+    flag.flagger_id == person_id and flag.index == index
+  })
+
+  if own.any(key => flags.fate_of(db, key) is :waiting) {
+    return "You've already flagged this step, and that's waiting for a senior."
+  }
+
+  none
 }
 
 // ## Words

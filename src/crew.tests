@@ -7,6 +7,7 @@ import ../share/assignment { Details }
 import ../share/marks { Mark }
 import ../share/stage { Stage }
 import ../share/wording { Step, Wording }
+import ./flagging
 import ./main { play }
 import ./people { invited }
 import ./roles { Role }
@@ -98,4 +99,22 @@ pub fn Crew.run_trial(self, tester: Actor, marks: [Mark]) {
   @arrange(tester)
   @carry_out(tester, marks)
   @confirm(tester)
+}
+
+// ## Flags
+
+pub const valve_steps: [Str] = ["Open the vent", "Shut the red valve", "Read the gauge"]
+
+// Ann's version 1 is in the handbook, by Bo's trial. The scene also gets Kit, who is crew.
+pub fn with_page(scene: fn(Crew, Actor)) {
+  with_crew(crew => {
+    crew.hand_in(valve_steps)
+    crew.run_trial(crew.bo, [:clear, :clear, :clear])
+    scene(crew, hire("Kit", :crew))
+  })
+}
+
+// `step` counts from 1, as the page does.
+pub fn Crew.flag(self, flagger: Actor, step: Int, note: Str = "It's wrong", version: Int = 1) {
+  flagger.send(Server.flagging.raise(@id, version, step - 1, note))
 }

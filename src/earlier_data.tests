@@ -141,6 +141,10 @@ test "data from before flags opens, with its pass, its take-out and its send-bac
       "Step 2 needed help: Which valve?",
     ]
     tab.visit("/handbook/{crew.id}")
-    expect tab.texts(css(".step-body")) == ["Open the vent", "Shut the red valve", "Read the gauge"]
+    expect tab.texts(css(".step-text")) == ["Open the vent", "Shut the red valve", "Read the gauge"]
+    expect tab.count(css(".flagged")) == 0
+    crew.flag(crew.cy, 2)
+    tab.reload()
+    expect tab.texts(css(".step:has(.flagged) .step-number")) == ["2"]
   })
 }

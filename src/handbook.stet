@@ -5,6 +5,7 @@ import ../share/assignment { Area }
 import ../share/wording { Wording }
 import ./access
 import ./account { name_of }
+import ./flags
 import ./invariants { is_valid }
 import ./state { State }
 
@@ -18,6 +19,7 @@ pub data Entry {
   tester: Text,
   senior: Text,
   passed_at: Moment,
+  flagged_steps: List<Int>,
 }
 
 spec fn is_listed(db: State, id: Str) -> Bool {
@@ -90,5 +92,6 @@ fn find_entry(db: State, user: User, id: Str) -> Entry? {
     tester: name_of(db, pass.tester_id),
     senior: name_of(db, closing.senior_id),
     passed_at: closing.at,
+    flagged_steps: flags.flagged_steps(db, id, pass.version, version.step_count),
   }
 }

@@ -364,3 +364,35 @@ pub fn take_outs_are_true(
       and take_out.latest_version == before.versions.count_under(id)
   })
 }
+
+// ## Flags
+
+pub fn flags_are_fixed(before: State, after: State) -> Bool {
+  after.flags.all_old_rows(before.flags, _ => false)
+}
+
+fn is_published(db: State, id: Str, version: Int) -> Bool {
+  is_in_use(db, id) and db.handbook.get(id)?.version == version
+}
+
+pub fn flags_are_true(before: State, after: State, user_id: Str, now: Moment) -> Bool {
+  after.flags.all_changes(before.flags, ((id, version, number), _, new_flag) => {
+    flag = new_flag else return true
+    flagged = before.versions.get((id, version)) else return false
+    is_published(before, id, version)
+      and flag.index < flagged.step_count
+      and number == before.flags.count_under((id, version)) + 1
+      and flag.flagger_id == user_id
+      and flag.at == now
+  })
+}
+
+// Who may still test, and whose write-up has passed, are both worked out from these four tables.
+pub fn flags_change_nothing_else(before: State, after: State) -> Bool {
+  are_flags_same = after.flags.all_changes(before.flags, (_, _, _) => false)
+  is_rest_same = after.versions.all_changes(before.versions, (_, _, _) => false)
+    and after.handbook.all_changes(before.handbook, (_, _, _) => false)
+    and after.trials.all_changes(before.trials, (_, _, _) => false)
+    and after.routines.all_changes(before.routines, (_, _, _) => false)
+  are_flags_same or is_rest_same
+}

@@ -76,6 +76,12 @@ pub data Pass { version: Int, tester_id: Text }
 // Why a senior took a version out of the handbook. `latest_version` is the routine's at the time.
 pub data TakeOut { reason: Reason, senior_id: Text, at: Moment, latest_version: Int }
 
+// A flag's routine, its version, and its number from 1 among that version's flags.
+pub type FlagKey = (Text, Int, Int)
+
+// Someone's word that a step in the handbook is wrong. `index` is the step's, from 0.
+pub data Flag { index: Size, note: Reason, flagger_id: Text, at: Moment }
+
 pub type State {
   // By user id. Show these to others, and not email addresses.
   pub names: store.Table<Text, UserName> = store.Table(),
@@ -94,6 +100,7 @@ pub type State {
 
   // By routine and version. An earlier release took versions out without one.
   pub take_outs: store.Table<(Text, Int), TakeOut> = store.Table(),
+  pub flags: store.Table<FlagKey, Flag> = store.Table(),
 }
 
 pub State is store.Tables
@@ -128,6 +135,7 @@ pub State is saved_state.Stored {
       send_backs: _,
       handbook: _,
       take_outs: _,
+      flags: _,
     } = after
 
     only_own_name = names.all_changes(before.names, (member_id, _, _) => member_id == tx.user_id)
@@ -333,6 +341,21 @@ pub State is saved_state.Stored {
       rules.take_outs_are_true(before, after, tx.user_id, tx.role, tx.now),
     )
     proved require kept_true_take_outs
+
+    kept_flags = tx.keeps_rule("a flag never changes", rules.flags_are_fixed(before, after))
+    proved require kept_flags
+
+    kept_true_flags = tx.keeps_rule(
+      "a flag is on a step that's in the handbook, and names who raised it",
+      rules.flags_are_true(before, after, tx.user_id, tx.now),
+    )
+    proved require kept_true_flags
+
+    kept_apart = tx.keeps_rule(
+      "a flag changes no words, pass or trial",
+      rules.flags_change_nothing_else(before, after),
+    )
+    proved require kept_apart
 
     // A proof doesn't know that a change begins with no roles given, so this is only checked.
     tx.guard_rule(

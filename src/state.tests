@@ -463,3 +463,57 @@ test "nobody writes or tests a retired routine" {
   expect refusals.all(it => it.contains("retired routine"))
   expect broken_from(before, "ann", db => db.drafts.remove("r")) == ""
 }
+
+// ## Flags
+
+const kits_flag = Flag { index: 1, note: "It's blue", flagger_id: "kit", at: Moment.epoch() }
+
+// Version 1 is in the handbook, and Kit has flagged it.
+fn flagged_rows() -> State {
+  var db = usual_rows()
+  pass(edit db)
+  db.flags.put(("r", 1, 1), kits_flag)
+  db
+}
+
+fn retired(take db: State) -> State {
+  db.routines.put("r", Routine { ..routine_by("ann"), is_retired: true })
+  db
+}
+
+test "a flag is on a step that's in the handbook, and names whoever raised it, and when" {
+  expect broken_from(flagged_rows(), "kit", db => db.flags.put(("r", 1, 2), kits_flag)) == ""
+  (before, key, flag) = each(
+    (flagged_rows(), ("r", 1, 2), Flag { ..kits_flag, flagger_id: "bo" }),
+    (flagged_rows(), ("r", 1, 2), Flag { ..kits_flag, at: later }),
+    (flagged_rows(), ("r", 1, 2), Flag { ..kits_flag, index: 2 }),
+    (flagged_rows(), ("r", 1, 3), kits_flag),
+    (flagged_rows(), ("r", 2, 1), kits_flag),
+    (retired(flagged_rows()), ("r", 1, 2), kits_flag),
+  )
+  expect broken_from(before, "kit", db => db.flags.put(key, flag)).contains("who raised it")
+}
+
+test "a flag never changes" {
+  moved = Flag { ..kits_flag, index: 0 }
+  expect broken_from(flagged_rows(), "kit", db => db.flags.put(("r", 1, 1), moved))
+    .contains("never changes")
+  expect broken_from(flagged_rows(), "sam", db => db.flags.remove(("r", 1, 1)))
+    .contains("never changes")
+}
+
+test "a flag comes with no change to the handbook, a version, a trial or a routine" {
+  part = each(0..4)
+  user_id = if part == 1 { "ann" } else { "sam" }
+  broken = broken_from(flagged_rows(), user_id, db => {
+    db.flags.put(("r", 1, 2), Flag { ..kits_flag, flagger_id: user_id })
+    match part {
+      0 => take_out(edit db)
+      1 => db.versions.put(("r", 3), version_by("ann"))
+      2 => db.trials.put(("r", id_of("cy")), trial(:arranged, marks: blank, version: 2))
+      else => db.routines.put("new", routine_by(id_of("cy")))
+    }
+  })
+
+  expect broken == "a flag changes no words, pass or trial"
+}

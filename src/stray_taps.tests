@@ -37,7 +37,7 @@ test "a tester's note is still there to give again after a tap on Clear" {
   })
 }
 
-type SeniorsDialog = assign | details | reason | take_out | name
+type SeniorsDialog = assign | details | reason | take_out | name | flag
 
 test "what a senior types in any dialog outlasts a tap outside it, and Escape still cancels" {
   with_crew(crew => {
@@ -49,6 +49,7 @@ test "what a senior types in any dialog outlasts a tap outside it, and Escape st
       :details => ("/routines/{crew.id}", ["Manage", "Edit the details"], "Note to the author")
       :reason => ("/trials/{crew.id}/{crew.bo.id}", ["Set aside…"], "Why?")
       :name => ("/people", ["Change ann@example.com", "Correct the name"], "The right name")
+      :flag => ("/handbook/{crew.id}", ["Flag step 1"], "What's wrong with it?")
       :take_out => ("/routines/{crew.id}", ["Manage", "Take it out of the handbook"], "Why?")
     }
 

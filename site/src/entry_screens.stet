@@ -1,13 +1,20 @@
 // A procedure in the handbook, to work from, and all of them together, to print.
 import icons { Icon }
 import locale
+import widgets/toasts
+import ../../src/flagging
 import ../../src/handbook { Entry }
 import ./layout { Shell }
 import ./procedure { Needs, Procedure, StepWords }
+import ./reason_dialog { ReasonDialog }
+
+// The step that a reader chose to flag. It's kept, since another version may pass while they type.
+data Chosen { version: Int, index: Size, text: Text }
 
 view EntryScreen(id: Text) at "/handbook/{id}" in Shell {
   live entry = await Server.handbook.entry(id)
   var opened_version = @entry.version
+  var flagging: Chosen? = none
 
   <title>{@entry.title}</title>
   <article class="reading stack">
@@ -18,12 +25,26 @@ view EntryScreen(id: Text) at "/handbook/{id}" in Shell {
       </p>
     }
     <EntryHeading entry={@entry}/>
-    <Checklist entry={@entry} key={@entry.version}/>
+    <Checklist entry={@entry} key={@entry.version} on.flag={@flagging = value}/>
   </article>
+  if @flagging is some(chosen) {
+    <ReasonDialog
+      question="Flag step {chosen.index + 1}?"
+      effect="It says “{chosen.text}”. Everyone will see that it's flagged. Only its author and the seniors will see your name and your note."
+      label="What's wrong with it?"
+      accept="Flag it"
+      on.close={@flagging = none}
+      on.give={
+        await Server.flagging.raise(id, chosen.version, chosen.index, value)
+        if @flagging == chosen { @flagging = none }
+        toasts.show("Your flag is saved.", kind: :success)
+      }
+    />
+  }
 }
 
 // The ticks only keep the reader's place, so they aren't saved.
-view Checklist(entry: Entry) {
+view Checklist(entry: Entry, on.flag: Chosen) {
   var is_done = List.filled(entry.wording.steps.size, false)
 
   <Needs needs={entry.wording.needs}/>
@@ -31,7 +52,17 @@ view Checklist(entry: Entry) {
     for index, step in entry.wording.steps {
       <li class="step" class.done={@is_done[index]}>
         <span class="step-number">"{index + 1}"</span>
-        <div class="step-body"><StepWords step={step}/></div>
+        <div class="step-body">
+          <StepAlerts entry={entry} index={index}/>
+          <StepWords step={step}/>
+          <button
+            class="ghost small flag-button screen-only"
+            aria-label="Flag step {index + 1}"
+            on.click={on.flag(Chosen { version: entry.version, index, text: step.text })}
+          >
+            <Icon name={icons.flag}/>"Flag"
+          </button>
+        </div>
         <input
           type="checkbox"
           aria-label="Step {index + 1} is done"
@@ -60,8 +91,20 @@ view PaperCopyScreen() at "/handbook/all" in Shell {
   for entry in @entries {
     <article class="reading stack paper-page">
       <EntryHeading entry={entry}/>
-      <Procedure wording={entry.wording}/>
+      <Procedure wording={entry.wording}>
+        view above(index) { <StepAlerts entry={entry} index={index}/> }
+      </Procedure>
     </article>
+  }
+}
+
+// Like a caution, these come before the step's words.
+view StepAlerts(entry: Entry, index: Int) {
+  if entry.flagged_steps.has(index) {
+    <p class="flagged">
+      <Icon name={icons.flag}/>
+      <span>"This step has been flagged. A senior has yet to decide."</span>
+    </p>
   }
 }
 

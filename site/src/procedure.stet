@@ -3,14 +3,14 @@
 import icons { Icon }
 import ../../share/wording { Step, Wording }
 
-// `below` draws what goes under a step, given the step's index.
-pub view Procedure(wording: Wording, below: view(Int)) {
+// `above` and `below` draw what goes over and under a step's words, given the step's index.
+pub view Procedure(wording: Wording, above: view(Int), below: view(Int)) {
   <Needs needs={wording.needs}/>
   <ol class="steps">
     for index, step in wording.steps {
       <li class="step">
         <span class="step-number">"{index + 1}"</span>
-        <div class="step-body"><StepWords step={step}/>below(index)</div>
+        <div class="step-body">above(index)<StepWords step={step}/>below(index)</div>
       </li>
     }
   </ol>

@@ -1,8 +1,15 @@
-// Asks a senior why, before they do something that's kept on the record.
+// Asks someone why, before they do something that's kept on the record.
 import widgets/dialog
 import ../../share/wording { Reason }
 
-pub view ReasonDialog(question: Str, effect: Str, accept: Str, on.give: Reason, on.close) {
+pub view ReasonDialog(
+  question: Str,
+  effect: Str,
+  accept: Str,
+  label: Str = "Why?",
+  on.give: Reason,
+  on.close,
+) {
   action give(reason: Reason) {
     skip if running
 
@@ -13,7 +20,7 @@ pub view ReasonDialog(question: Str, effect: Str, accept: Str, on.give: Reason, 
     <form on.submit={give(form)}>
       <h2>{question}</h2>
       <p>{effect}</p>
-      <label>"Why?" <textarea name="reason" required autofocus></textarea></label>
+      <label>{label} <textarea name="reason" required autofocus></textarea></label>
       <footer>
         <button type="button" on.click={on.close()}>"Cancel"</button>
         <button class="primary">{accept}</button>

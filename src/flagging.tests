@@ -1,0 +1,93 @@
+// Someone flags a step of the handbook.
+import calls { Seen }
+import test_tabs { BrowserTab, css }
+import server/scenarios { wait }
+import ./crew { Crew, all_clear, hire, two_steps, with_page }
+import ./handbook
+import ./managing
+
+with scenarios, test_tabs
+
+const flagged = "This step has been flagged. A senior has yet to decide."
+
+fn send_flag(tab: BrowserTab, note: Str) {
+  tab.type("What's wrong with it?", note)
+  tab.click("Flag it")
+}
+
+test "a reader flags a step with a note, once, and keeps their ticks" {
+  with_page((crew, kit) => {
+    tab = kit.open_tab("/handbook/{crew.id}")
+    tab.click("Step 1 is done")
+    tab.click("Flag step 2")
+    for note in [Text(" "), "x".repeat(501)] {
+      send_flag(tab, note)
+      expect tab.is_visible("Say why, in up to 500 characters.")
+      by_hand = `{"id":"` + crew.id + `","version":1,"index":1,"note":"` + note + `"}`
+      expect kit.client.post("/_calls/flagging/raise", by_hand).contains("Say why")
+    }
+
+    expect not tab.is_visible(flagged)
+    send_flag(tab, "The valve is blue now")
+    expect tab.count(css("dialog[open]")) == 0 and tab.is_checked("Step 1 is done")
+    expect tab.texts(css(".step-body"))
+      == ["Open the vent Flag", "{flagged} Shut the red valve Flag", "Read the gauge Flag"]
+
+    tab.click("Flag step 2")
+    send_flag(tab, "It's still blue")
+    expect tab.is_visible("You've already flagged this step, and that's waiting for a senior.")
+    expect crew.flag(kit, 4) fails e and e.message == "This version has no such step."
+    crew.flag(kit, 3, note: "🧊".repeat(500))
+  })
+}
+
+test "other readers see which steps are flagged, and are sent no note or name" {
+  with_page((crew, kit) => {
+    crew.flag(kit, 2, note: "The valve is blue now")
+    crew.flag(kit, 3, note: "It has no needle")
+    crew.flag(crew.cy, 2, note: "It was repainted")
+    di = hire("Di").open_tab("/")
+    for path in [Text("/handbook/{crew.id}"), "/handbook/all"] {
+      di.visit(path)
+      expect di.texts(css(".step:has(.flagged) .step-number")) == ["2", "3"]
+      expect di.count(css(".flagged")) == 2
+    }
+
+    received = di.received_text()
+    expect received.contains("Shut the red valve")
+    for secret in [Text("is blue"), "needle", "repainted", `"Kit"`, `"Cy"`, kit.id, crew.cy.id] {
+      expect (secret, received.contains(secret)) == (secret, false)
+    }
+
+    expect crew.stage() is :passed and crew.ann.open_tab("/").count(css(".tasks li")) == 0
+  })
+}
+
+test "a flag that was typed for one version is saved on neither once the next has passed" {
+  with_page((crew, kit) => {
+    tab = kit.open_tab("/handbook/{crew.id}")
+    tab.click("Flag step 1")
+    tab.type("What's wrong with it?", "The vent is gone")
+    crew.hand_in(two_steps)
+    crew.run_trial(crew.cy, all_clear)
+    wait(each(0s, 3s))  // The page has heard of it, or it hasn't yet.
+    tab.click("Flag it")
+    expect tab.has_text(css("dialog[open]"), "This page has changed")
+    expect tab.value("What's wrong with it?") == "The vent is gone"
+    expect kit.send(Server.handbook.entry(crew.id)).flagged_steps.is_empty()
+  })
+}
+
+test "only the version that's in the handbook can be flagged" {
+  with_page((crew, kit) => {
+    crew.hand_in(two_steps)
+    expect crew.flag(kit, 1, version: each(0, 2, 3)) fails e and e.message.contains("has changed")
+    crew.sam.send(
+      each(
+        Server.managing.set_retired(Seen.of(crew.summary()), true),
+        Server.managing.take_out_of_handbook(crew.id, 1, "A new pump"),
+      )
+    )
+    expect crew.flag(kit, 1) fails e and e.message.contains("has changed")
+  })
+}

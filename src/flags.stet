@@ -1,0 +1,30 @@
+// What has become of each flag. This is worked out from the rows, and never saved.
+import ../share/fate { Fate }
+import ./state { Flag, FlagKey, State }
+
+// Gives them oldest first.
+pub fn on_version(db: State, id: Str, version: Int) -> List<FlagKey> {
+  db.flags.keys_in(:under((id, version)))
+}
+
+pub fn flag_at(db: State, key: FlagKey) -> Flag {
+  db.flags.get(key) else panic("a flag is never removed")
+}
+
+pub fn fate_of(db: State, key: FlagKey) -> Fate {
+  (id, version, _) = key
+  if db.handbook.get(id)?.version != version { return :lapsed }
+  if db.routines.get(id)?.is_retired == true { :resting } else { :waiting }
+}
+
+pub fn with_fate(db: State, id: Str, version: Int, fate: Fate) -> List<FlagKey> {
+  on_version(db, id, version).filter(key => fate_of(db, key) == fate)
+}
+
+// ## What every reader sees
+
+// The indexes of the steps that have a waiting flag.
+pub fn flagged_steps(db: State, id: Str, version: Int, step_count: Size) -> List<Int> {
+  indexes = with_fate(db, id, version, :waiting).map(key => Int(flag_at(db, key).index))
+  List.filled_by(step_count, index => index).filter(index => indexes.has(index))
+}

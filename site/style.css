@@ -142,6 +142,10 @@ main > input[type=search] { width: 100%; max-width: 32rem; height: 2.75rem }
 .flag-button { justify-self: start; min-height: 2.5rem; margin-inline-start: -0.6rem; color: var(--muted-foreground) }
 .flagged { display: flex; gap: 0.5rem; padding-top: 0.25rem; color: var(--stuck); font-size: 0.925rem }
 .flagged svg { flex: none; margin-top: 0.2rem }
+.flag-story { display: grid; justify-items: start; gap: 0.35rem; padding-inline-start: 0.75rem; border-inline-start: 3px solid var(--border) }
+.flag-story p { max-width: none; margin: 0; font-size: 0.925rem; white-space: pre-line }
+.flag-list { display: grid; gap: 1.25rem; padding: 0; list-style: none }
+.flag-list li { display: grid; gap: 0.5rem; margin: 0 }
 
 /* ## A routine's record */
 

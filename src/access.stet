@@ -9,7 +9,7 @@ import ../share/wording { Wording }
 import ./apprentices
 import ./flags
 import ./roles { Role }
-import ./state { Pass, Routine, State, Trial, UserName }
+import ./state { FlagKey, Pass, Routine, State, Trial, UserName }
 
 // ## People
 
@@ -159,6 +159,10 @@ fn is_impartial(db: State, person_id: Str, id: Str, tester_id: Str, trial: Trial
 }
 
 // ## Flags
+
+pub fn own_flags(db: State, user: User) -> List<FlagKey> {
+  db.flags.all().keys().filter(key => flags.flag_at(db, key).flagger_id == user.id)
+}
 
 // Returns why someone can't flag a step again, or none if they can.
 pub fn flag_refusal(db: State, id: Str, version: Int, index: Int, person_id: Str) -> Str? {

@@ -4,6 +4,7 @@ import server/backend { Now, User }
 import server/members { Members }
 import ../share/stage { Stage }
 import ./access
+import ./flags { FlagReport }
 import ./progress
 import ./routines { Summary, summarize }
 import ./state { database, Routine, State }
@@ -66,6 +67,18 @@ export query own_trials(user: User, db: State) -> List<OwnTrial> {
   own = access.own_trials(db, user).map(((id, trial)) => OwnTrial {
     title: db.versions.get((id, trial.version))?.title else panic("a version is never removed"),
     report: Report(db, id, user.id, trial),
+  })
+
+  own.sorted_by(it => it.report.at).reversed()
+}
+
+pub data OwnFlag { title: Text, report: FlagReport }
+
+// The flags that the user has raised, newest first.
+export query own_flags(user: User, db: State) -> List<OwnFlag> {
+  own = access.own_flags(db, user).map(key => OwnFlag {
+    title: db.versions.get((key.0, key.1))?.title else panic("a version is never removed"),
+    report: FlagReport(db, key),
   })
 
   own.sorted_by(it => it.report.at).reversed()

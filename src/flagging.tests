@@ -2,9 +2,12 @@
 import calls { Seen }
 import test_tabs { BrowserTab, css }
 import server/scenarios { wait }
+import ../share/assignment { Details }
+import ./agenda
 import ./crew { Crew, all_clear, hire, two_steps, with_page }
 import ./handbook
 import ./managing
+import ./routines
 
 with scenarios, test_tabs
 
@@ -74,7 +77,7 @@ test "a flag that was typed for one version is saved on neither once the next ha
     tab.click("Flag it")
     expect tab.has_text(css("dialog[open]"), "This page has changed")
     expect tab.value("What's wrong with it?") == "The vent is gone"
-    expect kit.send(Server.handbook.entry(crew.id)).flagged_steps.is_empty()
+    expect kit.send(Server.agenda.own_flags()).is_empty()
   })
 }
 
@@ -89,5 +92,61 @@ test "only the version that's in the handbook can be flagged" {
       )
     )
     expect crew.flag(kit, 1) fails e and e.message.contains("has changed")
+  })
+}
+
+test "the record has each flag under its version and step" {
+  with_page((crew, kit) => {
+    crew.flag(kit, 2, note: "The valve is blue now")
+    crew.flag(kit, 3, note: "It has no needle")
+    wait(1h)
+    crew.flag(crew.cy, 2, note: "It was repainted")
+    crew.hand_in(two_steps)
+    ann = crew.ann.open_tab("/routines/{crew.id}")
+    expect ann.count(css(".flag-story")) == 0
+    ann.click("Version 1")
+    expect [1, 2, 3].map(step => ann.texts(css(".step:nth-child({step}) .flag-story"))) == [
+      [],
+      [
+        "Waiting Kit flagged it on Mar 1, 2027, 9:00 AM: The valve is blue now",
+        "Waiting Cy flagged it on Mar 1, 2027, 10:00 AM: It was repainted",
+      ],
+      ["Waiting Kit flagged it on Mar 1, 2027, 9:00 AM: It has no needle"],
+    ]
+  })
+}
+
+test "people see just their own flags on Today, newest first, with what became of each" {
+  with_page((crew, kit) => {
+    tab = kit.open_tab("/")
+    expect not tab.is_visible("Your flags")
+    drain = Crew {
+      ..crew,
+      id: crew.sam.send(Server.routines.assign(Details { title: "Drain" }, crew.ann.id)),
+    }
+
+    drain.hand_in(two_steps)
+    drain.run_trial(crew.bo, all_clear)
+    crew.flag(crew.cy, 1)
+    for (routine, step) in [(crew, 3), (drain, 1), (crew, 2)] {
+      routine.flag(kit, step)
+      wait(1m)
+    }
+
+    expect tab.texts(css(".own-flags strong")) == [
+      "Bleed the loop, step 2 of version 1",
+      "Drain, step 1 of version 1",
+      "Bleed the loop, step 3 of version 1",
+    ]
+    expect tab.texts(css(".own-flags .badge")) == ["Waiting", "Waiting", "Waiting"]
+
+    // Cy flagged version 1, and can still test version 2.
+    crew.hand_in(two_steps)
+    crew.run_trial(crew.cy, all_clear)
+    crew.sam.send(Server.managing.set_retired(Seen.of(drain.summary()), true))
+    tab.reload()
+    expect tab.texts(css(".own-flags .badge"))
+      == ["Lapsed undecided", "Resting while it's retired", "Lapsed undecided"]
+    expect kit.send(Server.handbook.entry(crew.id)).flagged_steps.is_empty()
   })
 }

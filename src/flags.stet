@@ -1,5 +1,6 @@
 // What has become of each flag. This is worked out from the rows, and never saved.
 import ../share/fate { Fate }
+import ./account { name_of }
 import ./state { Flag, FlagKey, State }
 
 // Gives them oldest first.
@@ -27,4 +28,33 @@ pub fn with_fate(db: State, id: Str, version: Int, fate: Fate) -> List<FlagKey> 
 pub fn flagged_steps(db: State, id: Str, version: Int, step_count: Size) -> List<Int> {
   indexes = with_fate(db, id, version, :waiting).map(key => Int(flag_at(db, key).index))
   List.filled_by(step_count, index => index).filter(index => indexes.has(index))
+}
+
+// ## What only the flagger, the routine's author and the seniors see
+
+// It has none of the step's words, since its flagger may no longer read those.
+pub data FlagReport {
+  id: Text,
+  version: Int,
+  number: Int,
+  index: Size,
+  note: Text,
+  flagger: Text,
+  at: Moment,
+  fate: Fate,
+}
+
+pub fn FlagReport.new(db: State, key: FlagKey) -> FlagReport {
+  (id, version, number) = key
+  flag = flag_at(db, key)
+  FlagReport {
+    id,
+    version,
+    number,
+    index: flag.index,
+    note: flag.note,
+    flagger: name_of(db, flag.flagger_id),
+    at: flag.at,
+    fate: fate_of(db, key),
+  }
 }

@@ -6,6 +6,7 @@ import ../share/wording { Wording }
 import ./access
 import ./account { name_of }
 import ./apprentices { Apprentice }
+import ./flags { FlagReport }
 import ./progress
 import ./routines { Summary }
 import ./state { database, State }
@@ -25,6 +26,7 @@ pub data TriedVersion {
   outcome: Outcome,
   take_out: Notice?,
   reports: List<Report>,
+  flags: List<FlagReport>,  // oldest first
 }
 
 pub data Record {
@@ -89,6 +91,7 @@ fn tried_version(db: State, user: User, id: Str, number: Int) -> TriedVersion {
     outcome,
     take_out: take_outs.notice(db, id, number),
     reports: its_trials.map(((tester_id, trial)) => Report(db, id, tester_id, trial)),
+    flags: flags.on_version(db, id, number).map(key => FlagReport(db, key)),
   }
 }
 

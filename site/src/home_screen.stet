@@ -1,10 +1,11 @@
 // The first screen says what's waiting for this person, and what's new in the handbook.
 import locale
 import ../../src/account
-import ../../src/agenda { OwnTrial }
+import ../../src/agenda { OwnFlag, OwnTrial }
 import ../../src/handbook
 import ../../src/routines { Summary }
 import ./badges { StageBadge }
+import ./flag_views { FlagStory }
 import ./handbook_screen { EntryCards }
 import ./layout { Shell }
 import ./mark_views { tally }
@@ -14,6 +15,7 @@ view HomeScreen() at "/" in Shell {
   live me = await Server.account.me()
   live tasks = await Server.agenda.tasks()
   live trials = await Server.agenda.own_trials()
+  live flags = await Server.agenda.own_flags()
   live summaries = await Server.routines.list()
   live entries = await Server.handbook.entries()
   live to_do = @trials.filter(it => it.report.card.status is :arranged | :under_way)
@@ -35,6 +37,7 @@ view HomeScreen() at "/" in Shell {
     <OwnRoutines summaries={@summaries}/>
   }
   if not @finished.is_empty() { <FinishedTrials trials={@finished}/> }
+  if not @flags.is_empty() { <OwnFlags flags={@flags}/> }
   <section>
     <h2>"New in the handbook"</h2>
     if @newest.is_empty() { <p class="empty">"No procedure has passed yet."</p> }
@@ -98,6 +101,21 @@ view FinishedTrials(trials: [OwnTrial]) {
             <small>"{tally(card.marks)} · {locale.moment_date(trial.report.at)}"</small>
           </div>
           <span class="badge">{card.status.label}</span>
+        </li>
+      }
+    </ul>
+  </section>
+}
+
+view OwnFlags(flags: [OwnFlag]) {
+  <section>
+    <h2>"Your flags"</h2>
+    <ul class="flag-list own-flags">
+      for own in flags key (own.report.id, own.report.version, own.report.number) {
+        flag = own.report
+        <li>
+          <strong>"{own.title}, step {flag.index + 1} of version {flag.version}"</strong>
+          <FlagStory flag={flag}/>
         </li>
       }
     </ul>

@@ -4,6 +4,7 @@ import locale
 import widgets/tabs
 import ../../src/history { TriedVersion }
 import ./changes { Changes }
+import ./flag_views { FlagStory }
 import ./mark_views { MarkNote }
 import ./procedure { Procedure }
 import ./take_out_note { TakeOutNote }
@@ -68,6 +69,7 @@ view MarkedSteps(version: TriedVersion) {
       for report in version.reports if report.card.status is :confirmed key report.card.tester_id {
         <MarkNote tester={report.tester} mark={report.card.marks[index]}/>
       }
+      for flag in version.flags if flag.index == index key flag.number { <FlagStory flag={flag}/> }
     }
   </Procedure>
 }

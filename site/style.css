@@ -142,6 +142,13 @@ main > input[type=search] { width: 100%; max-width: 32rem; height: 2.75rem }
 .flag-button { justify-self: start; min-height: 2.5rem; margin-inline-start: -0.6rem; color: var(--muted-foreground) }
 .flagged { display: flex; gap: 0.5rem; padding-top: 0.25rem; color: var(--stuck); font-size: 0.925rem }
 .flagged svg { flex: none; margin-top: 0.2rem }
+.step-warning { display: grid; gap: 0.2rem; padding: 0.6rem 0.75rem; border: 2px dashed; border-radius: var(--radius); background: var(--stuck-wash); color: var(--stuck) }
+.step-warning strong { display: flex; align-items: center; gap: 0.5rem }
+.step-warning p { max-width: none; margin: 0; color: var(--foreground); white-space: pre-line }
+.step-warning small { color: inherit }
+.entry-cards .badge { justify-self: start }
+.open-flags { margin-bottom: 1.75rem }
+.open-flags .flag-list { gap: 0.6rem; margin-top: 0.75rem }
 .flag-story { display: grid; justify-items: start; gap: 0.35rem; padding-inline-start: 0.75rem; border-inline-start: 3px solid var(--border) }
 .flag-story p { max-width: none; margin: 0; font-size: 0.925rem; white-space: pre-line }
 .flag-list { display: grid; gap: 1.25rem; padding: 0; list-style: none }

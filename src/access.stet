@@ -5,6 +5,7 @@ import server/backend { Staff, Tx, User }
 import server/members { Member }
 import server/private_rows
 import server/private_rows { Private }
+import ../share/fate { Fate }
 import ../share/wording { Wording }
 import ./apprentices
 import ./flags
@@ -175,7 +176,27 @@ pub fn flag_refusal(db: State, id: Str, version: Int, index: Int, person_id: Str
     return "You've already flagged this step, and that's waiting for a senior."
   }
 
+  if own.any(key => flags.fate_of(db, key) is :standing) {
+    return "You've already flagged this step, and its warning still stands."
+  }
+
   none
+}
+
+pub fn may_decide(user: User, routine: Routine) -> Bool {
+  may_arrange(user, routine) and not routine.is_retired
+}
+
+// Returns what has become of a flag that the senior may decide, or whose warning they may lift.
+pub fn flag_to_decide(db: State, senior: Staff, tx: Tx, key: FlagKey) -> Fate {
+  found = routine_to_manage(db, senior, key.0)
+  if found.has_author(tx.user_id) {
+    fail calls.forbidden("Another senior has to decide this, since you're one of its authors.")
+  }
+
+  if found.is_retired { fail calls.invalid("This routine has been retired.") }
+  if not db.flags.has(key) { fail calls.not_found("That flag doesn't exist.") }
+  flags.fate_of(db, key)
 }
 
 // ## Words

@@ -176,6 +176,7 @@ const only_for_seniors: List<Text> = [
   "/_calls/people/*",
   "/_calls/apprentices/*",
   "/_calls/routines/assign",
+  "/_calls/deciding/*",
   "/_calls/managing/*",
   "/_calls/supervising/*",
 ]

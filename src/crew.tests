@@ -4,9 +4,11 @@ import calls { Edit, ExportCall, Seen }
 import test_tabs { BrowserTab }
 import server/scenarios { TestClient }
 import ../share/assignment { Details }
+import ../share/fate { Verdict }
 import ../share/marks { Mark }
 import ../share/stage { Stage }
 import ../share/wording { Step, Wording }
+import ./deciding
 import ./flagging
 import ./main { play }
 import ./people { invited }
@@ -117,4 +119,9 @@ pub fn with_page(scene: fn(Crew, Actor)) {
 // `step` counts from 1, as the page does.
 pub fn Crew.flag(self, flagger: Actor, step: Int, note: Str = "It's wrong", version: Int = 1) {
   flagger.send(Server.flagging.raise(@id, version, step - 1, note))
+}
+
+// `number` counts the version's flags from 1.
+pub fn Crew.decide(self, number: Int, verdict: Verdict, text: Str = "Take care", version: Int = 1) {
+  @sam.send(Server.deciding.decide(@id, version, number, verdict, text))
 }

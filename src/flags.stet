@@ -1,6 +1,7 @@
 // What has become of each flag. This is worked out from the rows, and never saved.
 import ../share/fate { Fate }
 import ./account { name_of }
+import ./progress
 import ./state { Flag, FlagKey, State }
 
 // Gives them oldest first.
@@ -14,8 +15,14 @@ pub fn flag_at(db: State, key: FlagKey) -> Flag {
 
 pub fn fate_of(db: State, key: FlagKey) -> Fate {
   (id, version, _) = key
-  if db.handbook.get(id)?.version != version { return :lapsed }
-  if db.routines.get(id)?.is_retired == true { :resting } else { :waiting }
+  match db.decisions.get(key)?.verdict {
+    none if db.handbook.get(id)?.version != version => :lapsed
+    none if db.routines.get(id)?.is_retired == true => :resting
+    none => :waiting
+    some(:dismissed) => :dismissed
+    some(:upheld) if progress.has_later_pass(db, id, version) => :ended
+    some(:upheld) => :standing
+  }
 }
 
 pub fn with_fate(db: State, id: Str, version: Int, fate: Fate) -> List<FlagKey> {
@@ -30,7 +37,23 @@ pub fn flagged_steps(db: State, id: Str, version: Int, step_count: Size) -> List
   List.filled_by(step_count, index => index).filter(index => indexes.has(index))
 }
 
+pub data Warning { index: Size, words: Text, senior: Text, at: Moment }
+
+pub fn warnings(db: State, id: Str, version: Int) -> List<Warning> {
+  with_fate(db, id, version, :standing).map(key => {
+    decision = db.decisions.get(key) else panic("a warning comes from a decision")
+    Warning {
+      index: flag_at(db, key).index,
+      words: decision.words,
+      senior: name_of(db, decision.senior_id),
+      at: decision.at,
+    }
+  })
+}
+
 // ## What only the flagger, the routine's author and the seniors see
+
+pub data Remark { words: Text, senior: Text, at: Moment }
 
 // It has none of the step's words, since its flagger may no longer read those.
 pub data FlagReport {
@@ -42,6 +65,7 @@ pub data FlagReport {
   flagger: Text,
   at: Moment,
   fate: Fate,
+  decision: Remark?,
 }
 
 pub fn FlagReport.new(db: State, key: FlagKey) -> FlagReport {
@@ -56,5 +80,7 @@ pub fn FlagReport.new(db: State, key: FlagKey) -> FlagReport {
     flagger: name_of(db, flag.flagger_id),
     at: flag.at,
     fate: fate_of(db, key),
+    decision: db.decisions.get(key)
+      .map(it => Remark { words: it.words, senior: name_of(db, it.senior_id), at: it.at }),
   }
 }

@@ -5,7 +5,7 @@ import ../share/assignment { Area }
 import ../share/wording { Wording }
 import ./access
 import ./account { name_of }
-import ./flags
+import ./flags { Warning }
 import ./invariants { is_valid }
 import ./state { State }
 
@@ -20,6 +20,7 @@ pub data Entry {
   senior: Text,
   passed_at: Moment,
   flagged_steps: List<Int>,
+  warnings: List<Warning>,
 }
 
 spec fn is_listed(db: State, id: Str) -> Bool {
@@ -93,5 +94,6 @@ fn find_entry(db: State, user: User, id: Str) -> Entry? {
     senior: name_of(db, closing.senior_id),
     passed_at: closing.at,
     flagged_steps: flags.flagged_steps(db, id, pass.version, version.step_count),
+    warnings: flags.warnings(db, id, pass.version),
   }
 }

@@ -41,6 +41,7 @@ pub data Record {
   may_write: Bool,
   may_manage: Bool,
   may_arrange: Bool,
+  may_decide: Bool,
 }
 
 export query record(user: User, now: Now, id: Text) -> Record {
@@ -65,6 +66,7 @@ pub fn record_of(db: State, everyone: Members, user: User, now: Moment, id: Str)
     may_arrange: access.may_arrange(user, routine)
       and latest > 0
       and progress.obstacle_to_trial(db, id) is none,
+    may_decide: access.may_decide(user, routine),
   }
 }
 

@@ -40,6 +40,20 @@ pub fn has_passed(db: State, id: Str, number: Int) -> Bool {
   false
 }
 
+// This stays true once that later version has left the handbook too.
+pub fn has_later_pass(db: State, id: Str, number: Int) -> Bool {
+  claim result == any tester_id: Text {
+    db.trials.row((id, tester_id)) is some(trial) and trial.version > number and trial.is_pass()
+  }
+
+  for (key, trial) in db.trials.all().under(id).to_list() {
+    prove identical(db.trials.row((id, key.1)), some(trial))
+    if trial.version > number and trial.is_pass() { return true }
+  }
+
+  false
+}
+
 pub fn stage_of(db: State, id: Str) -> Stage {
   if db.routines.get(id)?.is_retired == true { return :retired }
   if open_trial(db, id) is some((_, trial)) {

@@ -387,9 +387,35 @@ pub fn flags_are_true(before: State, after: State, user_id: Str, now: Moment) ->
   })
 }
 
+pub fn decisions_are_fixed(before: State, after: State) -> Bool {
+  after.decisions.all_old_rows(before.decisions, _ => false)
+}
+
+fn may_judge(db: State, id: Str, user_id: Str, rank: Int) -> Bool {
+  roles.is_senior(rank) and db.routines.get(id)?.has_author(user_id) == false
+}
+
+pub fn decisions_are_true(
+  before: State,
+  after: State,
+  user_id: Str,
+  rank: Int,
+  now: Moment,
+) -> Bool {
+  after.decisions.all_changes(before.decisions, ((id, version, number), _, new_decision) => {
+    decision = new_decision else return true
+    before.flags.has((id, version, number))
+      and is_published(before, id, version)
+      and may_judge(before, id, user_id, rank)
+      and decision.senior_id == user_id
+      and decision.at == now
+  })
+}
+
 // Who may still test, and whose write-up has passed, are both worked out from these four tables.
 pub fn flags_change_nothing_else(before: State, after: State) -> Bool {
   are_flags_same = after.flags.all_changes(before.flags, (_, _, _) => false)
+    and after.decisions.all_changes(before.decisions, (_, _, _) => false)
   is_rest_same = after.versions.all_changes(before.versions, (_, _, _) => false)
     and after.handbook.all_changes(before.handbook, (_, _, _) => false)
     and after.trials.all_changes(before.trials, (_, _, _) => false)

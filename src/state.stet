@@ -5,6 +5,7 @@ import server/private_rows { Private }
 import server/saved_state
 import server/store
 import ../share/assignment { Details, Title }
+import ../share/fate { Verdict }
 import ../share/marks { Mark, Status, are_all_clear }
 import ../share/wording { Note, Reason, Wording }
 import ./invariants
@@ -82,6 +83,9 @@ pub type FlagKey = (Text, Int, Int)
 // Someone's word that a step in the handbook is wrong. `index` is the step's, from 0.
 pub data Flag { index: Size, note: Reason, flagger_id: Text, at: Moment }
 
+// `words` is the reason for a dismissal, or the warning for readers.
+pub data Decision { verdict: Verdict, words: Reason, senior_id: Text, at: Moment }
+
 pub type State {
   // By user id. Show these to others, and not email addresses.
   pub names: store.Table<Text, UserName> = store.Table(),
@@ -101,6 +105,7 @@ pub type State {
   // By routine and version. An earlier release took versions out without one.
   pub take_outs: store.Table<(Text, Int), TakeOut> = store.Table(),
   pub flags: store.Table<FlagKey, Flag> = store.Table(),
+  pub decisions: store.Table<FlagKey, Decision> = store.Table(),
 }
 
 pub State is store.Tables
@@ -136,6 +141,7 @@ pub State is saved_state.Stored {
       handbook: _,
       take_outs: _,
       flags: _,
+      decisions: _,
     } = after
 
     only_own_name = names.all_changes(before.names, (member_id, _, _) => member_id == tx.user_id)
@@ -350,6 +356,16 @@ pub State is saved_state.Stored {
       rules.flags_are_true(before, after, tx.user_id, tx.now),
     )
     proved require kept_true_flags
+
+    kept_decisions =
+      tx.keeps_rule("a decision never changes", rules.decisions_are_fixed(before, after))
+    proved require kept_decisions
+
+    kept_true_decisions = tx.keeps_rule(
+      "a decision is on a waiting flag, and names the impartial senior who made it",
+      rules.decisions_are_true(before, after, tx.user_id, tx.role, tx.now),
+    )
+    proved require kept_true_decisions
 
     kept_apart = tx.keeps_rule(
       "a flag changes no words, pass or trial",

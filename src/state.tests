@@ -517,3 +517,52 @@ test "a flag comes with no change to the handbook, a version, a trial or a routi
 
   expect broken == "a flag changes no words, pass or trial"
 }
+
+const sams_decision = Decision {
+  verdict: :upheld,
+  words: "It's blue",
+  senior_id: "sam",
+  at: Moment.epoch(),
+}
+
+fn taken_out(take db: State) -> State {
+  db.handbook.remove("r")
+  db
+}
+
+test "a decision is on a waiting flag, and names the senior who made it, who isn't an author" {
+  expect broken_from(flagged_rows(), "sam", db => db.decisions.put(("r", 1, 1), sams_decision))
+    == ""
+  (before, user_id, number, decision) = each(
+    (flagged_rows(), "sue promoted", 1, sams_decision),
+    (flagged_rows(), "sam", 1, Decision { ..sams_decision, at: later }),
+    (flagged_rows(), "bo", 1, Decision { ..sams_decision, senior_id: "bo" }),
+    (flagged_rows(), "ann promoted", 1, Decision { ..sams_decision, senior_id: "ann" }),
+    (flagged_rows(), "di promoted", 1, Decision { ..sams_decision, senior_id: "di" }),
+    (flagged_rows(), "sam", 2, sams_decision),
+    (retired(flagged_rows()), "sam", 1, sams_decision),
+    (taken_out(flagged_rows()), "sam", 1, sams_decision),
+  )
+  expect broken_from(before, user_id, db => db.decisions.put(("r", 1, number), decision))
+    .contains("on a waiting flag")
+}
+
+fn decided_rows(verdict: Verdict = :upheld) -> State {
+  var db = flagged_rows()
+  db.decisions.put(("r", 1, 1), Decision { ..sams_decision, verdict })
+  db
+}
+
+test "a decision never changes, and changes nothing else" {
+  expect broken_from(
+    decided_rows(verdict: :dismissed),
+    "sam",
+    db => db.decisions.put(("r", 1, 1), sams_decision),
+  ).contains("never changes")
+  expect broken_from(decided_rows(), "sam", db => db.decisions.remove(("r", 1, 1)))
+    .contains("never changes")
+  expect broken_from(flagged_rows(), "sam", db => {
+    db.decisions.put(("r", 1, 1), sams_decision)
+    take_out(edit db)
+  }).contains("changes no words")
+}

@@ -100,6 +100,13 @@ view PaperCopyScreen() at "/handbook/all" in Shell {
 
 // Like a caution, these come before the step's words.
 view StepAlerts(entry: Entry, index: Int) {
+  for position, warning in entry.warnings if warning.index == index key position {
+    <div class="step-warning">
+      <strong><Icon name={icons.octagon_alert}/>"Warning, not tested"</strong>
+      <p>{warning.words}</p>
+      <small>"Added by {warning.senior} on {locale.moment_date(warning.at)}"</small>
+    </div>
+  }
   if entry.flagged_steps.has(index) {
     <p class="flagged">
       <Icon name={icons.flag}/>

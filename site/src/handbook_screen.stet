@@ -67,6 +67,7 @@ pub view EntryCards(entries: [Entry]) {
       <li>
         <a class="card" href="/handbook/{entry.id}" aria-label={entry.title}>
           <strong>{entry.title}</strong>
+          if not entry.warnings.is_empty() { <span class="badge warning">"Has a warning"</span> }
           <small class="muted">
             "{entry.wording.steps.size.with_noun("step", "steps")} · {entry.author} · {locale.moment_date(entry.passed_at)}"
           </small>

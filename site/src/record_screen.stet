@@ -6,6 +6,7 @@ import ./layout { Shell }
 import ./manage_menu { ManageMenu }
 import ./mark_views { MarkStrip }
 import ./next_move { NextMove }
+import ./open_flags { OpenFlags }
 import ./version_tabs { VersionTabs }
 
 view RecordScreen(id: Text) at "/routines/{id}" in Shell {
@@ -26,6 +27,7 @@ view RecordScreen(id: Text) at "/routines/{id}" in Shell {
     if @record.may_manage { <ManageMenu record={@record}/> }
   </header>
   <NextMove record={@record} testers={@testers}/>
+  <OpenFlags record={@record}/>
   <div class="record">
     <div class="stack">
       if @record.versions.is_empty() {

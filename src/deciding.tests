@@ -1,0 +1,106 @@
+// A senior dismisses a flag, or upholds it with a warning.
+import calls { Edit, Seen }
+import test_tabs { BrowserTab, css }
+import server/scenarios { kill, start, wait }
+import ./account { signed_in }
+import ./crew { Crew, hire, two_steps, with_page }
+import ./handbook
+import ./managing
+import ./people
+
+with scenarios, test_tabs
+
+fn answer(tab: BrowserTab, field: Str, text: Str, button: Str) {
+  tab.type(field, text)
+  tab.click(button)
+}
+
+test "an upheld flag is decided once, and its warning is on the page, on paper and in the contents" {
+  with_page((crew, kit) => {
+    crew.flag(kit, 2, note: "The valve is blue now")
+    wait(24h)
+    (sam, admin) =
+      (crew.sam.open_tab("/routines/{crew.id}"), signed_in("admin").open_tab("/routines/{crew.id}"))
+    admin.click("Dismiss Kit's flag on step 2")
+    sam.click("Uphold Kit's flag on step 2")
+    for text in [Text(" "), "x".repeat(501)] {
+      answer(sam, "Warning for readers", text, "Uphold")
+      expect sam.is_visible("Say why, in up to 500 characters.")
+    }
+
+    answer(sam, "Warning for readers", "Shut the blue valve by the door", "Uphold")
+    expect sam.count(css("dialog[open]")) == 0
+    wait(each(0s, 3s))  // The admin's page has heard of it, or it hasn't yet.
+    answer(admin, "Why?", "It's still red", "Dismiss")
+    expect admin.is_visible("That flag has already been decided.")
+    expect crew.flag(kit, 2) fails e and e.message.contains("its warning still stands")
+
+    kill()
+    start([])
+    di = hire("Di").open_tab("/handbook")
+    expect di.texts(css(".entry-cards .badge")) == ["Has a warning"]
+    warned = "Warning, not tested Shut the blue valve by the door Added by Sam on Mar 2, 2027 Shut the red valve"
+    di.click("Bleed the loop")
+    expect di.texts(css(".step-body"))
+      == ["Open the vent Flag", "{warned} Flag", "Read the gauge Flag"]
+    di.visit("/handbook/all")
+    expect di.texts(css(".step-body")) == ["Open the vent", warned, "Read the gauge"]
+    expect not di.received_text().contains("is blue now")
+  })
+}
+
+test "a page that's printed has its warnings, and no buttons" {
+  set_time_limit(2m)
+  with_page((crew, kit) => {
+    crew.flag(kit, 1)
+    crew.decide(1, :upheld, text: "It sticks")
+    tab = kit.open_tab("/handbook/{crew.id}")
+    tab.set_printing(true)
+    expect tab.texts(css(".step-body"))[0]
+      == "Warning, not tested It sticks Added by Sam on Mar 1, 2027 Open the vent"
+  })
+}
+
+test "a dismissed flag leaves no sign for readers, and its flagger is told why, and can flag again" {
+  with_page((crew, kit) => {
+    before = kit.send(Server.handbook.entries())
+    crew.flag(crew.cy, 2, note: "It's blue")
+    sam = crew.sam.open_tab("/routines/{crew.id}")
+    sam.click("Dismiss Cy's flag on step 2")
+    answer(sam, "Why?", "That's the other loop", "Dismiss")
+    story = "Dismissed Cy flagged it on Mar 1, 2027, 9:00 AM: It's blue Sam dismissed it on Mar 1, 2027, 9:00 AM: That's the other loop"
+    expect crew.cy.open_tab("/").texts(css(".flag-story")) == [story]
+    expect sam.count(css(".open-flags")) == 0
+    expect kit.send(Server.handbook.entries()) == before
+
+    crew.flag(crew.cy, 2, note: "No, this one")
+    sam.reload()
+    expect sam.texts(css(".step:nth-child(2) .flag-story"))
+      == [story, "Waiting Cy flagged it on Mar 1, 2027, 9:00 AM: No, this one"]
+    crew.hand_in(two_steps)
+    crew.arrange(crew.cy)
+  })
+}
+
+test "any senior but its authors decides a routine's flags, even their own" {
+  with_page((crew, kit) => {
+    signed_in("admin").send(Server.people.set_role(crew.ann.id, :senior))
+    if each(false, true) {
+      crew.sam.send(Server.managing.reassign(Seen.of(crew.summary()), crew.cy.id))
+    }
+
+    crew.flag(kit, 2)
+    expect crew.ann.open_tab("/routines/{crew.id}").count(css(".open-flags")) == 0
+    for person in [crew.ann, crew.bo, kit] {
+      expect Crew { ..crew, sam: person }.decide(1, :dismissed) fails e and e.kind is :forbidden
+    }
+
+    expect crew.decide(2, :upheld) fails e and e.kind is :not_found
+    crew.flag(crew.sam, 1)
+    crew.decide(2, :upheld)
+
+    _ = crew.sam.send(Server.people.correct_name(kit.id, Edit.of("Kit", "Kitty")))
+    expect crew.sam.open_tab("/routines/{crew.id}").texts(css(".step:nth-child(2) .flag-story"))
+      == ["Waiting Kitty flagged it on Mar 1, 2027, 9:00 AM: It's wrong"]
+  })
+}

@@ -10,10 +10,11 @@ import ./routines { Summary, summarize }
 import ./state { database, Routine, State }
 import ./trials { Report }
 
-pub type Duty = confirm | supervise | arrange | reassign | revise | write | chase
+pub type Duty = confirm | supervise | arrange | decide | reassign | revise | write | chase
 
-// `trial` is the routine's open one.
-pub data Task { duty: Duty, summary: Summary, trial: Report? }
+// `trial` is the routine's open one. `flags` counts those that wait for this person to decide, and
+// the duty is only :decide if the routine needs nothing else of them.
+pub data Task { duty: Duty, summary: Summary, trial: Report?, flags: Int }
 
 export query tasks(user: User, now: Now) -> List<Task> {
   tasks_of(database.state(), database.members(), user, now)
@@ -36,8 +37,9 @@ fn task_for(
   routine: Routine,
 ) -> Task? {
   summary = summarize(db, now, id, routine)
+  to_decide = if access.may_decide(user, routine) { flags.waiting(db, id).size } else { 0 }
   if access.may_manage(user) and progress.is_stalled(summary.stage, everyone, routine) {
-    return Task { duty: :reassign, summary, trial: none }
+    return Task { duty: :reassign, summary, trial: none, flags: to_decide }
   }
 
   may_supervise = match progress.open_trial(db, id) {
@@ -46,8 +48,11 @@ fn task_for(
   }
 
   is_author = access.may_write(user, routine)
-  duty = try duty_of(summary.stage, is_author, may_supervise, summary.is_overdue)
-  Task { duty, summary, trial: trials.open_report(db, id) }
+  match duty_of(summary.stage, is_author, may_supervise, summary.is_overdue) {
+    some(duty) => Task { duty, summary, trial: trials.open_report(db, id), flags: to_decide }
+    none if to_decide > 0 => Task { duty: :decide, summary, trial: none, flags: to_decide }
+    none => none
+  }
 }
 
 table duty_of(stage: Stage, is_author: Bool, may_supervise: Bool, is_overdue: Bool) -> Duty? {

@@ -1,8 +1,9 @@
 // A senior dismisses a flag, or upholds it with a warning.
 import calls { Edit, Seen }
 import test_tabs { BrowserTab, css }
-import server/scenarios { kill, start, wait }
+import server/scenarios { TestClient, kill, start, wait }
 import ./account { signed_in }
+import ./apprentices
 import ./crew { Crew, hire, two_steps, with_page }
 import ./handbook
 import ./managing
@@ -102,5 +103,69 @@ test "any senior but its authors decides a routine's flags, even their own" {
     _ = crew.sam.send(Server.people.correct_name(kit.id, Edit.of("Kit", "Kitty")))
     expect crew.sam.open_tab("/routines/{crew.id}").texts(css(".step:nth-child(2) .flag-story"))
       == ["Waiting Kitty flagged it on Mar 1, 2027, 9:00 AM: It's wrong"]
+  })
+}
+
+// ## Today
+
+fn cards(person: TestClient) -> List<Text> {
+  tab = person.open_tab("/")
+  shown = tab.texts(css(".tasks li"))
+  tab.close()
+  shown
+}
+
+test "each senior who may decide has one card for a routine, which counts its waiting flags" {
+  with_page((crew, kit) => {
+    admin = signed_in("admin")
+    admin.send(Server.people.set_role(crew.ann.id, :senior))
+    for (flagger, step) in [(kit, 2), (kit, 3), (crew.cy, 2)] { crew.flag(flagger, step) }
+    for senior in [crew.sam.client, admin] {
+      expect cards(senior) == ["Bleed the loop 3 flags are waiting for a decision. See the flags"]
+    }
+
+    for other in [crew.ann, crew.bo, kit] { expect cards(other.client) == [] }
+    tab = crew.sam.open_tab("/")
+    tab.click("See the flags")
+    expect tab.texts(css(".open-flags strong")) == [
+      "Step 2 of version 1: “Shut the red valve”",
+      "Step 3 of version 1: “Read the gauge”",
+      "Step 2 of version 1: “Shut the red valve”",
+    ]
+
+    for number in 1..=2 { crew.decide(number, :dismissed) }
+    expect cards(admin) == ["Bleed the loop 1 flag is waiting for a decision. See the flags"]
+    crew.decide(3, :dismissed)
+    expect cards(admin) == [] and crew.stage() is :passed
+  })
+}
+
+test "a warning sends the latest version back to its author, and it stays in the handbook" {
+  with_page((crew, kit) => {
+    crew.flag(kit, 2)
+    crew.decide(1, :upheld)
+    expect cards(crew.ann.client) == ["Bleed the loop Version 1 has come back to you. Revise"]
+    expect cards(crew.sam.client) == [] and kit.send(Server.handbook.entry(crew.id)).version == 1
+    expect crew.arrange(crew.cy) fails e and e.message == "That version has already passed."
+    standings = crew.sam.send(Server.apprentices.standings())
+    expect standings[0].name == "Ann" and standings[0].passed.size == 1
+
+    crew.flag(kit, 3)
+    crew.sam.send(Server.people.set_disabled(crew.ann.id, true))
+    expect cards(crew.sam.client) == [
+      "Bleed the loop Ann has left, so it needs another author. 1 flag is waiting for a decision. See the flags Reassign",
+    ]
+  })
+}
+
+test "a later version that has been handed in carries on, and shares its card with the flags" {
+  with_page((crew, kit) => {
+    crew.hand_in(two_steps)
+    for step in [2, 3] { crew.flag(kit, step) }
+    crew.decide(1, :upheld)
+    expect crew.stage() is :needs_tester and cards(crew.ann.client) == []
+    expect cards(crew.sam.client) == [
+      "Bleed the loop Ann has handed in version 2. 1 flag is waiting for a decision. See the flags Pick a tester",
+    ]
   })
 }

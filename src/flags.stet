@@ -29,6 +29,11 @@ pub fn with_fate(db: State, id: Str, version: Int, fate: Fate) -> List<FlagKey> 
   on_version(db, id, version).filter(key => fate_of(db, key) == fate)
 }
 
+pub fn waiting(db: State, id: Str) -> List<FlagKey> {
+  pass = db.handbook.get(id) else return []
+  with_fate(db, id, pass.version, :waiting)
+}
+
 // ## What every reader sees
 
 // The indexes of the steps that have a waiting flag.

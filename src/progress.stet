@@ -1,7 +1,9 @@
-// How far a routine has got. This is worked out from its versions and trials, and never saved.
+// How far a routine has got. This is worked out from its versions, trials and flags, and never
+// saved.
 import time
 import server/members { Members }
 import ../share/stage { Stage }
+import ./flags
 import ./state { Routine, State, Trial }
 
 // This is 0 until a version has been handed in.
@@ -62,7 +64,10 @@ pub fn stage_of(db: State, id: Str) -> Stage {
 
   latest = latest_version(db, id)
   if latest == 0 { return :writing }
-  if db.handbook.get(id)?.version == latest { return :passed }
+  if db.handbook.get(id)?.version == latest {
+    return if flags.with_fate(db, id, latest, :standing).is_empty() { :passed } else { :revising }
+  }
+
   was_tried =
     trials(db, id).any(((_, trial)) => trial.version == latest and trial.status is :confirmed)
   if was_tried { :revising } else { :needs_tester }

@@ -7,6 +7,7 @@ table button_label(duty: Duty) -> Str {
   :confirm   => "Check the marks"
   :supervise => "Watch the trial"
   :arrange   => "Pick a tester"
+  :decide    => "See the flags"
   :reassign  => "Reassign"
   :revise    => "Revise"
   :write     => "Write"
@@ -19,11 +20,16 @@ fn explain(item: Task) -> Text {
     :confirm => "{tester} has handed in their marks."
     :supervise => "{tester} is testing {author}'s steps."
     :arrange => "{author} has handed in version {item.summary.latest_version}."
+    :decide => count_flags(item)
     :reassign => "{author} has left, so it needs another author."
     :revise => "Version {item.summary.latest_version} has come back to you."
     :write => "Write up what you were taught."
     :chase => "{author} hasn't handed it in."
   }
+}
+
+fn count_flags(item: Task) -> Text {
+  "{item.flags.with_noun("flag is", "flags are")} waiting for a decision."
 }
 
 pub view RoutineTask(item: Task) {
@@ -34,9 +40,18 @@ pub view RoutineTask(item: Task) {
     else => "/routines/{id}"
   }
 
+  has_flags_too = item.flags > 0 and item.duty is not :decide
+
   <li class="card">
-    <div><strong>{item.summary.title}</strong><p class="muted">{explain(item)}</p></div>
+    <div>
+      <strong>{item.summary.title}</strong>
+      <p class="muted">{explain(item)}</p>
+      if has_flags_too { <p class="muted">{count_flags(item)}</p> }
+    </div>
     <DueDate summary={item.summary}/>
+    if has_flags_too {
+      <a class="button" href="/routines/{id}">{button_label(:decide)}</a>
+    }
     <a class="button" href={link}>{button_label(item.duty)}<Icon name={icons.arrow_right}/></a>
   </li>
 }

@@ -8,5 +8,6 @@ pub table Fate | label: Str                   | tone: Literal {
   lapsed       | "Lapsed undecided"           | "neutral"
   dismissed    | "Dismissed"                  | "neutral"
   standing     | "Upheld"                     | "warning"
+  lifted       | "Warning lifted"             | "neutral"
   ended        | "Ended by a later version"   | "neutral"
 }

@@ -125,3 +125,7 @@ pub fn Crew.flag(self, flagger: Actor, step: Int, note: Str = "It's wrong", vers
 pub fn Crew.decide(self, number: Int, verdict: Verdict, text: Str = "Take care", version: Int = 1) {
   @sam.send(Server.deciding.decide(@id, version, number, verdict, text))
 }
+
+pub fn Crew.lift(self, number: Int, reason: Str = "It's been put back", version: Int = 1) {
+  @sam.send(Server.deciding.lift(@id, version, number, reason))
+}

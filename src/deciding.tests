@@ -1,10 +1,12 @@
-// A senior dismisses a flag, or upholds it with a warning.
+// A senior dismisses a flag, or upholds it with a warning, which they can later lift.
 import calls { Edit, Seen }
 import test_tabs { BrowserTab, css }
 import server/scenarios { TestClient, kill, start, wait }
+import ../share/fate { Fate }
 import ./account { signed_in }
+import ./agenda
 import ./apprentices
-import ./crew { Crew, hire, two_steps, with_page }
+import ./crew { Actor, Crew, all_clear, hire, two_steps, with_page }
 import ./handbook
 import ./managing
 import ./people
@@ -22,8 +24,8 @@ test "an upheld flag is decided once, and its warning is on the page, on paper a
     wait(24h)
     (sam, admin) =
       (crew.sam.open_tab("/routines/{crew.id}"), signed_in("admin").open_tab("/routines/{crew.id}"))
-    admin.click("Dismiss Kit's flag on step 2")
-    sam.click("Uphold Kit's flag on step 2")
+    admin.click("Dismiss the flag on step 2, flagged by Kit")
+    sam.click("Uphold the flag on step 2, flagged by Kit")
     for text in [Text(" "), "x".repeat(501)] {
       answer(sam, "Warning for readers", text, "Uphold")
       expect sam.is_visible("Say why, in up to 500 characters.")
@@ -67,7 +69,7 @@ test "a dismissed flag leaves no sign for readers, and its flagger is told why, 
     before = kit.send(Server.handbook.entries())
     crew.flag(crew.cy, 2, note: "It's blue")
     sam = crew.sam.open_tab("/routines/{crew.id}")
-    sam.click("Dismiss Cy's flag on step 2")
+    sam.click("Dismiss the flag on step 2, flagged by Cy")
     answer(sam, "Why?", "That's the other loop", "Dismiss")
     story = "Dismissed Cy flagged it on Mar 1, 2027, 9:00 AM: It's blue Sam dismissed it on Mar 1, 2027, 9:00 AM: That's the other loop"
     expect crew.cy.open_tab("/").texts(css(".flag-story")) == [story]
@@ -99,6 +101,9 @@ test "any senior but its authors decides a routine's flags, even their own" {
     expect crew.decide(2, :upheld) fails e and e.kind is :not_found
     crew.flag(crew.sam, 1)
     crew.decide(2, :upheld)
+    for person in [crew.ann, crew.bo, kit] {
+      expect Crew { ..crew, sam: person }.lift(2) fails e and e.kind is :forbidden
+    }
 
     _ = crew.sam.send(Server.people.correct_name(kit.id, Edit.of("Kit", "Kitty")))
     expect crew.sam.open_tab("/routines/{crew.id}").texts(css(".step:nth-child(2) .flag-story"))
@@ -167,5 +172,94 @@ test "a later version that has been handed in carries on, and shares its card wi
     expect cards(crew.sam.client) == [
       "Bleed the loop Ann has handed in version 2. 1 flag is waiting for a decision. See the flags Pick a tester",
     ]
+  })
+}
+
+// ## Lifting
+
+test "lifting the last warning makes the routine passed again, and the record keeps it all" {
+  with_page((crew, kit) => {
+    for number, step in [2, 3] {
+      crew.flag(kit, step, note: "Note {step}")
+      crew.decide(number + 1, :upheld, text: "Warning {step}")
+    }
+
+    crew.sam.send(Server.people.set_disabled(crew.ann.id, true))
+    wait(1h)
+    sam = crew.sam.open_tab("/routines/{crew.id}")
+    sam.click("Lift the warning on step 2, flagged by Kit")
+    answer(sam, "Why?", "The old valve is back", "Lift")
+    expect cards(crew.sam.client)
+      == ["Bleed the loop Ann has left, so it needs another author. Reassign"]
+    expect kit.send(Server.handbook.entry(crew.id)).warnings.map(it => it.words) == ["Warning 3"]
+    expect crew.lift(1) fails e and e.message == "That flag has no standing warning."
+
+    sam.click("Lift the warning on step 3, flagged by Kit")
+    answer(sam, "Why?", " ", "Lift")
+    expect sam.is_visible("Say why, in up to 500 characters.") and crew.stage() is :revising
+    answer(sam, "Why?", "It's been mended", "Lift")
+    expect crew.stage() is :passed and cards(crew.sam.client) == []
+    expect sam.texts(css(".flag-story p")) == [
+      "Kit flagged it on Mar 1, 2027, 9:00 AM: Note 2",
+      "Sam upheld it with a warning on Mar 1, 2027, 9:00 AM: Warning 2",
+      "Sam lifted the warning on Mar 1, 2027, 10:00 AM: The old valve is back",
+      "Kit flagged it on Mar 1, 2027, 9:00 AM: Note 3",
+      "Sam upheld it with a warning on Mar 1, 2027, 9:00 AM: Warning 3",
+      "Sam lifted the warning on Mar 1, 2027, 10:00 AM: It's been mended",
+    ]
+    tab = kit.open_tab("/handbook/{crew.id}")
+    expect tab.is_visible("Shut the red valve") and tab.count(css(".step-warning")) == 0
+    crew.flag(kit, 2)
+  })
+}
+
+fn fates(person: Actor) -> List<Fate> {
+  person.send(Server.agenda.own_flags()).map(it => it.report.fate)
+}
+
+test "a retired routine's flags rest, and a take-out lapses those that wait" {
+  with_page((crew, kit) => {
+    for step in [2, 3] { crew.flag(kit, step, note: "Note {step}") }
+    crew.decide(1, :upheld)
+    crew.sam.send(Server.managing.set_retired(Seen.of(crew.summary()), true))
+    expect cards(crew.sam.client) == [] and cards(crew.ann.client) == []
+    expect crew.sam.open_tab("/routines/{crew.id}").count(css(".open-flags")) == 0
+    expect crew.flag(kit, 1) fails e and e.message.contains("has left the handbook")
+    expect crew.decide(2, :upheld) fails e and e.message == "This routine has been retired."
+    expect crew.lift(1) fails e and e.message == "This routine has been retired."
+
+    crew.sam.send(Server.managing.set_retired(Seen.of(crew.summary()), false))
+    expect kit.send(Server.handbook.entry(crew.id)).warnings.size == 1
+    expect cards(crew.sam.client)
+      == ["Bleed the loop 1 flag is waiting for a decision. See the flags"]
+
+    crew.sam.send(Server.managing.take_out_of_handbook(crew.id, 1, "A new pump"))
+    expect crew.decide(2, :upheld) fails e and e.message.contains("has lapsed")
+    expect cards(crew.sam.client) == []
+    tab = kit.open_tab("/")
+    expect tab.texts(css(".flag-story")) == [
+      "Lapsed undecided Kit flagged it on Mar 1, 2027, 9:00 AM: Note 3",
+      "Upheld Kit flagged it on Mar 1, 2027, 9:00 AM: Note 2 Sam upheld it with a warning on Mar 1, 2027, 9:00 AM: Take care",
+    ]
+    for secret in ["the vent", "red valve", "the gauge", "new pump"] {
+      expect not tab.received_text().contains(secret)
+    }
+
+    sam = crew.sam.open_tab("/routines/{crew.id}")
+    sam.click("Lift the warning on step 2, flagged by Kit")
+    answer(sam, "Why?", "The old valve is back", "Lift")
+    expect fates(kit) == [:lapsed, :lifted] and crew.stage() is :revising
+  })
+}
+
+test "a warning that a later version ended stays ended once that's taken out" {
+  with_page((crew, kit) => {
+    crew.flag(kit, 2)
+    crew.decide(1, :upheld)
+    crew.hand_in(two_steps)
+    crew.run_trial(crew.cy, all_clear)
+    crew.sam.send(Server.managing.take_out_of_handbook(crew.id, 2, "A new pump"))
+    expect fates(kit) == [:ended]
+    expect crew.lift(1) fails e and e.message == "That flag has no standing warning."
   })
 }

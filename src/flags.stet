@@ -20,6 +20,7 @@ pub fn fate_of(db: State, key: FlagKey) -> Fate {
     none if db.routines.get(id)?.is_retired == true => :resting
     none => :waiting
     some(:dismissed) => :dismissed
+    some(:upheld) if db.liftings.has(key) => :lifted
     some(:upheld) if progress.has_later_pass(db, id, version) => :ended
     some(:upheld) => :standing
   }
@@ -60,6 +61,10 @@ pub fn warnings(db: State, id: Str, version: Int) -> List<Warning> {
 
 pub data Remark { words: Text, senior: Text, at: Moment }
 
+fn Remark.new(db: State, words: Str, senior_id: Str, at: Moment) -> Remark {
+  Remark { words, senior: name_of(db, senior_id), at }
+}
+
 // It has none of the step's words, since its flagger may no longer read those.
 pub data FlagReport {
   id: Text,
@@ -71,6 +76,7 @@ pub data FlagReport {
   at: Moment,
   fate: Fate,
   decision: Remark?,
+  lifting: Remark?,
 }
 
 pub fn FlagReport.new(db: State, key: FlagKey) -> FlagReport {
@@ -85,7 +91,7 @@ pub fn FlagReport.new(db: State, key: FlagKey) -> FlagReport {
     flagger: name_of(db, flag.flagger_id),
     at: flag.at,
     fate: fate_of(db, key),
-    decision: db.decisions.get(key)
-      .map(it => Remark { words: it.words, senior: name_of(db, it.senior_id), at: it.at }),
+    decision: db.decisions.get(key).map(it => Remark(db, it.words, it.senior_id, it.at)),
+    lifting: db.liftings.get(key).map(it => Remark(db, it.reason, it.senior_id, it.at)),
   }
 }

@@ -412,10 +412,33 @@ pub fn decisions_are_true(
   })
 }
 
+pub fn liftings_are_fixed(before: State, after: State) -> Bool {
+  after.liftings.all_old_rows(before.liftings, _ => false)
+}
+
+pub fn liftings_are_true(
+  before: State,
+  after: State,
+  user_id: Str,
+  rank: Int,
+  now: Moment,
+) -> Bool {
+  after.liftings.all_changes(before.liftings, ((id, version, number), _, new_lifting) => {
+    lifting = new_lifting else return true
+    before.decisions.get((id, version, number))?.verdict == :upheld
+      and not progress.has_later_pass(before, id, version)
+      and is_in_use(before, id)
+      and may_judge(before, id, user_id, rank)
+      and lifting.senior_id == user_id
+      and lifting.at == now
+  })
+}
+
 // Who may still test, and whose write-up has passed, are both worked out from these four tables.
 pub fn flags_change_nothing_else(before: State, after: State) -> Bool {
   are_flags_same = after.flags.all_changes(before.flags, (_, _, _) => false)
     and after.decisions.all_changes(before.decisions, (_, _, _) => false)
+    and after.liftings.all_changes(before.liftings, (_, _, _) => false)
   is_rest_same = after.versions.all_changes(before.versions, (_, _, _) => false)
     and after.handbook.all_changes(before.handbook, (_, _, _) => false)
     and after.trials.all_changes(before.trials, (_, _, _) => false)

@@ -86,6 +86,9 @@ pub data Flag { index: Size, note: Reason, flagger_id: Text, at: Moment }
 // `words` is the reason for a dismissal, or the warning for readers.
 pub data Decision { verdict: Verdict, words: Reason, senior_id: Text, at: Moment }
 
+// Why a senior took a warning down.
+pub data Lifting { reason: Reason, senior_id: Text, at: Moment }
+
 pub type State {
   // By user id. Show these to others, and not email addresses.
   pub names: store.Table<Text, UserName> = store.Table(),
@@ -106,6 +109,7 @@ pub type State {
   pub take_outs: store.Table<(Text, Int), TakeOut> = store.Table(),
   pub flags: store.Table<FlagKey, Flag> = store.Table(),
   pub decisions: store.Table<FlagKey, Decision> = store.Table(),
+  pub liftings: store.Table<FlagKey, Lifting> = store.Table(),
 }
 
 pub State is store.Tables
@@ -142,6 +146,7 @@ pub State is saved_state.Stored {
       take_outs: _,
       flags: _,
       decisions: _,
+      liftings: _,
     } = after
 
     only_own_name = names.all_changes(before.names, (member_id, _, _) => member_id == tx.user_id)
@@ -366,6 +371,16 @@ pub State is saved_state.Stored {
       rules.decisions_are_true(before, after, tx.user_id, tx.role, tx.now),
     )
     proved require kept_true_decisions
+
+    kept_liftings =
+      tx.keeps_rule("a lifting never changes", rules.liftings_are_fixed(before, after))
+    proved require kept_liftings
+
+    kept_true_liftings = tx.keeps_rule(
+      "a lifting is of a standing warning, and names the impartial senior who did it",
+      rules.liftings_are_true(before, after, tx.user_id, tx.role, tx.now),
+    )
+    proved require kept_true_liftings
 
     kept_apart = tx.keeps_rule(
       "a flag changes no words, pass or trial",

@@ -566,3 +566,41 @@ test "a decision never changes, and changes nothing else" {
     take_out(edit db)
   }).contains("changes no words")
 }
+
+const sams_lifting = Lifting { reason: "It's back", senior_id: "sam", at: Moment.epoch() }
+
+fn replaced(take db: State) -> State {
+  db.trials.put(("r", "cy"), trial(:confirmed, version: 2))
+  db
+}
+
+test "a lifting is of a standing warning, and names the senior who did it, who isn't an author" {
+  for before in [decided_rows(), taken_out(decided_rows())] {
+    expect broken_from(before, "sam", db => db.liftings.put(("r", 1, 1), sams_lifting)) == ""
+  }
+
+  (before, user_id, lifting) = each(
+    (decided_rows(), "sue promoted", sams_lifting),
+    (decided_rows(), "sam", Lifting { ..sams_lifting, at: later }),
+    (decided_rows(), "bo", Lifting { ..sams_lifting, senior_id: "bo" }),
+    (decided_rows(), "di promoted", Lifting { ..sams_lifting, senior_id: "di" }),
+    (flagged_rows(), "sam", sams_lifting),
+    (decided_rows(verdict: :dismissed), "sam", sams_lifting),
+    (retired(decided_rows()), "sam", sams_lifting),
+    (replaced(decided_rows()), "sam", sams_lifting),
+  )
+  expect broken_from(before, user_id, db => db.liftings.put(("r", 1, 1), lifting))
+    .contains("of a standing warning")
+}
+
+test "a lifting never changes, and changes nothing else" {
+  var before = decided_rows()
+  before.liftings.put(("r", 1, 1), Lifting { ..sams_lifting, reason: "Another" })
+  expect broken_from(before, "sam", db => db.liftings.put(("r", 1, 1), sams_lifting))
+    .contains("never changes")
+  expect broken_from(before, "sam", db => db.liftings.remove(("r", 1, 1))).contains("never changes")
+  expect broken_from(decided_rows(), "sam", db => {
+    db.liftings.put(("r", 1, 1), sams_lifting)
+    take_out(edit db)
+  }).contains("changes no words")
+}

@@ -12,6 +12,7 @@ pub view FlagStory(flag: FlagReport) {
         deed={if flag.fate is :dismissed { "dismissed it" } else { "upheld it with a warning" }}
       />
     }
+    if flag.lifting is some(lifting) { <RemarkLine remark={lifting} deed="lifted the warning"/> }
   </div>
 }
 

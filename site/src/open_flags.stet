@@ -1,17 +1,21 @@
 // The flags that a senior can act on, at the top of a routine's record.
+import ../../share/fate { Fate }
+import ../../share/wording { Reason }
 import ../../src/deciding
 import ../../src/flags { FlagReport }
 import ../../src/history { Record }
 import ./flag_views { FlagStory }
 import ./reason_dialog { ReasonDialog }
 
-table Answer | button: Str | question: Str       | label: Str            | effect: Str {
-  dismiss    | "Dismiss"   | "Dismiss this flag" | "Why?"                | "The flagger, the author and the seniors will see your reason."
-  uphold     | "Uphold"    | "Uphold this flag"  | "Warning for readers" | "Everyone will see your warning beside the step, with your name."
+table Answer | suits: Fate | button: Str | subject: Str | label: Str {
+  dismiss    | :waiting    | "Dismiss"   | "flag"       | "Why?"
+  uphold     | :waiting    | "Uphold"    | "flag"       | "Warning for readers"
+  lift       | :standing   | "Lift"      | "warning"    | "Why?"
 }
 
 pub view OpenFlags(record: Record) {
-  live flags = record.versions.flat_map(it => it.flags).filter(it => it.fate is :waiting)
+  live flags =
+    record.versions.flat_map(it => it.flags).filter(it => it.fate is :waiting | :standing)
 
   // This keeps the flag that the senior chose, since another may decide it while they type.
   var chosen: (FlagReport, Answer)? = none
@@ -26,9 +30,9 @@ pub view OpenFlags(record: Record) {
             <strong>"Step {flag.index + 1} of version {flag.version}: “{step.text}”"</strong>
             <FlagStory flag={flag}/>
             <div class="row">
-              for answer in Answer.all key answer {
+              for answer in Answer.all if answer.suits == flag.fate key answer {
                 <button
-                  aria-label="{answer.button} {flag.flagger}'s flag on step {flag.index + 1}"
+                  aria-label="{answer.button} the {answer.subject} on step {flag.index + 1}, flagged by {flag.flagger}"
                   on.click={@chosen = (flag, answer)}
                 >
                   "{answer.button}…"
@@ -42,20 +46,34 @@ pub view OpenFlags(record: Record) {
   }
   if @chosen is some((flag, answer)) {
     <ReasonDialog
-      question="{answer.question} on step {flag.index + 1}?"
-      effect="{flag.flagger} said “{flag.note}”. {answer.effect}"
+      question="{answer.button} this {answer.subject} on step {flag.index + 1}?"
+      effect={explain(flag, answer)}
       label={answer.label}
       accept={answer.button}
       on.close={@chosen = none}
       on.give={
-        match answer {
-          :dismiss =>
-            await Server.deciding.decide(flag.id, flag.version, flag.number, :dismissed, value)
-          :uphold =>
-            await Server.deciding.decide(flag.id, flag.version, flag.number, :upheld, value)
-        }
+        await send(flag, answer, value)
         if @chosen == (flag, answer) { @chosen = none }
       }
     />
+  }
+}
+
+fn explain(flag: FlagReport, answer: Answer) -> Text {
+  note = "{flag.flagger} said “{flag.note}”."
+  readers = "Only the flagger, the author and the seniors will see your reason."
+  match answer {
+    :dismiss => "{note} {readers}"
+    :uphold => "{note} Everyone will see your warning beside the step, with your name."
+    :lift => "It says “{flag.decision?.words else ""}”. {readers}"
+  }
+}
+
+fn send(flag: FlagReport, answer: Answer, words: Reason) {
+  (id, version, number) = (flag.id, flag.version, flag.number)
+  match answer {
+    :dismiss => await Server.deciding.decide(id, version, number, :dismissed, words)
+    :uphold => await Server.deciding.decide(id, version, number, :upheld, words)
+    :lift => await Server.deciding.lift(id, version, number, words)
   }
 }

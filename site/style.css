@@ -147,6 +147,8 @@ main > input[type=search] { width: 100%; max-width: 32rem; height: 2.75rem }
 .step-warning p { max-width: none; margin: 0; color: var(--foreground); white-space: pre-line }
 .step-warning small { color: inherit }
 .entry-cards .badge { justify-self: start }
+.gone-step { display: grid; gap: 0.5rem }
+.gone-step > p { max-width: none; margin: 0 }
 .open-flags { margin-bottom: 1.75rem }
 .open-flags .flag-list { gap: 0.6rem; margin-top: 0.75rem }
 .flag-story { display: grid; justify-items: start; gap: 0.35rem; padding-inline-start: 0.75rem; border-inline-start: 3px solid var(--border) }

@@ -1,5 +1,8 @@
 // What has become of each flag. This is worked out from the rows, and never saved.
+import server/backend { User }
 import ../share/fate { Fate }
+import ../share/wording { Step }
+import ./access
 import ./account { name_of }
 import ./progress
 import ./state { Flag, FlagKey, State }
@@ -33,6 +36,11 @@ pub fn with_fate(db: State, id: Str, version: Int, fate: Fate) -> List<FlagKey> 
 pub fn waiting(db: State, id: Str) -> List<FlagKey> {
   pass = db.handbook.get(id) else return []
   with_fate(db, id, pass.version, :waiting)
+}
+
+// These outlast a take-out, so their version may not be in the handbook.
+pub fn standing(db: State, id: Str) -> List<FlagKey> {
+  db.flags.keys_in(:under(id)).filter(key => fate_of(db, key) is :standing)
 }
 
 // ## What every reader sees
@@ -94,4 +102,15 @@ pub fn FlagReport.new(db: State, key: FlagKey) -> FlagReport {
     decision: db.decisions.get(key).map(it => Remark(db, it.words, it.senior_id, it.at)),
     lifting: db.liftings.get(key).map(it => Remark(db, it.reason, it.senior_id, it.at)),
   }
+}
+
+// A flag with its step, as that was worded for the flagger.
+pub data Concern { step: Step, flag: FlagReport }
+
+pub fn concerns(db: State, user: User, keys: [FlagKey]) -> List<Concern> {
+  keys.map(key => {
+    wording = access.wording(db, user, key.0, key.1) else panic("they may see the whole routine")
+    flag = FlagReport(db, key)
+    Concern { step: wording.steps[flag.index], flag }
+  })
 }

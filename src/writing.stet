@@ -6,6 +6,7 @@ import ../share/marks { Mark }
 import ../share/wording { Note, Step, Wording }
 import ./access
 import ./account { name_of }
+import ./flags { Concern }
 import ./progress
 import ./state { Routine, State, Version }
 import ./take_outs { Notice }
@@ -24,6 +25,7 @@ pub data Desk {
   wording: Wording,
   snags: List<Snag>,
   take_outs: List<Notice>,
+  warnings: List<Concern>,
 }
 
 export query desk(user: User, db: State, id: Text) -> Desk {
@@ -35,6 +37,7 @@ export query desk(user: User, db: State, id: Text) -> Desk {
     wording: current_draft(db, user, id),
     snags: latest_snags(db, user, id),
     take_outs: take_outs.unanswered(db, id),
+    warnings: flags.concerns(db, user, flags.standing(db, id)),
   }
 }
 

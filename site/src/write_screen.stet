@@ -6,7 +6,9 @@ import router
 import extra/sortable { Sortable }
 import widgets/toasts
 import ../../share/wording { Step, Wording, max_steps, step_id_limit }
+import ../../src/flags { Concern }
 import ../../src/writing { Snag }
+import ./flag_views { FlagStory }
 import ./layout { Shell }
 import ./mark_views { MarkNote }
 import ./take_out_note { TakeOutNote }
@@ -50,7 +52,7 @@ view WriteScreen(id: Text) at "/routines/{id}/write" in Shell {
         placeholder="Tools, keys, safety gear, and who to tell"
       ></textarea>
     </label>
-    <StepList wording={edit @draft} snags={@desk.snags}/>
+    <StepList wording={edit @draft} snags={@desk.snags} warnings={@desk.warnings}/>
     <drafts.Autosave name="steps"/>
     <footer>
       <button on.click={@wants_review = false}>"Save draft"</button>
@@ -78,7 +80,7 @@ fn with_removed(take ids: List<Int>, order: [Int]) -> List<Int> {
   ids
 }
 
-view StepList(edit wording: Draft<Wording>, snags: [Snag]) {
+view StepList(edit wording: Draft<Wording>, snags: [Snag], warnings: [Concern]) {
   // Every step's id as of the last removal, including those that had gone, for Undo.
   var order = List<Int>()
   live ids: List<Int> = @wording.steps.map(step => step.id.value() else 0)
@@ -107,6 +109,12 @@ view StepList(edit wording: Draft<Wording>, snags: [Snag]) {
     }
   }
 
+  for warning in warnings if not @ids.has(warning.step.id) key warning.flag.number {
+    <div class="gone-step">
+      <p>"This warning is on a step that's gone. It said: “{warning.step.text}”"</p>
+      <FlagStory flag={warning.flag}/>
+    </div>
+  }
   <Sortable
     class="step-editors"
     items={@slots}
@@ -121,6 +129,7 @@ view StepList(edit wording: Draft<Wording>, snags: [Snag]) {
         step={edit @wording.steps[slot.index]}
         slot={slot}
         snags={snags.filter(snag => snag.step.id == slot.id)}
+        warnings={warnings.filter(warning => warning.step.id == slot.id)}
         on.remove={remove_step(slot.index)}
       />
     }
@@ -130,7 +139,7 @@ view StepList(edit wording: Draft<Wording>, snags: [Snag]) {
   </button>
 }
 
-view StepFields(edit step: Draft<Step>, slot: Slot, snags: [Snag], on.remove) {
+view StepFields(edit step: Draft<Step>, slot: Slot, snags: [Snag], warnings: [Concern], on.remove) {
   live number = slot.index + 1
   var wants_caution = false
 
@@ -155,6 +164,10 @@ view StepFields(edit step: Draft<Step>, slot: Slot, snags: [Snag], on.remove) {
     }
     if snags.first() is some(snag) and snag.step.text != @step.text.text() {
       <small class="muted">"It said: “{snag.step.text}”"</small>
+    }
+    for warning in warnings key warning.flag.number { <FlagStory flag={warning.flag}/> }
+    if warnings.first() is some(warning) and warning.step.text != @step.text.text() {
+      <small class="muted">"When it was flagged, it said: “{warning.step.text}”"</small>
     }
     <div class="row step-tools">
       if not @wants_caution and @step.caution.text().is_empty() {

@@ -149,6 +149,7 @@ main > input[type=search] { width: 100%; max-width: 32rem; height: 2.75rem }
 .entry-cards .badge { justify-self: start }
 .gone-step { display: grid; gap: 0.5rem }
 .gone-step > p { max-width: none; margin: 0 }
+dialog.confirm p { white-space: pre-line; overflow-wrap: anywhere }
 .open-flags { margin-bottom: 1.75rem }
 .open-flags .flag-list { gap: 0.6rem; margin-top: 0.75rem }
 .flag-story { display: grid; justify-items: start; gap: 0.35rem; padding-inline-start: 0.75rem; border-inline-start: 3px solid var(--border) }

@@ -95,7 +95,10 @@ pub fn Crew.carry_out(self, tester: Actor, marks: [Mark]) {
   tester.send(Server.trials.hand_in(@card(tester)))
 }
 
-pub fn Crew.confirm(self, tester: Actor) { @sam.send(Server.supervising.confirm(@card(tester))) }
+pub fn Crew.confirm(self, tester: Actor) {
+  sheet = @sam.send(Server.trials.sheet(@id, tester.id))
+  @sam.send(Server.supervising.confirm(Seen.of(sheet.report.card), Seen.of(sheet.at_stake.tally)))
+}
 
 pub fn Crew.run_trial(self, tester: Actor, marks: [Mark]) {
   @arrange(tester)

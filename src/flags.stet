@@ -43,6 +43,9 @@ pub fn standing(db: State, id: Str) -> List<FlagKey> {
   db.flags.keys_in(:under(id)).filter(key => fate_of(db, key) is :standing)
 }
 
+// This goes up with each flag and each decision, so it tells whether there's one that's unseen.
+pub fn tally(db: State, id: Str) -> Int { db.flags.count_under(id) + db.decisions.count_under(id) }
+
 // ## What every reader sees
 
 // The indexes of the steps that have a waiting flag.

@@ -1,9 +1,11 @@
 // What a senior does about trials.
 import calls { Seen }
 import server/backend { Staff, Tx }
+import ../share/marks { are_all_clear }
 import ../share/wording { Reason }
 import ./access
 import ./apprentices
+import ./flags
 import ./invariants { is_valid }
 import ./progress
 import ./state { Closing, Pass, SendBack, State, Trial }
@@ -87,12 +89,27 @@ export mutation call_off(_: Staff, edit db: State, edit tx: Tx, seen: Seen<Score
 }
 
 // The senior vouches that the marks are what they saw. If all are clear, the version passes.
-export mutation confirm(_: Staff, edit db: State, edit tx: Tx, seen: Seen<Scorecard>) {
+// `seen_tally` is of the routine's flags, as they were shown in the question before this.
+export mutation confirm(
+  _: Staff,
+  edit db: State,
+  edit tx: Tx,
+  seen: Seen<Scorecard>,
+  seen_tally: Seen<Int> = Seen.of(0),
+) {
   spec card = seen.value
   spec had_a_part = (old tx).user_id == card.tester_id
     or is_an_author(old db, card.routine_id, (old tx).user_id)
     or (old db).versions.row((card.routine_id, card.version))?.author_id() == (old tx).user_id
-  claim succeeds == (card.is_current(old db) and card.status is :handed_in and not had_a_part)
+  spec missed_a_flag = are_all_clear(card.marks)
+    and seen_tally.value
+      != (old db).flags.count_in(:under(card.routine_id))
+        + (old db).decisions.count_in(:under(card.routine_id))
+  claim succeeds
+    == (card.is_current(old db)
+      and card.status is :handed_in
+      and not had_a_part
+      and not missed_a_flag)
   claim if succeeds { Scorecard { ..card, status: :confirmed }.is_current(db) }
 
   // A revision that needed help doesn't cost the crew the procedure that they have.
@@ -106,6 +123,10 @@ export mutation confirm(_: Staff, edit db: State, edit tx: Tx, seen: Seen<Scorec
   confirmed = Trial { ..trial, status: :confirmed, closing }
   (id, tester_id) = key_of(seen)
   if confirmed.is_pass() {
+    seen_tally.check_unchanged(
+      flags.tally(db, id),
+      message: "A flag has been raised or decided since you were asked. Confirm again to see it.",
+    )
     db.handbook.put(id, Pass { version: confirmed.version, tester_id })
   }
 

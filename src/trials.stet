@@ -1,11 +1,12 @@
 // A trial's sheet, and what the tester does with it. supervising.stet has the senior's side.
 import calls { Seen }
 import server/backend { Tx, User }
-import ../share/marks { Mark, Status }
+import ../share/marks { Mark, Status, are_all_clear }
 import ../share/wording { Wording }
 import ./access
 import ./account { name_of }
 import ./apprentices
+import ./flags { Concern }
 import ./progress
 import ./roles
 import ./send_backs { SentBack }
@@ -59,6 +60,14 @@ pub fn open_report(db: State, id: Str) -> Report? {
   Report(db, id, tester_id, trial)
 }
 
+// The warnings that a pass would end and the flags that it would lapse, with the routine's tally.
+pub data AtStake { concerns: List<Concern> = [], tally: Int = 0 }
+
+fn at_stake(db: State, user: User, id: Str) -> AtStake {
+  keys = flags.standing(db, id) + flags.waiting(db, id)
+  AtStake { concerns: flags.concerns(db, user, keys), tally: flags.tally(db, id) }
+}
+
 // `wording` is none for a tester who hasn't begun.
 pub data Sheet {
   title: Text,
@@ -67,6 +76,7 @@ pub data Sheet {
   report: Report,
   send_backs: List<SentBack>,  // oldest first
   turned_clear: List<Int>,
+  at_stake: AtStake,  // It's empty, except for a senior who could now pass this version.
   is_tester: Bool,
   may_supervise: Bool,
   may_see_record: Bool,
@@ -90,6 +100,8 @@ export query sheet(user: User, db: State, id: Text, tester_id: Text) -> Sheet {
   trial = access.trial(db, user, id, tester_id)
   version = db.versions.get((id, trial.version)) else panic("a trial's version is never removed")
   earlier = send_backs.of_trial(db, id, tester_id)
+  may_supervise = access.may_supervise(db, user, id, tester_id, trial)
+  may_pass = may_supervise and trial.status is :handed_in and are_all_clear(trial.marks)
   Sheet {
     title: version.title,
     author: name_of(db, version.author_id()),
@@ -97,8 +109,9 @@ export query sheet(user: User, db: State, id: Text, tester_id: Text) -> Sheet {
     report: Report(db, id, tester_id, trial),
     turned_clear: send_backs.turned_clear(earlier, trial.marks),
     send_backs: earlier,
+    at_stake: if may_pass { at_stake(db, user, id) } else { AtStake {} },
     is_tester: user.id == tester_id,
-    may_supervise: access.may_supervise(db, user, id, tester_id, trial),
+    may_supervise,
     may_see_record: access.may_see_record(db, user, id),
   }
 }

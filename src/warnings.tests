@@ -1,9 +1,14 @@
 // A version that has a warning is revised, and then replaced.
 import test_tabs { BrowserTab, css }
-import server/scenarios
+import server/scenarios { wait }
+import ../share/marks { Mark }
 import ../share/wording { Step, Wording }
-import ./crew { Actor, Crew, with_page }
+import ./agenda
+import ./crew { Actor, Crew, all_clear, stuck, two_steps, with_page }
+import ./handbook
 import ./managing
+import ./trials { AtStake }
+import ./writing
 
 with scenarios, test_tabs
 
@@ -61,5 +66,102 @@ test "a warning stands for the author through a take-out and a new version, unti
     crew.lift(1)
     ann.reload()
     expect ann.count(css(".flag-story")) == 0
+  })
+}
+
+// ## Replacing the page
+
+// Cy has handed in marks for the latest version, and Sam is asked whether to confirm them.
+fn ask_sam(crew: Crew, marks: [Mark]) -> BrowserTab {
+  crew.arrange(crew.cy)
+  crew.carry_out(crew.cy, marks)
+  sam = crew.sam.open_tab("/trials/{crew.id}/{crew.cy.id}")
+  sam.click("Confirm the trial")
+  sam
+}
+
+fn question(tab: BrowserTab) -> Text { tab.texts(css("dialog[open] p")).join(" ") }
+
+const will_pass = "This version will pass, and go in the handbook."
+
+const check_them =
+  "Check that it doesn't have the same mistakes as version 1, since these won't move to it."
+
+const sams_warning =
+  "Sam's warning on step 2, “Shut the red valve”: Shut the blue valve by the door"
+
+test "a senior is shown the warning before a revision passes, and it stays on the old version" {
+  with_page((crew, kit) => {
+    warn(crew, kit)
+    crew.hand_in(["Stop the pump", "Open the vent", "Shut the blue valve", "Read the gauge"])
+    sam = ask_sam(crew, List.filled(4, :clear))
+    expect question(sam) == "{will_pass} {check_them} {sams_warning}"
+    sam.click("Yes, confirm")
+    entry = kit.send(Server.handbook.entry(crew.id))
+    expect entry.version == 2 and entry.warnings.is_empty() and crew.stage() is :passed
+    expect crew.ann.send(Server.writing.desk(crew.id)).warnings.is_empty()
+
+    sam.visit("/routines/{crew.id}")
+    expect sam.count(css(".flag-story")) == 0
+    sam.click("Version 1")
+    expect sam.texts(css(".step:nth-child(2) .flag-story p")) == story
+    expect sam.texts(css(".flag-story .badge")) == ["Ended by a later version"]
+  })
+}
+
+test "they're shown the waiting flags too, which then lapse, and the tester isn't" {
+  with_page((crew, kit) => {
+    crew.hand_in(two_steps)
+    warn(crew, kit)
+    crew.flag(kit, 3, note: "It has no needle")
+    crew.flag(kit, 1, note: "A mistake")
+    crew.decide(3, :dismissed)
+    sam = ask_sam(crew, all_clear)
+    expect question(sam)
+      == "{will_pass} {check_them} {sams_warning} Kit's waiting flag on step 3, “Read the gauge”: It has no needle"
+    expect crew.cy.send(Server.trials.sheet(crew.id, crew.cy.id)).at_stake == AtStake {}
+
+    sam.click("Yes, confirm")
+    expect kit.send(Server.agenda.own_flags()).map(it => it.report.fate)
+      == [:dismissed, :lapsed, :ended]
+    expect crew.decide(2, :upheld) fails e and e.message.contains("has lapsed")
+    expect crew.decide(2, :upheld, version: 2) fails e and e.kind is :not_found
+    expect kit.send(Server.handbook.entry(crew.id)).flagged_steps.is_empty()
+  })
+}
+
+test "a trial that needed help leaves the flags as they are, and doesn't ask about them" {
+  with_page((crew, kit) => {
+    warn(crew, kit)
+    crew.hand_in(two_steps)
+    sam = ask_sam(crew, stuck)
+    expect question(sam) == "It will go back to its author to revise."
+    crew.flag(kit, 3)
+    sam.click("Yes, confirm")
+    entry = kit.send(Server.handbook.entry(crew.id))
+    expect crew.stage() is :revising and entry.warnings.size == 1 and entry.flagged_steps == [2]
+  })
+}
+
+test "a senior is stopped once if a flag is raised or upheld while they're being asked" {
+  with_page((crew, kit) => {
+    crew.hand_in(two_steps)
+    crew.flag(kit, 1)
+    sam = ask_sam(crew, all_clear)
+    if each(false, true) {
+      crew.decide(1, :upheld, text: "Unseen")
+    } else {
+      crew.flag(kit, 3, note: "Unseen")
+    }
+
+    wait(each(0s, 3s))  // The page has heard of it, or it hasn't yet.
+    sam.click("Yes, confirm")
+    expect crew.stage() is :to_confirm and sam.screen().contains("raised or decided")
+
+    wait(3s)
+    sam.click("Confirm the trial")
+    expect question(sam).contains("Unseen")
+    sam.click("Yes, confirm")
+    expect crew.stage() is :passed
   })
 }

@@ -4,8 +4,10 @@ import locale
 import router
 import widgets/dialog
 import ../../share/marks { are_all_clear }
+import ../../share/wording { as_read }
+import ../../src/flags { Concern }
 import ../../src/supervising
-import ../../src/trials { Scorecard }
+import ../../src/trials { AtStake, Scorecard }
 import ./reason_dialog { ReasonDialog }
 
 table Objection | label: Str  | effect: Str {
@@ -13,7 +15,7 @@ table Objection | label: Str  | effect: Str {
   set_aside     | "Set aside" | "The trial won't count, and this tester can't try the routine again."
 }
 
-pub view SeniorButtons(card: Scorecard, tester: Str, turned_clear: [Int]) {
+pub view SeniorButtons(card: Scorecard, tester: Str, turned_clear: [Int], at_stake: AtStake) {
   live decision = calls.deciding_on(card)
   var objection: Objection? = none
 
@@ -35,8 +37,15 @@ pub view SeniorButtons(card: Scorecard, tester: Str, turned_clear: [Int]) {
       <button
         class="primary"
         on.click={
-          if await ask_to_confirm(tester, are_all_clear(card.marks), turned_clear) {
-            await Server.supervising.confirm(@decision.seen)
+          // The question shows the flags as they are now, so only a later one has to stop them.
+          tally = calls.Seen.of(at_stake.tally)
+          if await ask_to_confirm(
+            tester,
+            are_all_clear(card.marks),
+            turned_clear,
+            at_stake.concerns,
+          ) {
+            await Server.supervising.confirm(@decision.seen, tally)
           }
         }
       >
@@ -62,7 +71,7 @@ pub view SeniorButtons(card: Scorecard, tester: Str, turned_clear: [Int]) {
   }
 }
 
-fn ask_to_confirm(tester: Str, will_pass: Bool, turned_clear: [Int]) -> Bool {
+fn ask_to_confirm(tester: Str, will_pass: Bool, turned_clear: [Int], concerns: [Concern]) -> Bool {
   effect = if will_pass {
     "This version will pass, and go in the handbook."
   } else {
@@ -78,7 +87,22 @@ fn ask_to_confirm(tester: Str, will_pass: Bool, turned_clear: [Int]) -> Bool {
 
   await dialog.confirm(
     "Did you watch {tester}, and do these marks match what you saw?",
-    detail: "{warning}{effect}",
+    detail: "{warning}{effect}{list_concerns(concerns)}",
     accept: "Yes, confirm",
   )
+}
+
+fn list_concerns(concerns: [Concern]) -> Text {
+  concern = concerns.first() else return ""
+  lines = concerns.map(it => as_read(describe(it))).join("\n\n")
+  " Check that it doesn't have the same mistakes as version {concern.flag.version}, since these won't move to it.\n\n{lines}"
+}
+
+fn describe(concern: Concern) -> Text {
+  flag = concern.flag
+  place = "step {flag.index + 1}, “{concern.step.text}”"
+  match flag.decision {
+    some(warning) => "{warning.senior}'s warning on {place}: {warning.words}"
+    none => "{flag.flagger}'s waiting flag on {place}: {flag.note}"
+  }
 }

@@ -51,6 +51,7 @@ view TrialScreen(id: Text, tester_id: Text) at "/trials/{id}/{tester_id}" in She
             card={@card}
             tester={@sheet.report.tester}
             turned_clear={@sheet.turned_clear}
+            at_stake={@sheet.at_stake}
           />
         }
       </div>

@@ -181,6 +181,7 @@ dialog.confirm p { white-space: pre-line; overflow-wrap: anywhere }
 .tasks:not(:has(li)) { display: none }
 .tasks li { display: flex; flex-wrap: wrap; align-items: center; gap: 0.6rem 1rem; margin: 0; padding-block: 0.9rem }
 .tasks li > div { flex: 1 1 16rem }
+.tasks p { margin: 0 }
 .own-routines li { flex-wrap: wrap }
 .own-routines li > div { flex: 1 1 14rem }
 .tasks strong { font: 700 1.15rem/1.3 var(--font-heading) }

@@ -3,16 +3,20 @@
 import calls { CallError, Edit, ExportCall, Seen }
 import random { Rng }
 import server/scenarios { kill, start }
+import ../share/fate { Fate, Verdict }
 import ../share/marks { Mark }
 import ../share/wording { Step, Wording }
 import ./account { signed_in }
 import ./agenda
 import ./apprentices
 import ./crew { Actor, Crew, hire, with_crew, words }
+import ./deciding
+import ./flagging
+import ./flags { FlagReport }
 import ./handbook
 import ./history
 import ./managing
-import ./model { Act, Attempt, Decision, Model, Move, Who, reason }
+import ./model { Act, Attempt, Decision, Model, Move, Raised, Who, reason }
 import ./people
 import ./roles { Role }
 import ./supervising
@@ -72,6 +76,11 @@ test "a few plans have every kind of move accepted and refused, and the rare tur
       }
 
       if model.is_stalled() { seen.add("stalled {model.stage().name}") }
+      for flag in model.flags { seen.add(flag.fate.name) }
+      if model.pass is none and not model.flags_that_are(:standing).is_empty() {
+        seen.add("warned while out")
+      }
+
       if earlier.is_retired and model.published() is not none { seen.add("brought back") }
       if move.act is :take_role(_) and model.open_trial()?.tester == move.by {
         seen.add("tester moved")
@@ -79,17 +88,20 @@ test "a few plans have every kind of move accepted and refused, and the rare tur
     }
   }
 
-  for kind in "save hand_in arrange begin mark finish reassign set_retired take_out".words().list()
+  for kind in "save hand_in arrange begin mark finish reassign set_retired take_out flag judge lift".words()
+        .list()
       + Decision.all.map(it => it.name) {
     expect (kind, seen.has("{kind} true"), seen.has("{kind} false")) == (kind, true, true)
   }
 
   for turn in [
     "replaced", "put back", "barred", "brought back", "tester moved", "stalled writing",
-    "stalled revising",
+    "stalled revising", "warned while out",
   ] {
     expect (turn, seen.has(turn)) == (turn, true)
   }
+
+  expect Fate.all.filter(fate => not seen.has(fate.name)) == []
 }
 
 table kind_of(act: Act) -> Str {
@@ -103,6 +115,9 @@ table kind_of(act: Act) -> Str {
   :reassign(_)         => "reassign"
   :set_retired(_)      => "set_retired"
   :take_out(_)         => "take_out"
+  :flag(_, _)          => "flag"
+  :judge(_, _, _)      => "judge"
+  :lift(_, _)          => "lift"
   else                 => "other"
 }
 
@@ -111,7 +126,16 @@ table kind_of(act: Act) -> Str {
 // Moves at random seldom get as far as a pass, so half are the routine's usual next one.
 fn plan(seed: u64) -> List<Move> {
   var rng = random.new(seed), model = Model {}, moves = List<Move>()
+
+  // Flags come between the other moves, and draw numbers of their own, so as to displace none.
+  var flag_rng = random.new(~seed)
   for _ in 0..120 {
+    if (model.pass is not none or not model.flags.is_empty()) and flag_rng.below(2) == 0 {
+      extra = flag_move(edit flag_rng, model)
+      model.apply(extra)
+      moves.push(extra)
+    }
+
     var move = if rng.below(2) == 0 {
       usual_move(edit rng, model)
     } else {
@@ -193,6 +217,26 @@ fn odd_move(edit rng: Rng, model: Model) -> Move {
   Move { by, act }
 }
 
+fn flag_move(edit rng: Rng, model: Model) -> Move {
+  anyone = pick(edit rng, Who.all)
+  if model.flags.is_empty() or rng.below(5) < 2 {
+    version =
+      pick(edit rng, [model.pass?.version else 1, model.pass?.version else 1, model.versions.size])
+    return Move {
+      by: pick(edit rng, [anyone, :gus]),
+      act: :flag(version, pick(edit rng, [0, 0, 1, 1, 2])),
+    }
+  }
+
+  flag = pick(edit rng, model.flags[max(0, model.flags.size - 3)..])
+  by = pick(edit rng, [anyone, :sam, pick(edit rng, Who.all.filter(who => model.is_senior(who)))])
+  if rng.below(3) == 0 { return Move { by, act: :lift(flag.version, flag.number) } }
+  Move {
+    by,
+    act: :judge(flag.version, flag.number, pick(edit rng, [Verdict.dismissed, :upheld, :upheld])),
+  }
+}
+
 // ## Making them
 
 // Any other kind of failure, such as a broken rule's, fails the test.
@@ -248,12 +292,17 @@ fn make_move(crew: Crew, actors: [Actor], model: Model, move: Move) fails CallEr
     :begin => actor.send(Server.trials.begin(id))
     :mark(index, mark) => actor.send(Server.trials.mark(id, index, mark))
     :finish => actor.send(Server.trials.hand_in(seen_card(id, actors, model, move.by)))
-    :decide(tester, decision) => actor.send(decide(seen_card(id, actors, model, tester), decision))
+    :decide(tester, decision) =>
+      actor.send(decide(seen_card(id, actors, model, tester), tally_of(model), decision))
     :reassign(author) =>
       actor.send(Server.managing.reassign(Seen.of(crew.summary()), actors[Int(author)].id))
     :set_retired(is_retired) =>
       actor.send(Server.managing.set_retired(Seen.of(crew.summary()), is_retired))
     :take_out(number) => actor.send(Server.managing.take_out_of_handbook(id, number, reason))
+    :flag(version, index) => actor.send(Server.flagging.raise(id, version, index, reason))
+    :judge(version, number, verdict) =>
+      actor.send(Server.deciding.decide(id, version, number, verdict, reason))
+    :lift(version, number) => actor.send(Server.deciding.lift(id, version, number, reason))
     :take_role(role) => signed_in("admin").send(Server.people.set_role(actor.id, role))
     :set_disabled(is_disabled) =>
       signed_in("admin").send(Server.people.set_disabled(actor.id, is_disabled))
@@ -269,9 +318,13 @@ fn seen_card(id: Str, actors: [Actor], model: Model, tester: Who) -> Seen<Scorec
     else Attempt { tester, version: 1, senior: :sam }))
 }
 
-fn decide(card: Seen<Scorecard>, decision: Decision) -> ExportCall<()> {
+fn tally_of(model: Model) -> Int {
+  model.flags.size + model.flags.count(it => it.judge is not none)
+}
+
+fn decide(card: Seen<Scorecard>, tally: Int, decision: Decision) -> ExportCall<()> {
   match decision {
-    :confirm => Server.supervising.confirm(card)
+    :confirm => Server.supervising.confirm(card, Seen.of(tally))
     :send_back => Server.supervising.send_back(card, reason)
     :set_aside => Server.supervising.set_aside(card, reason)
     :call_off => Server.supervising.call_off(card)
@@ -287,6 +340,14 @@ fn answer<T: Owned>(actor: Actor, call: ExportCall<T>) -> T? {
   }
 }
 
+fn check_flags(shown: [FlagReport], expected: [Raised]) {
+  expect shown.map(it => (it.version, it.number, it.index, it.fate, it.flagger))
+    == expected.map(it => (it.version, it.number, it.index, it.fate, Text(it.by.shown)))
+  expect shown.map(it => (it.decision?.senior, it.lifting?.senior)) == expected.map(
+    it => (it.judge.map(who => Text(who.shown)), it.lifter.map(who => Text(who.shown)))
+  )
+}
+
 fn check_view(id: Str, actors: [Actor], model: Model, who: Who) {
   actor = actors[Int(who)]
   if model.has_left(who) {
@@ -294,6 +355,7 @@ fn check_view(id: Str, actors: [Actor], model: Model, who: Who) {
     return
   }
 
+  (waiting, standing) = (model.flags_that_are(:waiting), model.flags_that_are(:standing))
   entries = actor.send(Server.handbook.entries())
   expect entries.size == Int(model.published() is not none)
   if model.published() is some(pass) {
@@ -301,15 +363,25 @@ fn check_view(id: Str, actors: [Actor], model: Model, who: Who) {
     expect entry.version == pass.version and entry.wording == wording_with(version.first_step)
     expect [entry.author, entry.tester, entry.senior]
       == [version.author, pass.tester, pass.senior].map(it => Text(it.shown))
+    expect entry.flagged_steps == [0, 1].filter(index => waiting.any(it => it.index == index))
+    expect entry.warnings.map(it => (it.index, some(it.senior)))
+      == standing.map(it => (it.index, it.judge.map(judge => Text(judge.shown))))
   }
 
-  expect actor.send(Server.agenda.tasks()).first()?.duty == model.duty_of(who)
+  tasks = actor.send(Server.agenda.tasks())
+  expect tasks.size <= 1 and tasks.first()?.duty == model.duty_of(who)
+  expect tasks.sum(it => it.flags) == model.flags_waiting_for(who)
+  check_flags(
+    actor.send(Server.agenda.own_flags()).map(it => it.report),
+    model.flags.filter(it => it.by == who).reversed(),
+  )
 
   desk = answer(actor, Server.writing.desk(id))
   expect desk?.wording == if model.may_write(who) { some(desk_of(model)) } else { none }
   if desk is some(shown) {
     expect shown.take_outs.map(it => it.number)
       == model.taken_out.filter(it => not it.is_answered).map(it => it.number)
+    check_flags(shown.warnings.map(it => it.flag), standing)
   }
 
   record = answer(actor, Server.history.record(id))
@@ -323,6 +395,8 @@ fn check_view(id: Str, actors: [Actor], model: Model, who: Who) {
     expect actor.send(Server.history.fresh_testers(id)).count == model.fresh_testers().size
     expect shown.versions.filter_map(it => it.take_out).map(it => (it.number, it.senior, it.reason))
       == model.taken_out.map(it => (it.number, Text(it.senior.shown), Text(reason)))
+    check_flags(shown.versions.flat_map(it => it.flags), model.flags)
+    expect shown.may_decide == model.may_judge(who)
     expect shown.is_stalled == model.is_stalled()
     expect shown.passed_version == model.pass?.version
     expect shown.versions.first_where(it => it.outcome is :in_handbook)?.number
@@ -349,5 +423,11 @@ fn check_view(id: Str, actors: [Actor], model: Model, who: Who) {
     expect shown.report.senior == trial.senior.shown and shown.report.senior_note == trial.note
     expect shown.send_backs.map(it => (it.senior, it.marks))
       == trial.sent_back.map(((senior, marks)) => (Text(senior.shown), marks))
+    may_pass = trial.marks == [:clear, :clear]
+      and model.allows(Move { by: who, act: :decide(trial.tester, :confirm) })
+    check_flags(
+      shown.at_stake.concerns.map(it => it.flag),
+      if may_pass { standing + waiting } else { [] },
+    )
   }
 }

@@ -1,5 +1,6 @@
 // One routine as NOTES.md describes it, with no server. any_order.tests compares the two. This is
 // written from the notes, so don't have it call the server's code.
+import ../share/fate { Fate, Verdict }
 import ../share/marks { Mark, Status }
 import ../share/stage { Stage }
 import ./agenda { Duty }
@@ -30,6 +31,9 @@ pub type Act =
   | reassign(author: Who)
   | set_retired(is_retired: Bool)
   | take_out(number: Int)
+  | flag(version: Int, index: Size)
+  | judge(version: Int, number: Int, verdict: Verdict)
+  | lift(version: Int, number: Int)
   | take_role(role: Role)            // The admin gives it to them.
   | set_disabled(is_disabled: Bool)  // The admin does that to them.
   | restart
@@ -51,6 +55,9 @@ pub data Attempt {
 // `is_answered` is set once a version has been handed in since.
 pub data Removal { number: Int, senior: Who, is_answered: Bool = false }
 
+// `fate` is changed by each move that bears on it, where the server works it out.
+pub data Raised { by: Who, version: Int, number: Int, index: Size, fate: Fate = :waiting, judge: Who? = none, lifter: Who? = none }
+
 pub data Model {
   roles: List<Role> = Who.all.map(who => if who is :sam { Role.senior } else { Role.apprentice }),
   disabled: List<Who> = [],
@@ -62,6 +69,7 @@ pub data Model {
   pass: Attempt? = none,
   taken_out: List<Removal> = [],
   is_retired: Bool = false,
+  flags: List<Raised> = [],  // oldest first
 }
 
 pub const reason = "Look again."
@@ -105,6 +113,20 @@ pub fn Model.on_desk(self) -> Text? {
   if @draft is some(text) { text } else { @versions.last()?.first_step }
 }
 
+pub fn Model.flags_that_are(self, fate: Fate) -> List<Raised> { @flags.filter(it => it.fate == fate) }
+
+fn Model.fate_of(self, version: Int, number: Int) -> Fate? {
+  @flags.first_where(it => it.version == version and it.number == number)?.fate
+}
+
+pub fn Model.may_judge(self, who: Who) -> Bool {
+  @is_senior(who) and not @has_author(who) and not @is_retired
+}
+
+pub fn Model.flags_waiting_for(self, who: Who) -> Int {
+  if @may_judge(who) { @flags_that_are(:waiting).size } else { 0 }
+}
+
 pub fn Model.stage(self) -> Stage {
   latest = @versions.size
   if @is_retired { return :retired }
@@ -113,6 +135,7 @@ pub fn Model.stage(self) -> Stage {
   }
 
   if latest == 0 { return :writing }
+  if @flags_that_are(:standing).any(it => it.version == latest) { return :revising }
   if @pass?.version == latest { return :passed }
   was_tried = @trials.any(it => it.version == latest and it.status is :confirmed)
   if was_tried { :revising } else { :needs_tester }
@@ -130,6 +153,7 @@ pub fn Model.duty_of(self, who: Who) -> Duty? {
     :needs_tester if may_supervise => :arrange
     :in_trial if may_supervise => :supervise
     :to_confirm if may_supervise => :confirm
+    _ if @flags_waiting_for(who) > 0 => :decide
     else => none
   }
 }
@@ -165,6 +189,11 @@ pub fn Model.allows(self, move: Move) -> Bool {
       and @open_trial()?.tester != author
     :set_retired(_) => @is_senior(by) and is_at_rest
     :take_out(number) => @is_senior(by) and @pass?.version == number
+    :flag(version, index) => @published()?.version == version
+      and index <= 1
+      and not @flags.any(it => (it.by, it.version, it.index) == (by, version, index) and it.fate is :waiting | :standing)
+    :judge(version, number, _) => @may_judge(by) and @fate_of(version, number) == :waiting
+    :lift(version, number) => @may_judge(by) and @fate_of(version, number) == :standing
     :take_role(_) | :set_disabled(_) | :restart => true
   }
 }
@@ -197,11 +226,24 @@ pub fn Model.apply(edit self, move: Move) {
       if not @versions.is_empty() { @past_authors.push(@author) }
       (@author, @draft) = (author, none)
     }
-    :set_retired(is_retired) => @is_retired = is_retired
+    :set_retired(is_retired) => {
+      @is_retired = is_retired
+      if is_retired { @turn_flags(:waiting, :resting) } else { @turn_flags(:resting, :waiting) }
+    }
     :take_out(number) => {
       @pass = none
       @taken_out.push(Removal { number, senior: by })
+      for fate in [Fate.waiting, :resting] { @turn_flags(fate, :lapsed) }
     }
+    :flag(version, index) => {
+      number = @flags.count(it => it.version == version) + 1
+      @flags.push(Raised { by, version, number, index })
+    }
+    :judge(version, number, verdict) => @change_flag(version, number, it => {
+      it.fate = if verdict is :upheld { :standing } else { :dismissed }
+      it.judge = by
+    })
+    :lift(version, number) => @change_flag(version, number, it => { (it.fate, it.lifter) = (:lifted, by) })
     :take_role(role) => @roles[Int(by)] = role
     :set_disabled(is_disabled) => {
       @disabled.retain(who => who != by)
@@ -223,7 +265,11 @@ fn Model.decide(edit self, senior: Who, tester: Who, decision: Decision) {
     })
     :confirm => {
       @change_trial(tester, it => { (it.status, it.senior) = (:confirmed, senior) })
-      if @trial_of(tester)?.marks == [:clear, :clear] { @pass = @trial_of(tester) }
+      if @trial_of(tester)?.marks == [:clear, :clear] {
+        @pass = @trial_of(tester)
+        @turn_flags(:waiting, :lapsed)
+        @turn_flags(:standing, :ended)
+      }
     }
   }
 }
@@ -231,5 +277,17 @@ fn Model.decide(edit self, senior: Who, tester: Who, decision: Decision) {
 fn Model.change_trial(edit self, tester: Who, change: fn(edit Attempt)) {
   for edit trial in @trials {
     if trial.tester == tester { change(edit trial) }
+  }
+}
+
+fn Model.change_flag(edit self, version: Int, number: Int, change: fn(edit Raised)) {
+  for edit flag in @flags {
+    if flag.version == version and flag.number == number { change(edit flag) }
+  }
+}
+
+fn Model.turn_flags(edit self, from: Fate, to: Fate) {
+  for edit flag in @flags {
+    if flag.fate == from { flag.fate = to }
   }
 }

@@ -4,7 +4,10 @@ import tasks
 import server/scenarios
 import ../share/stage { Stage }
 import ./account { signed_in }
-import ./crew { Actor, Crew, all_clear, hire, stuck, two_steps, with_crew, words }
+import ./agenda
+import ./crew { Actor, Crew, all_clear, hire, stuck, two_steps, with_crew, with_page, words }
+import ./deciding
+import ./flagging
 import ./handbook
 import ./history
 import ./managing
@@ -172,6 +175,72 @@ test "a confirmation and its pass are saved together, even if the server or its 
     expect crew.cy.send(Server.handbook.entries()).is_empty() != is_confirmed
     same_call.send(confirming)
     expect crew.stage() is :passed
+  })
+}
+
+// ## Flags
+
+test "people who flag a step at once each get one flag, even from two devices" {
+  with_page((crew, kit) => {
+    simulate(only: [], () => {
+      refusals = tasks.map(
+        [kit, crew.cy, kit],
+        it => it.refusal(Server.flagging.raise(crew.id, 1, 1, "It's blue")),
+      )
+      expect refusals.count(it => it == "") == 2
+      flags = crew.sam.send(Server.history.record(crew.id)).versions[0].flags
+      expect flags.map(it => it.flagger).sorted() == ["Cy", "Kit"]
+    })
+  })
+}
+
+test "of two seniors who decide a flag at once, the record has the one who did" {
+  with_page((crew, kit) => {
+    (seniors, names) = ([crew.sam, hire("Sue", :senior)], ["Sam", "Sue"])
+    crew.flag(kit, 2)
+    simulate(only: [], () => {
+      refusals = tasks.map_index(
+        2,
+        i => seniors[i].refusal(
+          Server.deciding.decide(crew.id, 1, 1, if i == 0 { :upheld } else { :dismissed }, names[i])
+        ),
+      )
+      expect refusals.sorted() == ["", "That flag has already been decided."]
+      name = names[refusals.find("") else panic("both were refused")]
+      flag = kit.send(Server.agenda.own_flags())[0].report
+      expect flag.decision?.senior == name and flag.decision?.words == name
+      expect flag.fate == if name == "Sam" { :standing } else { :dismissed }
+    })
+  })
+}
+
+test "a flag that's raised as the next version passes either stops that or is refused" {
+  with_page((crew, kit) => {
+    crew.hand_in(two_steps)
+    crew.arrange(crew.cy)
+    crew.carry_out(crew.cy, all_clear)
+    card = crew.card(crew.cy)
+    simulate(only: [], () => {
+      refusals = tasks.map_index(2, i => match i {
+        0 => kit.refusal(Server.flagging.raise(crew.id, 1, 1, "It's blue"))
+        else => crew.sam.refusal(Server.supervising.confirm(card, Seen.of(0)))
+      })
+
+      expect refusals.count(it => it == "") == 1
+      entry = kit.send(Server.handbook.entry(crew.id))
+      expect (entry.version, entry.flagged_steps)
+        == if refusals[0] == "" { (1, [1]) } else { (2, []) }
+    })
+  })
+}
+
+test "a flag that's sent again after the server or its disk fails is saved once" {
+  with_page((crew, kit) => {
+    raising = Server.flagging.raise(crew.id, 1, 1, "It's blue")
+    same_call = kit.client.with_header("idempotency-key", "flag")
+    _ = simulate(() => same_call.post_call(raising))
+    same_call.send(raising)
+    expect kit.send(Server.agenda.own_flags()).size == 1
   })
 }
 

@@ -5,7 +5,9 @@ import server/two_worlds
 import ../share/assignment { Details }
 import ../share/marks { Mark }
 import ./account { joined, signed_in }
-import ./crew { Crew, hire, stuck, two_steps, words }
+import ./crew { Actor, Crew, all_clear, hire, stuck, two_steps, words }
+import ./deciding
+import ./flagging
 import ./main { play }
 import ./people { invited }
 import ./routines
@@ -22,11 +24,12 @@ test "each route keeps users apart" with scenarios {
     :shared("/_calls/account/join"),
     :shared("/_calls/reset/*"),
     :shared("/_calls/handbook/*"),
+    :shared_input("/_calls/flagging/raise", "id"),   // Anyone may flag a page of the handbook.
     :shared_reply("/_calls/history/fresh_testers"),  // It counts the other apprentices.
   ])
 }
 
-// The test above lets a `:shared` route send anything. The next three each play a scene twice,
+// The test above lets a `:shared` route send anything. The next four each play a scene twice,
 // changing only a secret, and fail if any route then sends an outsider something different.
 test "only a senior can tell what a member's email address is" with scenarios {
   set_time_limit(5m)
@@ -40,6 +43,7 @@ test "only a senior can tell what a member's email address is" with scenarios {
     )
     expect bo.send(Server.managing.take_out_of_handbook("", 1, "A new pump")) fails e
       and e.kind is :forbidden
+    expect bo.send(Server.flagging.raise("", 1, 0, "It's wrong")) fails e and e.kind is :not_found
   })
 }
 
@@ -64,6 +68,7 @@ test "not even a senior can tell what's in a draft" with scenarios {
         crew.ann.client.post_call(Server.writing.save(crew.id, Edit.of(blank, words(two_steps))))
       },
     )
+    for flagger in [crew.bo, crew.sam] { passed.flag(flagger, 1) }
     try_seniors_calls(passed)
   })
 }
@@ -71,6 +76,8 @@ test "not even a senior can tell what's in a draft" with scenarios {
 // These only work with arguments that agree, which two_worlds can't make up. Bo is refused each,
 // and then Sam makes it. Bo ends as the author, and mustn't inherit Ann's draft.
 fn try_seniors_calls(crew: Crew) {
+  try_both(crew, Server.deciding.decide(crew.id, 1, 1, :upheld, "Take care"))
+  try_both(crew, Server.deciding.lift(crew.id, 1, 1, "It's been put back"))
   for is_retired in [true, false] {
     try_both(crew, Server.managing.set_retired(Seen.of(crew.summary()), is_retired))
   }
@@ -105,6 +112,7 @@ test "a tester who hasn't begun can't tell what the steps say, or where others s
       )
       crew.arrange(crew.cy)
       _ = crew.cy.send(Server.trials.sheet(crew.id, crew.cy.id))
+      expect crew.flag(crew.cy, 1) fails e and e.kind is :not_found
     },
     except: ["POST /_calls/trials/begin"],
   )
@@ -117,6 +125,39 @@ fn write_and_try(crew: Crew, steps: [Str], marks: [Mark]) -> Reply {
   crew.sam.send(Server.supervising.send_back(crew.card(crew.bo), "Look again at: {steps[0]}"))
   crew.carry_out(crew.bo, marks)
   crew.sam.client.post_call(Server.supervising.confirm(crew.card(crew.bo)))
+}
+
+test "a reader can't tell who flagged a step, what they said, or why that was dismissed or lifted"
+    with scenarios {
+  set_time_limit(5m)
+  two_worlds.run(play, worlds => {
+    (crew, kit, di) = (Crew(), hire("Kit", :crew), hire("Di"))
+    crew.hand_in(two_steps)
+    crew.run_trial(crew.bo, all_clear)
+    _ = worlds.secretly_either(
+      owner: crew.ann.client,
+      outsiders: [crew.bo.client, crew.cy.client],
+      () => flag_and_decide(crew, kit, "It's blue"),
+      () => flag_and_decide(crew, di, "It has rusted"),
+    )
+
+    // The tester of a revision has the sheet on which a senior is shown the flags.
+    crew.hand_in(["Open the new vent", "Shut the valve"])
+    crew.arrange(crew.cy)
+    crew.carry_out(crew.cy, all_clear)
+    for reader in [crew.bo, crew.cy] { crew.flag(reader, 1) }
+  })
+}
+
+// Leaves one flag dismissed, one lifted, one with a warning and one waiting.
+fn flag_and_decide(crew: Crew, flagger: Actor, secret: Str) -> Reply {
+  crew.flag(flagger, 2, note: secret)
+  crew.decide(1, :dismissed, text: secret)
+  crew.flag(flagger, 2, note: secret)
+  crew.decide(2, :upheld)
+  crew.lift(2, reason: secret)
+  for step in [2, 1] { crew.flag(flagger, step, note: secret) }
+  crew.sam.client.post_call(Server.deciding.decide(crew.id, 1, 3, :upheld, "Take care"))
 }
 
 // This is called for each of two users, on one server. If the test can't make an export work, it
@@ -160,9 +201,12 @@ fn busy_crew(name: Str) -> Crew {
 
   bos.hand_in(["Step for {name}"])
   crew.hand_in(["First step of {name}", "Second step of {name}"])
-  crew.run_trial(crew.bo, [:clear, :needed_help("Note of {name}")])
+  crew.run_trial(crew.bo, all_clear)
+  crew.flag(ann, 1, note: "Flag of {name}")
+  crew.hand_in(["Revised step of {name}"])
   crew.arrange(crew.cy)
   crew.cy.send(Server.trials.begin(id))
+  crew.cy.send(Server.trials.mark(id, 0, :needed_help("Note of {name}")))
 
   bos.arrange(ann)
   for is_retired in [true, false] {

@@ -17,7 +17,7 @@ export mutation raise(
   note: Reason,
 ) {
   if access.published(db, id)?.1.version != version {
-    fail calls.invalid(
+    fail calls.not_found(
       "This page has changed, and the version that you were reading has left the handbook. Your flag wasn't saved."
     )
   }

@@ -165,19 +165,29 @@ pub fn own_flags(db: State, user: User) -> List<FlagKey> {
   db.flags.all().keys().filter(key => flags.flag_at(db, key).flagger_id == user.id)
 }
 
+pub spec fn has_open_flag(db: State, id: Str, version: Int, index: Int, person_id: Str) -> Bool {
+  any key: FlagKey {
+    key.0 == id
+      and key.1 == version
+      and db.flags.row(key) is some(flag)
+      and flag.flagger_id == person_id
+      and flag.index == index
+      and (flags.is_waiting(db, key) or flags.is_standing(db, key))
+  }
+}
+
 // Returns why someone can't flag a step again, or none if they can.
 pub fn flag_refusal(db: State, id: Str, version: Int, index: Int, person_id: Str) -> Str? {
-  own = flags.on_version(db, id, version).filter(key => {
+  claim (result is not none) == has_open_flag(db, id, version, index, person_id)
+
+  for key in flags.on_version(db, id, version) {
     flag = flags.flag_at(db, key)
-    flag.flagger_id == person_id and flag.index == index
-  })
-
-  if own.any(key => flags.fate_of(db, key) is :waiting) {
-    return "You've already flagged this step, and that's waiting for a senior."
-  }
-
-  if own.any(key => flags.fate_of(db, key) is :standing) {
-    return "You've already flagged this step, and its warning still stands."
+    if flag.flagger_id != person_id or flag.index != index { continue }
+    match flags.fate_of(db, key) {
+      :waiting => return "You've already flagged this step, and that's waiting for a senior."
+      :standing => return "You've already flagged this step, and its warning still stands."
+      else => {}
+    }
   }
 
   none

@@ -16,6 +16,19 @@ export mutation raise(
   index: Size,
   note: Reason,
 ) {
+  spec is_step = (old db).handbook.row(id)?.version == version
+    and (old db).routines.row(id)?.is_retired == false
+    and (old db).versions.row((id, version)) is some(page)
+    and index < page.step_count
+  claim succeeds
+    == (is_step and not access.has_open_flag(old db, id, version, index, (old tx).user_id))
+
+  // It's saved on the very step and version that they read.
+  claim if succeeds {
+    db.flags.row((id, version, (old db).flags.count_in(:under((id, version))) + 1))
+      == Flag { index, note, flagger_id: (old tx).user_id, at: (old tx).now }
+  }
+
   if access.published(db, id)?.1.version != version {
     fail calls.not_found(
       "This page has changed, and the version that you were reading has left the handbook. Your flag wasn't saved."

@@ -16,7 +16,30 @@ pub fn flag_at(db: State, key: FlagKey) -> Flag {
   db.flags.get(key) else panic("a flag is never removed")
 }
 
+// The claims use these two, and not `fate_of`, so that a slip there can't change them too.
+pub spec fn is_waiting(db: State, key: FlagKey) -> Bool {
+  db.flags.row(key) is not none
+    and db.decisions.row(key) is none
+    and db.handbook.row(key.0)?.version == key.1
+    and db.routines.row(key.0)?.is_retired != true
+}
+
+pub spec fn is_standing(db: State, key: FlagKey) -> Bool {
+  db.flags.row(key) is not none
+    and db.decisions.row(key)?.verdict == :upheld
+    and db.liftings.row(key) is none
+    and every tester_id: Text {
+      if db.trials.row((key.0, tester_id)) is some(trial) and trial.is_pass() {
+        trial.version <= key.1
+      }
+    }
+}
+
 pub fn fate_of(db: State, key: FlagKey) -> Fate {
+  claim if db.flags.row(key) is not none {
+    (result is :waiting) == is_waiting(db, key) and (result is :standing) == is_standing(db, key)
+  }
+
   (id, version, _) = key
   match db.decisions.get(key)?.verdict {
     none if db.handbook.get(id)?.version != version => :lapsed
@@ -56,16 +79,54 @@ pub fn flagged_steps(db: State, id: Str, version: Int, step_count: Size) -> List
 
 pub data Warning { index: Size, words: Text, senior: Text, at: Moment }
 
-pub fn warnings(db: State, id: Str, version: Int) -> List<Warning> {
-  with_fate(db, id, version, :standing).map(key => {
-    decision = db.decisions.get(key) else panic("a warning comes from a decision")
-    Warning {
-      index: flag_at(db, key).index,
-      words: decision.words,
-      senior: name_of(db, decision.senior_id),
-      at: decision.at,
+spec fn Warning.is_from(self, db: State, key: FlagKey) -> Bool {
+  db.flags.row(key)?.index == @index
+    and db.decisions.row(key) is some(decision)
+    and @words == decision.words
+    and @senior == name_of(db, decision.senior_id)
+    and @at == decision.at
+}
+
+// No reader misses a standing warning, or is shown one that was meant for another step or version.
+pub spec fn are_its_warnings(db: State, id: Str, version: Int, shown: [Warning]) -> Bool {
+  (every key: FlagKey {
+    if key.0 == id and key.1 == version and is_standing(db, key) {
+      any warning in shown { warning.is_from(db, key) }
     }
   })
+    and (every warning in shown {
+      any key: FlagKey {
+        key.0 == id and key.1 == version and is_standing(db, key) and warning.is_from(db, key)
+      }
+    })
+}
+
+pub fn warnings(db: State, id: Str, version: Int) -> List<Warning> {
+  claim are_its_warnings(db, id, version, result)
+
+  keys = with_fate(db, id, version, :standing)
+  prove every key: FlagKey {
+    keys.has(key) == (key.0 == id and key.1 == version and is_standing(db, key))
+  }
+
+  shown = keys.map(key => warning_of(db, key))
+  prove every position in 0..keys.size {
+    keys.has(keys[position]) and shown[position].is_from(db, keys[position])
+  }
+
+  shown
+}
+
+fn warning_of(db: State, key: FlagKey) -> Warning {
+  claim result.is_from(db, key)
+
+  decision = db.decisions.get(key) else panic("a warning comes from a decision")
+  Warning {
+    index: flag_at(db, key).index,
+    words: decision.words,
+    senior: name_of(db, decision.senior_id),
+    at: decision.at,
+  }
 }
 
 // ## What only the flagger, the routine's author and the seniors see

@@ -28,7 +28,7 @@ spec fn is_listed(db: State, id: Str) -> Bool {
 }
 
 // What a reader takes for granted: someone other than the author followed these very words without
-// help, and the senior who is named confirmed it.
+// help, the senior who is named confirmed it, and no warning has been left off.
 spec fn can_be_relied_on(db: State, shown: Entry) -> Bool {
   db.handbook.row(shown.id) is some(pass)
     and db.versions.row((shown.id, shown.version)) is some(version)
@@ -45,6 +45,7 @@ spec fn can_be_relied_on(db: State, shown: Entry) -> Bool {
     and shown.tester == name_of(db, pass.tester_id)
     and shown.senior == name_of(db, closing.senior_id)
     and shown.passed_at == closing.at
+    and flags.are_its_warnings(db, shown.id, shown.version, shown.warnings)
 }
 
 // Gives them chapter by chapter, in the order of their titles.

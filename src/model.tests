@@ -56,7 +56,15 @@ pub data Attempt {
 pub data Removal { number: Int, senior: Who, is_answered: Bool = false }
 
 // `fate` is changed by each move that bears on it, where the server works it out.
-pub data Raised { by: Who, version: Int, number: Int, index: Size, fate: Fate = :waiting, judge: Who? = none, lifter: Who? = none }
+pub data Raised {
+  by: Who,
+  version: Int,
+  number: Int,
+  index: Size,
+  fate: Fate = :waiting,
+  judge: Who? = none,
+  lifter: Who? = none,
+}
 
 pub data Model {
   roles: List<Role> = Who.all.map(who => if who is :sam { Role.senior } else { Role.apprentice }),
@@ -113,7 +121,9 @@ pub fn Model.on_desk(self) -> Text? {
   if @draft is some(text) { text } else { @versions.last()?.first_step }
 }
 
-pub fn Model.flags_that_are(self, fate: Fate) -> List<Raised> { @flags.filter(it => it.fate == fate) }
+pub fn Model.flags_that_are(self, fate: Fate) -> List<Raised> {
+  @flags.filter(it => it.fate == fate)
+}
 
 fn Model.fate_of(self, version: Int, number: Int) -> Fate? {
   @flags.first_where(it => it.version == version and it.number == number)?.fate
@@ -191,7 +201,10 @@ pub fn Model.allows(self, move: Move) -> Bool {
     :take_out(number) => @is_senior(by) and @pass?.version == number
     :flag(version, index) => @published()?.version == version
       and index <= 1
-      and not @flags.any(it => (it.by, it.version, it.index) == (by, version, index) and it.fate is :waiting | :standing)
+      and not @flags.any(
+        it => (it.by, it.version, it.index) == (by, version, index)
+          and it.fate is :waiting | :standing
+      )
     :judge(version, number, _) => @may_judge(by) and @fate_of(version, number) == :waiting
     :lift(version, number) => @may_judge(by) and @fate_of(version, number) == :standing
     :take_role(_) | :set_disabled(_) | :restart => true
@@ -243,7 +256,8 @@ pub fn Model.apply(edit self, move: Move) {
       it.fate = if verdict is :upheld { :standing } else { :dismissed }
       it.judge = by
     })
-    :lift(version, number) => @change_flag(version, number, it => { (it.fate, it.lifter) = (:lifted, by) })
+    :lift(version, number) =>
+      @change_flag(version, number, it => { (it.fate, it.lifter) = (:lifted, by) })
     :take_role(role) => @roles[Int(by)] = role
     :set_disabled(is_disabled) => {
       @disabled.retain(who => who != by)

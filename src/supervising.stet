@@ -95,6 +95,7 @@ export mutation confirm(
   edit db: State,
   edit tx: Tx,
   seen: Seen<Scorecard>,
+  // allow(unchecked-edit): a caller who gives none has been shown none.
   seen_tally: Seen<Int> = Seen.of(0),
 ) {
   spec card = seen.value

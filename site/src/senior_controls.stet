@@ -37,7 +37,7 @@ pub view SeniorButtons(card: Scorecard, tester: Str, turned_clear: [Int], at_sta
       <button
         class="primary"
         on.click={
-          // The question shows the flags as they are now, so only a later one has to stop them.
+          // allow(unchecked-edit): the question shows the flags as they are at this press.
           tally = calls.Seen.of(at_stake.tally)
           if await ask_to_confirm(
             tester,

@@ -162,7 +162,7 @@ fn is_impartial(db: State, person_id: Str, id: Str, tester_id: Str, trial: Trial
 // ## Flags
 
 pub fn own_flags(db: State, user: User) -> List<FlagKey> {
-  db.flags.all().keys().filter(key => flags.flag_at(db, key).flagger_id == user.id)
+  db.flags.keys_in(:all).filter(key => db.flags.get(key)?.flagger_id == user.id)
 }
 
 pub spec fn has_open_flag(db: State, id: Str, version: Int, index: Int, person_id: Str) -> Bool {

@@ -81,6 +81,14 @@ pub data OwnFlag { title: Text, report: FlagReport }
 
 // The flags that the user has raised, newest first.
 export query own_flags(user: User, db: State) -> List<OwnFlag> {
+  // Nobody is shown someone else's here.
+  claim if succeeds {
+    every shown in result {
+      db.flags.row((shown.report.id, shown.report.version, shown.report.number))?.flagger_id
+        == user.id
+    }
+  }
+
   own = access.own_flags(db, user).map(key => OwnFlag {
     title: db.versions.get((key.0, key.1))?.title else panic("a version is never removed"),
     report: FlagReport(db, key),

@@ -53,7 +53,16 @@ pub fn fate_of(db: State, key: FlagKey) -> Fate {
 }
 
 pub fn with_fate(db: State, id: Str, version: Int, fate: Fate) -> List<FlagKey> {
-  on_version(db, id, version).filter(key => fate_of(db, key) == fate)
+  having_fate(db, on_version(db, id, version), fate)
+}
+
+// privacy.stet can follow a read of `db` in a `map`, but not in a `filter`.
+fn having_fate(db: State, keys: [FlagKey], fate: Fate) -> List<FlagKey> {
+  claim every key: FlagKey {
+    result.has(key) == (keys.has(key) and fate_of(db, key) == fate)
+  }
+
+  keys.map(key => (key, fate_of(db, key))).filter(it => it.1 == fate).map(it => it.0)
 }
 
 pub fn waiting(db: State, id: Str) -> List<FlagKey> {
@@ -63,7 +72,7 @@ pub fn waiting(db: State, id: Str) -> List<FlagKey> {
 
 // These outlast a take-out, so their version may not be in the handbook.
 pub fn standing(db: State, id: Str) -> List<FlagKey> {
-  db.flags.keys_in(:under(id)).filter(key => fate_of(db, key) is :standing)
+  having_fate(db, db.flags.keys_in(:under(id)), :standing)
 }
 
 // This goes up with each flag and each decision, so it tells whether there's one that's unseen.
@@ -73,8 +82,8 @@ pub fn tally(db: State, id: Str) -> Int { db.flags.count_under(id) + db.decision
 
 // The indexes of the steps that have a waiting flag.
 pub fn flagged_steps(db: State, id: Str, version: Int, step_count: Size) -> List<Int> {
-  indexes = with_fate(db, id, version, :waiting).map(key => Int(flag_at(db, key).index))
-  List.filled_by(step_count, index => index).filter(index => indexes.has(index))
+  indexes = with_fate(db, id, version, :waiting).map(key => db.flags.get(key)?.index)
+  List.filled_by(step_count, index => index).filter(index => indexes.any(it => it == index))
 }
 
 pub data Warning { index: Size, words: Text, senior: Text, at: Moment }

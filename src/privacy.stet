@@ -4,13 +4,16 @@
 import server/backend { Now, User }
 import server/members { Members }
 import server/private_rows { Private }
-import ../share/wording { Wording }
+import server/store
+import ../share/fate { Fate }
+import ../share/wording { Reason, Wording }
 import ./agenda
+import ./flags
 import ./handbook
 import ./history
 import ./roles
 import ./routines
-import ./state { SendBack, State, TakeOut, Version }
+import ./state { Decision, Flag, FlagKey, Lifting, SendBack, State, TakeOut, Version }
 import ./trials
 import ./writing
 
@@ -144,4 +147,117 @@ pub fn own_trials(edit db: State, user: User, swap: Swap) -> Verdict fails nothi
   claim result
 
   is_blind_to(edit db, user, swap, it => agenda.own_trials(user, it))
+}
+
+pub fn own_flags(edit db: State, user: User, swap: Swap) -> Verdict fails nothing {
+  claim result
+
+  is_blind_to(edit db, user, swap, it => agenda.own_flags(user, it))
+}
+
+// ## Flags
+// These swap who flagged a step, their note, or why that was dismissed or lifted. They're for the
+// queries that read a routine's flags for people other than its author and the seniors.
+
+pub type FlagSwap =
+  | flag(note: Reason, flagger_id: Text)
+  | dismissal(reason: Reason)
+  | lifting(other: Lifting)
+
+inline fn is_blind_to_flag<T: Owned, E: Owned>(
+  edit db: State,
+  user: User,
+  key: FlagKey,
+  swap: FlagSwap,
+  ask: fn(State) -> T fails E,
+) -> Verdict {
+  flag = db.flags.get(key) else return proof_only(true)
+  if may_know_all(db, user, key.0) or flag.flagger_id == user.id { return proof_only(true) }
+  spec earlier = db
+  before = outcome(() => ask(db))
+  match swap {
+    :flag(note, flagger_id) => {
+      if flagger_id == user.id { return proof_only(true) }
+      db.flags.put(key, Flag { ..flag, note, flagger_id })
+      proof walks_agree(earlier.flags, db.flags, key)
+    }
+    :dismissal(reason) => {
+      decision = db.decisions.get(key) else return proof_only(true)
+      if decision.verdict is :upheld { return proof_only(true) }
+      db.decisions.put(key, Decision { ..decision, words: reason })
+    }
+    :lifting(other) => {
+      if not db.liftings.has(key) { return proof_only(true) }
+      db.liftings.put(key, other)
+    }
+  }
+
+  prove every any_key: FlagKey {
+    flags.fate_of(earlier, any_key) == flags.fate_of(db, any_key)
+  }
+
+  prove every id: Text, version: Int, fate: Fate {
+    identical(flags.with_fate(earlier, id, version, fate), flags.with_fate(db, id, version, fate))
+  }
+
+  prove every id: Text, version: Int, count: Size {
+    identical(
+      flags.flagged_steps(earlier, id, version, count),
+      flags.flagged_steps(db, id, version, count),
+    )
+  }
+
+  prove every id: Text, version: Int {
+    if flags.warnings(earlier, id, version) returns one {
+      if flags.warnings(db, id, version) returns other { identical(one, other) }
+    }
+  }
+
+  after = outcome(() => ask(db))
+  proof_only(identical(before, after))
+}
+
+type Flags = store.Table<FlagKey, Flag>
+
+// Replacing a row doesn't change which keys a walk finds.
+proof fn walks_agree(one: Flags, other: Flags, key: FlagKey) {
+  require other.differs_only_at(one, key)
+    and one.row(key) is not none
+    and other.row(key) is not none
+  claim every range: store.Range<FlagKey> {
+    if range.suits_keys() { identical(one.keys_in(range), other.keys_in(range)) }
+  }
+
+  prove every range: store.Range<FlagKey> {
+    if range.suits_keys() { identical(one.keys_in(range), other.keys_in(range)) }
+  } by {
+    same_members_sorted(one.keys_in(range), other.keys_in(range), (a, b) => a < b)
+  }
+}
+
+pub fn flagged_entry(edit db: State, user: User, key: FlagKey, swap: FlagSwap, id: Text) -> Verdict
+    fails nothing {
+  claim result
+
+  is_blind_to_flag(edit db, user, key, swap, it => handbook.entry(user, it, id))
+}
+
+pub fn flagged_entries(edit db: State, user: User, key: FlagKey, swap: FlagSwap) -> Verdict
+    fails nothing {
+  claim result
+
+  is_blind_to_flag(edit db, user, key, swap, it => handbook.entries(user, it))
+}
+
+pub fn flagged_sheet(
+  edit db: State,
+  user: User,
+  key: FlagKey,
+  swap: FlagSwap,
+  id: Text,
+  tester_id: Text,
+) -> Verdict fails nothing {
+  claim result
+
+  is_blind_to_flag(edit db, user, key, swap, it => trials.sheet(user, it, id, tester_id))
 }

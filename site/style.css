@@ -149,13 +149,15 @@ main > input[type=search] { width: 100%; max-width: 32rem; height: 2.75rem }
 .entry-cards .badge { justify-self: start }
 .gone-step { display: grid; gap: 0.5rem }
 .gone-step > p { max-width: none; margin: 0 }
-dialog.confirm p { white-space: pre-line; overflow-wrap: anywhere }
 .open-flags { margin-bottom: 1.75rem }
 .open-flags .flag-list { gap: 0.6rem; margin-top: 0.75rem }
 .flag-story { display: grid; justify-items: start; gap: 0.35rem; padding-inline-start: 0.75rem; border-inline-start: 3px solid var(--border) }
 .flag-story p { max-width: none; margin: 0; font-size: 0.925rem; white-space: pre-line }
 .flag-list { display: grid; gap: 1.25rem; padding: 0; list-style: none }
 .flag-list li { display: grid; gap: 0.5rem; margin: 0 }
+
+/* The focus is on a button, so a question that lists many flags would open scrolled past its top. */
+dialog.confirm p { max-height: 55dvh; overflow-y: auto; white-space: pre-line; overflow-wrap: anywhere }
 
 /* ## A routine's record */
 

@@ -84,8 +84,7 @@ fn question(tab: BrowserTab) -> Text { tab.texts(css("dialog[open] p")).join(" "
 
 const will_pass = "This version will pass, and go in the handbook."
 
-const check_them =
-  "Check that it doesn't have the same mistakes as version 1, since these won't move to it."
+const check_them = "on version 1 won't move to it, so check that it doesn't have the same mistakes."
 
 const sams_warning =
   "Sam's warning on step 2, “Shut the red valve”: Shut the blue valve by the door"
@@ -95,7 +94,7 @@ test "a senior is shown the warning before a revision passes, and it stays on th
     warn(crew, kit)
     crew.hand_in(["Stop the pump", "Open the vent", "Shut the blue valve", "Read the gauge"])
     sam = ask_sam(crew, List.filled(4, :clear))
-    expect question(sam) == "{will_pass} {check_them} {sams_warning}"
+    expect question(sam) == "{will_pass} The 1 flag {check_them} {sams_warning}"
     sam.click("Yes, confirm")
     entry = kit.send(Server.handbook.entry(crew.id))
     expect entry.version == 2 and entry.warnings.is_empty() and crew.stage() is :passed
@@ -118,7 +117,7 @@ test "they're shown the waiting flags too, which then lapse, and the tester isn'
     crew.decide(3, :dismissed)
     sam = ask_sam(crew, all_clear)
     expect question(sam)
-      == "{will_pass} {check_them} {sams_warning} Kit's waiting flag on step 3, “Read the gauge”: It has no needle"
+      == "{will_pass} The 2 flags {check_them} {sams_warning} Kit's waiting flag on step 3, “Read the gauge”: It has no needle"
     expect crew.cy.send(Server.trials.sheet(crew.id, crew.cy.id)).at_stake == AtStake {}
 
     sam.click("Yes, confirm")
@@ -127,6 +126,19 @@ test "they're shown the waiting flags too, which then lapse, and the tester isn'
     expect crew.decide(2, :upheld) fails e and e.message.contains("has lapsed")
     expect crew.decide(2, :upheld, version: 2) fails e and e.kind is :not_found
     expect kit.send(Server.handbook.entry(crew.id)).flagged_steps.is_empty()
+  })
+}
+
+test "on a phone, a question that lists many flags opens at its top" {
+  set_time_limit(2m)
+  with_page((crew, kit) => {
+    for step in 1..=3 { crew.flag(kit, step, note: "It's blue. ".repeat(45)) }
+    crew.hand_in(two_steps)
+    sam = ask_sam(crew, all_clear)
+    sam.click("Cancel")
+    sam.resize(390, 700)
+    sam.click("Confirm the trial")
+    expect sam.bounding_box(css("dialog[open] p")).y > sam.bounding_box(css("dialog[open]")).y
   })
 }
 

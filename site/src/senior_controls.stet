@@ -95,7 +95,7 @@ fn ask_to_confirm(tester: Str, will_pass: Bool, turned_clear: [Int], concerns: [
 fn list_concerns(concerns: [Concern]) -> Text {
   concern = concerns.first() else return ""
   lines = concerns.map(it => as_read(describe(it))).join("\n\n")
-  " Check that it doesn't have the same mistakes as version {concern.flag.version}, since these won't move to it.\n\n{lines}"
+  " The {concerns.size.with_noun("flag", "flags")} on version {concern.flag.version} won't move to it, so check that it doesn't have the same mistakes.\n\n{lines}"
 }
 
 fn describe(concern: Concern) -> Text {

@@ -1,7 +1,7 @@
 # Notes
 
 ## Open questions
-None.
+- Should everyone see a take-out's note on Pages to pull? Its ticket opens that list to all, and gives a page that was taken out "the same note that the record shows", but rule 18 keeps the note to the routine's author and the seniors. Rule 18 stands for now, so anyone else sees just "Taken out".
 
 ## Rules that always hold
 1. A version passes only when a confirmed trial marks every one of its steps clear. It then goes in the handbook, and nothing else does.
@@ -30,11 +30,12 @@ None.
 24. Only a senior who isn't one of a routine's authors, present or past, decides its flags or lifts its warnings. A flag is decided once, while it waits, and a warning is lifted once, while it stands.
 25. Only the flagger, the routine's author and the seniors see who flagged a step, the note, or why it was dismissed or lifted.
 26. A retired routine's flags rest. None is raised, decided or lifted, or is on a senior's card, until it's brought back.
+27. Every version that has ever passed is either in the handbook or on Pages to pull, once, and never both. A version that never passed isn't listed.
 
 | Who | Sees | Does |
 |-|-|-|
 | A visitor | The sign-in form | Nothing. People join by invitation |
-| Crew | The handbook, and their own flags | Reads and prints it, and flags a step that's wrong |
+| Crew | The handbook with its pages to pull, and their own flags | Reads and prints those, and flags a step that's wrong |
 | An apprentice | The handbook, their own routines with every version, trial and flag, and their own trials and flags | Writes, revises, tests and flags |
 | A senior operator | Everything but other people's drafts | Assigns and retires routines, runs trials, raises and decides flags, and invites, renames, disables and switches crew and apprentices |
 | An admin | The same as a senior | The same, and makes seniors and admins |
@@ -78,3 +79,11 @@ None.
 - The question before confirming a trial that would pass shows the routine's standing warnings and waiting flags, even if their version was taken out. A senior is stopped once if a flag has been raised or decided since they were asked.
 - When a later version passes, the old one's warnings end for good, and its waiting flags lapse undecided. Neither moves to the new version.
 - A take-out lapses waiting flags too. Its warnings still stand for the author, until they're lifted or a later version passes.
+
+### Pages to pull
+- Anyone who is signed in can open the list from the handbook's contents, even when that's empty, and print it.
+- A line has the title, the version's number and the date of its pass, as they were printed. Lines go by title, ignoring case, and then newest pass first. A version that passed twice, as an earlier release allowed, has one line, with the later date.
+- A line says the first of these that fits: taken out, replaced by the next version that passed, or retired. Bringing a routine back removes its retired line. Nobody ticks lines off, and they don't expire.
+- A take-out's note is on the line only for the routine's author and the seniors, and is on their printout too.
+- A take-out that an earlier release saved without a note counts as replaced if a later version has passed, and otherwise as taken out, even if the routine is retired.
+- If the routine has a page in the handbook now, each of its lines links to that page, and gives its version and title, so that it can be found from paper.

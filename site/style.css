@@ -101,6 +101,11 @@ main > input[type=search] { width: 100%; max-width: 32rem; height: 2.75rem }
   border-top: 1px solid var(--border);
 }
 .paper-page + .paper-page { break-before: page }
+.pull-list { padding: 0; list-style: none }
+.pull-list li { display: grid; gap: 0.25rem; margin: 0; padding-block: 0.9rem; border-top: 1px solid var(--border); break-inside: avoid }
+.pull-list strong { font: 700 1.15rem/1.3 var(--font-heading) }
+.pull-list p { max-width: none; margin: 0 }
+.pull-list .departure { font-weight: 600 }
 
 @media print {
   .action-bar, .screen-only, .shell > header { display: none }

@@ -24,6 +24,7 @@ test "each route keeps users apart" with scenarios {
     :shared("/_calls/account/join"),
     :shared("/_calls/reset/*"),
     :shared("/_calls/handbook/*"),
+    :shared("/_calls/binder/pages_to_pull"),
     :shared_input("/_calls/flagging/raise", "id"),   // Anyone may flag a page of the handbook.
     :shared_reply("/_calls/history/fresh_testers"),  // It counts the other apprentices.
   ])

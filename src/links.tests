@@ -20,7 +20,14 @@ test "every link on every screen has an address" {
     crew.run_trial(crew.bo, all_clear)
     crew.hand_in(["Open the new vent", "Shut the valve"])
     crew.arrange(crew.cy)
-    everyones: List<Text> = ["/", "/account", "/handbook", "/handbook/all", "/handbook/{crew.id}"]
+    everyones: List<Text> = [
+      "/",
+      "/account",
+      "/handbook",
+      "/handbook/all",
+      "/handbook/pull",
+      "/handbook/{crew.id}",
+    ]
     (record, trial): (Text, Text) = ("/routines/{crew.id}", "/trials/{crew.id}/{crew.cy.id}")
     screens: List<(Actor, List<Text>)> = [
       (crew.sam, [record, trial, "/routines", "/apprentices", "/people"]),

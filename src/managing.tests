@@ -28,7 +28,7 @@ test "a renamed routine keeps its tested title in the handbook" with test_tabs {
 
 const name_taken = "Another routine already has that name."
 
-fn rename(crew: Crew, title: Str) {
+pub fn rename(crew: Crew, title: Str) {
   details = crew.sam.send(Server.history.record(crew.id)).details
   _ = crew.sam.send(Server.managing.change_details(crew.id, Edit.of(details, Details {
     ..details,
@@ -40,7 +40,7 @@ fn another(crew: Crew, title: Str) -> Crew {
   Crew { ..crew, id: crew.sam.send(Server.routines.assign(Details { title }, crew.ann.id)) }
 }
 
-fn retire(crew: Crew, is_retired: Bool) {
+pub fn retire(crew: Crew, is_retired: Bool) {
   crew.sam.send(Server.managing.set_retired(Seen.of(crew.summary()), is_retired))
 }
 

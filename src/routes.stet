@@ -5,6 +5,7 @@ import ./account
 import ./account_mail
 import ./agenda
 import ./apprentices
+import ./binder
 import ./deciding
 import ./flagging
 import ./handbook
@@ -30,6 +31,7 @@ pub fn add(edit router: backend.Router) {
   account.add_routes(edit router)
   agenda.add_routes(edit router)
   apprentices.add_routes(edit router)
+  binder.add_routes(edit router)
   deciding.add_routes(edit router)
   flagging.add_routes(edit router)
   handbook.add_routes(edit router)

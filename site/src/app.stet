@@ -5,6 +5,7 @@ import site
 import ./layout { Layout }
 import ./account_screen
 import ./apprentices_screen
+import ./binder_screen
 import ./entry_screens
 import ./handbook_screen
 import ./home_screen

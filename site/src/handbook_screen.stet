@@ -16,9 +16,12 @@ view HandbookScreen(edit search: Text = "") at "/handbook" in Shell {
       <h1>"The crew's handbook"</h1>
       <p>"Someone has carried out each of these from its words alone, with a senior watching."</p>
     </hgroup>
-    if not @entries.is_empty() {
-      <a class="button" href="/handbook/all"><Icon name={icons.printer}/>"Paper copy"</a>
-    }
+    <div class="row">
+      if not @entries.is_empty() {
+        <a class="button" href="/handbook/all"><Icon name={icons.printer}/>"Paper copy"</a>
+      }
+      <a class="button" href="/handbook/pull"><Icon name={icons.file_x}/>"Pages to pull"</a>
+    </div>
   </header>
   if @entries.is_empty() {
     <p class="empty">

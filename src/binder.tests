@@ -14,17 +14,17 @@ const week = 168h
 const nothing = "There's nothing to pull."
 const first_page = "Bleed the loop Version 1, confirmed on Mar 1, 2027"
 
-fn shown(tab: BrowserTab) -> List<Text> { tab.texts(css(".pull-list li")) }
+pub fn shown(tab: BrowserTab) -> List<Text> { tab.texts(css(".pull-list li")) }
 fn links(tab: BrowserTab) -> List<Text> { tab.texts(css(".pull-list a")) }
 
-fn open_list(person: Actor) -> BrowserTab {
+pub fn open_list(person: Actor) -> BrowserTab {
   tab = person.open_tab("/handbook")
   tab.click("Pages to pull")
   tab
 }
 
 // Hands in a version that differs from the last, which then passes.
-fn pass_next(crew: Crew, tester: Actor) {
+pub fn pass_next(crew: Crew, tester: Actor) {
   crew.hand_in(["Open vent {crew.summary().latest_version + 1}", "Shut the valve"])
   crew.run_trial(tester, all_clear)
 }

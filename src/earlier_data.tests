@@ -10,6 +10,7 @@ import test_tabs { css }
 import server/scenarios { TestClient, anonymous, checkpoint }
 import ../share/assignment { Details }
 import ./account { address_of, mailed_code, signed_in }
+import ./binder { open_list, pass_next, shown }
 import ./crew { Actor, Crew, all_clear, stuck, words }
 import ./handbook
 import ./history
@@ -18,7 +19,7 @@ import ./people { id_of }
 import ./reset
 import ./routines
 import ./writing
-import ./managing
+import ./managing { retire }
 import ./trials
 import ./supervising
 
@@ -92,6 +93,46 @@ test "a version that passes again can be taken out again, now with a reason" {
   })
 }
 
+// The lines of Sam's pages to pull that have this title.
+fn to_pull(crew: Crew, title: Str) -> List<Text> {
+  shown(open_list(crew.sam)).filter(line => line.starts_with(title))
+}
+
+test "an earlier take-out is listed as that, even while retired, until a later version passes"
+    with test_tabs {
+  with_earlier("Taken out", crew => {
+    page = "Taken out Version 1, confirmed on Jan 9, 2027"
+    for is_retired in [true, false] {
+      retire(crew, is_retired)
+      expect to_pull(crew, "Taken out") == ["{page} Taken out"]
+    }
+
+    pass_next(crew, crew.cy)
+    expect to_pull(crew, "Taken out")
+      == ["{page} Replaced by version 2 Print in its place: Taken out, version 2"]
+  })
+}
+
+test "a version that passes again leaves the pages to pull, and comes back once, with its new date"
+    with test_tabs {
+  title = "Being tried again"
+  with_earlier(title, crew => {
+    expect to_pull(crew, title) == ["{title} Version 1, confirmed on Jan 9, 2027 Taken out"]
+    crew.carry_out(crew.cy, all_clear)
+    crew.confirm(crew.cy)
+    expect to_pull(crew, title).is_empty()
+    retire(crew, true)
+    expect to_pull(crew, title) == ["{title} Version 1, confirmed on Mar 1, 2027 Retired"]
+  })
+}
+
+test "a version that's over the limit is listed once it leaves" with test_tabs {
+  with_earlier("Much revised", crew => {
+    retire(crew, true)
+    expect to_pull(crew, "Much") == ["Much revised Version 52, confirmed on Jan 9, 2027 Retired"]
+  })
+}
+
 test "a trial that was sent back earlier goes on, and keeps its later send-backs" {
   with_earlier("Sent back", crew => {
     sheet = crew.bo.send(Server.trials.sheet(crew.id, crew.bo.id))
@@ -146,5 +187,22 @@ test "data from before flags opens, with its pass, its take-out and its send-bac
     crew.flag(crew.cy, 2)
     tab.reload()
     expect tab.texts(css(".step:has(.flagged) .step-number")) == ["2"]
+  })
+}
+
+// ## Before the pages to pull
+// The built server of commit a58ec10 saved this. Version 1 of each routine passed by Bo's trial,
+// and the routine's title says what then became of it.
+
+const before_pulls: [u8] = embed "../test/journal_before_pulls.gz"
+
+test "pages that left before there was a list are on it as soon as the server starts"
+    with test_tabs {
+  with_journal(before_pulls, "Replaced", crew => {
+    expect shown(open_list(crew.sam)) == [
+      "Replaced Version 1, confirmed on Jan 9, 2027 Replaced by version 2 Print in its place: Replaced, version 2",
+      "Retired Version 1, confirmed on Jan 9, 2027 Retired",
+      "Taken out Version 1, confirmed on Jan 9, 2027 Taken out Sam took version 1 out of the handbook on Jan 9, 2027, 8:30 AM: A new pump",
+    ]
   })
 }

@@ -9,6 +9,7 @@ import ../share/wording { Step, Wording }
 import ./account { signed_in }
 import ./agenda
 import ./apprentices
+import ./binder { Line }
 import ./crew { Actor, Crew, hire, with_crew, words }
 import ./deciding
 import ./flagging
@@ -76,6 +77,7 @@ test "a few plans have every kind of move accepted and refused, and the rare tur
       }
 
       if model.is_stalled() { seen.add("stalled {model.stage().name}") }
+      if model.to_pull.any(((_, exit)) => exit is :retired) { seen.add("pulled as retired") }
       for flag in model.flags { seen.add(flag.fate.name) }
       if model.pass is none and not model.flags_that_are(:standing).is_empty() {
         seen.add("warned while out")
@@ -96,7 +98,7 @@ test "a few plans have every kind of move accepted and refused, and the rare tur
 
   for turn in [
     "replaced", "put back", "barred", "brought back", "tester moved", "stalled writing",
-    "stalled revising", "warned while out",
+    "stalled revising", "warned while out", "pulled as retired",
   ] {
     expect (turn, seen.has(turn)) == (turn, true)
   }
@@ -348,6 +350,22 @@ fn check_flags(shown: [FlagReport], expected: [Raised]) {
   )
 }
 
+fn check_lines(shown: [Line], model: Model, who: Who) {
+  expect shown.map(it => it.version) == model.to_pull.reversed().map(it => it.0)
+  for index, (_, exit) in model.to_pull.reversed() {
+    line = shown[index]
+    expect line.current?.version == model.published()?.version
+    match exit {
+      :taken_out(senior) if model.may_follow(who) => {
+        expect line.departure is :taken_out(some(notice)) and notice.senior == senior.shown
+      }
+      :taken_out(_) => expect line.departure == :taken_out(none)
+      :replaced(by) => expect line.departure == :replaced(by)
+      :retired => expect line.departure == :retired
+    }
+  }
+}
+
 fn check_view(id: Str, actors: [Actor], model: Model, who: Who) {
   actor = actors[Int(who)]
   if model.has_left(who) {
@@ -367,6 +385,8 @@ fn check_view(id: Str, actors: [Actor], model: Model, who: Who) {
     expect entry.warnings.map(it => (it.index, some(it.senior)))
       == standing.map(it => (it.index, it.judge.map(judge => Text(judge.shown))))
   }
+
+  check_lines(actor.send(Server.binder.pages_to_pull()), model, who)
 
   tasks = actor.send(Server.agenda.tasks())
   expect tasks.size <= 1 and tasks.first()?.duty == model.duty_of(who)

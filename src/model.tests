@@ -66,6 +66,9 @@ pub data Raised {
   lifter: Who? = none,
 }
 
+// Why a page left the handbook. Each move that removes a page says so, where the server works it out.
+pub type Exit = taken_out(senior: Who) | replaced(by: Int) | retired
+
 pub data Model {
   roles: List<Role> = Who.all.map(who => if who is :sam { Role.senior } else { Role.apprentice }),
   disabled: List<Who> = [],
@@ -78,6 +81,7 @@ pub data Model {
   taken_out: List<Removal> = [],
   is_retired: Bool = false,
   flags: List<Raised> = [],  // oldest first
+  to_pull: List<(Int, Exit)> = [],  // by version, oldest first
 }
 
 pub const reason = "Look again."
@@ -241,11 +245,15 @@ pub fn Model.apply(edit self, move: Move) {
     }
     :set_retired(is_retired) => {
       @is_retired = is_retired
+      @to_pull.retain(((_, exit)) => exit is not :retired)
+      if is_retired and @pass is some(pass) { @to_pull.push((pass.version, :retired)) }
       if is_retired { @turn_flags(:waiting, :resting) } else { @turn_flags(:resting, :waiting) }
     }
     :take_out(number) => {
       @pass = none
       @taken_out.push(Removal { number, senior: by })
+      @to_pull.retain(((version, _)) => version != number)
+      @to_pull.push((number, :taken_out(by)))
       for fate in [Fate.waiting, :resting] { @turn_flags(fate, :lapsed) }
     }
     :flag(version, index) => {
@@ -280,6 +288,7 @@ fn Model.decide(edit self, senior: Who, tester: Who, decision: Decision) {
     :confirm => {
       @change_trial(tester, it => { (it.status, it.senior) = (:confirmed, senior) })
       if @trial_of(tester)?.marks == [:clear, :clear] {
+        if @pass is some(pass) { @to_pull.push((pass.version, :replaced(@versions.size))) }
         @pass = @trial_of(tester)
         @turn_flags(:waiting, :lapsed)
         @turn_flags(:standing, :ended)

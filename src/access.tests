@@ -30,7 +30,7 @@ test "each route keeps users apart" with scenarios {
   ])
 }
 
-// The test above lets a `:shared` route send anything. The next four each play a scene twice,
+// The test above lets a `:shared` route send anything. The next five each play a scene twice,
 // changing only a secret, and fail if any route then sends an outsider something different.
 test "only a senior can tell what a member's email address is" with scenarios {
   set_time_limit(5m)
@@ -159,6 +159,24 @@ fn flag_and_decide(crew: Crew, flagger: Actor, secret: Str) -> Reply {
   crew.lift(2, reason: secret)
   for step in [2, 1] { crew.flag(flagger, step, note: secret) }
   crew.sam.client.post_call(Server.deciding.decide(crew.id, 1, 3, :upheld, "Take care"))
+}
+
+test "a reader can't tell who took a page out, or why" with scenarios {
+  set_time_limit(5m)
+  two_worlds.run(play, worlds => {
+    (crew, sue, kit) = (Crew(), hire("Sue", :senior), hire("Kit", :crew))
+    crew.hand_in(two_steps)
+    crew.run_trial(crew.bo, all_clear)
+    _ = worlds.secretly_either(
+      owner: crew.ann.client,
+      outsiders: [crew.bo.client, kit.client],
+      () => crew.sam.client.post_call(
+        Server.managing.take_out_of_handbook(crew.id, 1, "A new pump")
+      ),
+      () => sue.client.post_call(Server.managing.take_out_of_handbook(crew.id, 1, "Wrong valve")),
+    )
+    expect crew.flag(kit, 1) fails e and e.kind is :not_found
+  })
 }
 
 // This is called for each of two users, on one server. If the test can't make an export work, it

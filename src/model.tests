@@ -66,7 +66,7 @@ pub data Raised {
   lifter: Who? = none,
 }
 
-// Why a page left the handbook. Each move that removes a page says so, where the server works it out.
+// Why a page left the handbook. The move that removes it sets this, where the server works it out.
 pub type Exit = taken_out(senior: Who) | replaced(by: Int) | retired
 
 pub data Model {
@@ -80,7 +80,7 @@ pub data Model {
   pass: Attempt? = none,
   taken_out: List<Removal> = [],
   is_retired: Bool = false,
-  flags: List<Raised> = [],  // oldest first
+  flags: List<Raised> = [],         // oldest first
   to_pull: List<(Int, Exit)> = [],  // by version, oldest first
 }
 

@@ -8,6 +8,7 @@ import server/store
 import ../share/fate { Fate }
 import ../share/wording { Reason, Wording }
 import ./agenda
+import ./binder
 import ./flags
 import ./handbook
 import ./history
@@ -16,6 +17,7 @@ import ./routines
 import ./state { Decision, Flag, FlagKey, Lifting, SendBack, State, TakeOut, Version }
 import ./trials
 import ./writing
+import ./progress
 
 pub type Swap =
   | draft(id: Text, other: Wording)
@@ -153,6 +155,43 @@ pub fn own_flags(edit db: State, user: User, swap: Swap) -> Verdict fails nothin
   claim result
 
   is_blind_to(edit db, user, swap, it => agenda.own_flags(user, it))
+}
+
+// This list tells everyone that a page was taken out, so here a swap can't add a take-out.
+pub fn pages_to_pull(edit db: State, user: User, swap: Swap) -> Verdict fails nothing {
+  claim result
+
+  if swap is :take_out(id, number, _) and not db.take_outs.has((id, number)) {
+    return proof_only(true)
+  }
+
+  spec earlier = db
+  verdict = is_blind_to(edit db, user, swap, it => binder.pages_to_pull(user, it))
+  prove every id: Text {
+    if binder.passes_of(earlier, id) returns one {
+      if binder.passes_of(db, id) returns other { identical(one, other) }
+    }
+  }
+
+  prove every id: Text, number: Int {
+    if binder.passes_of(db, id) returns passes {
+      if binder.line(earlier, user, id, number, passes) returns one {
+        if binder.line(db, user, id, number, passes) returns other { identical(one, other) }
+      }
+    }
+  }
+
+  prove every id: Text {
+    progress.latest_version(earlier, id) == progress.latest_version(db, id)
+  }
+
+  prove every id: Text {
+    if binder.lines_of(earlier, user, id) returns one {
+      if binder.lines_of(db, user, id) returns other { identical(one, other) }
+    }
+  }
+
+  verdict
 }
 
 // ## Flags

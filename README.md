@@ -4,6 +4,8 @@ A web app for a village's water crew. A senior operator teaches a routine and as
 
 Anyone who finds a step wrong can flag it on its page. A senior dismisses the flag, or upholds it with a warning that stands beside the step while the author revises.
 
+Pages to pull, on the handbook's contents, lists every page that has been replaced, taken out or retired, for whoever keeps the printed binder up to date.
+
 A routine can have up to 50 versions. After that, a senior can retire it and assign it anew.
 
     ADMIN_NAME="Your name" ADMIN_EMAIL=you@example.com ADMIN_PASSWORD=… stet run --watch
@@ -30,14 +32,15 @@ NOTES.md has the rules. The proofs take Stet's store and sign-in on trust, and a
 - Arranging, beginning, marking, handing in marks, confirming, taking out, flagging, deciding a flag and lifting a warning are each accepted just when the rules allow, and so is a repeated Begin. That a senior or an apprentice is recognized as one there is only tested.
 - A mark is saved as the tester gave it, a flag on the version and step that its flagger gave, with their note, and a take-out's reason, a decision or a lifting as the senior gave it. The words that are handed in, and the marks that are handed in or confirmed, are those that the caller saw, with no send-back since. A version doesn't pass if the routine's count of flags and decisions isn't the one that the senior saw. That the question shows its warnings and waiting flags is only tested. Confirming a trial that needed help leaves that routine's page of the handbook as it was.
 - The handbook lists just the routines that have a pass and aren't retired. Each shows the very words that passed, with their author, their tester and the senior who confirmed it. It has all of that version's standing warnings and no others, each with its step, its senior and its time. Looking up a person's name is only tested.
+- Every version that has passed is in the handbook or among the pages to pull, once, and never both. No other version is among them. Each line has that version's title and the time of its last pass, what became of it, and the routine's present page if there is one. A take-out's note is there just for the author and the seniors. The order of the lines is only tested.
 - A trial's sheet opens just for its tester, the routine's author and the seniors. It has that trial's marks, and never another version's words. The steps to name before confirming are just those that needed help in one of the sheet's send-backs and are now clear. That the sheet has every send-back, and that the question names those steps, is only tested.
 - A draft can be opened only for its writer. A version's steps can be opened only for a senior, the routine's author or a tester who has begun it, unless it's in the handbook, which a retired routine isn't.
-- For anyone else, changing those words makes no difference to the reply or the refusal of the ten queries in src/privacy.stet. Nor does changing a take-out, except for the author and the seniors, or what a send-back says, except for them and its tester. Two of the ten, Today's tasks and the record, are proved of the function that they pass the saved data to. For the other queries and for mutations that's only tested, and nothing covers how long a reply takes.
+- For anyone else, changing those words makes no difference to the reply or the refusal of the eleven queries in src/privacy.stet. Nor does changing a take-out, except for the author and the seniors, or what a send-back says, except for them and its tester. The pages to pull do tell everyone that there was a take-out. Two of the eleven, Today's tasks and the record, are proved of the function that they pass the saved data to. For the other queries and for mutations that's only tested, and nothing covers how long a reply takes.
 - Changing who flagged a step, their note, or why it was dismissed or lifted makes no difference to the handbook or to a trial's sheet, except for that flagger, the routine's author and the seniors. The list of someone's own flags has nobody else's. That no other call gives those away is only tested.
 
 **Checked as the server runs:** on every change, that only an admin makes a senior or an admin, that only a senior gives a role or sets someone else's name, and that a name is only corrected by a senior, if it's their own or they may change its owner's role. At a start, it checks that rows which another release saved agree with one another, as src/invariants.stet says, and doesn't start if they don't.
 
-**Only tested:** that the other mutations accept a fair request, where a take-out is shown, that the seniors hear when an author has left, which steps show as flagged, the cards that count flags, that a warning makes a routine need revising, where the author sees it, that a corrected name shows everywhere, that the data of the releases before take-outs had reasons, and before flags, still opens, the rules on names and due dates, that a revision has to differ and each step has to say something, who sees a trial's present notes and marks outside its sheet, what the other queries return, and all that the page shows. The tests open the real page for several people, and include races, lost replies and crashes. They also compare the server with a plain model of one routine, while eight people make moves in random order, retire it, take it out of the handbook, raise and decide flags, lift warnings, change roles, leave and come back. That includes what's waiting for each of them. The gate tries each race in only a few orders, and `stet test --for 5m src/races.tests` tries more.
+**Only tested:** that the other mutations accept a fair request, where a take-out is shown, that the seniors hear when an author has left, which steps show as flagged, the cards that count flags, that a warning makes a routine need revising, where the author sees it, that a corrected name shows everywhere, that the data of the releases before take-outs had reasons, before flags and before the pages to pull still opens, the rules on names and due dates, that a revision has to differ and each step has to say something, who sees a trial's present notes and marks outside its sheet, what the other queries return, and all that the page shows. The tests open the real page for several people, and include races, lost replies and crashes. They also compare the server with a plain model of one routine, while eight people make moves in random order, retire it, take it out of the handbook, raise and decide flags, lift warnings, change roles, leave and come back. That includes what's waiting for each of them, and their pages to pull. The gate tries each race in only a few orders, and `stet test --for 5m src/races.tests` tries more.
 
 ## Reading the code
 - src/ is the server. Start with state.stet (the data), rules.stet (what every change has to keep), invariants.stet (how the rows agree) and access.stet (who may see and do what). progress.stet and flags.stet work out how far a routine or a flag has got, privacy.stet is only a proof, and most other files export what the page calls.
@@ -45,7 +48,7 @@ NOTES.md has the rules. The proofs take Stet's store and sign-in on trust, and a
 - The .tests files are the tests, src/crew.tests has the people in them, and src/model.tests is the plain model. src/earlier_data.tests starts on journals that earlier builds saved. `stet test --scripts` also opens the built app in Chromium.
 - After changing a saved type, run `stet accept`. package.stet limits what the app can access.
 
-The page uses Stet's look, data tables, sortable list, diff view, dialogs, menus, tabs, toasts, avatars and icons. It leaves out the combobox, since a crew has few enough apprentices for a plain select, and tooltips, since it's mostly used by touch.
+The page uses Stet's look, data tables, sortable list, diff view, dialogs, menus, tabs, toasts, avatars and icons. It leaves out the combobox, since a crew has few enough apprentices for a plain select, and tooltips, since it's mostly used by touch. The pages to pull are a plain list and not a data table, since they have one order and are printed whole, with no sorting, filters or paging.
 
 ## Putting it online
 Stet's pages are experimental.

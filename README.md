@@ -13,34 +13,56 @@ A routine can have up to 50 versions. After that, a senior can retire it and ass
 Open http://127.0.0.1:8081 and sign in. Invite at least two apprentices under People, and then assign a routine. People join only by invitation, and `stet run` prints the links that it would mail. An admin can do all that a senior can, and can demote or disable any other admin. `stet run --watch` and `stet test` need Node 22.15 or later.
 
 ## What's proved, and what's tested
-NOTES.md has the rules. The proofs take Stet's store and sign-in on trust, and are about calls that end without a panic. The app can't know whether a senior really watched, and takes their word for it.
+NOTES.md has the rules. These limits apply to all of the proofs:
+- They're about the server. All that the page shows and sends is only tested, including its dates, which follow each device's time zone. What someone "saw" is what their page sent back.
+- They go by routine. One that's retired and assigned anew is another routine, which its old authors and testers may test. Here, "its authors" are its present author and anyone who has been its author since it had a version.
+- They take Stet's store and sign-in on trust, and are about calls that end without a panic. The app can't know whether a senior really watched, and takes their word for it.
 
 **Proved of every change,** including one that's added later:
-- A version enters the handbook only as a senior confirms a trial of it that marks every step clear, and confirming such a trial enters it. So an earlier trial can't put back what was taken out, and a pass never replaces a newer one.
-- No trial is arranged for a version that has passed, so none is for one that was taken out. Unless a later pass replaces it, a version only leaves the handbook with a take-out, or while its routine is retired. A take-out has a reason, names the senior and the time of that call, and never changes.
-- Whenever marks are sent back, they're saved as they were handed in, with the reason, and the senior and the time of that call. A send-back is saved at no other time, and never changes.
-- A version has at least one step, takes the next number, which is at most 50, and never changes. A trial has one mark for each of its steps, and the marks aren't handed in with one missing.
-- No trial is arranged for the routine's author, or for anyone who has been its author since it had a version. A trial that has begun is never removed or moved to another version, so its tester can't be given another of that routine. A closed trial never changes.
+- A version passes, and goes in the handbook, just when a senior confirms a trial of it that marks every step clear. An earlier trial can't put back what was taken out, and a pass never replaces a newer one.
+- A version leaves the handbook only when a later one passes, when a senior takes it out, or for as long as its routine is retired. No trial is arranged for a version that has passed, even if it was taken out.
+- A version has at least one step, takes the next number, which is at most 50, and never changes. A trial has one mark for each step, and the marks aren't handed in with one missing.
+- No trial of a routine is arranged for one of its authors, or for someone who has begun another trial of it. A trial that has begun is never removed or moved to another version, and a closed one never changes.
 - Someone is an apprentice, and not disabled, when they're given a routine, picked as a tester or begin a trial.
 - A routine has at most one open trial, which is of its latest version. A retired routine has none, and nobody writes or tests it.
-- Only the author saves a draft or hands in a version, and only the tester marks steps. Only a senior assigns a routine. Only a senior arranges or decides its trials, and never one who is its author or has been its author since it had a version. Nobody confirms their own trial.
-- The senior and the time that are recorded for first assigning, arranging or closing are those of the call that did it. A senior's note changes only as a senior sends the trial back or sets it aside, and is then never blank.
-- A flag is saved on a step of the version that's then in the handbook. Only a senior who isn't one of the routine's authors decides it, once, while that version is still there, or lifts its warning, once, before a later version has passed. None of that happens while the routine is retired.
-- A flag, a decision or a lifting names the person and the time of that call, and never changes or disappears. A change that saves one leaves every version, trial and routine, and the handbook, as they were.
+- Only the author saves a draft or hands in a version, and only the tester marks steps. Only a senior assigns a routine. Only a senior who isn't one of its authors arranges or decides its trials. Nobody confirms their own trial.
+- Marks that a senior sends back are kept as they were handed in, with a reason. A send-back is saved at no other time. A senior's note on a trial changes only as it's sent back or set aside, and is then never blank. A take-out has a reason too.
+- A flag is on a step of the version that was in the handbook when it was raised. Only a senior who isn't one of the routine's authors decides it or lifts its warning, and each happens at most once. It's decided while that version is still there, and lifted before a later one has passed. None of that happens while the routine is retired, or changes any version, trial or routine, or which version is in the handbook.
+- Each of these is saved with who really did it, and when: first assigning a routine, arranging or closing a trial, a send-back, a take-out, a flag, a decision and a lifting. The last five never change or disappear.
 
-**Proved of particular calls:**
-- Arranging, beginning, marking, handing in marks, confirming, taking out, flagging, deciding a flag and lifting a warning are each accepted just when the rules allow, and so is a repeated Begin. That a senior or an apprentice is recognized as one there is only tested.
-- A mark is saved as the tester gave it, a flag on the version and step that its flagger gave, with their note, and a take-out's reason, a decision or a lifting as the senior gave it. The words that are handed in, and the marks that are handed in or confirmed, are those that the caller saw, with no send-back since. A version doesn't pass if the routine's count of flags and decisions isn't the one that the senior saw. That the question shows its warnings and waiting flags is only tested. Confirming a trial that needed help leaves that routine's page of the handbook as it was.
-- The handbook lists just the routines that have a pass and aren't retired. Each shows the very words that passed, with their author, their tester and the senior who confirmed it. It has all of that version's standing warnings and no others, each with its step, its senior and its time. Looking up a person's name is only tested.
-- Every version that has passed is in the handbook or among the pages to pull, once, and never both. No other version is among them. Each line has that version's title and the time of its last pass, what became of it, and the routine's present page if there is one. A take-out's note is there just for the author and the seniors. The order of the lines is only tested.
-- A trial's sheet opens just for its tester, the routine's author and the seniors. It has that trial's marks, and never another version's words. The steps to name before confirming are just those that needed help in one of the sheet's send-backs and are now clear. That the sheet has every send-back, and that the question names those steps, is only tested.
-- A draft can be opened only for its writer. A version's steps can be opened only for a senior, the routine's author or a tester who has begun it, unless it's in the handbook, which a retired routine isn't.
-- For anyone else, changing those words makes no difference to the reply or the refusal of the eleven queries in src/privacy.stet. Nor does changing a take-out, except for the author and the seniors, or what a send-back says, except for them and its tester. The pages to pull do tell everyone that there was a take-out. Two of the eleven, Today's tasks and the record, are proved of the function that they pass the saved data to. For the other queries and for mutations that's only tested, and nothing covers how long a reply takes.
-- Changing who flagged a step, their note, or why it was dismissed or lifted makes no difference to the handbook or to a trial's sheet, except for that flagger, the routine's author and the seniors. The list of someone's own flags has nobody else's. That no other call gives those away is only tested.
+**Proved of what people do:**
+- Arranging, beginning, marking, handing in marks, confirming, taking out, flagging, deciding a flag and lifting a warning are each accepted just when the rules allow. So is a repeated Begin. That a senior or an apprentice is recognized as one there is only tested.
+- A mark, a flag, a decision, a lifting and a take-out's reason are each saved as they were given. A flag goes on the version and step that its flagger chose.
+- The words that are handed in are those that the author saw when reading them through. That a draft is saved as it was typed, and that the read-through has all of its steps, is only tested.
+- The marks that are handed in or confirmed are those that the person saw, with no send-back since. A version doesn't pass if a flag has been raised or decided since the senior was asked to confirm it.
+- Confirming a trial that needed help leaves that routine's page of the handbook as it was.
 
-**Checked as the server runs:** on every change, that only an admin makes a senior or an admin, that only a senior gives a role or sets someone else's name, and that a name is only corrected by a senior, if it's their own or they may change its owner's role. At a start, it checks that rows which another release saved agree with one another, as src/invariants.stet says, and doesn't start if they don't.
+**Proved of what people are sent:**
+- The handbook lists just the routines that have a pass and aren't retired. Each has the very words that passed, with their author, their tester and the senior who confirmed it. It has all of that version's standing warnings and no others, each with its step, its senior and its time. Looking up a person's name is only tested.
+- Every version that has passed is in the handbook or among the pages to pull, once, and never both. No other version is among them. Each line has that version's title and the time of its last pass, what became of it, and the routine's present page if there is one. Everyone learns that a page was taken out, but only the author and the seniors get the note. The order of the lines is only tested.
+- A trial's sheet opens just for its tester, the routine's author and the seniors. It has that trial's marks, and never another version's words.
+- Given a trial's send-backs, the app finds just those steps that once needed help and are now clear. That it's given every send-back is only tested.
 
-**Only tested:** that the other mutations accept a fair request, where a take-out is shown, that the seniors hear when an author has left, which steps show as flagged, the cards that count flags, that a warning makes a routine need revising, where the author sees it, that a corrected name shows everywhere, that the data of the releases before take-outs had reasons, before flags and before the pages to pull still opens, the rules on names and due dates, that a revision has to differ and each step has to say something, who sees a trial's present notes and marks outside its sheet, what the other queries return, and all that the page shows. The tests open the real page for several people, and include races, lost replies and crashes. They also compare the server with a plain model of one routine, while eight people make moves in random order, retire it, take it out of the handbook, raise and decide flags, lift warnings, change roles, leave and come back. That includes what's waiting for each of them, and their pages to pull. The gate tries each race in only a few orders, and `stet test --for 5m src/races.tests` tries more.
+**Proved to stay private:**
+- A draft can be opened only for its writer. A version's steps can be opened only for a senior, the routine's author or a tester who has begun it, unless it's in the handbook.
+- Nobody else can work those words out from the eleven queries in src/privacy.stet, even from a refusal. Those queries also keep a take-out's note to the author and the seniors, and the saved send-backs to them and the tester.
+- The handbook and a trial's sheet don't tell anyone but the flagger, the author and the seniors who flagged a step, their note, or why it was dismissed or lifted. The list of someone's own flags has nobody else's.
+
+That no other call gives those away is only tested. So is who sees a trial's present marks and notes outside its sheet, which may repeat its last send-back. For Today's tasks and the record, the proof is of the function that the query passes the saved data to. Nothing covers how long a reply takes. No proof or test is aimed at the page's promise that testers never see the note to the author or "What did you change?".
+
+**Checked as the server runs:**
+- On every change: only an admin makes a senior or an admin, and only a senior gives a role or sets someone else's name. A senior corrects only their own name, or that of someone whose role they may change.
+- At a start: rows that another release saved agree with one another, as src/invariants.stet says. If they don't, it doesn't start.
+
+**Only tested,** besides what's named above:
+- That the record and the writing screen put each tester's note, flag, warning and take-out beside the right version and step.
+- That the question before confirming has the routine's warnings and waiting flags, and the steps that turned clear.
+- Which steps show as flagged, that a warning makes a routine need revising, and what's on Today, including an author who has left.
+- The rules on names and due dates, that a corrected name shows everywhere, that a revision has to differ, and that each step has to say something.
+- That the other actions accept a fair request and save what was typed, and what the other queries return.
+- That data still opens from the releases before take-outs had reasons, before flags and before the pages to pull.
+
+The tests open the real page for several people, and include races, lost replies and crashes. They also compare the server with a plain model of one routine, while eight people make moves in random order, retire it, take it out of the handbook, raise and decide flags, lift warnings, change roles, leave and come back. That includes what's waiting for each of them, and their pages to pull. The gate tries each race in only a few orders, and `stet test --for 5m src/races.tests` tries more.
 
 ## Reading the code
 - src/ is the server. Start with state.stet (the data), rules.stet (what every change has to keep), invariants.stet (how the rows agree) and access.stet (who may see and do what). progress.stet and flags.stet work out how far a routine or a flag has got, privacy.stet is only a proof, and most other files export what the page calls.

@@ -29,3 +29,29 @@ I saw each of these. Most follow NOTES.md, but could hurt someone.
 - **Crew don't see why a page was taken out,** though the ticket puts the note on a list that they can open. This is the open question in NOTES.md.
 - **Some sheets are hard to match.** A procedure of 25 two-line steps prints on three sheets, and the page puts its version and date only on the first. And if a routine is retired, assigned anew and passed again on the day of its first pass, its line also fits the new page.
 - **Two smaller ones.** When a tester is disabled, Today still says "Bo is testing Ann's steps". Searching for a word that's only in a warning says "No procedure mentions that."
+
+## 2027-01-09, a second review, of commit 8959130
+The program is the same as above, so I looked elsewhere, in scenes and on the built server in Chromium:
+- **A shared device:** signing out with a second tab open, Back after someone else signs in, an invitation that's opened there, and a session that ends during typing.
+- **Seniors' screens:** lists that change under a choice, dialogs that are offline or left by Back, two admins who remove each other at once, and "Show changes" on reordered steps and on 60 full ones.
+- **Readers:** a tab that sleeps for hours, a page that leaves and comes back, search with accents and curly quotes, and printing with the server down.
+- **Running it:** plain HTTP under a local name, two servers on one folder, and a journal that's cut short. Those last two are refused at the start.
+- **"Testers never see this",** which README.md names as a gap. Nothing that was sent to a revision's tester had the note to the author, the change note or the last tester's note.
+
+I found one small bug, and no unfair pass or lost data. I didn't try `out/backup`, or any browser but Chromium.
+
+### Bug
+1. **The current version's printed sheet can say that a newer one has passed.** Kit has version 1 open when version 2 passes, and prints the new page for the binder.
+   - Right: version 2's sheet, as anyone else would print it. The notice is about her screen, and on paper it tells every later reader that this sheet is out of date.
+   - Seen, in Chromium's print layout: above "Version 2" is a box that says "A newer version passed while you had this open, and your ticks were cleared. Read it again from the top." The screen has no button to dismiss it.
+
+### For the owner to decide
+I saw each of these. None plainly breaks a rule, but each could hurt someone.
+- **A tester's old sheet shows wrong steps as passed.** Sam upholds "Do NOT shut it" on step 2, and then takes version 1 out. Bo, who tested it, still has "Bleed the loop" on Today. It opens all the steps under "Every step was clear, so this version passed", with no warning and no word of the take-out. With the page gone from the handbook, that's the copy that he can find.
+- **A reader who is halfway through isn't told what happened.** Kit has ticked step 1 when Sam takes the page out. Her screen changes to just "That procedure isn't in the handbook." It doesn't say that the page was withdrawn, or to stop and ask a senior.
+- **Reassigning can use up the last tester, with no hint.** Ann has left, Bo has tested the routine, and only Cy could test its revision. The dialog doesn't say so. Sam picks Cy, and is only then told "There's no apprentice left who can test this." Picking Bo would have worked, and the choice can't be undone.
+- **"Before you start" can't be marked or flagged.** A tester who needed help with the tools has nowhere to say so but on some step, and the page says "followed it without help". Also, a senior's card for a flag quotes the step without its caution, even if the flag is about that.
+- **Unsaved steps stay on a shared device.** Ann edits a step and signs out, and Bo, her next tester, signs in. The page doesn't show him her words, but the browser's storage has that step as it was and as she changed it, in plain text.
+- **The read-through doesn't mention unsaved edits.** Ann presses "Keep writing", corrects a step, and returns by the browser's Back. She's shown the old words, and can hand them in for good. Her correction only turns up when she next revises.
+- **Testers' notes can leave the writing screen before they're dealt with.** One goes when its step is removed to be written afresh, though a warning would stay. All of them go once any revision is handed in, even one that only mends a typo elsewhere. The record keeps them.
+- **Three smaller ones.** An invitation that has expired still says "Invited", and that person's routine is on no senior's Today unless it's overdue. Two apprentices with one name look the same in the list of testers. A routine's name or a warning that's only an invisible character, such as U+200E or a soft hyphen, is accepted.

@@ -83,6 +83,12 @@ test "a few plans have every kind of move accepted and refused, and the rare tur
         seen.add("warned while out")
       }
 
+      if model.open_trial() is some(trial) {
+        followed = model.warnings_on(trial.version)
+        if not followed.is_empty() { seen.add("warning followed") }
+        if followed != model.flags_that_are(:standing) { seen.add("warning left behind") }
+      }
+
       if earlier.is_retired and model.published() is not none { seen.add("brought back") }
       if move.act is :take_role(_) and model.open_trial()?.tester == move.by {
         seen.add("tester moved")
@@ -97,8 +103,17 @@ test "a few plans have every kind of move accepted and refused, and the rare tur
   }
 
   for turn in [
-    "replaced", "put back", "barred", "brought back", "tester moved", "stalled writing",
-    "stalled revising", "warned while out", "pulled as retired",
+    "replaced",
+    "put back",
+    "barred",
+    "brought back",
+    "tester moved",
+    "stalled writing",
+    "stalled revising",
+    "warned while out",
+    "pulled as retired",
+    "warning followed",
+    "warning left behind",
   ] {
     expect (turn, seen.has(turn)) == (turn, true)
   }
@@ -439,6 +454,9 @@ fn check_view(id: Str, actors: [Actor], model: Model, who: Who) {
     may_read = model.may_follow(who) or trial.status is not :arranged
     tested = wording_with(model.versions[trial.version - 1].first_step)
     expect shown.wording == if may_read { some(tested) } else { none }
+    warnings = if may_read { model.warnings_on(trial.version) } else { [] }
+    expect shown.warnings.map(it => (it.index, it.version, some(it.senior)))
+      == warnings.map(it => (it.index, it.version, it.judge.map(judge => Text(judge.shown))))
     expect shown.report.card == card_of(id, actors, trial)
     expect shown.report.senior == trial.senior.shown and shown.report.senior_note == trial.note
     expect shown.send_backs.map(it => (it.senior, it.marks))

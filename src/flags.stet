@@ -1,7 +1,7 @@
 // What has become of each flag. This is worked out from the rows, and never saved.
 import server/backend { User }
 import ../share/fate { Fate }
-import ../share/wording { Step }
+import ../share/wording { Step, Wording, as_read }
 import ./access
 import ./account { name_of }
 import ./progress
@@ -86,10 +86,15 @@ pub fn flagged_steps(db: State, id: Str, version: Int, step_count: Size) -> List
   List.filled_by(step_count, index => index).filter(index => indexes.any(it => it == index))
 }
 
-pub data Warning { index: Size, words: Text, senior: Text, at: Moment }
+// `index` is the step that it's shown above, and `version` is the one that it was raised on.
+pub data Warning { index: Size, version: Int, words: Text, senior: Text, at: Moment }
 
 spec fn Warning.is_from(self, db: State, key: FlagKey) -> Bool {
-  db.flags.row(key)?.index == @index
+  db.flags.row(key)?.index == @index and @quotes(db, key)
+}
+
+spec fn Warning.quotes(self, db: State, key: FlagKey) -> Bool {
+  @version == key.1
     and db.decisions.row(key) is some(decision)
     and @words == decision.words
     and @senior == name_of(db, decision.senior_id)
@@ -132,10 +137,46 @@ fn warning_of(db: State, key: FlagKey) -> Warning {
   decision = db.decisions.get(key) else panic("a warning comes from a decision")
   Warning {
     index: flag_at(db, key).index,
+    version: key.1,
     words: decision.words,
     senior: name_of(db, decision.senior_id),
     at: decision.at,
   }
+}
+
+// ## What a trial's sheet shows
+
+// Whether `step`, from any version, is the one that was flagged, and reads as it did then.
+pub spec fn is_about(db: State, key: FlagKey, step: Step) -> Bool {
+  db.flags.row(key) is some(flag)
+    and db.versions.row((key.0, key.1)) is some(version)
+    and any words: Wording {
+      version.says(words)
+        and words.steps.get(flag.index) is some(flagged)
+        and flagged.id == step.id
+        and as_read(flagged.text) == as_read(step.text)
+        and as_read(flagged.caution) == as_read(step.caution)
+    }
+}
+
+// Nobody is given one of these steps without the warnings that stand on it, or with any other.
+pub spec fn are_warnings_on(db: State, id: Str, steps: [Step], shown: [Warning]) -> Bool {
+  (every key: FlagKey {
+    every index, step in steps {
+      if key.0 == id and is_standing(db, key) and is_about(db, key, step) {
+        any warning in shown { warning.index == index and warning.quotes(db, key) }
+      }
+    }
+  })
+    and (every warning in shown {
+      any key: FlagKey {
+        key.0 == id
+          and is_standing(db, key)
+          and steps.get(warning.index) is some(step)
+          and is_about(db, key, step)
+          and warning.quotes(db, key)
+      }
+    })
 }
 
 // ## What only the flagger, the routine's author and the seniors see

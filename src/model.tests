@@ -129,6 +129,13 @@ pub fn Model.flags_that_are(self, fate: Fate) -> List<Raised> {
   @flags.filter(it => it.fate == fate)
 }
 
+// The warnings on a version's steps, whichever version they were raised on.
+pub fn Model.warnings_on(self, version: Int) -> List<Raised> {
+  first_step = @versions[version - 1].first_step
+  @flags_that_are(:standing)
+    .filter(it => it.index == 1 or @versions[it.version - 1].first_step == first_step)
+}
+
 fn Model.fate_of(self, version: Int, number: Int) -> Fate? {
   @flags.first_where(it => it.version == version and it.number == number)?.fate
 }

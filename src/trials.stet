@@ -6,7 +6,7 @@ import ../share/wording { Wording }
 import ./access
 import ./account { name_of }
 import ./apprentices
-import ./flags { Concern }
+import ./flags { Concern, Warning }
 import ./progress
 import ./roles
 import ./send_backs { SentBack }
@@ -73,6 +73,7 @@ pub data Sheet {
   title: Text,
   author: Text,
   wording: Wording?,
+  warnings: List<Warning>,
   report: Report,
   send_backs: List<SentBack>,  // oldest first
   turned_clear: List<Int>,
@@ -91,6 +92,14 @@ export query sheet(user: User, db: State, id: Text, tester_id: Text) -> Sheet {
         or (db.versions.row((id, trial.version)) is some(version) and version.says(words)))
   }
 
+  // Whoever sees the steps sees their warnings, and nobody else sees any.
+  claim if succeeds {
+    match result.wording {
+      some(words) => flags.are_warnings_on(db, id, words.steps, result.warnings)
+      none => result.warnings.is_empty()
+    }
+  }
+
   claim succeeds
     == (db.trials.row((id, tester_id)) is not none
       and (user.id == tester_id
@@ -106,6 +115,7 @@ export query sheet(user: User, db: State, id: Text, tester_id: Text) -> Sheet {
     title: version.title,
     author: name_of(db, version.author_id()),
     wording: access.wording(db, user, id, trial.version),
+    warnings: [],
     report: Report(db, id, tester_id, trial),
     turned_clear: send_backs.turned_clear(earlier, trial.marks),
     send_backs: earlier,

@@ -24,13 +24,14 @@
 18. A senior has to say why they take a version out. That reason, the senior and the time never change, and only the routine's author and the seniors see them.
 19. Every send-back is kept, with the marks and notes as they were handed in, the reason, the senior and the time. It never changes, and there's no limit on how many there are.
 20. A routine gets no more than 50 versions. One that an earlier release left with more keeps them all.
-21. A flag and its warning stay on the exact step and version that the flagger read, which was in the handbook when it was flagged.
+21. A flag and its warning stay on the exact step and version that the flagger read, which was in the handbook when it was flagged. A sheet that repeats the warning names that version.
 22. Once saved, no flag, decision or lifting changes or disappears, and each names who really made it, and when.
 23. No flag, decision or lifting changes a version's words, or which version is in the handbook. Nor does it use up a tester, or cost anyone their pass.
 24. Only a senior who isn't one of a routine's authors, present or past, decides its flags or lifts its warnings. A flag is decided once, while it waits, and a warning is lifted once, while it stands.
 25. Only the flagger, the routine's author and the seniors see who flagged a step, the note, or why it was dismissed or lifted.
 26. A retired routine's flags rest. None is raised, decided or lifted, or is on a senior's card, until it's brought back.
 27. Every version that has ever passed is either in the handbook or on Pages to pull, once, and never both. A version that never passed isn't listed.
+28. No trial's sheet shows an unchanged step without its standing warning. That gives nobody a flagger, a note, a reason or another version's steps.
 
 | Who | Sees | Does |
 |-|-|-|
@@ -74,6 +75,8 @@
 - A senior dismisses a flag with a reason, or upholds it with a warning, on the routine's record. It may be their own flag. The record shows every flag under its version and step, with each decision and lifting, who and when.
 - A senior who may decide a routine's waiting flags has one card for it on Today, which counts them. If the routine needs something else of them too, the same card says both.
 - A warning stands at the top of its step for everyone, on paper too, with the senior and the date, and is set apart as not tested. The handbook's contents mark the procedures that have one.
+- It's also above its step on every trial's sheet, open or closed, for all who see the steps, and names the version that it was raised on. In any other version, earlier or later, that's the same step, wherever it is, if its words and caution read as they did when it was flagged, ignoring extra spaces and invisible characters. So a tester may get the warning of a version that they can't read.
+- Beside each step that has a warning, a tester who is marking is told to mark it as needing help if the warning changes what they do. Only the marks decide a pass.
 - While a warning stands on the latest version, the routine needs revising, and stays in the handbook. Lifting the last one makes it passed again, unless it was taken out. A later version that has been handed in carries on as usual.
 - While writing, the author sees each standing warning and its flag's note beside that step, even if it's moved, or above the steps if it's gone.
 - The question before confirming a trial that would pass shows the routine's standing warnings and waiting flags, even if their version was taken out. A senior is stopped once if a flag has been raised or decided since they were asked.

@@ -2,7 +2,7 @@
 
 A web app for a village's water crew. A senior operator teaches a routine and assigns an apprentice to write it as numbered steps. Another apprentice, who hasn't seen those steps, carries them out while the senior watches, and marks each as clear or needing help. The author revises with those notes beside the steps. When a senior confirms a trial in which every step was clear, that version goes in the crew's handbook, to search, work from and print.
 
-Anyone who finds a step wrong can flag it on its page. A senior dismisses the flag, or upholds it with a warning that stands beside the step while the author revises.
+Anyone who finds a step wrong can flag it on its page. A senior dismisses the flag, or upholds it with a warning that stands beside the step while the author revises. The warning is on every trial's sheet too, and follows its step into a revision, even if that's moved, so long as the step's words and caution read the same. A step that was reworded, or removed and typed afresh, has none there, and the senior only meets the warning in the question before confirming.
 
 Pages to pull, on the handbook's contents, lists every page that has been replaced, taken out or retired, for whoever keeps the printed binder up to date.
 

@@ -61,6 +61,13 @@ pub fn Wording.reads_like(self, other: Wording) -> Bool {
 
 fn without_id(step: Step) -> Step { Step { ..step, id: 0 } }
 
+// Whether this is the same step as one from another version, and a reader would see no change.
+pub fn Step.is_unchanged_from(self, other: Step) -> Bool {
+  @id == other.id
+    and as_read(@text) == as_read(other.text)
+    and as_read(@caution) == as_read(other.caution)
+}
+
 pub fn Wording.has_distinct_ids(self) -> Bool {
   Set.of(@steps.map(step => step.id)).size == @steps.size
 }

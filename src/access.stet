@@ -6,7 +6,7 @@ import server/members { Member }
 import server/private_rows
 import server/private_rows { Private }
 import ../share/fate { Fate }
-import ../share/wording { Wording }
+import ../share/wording { Step, Wording }
 import ./apprentices
 import ./flags
 import ./roles { Role }
@@ -210,7 +210,7 @@ pub fn flag_to_decide(db: State, senior: Staff, tx: Tx, key: FlagKey) -> Fate {
 }
 
 // ## Words
-// These two are the only ways to a procedure's words, as main.stet claims.
+// These three are the only ways to a procedure's words, as main.stet claims.
 
 pub fn draft(db: State, user: User, id: Str) -> Wording? {
   claim (result is not none) == (db.drafts.row(id)?.owner == user.id)
@@ -246,4 +246,20 @@ pub fn wording(db: State, user: User, id: Str, number: Int) -> Wording? {
     and trial.status is not :arranged
   if not (may_follow(user, found) or is_published or has_begun) { return none }
   copy try version.wording.read(private_rows.read_as(version.author_id()))
+}
+
+// Where a flagged step is among `steps`, if it's unchanged. A tester needs its warning even when
+// they may not read the version that was flagged, so this gives out none of that version's words.
+pub fn places_of_flagged(db: State, key: FlagKey, steps: [Step]) -> List<Size> {
+  claim every index: Size {
+    result.has(index) == (steps.get(index) is some(step) and flags.is_about(db, key, step))
+  }
+
+  version = db.versions.get((key.0, key.1)) else panic("a version is never removed")
+  words = version.wording.read(private_rows.read_as(version.author_id()))
+    else panic("its author may read it")
+  flagged = words.steps[flags.flag_at(db, key).index]
+  List
+    .filled_by(steps.size, index => Size(index))
+    .filter(index => steps[index].is_unchanged_from(flagged))
 }

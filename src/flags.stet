@@ -179,6 +179,17 @@ pub spec fn are_warnings_on(db: State, id: Str, steps: [Step], shown: [Warning])
     })
 }
 
+pub fn warnings_on(db: State, id: Str, steps: [Step]) -> List<Warning> {
+  claim are_warnings_on(db, id, steps, result)
+
+  standing(db, id).map(key => placed(db, key, steps)).flat_map(it => it)
+}
+
+fn placed(db: State, key: FlagKey, steps: [Step]) -> List<Warning> {
+  warning = warning_of(db, key)
+  access.places_of_flagged(db, key, steps).map(index => Warning { ..warning, index })
+}
+
 // ## What only the flagger, the routine's author and the seniors see
 
 pub data Remark { words: Text, senior: Text, at: Moment }

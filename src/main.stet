@@ -19,7 +19,12 @@ import ./routes
 import ./state { database }
 
 // Nothing else can look at the words of a draft or of a version.
-claim never uses private_rows.read_as except [access.draft, access.wording, state.State.invariants]
+claim never uses private_rows.read_as except [
+  access.draft,
+  access.wording,
+  access.places_of_flagged,
+  state.State.invariants,
+]
 
 fn main() {
   system.private_file_modes()  // so that this machine's other users can't read what it saves

@@ -108,14 +108,15 @@ export query sheet(user: User, db: State, id: Text, tester_id: Text) -> Sheet {
 
   trial = access.trial(db, user, id, tester_id)
   version = db.versions.get((id, trial.version)) else panic("a trial's version is never removed")
+  wording = access.wording(db, user, id, trial.version)
   earlier = send_backs.of_trial(db, id, tester_id)
   may_supervise = access.may_supervise(db, user, id, tester_id, trial)
   may_pass = may_supervise and trial.status is :handed_in and are_all_clear(trial.marks)
   Sheet {
     title: version.title,
     author: name_of(db, version.author_id()),
-    wording: access.wording(db, user, id, trial.version),
-    warnings: [],
+    warnings: if wording is some(words) { flags.warnings_on(db, id, words.steps) } else { [] },
+    wording,
     report: Report(db, id, tester_id, trial),
     turned_clear: send_backs.turned_clear(earlier, trial.marks),
     send_backs: earlier,

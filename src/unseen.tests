@@ -30,6 +30,22 @@ test "a name is taken however it's padded, and another name is still free" (
   check_title(db, "new", "{padded}s")
 }
 
+test "a step is unchanged however it's padded, unless its words, caution or id differ" (
+  parts: [Unseen; 3],
+) {
+  (pad, step) = (run_of(parts), Step { id: 1, text: "Shut it", caution: "Very hot" })
+  padded = Step { id: 1, text: "{pad}Shut{pad} it{pad}", caution: "{pad}Very {pad}hot{pad}" }
+  expect padded.is_unchanged_from(step) and step.is_unchanged_from(padded)
+  for other in [
+    Step { ..step, id: 2 },
+    Step { ..step, text: "Shutit" },
+    Step { ..step, text: "shut it" },
+    Step { ..step, caution: pad },
+  ] {
+    expect not padded.is_unchanged_from(other)
+  }
+}
+
 test "text that shows nothing is blank, and any word in it is kept" (parts: [Unseen; 3]) {
   nothing = run_of(parts)
   typed = Wording {

@@ -4,6 +4,7 @@ import locale
 import widgets/toasts
 import ../../src/flagging
 import ../../src/handbook { Entry }
+import ./flag_views { StepWarnings }
 import ./layout { Shell }
 import ./procedure { Needs, Procedure, StepWords }
 import ./reason_dialog { ReasonDialog }
@@ -98,15 +99,8 @@ view PaperCopyScreen() at "/handbook/all" in Shell {
   }
 }
 
-// Like a caution, these come before the step's words.
 view StepAlerts(entry: Entry, index: Int) {
-  for position, warning in entry.warnings if warning.index == index key position {
-    <div class="step-warning">
-      <strong><Icon name={icons.octagon_alert}/>"Warning, not tested"</strong>
-      <p>{warning.words}</p>
-      <small>"Added by {warning.senior} on {locale.moment_date(warning.at)}"</small>
-    </div>
-  }
+  <StepWarnings warnings={entry.warnings} index={index}/>
   if entry.flagged_steps.has(index) {
     <p class="flagged">
       <Icon name={icons.flag}/>

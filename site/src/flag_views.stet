@@ -1,6 +1,22 @@
-// How a flag is shown to its flagger, the routine's author and the seniors.
+// How a warning is shown to every reader, and a flag to its flagger, the routine's author and the
+// seniors.
+import icons { Icon }
 import locale
-import ../../src/flags { FlagReport, Remark }
+import ../../src/flags { FlagReport, Remark, Warning }
+
+// Like a caution, these come before the step's words.
+pub view StepWarnings(warnings: [Warning], index: Int, names_version: Bool = false) {
+  for position, warning in warnings if warning.index == index key position {
+    <div class="step-warning">
+      <strong><Icon name={icons.octagon_alert}/>"Warning, not tested"</strong>
+      <p>{warning.words}</p>
+      <small>
+        if names_version { "Raised on version {warning.version}. " }
+        "Added by {warning.senior} on {locale.moment_date(warning.at)}"
+      </small>
+    </div>
+  }
+}
 
 pub view FlagStory(flag: FlagReport) {
   <div class="flag-story">

@@ -4,6 +4,7 @@ import locale
 import ../../share/marks { Mark, are_all_clear }
 import ../../src/send_backs { SentBack }
 import ../../src/trials { Report, Sheet }
+import ./flag_views { StepWarnings }
 import ./layout { Shell }
 import ./mark_views { HelpNote, MarkNote, MarkStrip, tally }
 import ./procedure { Procedure }
@@ -32,9 +33,17 @@ view TrialScreen(id: Text, tester_id: Text) at "/trials/{id}/{tester_id}" in She
     }
     if @sheet.wording is some(wording) {
       <Procedure wording={wording}>
+        view above(index) {
+          <StepWarnings warnings={@sheet.warnings} index={index} names_version={true}/>
+        }
         view below(index) {
           mark = @card.marks[index]
           if @is_marking {
+            if @sheet.warnings.any(it => it.index == index) {
+              <p class="muted">
+                "If a warning changes what you do, mark this step as needing help."
+              </p>
+            }
             <MarkButtons id={id} index={index} mark={mark}/>
           } else {
             <MarkNote tester={@sheet.report.tester} mark={mark}/>

@@ -255,6 +255,8 @@ pub fn places_of_flagged(db: State, key: FlagKey, steps: [Step]) -> List<Size> {
     result.has(index) == (steps.get(index) is some(step) and flags.is_about(db, key, step))
   }
 
+  claim result.strictly_sorted((a, b) => a < b)
+
   version = db.versions.get((key.0, key.1)) else panic("a version is never removed")
   words = version.wording.read(private_rows.read_as(version.author_id()))
     else panic("its author may read it")

@@ -72,6 +72,8 @@ pub fn waiting(db: State, id: Str) -> List<FlagKey> {
 
 // These outlast a take-out, so their version may not be in the handbook.
 pub fn standing(db: State, id: Str) -> List<FlagKey> {
+  claim every key: FlagKey { result.has(key) == (key.0 == id and is_standing(db, key)) }
+
   having_fate(db, db.flags.keys_in(:under(id)), :standing)
 }
 
@@ -182,10 +184,36 @@ pub spec fn are_warnings_on(db: State, id: Str, steps: [Step], shown: [Warning])
 pub fn warnings_on(db: State, id: Str, steps: [Step]) -> List<Warning> {
   claim are_warnings_on(db, id, steps, result)
 
-  standing(db, id).map(key => placed(db, key, steps)).flat_map(it => it)
+  keys = standing(db, id)
+  groups = keys.map(key => placed(db, key, steps))
+  prove every position in 0..keys.size {
+    keys.has(keys[position]) and is_placed(db, keys[position], steps, groups[position])
+  }
+
+  shown = groups.flat_map(it => it)
+  prove every warning in shown {
+    any position in 0..keys.size { groups[position].has(warning) }
+  }
+
+  prove every position in 0..keys.size {
+    every warning in groups[position] { shown.has(warning) }
+  }
+
+  shown
 }
 
-fn placed(db: State, key: FlagKey, steps: [Step]) -> List<Warning> {
+spec fn is_placed(db: State, key: FlagKey, steps: [Step], shown: [Warning]) -> Bool {
+  (every index, step in steps {
+    not is_about(db, key, step) or any warning in shown { warning.index == index }
+  })
+    and (every warning in shown {
+      warning.quotes(db, key) and steps.get(warning.index) is some(step) and is_about(db, key, step)
+    })
+}
+
+pub fn placed(db: State, key: FlagKey, steps: [Step]) -> List<Warning> {
+  claim is_placed(db, key, steps, result)
+
   warning = warning_of(db, key)
   access.places_of_flagged(db, key, steps).map(index => Warning { ..warning, index })
 }

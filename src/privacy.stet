@@ -6,7 +6,8 @@ import server/members { Members }
 import server/private_rows { Private }
 import server/store
 import ../share/fate { Fate }
-import ../share/wording { Reason, Wording }
+import ../share/wording { Reason, Step, Wording }
+import ./access
 import ./agenda
 import ./binder
 import ./flags
@@ -100,11 +101,59 @@ pub fn review(edit db: State, user: User, swap: Swap, id: Text) -> Verdict fails
   is_blind_to(edit db, user, swap, it => writing.review(user, it, id))
 }
 
+// A warning on a sheet tells its reader one thing about the version that was flagged: that it had
+// this same step.
+spec fn keeps_warnings(one: State, other: State, id: Str, shown: Wording) -> Bool {
+  every key: FlagKey {
+    if key.0 == id and flags.is_standing(one, key) {
+      every step in shown.steps {
+        flags.is_about(one, key, step) == flags.is_about(other, key, step)
+      }
+    }
+  }
+}
+
 pub fn sheet(edit db: State, user: User, swap: Swap, id: Text, tester_id: Text) -> Verdict
     fails nothing {
   claim result
+    or (trials.sheet(user, old db, id, tester_id) returns before
+      and before.wording is some(shown)
+      and not keeps_warnings(old db, db, id, shown))
 
-  is_blind_to(edit db, user, swap, it => trials.sheet(user, it, id, tester_id))
+  spec earlier = db
+  verdict = is_blind_to(edit db, user, swap, it => trials.sheet(user, it, id, tester_id))
+  prove identical(flags.standing(earlier, id), flags.standing(db, id))
+  prove every key: FlagKey, shown: Wording {
+    if keeps_warnings(earlier, db, id, shown) and flags.standing(db, id).has(key) {
+      if access.places_of_flagged(earlier, key, shown.steps) returns one {
+        if access.places_of_flagged(db, key, shown.steps) returns other { identical(one, other) }
+      }
+    }
+  } by {
+    same_members_sorted(
+      access.places_of_flagged(earlier, key, shown.steps),
+      access.places_of_flagged(db, key, shown.steps),
+      (a, b) => a < b,
+    )
+  }
+
+  prove every key: FlagKey, shown: Wording {
+    if keeps_warnings(earlier, db, id, shown) and flags.standing(db, id).has(key) {
+      if flags.placed(earlier, key, shown.steps) returns one {
+        if flags.placed(db, key, shown.steps) returns other { identical(one, other) }
+      }
+    }
+  }
+
+  prove every shown: Wording {
+    if keeps_warnings(earlier, db, id, shown) {
+      if flags.warnings_on(earlier, id, shown.steps) returns one {
+        if flags.warnings_on(db, id, shown.steps) returns other { identical(one, other) }
+      }
+    }
+  }
+
+  verdict
 }
 
 pub fn record(
@@ -298,5 +347,22 @@ pub fn flagged_sheet(
 ) -> Verdict fails nothing {
   claim result
 
-  is_blind_to_flag(edit db, user, key, swap, it => trials.sheet(user, it, id, tester_id))
+  spec earlier = db
+  verdict = is_blind_to_flag(edit db, user, key, swap, it => trials.sheet(user, it, id, tester_id))
+  prove identical(flags.standing(earlier, id), flags.standing(db, id))
+  prove every other_key: FlagKey, steps: List<Step> {
+    if flags.standing(db, id).has(other_key) {
+      if flags.placed(earlier, other_key, steps) returns one {
+        if flags.placed(db, other_key, steps) returns other { identical(one, other) }
+      }
+    }
+  }
+
+  prove every steps: List<Step> {
+    if flags.warnings_on(earlier, id, steps) returns one {
+      if flags.warnings_on(db, id, steps) returns other { identical(one, other) }
+    }
+  }
+
+  verdict
 }

@@ -22,6 +22,7 @@ import ./writing
 import ./managing { retire }
 import ./trials
 import ./supervising
+import ./warnings { question }
 
 with scenarios
 
@@ -69,6 +70,25 @@ test "a version that was taken out earlier gets no new trial, and shows no reaso
     expect not record.may_arrange and record.versions[0].take_out is none
     expect crew.ann.send(Server.writing.desk(crew.id)).take_outs.is_empty()
     expect crew.arrange(crew.cy) fails e and e.message.contains("taken out of the handbook")
+  })
+}
+
+test "a senior is told of an earlier take-out before that version or its revision passes"
+    with test_tabs {
+  title = each("Taken out", "Being tried again")
+  with_earlier(title, crew => {
+    if title == "Taken out" {
+      crew.hand_in(["Open the new vent", "Shut the valve"])
+      crew.arrange(crew.cy)
+    }
+
+    crew.carry_out(crew.cy, all_clear)
+    sam = crew.sam.open_tab("/trials/{crew.id}/{crew.cy.id}")
+    sam.click("Confirm the trial")
+    expect question(sam)
+      == "Version 1 was taken out of the handbook. Check that this version doesn't have the same mistake. This version will pass, and go in the handbook."
+    sam.click("Yes, confirm")
+    expect crew.stage() is :passed
   })
 }
 

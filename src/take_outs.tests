@@ -1,9 +1,11 @@
 // A senior takes a version out of the handbook, as wrong.
 import test_tabs { BrowserTab, css }
 import server/scenarios { kill, start, wait }
-import ./crew { Crew, all_clear, two_steps, with_crew, words }
+import ../share/marks { Mark }
+import ./crew { Crew, all_clear, hire, two_steps, with_crew, with_page, words }
 import ./managing
 import ./handbook
+import ./warnings { ask_sam, question }
 import ./writing
 
 with scenarios
@@ -93,5 +95,71 @@ test "a reason that was typed for one version doesn't take out the next" with te
     wait(3s)
     sam.click("Take it out")
     expect sam.is_visible("That version is no longer in the handbook.") and crew.stage() is :passed
+  })
+}
+
+// ## The next pass
+
+const drains = "The red valve now drains the tank"
+const will_pass = "This version will pass, and go in the handbook."
+
+const reminder = "Pat took version 1 out of the handbook on Mar 1, 2027, 10:00 AM: {drains} Check that this version doesn't have the same mistake."
+
+const new_vent: [Str] = ["Open the top vent", "Shut the red valve", "Read the gauge"]
+const three_clear: List<Mark> = [:clear, :clear, :clear]
+
+fn pat_takes_out(crew: Crew) {
+  wait(1h)
+  hire("Pat", :senior).send(Server.managing.take_out_of_handbook(crew.id, 1, drains))
+}
+
+test "a senior is stopped once by a take-out while they're asked, and the pass after has none"
+    with test_tabs {
+  with_page((crew, kit) => {
+    crew.hand_in(new_vent)
+    sam = ask_sam(crew, three_clear)
+    expect question(sam) == will_pass
+    pat_takes_out(crew)
+    wait(each(0s, 3s))  // The page has heard of it, or it hasn't yet.
+    sam.click("Yes, confirm")
+    expect kit.send(Server.handbook.entries()).is_empty()
+    expect sam.screen().contains("taken out of the handbook since you were asked")
+
+    sam.click("Confirm the trial")
+    expect question(sam) == "{reminder} {will_pass}"
+    sam.click("Yes, confirm")
+    expect kit.send(Server.handbook.entry(crew.id)).version == 2
+
+    crew.hand_in(two_steps)
+    expect question(ask_sam(Crew { ..crew, cy: hire("Di") }, all_clear)) == will_pass
+  })
+}
+
+test "the question has a take-out from before the revision, if that would pass" with test_tabs {
+  with_page((crew, _) => {
+    pat_takes_out(crew)
+    crew.hand_in(new_vent)
+    sam = ask_sam(crew, [:clear, :needed_help(""), :clear])
+    expect question(sam) == "It will go back to its author to revise."
+    sam.click("Yes, confirm")
+
+    // A version that didn't pass doesn't use the reminder up.
+    crew.hand_in(two_steps)
+    di = hire("Di")
+    expect question(ask_sam(Crew { ..crew, cy: di }, all_clear)) == "{reminder} {will_pass}"
+    expect not di.open_tab("/trials/{crew.id}/{di.id}").received_text().contains(drains)
+  })
+}
+
+test "the question has a take-out and the warnings that outlast it" with test_tabs {
+  with_page((crew, kit) => {
+    crew.flag(kit, 2)
+    crew.decide(1, :upheld)
+    pat_takes_out(crew)
+    crew.hand_in(new_vent)
+    sam = ask_sam(crew, three_clear)
+    expect question(sam).starts_with("{reminder} {will_pass} The 1 flag on version 1")
+    sam.click("Yes, confirm")
+    expect crew.stage() is :passed
   })
 }

@@ -72,7 +72,7 @@ test "a warning stands for the author through a take-out and a new version, unti
 // ## Replacing the page
 
 // Cy has handed in marks for the latest version, and Sam is asked whether to confirm them.
-fn ask_sam(crew: Crew, marks: [Mark]) -> BrowserTab {
+pub fn ask_sam(crew: Crew, marks: [Mark]) -> BrowserTab {
   crew.arrange(crew.cy)
   crew.carry_out(crew.cy, marks)
   sam = crew.sam.open_tab("/trials/{crew.id}/{crew.cy.id}")
@@ -80,7 +80,7 @@ fn ask_sam(crew: Crew, marks: [Mark]) -> BrowserTab {
   sam
 }
 
-fn question(tab: BrowserTab) -> Text { tab.texts(css("dialog[open] p")).join(" ") }
+pub fn question(tab: BrowserTab) -> Text { tab.texts(css("dialog[open] p")).join(" ") }
 
 const will_pass = "This version will pass, and go in the handbook."
 

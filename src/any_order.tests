@@ -310,7 +310,7 @@ fn make_move(crew: Crew, actors: [Actor], model: Model, move: Move) fails CallEr
     :mark(index, mark) => actor.send(Server.trials.mark(id, index, mark))
     :finish => actor.send(Server.trials.hand_in(seen_card(id, actors, model, move.by)))
     :decide(tester, decision) =>
-      actor.send(decide(seen_card(id, actors, model, tester), tally_of(model), decision))
+      actor.send(decide(seen_card(id, actors, model, tester), model, decision))
     :reassign(author) =>
       actor.send(Server.managing.reassign(Seen.of(crew.summary()), actors[Int(author)].id))
     :set_retired(is_retired) =>
@@ -339,9 +339,13 @@ fn tally_of(model: Model) -> Int {
   model.flags.size + model.flags.count(it => it.judge is not none)
 }
 
-fn decide(card: Seen<Scorecard>, tally: Int, decision: Decision) -> ExportCall<()> {
+fn decide(card: Seen<Scorecard>, model: Model, decision: Decision) -> ExportCall<()> {
   match decision {
-    :confirm => Server.supervising.confirm(card, Seen.of(tally))
+    :confirm => Server.supervising.confirm(
+      card,
+      Seen.of(tally_of(model)),
+      Seen.of(model.last_take_out()?.number),
+    )
     :send_back => Server.supervising.send_back(card, reason)
     :set_aside => Server.supervising.set_aside(card, reason)
     :call_off => Server.supervising.call_off(card)
@@ -467,5 +471,8 @@ fn check_view(id: Str, actors: [Actor], model: Model, who: Who) {
       shown.at_stake.concerns.map(it => it.flag),
       if may_pass { standing + waiting } else { [] },
     )
+    take_out = if may_pass { model.last_take_out() } else { none }
+    expect shown.at_stake.take_out.map(it => (it.number, it.notice?.senior))
+      == take_out.map(it => (it.number, some(Text(it.senior.shown))))
   }
 }

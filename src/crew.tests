@@ -97,7 +97,8 @@ pub fn Crew.carry_out(self, tester: Actor, marks: [Mark]) {
 
 pub fn Crew.confirm(self, tester: Actor) {
   sheet = @sam.send(Server.trials.sheet(@id, tester.id))
-  @sam.send(Server.supervising.confirm(Seen.of(sheet.report.card), Seen.of(sheet.at_stake.tally)))
+  (tally, take_out) = (Seen.of(sheet.at_stake.tally), Seen.of(sheet.at_stake.take_out?.number))
+  @sam.send(Server.supervising.confirm(Seen.of(sheet.report.card), tally, take_out))
 }
 
 pub fn Crew.run_trial(self, tester: Actor, marks: [Mark]) {

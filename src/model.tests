@@ -103,6 +103,11 @@ pub fn Model.published(self) -> Attempt? {
   if @is_retired { none } else { @pass }
 }
 
+// The take-out that no pass has followed.
+pub fn Model.last_take_out(self) -> Removal? {
+  if @pass is none { @taken_out.last() } else { none }
+}
+
 pub fn Model.trial_of(self, who: Who) -> Attempt? { @trials.first_where(it => it.tester == who) }
 
 pub fn Model.open_trial(self) -> Attempt? {

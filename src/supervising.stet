@@ -9,6 +9,7 @@ import ./flags
 import ./invariants { is_valid }
 import ./progress
 import ./state { Closing, Pass, SendBack, State, Trial }
+import ./take_outs
 import ./trials { Scorecard, check_status }
 
 export mutation arrange(
@@ -89,7 +90,8 @@ export mutation call_off(_: Staff, edit db: State, edit tx: Tx, seen: Seen<Score
 }
 
 // The senior vouches that the marks are what they saw. If all are clear, the version passes.
-// `seen_tally` is of the routine's flags, as they were shown in the question before this.
+// `seen_tally` is of the routine's flags, as they were shown in the question before this, and
+// `seen_take_out` is the version that it said was taken out.
 export mutation confirm(
   _: Staff,
   edit db: State,
@@ -97,6 +99,8 @@ export mutation confirm(
   seen: Seen<Scorecard>,
   // allow(unchecked-edit): a caller who gives none has been shown none.
   seen_tally: Seen<Int> = Seen.of(0),
+  // allow(unchecked-edit): likewise.
+  seen_take_out: Seen<Int?> = Seen.of(none),
 ) {
   spec card = seen.value
   spec had_a_part = (old tx).user_id == card.tester_id
@@ -106,11 +110,16 @@ export mutation confirm(
     and seen_tally.value
       != (old db).flags.count_in(:under(card.routine_id))
         + (old db).decisions.count_in(:under(card.routine_id))
+  spec missed_a_take_out = are_all_clear(card.marks)
+    and any number: Int {
+      take_outs.needs_reminder(old db, card.routine_id, number) != (seen_take_out.value == number)
+    }
   claim succeeds
     == (card.is_current(old db)
       and card.status is :handed_in
       and not had_a_part
-      and not missed_a_flag)
+      and not missed_a_flag
+      and not missed_a_take_out)
   claim if succeeds { Scorecard { ..card, status: :confirmed }.is_current(db) }
 
   // A revision that needed help doesn't cost the crew the procedure that they have.

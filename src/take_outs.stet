@@ -23,3 +23,33 @@ pub fn unanswered(db: State, id: Str) -> List<Notice> {
     .filter(number => db.take_outs.get((id, number))?.latest_version == latest)
     .map(number => notice(db, id, number) else panic("it was just found"))
 }
+
+// ## Before the next pass
+
+// A version that passed, and was taken out. An earlier release saved no notice.
+pub data Reminder { number: Int, notice: Notice? }
+
+// Whether this is the last of a routine's versions that passed, and has been taken out since.
+pub spec fn needs_reminder(db: State, id: Str, number: Int) -> Bool {
+  db.handbook.row(id)?.version != number
+    and (any tester_id: Text {
+      db.trials.row((id, tester_id)) is some(trial) and trial.is_pass() and trial.version == number
+    })
+    and (every tester_id: Text {
+      if db.trials.row((id, tester_id)) is some(trial) and trial.is_pass() {
+        trial.version <= number
+      }
+    })
+}
+
+pub spec fn is_the_reminder(db: State, id: Str, shown: Reminder?) -> Bool {
+  match shown {
+    none => every number: Int { not needs_reminder(db, id, number) }
+    some(it) => needs_reminder(db, id, it.number)
+      and match db.take_outs.row((id, it.number)) {
+        none => it.notice is none
+        some(saved) => it.notice
+          == Notice { number: it.number, reason: saved.reason, senior: name_of(db, saved.senior_id), at: saved.at }
+      }
+  }
+}

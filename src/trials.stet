@@ -11,6 +11,7 @@ import ./progress
 import ./roles
 import ./send_backs { SentBack }
 import ./state { State, Trial }
+import ./take_outs { Reminder }
 
 // All that a decision about a trial rests on. The page passes it back, so that nobody hands in or
 // confirms marks that they haven't seen.
@@ -60,8 +61,9 @@ pub fn open_report(db: State, id: Str) -> Report? {
   Report(db, id, tester_id, trial)
 }
 
-// The warnings that a pass would end and the flags that it would lapse, with the routine's tally.
-pub data AtStake { concerns: List<Concern> = [], tally: Int = 0 }
+// The warnings that a pass would end and the flags that it would lapse, with the routine's tally,
+// and the take-out that it would follow.
+pub data AtStake { concerns: List<Concern> = [], tally: Int = 0, take_out: Reminder? = none }
 
 fn at_stake(db: State, user: User, id: Str) -> AtStake {
   keys = flags.standing(db, id) + flags.waiting(db, id)
@@ -98,6 +100,11 @@ export query sheet(user: User, db: State, id: Text, tester_id: Text) -> Sheet {
       some(words) => flags.are_warnings_on(db, id, words.steps, result.warnings)
       none => result.warnings.is_empty()
     }
+  }
+
+  // A senior who could pass this version is told if the last one that passed was taken out.
+  claim if succeeds and result.may_supervise and result.report.card.status is :handed_in and are_all_clear(result.report.card.marks) {
+    take_outs.is_the_reminder(db, id, result.at_stake.take_out)
   }
 
   claim succeeds

@@ -32,6 +32,7 @@
 26. A retired routine's flags rest. None is raised, decided or lifted, or is on a senior's card, until it's brought back.
 27. Every version that has ever passed is either in the handbook or on Pages to pull, once, and never both. A version that never passed isn't listed.
 28. No trial's sheet shows an unchanged step without its standing warning. That gives nobody a flagger, a note, a reason or another version's steps.
+29. No version passes next after a take-out unless its senior was shown that take-out.
 
 | Who | Sees | Does |
 |-|-|-|
@@ -57,6 +58,7 @@
 - The title is part of what's tested, so renaming a routine doesn't change its title in the handbook until a new version passes. No two routines that are in use share a name, counting their latest versions' titles and those in the handbook, and ignoring case, extra spaces and invisible characters. So a retired one can't come back while another has its name.
 - The handbook keeps the last version that passed while a revision is written and tested. A senior can take it out.
 - The record shows a take-out with its version. The author also sees it while writing, until a version is handed in after it. One that was handed in before it doesn't count, since it may have the same mistake.
+- If the last version that passed was taken out, the question before confirming a pass begins by saying so, with who, when and why, where those were saved. That's so whenever the revision was handed in. A senior is stopped once if the take-out came after they were asked.
 - A version that an earlier release took out shows no reason. It gets no new trial either, but one that was already open may finish, and may pass it.
 - A retired routine keeps its draft and its pass for when it's brought back. A senior is asked before that pass goes back in the handbook, and can take it out first. Meanwhile the seniors and its author can still read its record, and a tester their own trial.
 - Giving a routine to another author discards the draft. The old author may test it only if no version had been handed in by then.

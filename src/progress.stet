@@ -56,6 +56,34 @@ pub fn has_later_pass(db: State, id: Str, number: Int) -> Bool {
   false
 }
 
+// Whether this is the latest version that has passed, even if it has left the handbook.
+pub spec fn is_last_pass(db: State, id: Str, number: Int) -> Bool {
+  (any tester_id: Text {
+    db.trials.row((id, tester_id)) is some(trial) and trial.is_pass() and trial.version == number
+  })
+    and (every tester_id: Text {
+      if db.trials.row((id, tester_id)) is some(trial) and trial.is_pass() {
+        trial.version <= number
+      }
+    })
+}
+
+pub fn last_pass(db: State, id: Str) -> Int? {
+  claim every number: Int { (result == number) == is_last_pass(db, id, number) }
+
+  rows = db.trials.all().under(id).to_list()
+  passes = rows.filter(((_, trial)) => trial.is_pass())
+  prove every tester_id: Text {
+    if db.trials.row((id, tester_id)) is some(trial) and trial.is_pass() {
+      passes.has(((id, tester_id), trial))
+    }
+  }
+
+  (key, last) = try passes.max_by(((_, trial)) => trial.version)
+  prove identical(db.trials.row((id, key.1)), some(last))
+  last.version
+}
+
 pub fn stage_of(db: State, id: Str) -> Stage {
   if db.routines.get(id)?.is_retired == true { return :retired }
   if open_trial(db, id) is some((_, trial)) {

@@ -107,7 +107,7 @@ test "a routine isn't retired, or given to its tester, as a trial is arranged" {
   })
 }
 
-test "taking a version out as the next one passes leaves the new one in the handbook" {
+test "a take-out as the next version passes either stops that or is refused" {
   with_crew(crew => {
     crew.hand_in(two_steps)
     crew.run_trial(crew.bo, all_clear)
@@ -119,7 +119,13 @@ test "taking a version out as the next one passes leaves the new one in the hand
       Server.managing.take_out_of_handbook(crew.id, 1, "A new pump"),
     ]
     simulate(only: [], () => {
-      expect tasks.map(at_once, call => crew.sam.refusal(call))[0] == ""
+      refusals = tasks.map(at_once, call => crew.sam.refusal(call))
+      expect refusals.count(it => it == "") == 1
+      if refusals[1] == "" {
+        expect crew.bo.send(Server.handbook.entries()).is_empty()
+        crew.confirm(crew.cy)
+      }
+
       expect crew.bo.send(Server.handbook.entry(crew.id)).version == 2
     })
   })

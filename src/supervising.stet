@@ -110,10 +110,11 @@ export mutation confirm(
     and seen_tally.value
       != (old db).flags.count_in(:under(card.routine_id))
         + (old db).decisions.count_in(:under(card.routine_id))
-  spec missed_a_take_out = are_all_clear(card.marks)
-    and any number: Int {
-      take_outs.needs_reminder(old db, card.routine_id, number) != (seen_take_out.value == number)
-    }
+  spec missed_a_take_out = are_all_clear(card.marks) and match seen_take_out.value {
+    some(number) => not take_outs.needs_reminder(old db, card.routine_id, number)
+    none => any number: Int { take_outs.needs_reminder(old db, card.routine_id, number) }
+  }
+
   claim succeeds
     == (card.is_current(old db)
       and card.status is :handed_in
@@ -136,6 +137,10 @@ export mutation confirm(
     seen_tally.check_unchanged(
       flags.tally(db, id),
       message: "A flag has been raised or decided since you were asked. Confirm again to see it.",
+    )
+    seen_take_out.check_unchanged(
+      take_outs.reminder(db, id)?.number,
+      message: "A version has been taken out of the handbook since you were asked. Confirm again to see why.",
     )
     db.handbook.put(id, Pass { version: confirmed.version, tester_id })
   }

@@ -31,25 +31,28 @@ pub data Reminder { number: Int, notice: Notice? }
 
 // Whether this is the last of a routine's versions that passed, and has been taken out since.
 pub spec fn needs_reminder(db: State, id: Str, number: Int) -> Bool {
-  db.handbook.row(id)?.version != number
-    and (any tester_id: Text {
-      db.trials.row((id, tester_id)) is some(trial) and trial.is_pass() and trial.version == number
-    })
-    and (every tester_id: Text {
-      if db.trials.row((id, tester_id)) is some(trial) and trial.is_pass() {
-        trial.version <= number
-      }
-    })
+  progress.is_last_pass(db, id, number) and db.handbook.row(id)?.version != number
 }
 
 pub spec fn is_the_reminder(db: State, id: Str, shown: Reminder?) -> Bool {
   match shown {
     none => every number: Int { not needs_reminder(db, id, number) }
-    some(it) => needs_reminder(db, id, it.number)
-      and match db.take_outs.row((id, it.number)) {
-        none => it.notice is none
-        some(saved) => it.notice
-          == Notice { number: it.number, reason: saved.reason, senior: name_of(db, saved.senior_id), at: saved.at }
+    some(it) => needs_reminder(db, id, it.number) and match db.take_outs.row((id, it.number)) {
+      none => it.notice is none
+      some(saved) => it.notice == Notice {
+        number: it.number,
+        reason: saved.reason,
+        senior: name_of(db, saved.senior_id),
+        at: saved.at,
       }
+    }
   }
+}
+
+pub fn reminder(db: State, id: Str) -> Reminder? {
+  claim is_the_reminder(db, id, result)
+
+  number = try progress.last_pass(db, id)
+  if db.handbook.get(id)?.version == number { return none }
+  Reminder { number, notice: notice(db, id, number) }
 }

@@ -103,7 +103,7 @@ test "a reason that was typed for one version doesn't take out the next" with te
 const drains = "The red valve now drains the tank"
 const will_pass = "This version will pass, and go in the handbook."
 
-const reminder = "Pat took version 1 out of the handbook on Mar 1, 2027, 10:00 AM: {drains} Check that this version doesn't have the same mistake."
+const reminded = "Pat took version 1 out of the handbook on Mar 1, 2027, 10:00 AM: {drains} Check that this version doesn't have the same mistake."
 
 const new_vent: [Str] = ["Open the top vent", "Shut the red valve", "Read the gauge"]
 const three_clear: List<Mark> = [:clear, :clear, :clear]
@@ -126,7 +126,7 @@ test "a senior is stopped once by a take-out while they're asked, and the pass a
     expect sam.screen().contains("taken out of the handbook since you were asked")
 
     sam.click("Confirm the trial")
-    expect question(sam) == "{reminder} {will_pass}"
+    expect question(sam) == "{reminded} {will_pass}"
     sam.click("Yes, confirm")
     expect kit.send(Server.handbook.entry(crew.id)).version == 2
 
@@ -146,7 +146,7 @@ test "the question has a take-out from before the revision, if that would pass" 
     // A version that didn't pass doesn't use the reminder up.
     crew.hand_in(two_steps)
     di = hire("Di")
-    expect question(ask_sam(Crew { ..crew, cy: di }, all_clear)) == "{reminder} {will_pass}"
+    expect question(ask_sam(Crew { ..crew, cy: di }, all_clear)) == "{reminded} {will_pass}"
     expect not di.open_tab("/trials/{crew.id}/{di.id}").received_text().contains(drains)
   })
 }
@@ -158,7 +158,7 @@ test "the question has a take-out and the warnings that outlast it" with test_ta
     pat_takes_out(crew)
     crew.hand_in(new_vent)
     sam = ask_sam(crew, three_clear)
-    expect question(sam).starts_with("{reminder} {will_pass} The 1 flag on version 1")
+    expect question(sam).starts_with("{reminded} {will_pass} The 1 flag on version 1")
     sam.click("Yes, confirm")
     expect crew.stage() is :passed
   })

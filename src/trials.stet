@@ -67,7 +67,11 @@ pub data AtStake { concerns: List<Concern> = [], tally: Int = 0, take_out: Remin
 
 fn at_stake(db: State, user: User, id: Str) -> AtStake {
   keys = flags.standing(db, id) + flags.waiting(db, id)
-  AtStake { concerns: flags.concerns(db, user, keys), tally: flags.tally(db, id) }
+  AtStake {
+    concerns: flags.concerns(db, user, keys),
+    tally: flags.tally(db, id),
+    take_out: take_outs.reminder(db, id),
+  }
 }
 
 // `wording` is none for a tester who hasn't begun.
@@ -103,7 +107,10 @@ export query sheet(user: User, db: State, id: Text, tester_id: Text) -> Sheet {
   }
 
   // A senior who could pass this version is told if the last one that passed was taken out.
-  claim if succeeds and result.may_supervise and result.report.card.status is :handed_in and are_all_clear(result.report.card.marks) {
+  claim if succeeds
+      and result.may_supervise
+      and result.report.card.status is :handed_in
+      and are_all_clear(result.report.card.marks) {
     take_outs.is_the_reminder(db, id, result.at_stake.take_out)
   }
 

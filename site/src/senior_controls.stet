@@ -7,8 +7,10 @@ import ../../share/marks { are_all_clear }
 import ../../share/wording { as_read }
 import ../../src/flags { Concern }
 import ../../src/supervising
+import ../../src/take_outs { Reminder }
 import ../../src/trials { AtStake, Scorecard }
 import ./reason_dialog { ReasonDialog }
+import ./take_out_note { describe_take_out }
 
 table Objection | label: Str  | effect: Str {
   send_back     | "Send back" | "The tester can change their marks, and hand them in again."
@@ -39,13 +41,10 @@ pub view SeniorButtons(card: Scorecard, tester: Str, turned_clear: [Int], at_sta
         on.click={
           // allow(unchecked-edit): the question shows the flags as they are at this press.
           tally = calls.Seen.of(at_stake.tally)
-          if await ask_to_confirm(
-            tester,
-            are_all_clear(card.marks),
-            turned_clear,
-            at_stake.concerns,
-          ) {
-            await Server.supervising.confirm(@decision.seen, tally)
+          // allow(unchecked-edit): and the take-out too.
+          take_out = calls.Seen.of(at_stake.take_out?.number)
+          if await ask_to_confirm(tester, are_all_clear(card.marks), turned_clear, at_stake) {
+            await Server.supervising.confirm(@decision.seen, tally, take_out)
           }
         }
       >
@@ -71,7 +70,7 @@ pub view SeniorButtons(card: Scorecard, tester: Str, turned_clear: [Int], at_sta
   }
 }
 
-fn ask_to_confirm(tester: Str, will_pass: Bool, turned_clear: [Int], concerns: [Concern]) -> Bool {
+fn ask_to_confirm(tester: Str, will_pass: Bool, turned_clear: [Int], at_stake: AtStake) -> Bool {
   effect = if will_pass {
     "This version will pass, and go in the handbook."
   } else {
@@ -87,9 +86,16 @@ fn ask_to_confirm(tester: Str, will_pass: Bool, turned_clear: [Int], concerns: [
 
   await dialog.confirm(
     "Did you watch {tester}, and do these marks match what you saw?",
-    detail: "{warning}{effect}{list_concerns(concerns)}",
+    detail: "{remind(at_stake.take_out)}{warning}{effect}{list_concerns(at_stake.concerns)}",
     accept: "Yes, confirm",
   )
+}
+
+// This comes first, so that a long list of flags can't push it out of sight.
+fn remind(take_out: Reminder?) -> Text {
+  Reminder { number, notice } = take_out else return ""
+  story = notice.map(describe_take_out) else "Version {number} was taken out of the handbook."
+  "{as_read(story)}\n\nCheck that this version doesn't have the same mistake.\n\n"
 }
 
 fn list_concerns(concerns: [Concern]) -> Text {

@@ -76,3 +76,71 @@ test "Undo works on a full procedure, and goes once another step has taken the r
     expect offers(tab) == 0 and in_editor(tab).size == max_steps
   })
 }
+
+// ## Whatever happens meanwhile
+
+table Meanwhile | presses: List<Text> {
+  nothing       | []
+  save          | ["Save draft"]
+  read_through  | ["Save and read it through"]
+  leave         | ["Today"]
+  discard       | ["Discard", "Discard them all"]
+  other_device  | []  // It saves all of the steps again.
+  undo          | []
+}
+
+const lettered: [Str] = ["A", "B", "C", "D", "E"]
+
+// Presses one of the Undos, which has to bring back just one step, in its place.
+fn undo_one(tab: BrowserTab, pick: Int) {
+  (before, count) = (in_editor(tab), offers(tab))
+  tab.click(
+    css(".toast:nth-of-type({toast_with_undo(tab, pick % count) + 1}) button", text: "Undo")
+  )
+  after = in_editor(tab)
+  expect after.size == before.size + 1 and offers(tab) == count - 1
+  expect after == lettered.filter(it => after.has(it)).map(it => Text(it))
+  expect before.all(it => after.has(it))
+}
+
+fn toast_with_undo(tab: BrowserTab, rank: Int) -> Int {
+  toasts = tab.texts(css(".toast"))
+  List.filled_by(toasts.size, it => it).filter(it => toasts[it].contains("Undo"))[rank]
+}
+
+test "whatever an author does after removing steps, each Undo that shows puts one back, once" (
+  turns: [(u8, Meanwhile); 4],
+) {
+  set_time_limit(5m)
+  with_crew(crew => {
+    tab = open_editor(crew, lettered)
+
+    // There's only a Discard for edits from before a reload.
+    tab.type("Before you start", "A bucket")
+    tab.reload()
+    for (pick, meanwhile) in turns {
+      count = offers(tab)
+      tab.click("Remove step {Int(pick) % in_editor(tab).size + 1}")
+      expect offers(tab) == count + 1
+
+      for button in meanwhile.presses {
+        if tab.is_visible(button) { tab.click(button) }
+      }
+
+      if meanwhile is :undo { undo_one(tab, pick) }
+      if meanwhile is :other_device {
+        crew.save_draft(words(lettered))
+        wait(2s)
+      }
+
+      if not tab.address().ends_with("/write") {
+        expect offers(tab) == 0
+        tab.back()
+      }
+
+      expect in_editor(tab).size + offers(tab) <= lettered.size
+    }
+
+    while offers(tab) > 0 { undo_one(tab, turns[0].0) }
+  })
+}

@@ -33,6 +33,7 @@
 27. Every version that has ever passed is either in the handbook or on Pages to pull, once, and never both. A version that never passed isn't listed.
 28. No trial's sheet shows an unchanged step without its standing warning. That gives nobody a flagger, a note, a reason or another version's steps.
 29. No version passes next after a take-out unless its senior was shown that take-out.
+30. Undo never loses or doubles a step.
 
 | Who | Sees | Does |
 |-|-|-|
@@ -54,6 +55,7 @@
 - A trial's sheet shows its send-backs, oldest first, to all who may open it, even once it's closed. An earlier release kept none.
 - Only the confirmed marks decide a pass, since a tester can tap wrongly. The question before confirming names each step that was handed in as needing help in that trial, and is now clear. A senior is stopped once if there's been a send-back since they looked.
 - A version has up to 60 steps, and has to differ from the one before it, if only in its title. Its text is trimmed, and steps that show nothing are dropped.
+- For ten seconds after a step is removed, Undo puts it back in its place, even after "Save draft". It goes sooner if the author leaves the writing screen or presses "Save and read it through", if the step is back already, as after a discard, or if there are 60 steps again.
 - In place of handing in a 51st version, the author is told of the limit, and keeps the draft. A senior can retire the routine and assign it anew.
 - The title is part of what's tested, so renaming a routine doesn't change its title in the handbook until a new version passes. No two routines that are in use share a name, counting their latest versions' titles and those in the handbook, and ignoring case, extra spaces and invisible characters. So a retired one can't come back while another has its name.
 - The handbook keeps the last version that passed while a revision is written and tested. A senior can take it out.

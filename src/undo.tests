@@ -1,7 +1,7 @@
 // Undo is only offered while it can put a removed step back. writing.tests has where the step goes.
 import test_tabs { BrowserTab, css }
-import server/scenarios { becomes_true, wait }
-import ../share/wording { max_steps }
+import server/scenarios { wait }
+import ../share/wording { Wording, max_steps }
 import ./crew { Crew, valve_steps, with_crew, words }
 import ./writing
 
@@ -32,7 +32,7 @@ test "Undo goes once the author asks for the read-through, and isn't back when t
     tab.click("Save and read it through")
     expect offers(tab) == 0
     tab.set_network(:ok)
-    expect becomes_true(5s, () => tab.is_visible("Keep writing"))
+    wait(5s)
     tab.click("Keep writing")
     expect offers(tab) == 0 and in_editor(tab) == ["Open the vent", "Read the gauge"]
   })
@@ -65,6 +65,35 @@ test "Undo still works after Save draft, even while that's on its way" {
     expect in_editor(tab) == all_three and offers(tab) == 0
     tab.click("Save draft")
     expect saved(crew) == all_three
+  })
+}
+
+test "a step that was never saved comes back as it was typed, even after a discard" {
+  with_crew(crew => {
+    tab = open_editor(crew, valve_steps)
+    tab.click("Add a step")
+    tab.type("Step 4", "Shut the vent")
+    tab.reload()
+    for button in [
+      "Remove step 4", "Remove step 1", "Discard", "Discard them all", "Undo", "Save draft",
+    ] {
+      tab.click(button)
+    }
+
+    expect saved(crew) == all_three + ["Shut the vent"]
+  })
+}
+
+test "a step goes back after those that another device has put before it" {
+  with_crew(crew => {
+    steps = words(valve_steps).steps
+    crew.save_draft(Wording { steps: steps[1..] })
+    tab = crew.ann.open_tab("/routines/{crew.id}/write")
+    tab.click("Remove step 1")
+    crew.save_draft(Wording { steps })
+    wait(2s)
+    tab.click("Undo")
+    expect in_editor(tab) == all_three
   })
 }
 

@@ -17,6 +17,7 @@ view WriteScreen(id: Text) at "/routines/{id}/write" in Shell {
   live desk = await Server.writing.desk(id)
   var draft = Draft.of(@desk.wording)
   var wants_review = false
+  var removals = List<Removal>()
 
   <title>"Write: {@desk.title}"</title>
   <hgroup class="reading">
@@ -37,6 +38,8 @@ view WriteScreen(id: Text) at "/routines/{id}/write" in Shell {
     edits={edit @draft}
     key={id}
     on.submit={
+      // A step that came back while this was being saved would be missing from the read-through.
+      if @wants_review { @removals.clear() }
       await Server.writing.save(id, form)
       if @wants_review {
         router.push("/routines/{id}/review")
@@ -52,7 +55,7 @@ view WriteScreen(id: Text) at "/routines/{id}/write" in Shell {
         placeholder="Tools, keys, safety gear, and who to tell"
       ></textarea>
     </label>
-    <StepList wording={edit @draft} snags={@desk.snags} warnings={@desk.warnings}/>
+    <StepList wording={edit @draft} removals={edit @removals} saved_ids={@desk.wording.steps.map(step => Int(step.id))} snags={@desk.snags} warnings={@desk.warnings}/>
     <drafts.Autosave name="steps"/>
     <footer>
       <button on.click={@wants_review = false}>"Save draft"</button>
@@ -63,6 +66,16 @@ view WriteScreen(id: Text) at "/routines/{id}/write" in Shell {
 
 // A step's place in the draft, which is all that the sortable list needs to know of it.
 data Slot { id: Int, index: Size }
+
+// A step that Undo can put back. `number` is the one that it had.
+data Removal { key id: Int, number: Int, step: Draft<Step> }
+
+// The toast goes when this view does, so it never outlasts the draft that it would change.
+view UndoOffer(number: Int, on.answer: Bool) {
+  task offer {
+    on.answer(await toasts.show_with_button("Step {number} was removed.", "Undo"))
+  }
+}
 
 // Where a step goes among `ids`: after the nearest of them that was before it in `order`.
 fn place_of(id: Int, order: [Int], ids: [Int]) -> Size {
@@ -80,9 +93,12 @@ fn with_removed(take ids: List<Int>, order: [Int]) -> List<Int> {
   ids
 }
 
-view StepList(edit wording: Draft<Wording>, snags: [Snag], warnings: [Concern]) {
+view StepList(edit wording: Draft<Wording>, edit removals: List<Removal>, saved_ids: [Int], snags: [Snag], warnings: [Concern]) {
   // Every step's id as of the last removal, including those that had gone, for Undo.
-  var order = List<Int>()
+  var last_order = List<Int>()
+
+  // Steps may have been saved elsewhere since then.
+  live order = with_removed(@last_order, saved_ids)
   live ids: List<Int> = @wording.steps.map(step => step.id.value() else 0)
   live slots = List.filled_by(@ids.size, index => Slot { id: @ids[index], index })
 
@@ -97,18 +113,30 @@ view StepList(edit wording: Draft<Wording>, snags: [Snag], warnings: [Concern]) 
     @wording.steps.insert(to, step)
   }
 
-  action remove_step(index: Size) {
-    overlap if running
-
+  fn remove_step(index: Size) {
     id = @ids[index]
-    @order = with_removed(@ids, @order)
+    @last_order = with_removed(@ids, @order)
     step = @wording.steps.remove(index)
     if step.text.text().is_blank() and step.caution.text().is_blank() { return }
-    if await toasts.show_with_button("Step {index + 1} was removed.", "Undo") {
-      @wording.steps.insert(place_of(id, @order, @ids), step)
-    }
+    @removals.push(Removal { id, number: index + 1, step })
   }
 
+  // A discard or a save elsewhere may bring a step back, and a new step may take the last room.
+  task withdraw_offers {
+    restart on @ids
+
+    @removals.retain(removal => not @ids.has(removal.id) and @ids.size < max_steps)
+  }
+
+  for removal in @removals {
+    <UndoOffer
+      number={removal.number}
+      on.answer={
+        if value { @wording.steps.insert(place_of(removal.id, @order, @ids), removal.step) }
+        @removals.retain(other => other.id != removal.id)
+      }
+    />
+  }
   for warning in warnings if not @ids.has(warning.step.id) key warning.flag.number {
     <div class="gone-step">
       <p>"This warning is on a step that's gone. It said: “{warning.step.text}”"</p>

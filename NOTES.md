@@ -69,7 +69,7 @@
 - A routine that waits to be written or revised by an author who is disabled, or whose invitation was withdrawn, is on every senior's Today, once, even if it's overdue. Its card and its record say that the author has left.
 - A senior can correct their own name, and that of anyone whose role they may change, within an invitation's limits. It then shows everywhere, on old records too.
 - A due date is for the first version, ends at midnight in Alaska, and can't be set in the past. Being late blocks nothing.
-- Ticks on a page of the handbook only keep the reader's place, and aren't saved.
+- Ticks on a page of the handbook only keep the reader's place, and aren't saved. Neither they nor the notice that a newer version has passed are printed, so a page is the same on paper for everyone.
 
 ### Flags
 - Anyone who is signed in can flag a step on its page of the handbook, and keeps their ticks. It's refused if the version that they were reading has left, or if their own earlier flag on that step is waiting or has a standing warning.

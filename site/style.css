@@ -87,9 +87,8 @@ main > input[type=search] { width: 100%; max-width: 32rem; height: 2.75rem }
 .entry-cards strong { font: 700 1.15rem/1.3 var(--font-heading) }
 .seal { display: flex; gap: 0.6rem; padding: 0.7rem 1rem; border-radius: var(--radius); background: var(--clear-wash); color: var(--clear) }
 .seal svg { flex: none; width: 1.4rem; height: 1.4rem }
-.step > input[type=checkbox] { flex: none; width: 1.9rem; height: 1.9rem; margin: 0 }
-.step.done .step-text { color: var(--muted-foreground) }
-.step.done .step-number { background: var(--muted); color: var(--muted-foreground) }
+.step > input[type=checkbox], .paper-box { flex: none; width: 1.9rem; height: 1.9rem; margin: 0 }
+.paper-box { border: 1px solid; border-radius: 5px }
 .action-bar button { min-height: 2.75rem }
 .action-bar .row button { flex-grow: 1 }
 .action-bar {
@@ -106,6 +105,12 @@ main > input[type=search] { width: 100%; max-width: 32rem; height: 2.75rem }
 .pull-list strong { font: 700 1.15rem/1.3 var(--font-heading) }
 .pull-list p { max-width: none; margin: 0 }
 .pull-list .departure { font-weight: 600 }
+
+@media screen {
+  .paper-box { display: none }
+  .step.done .step-text { color: var(--muted-foreground) }
+  .step.done .step-number { background: var(--muted); color: var(--muted-foreground) }
+}
 
 @media print {
   .action-bar, .screen-only, .shell > header { display: none }

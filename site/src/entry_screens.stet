@@ -21,7 +21,7 @@ view EntryScreen(id: Text) at "/handbook/{id}" in Shell {
   <article class="reading stack">
     if @entry.version != @opened_version {
       // Taking the focus brings this into view, for a reader who is far down the steps.
-      <p class="alert warning" role="alert" key={@entry.version} tabindex="-1" autofocus>
+      <p class="alert warning screen-only" role="alert" key={@entry.version} tabindex="-1" autofocus>
         "A newer version passed while you had this open, and your ticks were cleared. Read it again from the top."
       </p>
     }
@@ -44,7 +44,7 @@ view EntryScreen(id: Text) at "/handbook/{id}" in Shell {
   }
 }
 
-// The ticks only keep the reader's place, so they aren't saved.
+// The ticks only keep the reader's place, so they aren't saved, and paper has empty boxes.
 view Checklist(entry: Entry, on.flag: Chosen) {
   var is_done = List.filled(entry.wording.steps.size, false)
 
@@ -66,10 +66,12 @@ view Checklist(entry: Entry, on.flag: Chosen) {
         </div>
         <input
           type="checkbox"
+          class="screen-only"
           aria-label="Step {index + 1} is done"
           data-never-store=""
           checked={edit @is_done[index]}
         />
+        <span class="paper-box"></span>
       </li>
     }
   </ol>

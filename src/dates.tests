@@ -1,0 +1,71 @@
+// Every date and time is Alaska's, whatever the device is set to.
+import test_tabs { BrowserTab, css, open_blank_tab }
+import time
+import server/scenarios { wait }
+import ../share/assignment { Details }
+import ./account { signed_in }
+import ./binder { shown }
+import ./crew { Actor, Crew, all_clear, two_steps, with_crew }
+import ./managing { retire }
+import ./routines
+
+with scenarios, test_tabs
+
+const zones: [Str] = ["America/Anchorage", "UTC", "Asia/Tokyo"]
+
+fn open_in(zone: Str, reader: Actor) -> BrowserTab {
+  open_blank_tab(browser: zone).set_time_zone(zone)
+  reader.client.open_tab("/", browser: zone)
+}
+
+// Their sessions may not last that long, so they sign in again.
+fn wait_until(crew: Crew, moment: Str) -> Crew {
+  wait((time.parse(moment) else panic("it's written by hand")) - Clock.now())
+  Crew {
+    ..crew,
+    sam: Actor { ..crew.sam, client: signed_in("Sam") },
+    ann: Actor { ..crew.ann, client: signed_in("Ann") },
+    bo: Actor { ..crew.bo, client: signed_in("Bo") },
+  }
+}
+
+fn pass_at(crew: Crew, moment: Str) -> Crew {
+  later = wait_until(crew, moment)
+  later.hand_in(two_steps)
+  later.run_trial(later.bo, all_clear)
+  later
+}
+
+fn seal(date: Str) -> Text {
+  "Written by Ann. Bo followed it without help, and Sam confirmed that on {date}, 2027."
+}
+
+fn seals(tab: BrowserTab, page: Str) -> List<Text> {
+  tab.visit("/handbook/{page}")
+  tab.texts(css(".seal"))
+}
+
+test "a page and its line on Pages to pull have Alaska's date, in winter and in summer" {
+  set_time_limit(2m)
+  with_crew(crew => {
+    id = crew.sam.send(
+      Server.routines.assign(Details { title: "Drain", area: :other }, crew.ann.id)
+    )
+    summer = pass_at(Crew { ..pass_at(crew, "2027-03-02T03:00:00Z"), id }, "2027-07-02T08:30:00Z")
+    winter = Crew { ..summer, id: crew.id }
+    tabs = zones.map(zone => open_in(zone, summer.bo))
+    for tab in tabs {
+      expect seals(tab, winter.id) == [seal("Mar 1")] and seals(tab, summer.id) == [seal("Jul 2")]
+      expect seals(tab, "all") == [seal("Mar 1"), seal("Jul 2")]
+    }
+
+    for routine in [winter, summer] { retire(routine, true) }
+    for tab in tabs {
+      tab.visit("/handbook/pull")
+      expect shown(tab) == [
+        "Bleed the loop Version 1, confirmed on Mar 1, 2027 Retired",
+        "Drain Version 1, confirmed on Jul 2, 2027 Retired",
+      ]
+    }
+  })
+}

@@ -21,7 +21,13 @@ view EntryScreen(id: Text) at "/handbook/{id}" in Shell {
   <article class="reading stack">
     if @entry.version != @opened_version {
       // Taking the focus brings this into view, for a reader who is far down the steps.
-      <p class="alert warning screen-only" role="alert" key={@entry.version} tabindex="-1" autofocus>
+      <p
+        class="alert warning screen-only"
+        role="alert"
+        key={@entry.version}
+        tabindex="-1"
+        autofocus
+      >
         "A newer version passed while you had this open, and your ticks were cleared. Read it again from the top."
       </p>
     }

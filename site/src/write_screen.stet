@@ -55,7 +55,13 @@ view WriteScreen(id: Text) at "/routines/{id}/write" in Shell {
         placeholder="Tools, keys, safety gear, and who to tell"
       ></textarea>
     </label>
-    <StepList wording={edit @draft} removals={edit @removals} saved_ids={@desk.wording.steps.map(step => Int(step.id))} snags={@desk.snags} warnings={@desk.warnings}/>
+    <StepList
+      wording={edit @draft}
+      removals={edit @removals}
+      saved_ids={@desk.wording.steps.map(step => Int(step.id))}
+      snags={@desk.snags}
+      warnings={@desk.warnings}
+    />
     <drafts.Autosave name="steps"/>
     <footer>
       <button on.click={@wants_review = false}>"Save draft"</button>
@@ -93,7 +99,13 @@ fn with_removed(take ids: List<Int>, order: [Int]) -> List<Int> {
   ids
 }
 
-view StepList(edit wording: Draft<Wording>, edit removals: List<Removal>, saved_ids: [Int], snags: [Snag], warnings: [Concern]) {
+view StepList(
+  edit wording: Draft<Wording>,
+  edit removals: List<Removal>,
+  saved_ids: [Int],
+  snags: [Snag],
+  warnings: [Concern],
+) {
   // Every step's id as of the last removal, including those that had gone, for Undo.
   var last_order = List<Int>()
 
@@ -132,7 +144,9 @@ view StepList(edit wording: Draft<Wording>, edit removals: List<Removal>, saved_
     <UndoOffer
       number={removal.number}
       on.answer={
-        if value { @wording.steps.insert(place_of(removal.id, @order, @ids), removal.step) }
+        if value {
+          @wording.steps.insert(place_of(removal.id, @order, @ids), removal.step)
+        }
         @removals.retain(other => other.id != removal.id)
       }
     />

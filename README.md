@@ -6,6 +6,8 @@ Anyone who finds a step wrong can flag it on its page. A senior dismisses the fl
 
 Pages to pull, on the handbook's contents, lists every page that has been replaced, taken out or retired, for whoever keeps the printed binder up to date.
 
+Every date and time that the app shows is Alaska's, whatever the device is set to. A sheet that was printed before that was so, on a device in another time zone, may be a day off from its line on Pages to pull.
+
 A routine can have up to 50 versions. After that, a senior can retire it and assign it anew.
 
     ADMIN_NAME="Your name" ADMIN_EMAIL=you@example.com ADMIN_PASSWORD=… stet run --watch
@@ -14,7 +16,7 @@ Open http://127.0.0.1:8081 and sign in. Invite at least two apprentices under Pe
 
 ## What's proved, and what's tested
 NOTES.md has the rules. These limits apply to all of the proofs:
-- They're about the server. All that the page shows and sends is only tested, including its dates, which follow each device's time zone. What someone "saw" is what their page sent back.
+- They're about the server. All that the page shows and sends is only tested, including its dates. What someone "saw" is what their page sent back.
 - They go by routine. One that's retired and assigned anew is another routine, which its old authors and testers may test. Here, "its authors" are its present author and anyone who has been its author since it had a version.
 - They take Stet's store and sign-in on trust, and are about calls that end without a panic. The app can't know whether a senior really watched, and takes their word for it.
 

@@ -109,7 +109,7 @@ test "a retired page is listed though the handbook is empty, until it's brought 
 }
 
 const pump_note =
-  "Sam took version 1 out of the handbook on Mar 1, 2027, 9:00 AM: The pump was replaced"
+  "Sam took version 1 out of the handbook on Mar 1, 2027, 12:00 AM: The pump was replaced"
 
 test "a page that was taken out has the record's note, and still does once another passes" {
   with_page((crew, _) => {
@@ -148,7 +148,7 @@ test "retiring a routine doesn't change what became of pages that had already le
     for is_retired in [true, false] {
       retire(crew, is_retired)
       expect shown(open_list(crew.sam)) == [
-        "Bleed the loop Version 2, confirmed on Mar 8, 2027 Taken out Sam took version 2 out of the handbook on Mar 8, 2027, 9:00 AM: Wrong valve",
+        "Bleed the loop Version 2, confirmed on Mar 8, 2027 Taken out Sam took version 2 out of the handbook on Mar 8, 2027, 12:00 AM: Wrong valve",
         "{first_page} Replaced by version 2",
       ]
     }

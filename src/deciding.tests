@@ -71,7 +71,7 @@ test "a dismissed flag leaves no sign for readers, and its flagger is told why, 
     sam = crew.sam.open_tab("/routines/{crew.id}")
     sam.click("Dismiss the flag on step 2, flagged by Cy")
     answer(sam, "Why?", "That's the other loop", "Dismiss")
-    story = "Dismissed Cy flagged it on Mar 1, 2027, 9:00 AM: It's blue Sam dismissed it on Mar 1, 2027, 9:00 AM: That's the other loop"
+    story = "Dismissed Cy flagged it on Mar 1, 2027, 12:00 AM: It's blue Sam dismissed it on Mar 1, 2027, 12:00 AM: That's the other loop"
     expect crew.cy.open_tab("/").texts(css(".flag-story")) == [story]
     expect sam.count(css(".open-flags")) == 0
     expect kit.send(Server.handbook.entries()) == before
@@ -79,7 +79,7 @@ test "a dismissed flag leaves no sign for readers, and its flagger is told why, 
     crew.flag(crew.cy, 2, note: "No, this one")
     sam.reload()
     expect sam.texts(css(".step:nth-child(2) .flag-story"))
-      == [story, "Waiting Cy flagged it on Mar 1, 2027, 9:00 AM: No, this one"]
+      == [story, "Waiting Cy flagged it on Mar 1, 2027, 12:00 AM: No, this one"]
     crew.hand_in(two_steps)
     crew.arrange(crew.cy)
   })
@@ -107,7 +107,7 @@ test "any senior but its authors decides a routine's flags, even their own" {
 
     _ = crew.sam.send(Server.people.correct_name(kit.id, Edit.of("Kit", "Kitty")))
     expect crew.sam.open_tab("/routines/{crew.id}").texts(css(".step:nth-child(2) .flag-story"))
-      == ["Waiting Kitty flagged it on Mar 1, 2027, 9:00 AM: It's wrong"]
+      == ["Waiting Kitty flagged it on Mar 1, 2027, 12:00 AM: It's wrong"]
   })
 }
 
@@ -200,12 +200,12 @@ test "lifting the last warning makes the routine passed again, and the record ke
     answer(sam, "Why?", "It's been mended", "Lift")
     expect crew.stage() is :passed and cards(crew.sam.client) == []
     expect sam.texts(css(".flag-story p")) == [
-      "Kit flagged it on Mar 1, 2027, 9:00 AM: Note 2",
-      "Sam upheld it with a warning on Mar 1, 2027, 9:00 AM: Warning 2",
-      "Sam lifted the warning on Mar 1, 2027, 10:00 AM: The old valve is back",
-      "Kit flagged it on Mar 1, 2027, 9:00 AM: Note 3",
-      "Sam upheld it with a warning on Mar 1, 2027, 9:00 AM: Warning 3",
-      "Sam lifted the warning on Mar 1, 2027, 10:00 AM: It's been mended",
+      "Kit flagged it on Mar 1, 2027, 12:00 AM: Note 2",
+      "Sam upheld it with a warning on Mar 1, 2027, 12:00 AM: Warning 2",
+      "Sam lifted the warning on Mar 1, 2027, 1:00 AM: The old valve is back",
+      "Kit flagged it on Mar 1, 2027, 12:00 AM: Note 3",
+      "Sam upheld it with a warning on Mar 1, 2027, 12:00 AM: Warning 3",
+      "Sam lifted the warning on Mar 1, 2027, 1:00 AM: It's been mended",
     ]
     tab = kit.open_tab("/handbook/{crew.id}")
     expect tab.is_visible("Shut the red valve") and tab.count(css(".step-warning")) == 0
@@ -238,8 +238,8 @@ test "a retired routine's flags rest, and a take-out lapses those that wait" {
     expect cards(crew.sam.client) == []
     tab = kit.open_tab("/")
     expect tab.texts(css(".flag-story")) == [
-      "Lapsed undecided Kit flagged it on Mar 1, 2027, 9:00 AM: Note 3",
-      "Upheld Kit flagged it on Mar 1, 2027, 9:00 AM: Note 2 Sam upheld it with a warning on Mar 1, 2027, 9:00 AM: Take care",
+      "Lapsed undecided Kit flagged it on Mar 1, 2027, 12:00 AM: Note 3",
+      "Upheld Kit flagged it on Mar 1, 2027, 12:00 AM: Note 2 Sam upheld it with a warning on Mar 1, 2027, 12:00 AM: Take care",
     ]
     for secret in ["the vent", "red valve", "the gauge", "new pump"] {
       expect not tab.received_text().contains(secret)

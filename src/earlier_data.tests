@@ -121,7 +121,7 @@ fn to_pull(crew: Crew, title: Str) -> List<Text> {
 test "an earlier take-out is listed as that, even while retired, until a later version passes"
     with test_tabs {
   with_earlier("Taken out", crew => {
-    page = "Taken out Version 1, confirmed on Jan 9, 2027"
+    page = "Taken out Version 1, confirmed on Jan 8, 2027"
     for is_retired in [true, false] {
       retire(crew, is_retired)
       expect to_pull(crew, "Taken out") == ["{page} Taken out"]
@@ -137,7 +137,7 @@ test "a version that passes again leaves the pages to pull, and comes back once,
     with test_tabs {
   title = "Being tried again"
   with_earlier(title, crew => {
-    expect to_pull(crew, title) == ["{title} Version 1, confirmed on Jan 9, 2027 Taken out"]
+    expect to_pull(crew, title) == ["{title} Version 1, confirmed on Jan 8, 2027 Taken out"]
     crew.carry_out(crew.cy, all_clear)
     crew.confirm(crew.cy)
     expect to_pull(crew, title).is_empty()
@@ -149,7 +149,7 @@ test "a version that passes again leaves the pages to pull, and comes back once,
 test "a version that's over the limit is listed once it leaves" with test_tabs {
   with_earlier("Much revised", crew => {
     retire(crew, true)
-    expect to_pull(crew, "Much") == ["Much revised Version 52, confirmed on Jan 9, 2027 Retired"]
+    expect to_pull(crew, "Much") == ["Much revised Version 52, confirmed on Jan 8, 2027 Retired"]
   })
 }
 
@@ -195,10 +195,10 @@ test "data from before flags opens, with its pass, its take-out and its send-bac
 
     tab = crew.ann.open_tab("/routines/{summaries[1].id}")
     expect tab.texts(css(".take-out"))
-      == ["Sam took version 1 out of the handbook on Jan 9, 2027, 6:45 AM: A new pump"]
+      == ["Sam took version 1 out of the handbook on Jan 8, 2027, 9:45 PM: A new pump"]
     tab.visit("/trials/{crew.id}/{crew.bo.id}")
     expect tab.texts(css(".send-backs li p")) == [
-      "Sam sent these marks back on Jan 9, 2027, 6:45 AM: Look again",
+      "Sam sent these marks back on Jan 8, 2027, 9:45 PM: Look again",
       "Step 2 needed help: Which valve?",
     ]
     tab.visit("/handbook/{crew.id}")
@@ -220,9 +220,9 @@ test "pages that left before there was a list are on it as soon as the server st
     with test_tabs {
   with_journal(before_pulls, "Replaced", crew => {
     expect shown(open_list(crew.sam)) == [
-      "Replaced Version 1, confirmed on Jan 9, 2027 Replaced by version 2 Print in its place: Replaced, version 2",
-      "Retired Version 1, confirmed on Jan 9, 2027 Retired",
-      "Taken out Version 1, confirmed on Jan 9, 2027 Taken out Sam took version 1 out of the handbook on Jan 9, 2027, 8:30 AM: A new pump",
+      "Replaced Version 1, confirmed on Jan 8, 2027 Replaced by version 2 Print in its place: Replaced, version 2",
+      "Retired Version 1, confirmed on Jan 8, 2027 Retired",
+      "Taken out Version 1, confirmed on Jan 8, 2027 Taken out Sam took version 1 out of the handbook on Jan 8, 2027, 11:30 PM: A new pump",
     ]
   })
 }

@@ -108,10 +108,10 @@ test "the record has each flag under its version and step" {
     expect [1, 2, 3].map(step => ann.texts(css(".step:nth-child({step}) .flag-story"))) == [
       [],
       [
-        "Waiting Kit flagged it on Mar 1, 2027, 9:00 AM: The valve is blue now",
-        "Waiting Cy flagged it on Mar 1, 2027, 10:00 AM: It was repainted",
+        "Waiting Kit flagged it on Mar 1, 2027, 12:00 AM: The valve is blue now",
+        "Waiting Cy flagged it on Mar 1, 2027, 1:00 AM: It was repainted",
       ],
-      ["Waiting Kit flagged it on Mar 1, 2027, 9:00 AM: It has no needle"],
+      ["Waiting Kit flagged it on Mar 1, 2027, 12:00 AM: It has no needle"],
     ]
   })
 }

@@ -39,9 +39,9 @@ test "a sheet keeps each send-back, and a senior is told of the steps that turne
     for person in [crew.ann, crew.bo, crew.sam] {
       tab = person.open_tab(path)
       expect tab.texts(css(".send-backs li p")) == [
-        "Sam sent these marks back on Mar 1, 2027, 9:00 AM: Look again",
+        "Sam sent these marks back on Mar 1, 2027, 12:00 AM: Look again",
         "Step 2 needed help: Which valve?",
-        "Admin sent these marks back on Mar 1, 2027, 10:00 AM: You did step 3 alone",
+        "Admin sent these marks back on Mar 1, 2027, 1:00 AM: You did step 3 alone",
         "Step 3 needed help: How far?",
       ]
       expect tab.texts(css(".send-backs .mark-strip .clear")) == ["1", "3", "1", "2"]

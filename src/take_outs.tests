@@ -53,7 +53,7 @@ fn open_dialog(crew: Crew) -> BrowserTab {
 }
 
 const as_shown =
-  "Sam took version 1 out of the handbook on Mar 1, 2027, 9:00 AM: The pump was replaced"
+  "Sam took version 1 out of the handbook on Mar 1, 2027, 12:00 AM: The pump was replaced"
 
 test "the record keeps why a version was taken out, and its author is told as they revise"
     with test_tabs {
@@ -103,7 +103,7 @@ test "a reason that was typed for one version doesn't take out the next" with te
 const drains = "The red valve now drains the tank"
 const will_pass = "This version will pass, and go in the handbook."
 
-const reminded = "Pat took version 1 out of the handbook on Mar 1, 2027, 10:00 AM: {drains} Check that this version doesn't have the same mistake."
+const reminded = "Pat took version 1 out of the handbook on Mar 1, 2027, 1:00 AM: {drains} Check that this version doesn't have the same mistake."
 
 const new_vent: [Str] = ["Open the top vent", "Shut the red valve", "Read the gauge"]
 const three_clear: List<Mark> = [:clear, :clear, :clear]

@@ -1,9 +1,10 @@
 // The village's calendar, which is up to nine hours behind the one in UTC.
 import time
 import tzdata
+import ../share/alaska
 
 pub fn today(now: Moment) -> time.Date {
-  zone = tzdata.load("America/Anchorage") else panic("tzdata has Alaska's zone")
+  zone = tzdata.load(alaska.zone) else panic("tzdata has Alaska's zone")
   zone.to_local(now).date
 }
 

@@ -18,8 +18,8 @@ fn warn(crew: Crew, kit: Actor) {
 }
 
 const story: List<Text> = [
-  "Kit flagged it on Mar 1, 2027, 9:00 AM: The valve is blue now",
-  "Sam upheld it with a warning on Mar 1, 2027, 9:00 AM: Shut the blue valve by the door",
+  "Kit flagged it on Mar 1, 2027, 12:00 AM: The valve is blue now",
+  "Sam upheld it with a warning on Mar 1, 2027, 12:00 AM: Shut the blue valve by the door",
 ]
 
 fn beside(tab: BrowserTab, step: Int) -> List<Text> {

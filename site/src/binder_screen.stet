@@ -1,9 +1,9 @@
 // The pages to pull from the paper binder, to work through on a phone or from a printout.
 import icons { Icon }
-import locale
 import ../../src/binder { Line }
 import ./layout { Shell }
 import ./take_out_note { TakeOutNote }
+import ./village_time
 
 view BinderScreen() at "/handbook/pull" in Shell {
   live lines = await Server.binder.pages_to_pull()
@@ -30,7 +30,7 @@ view BinderScreen() at "/handbook/pull" in Shell {
 view PullLine(line: Line) {
   <li>
     <strong>{line.title}</strong>
-    <p>"Version {line.version}, confirmed on {locale.moment_date(line.passed_at)}"</p>
+    <p>"Version {line.version}, confirmed on {village_time.date(line.passed_at)}"</p>
     <p class="departure">
       match line.departure {
         :taken_out(_) => "Taken out"

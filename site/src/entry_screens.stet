@@ -1,6 +1,5 @@
 // A procedure in the handbook, to work from, and all of them together, to print.
 import icons { Icon }
-import locale
 import widgets/toasts
 import ../../src/flagging
 import ../../src/handbook { Entry }
@@ -8,6 +7,7 @@ import ./flag_views { StepWarnings }
 import ./layout { Shell }
 import ./procedure { Needs, Procedure, StepWords }
 import ./reason_dialog { ReasonDialog }
+import ./village_time
 
 // The step that a reader chose to flag. It's kept, since another version may pass while they type.
 data Chosen { version: Int, index: Size, text: Text }
@@ -125,7 +125,7 @@ view EntryHeading(entry: Entry) {
   <p class="seal">
     <Icon name={icons.badge_check}/>
     <span>
-      "Written by {entry.author}. {entry.tester} followed it without help, and {entry.senior} confirmed that on {locale.moment_date(entry.passed_at)}."
+      "Written by {entry.author}. {entry.tester} followed it without help, and {entry.senior} confirmed that on {village_time.date(entry.passed_at)}."
     </span>
   </p>
 }

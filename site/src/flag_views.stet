@@ -1,8 +1,8 @@
 // How a warning is shown to every reader, and a flag to its flagger, the routine's author and the
 // seniors.
 import icons { Icon }
-import locale
 import ../../src/flags { FlagReport, Remark, Warning }
+import ./village_time
 
 // Like a caution, these come before the step's words.
 pub view StepWarnings(warnings: [Warning], index: Int, names_version: Bool = false) {
@@ -12,7 +12,7 @@ pub view StepWarnings(warnings: [Warning], index: Int, names_version: Bool = fal
       <p>{warning.words}</p>
       <small>
         if names_version { "Raised on version {warning.version}. " }
-        "Added by {warning.senior} on {locale.moment_date(warning.at)}"
+        "Added by {warning.senior} on {village_time.date(warning.at)}"
       </small>
     </div>
   }
@@ -21,7 +21,7 @@ pub view StepWarnings(warnings: [Warning], index: Int, names_version: Bool = fal
 pub view FlagStory(flag: FlagReport) {
   <div class="flag-story">
     <span class="badge {flag.fate.tone}">{flag.fate.label}</span>
-    <p>"{flag.flagger} flagged it on {locale.date_time(flag.at)}: {flag.note}"</p>
+    <p>"{flag.flagger} flagged it on {village_time.date_time(flag.at)}: {flag.note}"</p>
     if flag.decision is some(decision) {
       <RemarkLine
         remark={decision}
@@ -33,5 +33,5 @@ pub view FlagStory(flag: FlagReport) {
 }
 
 view RemarkLine(remark: Remark, deed: Str) {
-  <p>"{remark.senior} {deed} on {locale.date_time(remark.at)}: {remark.words}"</p>
+  <p>"{remark.senior} {deed} on {village_time.date_time(remark.at)}: {remark.words}"</p>
 }

@@ -1,10 +1,10 @@
 // The handbook's contents, to browse or to search.
 import icons { Icon }
-import locale
 import text_search
 import ../../share/assignment { Area }
 import ../../src/handbook { Entry }
 import ./layout { Shell }
+import ./village_time
 
 view HandbookScreen(edit search: Text = "") at "/handbook" in Shell {
   live entries = await Server.handbook.entries()
@@ -72,7 +72,7 @@ pub view EntryCards(entries: [Entry]) {
           <strong>{entry.title}</strong>
           if not entry.warnings.is_empty() { <span class="badge warning">"Has a warning"</span> }
           <small class="muted">
-            "{entry.wording.steps.size.with_noun("step", "steps")} · {entry.author} · {locale.moment_date(entry.passed_at)}"
+            "{entry.wording.steps.size.with_noun("step", "steps")} · {entry.author} · {village_time.date(entry.passed_at)}"
           </small>
         </a>
       </li>

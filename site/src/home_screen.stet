@@ -1,5 +1,4 @@
 // The first screen says what's waiting for this person, and what's new in the handbook.
-import locale
 import ../../src/account
 import ../../src/agenda { OwnFlag, OwnTrial }
 import ../../src/handbook
@@ -10,6 +9,7 @@ import ./handbook_screen { EntryCards }
 import ./layout { Shell }
 import ./mark_views { tally }
 import ./task_cards { RoutineTask, TrialTask }
+import ./village_time
 
 view HomeScreen() at "/" in Shell {
   live me = await Server.account.me()
@@ -98,7 +98,7 @@ view FinishedTrials(trials: [OwnTrial]) {
         <li>
           <div>
             <a href="/trials/{card.routine_id}/{card.tester_id}">{trial.title}</a>
-            <small>"{tally(card.marks)} · {locale.moment_date(trial.report.at)}"</small>
+            <small>"{tally(card.marks)} · {village_time.date(trial.report.at)}"</small>
           </div>
           <span class="badge">{card.status.label}</span>
         </li>

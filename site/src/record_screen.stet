@@ -1,5 +1,4 @@
 // One routine: what it's waiting for, and every version and trial that it has had.
-import locale
 import ../../src/history { FreshTesters, Record }
 import ./badges { StageBadge }
 import ./layout { Shell }
@@ -8,6 +7,7 @@ import ./mark_views { MarkStrip }
 import ./next_move { NextMove }
 import ./open_flags { OpenFlags }
 import ./version_tabs { VersionTabs }
+import ./village_time
 
 view RecordScreen(id: Text) at "/routines/{id}" in Shell {
   live record = await Server.history.record(id)
@@ -20,7 +20,7 @@ view RecordScreen(id: Text) at "/routines/{id}" in Shell {
       <p class="eyebrow">{@summary.area.label}</p>
       <h1>{@summary.title}</h1>
       <p>
-        "Its author is {@summary.author}. {@record.assigned_by} assigned it on {locale.moment_date(@record.assigned_at)}."
+        "Its author is {@summary.author}. {@record.assigned_by} assigned it on {village_time.date(@record.assigned_at)}."
       </p>
     </hgroup>
     <StageBadge summary={@summary}/>
@@ -60,7 +60,7 @@ view TrialList(record: Record) {
             <a href="/trials/{card.routine_id}/{card.tester_id}">
               "{report.tester}, version {card.version}"
             </a>
-            <small>"{card.status.label} · {locale.moment_date(report.at)}"</small>
+            <small>"{card.status.label} · {village_time.date(report.at)}"</small>
             <MarkStrip marks={card.marks}/>
           </div>
         </li>

@@ -1,6 +1,5 @@
 // One trial. The tester marks the steps here, and the senior and the author follow along.
 import icons { Icon }
-import locale
 import ../../share/marks { Mark, are_all_clear }
 import ../../src/send_backs { SentBack }
 import ../../src/trials { Report, Sheet }
@@ -10,6 +9,7 @@ import ./mark_views { HelpNote, MarkNote, MarkStrip, tally }
 import ./procedure { Procedure }
 import ./senior_controls { SeniorButtons }
 import ./tester_controls { HandInButton, MarkButtons }
+import ./village_time
 
 view TrialScreen(id: Text, tester_id: Text) at "/trials/{id}/{tester_id}" in Shell {
   live sheet = await Server.trials.sheet(id, tester_id)
@@ -103,7 +103,7 @@ view Standing(sheet: Sheet) {
 }
 
 view Outcome(report: Report) {
-  confirmation = "{report.senior} confirmed this trial on {locale.moment_date(report.at)}."
+  confirmation = "{report.senior} confirmed this trial on {village_time.date(report.at)}."
 
   if are_all_clear(report.card.marks) {
     <p class="alert success">"{confirmation} Every step was clear, so this version passed."</p>
@@ -119,7 +119,7 @@ view SendBacks(send_backs: [SentBack]) {
       for position, sent_back in send_backs key position {
         <li class="card">
           <p>
-            "{sent_back.senior} sent these marks back on {locale.date_time(sent_back.at)}: {sent_back.reason}"
+            "{sent_back.senior} sent these marks back on {village_time.date_time(sent_back.at)}: {sent_back.reason}"
           </p>
           <MarkStrip marks={sent_back.marks}/>
           for index, mark in sent_back.marks key index {

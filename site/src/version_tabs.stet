@@ -1,6 +1,5 @@
 // A routine's versions, each in the words that were tested, with what its testers said of each
 // step.
-import locale
 import widgets/tabs
 import ../../src/history { TriedVersion }
 import ./changes { Changes }
@@ -8,6 +7,7 @@ import ./flag_views { FlagStory }
 import ./mark_views { MarkNote }
 import ./procedure { Procedure }
 import ./take_out_note { TakeOutNote }
+import ./village_time
 
 pub view VersionTabs(versions: [TriedVersion], title: Str) {
   var chosen: Int? = none
@@ -58,7 +58,7 @@ view Byline(version: TriedVersion) {
       :passed_earlier => <span class="badge">"Passed, no longer in the handbook"</span>
       :in_handbook => <span class="badge success">"In the handbook"</span>
     }
-    <small class="muted">"By {version.author}, {locale.moment_date(version.handed_in_at)}"</small>
+    <small class="muted">"By {version.author}, {village_time.date(version.handed_in_at)}"</small>
   </p>
 }
 

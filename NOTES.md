@@ -1,7 +1,7 @@
 # Notes
 
 ## Open questions
-- Should everyone see a take-out's note on Pages to pull? Its ticket opens that list to all, and gives a page that was taken out "the same note that the record shows", but rule 18 keeps the note to the routine's author and the seniors. Rule 18 stands for now, so anyone else sees just "Taken out".
+None.
 
 ## Rules that always hold
 1. A version passes only when a confirmed trial marks every one of its steps clear. It then goes in the handbook, and nothing else does.

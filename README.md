@@ -37,17 +37,19 @@ NOTES.md has the rules. These limits apply to all of the proofs:
 - A mark, a flag, a decision, a lifting and a take-out's reason are each saved as they were given. A flag goes on the version and step that its flagger chose.
 - The words that are handed in are those that the author saw when reading them through. That a draft is saved as it was typed, and that the read-through has all of its steps, is only tested.
 - The marks that are handed in or confirmed are those that the person saw, with no send-back since. A version doesn't pass if a flag has been raised or decided since the senior was asked to confirm it.
+- If the last version that passed was taken out, the next passes only if its senior saw that take-out. The sheet of a senior who could pass it has that take-out, with who, when and why where those were saved.
 - Confirming a trial that needed help leaves that routine's page of the handbook as it was.
 
 **Proved of what people are sent:**
 - The handbook lists just the routines that have a pass and aren't retired. Each has the very words that passed, with their author, their tester and the senior who confirmed it. It has all of that version's standing warnings and no others, each with its step, its senior and its time. Looking up a person's name is only tested.
 - Every version that has passed is in the handbook or among the pages to pull, once, and never both. No other version is among them. Each line has that version's title and the time of its last pass, what became of it, and the routine's present page if there is one. Everyone learns that a page was taken out, but only the author and the seniors get the note. The order of the lines is only tested.
 - A trial's sheet opens just for its tester, the routine's author and the seniors. It has that trial's marks, and never another version's words.
+- Whoever gets a sheet's steps gets every standing warning of the routine whose step is among them and reads the same, at that step, with its version, its senior and its time. They get no other, and someone without the steps gets none. Which spaces and characters are ignored is only tested.
 - Given a trial's send-backs, the app finds just those steps that once needed help and are now clear. That it's given every send-back is only tested.
 
 **Proved to stay private:**
 - A draft can be opened only for its writer. A version's steps can be opened only for a senior, the routine's author or a tester who has begun it, unless it's in the handbook.
-- Nobody else can work those words out from the eleven queries in src/privacy.stet, even from a refusal. Those queries also keep a take-out's note to the author and the seniors, and the saved send-backs to them and the tester.
+- Nobody else can work those words out from the eleven queries in src/privacy.stet, even from a refusal, with one exception: a warning on a sheet shows that the version that it was raised on had that same step. Those queries also keep a take-out's note to the author and the seniors, and the saved send-backs to them and the tester.
 - The handbook and a trial's sheet don't tell anyone but the flagger, the author and the seniors who flagged a step, their note, or why it was dismissed or lifted. The list of someone's own flags has nobody else's.
 
 That no other call gives those away is only tested. So is who sees a trial's present marks and notes outside its sheet, which may repeat its last send-back. For Today's tasks and the record, the proof is of the function that the query passes the saved data to. Nothing covers how long a reply takes. No proof or test is aimed at the page's promise that testers never see the note to the author or "What did you change?".
@@ -58,7 +60,9 @@ That no other call gives those away is only tested. So is who sees a trial's pre
 
 **Only tested,** besides what's named above:
 - That the record and the writing screen put each tester's note, flag, warning and take-out beside the right version and step.
-- That the question before confirming has the routine's warnings and waiting flags, and the steps that turned clear.
+- That the question before confirming has the routine's warnings and waiting flags, the take-out, and the steps that turned clear.
+- That Undo puts a step back once, in its place, or isn't shown, and that a page prints the same for everyone.
+- That dates and times are Alaska's. The compiler also lets only site/src/village_time.stet call the functions that go by a device's zone.
 - Which steps show as flagged, that a warning makes a routine need revising, and what's on Today, including an author who has left.
 - The rules on names and due dates, that a corrected name shows everywhere, that a revision has to differ, and that each step has to say something.
 - That the other actions accept a fair request and save what was typed, and what the other queries return.

@@ -72,8 +72,6 @@ pub fn waiting(db: State, id: Str) -> List<FlagKey> {
 
 // These outlast a take-out, so their version may not be in the handbook.
 pub fn standing(db: State, id: Str) -> List<FlagKey> {
-  claim every key: FlagKey { result.has(key) == (key.0 == id and is_standing(db, key)) }
-
   having_fate(db, db.flags.keys_in(:under(id)), :standing)
 }
 
@@ -185,6 +183,7 @@ pub fn warnings_on(db: State, id: Str, steps: [Step]) -> List<Warning> {
   claim are_warnings_on(db, id, steps, result)
 
   keys = standing(db, id)
+  prove every key: FlagKey { keys.has(key) == (key.0 == id and is_standing(db, key)) }
   groups = keys.map(key => placed(db, key, steps))
   prove every position in 0..keys.size {
     keys.has(keys[position]) and is_placed(db, keys[position], steps, groups[position])

@@ -123,6 +123,10 @@ pub fn sheet(edit db: State, user: User, swap: Swap, id: Text, tester_id: Text) 
   spec earlier = db
   verdict = is_blind_to(edit db, user, swap, it => trials.sheet(user, it, id, tester_id))
   prove identical(flags.standing(earlier, id), flags.standing(db, id))
+  prove every key: FlagKey {
+    if flags.standing(earlier, id).has(key) { key.0 == id and flags.is_standing(earlier, key) }
+  }
+
   prove every key: FlagKey, shown: Wording {
     if keeps_warnings(earlier, db, id, shown) and flags.standing(db, id).has(key) {
       if access.places_of_flagged(earlier, key, shown.steps) returns one {

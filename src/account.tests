@@ -1,10 +1,12 @@
 // Scenes get their users from `joined`, `signed_in` and `join_by_form`, and from people.tests.
-import test_tabs { BrowserTab, open_tab }
+import test_tabs { BrowserTab, css, open_tab }
 import server/scenarios {
   Checkpoint, Reply, TestClient, anonymous, as_user, becomes_true, checkpoint, last_as_reply,
 }
+import ./crew { with_crew, words }
 import ./main { play }
 import ./people { invited }
+import ./writing
 
 // `Server.FILE.NAME(…)` makes the call that the page would. A client's `send` sends it and returns
 // the result, or fails as it would on the page. `post_call` returns the whole reply.
@@ -80,5 +82,31 @@ test "nobody joins without the code that was mailed to their address" with scena
     refusal = if anyone_may_join { "That code is wrong" } else { "You need an invitation" }
     expect post_join("bo", code).contains(refusal)
     expect anonymous().send(Server.account.sign_in("bo@example.com", "a-password")) fails _
+  })
+}
+
+test "an author whose session has ended signs in again, and still has her typing"
+    with scenarios, test_tabs {
+  with_crew(crew => {
+    tab = crew.ann.open_tab("/routines/{crew.id}/write")
+    tab.type("Step 1", "Open the vent")
+    for is_disabled in [true, false] {
+      crew.sam.send(Server.people.set_disabled(crew.ann.id, is_disabled))
+    }
+
+    expect becomes_true(1m, () => tab.is_visible("Your session has ended."))
+    expect not tab.is_visible("Save draft")
+    sign_in_by_form(tab, "Ann", "a-password")
+    expect tab.value("Step 1") == "Open the vent"
+    tab.click("Save draft")
+    expect signed_in("Ann").send(Server.writing.desk(crew.id)).wording == words(["Open the vent"])
+  })
+}
+
+test "the sign-in form offers no way to create an account" with scenarios, test_tabs {
+  play(() => {
+    tab = open_tab("/")
+    expect tab.is_visible("New to the crew? Ask a senior to invite you.")
+    expect tab.texts(css("button, a")) == ["Sign in", "Forgot your password?"]
   })
 }

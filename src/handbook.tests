@@ -56,6 +56,24 @@ test "the crew find a procedure by its chapter or its words, and can print them 
   })
 }
 
+test "a search covers what to have at hand and the cautions, and needs every word" with test_tabs {
+  with_crew(crew => {
+    step = Step { id: 0, text: "Open the vent", caution: "The glycol is hot" }
+    crew.save_draft(Wording { needs: "A bucket", steps: [step] })
+    crew.hand_in_draft()
+    crew.run_trial(crew.bo, [:clear])
+
+    tab = hire("Kit", :crew).open_tab("/handbook")
+    for search in ["BUCKET", "glycol vent"] {
+      tab.type("Search", search)
+      expect tab.texts(css(".entry-cards strong")) == ["Bleed the loop"]
+    }
+
+    tab.type("Search", "bucket wrench")
+    expect tab.is_visible("No procedure mentions that.") and tab.count(css(".entry-cards")) == 0
+  })
+}
+
 test "a reader ticks off steps, and is told if a newer version replaces them" with test_tabs {
   with_crew(crew => {
     crew.hand_in(two_steps)

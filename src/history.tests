@@ -32,6 +32,25 @@ test "each version shows its own words and its own testers' marks" with test_tab
   })
 }
 
+test "a version that needed help passes unchanged, and the record keeps both trials"
+    with test_tabs {
+  with_crew(crew => {
+    crew.hand_in(two_steps)
+    crew.run_trial(crew.bo, stuck)
+    tab = crew.sam.open_tab("/routines/{crew.id}")
+    tab.type("Tester", "Cy")
+    tab.click("Try it again unchanged")
+    crew.carry_out(crew.cy, all_clear)
+    crew.confirm(crew.cy)
+
+    tab.reload()
+    expect tab.texts(css(".step"))[1] == "2 Shut the valve Bo needed help: Which valve? Clear to Cy"
+    tab.click("See it in the handbook")
+    expect tab.texts(css(".eyebrow")) == ["Circulation loops · Version 1"]
+    expect tab.has_text(css(".seal"), "Cy followed it without help")
+  })
+}
+
 test "a senior is offered only fresh testers, and is told when there are none" with test_tabs {
   with_crew(crew => {
     crew.hand_in(two_steps)

@@ -1,4 +1,4 @@
-import test_tabs { open_tab }
+import test_tabs { css, open_tab }
 import server/scenarios { TestClient, anonymous, checkpoint }
 import ./account { address_of, mailed_code, signed_in }
 import ./main { play }
@@ -69,5 +69,23 @@ test "a senior moves someone between crew and apprentice, but no higher" with sc
     expect sam.send(Server.people.set_role(bo_id, :senior)) fails e
       and e.message == "Only an admin can give that role."
     expect bo.send(Server.account.me()).role is :apprentice
+  })
+}
+
+test "someone whose invitation is withdrawn leaves the list, and their link stops working"
+    with scenarios, test_tabs {
+  play(() => {
+    (sam, since) = (invited("Sam", :senior).0.open_tab("/people"), checkpoint())
+    sam.type("Their name", "Ed")
+    sam.type("Their email", "ed@example.com")
+    sam.click("Invite")
+    code = mailed_code("Ed", since)
+    for label in ["Change ed@example.com", "Withdraw the invitation"] { sam.click(label) }
+    expect sam.texts(css("tbody td:first-child")) == ["Admin", "Sam"]
+
+    ed = anonymous().open_tab("/reset#{code}")
+    ed.type("Password", "a-password")
+    ed.click("Set password")
+    expect ed.is_visible("This link has been used or has expired.")
   })
 }

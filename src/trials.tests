@@ -1,7 +1,7 @@
 // Trials, through the page.
 import test_tabs { css }
 import server/scenarios { becomes_true, kill, start, wait }
-import ./crew { all_clear, two_steps, with_crew }
+import ./crew { all_clear, stuck, two_steps, with_crew }
 
 with scenarios
 
@@ -109,5 +109,32 @@ test "a tester whose trial is called off is told so" with test_tabs {
     sam.click("Call off")
     expect sam.is_visible("Needs a tester")
     expect becomes_true(5s, () => bo.is_visible("That trial has been called off, or isn't yours."))
+  })
+}
+
+test "a revision's tester is never sent the note to the author, what changed or where others stuck"
+    with test_tabs {
+  with_crew(crew => {
+    crew.hand_in(two_steps)
+    crew.run_trial(crew.bo, stuck)
+    ann = crew.ann.open_tab("/routines/{crew.id}/write")
+    ann.type("Step 2", "Shut the red valve")
+    ann.click("Save and read it through")
+    ann.type("What did you change?", "Named the valve")
+    ann.click("Hand in version 2")
+    crew.arrange(crew.cy)
+
+    cy = crew.cy.open_tab("/")
+    for label in ["Go to your trial", "Show the steps and begin"] { cy.click(label) }
+    for label in ["Step 1 was clear", "Step 2 was clear", "Hand in my marks"] { cy.click(label) }
+    crew.confirm(crew.cy)
+    for label in ["Handbook", "Bleed the loop"] { cy.click(label) }
+    expect cy.texts(css(".step-text")) == ["Open the vent", "Shut the red valve"]
+    expect cy.received_text().contains("Shut the red valve")
+
+    sam = crew.sam.open_tab("/routines/{crew.id}")
+    for secret in ["Friday", "Named the valve", "Which valve?"] {
+      expect sam.received_text().contains(secret) and not cy.received_text().contains(secret)
+    }
   })
 }

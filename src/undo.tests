@@ -2,7 +2,7 @@
 import test_tabs { BrowserTab, css }
 import server/scenarios { wait }
 import ../share/wording { Wording, max_steps }
-import ./crew { Crew, valve_steps, with_crew, words }
+import ./crew { Crew, two_steps, valve_steps, with_crew, words }
 import ./writing
 
 with scenarios, test_tabs
@@ -23,6 +23,33 @@ fn saved(crew: Crew) -> List<Text> {
 }
 
 const all_three = valve_steps.map(it => Text(it))
+
+test "Undo is offered for a step that has only a caution, and not for a blank one" {
+  with_crew(crew => {
+    tab = open_editor(crew, two_steps)
+    for button in ["Add a step", "Remove step 3"] { tab.click(button) }
+    expect offers(tab) == 0
+
+    for button in ["Add a step", "Add a caution to step 3"] { tab.click(button) }
+    tab.type("Caution for step 3", "It's hot")
+    for button in ["Remove step 3", "Add a step"] { tab.click(button) }
+    tab.type("Step 3", "Wait")
+    tab.click("Undo")
+    expect in_editor(tab) == ["Open the vent", "Shut the valve", "", "Wait"]
+    expect tab.value("Caution for step 3") == "It's hot"
+  })
+}
+
+test "an Undo that's left alone is showing after nine seconds, and gone after twelve" {
+  with_crew(crew => {
+    tab = open_editor(crew, two_steps)
+    tab.click("Remove step 2")
+    wait(9s)
+    expect offers(tab) == 1
+    wait(3s)
+    expect offers(tab) == 0 and in_editor(tab) == ["Open the vent"]
+  })
+}
 
 test "Undo goes once the author asks for the read-through, and isn't back when they keep writing" {
   with_crew(crew => {

@@ -4,9 +4,10 @@ import server/scenarios { wait }
 import ../share/marks { Mark }
 import ../share/wording { Step, Wording }
 import ./agenda
-import ./crew { Actor, Crew, all_clear, stuck, two_steps, with_page }
+import ./crew { Actor, Crew, all_clear, hire, stuck, two_steps, with_page }
 import ./handbook
 import ./managing
+import ./supervising
 import ./trials { AtStake }
 import ./writing
 
@@ -126,6 +127,34 @@ test "they're shown the waiting flags too, which then lapse, and the tester isn'
     expect crew.decide(2, :upheld) fails e and e.message.contains("has lapsed")
     expect crew.decide(2, :upheld, version: 2) fails e and e.kind is :not_found
     expect kit.send(Server.handbook.entry(crew.id)).flagged_steps.is_empty()
+  })
+}
+
+test "the question has the take-out, the steps that turned clear, the pass and the warnings, in order" {
+  with_page((crew, kit) => {
+    for flagger in [kit, crew.bo] { crew.flag(flagger, 2) }
+    crew.decide(2, :upheld, text: "Use the blue valve")
+    crew.decide(1, :upheld, text: "Do NOT shut the red valve")
+    expect kit.open_tab("/handbook/{crew.id}").texts(css(".step-warning p"))
+      == ["Do NOT shut the red valve", "Use the blue valve"]
+
+    crew.hand_in(["Open the top vent", "Shut the red valve", "Read the gauge"])
+    crew.arrange(crew.cy)
+    crew.carry_out(crew.cy, [:needed_help(""), :clear, :clear])
+    crew.sam.send(Server.supervising.send_back(crew.card(crew.cy), "Look again"))
+    crew.carry_out(crew.cy, [:clear, :clear, :clear])
+    hire("Pat", :senior).send(Server.managing.take_out_of_handbook(crew.id, 1, "A new pump"))
+    sam = crew.sam.open_tab("/trials/{crew.id}/{crew.cy.id}")
+    sam.click("Confirm the trial")
+    expect question(sam)
+      == [
+        "Pat took version 1 out of the handbook on Mar 1, 2027, 12:00 AM: A new pump",
+        "Check that this version doesn't have the same mistake.",
+        "Step 1 was handed in earlier as needing help, and is now clear.",
+        "{will_pass} The 2 flags {check_them}",
+        "Sam's warning on step 2, “Shut the red valve”: Do NOT shut the red valve",
+        "Sam's warning on step 2, “Shut the red valve”: Use the blue valve",
+      ].join(" ")
   })
 }
 

@@ -184,6 +184,26 @@ test "a step that's too long is explained, and an empty draft can't be handed in
   })
 }
 
+test "the read-through compares a revision with the last version, and a doubled space is a change"
+    with test_tabs {
+  with_crew(crew => {
+    crew.hand_in(two_steps)
+    tab = crew.ann.open_tab("/routines/{crew.id}/review")
+    expect tab.is_visible("Nothing has changed since version 1.")
+    expect not tab.is_visible("Compare with version 1") and tab.is_disabled("Hand in version 2")
+
+    tab.click("Keep writing")
+    tab.type("Step 2", "Shut the red valve")
+    for label in ["Save and read it through", "Compare with version 1"] { tab.click(label) }
+    expect tab.texts(css(".changes ins")) == ["red"] and tab.count(css(".changes del")) == 0
+
+    tab.click("Keep writing")
+    tab.type("Step 2", "Shut the  valve")
+    for label in ["Save and read it through", "Hand in version 2"] { tab.click(label) }
+    expect crew.summary().latest_version == 2
+  })
+}
+
 test "a tester's note stays beside its step while the author revises" with test_tabs {
   with_crew(crew => {
     crew.hand_in(two_steps)

@@ -220,4 +220,3 @@ dialog.confirm p { max-height: 55dvh; overflow-y: auto; white-space: pre-line; o
 .sign-in-again[open] { display: grid; gap: 1rem }
 .sign-in-again > .row { order: -1 }
 .sign-in-again::backdrop { background: var(--background) }
-fieldset[name=code] { display: contents }

@@ -4,12 +4,11 @@ import server/scenarios { Reply, anonymous }
 import server/two_worlds
 import ../share/assignment { Details }
 import ../share/marks { Mark }
-import ./account { joined, signed_in }
-import ./crew { Actor, Crew, all_clear, hire, stuck, two_steps, words }
+import ./crew { Actor, Crew, all_clear, hire, signed_in, stuck, two_steps, words }
 import ./deciding
 import ./flagging
 import ./main { play }
-import ./people { invited }
+import ./people
 import ./routines
 import ./trials
 import ./writing
@@ -35,7 +34,7 @@ test "each route keeps users apart" with scenarios {
 test "only a senior can tell what a member's email address is" with scenarios {
   set_time_limit(5m)
   two_worlds.run(play, worlds => {
-    (admin, (bo, _)) = (signed_in("admin"), invited("bo"))
+    (admin, bo) = (signed_in("admin"), hire("bo").client)
     _ = worlds.secretly_either(
       owner: admin,
       outsiders: [bo, anonymous()],
@@ -183,7 +182,7 @@ test "a reader can't tell who took a page out, or why" with scenarios {
 // prints a line to add here, and a release waits for that.
 fn set_up_users(name: Str) -> Customer {
   (signed_out, admin, leaver) =
-    (joined("old-{name}"), signed_in("admin"), hire("left-{name}", :senior))
+    (hire("old-{name}").client, signed_in("admin"), hire("left-{name}", :senior))
   expect signed_out.post("/_calls/sign_out", "").status() == 204
   crew = busy_crew(name)
   Customer {

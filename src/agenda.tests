@@ -3,10 +3,9 @@ import test_tabs { BrowserTab, css }
 import time
 import server/scenarios { wait }
 import ../share/assignment { Details }
-import ./account { signed_in }
-import ./crew { Crew, all_clear, hire, stuck, two_steps, with_crew }
+import ./crew { Crew, all_clear, hire, id_of, signed_in, stuck, two_steps, with_crew }
 import ./managing
-import ./people { id_of }
+import ./people
 
 with scenarios
 

@@ -6,11 +6,10 @@ import server/scenarios { kill, start }
 import ../share/fate { Fate, Verdict }
 import ../share/marks { Mark }
 import ../share/wording { Step, Wording }
-import ./account { signed_in }
 import ./agenda
 import ./apprentices
 import ./binder { Line }
-import ./crew { Actor, Crew, hire, with_crew, words }
+import ./crew { Actor, Crew, hire, signed_in, with_crew, words }
 import ./deciding
 import ./flagging
 import ./flags { FlagReport }

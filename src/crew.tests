@@ -2,16 +2,20 @@
 // apprentice who writes, and Bo and Cy are the apprentices who test.
 import calls { Edit, ExportCall, Seen }
 import test_tabs { BrowserTab }
-import server/scenarios { TestClient }
+import server/scenarios {
+  Checkpoint, TestClient, anonymous, as_user, becomes_true, checkpoint, last_as_reply,
+}
 import ../share/assignment { Details }
 import ../share/fate { Verdict }
 import ../share/marks { Mark }
 import ../share/stage { Stage }
 import ../share/wording { Step, Wording }
+import ./account
 import ./deciding
 import ./flagging
 import ./main { play }
-import ./people { invited }
+import ./people
+import ./reset
 import ./roles { Role }
 import ./routines { Summary }
 import ./supervising
@@ -20,9 +24,12 @@ import ./writing
 
 pub data Actor { client: TestClient, id: Text }
 
+// The admin invites them, and they choose a password and sign in.
 pub fn hire(name: Str, role: Role = :apprentice) -> Actor {
-  (client, id) = invited(name, role)
-  Actor { client, id }
+  (admin, since) = (signed_in("admin"), checkpoint())
+  admin.send(Server.people.invite(name, address_of(name), role))
+  anonymous().send(Server.reset.set_password(mailed_code(name, since), "a-password"))
+  Actor { client: signed_in(name), id: id_of(admin, name) }
 }
 
 // `id` is the routine that Sam has assigned to Ann.
@@ -37,6 +44,8 @@ pub fn Crew.new() -> Crew {
 
 pub fn with_crew(scene: fn(Crew)) { play(() => scene(Crew())) }
 
+// `Server.FILE.NAME(…)` makes the call that the page would. This sends it and returns the result,
+// or fails as it would on the page. A client's `post_call` returns the whole reply.
 pub fn Actor.send<T: Owned>(self, call: ExportCall<T>) -> T { @client.send(call) }
 pub fn Actor.open_tab(self, path: Str) -> BrowserTab { @client.open_tab(path) }
 
@@ -51,6 +60,29 @@ pub fn Crew.summary(self) -> Summary {
 }
 
 pub fn Crew.stage(self) -> Stage { @summary().stage }
+
+// ## Accounts
+
+pub fn address_of(name: Str) -> Text { "{name.cut(' ').0.lower_ascii()}@example.com" }
+
+// The settings in `play` add an admin, who is `signed_in("admin")`.
+pub fn signed_in(name: Str) -> TestClient {
+  signing_in = Server.account.sign_in(address_of(name), "a-password")
+  as_user(name).with_login(anonymous().post_call(signing_in))
+}
+
+pub fn id_of(staff: TestClient, name: Str) -> Text {
+  everyone = staff.send(Server.people.list())
+  copy (everyone.first_where(it => it.email == address_of(name)) else panic("not listed")).id
+}
+
+// Returns the code in the newest mail to them, which starts with a link that ends in it.
+pub fn mailed_code(name: Str, since: Checkpoint) -> Text {
+  to_them: Text = "MAIL {address_of(name)}"
+  expect becomes_true(20s, () => not since.outgoing_calls(to_them).is_empty())
+  line = copy last_as_reply(since.outgoing_calls(to_them)).body.lines()[0]
+  Text(line.cut('#').1 else panic("the mail has no link"))
+}
 
 // ## Writing
 

@@ -3,9 +3,8 @@ import test_tabs { BrowserTab, css, open_blank_tab }
 import time
 import server/scenarios { wait }
 import ../share/assignment { Details }
-import ./account { signed_in }
 import ./binder { shown }
-import ./crew { Actor, Crew, all_clear, two_steps, with_crew }
+import ./crew { Actor, Crew, all_clear, signed_in, two_steps, with_crew }
 import ./managing { retire }
 import ./routines
 

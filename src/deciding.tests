@@ -3,10 +3,9 @@ import calls { Edit, Seen }
 import test_tabs { BrowserTab, css }
 import server/scenarios { TestClient, kill, start, wait }
 import ../share/fate { Fate }
-import ./account { signed_in }
 import ./agenda
 import ./apprentices
-import ./crew { Actor, Crew, all_clear, hire, two_steps, with_page }
+import ./crew { Actor, Crew, all_clear, hire, signed_in, two_steps, with_page }
 import ./handbook
 import ./managing
 import ./people

@@ -9,13 +9,11 @@ import gzip
 import test_tabs { css }
 import server/scenarios { TestClient, anonymous, checkpoint }
 import ../share/assignment { Details }
-import ./account { address_of, mailed_code, signed_in }
 import ./binder { open_list, pass_next, shown }
-import ./crew { Actor, Crew, all_clear, stuck, words }
+import ./crew { Actor, Crew, address_of, all_clear, id_of, mailed_code, signed_in, stuck, words }
 import ./handbook
 import ./history
 import ./main { play_on }
-import ./people { id_of }
 import ./reset
 import ./routines
 import ./writing

@@ -3,7 +3,9 @@
 import server/private_rows { Private }
 import ../share/marks { Status }
 import ../share/wording { Wording }
-import ./state { Pass, Routine, Version, blank, routine_by, stuck, trial, version_by }
+import ./crew { stuck }
+import ./rows { blank, routine_by, trial, version_by }
+import ./state { Pass, Routine, Version }
 
 // Di wrote version 1, which Bo passed. Ann wrote version 2, which Cy is testing, and has a draft.
 fn with_edit(make_edit: fn(edit State)) -> State {

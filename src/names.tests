@@ -3,8 +3,8 @@ import calls { Edit }
 import test_tabs { BrowserTab, css }
 import server/scenarios
 import ../share/assignment { Details }
-import ./account { address_of }
-import ./crew { Crew, all_clear, hire, two_steps, with_crew }
+import ./account
+import ./crew { Crew, address_of, all_clear, hire, two_steps, with_crew }
 import ./main { play }
 import ./people
 import ./roles { Role }

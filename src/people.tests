@@ -1,23 +1,10 @@
 import test_tabs { css, open_tab }
-import server/scenarios { TestClient, anonymous, checkpoint }
-import ./account { address_of, mailed_code, signed_in }
+import server/scenarios { anonymous, checkpoint }
+import ./account
+import ./crew { hire, id_of, mailed_code, signed_in }
 import ./main { play }
 import ./people
 import ./reset
-import ./roles { Role }
-
-// Returns someone whom the admin has invited, and their account's id.
-pub fn invited(name: Str, role: Role = :apprentice) -> (TestClient, Text) {
-  (admin, since) = (signed_in("admin"), checkpoint())
-  admin.send(Server.people.invite(name, address_of(name), role))
-  anonymous().send(Server.reset.set_password(mailed_code(name, since), "a-password"))
-  (signed_in(name), id_of(admin, name))
-}
-
-pub fn id_of(staff: TestClient, name: Str) -> Text {
-  everyone = staff.send(Server.people.list())
-  copy (everyone.first_where(it => it.email == address_of(name)) else panic("not listed")).id
-}
 
 test "an admin invites someone as a senior, demotes them, and disables them"
     with scenarios, test_tabs {
@@ -43,7 +30,7 @@ test "an admin invites someone as a senior, demotes them, and disables them"
 
 test "a senior can't make another, or change their equals or an admin" with scenarios {
   play(() => {
-    ((ann, _), _) = (invited("ann", :senior), invited("bo", :senior))
+    (ann, _) = (hire("ann", :senior), hire("bo", :senior))
     inviting = Server.people.invite("cy", "cy@example.com", :senior)
     expect ann.send(inviting) fails e and e.kind is :forbidden
     for person in ann.send(Server.people.list()) {
@@ -54,19 +41,19 @@ test "a senior can't make another, or change their equals or an admin" with scen
 
 test "an admin can disable another, even the first, but not themselves" with scenarios {
   play(() => {
-    ((ann, ann_id), first) = (invited("ann", :admin), signed_in("admin"))
-    ann.send(Server.people.set_disabled(id_of(ann, "admin"), true))
+    (ann, first) = (hire("ann", :admin), signed_in("admin"))
+    ann.send(Server.people.set_disabled(id_of(ann.client, "admin"), true))
     expect first.send(Server.people.list()) fails e and e.kind is :signed_out
-    expect ann.send(Server.people.set_disabled(ann_id, true)) fails e and e.kind is :forbidden
+    expect ann.send(Server.people.set_disabled(ann.id, true)) fails e and e.kind is :forbidden
   })
 }
 
 test "a senior moves someone between crew and apprentice, but no higher" with scenarios {
   play(() => {
-    ((sam, _), (bo, bo_id)) = (invited("sam", :senior), invited("bo", :crew))
-    expect bo.send(Server.people.set_role(bo_id, :apprentice)) fails e and e.kind is :forbidden
-    sam.send(Server.people.set_role(bo_id, :apprentice))
-    expect sam.send(Server.people.set_role(bo_id, :senior)) fails e
+    (sam, bo) = (hire("sam", :senior), hire("bo", :crew))
+    expect bo.send(Server.people.set_role(bo.id, :apprentice)) fails e and e.kind is :forbidden
+    sam.send(Server.people.set_role(bo.id, :apprentice))
+    expect sam.send(Server.people.set_role(bo.id, :senior)) fails e
       and e.message == "Only an admin can give that role."
     expect bo.send(Server.account.me()).role is :apprentice
   })
@@ -75,7 +62,7 @@ test "a senior moves someone between crew and apprentice, but no higher" with sc
 test "someone whose invitation is withdrawn leaves the list, and their link stops working"
     with scenarios, test_tabs {
   play(() => {
-    (sam, since) = (invited("Sam", :senior).0.open_tab("/people"), checkpoint())
+    (sam, since) = (hire("Sam", :senior).open_tab("/people"), checkpoint())
     sam.type("Their name", "Ed")
     sam.type("Their email", "ed@example.com")
     sam.click("Invite")

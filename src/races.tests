@@ -3,9 +3,10 @@ import calls { Seen }
 import tasks
 import server/scenarios
 import ../share/stage { Stage }
-import ./account { signed_in }
 import ./agenda
-import ./crew { Actor, Crew, all_clear, hire, stuck, two_steps, with_crew, with_page, words }
+import ./crew {
+  Actor, Crew, all_clear, hire, signed_in, stuck, two_steps, with_crew, with_page, words,
+}
 import ./deciding
 import ./flagging
 import ./handbook

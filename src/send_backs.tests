@@ -2,8 +2,7 @@
 import test_tabs { css }
 import server/scenarios { kill, start, wait }
 import ../share/marks { Mark }
-import ./account { signed_in }
-import ./crew { Crew, with_crew }
+import ./crew { Crew, signed_in, with_crew }
 import ./handbook
 import ./supervising
 

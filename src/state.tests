@@ -1,7 +1,8 @@
 // These tests break each rule on purpose. The mutations never do, so nothing else would notice if a
 // rule were weakened or removed. Ann is the author, Bo and Cy are apprentices, and Sam is a senior.
 import clock { FakeRandom }
-import ../share/wording { Step }
+import ./crew { stuck }
+import ./rows { blank, routine_by, trial, version_by }
 
 // Whoever is picked to write or to test needs an account. With one seed, each keeps their id.
 fn accounts() -> members.Members {
@@ -23,37 +24,9 @@ fn give_role(edit tx: saved_state.Tx, id: Str, role: Role) {
   members.set_role(edit tx, id, role.rank(), members.allowed_by_app(), database)
 }
 
-fn id_of(name: Str) -> Text {
+fn account_of(name: Str) -> Text {
   accounts().any_by_name("{name}@example.com")?.id else panic("they have no account")
 }
-
-pub fn routine_by(author_id: Str, past_authors: List<Text> = []) -> Routine {
-  details = Details { title: "Bleed the loop" }
-  Routine { details, author_id, past_authors, assigned_by: "sam", assigned_at: Moment.epoch() }
-}
-
-pub fn version_by(author_id: Str, first_step: Str = "Open it", step_count: Size = 2) -> Version {
-  words = Wording { steps: [Step { id: 1, text: first_step }, Step { id: 2, text: "Close it" }] }
-  Version {
-    title: "Bleed the loop",
-    wording: Private(author_id, words),
-    step_count,
-    handed_in_at: Moment.epoch(),
-  }
-}
-
-pub fn trial(status: Status, marks: List<Mark> = [:clear, :clear], version: Int = 1) -> Trial {
-  closing = if status.is_open {
-    none
-  } else {
-    some(Closing { senior_id: "sam", at: Moment.epoch() })
-  }
-
-  Trial { version, marks, status, arranged_by: "sam", arranged_at: Moment.epoch(), closing }
-}
-
-pub const blank: List<Mark> = [:unmarked, :unmarked]
-pub const stuck: List<Mark> = [:clear, :needed_help("Which valve?")]
 
 // Two versions and a draft by Ann, Bo's trial, and another routine that's in the handbook.
 fn usual_rows(bos: Trial = trial(:handed_in)) -> State {
@@ -102,10 +75,10 @@ test "only a senior can set someone else's name" {
 }
 
 test "only a senior assigns a routine, and its authors aren't forgotten" {
-  expect broken_rule("sam", db => db.routines.put("new", routine_by(id_of("cy")))) == ""
+  expect broken_rule("sam", db => db.routines.put("new", routine_by(account_of("cy")))) == ""
   expect broken_rule("ann", db => db.routines.put("new", routine_by("ann")))
     .contains("only a senior")
-  expect broken_rule("sam", db => db.routines.put("r", routine_by(id_of("cy"), past_authors: [
+  expect broken_rule("sam", db => db.routines.put("r", routine_by(account_of("cy"), past_authors: [
     "di", "ann",
   ]))) == ""
   forgetful = routine_by("cy", past_authors: [each("di", "ann")])
@@ -147,7 +120,7 @@ test "a routine gets no more than 50 versions" {
 
 test "nobody tests their own routine" {
   arranged = trial(:arranged, marks: blank)
-  expect broken_rule("sam", db => db.trials.put(("r", id_of("cy")), arranged)) == ""
+  expect broken_rule("sam", db => db.trials.put(("r", account_of("cy")), arranged)) == ""
   author = each("ann", "di")
   expect broken_rule("sam", db => db.trials.put(("r", author), arranged)).contains("their own")
   to_tester = routine_by("bo", past_authors: ["di", "ann"])
@@ -165,7 +138,7 @@ test "a trial that has begun can't be erased, reset or moved to another version"
 test "a version that has passed gets no new trial, though it has left the handbook" {
   (marks, version) = (each(stuck, [:clear, :clear]), each(1, 2))
   broken = broken_rule("sam", bos: trial(:confirmed, marks: marks), db => {
-    db.trials.put(("r", id_of("cy")), trial(:arranged, marks: blank, version: version))
+    db.trials.put(("r", account_of("cy")), trial(:arranged, marks: blank, version: version))
   })
 
   is_barred = marks != stuck and version == 1
@@ -204,7 +177,7 @@ test "no author of a routine, present or past, arranges or decides its trials" {
   expect broken_rule("{author} promoted", bos: arranged, db => db.trials.remove(("r", "bo")))
     .contains("no author of a routine")
   expect broken_rule("{author} promoted", db => {
-    db.trials.put(("r", id_of("cy")), Trial { ..arranged, arranged_by: author })
+    db.trials.put(("r", account_of("cy")), Trial { ..arranged, arranged_by: author })
   }).contains("no author of a routine")
 
   closing = Closing { senior_id: "di", at: Moment.epoch() }
@@ -379,7 +352,7 @@ test "a trial with no marks passes nothing" {
 }
 
 test "only an apprentice who hasn't left is given a routine or a trial" {
-  other = each(id_of("kit"), id_of("gone"), "nobody")
+  other = each(account_of("kit"), account_of("gone"), "nobody")
   expect broken_rule("sam", db => db.routines.put("new", routine_by(other)))
     .contains("given to an apprentice")
   expect broken_rule("sam", db => db.trials.put(("r", other), trial(:arranged, marks: blank)))
@@ -387,7 +360,7 @@ test "only an apprentice who hasn't left is given a routine or a trial" {
 }
 
 test "a tester begins only while they're an apprentice" {
-  (role, id) = (each(Role.crew, Role.apprentice, Role.senior, Role.admin), id_of("cy"))
+  (role, id) = (each(Role.crew, Role.apprentice, Role.senior, Role.admin), account_of("cy"))
   var before = State {}, tx = saved_state.fake_tx(id, Moment.epoch(), role.rank())
   before.trials.insert(("r", id), trial(:arranged, marks: blank))
   var after = copy before
@@ -457,7 +430,7 @@ test "nobody writes or tests a retired routine" {
   refusals = [
     broken_from(before, "ann", db => db.drafts.put("r", draft)),
     broken_from(before, "ann", db => db.versions.put(("r", 3), version_by("ann"))),
-    broken_from(before, "sam", db => db.trials.put(("r", id_of("cy")), arranged)),
+    broken_from(before, "sam", db => db.trials.put(("r", account_of("cy")), arranged)),
     broken_from(before, "bo", db => db.trials.put(("r", "bo"), trial(:under_way))),
   ]
   expect refusals.all(it => it.contains("retired routine"))
@@ -510,8 +483,8 @@ test "a flag comes with no change to the handbook, a version, a trial or a routi
     match part {
       0 => take_out(edit db)
       1 => db.versions.put(("r", 3), version_by("ann"))
-      2 => db.trials.put(("r", id_of("cy")), trial(:arranged, marks: blank, version: 2))
-      else => db.routines.put("new", routine_by(id_of("cy")))
+      2 => db.trials.put(("r", account_of("cy")), trial(:arranged, marks: blank, version: 2))
+      else => db.routines.put("new", routine_by(account_of("cy")))
     }
   })
 

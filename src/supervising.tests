@@ -1,6 +1,5 @@
 import server/scenarios
-import ./account { signed_in }
-import ./crew { Crew, all_clear, hire, stuck, two_steps, with_crew }
+import ./crew { Crew, all_clear, hire, signed_in, stuck, two_steps, with_crew }
 import ./history
 import ./managing
 import ./people

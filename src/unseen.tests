@@ -1,7 +1,8 @@
 // Characters that a reader can't see, which come from a slip of the thumb or from pasted text.
 import ../share/wording { Step, Wording }
 import ./routines { check_title }
-import ./state { State, routine_by }
+import ./rows { routine_by }
+import ./state { State }
 
 table Unseen  | text: Str {
   space       | " "

@@ -8,12 +8,12 @@ import ./crew { Actor, Crew, all_clear, hire, signed_in, stuck, two_steps, words
 import ./deciding
 import ./flagging
 import ./main { play }
+import ./managing
 import ./people
 import ./routines
+import ./supervising
 import ./trials
 import ./writing
-import ./supervising
-import ./managing
 
 // This fails if an apprentice can see or change what's another's, or use what's only for seniors.
 // It finds each export by itself.
@@ -52,13 +52,8 @@ test "not even a senior can tell what's in a draft" with scenarios {
   two_worlds.run(play, worlds => {
     crew = Crew()
     blank = crew.ann.send(Server.writing.desk(crew.id)).wording
-    passed = Crew {
-      ..crew,
-      id: crew.sam.send(Server.routines.assign(Details { title: "Drain" }, crew.ann.id)),
-    }
-
-    passed.hand_in(["Drain"])
-    passed.run_trial(crew.bo, [:clear])
+    passed = crew.assign("Drain", crew.ann)
+    passed.pass(["Drain"], crew.bo)
     passed.hand_in(["Drain it"])
     _ = worlds.secretly(
       owner: crew.ann.client,
@@ -122,7 +117,7 @@ fn write_and_try(crew: Crew, steps: [Str], marks: [Mark]) -> Reply {
   crew.hand_in(steps)
   crew.arrange(crew.bo)
   crew.carry_out(crew.bo, marks)
-  crew.sam.send(Server.supervising.send_back(crew.card(crew.bo), "Look again at: {steps[0]}"))
+  crew.send_back(crew.bo, "Look again at: {steps[0]}")
   crew.carry_out(crew.bo, marks)
   crew.sam.client.post_call(Server.supervising.confirm(crew.card(crew.bo)))
 }
@@ -132,8 +127,7 @@ test "a reader can't tell who flagged a step, what they said, or why that was di
   set_time_limit(5m)
   two_worlds.run(play, worlds => {
     (crew, kit, di) = (Crew(), hire("Kit", :crew), hire("Di"))
-    crew.hand_in(two_steps)
-    crew.run_trial(crew.bo, all_clear)
+    crew.pass(two_steps, crew.bo)
     _ = worlds.secretly_either(
       owner: crew.ann.client,
       outsiders: [crew.bo.client, crew.cy.client],
@@ -164,8 +158,7 @@ test "a reader can't tell who took a page out, or why" with scenarios {
   set_time_limit(5m)
   two_worlds.run(play, worlds => {
     (crew, sue, kit) = (Crew(), hire("Sue", :senior), hire("Kit", :crew))
-    crew.hand_in(two_steps)
-    crew.run_trial(crew.bo, all_clear)
+    crew.pass(two_steps, crew.bo)
     _ = worlds.secretly_either(
       owner: crew.ann.client,
       outsiders: [crew.bo.client, kit.client],
@@ -199,27 +192,18 @@ fn busy_crew(name: Str) -> Crew {
   (sam, ann) = (hire("senior-{name}", :senior), hire(name))
   id = sam.send(Server.routines.assign(Details { title: "Routine of {name}" }, ann.id))
   crew = Crew { sam, ann, bo: hire("bo-{name}"), cy: hire("cy-{name}"), id }
-  spare = Crew {
-    ..crew,
-    id: sam.send(Server.routines.assign(Details { title: "Spare of {name}" }, ann.id)),
-  }
+  spare = crew.assign("Spare of {name}", ann)
 
   // Calling it off leaves an `arrange` that the test can send again.
   spare.hand_in(["Spare step of {name}"])
   spare.arrange(crew.cy)
-  sam.send(Server.supervising.call_off(spare.card(crew.cy)))
+  spare.call_off(crew.cy)
 
-  _ = sam.send(Server.routines.assign(Details { title: "Unwritten of {name}" }, ann.id))
+  _ = crew.assign("Unwritten of {name}", ann)
 
-  bos = Crew {
-    ..crew,
-    ann: crew.bo,
-    id: sam.send(Server.routines.assign(Details { title: "Trial for {name}" }, crew.bo.id)),
-  }
-
+  bos = crew.assign("Trial for {name}", crew.bo)
   bos.hand_in(["Step for {name}"])
-  crew.hand_in(["First step of {name}", "Second step of {name}"])
-  crew.run_trial(crew.bo, all_clear)
+  crew.pass(["First step of {name}", "Second step of {name}"], crew.bo)
   crew.flag(ann, 1, note: "Flag of {name}")
   crew.hand_in(["Revised step of {name}"])
   crew.arrange(crew.cy)
@@ -227,9 +211,7 @@ fn busy_crew(name: Str) -> Crew {
   crew.cy.send(Server.trials.mark(id, 0, :needed_help("Note of {name}")))
 
   bos.arrange(ann)
-  for is_retired in [true, false] {
-    sam.send(Server.managing.set_retired(Seen.of(spare.summary()), is_retired))
-  }
+  for is_retired in [true, false] { spare.set_retired(is_retired) }
 
   crew
 }

@@ -3,7 +3,6 @@ import test_tabs { css, open_tab }
 import server/scenarios { anonymous, becomes_true }
 import ./crew { hire, signed_in, with_crew, words }
 import ./main { play }
-import ./people
 import ./screens { sign_in_by_form }
 import ./writing
 
@@ -41,9 +40,7 @@ test "an author whose session has ended signs in again, and still has her typing
   with_crew(crew => {
     tab = crew.ann.open_tab("/routines/{crew.id}/write")
     tab.type("Step 1", "Open the vent")
-    for is_disabled in [true, false] {
-      crew.sam.send(Server.people.set_disabled(crew.ann.id, is_disabled))
-    }
+    for is_disabled in [true, false] { crew.set_disabled(crew.ann, is_disabled) }
 
     expect becomes_true(1m, () => tab.is_visible("Your session has ended."))
     expect not tab.is_visible("Save draft")

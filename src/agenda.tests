@@ -1,10 +1,8 @@
-import calls { Seen }
 import test_tabs { BrowserTab, css }
 import time
 import server/scenarios { wait }
 import ../share/assignment { Details }
-import ./crew { Crew, all_clear, hire, id_of, signed_in, stuck, two_steps, with_crew }
-import ./managing
+import ./crew { Crew, all_clear, hire, id_of, make_senior, signed_in, stuck, two_steps, with_crew }
 import ./people
 
 with scenarios
@@ -32,8 +30,7 @@ test "at each stage, the routine is on the list of whoever has to act" with test
     tab = crew.sam.open_tab("/")
     for label in ["Check the marks", "Confirm the trial", "Yes, confirm"] { tab.click(label) }
     expect cards(crew) == ["", "Version 1 has come back to you.", ""]
-    crew.hand_in(["Open the vent", "Shut the red valve"])
-    crew.run_trial(crew.cy, all_clear)
+    crew.pass(["Open the vent", "Shut the red valve"], crew.cy)
     expect cards(crew) == ["", "", ""]
     expect crew.ann.open_tab("/").texts(css(".own-routines li")) == ["Bleed the loop Passed"]
     expect crew.bo.open_tab("/").texts(css(".own-trials li"))
@@ -46,7 +43,7 @@ test "a tester who is made a senior isn't asked to check their own marks" {
     crew.hand_in(two_steps)
     crew.arrange(crew.bo)
     crew.carry_out(crew.bo, all_clear)
-    signed_in("admin").send(Server.people.set_role(crew.bo.id, :senior))
+    make_senior(crew.bo)
     expect crew.bo.send(Server.agenda.tasks()).map(it => it.duty) == []
   })
 }
@@ -54,9 +51,7 @@ test "a tester who is made a senior isn't asked to check their own marks" {
 test "the soonest write-up comes first, and a senior hears of a late one" with test_tabs {
   with_crew(crew => {
     for (title, day) in [("Later", "2027-03-20"), ("Sooner", "2027-03-02")] {
-      _ = crew.sam.send(
-        Server.routines.assign(Details { title, due: time.Date.parse(day) }, crew.ann.id)
-      )
+      _ = crew.assign(title, crew.ann, due: time.Date.parse(day))
     }
 
     wait(72h)
@@ -70,12 +65,8 @@ test "the soonest write-up comes first, and a senior hears of a late one" with t
 
 test "a senior's figures count a routine that's being revised in the handbook too" with test_tabs {
   with_crew(crew => {
-    for title in ["One", "Two"] {
-      _ = crew.sam.send(Server.routines.assign(Details { title }, crew.bo.id))
-    }
-
-    crew.hand_in(two_steps)
-    crew.run_trial(crew.bo, all_clear)
+    for title in ["One", "Two"] { _ = crew.assign(title, crew.bo) }
+    crew.pass(two_steps, crew.bo)
     crew.hand_in(["Open the new vent", "Shut the valve"])
     tab = crew.sam.open_tab("/")
     expect tab.texts(css(".stats dd")) == ["2", "1", "0", "1"]
@@ -93,13 +84,7 @@ test "a senior's figures count a routine that's being revised in the handbook to
 test "the three newest passes are shown, newest first" with test_tabs {
   with_crew(crew => {
     for title in ["B", "D", "A", "C"] {
-      other = Crew {
-        ..crew,
-        id: crew.sam.send(Server.routines.assign(Details { title }, crew.ann.id)),
-      }
-
-      other.hand_in(two_steps)
-      other.run_trial(crew.bo, all_clear)
+      crew.assign(title, crew.ann).pass(two_steps, crew.bo)
       wait(1h)
     }
 
@@ -116,11 +101,7 @@ test "the seniors hear of each routine that's waiting for an author who has left
     di = hire("Di")
     [_, revising, passed, retired] = ["Late", "Revising", "Passed", "Retired"].map(title => {
       due = if title == "Late" { time.Date.parse("2027-03-02") } else { none }
-      Crew {
-        ..crew,
-        ann: di,
-        id: crew.sam.send(Server.routines.assign(Details { title, due }, di.id)),
-      }
+      crew.assign(title, di, due: due)
     }) else panic("there are four")
 
     for (routine, marks) in [(revising, stuck), (passed, all_clear)] {
@@ -128,10 +109,10 @@ test "the seniors hear of each routine that's waiting for an author who has left
       routine.run_trial(crew.bo, marks)
     }
 
-    crew.sam.send(Server.managing.set_retired(Seen.of(retired.summary()), true))
+    retired.set_retired(true)
     wait(72h)
     sam = crew.sam.open_tab("/")
-    crew.sam.send(Server.people.set_disabled(di.id, true))
+    crew.set_disabled(di, true)
     wait(3s)
     for tab in [copy sam, signed_in("admin").open_tab("/")] {
       expect shown_cards(tab) == [
@@ -150,7 +131,7 @@ test "the seniors hear of each routine that's waiting for an author who has left
     expect shown_cards(crew.ann.open_tab("/"))[0]
       == "Revising Version 1 has come back to you. Revise"
 
-    crew.sam.send(Server.people.set_disabled(di.id, false))
+    crew.set_disabled(di, false)
     sam.click("Today")
     expect shown_cards(sam) == ["Late Di hasn't handed it in. Was due Mar 2, 2027 Open"]
   })
@@ -172,9 +153,9 @@ test "even a senior who was once its author hears of it" {
   with_crew(crew => {
     crew.hand_in(two_steps)
     crew.run_trial(crew.bo, stuck)
-    crew.sam.send(Server.managing.reassign(Seen.of(crew.summary()), crew.cy.id))
-    signed_in("admin").send(Server.people.set_role(crew.ann.id, :senior))
-    crew.sam.send(Server.people.set_disabled(crew.cy.id, true))
+    crew.reassign(crew.cy)
+    make_senior(crew.ann)
+    crew.set_disabled(crew.cy, true)
     expect crew.ann.send(Server.agenda.tasks()).map(it => it.duty) == [:reassign]
   })
 }

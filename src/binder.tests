@@ -1,12 +1,8 @@
 // The list of pages to pull. Each scene starts with version 1 of Ann's "Bleed the loop" in the
 // handbook, confirmed on March 1.
-import calls { Seen }
 import test_tabs { BrowserTab, css, role }
 import server/scenarios { anonymous, becomes_true, kill, start, wait }
-import ../share/assignment { Details }
-import ./crew { Actor, Crew, all_clear, hire, stuck, two_steps, with_page }
-import ./managing { rename, retire }
-import ./routines
+import ./crew { Actor, hire, stuck, two_steps, with_page }
 
 with scenarios, test_tabs
 
@@ -23,27 +19,11 @@ pub fn open_list(person: Actor) -> BrowserTab {
   tab
 }
 
-// Hands in a version that differs from the last, which then passes.
-pub fn pass_next(crew: Crew, tester: Actor) {
-  crew.hand_in(["Open vent {crew.summary().latest_version + 1}", "Shut the valve"])
-  crew.run_trial(tester, all_clear)
-}
-
-fn assign(crew: Crew, title: Str, author: Actor) -> Crew {
-  id = crew.sam.send(Server.routines.assign(Details { title }, author.id))
-  Crew { ..crew, ann: author, id }
-}
-
-fn take_out(crew: Crew, number: Int, reason: Str) {
-  crew.sam.send(Server.managing.take_out_of_handbook(crew.id, number, reason))
-}
-
 test "there's nothing to pull while a page is in the handbook, even with a warning or a revision" {
   with_page((crew, kit) => {
     tab = open_list(kit)
     expect tab.title() == "Pages to pull" and tab.is_visible(nothing)
-    crew.flag(kit, 2)
-    crew.decide(1, :upheld)
+    crew.warn(kit)
     tab.reload()
     expect tab.is_visible(nothing)
     crew.hand_in(two_steps)
@@ -62,7 +42,7 @@ test "a replaced page names the next version that passed, after a restart, on a 
     crew.hand_in(two_steps)
     crew.run_trial(crew.cy, stuck)
     wait(week)
-    pass_next(crew, hire("Di"))
+    crew.pass_next(hire("Di"))
     expected: List<Text> = [
       "{first_page} Replaced by version 3 Print in its place: Bleed the loop, version 3",
     ]
@@ -86,8 +66,8 @@ test "a replaced page names the next version that passed, after a restart, on a 
 
 test "a line keeps the title that was printed, and its link opens the renamed page" {
   with_page((crew, kit) => {
-    rename(crew, "Vent the north loop")
-    pass_next(crew, crew.cy)
+    crew.rename("Vent the north loop")
+    crew.pass_next(crew.cy)
     tab = open_list(kit)
     expect shown(tab)
       == ["{first_page} Replaced by version 2 Print in its place: Vent the north loop, version 2"]
@@ -98,12 +78,12 @@ test "a line keeps the title that was printed, and its link opens the renamed pa
 
 test "a retired page is listed though the handbook is empty, until it's brought back" {
   with_page((crew, kit) => {
-    retire(crew, true)
+    crew.set_retired(true)
     tab = kit.open_tab("/handbook")
     expect not tab.is_visible("Paper copy")
     tab.click("Pages to pull")
     expect shown(tab) == ["{first_page} Retired"] and links(tab).is_empty()
-    retire(crew, false)
+    crew.set_retired(false)
     expect becomes_true(5s, () => tab.is_visible(nothing)) and shown(tab).is_empty()
   })
 }
@@ -113,12 +93,12 @@ const pump_note =
 
 test "a page that was taken out has the record's note, and still does once another passes" {
   with_page((crew, _) => {
-    take_out(crew, 1, "The pump was replaced")
+    crew.take_out(1, "The pump was replaced")
     tab = open_list(crew.sam)
     expect shown(tab) == ["{first_page} Taken out {pump_note}"] and links(tab).is_empty()
     expect crew.sam.open_tab("/routines/{crew.id}").texts(css(".take-out")) == [pump_note]
 
-    pass_next(crew, crew.cy)
+    crew.pass_next(crew.cy)
     tab.reload()
     expect shown(tab)
       == ["{first_page} Taken out {pump_note} Print in its place: Bleed the loop, version 2"]
@@ -128,9 +108,9 @@ test "a page that was taken out has the record's note, and still does once anoth
 
 test "only the seniors and the routine's present author get a take-out's note" {
   with_page((crew, kit) => {
-    take_out(crew, 1, "The pump was replaced")
+    crew.take_out(1, "The pump was replaced")
     expect shown(open_list(crew.ann)) == ["{first_page} Taken out {pump_note}"]
-    crew.sam.send(Server.managing.reassign(Seen.of(crew.summary()), crew.cy.id))
+    crew.reassign(crew.cy)
     expect shown(open_list(crew.cy)) == ["{first_page} Taken out {pump_note}"]
     for outsider in [kit, crew.bo, crew.ann] {
       expect outsider.send(Server.binder.pages_to_pull()).map(it => it.departure)
@@ -143,10 +123,10 @@ test "only the seniors and the routine's present author get a take-out's note" {
 test "retiring a routine doesn't change what became of pages that had already left" {
   with_page((crew, _) => {
     wait(week)
-    pass_next(crew, crew.cy)
-    take_out(crew, 2, "Wrong valve")
+    crew.pass_next(crew.cy)
+    crew.take_out(2, "Wrong valve")
     for is_retired in [true, false] {
-      retire(crew, is_retired)
+      crew.set_retired(is_retired)
       expect shown(open_list(crew.sam)) == [
         "Bleed the loop Version 2, confirmed on Mar 8, 2027 Taken out Sam took version 2 out of the handbook on Mar 8, 2027, 12:00 AM: Wrong valve",
         "{first_page} Replaced by version 2",
@@ -157,7 +137,7 @@ test "retiring a routine doesn't change what became of pages that had already le
 
 test "a line names the version that replaced it, and links to the one that's there now" {
   with_page((crew, kit) => {
-    for tester in [crew.cy, hire("Di")] { pass_next(crew, tester) }
+    for tester in [crew.cy, hire("Di")] { crew.pass_next(tester) }
     link = "Print in its place: Bleed the loop, version 3"
     expect shown(open_list(kit)) == [
       "Bleed the loop Version 2, confirmed on Mar 1, 2027 Replaced by version 3 {link}",
@@ -168,18 +148,18 @@ test "a line names the version that replaced it, and links to the one that's the
 
 test "a routine that's assigned anew is another routine, and one that never passed has no line" {
   with_page((crew, kit) => {
-    retire(crew, true)
+    crew.set_retired(true)
     wait(week)
-    pass_next(assign(crew, "Bleed the loop", crew.cy), crew.bo)
+    crew.assign("Bleed the loop", crew.cy).pass_next(crew.bo)
     expect shown(open_list(kit)) == ["{first_page} Retired"]
 
-    glycol = assign(crew, "add glycol", hire("Di"))
-    pass_next(glycol, crew.bo)
-    retire(glycol, true)
-    unpassed = assign(crew, "Drain the tank", crew.ann)
+    glycol = crew.assign("add glycol", hire("Di"))
+    glycol.pass_next(crew.bo)
+    glycol.set_retired(true)
+    unpassed = crew.assign("Drain the tank", crew.ann)
     unpassed.hand_in(two_steps)
     unpassed.run_trial(crew.bo, stuck)
-    retire(unpassed, true)
+    unpassed.set_retired(true)
     expect shown(open_list(kit))
       == ["add glycol Version 1, confirmed on Mar 8, 2027 Retired", "{first_page} Retired"]
   })
@@ -188,9 +168,9 @@ test "a routine that's assigned anew is another routine, and one that never pass
 test "titles that differ only in spaces or in case, in any alphabet, go by their newest pass" {
   with_page((crew, kit) => {
     for title in ["Łuk tank", " łuk  tank", "ŁUK TANK", "łuk pump"] {
-      other = assign(crew, title, crew.ann)
-      pass_next(other, crew.bo)
-      retire(other, true)
+      other = crew.assign(title, crew.ann)
+      other.pass_next(crew.bo)
+      other.set_retired(true)
     }
 
     expect kit.send(Server.binder.pages_to_pull()).map(it => it.title)

@@ -2,10 +2,11 @@
 // apprentice who writes, and Bo and Cy are the apprentices who test.
 import calls { Edit, ExportCall, Seen }
 import test_tabs { BrowserTab }
+import time
 import server/scenarios {
   Checkpoint, TestClient, anonymous, as_user, becomes_true, checkpoint, last_as_reply,
 }
-import ../share/assignment { Details }
+import ../share/assignment { Area, Details }
 import ../share/fate { Verdict }
 import ../share/marks { Mark }
 import ../share/stage { Stage }
@@ -13,7 +14,9 @@ import ../share/wording { Step, Wording }
 import ./account
 import ./deciding
 import ./flagging
+import ./history
 import ./main { play }
+import ./managing
 import ./people
 import ./reset
 import ./roles { Role }
@@ -84,6 +87,47 @@ pub fn mailed_code(name: Str, since: Checkpoint) -> Text {
   Text(line.cut('#').1 else panic("the mail has no link"))
 }
 
+pub fn make_senior(person: Actor) {
+  signed_in("admin").send(Server.people.set_role(person.id, :senior))
+}
+
+pub fn Crew.set_disabled(self, person: Actor, is_disabled: Bool) {
+  @sam.send(Server.people.set_disabled(person.id, is_disabled))
+}
+
+// ## Routines
+
+// Returns the same people with another routine, whose author stands in Ann's place.
+pub fn Crew.assign(
+  self,
+  title: Str,
+  author: Actor,
+  area: Area = :heat,
+  due: time.Date? = none,
+) -> Crew {
+  id = @sam.send(Server.routines.assign(Details { title, area, due }, author.id))
+  Crew { ..self, ann: author, id }
+}
+
+pub fn Crew.rename(self, title: Str) {
+  details = @sam.send(Server.history.record(@id)).details
+  change = Edit.of(details, Details { ..details, title })
+  _ = @sam.send(Server.managing.change_details(@id, change))
+}
+
+pub fn Crew.reassign(self, author: Actor) {
+  @sam.send(Server.managing.reassign(Seen.of(@summary()), author.id))
+}
+
+pub fn Crew.set_retired(self, is_retired: Bool) {
+  @sam.send(Server.managing.set_retired(Seen.of(@summary()), is_retired))
+}
+
+// Sam does it, unless `by` is another senior.
+pub fn Crew.take_out(self, number: Int, reason: Str, by: Actor? = none) {
+  (by else @sam).send(Server.managing.take_out_of_handbook(@id, number, reason))
+}
+
 // ## Writing
 
 pub const two_steps: [Str] = ["Open the vent", "Shut the valve"]
@@ -110,6 +154,7 @@ pub fn Crew.hand_in(self, texts: [Str]) {
 // ## Trials
 
 pub const all_clear: List<Mark> = [:clear, :clear]
+pub const three_clear: List<Mark> = [:clear, :clear, :clear]
 pub const stuck: List<Mark> = [:clear, :needed_help("Which valve?")]
 
 // The tester's scorecard, as Sam sees it now.
@@ -133,10 +178,31 @@ pub fn Crew.confirm(self, tester: Actor) {
   @sam.send(Server.supervising.confirm(Seen.of(sheet.report.card), tally, take_out))
 }
 
+pub fn Crew.send_back(self, tester: Actor, reason: Str) {
+  @sam.send(Server.supervising.send_back(@card(tester), reason))
+}
+
+pub fn Crew.set_aside(self, tester: Actor, reason: Str) {
+  @sam.send(Server.supervising.set_aside(@card(tester), reason))
+}
+
+pub fn Crew.call_off(self, tester: Actor) { @sam.send(Server.supervising.call_off(@card(tester))) }
+
 pub fn Crew.run_trial(self, tester: Actor, marks: [Mark]) {
   @arrange(tester)
   @carry_out(tester, marks)
   @confirm(tester)
+}
+
+// Hands in these steps, which then pass.
+pub fn Crew.pass(self, texts: [Str], tester: Actor) {
+  @hand_in(texts)
+  @run_trial(tester, List.filled(texts.size, :clear))
+}
+
+// Passes a version that differs from the last, where its words don't matter.
+pub fn Crew.pass_next(self, tester: Actor) {
+  @pass(["Open vent {@summary().latest_version + 1}", "Shut the valve"], tester)
 }
 
 // ## Flags
@@ -146,8 +212,7 @@ pub const valve_steps: [Str] = ["Open the vent", "Shut the red valve", "Read the
 // Ann's version 1 is in the handbook, by Bo's trial. The scene also gets Kit, who is crew.
 pub fn with_page(scene: fn(Crew, Actor)) {
   with_crew(crew => {
-    crew.hand_in(valve_steps)
-    crew.run_trial(crew.bo, [:clear, :clear, :clear])
+    crew.pass(valve_steps, crew.bo)
     scene(crew, hire("Kit", :crew))
   })
 }
@@ -164,4 +229,13 @@ pub fn Crew.decide(self, number: Int, verdict: Verdict, text: Str = "Take care",
 
 pub fn Crew.lift(self, number: Int, reason: Str = "It's been put back", version: Int = 1) {
   @sam.send(Server.deciding.lift(@id, version, number, reason))
+}
+
+pub const flag_note = "It drained the tank on me"
+pub const danger = "Do NOT shut the red valve"
+
+// They raise version 1's first flag, on step 2, and Sam upholds it with a warning.
+pub fn Crew.warn(self, flagger: Actor) {
+  @flag(flagger, 2, note: flag_note)
+  @decide(1, :upheld, text: danger)
 }

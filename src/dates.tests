@@ -2,11 +2,8 @@
 import test_tabs { BrowserTab, css, open_blank_tab }
 import time
 import server/scenarios { wait }
-import ../share/assignment { Details }
 import ./binder { shown }
-import ./crew { Actor, Crew, all_clear, signed_in, two_steps, with_crew }
-import ./managing { retire }
-import ./routines
+import ./crew { Actor, Crew, signed_in, two_steps, with_crew }
 
 with scenarios, test_tabs
 
@@ -30,8 +27,7 @@ fn wait_until(crew: Crew, moment: Str) -> Crew {
 
 fn pass_at(crew: Crew, moment: Str) -> Crew {
   later = wait_until(crew, moment)
-  later.hand_in(two_steps)
-  later.run_trial(later.bo, all_clear)
+  later.pass(two_steps, later.bo)
   later
 }
 
@@ -47,9 +43,7 @@ fn seals(tab: BrowserTab, page: Str) -> List<Text> {
 test "a page and its line on Pages to pull have Alaska's date, in winter and in summer" {
   set_time_limit(2m)
   with_crew(crew => {
-    id = crew.sam.send(
-      Server.routines.assign(Details { title: "Drain", area: :other }, crew.ann.id)
-    )
+    id = crew.assign("Drain", crew.ann, area: :other).id
     summer = pass_at(Crew { ..pass_at(crew, "2027-03-02T03:00:00Z"), id }, "2027-07-02T08:30:00Z")
     winter = Crew { ..summer, id: crew.id }
     tabs = zones.map(zone => open_in(zone, summer.bo))
@@ -58,7 +52,7 @@ test "a page and its line on Pages to pull have Alaska's date, in winter and in 
       expect seals(tab, "all") == [seal("Mar 1"), seal("Jul 2")]
     }
 
-    for routine in [winter, summer] { retire(routine, true) }
+    for routine in [winter, summer] { routine.set_retired(true) }
     for tab in tabs {
       tab.visit("/handbook/pull")
       expect shown(tab) == [

@@ -1,13 +1,12 @@
 // A senior dismisses a flag, or upholds it with a warning, which they can later lift.
-import calls { Edit, Seen }
+import calls { Edit }
 import test_tabs { BrowserTab, css }
 import server/scenarios { TestClient, kill, start, wait }
 import ../share/fate { Fate }
 import ./agenda
 import ./apprentices
-import ./crew { Actor, Crew, all_clear, hire, signed_in, two_steps, with_page }
+import ./crew { Actor, Crew, hire, make_senior, signed_in, two_steps, with_page }
 import ./handbook
-import ./managing
 import ./people
 
 with scenarios, test_tabs
@@ -86,10 +85,8 @@ test "a dismissed flag leaves no sign for readers, and its flagger is told why, 
 
 test "any senior but its authors decides a routine's flags, even their own" {
   with_page((crew, kit) => {
-    signed_in("admin").send(Server.people.set_role(crew.ann.id, :senior))
-    if each(false, true) {
-      crew.sam.send(Server.managing.reassign(Seen.of(crew.summary()), crew.cy.id))
-    }
+    make_senior(crew.ann)
+    if each(false, true) { crew.reassign(crew.cy) }
 
     crew.flag(kit, 2)
     expect crew.ann.open_tab("/routines/{crew.id}").count(css(".open-flags")) == 0
@@ -146,8 +143,7 @@ test "each senior who may decide has one card for a routine, which counts its wa
 
 test "a warning sends the latest version back to its author, and it stays in the handbook" {
   with_page((crew, kit) => {
-    crew.flag(kit, 2)
-    crew.decide(1, :upheld)
+    crew.warn(kit)
     expect cards(crew.ann.client) == ["Bleed the loop Version 1 has come back to you. Revise"]
     expect cards(crew.sam.client) == [] and kit.send(Server.handbook.entry(crew.id)).version == 1
     expect crew.arrange(crew.cy) fails e and e.message == "That version has already passed."
@@ -155,7 +151,7 @@ test "a warning sends the latest version back to its author, and it stays in the
     expect standings[0].name == "Ann" and standings[0].passed.size == 1
 
     crew.flag(kit, 3)
-    crew.sam.send(Server.people.set_disabled(crew.ann.id, true))
+    crew.set_disabled(crew.ann, true)
     expect cards(crew.sam.client) == [
       "Bleed the loop Ann has left, so it needs another author. 1 flag is waiting for a decision. See the flags Reassign",
     ]
@@ -183,7 +179,7 @@ test "lifting the last warning makes the routine passed again, and the record ke
       crew.decide(number + 1, :upheld, text: "Warning {step}")
     }
 
-    crew.sam.send(Server.people.set_disabled(crew.ann.id, true))
+    crew.set_disabled(crew.ann, true)
     wait(1h)
     sam = crew.sam.open_tab("/routines/{crew.id}")
     sam.click("Lift the warning on step 2, flagged by Kit")
@@ -220,19 +216,19 @@ test "a retired routine's flags rest, and a take-out lapses those that wait" {
   with_page((crew, kit) => {
     for step in [2, 3] { crew.flag(kit, step, note: "Note {step}") }
     crew.decide(1, :upheld)
-    crew.sam.send(Server.managing.set_retired(Seen.of(crew.summary()), true))
+    crew.set_retired(true)
     expect cards(crew.sam.client) == [] and cards(crew.ann.client) == []
     expect crew.sam.open_tab("/routines/{crew.id}").count(css(".open-flags")) == 0
     expect crew.flag(kit, 1) fails e and e.message.contains("has left the handbook")
     expect crew.decide(2, :upheld) fails e and e.message == "This routine has been retired."
     expect crew.lift(1) fails e and e.message == "This routine has been retired."
 
-    crew.sam.send(Server.managing.set_retired(Seen.of(crew.summary()), false))
+    crew.set_retired(false)
     expect kit.send(Server.handbook.entry(crew.id)).warnings.size == 1
     expect cards(crew.sam.client)
       == ["Bleed the loop 1 flag is waiting for a decision. See the flags"]
 
-    crew.sam.send(Server.managing.take_out_of_handbook(crew.id, 1, "A new pump"))
+    crew.take_out(1, "A new pump")
     expect crew.decide(2, :upheld) fails e and e.message.contains("has lapsed")
     expect cards(crew.sam.client) == []
     tab = kit.open_tab("/")
@@ -253,11 +249,9 @@ test "a retired routine's flags rest, and a take-out lapses those that wait" {
 
 test "a warning that a later version ended stays ended once that's taken out" {
   with_page((crew, kit) => {
-    crew.flag(kit, 2)
-    crew.decide(1, :upheld)
-    crew.hand_in(two_steps)
-    crew.run_trial(crew.cy, all_clear)
-    crew.sam.send(Server.managing.take_out_of_handbook(crew.id, 2, "A new pump"))
+    crew.warn(kit)
+    crew.pass(two_steps, crew.cy)
+    crew.take_out(2, "A new pump")
     expect fates(kit) == [:ended]
     expect crew.lift(1) fails e and e.message == "That flag has no standing warning."
   })

@@ -4,23 +4,19 @@
 // - "Being tried again": the same, and then Cy began a trial of it.
 // - "Sent back": Bo handed in step 2 as needing help, and Sam sent that back.
 // - "Much revised": it has 52 versions, and the last passed by Bo's trial.
-import calls { Seen }
 import gzip
 import test_tabs { css }
 import server/scenarios { TestClient, anonymous, checkpoint }
-import ../share/assignment { Details }
-import ./binder { open_list, pass_next, shown }
+import ./binder { open_list, shown }
 import ./crew { Actor, Crew, address_of, all_clear, id_of, mailed_code, signed_in, stuck, words }
 import ./handbook
 import ./history
 import ./main { play_on }
 import ./reset
 import ./routines
-import ./writing
-import ./managing { retire }
 import ./trials
-import ./supervising
 import ./warnings { question }
+import ./writing
 
 with scenarios
 
@@ -105,7 +101,7 @@ test "a version that passes again can be taken out again, now with a reason" {
   with_earlier("Being tried again", crew => {
     crew.carry_out(crew.cy, all_clear)
     crew.confirm(crew.cy)
-    crew.sam.send(Server.managing.take_out_of_handbook(crew.id, 1, "Still wrong"))
+    crew.take_out(1, "Still wrong")
     record = crew.sam.send(Server.history.record(crew.id))
     expect record.versions[0].take_out?.reason == "Still wrong"
   })
@@ -121,11 +117,11 @@ test "an earlier take-out is listed as that, even while retired, until a later v
   with_earlier("Taken out", crew => {
     page = "Taken out Version 1, confirmed on Jan 8, 2027"
     for is_retired in [true, false] {
-      retire(crew, is_retired)
+      crew.set_retired(is_retired)
       expect to_pull(crew, "Taken out") == ["{page} Taken out"]
     }
 
-    pass_next(crew, crew.cy)
+    crew.pass_next(crew.cy)
     expect to_pull(crew, "Taken out")
       == ["{page} Replaced by version 2 Print in its place: Taken out, version 2"]
   })
@@ -139,14 +135,14 @@ test "a version that passes again leaves the pages to pull, and comes back once,
     crew.carry_out(crew.cy, all_clear)
     crew.confirm(crew.cy)
     expect to_pull(crew, title).is_empty()
-    retire(crew, true)
+    crew.set_retired(true)
     expect to_pull(crew, title) == ["{title} Version 1, confirmed on Mar 1, 2027 Retired"]
   })
 }
 
 test "a version that's over the limit is listed once it leaves" with test_tabs {
   with_earlier("Much revised", crew => {
-    retire(crew, true)
+    crew.set_retired(true)
     expect to_pull(crew, "Much") == ["Much revised Version 52, confirmed on Jan 8, 2027 Retired"]
   })
 }
@@ -156,7 +152,7 @@ test "a trial that was sent back earlier goes on, and keeps its later send-backs
     sheet = crew.bo.send(Server.trials.sheet(crew.id, crew.bo.id))
     expect sheet.report.senior_note == "Look again" and sheet.send_backs.is_empty()
     crew.carry_out(crew.bo, stuck)
-    crew.sam.send(Server.supervising.send_back(crew.card(crew.bo), "Once more"))
+    crew.send_back(crew.bo, "Once more")
     expect crew.bo.send(Server.trials.sheet(crew.id, crew.bo.id)).send_backs.map(it => it.reason)
       == ["Once more"]
   })
@@ -170,11 +166,10 @@ test "a routine that's over the limit on versions gets no more, and can be assig
     expect ann.has_text(css("form"), "A routine can have up to 50 versions.")
     expect ann.is_disabled("Hand in version 53") and ann.is_visible("Wording 53")
 
-    crew.sam.send(Server.managing.set_retired(Seen.of(crew.summary()), true))
-    id = crew.sam.send(Server.routines.assign(Details { title: "Much revised" }, crew.ann.id))
-    Crew { ..crew, id }.hand_in(["Wording 53"])
-    Crew { ..crew, id }.run_trial(crew.bo, [:clear])
-    expect crew.cy.send(Server.handbook.entries()).map(it => (it.id, it.version)) == [(id, 1)]
+    crew.set_retired(true)
+    anew = crew.assign("Much revised", crew.ann)
+    anew.pass(["Wording 53"], crew.bo)
+    expect crew.cy.send(Server.handbook.entries()).map(it => (it.id, it.version)) == [(anew.id, 1)]
   })
 }
 

@@ -2,12 +2,10 @@
 import calls { Seen }
 import test_tabs { BrowserTab, css }
 import server/scenarios { wait }
-import ../share/assignment { Details }
 import ./agenda
-import ./crew { Crew, all_clear, hire, two_steps, with_page }
+import ./crew { hire, two_steps, with_page }
 import ./handbook
 import ./managing
-import ./routines
 
 with scenarios, test_tabs
 
@@ -71,8 +69,7 @@ test "a flag that was typed for one version is saved on neither once the next ha
     tab = kit.open_tab("/handbook/{crew.id}")
     tab.click("Flag step 1")
     tab.type("What's wrong with it?", "The vent is gone")
-    crew.hand_in(two_steps)
-    crew.run_trial(crew.cy, all_clear)
+    crew.pass(two_steps, crew.cy)
     wait(each(0s, 3s))  // The page has heard of it, or it hasn't yet.
     tab.click("Flag it")
     expect tab.has_text(css("dialog[open]"), "This page has changed")
@@ -120,13 +117,8 @@ test "people see just their own flags on Today, newest first, with what became o
   with_page((crew, kit) => {
     tab = kit.open_tab("/")
     expect not tab.is_visible("Your flags")
-    drain = Crew {
-      ..crew,
-      id: crew.sam.send(Server.routines.assign(Details { title: "Drain" }, crew.ann.id)),
-    }
-
-    drain.hand_in(two_steps)
-    drain.run_trial(crew.bo, all_clear)
+    drain = crew.assign("Drain", crew.ann)
+    drain.pass(two_steps, crew.bo)
     crew.flag(crew.cy, 1)
     for (routine, step) in [(crew, 3), (drain, 1), (crew, 2)] {
       routine.flag(kit, step)
@@ -141,9 +133,8 @@ test "people see just their own flags on Today, newest first, with what became o
     expect tab.texts(css(".own-flags .badge")) == ["Waiting", "Waiting", "Waiting"]
 
     // Cy flagged version 1, and can still test version 2.
-    crew.hand_in(two_steps)
-    crew.run_trial(crew.cy, all_clear)
-    crew.sam.send(Server.managing.set_retired(Seen.of(drain.summary()), true))
+    crew.pass(two_steps, crew.cy)
+    drain.set_retired(true)
     tab.reload()
     expect tab.texts(css(".own-flags .badge"))
       == ["Lapsed undecided", "Resting while it's retired", "Lapsed undecided"]

@@ -1,11 +1,8 @@
 import test_tabs { BrowserTab, css }
 import server/scenarios { anonymous, becomes_true, wait }
-import ../share/assignment { Details }
 import ../share/wording { Step, Wording }
 import ./crew { Actor, Crew, all_clear, hire, stuck, two_steps, with_crew, words }
-import ./routines
 import ./supervising
-import ./managing
 import ./trials
 
 with scenarios
@@ -24,8 +21,7 @@ test "the handbook keeps the last version that passed, until another does" {
     crew.run_trial(crew.cy, stuck)
     expect kit.send(Server.handbook.entry(crew.id)).wording == words(two_steps)
 
-    crew.hand_in(["Open the new vent", "Shut the red valve"])
-    crew.run_trial(hire("Di"), all_clear)
+    crew.pass(["Open the new vent", "Shut the red valve"], hire("Di"))
     expect kit.send(Server.handbook.entries()).map(it => (it.version, it.tester)) == [(3, "Di")]
     expect anonymous().send(Server.handbook.entries()) fails e and e.kind is :signed_out
   })
@@ -34,12 +30,9 @@ test "the handbook keeps the last version that passed, until another does" {
 test "the crew find a procedure by its chapter or its words, and can print them all"
     with test_tabs {
   with_crew(crew => {
-    details = Details { title: "Light the boiler", area: :heat }
-    boiler = Crew { ..crew, id: crew.sam.send(Server.routines.assign(details, crew.ann.id)) }
-    boiler.hand_in(["Press the red button"])
-    boiler.run_trial(crew.bo, [:clear])
-    crew.hand_in(two_steps)
-    crew.run_trial(crew.bo, all_clear)
+    boiler = crew.assign("Light the boiler", crew.ann, area: :heat)
+    boiler.pass(["Press the red button"], crew.bo)
+    crew.pass(two_steps, crew.bo)
 
     tab = hire("Kit", :crew).open_tab("/handbook")
     expect tab.texts(css("main section")) == [
@@ -76,8 +69,7 @@ test "a search covers what to have at hand and the cautions, and needs every wor
 
 test "a reader ticks off steps, and is told if a newer version replaces them" with test_tabs {
   with_crew(crew => {
-    crew.hand_in(two_steps)
-    crew.run_trial(crew.bo, all_clear)
+    crew.pass(two_steps, crew.bo)
     tab = hire("Kit", :crew).open_tab("/handbook")
     tab.click("Bleed the loop")
     expect tab.texts(css(".seal"))
@@ -85,8 +77,7 @@ test "a reader ticks off steps, and is told if a newer version replaces them" wi
     tab.click("Step 1 is done")
     expect tab.is_visible("1 of 2 done")
 
-    crew.hand_in(["Stop the pump", "Open the vent", "Shut the valve"])
-    crew.run_trial(crew.cy, [:clear, :clear, :clear])
+    crew.pass(["Stop the pump", "Open the vent", "Shut the valve"], crew.cy)
     expect becomes_true(5s, () => tab.is_visible("0 of 3 done"))
     expect tab.has_text(css("article"), "A newer version passed")
   })
@@ -130,7 +121,7 @@ test "a pass names who wrote and who confirmed it, whoever else had the routine"
     crew.arrange(crew.bo)
     crew.carry_out(crew.bo, all_clear)
     hire("Sue", :senior).send(Server.supervising.confirm(crew.card(crew.bo)))
-    crew.sam.send(Server.managing.reassign(calls.Seen.of(crew.summary()), crew.cy.id))
+    crew.reassign(crew.cy)
     shown = crew.bo.send(Server.handbook.entry(crew.id))
     expect shown.author == "Ann" and shown.senior == "Sue"
     expect crew.bo.send(Server.trials.sheet(crew.id, crew.bo.id)).report.senior == "Sue"

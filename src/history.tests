@@ -1,7 +1,6 @@
 import test_tabs { css }
 import server/scenarios { wait }
 import ./crew { all_clear, hire, stuck, two_steps, with_crew }
-import ./supervising
 
 with scenarios
 
@@ -10,8 +9,7 @@ test "each version shows its own words and its own testers' marks" with test_tab
     crew.hand_in(two_steps)
     crew.run_trial(crew.bo, stuck)
     crew.run_trial(hire("Di"), [:needed_help(""), :needed_help("There are two.")])
-    crew.hand_in(["Stop the pump", "Open the vent", "Shut the red valve"])
-    crew.run_trial(crew.cy, [:clear, :clear, :clear])
+    crew.pass(["Stop the pump", "Open the vent", "Shut the red valve"], crew.cy)
 
     tab = crew.ann.open_tab("/routines/{crew.id}")
     expect tab.texts(css(".byline")) == ["In the handbook By Ann, Mar 1, 2027"]
@@ -68,7 +66,7 @@ test "a senior is offered only fresh testers, and is told when there are none" w
     expect tab.is_visible("Cy is testing version 2.")
 
     crew.carry_out(crew.cy, all_clear)
-    crew.sam.send(Server.supervising.set_aside(crew.card(crew.cy), "Nobody watched."))
+    crew.set_aside(crew.cy, "Nobody watched.")
     tab.reload()
     expect tab.has_text(css(".next-move"), "There's no apprentice left who can test this.")
     expect tab.is_visible("No confirmed trial") and not tab.is_visible("Clear to Cy")

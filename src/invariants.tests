@@ -5,7 +5,7 @@ import ../share/marks { Status }
 import ../share/wording { Wording }
 import ./crew { stuck }
 import ./rows { blank, routine_by, trial, version_by }
-import ./state { Pass, Routine, Version }
+import ./state { Pass, Routine }
 
 // Di wrote version 1, which Bo passed. Ann wrote version 2, which Cy is testing, and has a draft.
 fn with_edit(make_edit: fn(edit State)) -> State {

@@ -1,7 +1,7 @@
 // Getting about by the page's own links.
 import test_tabs { css }
 import server/scenarios
-import ./crew { Actor, all_clear, hire, two_steps, with_crew }
+import ./crew { Actor, hire, two_steps, with_crew }
 
 with scenarios, test_tabs
 
@@ -16,8 +16,7 @@ test "Today, in the bar, leads back to what's waiting" {
 // A link whose address can't be built is drawn as usual, but has no href.
 test "every link on every screen has an address" {
   with_crew(crew => {
-    crew.hand_in(two_steps)
-    crew.run_trial(crew.bo, all_clear)
+    crew.pass(two_steps, crew.bo)
     crew.hand_in(["Open the new vent", "Shut the valve"])
     crew.arrange(crew.cy)
     everyones: List<Text> = [

@@ -3,15 +3,13 @@ import time
 import server/scenarios { wait }
 import ./crew { Crew, all_clear, stuck, two_steps, with_crew, words }
 import ./handbook
-import ./history
 import ./writing
 
 with scenarios
 
 test "a renamed routine keeps its tested title in the handbook" with test_tabs {
   with_crew(crew => {
-    crew.hand_in(two_steps)
-    crew.run_trial(crew.bo, all_clear)
+    crew.pass(two_steps, crew.bo)
     tab = crew.sam.open_tab("/routines/{crew.id}")
     tab.click("Manage")
     tab.click("Edit the details")
@@ -28,50 +26,33 @@ test "a renamed routine keeps its tested title in the handbook" with test_tabs {
 
 const name_taken = "Another routine already has that name."
 
-pub fn rename(crew: Crew, title: Str) {
-  details = crew.sam.send(Server.history.record(crew.id)).details
-  _ = crew.sam.send(Server.managing.change_details(crew.id, Edit.of(details, Details {
-    ..details,
-    title,
-  })))
-}
-
-fn another(crew: Crew, title: Str) -> Crew {
-  Crew { ..crew, id: crew.sam.send(Server.routines.assign(Details { title }, crew.ann.id)) }
-}
-
-pub fn retire(crew: Crew, is_retired: Bool) {
-  crew.sam.send(Server.managing.set_retired(Seen.of(crew.summary()), is_retired))
-}
-
 test "a name is taken while it's a routine's own, its latest version's or in the handbook" {
   with_crew(crew => {
-    crew.hand_in(two_steps)
-    crew.run_trial(crew.bo, all_clear)
+    crew.pass(two_steps, crew.bo)
     for title in ["Replaced", "Latest"] {
-      rename(crew, title)
+      crew.rename(title)
       crew.hand_in(two_steps)  // The title is tested too, so a new one is enough of a change.
     }
 
-    rename(crew, "Own")
-    other = another(crew, "Other")
+    crew.rename("Own")
+    other = crew.assign("Other", crew.ann)
     for title in ["Own", "Latest", "Bleed the loop"] {
-      expect rename(other, title) fails e and e.message == name_taken
+      expect other.rename(title) fails e and e.message == name_taken
     }
 
-    rename(other, "Replaced")
+    other.rename("Replaced")
   })
 }
 
 test "a retired routine frees its names, and can't come back while one is taken" {
   with_crew(crew => {
     crew.hand_in(two_steps)
-    rename(crew, "Own")
-    retire(crew, true)
-    other = another(crew, each("Own", "Bleed the loop"))
-    expect retire(crew, false) fails e and e.message == name_taken
-    rename(other, "Other")
-    retire(crew, false)
+    crew.rename("Own")
+    crew.set_retired(true)
+    other = crew.assign(each("Own", "Bleed the loop"), crew.ann)
+    expect crew.set_retired(false) fails e and e.message == name_taken
+    other.rename("Other")
+    crew.set_retired(false)
     expect crew.stage() is :needs_tester
   })
 }
@@ -109,7 +90,7 @@ test "a new author starts from the last version, and the old one still can't tes
 
 test "an author who is replaced before there's a version can test" {
   with_crew(crew => {
-    crew.sam.send(Server.managing.reassign(Seen.of(crew.summary()), crew.bo.id))
+    crew.reassign(crew.bo)
     Crew { ..crew, ann: crew.bo }.hand_in(two_steps)
     crew.arrange(crew.ann)
     expect crew.stage() is :in_trial
@@ -130,8 +111,7 @@ test "during a trial, a routine isn't retired or given to its tester" {
 
 test "a retired routine can't be read, written or tested until it's brought back" with test_tabs {
   with_crew(crew => {
-    crew.hand_in(two_steps)
-    crew.run_trial(crew.bo, all_clear)
+    crew.pass(two_steps, crew.bo)
     tab = crew.sam.open_tab("/routines/{crew.id}")
     tab.click("Manage")
     tab.click("Retire it")
@@ -150,8 +130,7 @@ test "a retired routine can't be read, written or tested until it's brought back
 test "a version that's taken out of the handbook stays out until a later one passes"
     with test_tabs {
   with_crew(crew => {
-    crew.hand_in(two_steps)
-    crew.run_trial(crew.bo, all_clear)
+    crew.pass(two_steps, crew.bo)
     expect not crew.ann.open_tab("/routines/{crew.id}").is_visible("Manage")
     expect crew.sam.refusal(Server.managing.take_out_of_handbook(crew.id, 2, "A new pump"))
       == "That version is no longer in the handbook."
@@ -170,9 +149,8 @@ test "a version that's taken out of the handbook stays out until a later one pas
 
 test "a senior is asked before a retired routine's old steps go back to the crew" with test_tabs {
   with_crew(crew => {
-    crew.hand_in(two_steps)
-    crew.run_trial(crew.bo, all_clear)
-    retire(crew, true)
+    crew.pass(two_steps, crew.bo)
+    crew.set_retired(true)
     tab = crew.sam.open_tab("/routines/{crew.id}")
     tab.click("Manage")
     tab.click("Bring it back")
@@ -186,7 +164,7 @@ test "a pass can be taken out on the page just when there is one, retired or not
     (marks, is_retired) = (each(all_clear, stuck), each(false, true))
     crew.hand_in(two_steps)
     crew.run_trial(crew.bo, marks)
-    retire(crew, is_retired)
+    crew.set_retired(is_retired)
     tab = crew.sam.open_tab("/routines/{crew.id}")
     tab.click("Manage")
     expect tab.is_visible("Take it out of the handbook") == (marks == all_clear)

@@ -2,15 +2,11 @@
 import calls { Edit }
 import test_tabs { BrowserTab, css }
 import server/scenarios
-import ../share/assignment { Details }
 import ./account
-import ./crew { Crew, address_of, all_clear, hire, two_steps, with_crew }
+import ./crew { address_of, all_clear, hire, two_steps, with_crew }
 import ./main { play }
 import ./people
 import ./roles { Role }
-import ./routines
-import ./supervising
-import ./managing
 
 with scenarios, test_tabs
 
@@ -23,11 +19,8 @@ fn correct(tab: BrowserTab, invited_as: Str, name: Str) {
 
 test "a corrected name is in the handbook and on the record, and a blank one is refused" {
   with_crew(crew => {
-    anne = hire("Anne")
-    id = crew.sam.send(Server.routines.assign(Details { title: "Drain" }, anne.id))
-    hers = Crew { ..crew, ann: anne, id }
-    hers.hand_in(two_steps)
-    hers.run_trial(crew.bo, all_clear)
+    hers = crew.assign("Drain", hire("Anne"))
+    hers.pass(two_steps, crew.bo)
 
     tab = crew.sam.open_tab("/people")
     correct(tab, "Anne", " ")
@@ -36,7 +29,7 @@ test "a corrected name is in the handbook and on the record, and a blank one is 
     tab.type("The right name", "Ann")
     tab.click("Save")
     expect tab.count(css("dialog[open]")) == 0
-    for path in ["/handbook/{id}", "/routines/{id}"] {
+    for path in ["/handbook/{hers.id}", "/routines/{hers.id}"] {
       tab.visit(path)
       expect tab.screen().contains("Ann") and not tab.screen().contains("Anne")
     }
@@ -48,12 +41,11 @@ test "no screen still has anyone's old name" {
     crew.hand_in(two_steps)
     crew.arrange(crew.bo)
     crew.carry_out(crew.bo, all_clear)
-    crew.sam.send(Server.supervising.send_back(crew.card(crew.bo), "Look again"))
+    crew.send_back(crew.bo, "Look again")
     crew.carry_out(crew.bo, all_clear)
     crew.confirm(crew.bo)
-    crew.sam.send(Server.managing.take_out_of_handbook(crew.id, 1, "A new pump"))
-    crew.hand_in(["Open the new vent", "Shut the valve"])
-    crew.run_trial(crew.cy, all_clear)
+    crew.take_out(1, "A new pump")
+    crew.pass(["Open the new vent", "Shut the valve"], crew.cy)
 
     tab = crew.sam.open_tab("/people")
     old_names: [Str] = ["Sam", "Ann", "Bo", "Cy"]

@@ -1,7 +1,7 @@
 // What's printed is the same whoever prints it.
 import test_tabs { BrowserTab, css }
 import server/scenarios { becomes_true, wait }
-import ./crew { Actor, Crew, all_clear, two_steps, with_page }
+import ./crew { Actor, Crew, two_steps, with_page }
 
 with scenarios, test_tabs
 
@@ -16,8 +16,7 @@ test "the notice of a newer version is on the reader's screen, and not on their 
   set_time_limit(2m)
   with_page((crew, kit) => {
     tab = open_page(crew, kit)
-    crew.hand_in(two_steps)
-    crew.run_trial(crew.cy, all_clear)
+    crew.pass(two_steps, crew.cy)
     expect becomes_true(5s, () => tab.has_text(css("article"), "A newer version passed"))
     expect printed_words(tab) == printed_words(open_page(crew, crew.bo))
     expect tab.has_text(css("article"), "Shut the valve")
@@ -46,10 +45,7 @@ test "whatever has happened while a page was open, it prints as it would for any
         crew.flag(kit, 1)
         crew.decide(1, :upheld)
       }
-      :is_replaced => {
-        crew.hand_in(two_steps)
-        crew.run_trial(crew.cy, all_clear)
-      }
+      :is_replaced => { crew.pass(two_steps, crew.cy) }
       :loses_the_network => {
         tab.set_network(:offline)
         wait(1m)

@@ -1,9 +1,8 @@
-import test_tabs { css, open_tab }
+import test_tabs { css }
 import server/scenarios { anonymous, checkpoint }
 import ./account
 import ./crew { hire, id_of, mailed_code, signed_in }
 import ./main { play }
-import ./people
 import ./reset
 
 test "an admin invites someone as a senior, demotes them, and disables them"

@@ -110,8 +110,7 @@ test "a routine isn't retired, or given to its tester, as a trial is arranged" {
 
 test "a take-out as the next version passes either stops that or is refused" {
   with_crew(crew => {
-    crew.hand_in(two_steps)
-    crew.run_trial(crew.bo, all_clear)
+    crew.pass(two_steps, crew.bo)
     crew.hand_in(["Open the new vent", "Shut the valve"])
     crew.arrange(crew.cy)
     crew.carry_out(crew.cy, all_clear)
@@ -135,8 +134,7 @@ test "a take-out as the next version passes either stops that or is refused" {
 test "of two seniors who take a version out at once, the record has the one who did" {
   with_crew(crew => {
     (seniors, names) = ([crew.sam, hire("Sue", :senior)], ["Sam", "Sue"])
-    crew.hand_in(two_steps)
-    crew.run_trial(crew.bo, all_clear)
+    crew.pass(two_steps, crew.bo)
     simulate(only: [], () => {
       refusals = tasks.map_index(
         2,
@@ -327,11 +325,11 @@ fn make_move(crew: Crew, edit diary: Diary, move: Move) {
         make_move(crew, edit diary, part)
       }
     }
-    :send_back => crew.sam.send(Server.supervising.send_back(crew.card(tester), "Look again."))
-    :set_aside => crew.sam.send(Server.supervising.set_aside(crew.card(tester), "No time."))
-    :call_off => crew.sam.send(Server.supervising.call_off(crew.card(tester)))
+    :send_back => crew.send_back(tester, "Look again.")
+    :set_aside => crew.set_aside(tester, "No time.")
+    :call_off => crew.call_off(tester)
     :reassign(who) => {
-      crew.sam.send(Server.managing.reassign(Seen.of(crew.summary()), people[who].id))
+      crew.reassign(people[who])
       diary.author = who
     }
   }

@@ -1,6 +1,6 @@
 import test_tabs { css }
 import server/scenarios { anonymous, kill, start, wait }
-import ./crew { Crew, hire, with_crew }
+import ./crew { hire, with_crew }
 import ./main { play }
 import ./people
 
@@ -39,13 +39,12 @@ test "a senior assigns a routine, but not for a day that has passed" with test_t
 
 test "a routine is overdue once its day has ended in the village, until it's handed in" {
   with_crew(crew => {
-    details = Details { title: "Test the chlorine", due: time.Date.parse("2027-03-01") }
-    id = crew.sam.send(Server.routines.assign(details, crew.bo.id))
+    bos = crew.assign("Test the chlorine", crew.bo, due: time.Date.parse("2027-03-01"))
     wait(23h)
     expect not crew.bo.send(Server.routines.list())[0].is_overdue
     wait(1h)
     expect crew.bo.send(Server.routines.list())[0].is_overdue
-    Crew { ..crew, ann: crew.bo, id }.hand_in(["Fill the vial"])
+    bos.hand_in(["Fill the vial"])
     expect not crew.bo.send(Server.routines.list())[0].is_overdue
   })
 }
@@ -55,7 +54,7 @@ test "only a senior assigns, only to an active apprentice, and under a new name"
     details = Details { title: "Test the chlorine" }
     expect crew.bo.send(Server.routines.assign(details, crew.bo.id)) fails e
       and e.kind is :forbidden
-    crew.sam.send(Server.people.set_disabled(crew.cy.id, true))
+    crew.set_disabled(crew.cy, true)
     for author_id in [crew.sam.id, crew.cy.id, hire("Kit", :crew).id, ""] {
       expect crew.sam.refusal(Server.routines.assign(details, author_id))
         == "Choose one of the apprentices."

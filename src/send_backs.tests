@@ -1,27 +1,25 @@
 // What's kept when a senior sends a tester's marks back.
 import test_tabs { css }
 import server/scenarios { kill, start, wait }
-import ../share/marks { Mark }
-import ./crew { Crew, signed_in, with_crew }
+import ./crew { Crew, signed_in, three_clear, with_crew }
 import ./handbook
 import ./supervising
 
 with scenarios, test_tabs
 
 const three_steps: [Str] = ["Stop the pump", "Open the vent", "Shut the valve"]
-const three_clears: List<Mark> = [:clear, :clear, :clear]
 
 test "a sheet keeps each send-back, and a senior is told of the steps that turned clear" {
   with_crew(crew => {
     crew.hand_in(three_steps)
     crew.arrange(crew.bo)
     crew.carry_out(crew.bo, [:clear, :needed_help("Which valve?"), :clear])
-    crew.sam.send(Server.supervising.send_back(crew.card(crew.bo), "Look again"))
+    crew.send_back(crew.bo, "Look again")
     wait(1h)
     crew.carry_out(crew.bo, [:clear, :clear, :needed_help("How far?")])
     signed_in("admin")
       .send(Server.supervising.send_back(crew.card(crew.bo), "You did step 3 alone"))
-    crew.carry_out(crew.bo, three_clears)
+    crew.carry_out(crew.bo, three_clear)
 
     path = "/trials/{crew.id}/{crew.bo.id}"
     sam = crew.sam.open_tab(path)
@@ -62,17 +60,13 @@ fn question(crew: Crew) -> Text {
   sam.texts(css("dialog[open] p")).join(" ")
 }
 
-fn send_back(crew: Crew, marks: [Mark]) {
-  crew.carry_out(crew.bo, marks)
-  crew.sam.send(Server.supervising.send_back(crew.card(crew.bo), "Look again"))
-}
-
 test "the question names a step once, and not one that still needs help" {
   with_crew(crew => {
     crew.hand_in(three_steps)
     crew.arrange(crew.bo)
     for _ in 0..2 {
-      send_back(crew, [:needed_help(""), :needed_help(""), :clear])
+      crew.carry_out(crew.bo, [:needed_help(""), :needed_help(""), :clear])
+      crew.send_back(crew.bo, "Look again")
     }
 
     crew.carry_out(crew.bo, [:clear, :needed_help(""), :needed_help("")])
@@ -85,15 +79,16 @@ test "a senior is stopped once if a step turned clear while they were being aske
   with_crew(crew => {
     crew.hand_in(three_steps)
     crew.arrange(crew.bo)
-    crew.carry_out(crew.bo, three_clears)
+    crew.carry_out(crew.bo, three_clear)
     sam = crew.sam.open_tab("/trials/{crew.id}/{crew.bo.id}")
     sam.click("Confirm the trial")
     expect not sam.screen().contains("earlier")
 
     // The marks end as Sam saw them.
-    crew.sam.send(Server.supervising.send_back(crew.card(crew.bo), "Look again"))
-    send_back(crew, [:clear, :needed_help(""), :clear])
-    crew.carry_out(crew.bo, three_clears)
+    crew.send_back(crew.bo, "Look again")
+    crew.carry_out(crew.bo, [:clear, :needed_help(""), :clear])
+    crew.send_back(crew.bo, "Look again")
+    crew.carry_out(crew.bo, three_clear)
     wait(each(0s, 3s))  // The page has heard of it, or it hasn't yet.
     sam.click("Yes, confirm")
     expect crew.stage() is :to_confirm

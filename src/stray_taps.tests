@@ -41,8 +41,7 @@ type SeniorsDialog = assign | details | reason | take_out | name | flag
 
 test "what a senior types in any dialog outlasts a tap outside it, and Escape still cancels" {
   with_crew(crew => {
-    crew.hand_in(["Open the old vent"])
-    crew.run_trial(crew.cy, [:clear])
+    crew.pass(["Open the old vent"], crew.cy)
     _ = open_help(crew)
     (path, presses, field): (Text, List<Text>, Text) = match each(SeniorsDialog.all) {
       :assign => ("/routines", ["Assign a routine"], "Note to the author")

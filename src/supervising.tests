@@ -1,7 +1,6 @@
 import server/scenarios
-import ./crew { Crew, all_clear, hire, signed_in, stuck, two_steps, with_crew }
+import ./crew { Crew, all_clear, hire, make_senior, signed_in, stuck, two_steps, with_crew }
 import ./history
-import ./managing
 import ./people
 
 with scenarios
@@ -47,7 +46,7 @@ test "the tester is an active apprentice who isn't the author, and there's one a
     expect crew.arrange(crew.ann) fails e and e.message == "An author can't test their own routine."
 
     gone = hire("Di")
-    crew.sam.send(Server.people.set_disabled(gone.id, true))
+    crew.set_disabled(gone, true)
     for other in [crew.sam, hire("Kit", :crew), gone] {
       expect crew.arrange(other) fails e and e.message == "The tester has to be another apprentice."
     }
@@ -64,14 +63,14 @@ test "a trial can be called off until it begins, and after that it uses up the t
     crew.hand_in(two_steps)
     crew.arrange(crew.bo)
     expect crew.bo.send(Server.trials.sheet(crew.id, crew.bo.id)).wording is none
-    crew.sam.send(Server.supervising.call_off(crew.card(crew.bo)))
+    crew.call_off(crew.bo)
     expect crew.bo.refusal(Server.trials.begin(crew.id)).contains("called off")
 
     crew.arrange(crew.bo)
     crew.bo.send(Server.trials.begin(crew.id))
     expect crew.sam.refusal(Server.supervising.call_off(crew.card(crew.bo)))
       == "This trial is under way."
-    crew.sam.send(Server.supervising.set_aside(crew.card(crew.bo), "The power went out."))
+    crew.set_aside(crew.bo, "The power went out.")
     expect crew.stage() is :needs_tester
     expect crew.arrange(crew.bo) fails e and e.message.contains("already tried this routine")
   })
@@ -82,7 +81,7 @@ test "a clear trial that was set aside can't be reopened or confirmed" {
     crew.hand_in(two_steps)
     crew.arrange(crew.bo)
     crew.carry_out(crew.bo, all_clear)
-    crew.sam.send(Server.supervising.set_aside(crew.card(crew.bo), "Nobody watched."))
+    crew.set_aside(crew.bo, "Nobody watched.")
     crew.bo.send(Server.trials.begin(crew.id))
     refusal = "This trial has been set aside."
     expect crew.sam.refusal(Server.supervising.send_back(crew.card(crew.bo), "Again")) == refusal
@@ -150,7 +149,7 @@ test "neither the tester nor the author can confirm, even once they're made a se
     confirming = Server.supervising.confirm(crew.card(crew.bo))
     for person in [crew.ann, crew.bo] {
       expect person.send(confirming) fails e and e.kind is :forbidden
-      signed_in("admin").send(Server.people.set_role(person.id, :senior))
+      make_senior(person)
       expect person.refusal(confirming).starts_with("Another senior has to")
       expect not person.send(Server.trials.sheet(crew.id, crew.bo.id)).may_supervise
     }
@@ -169,8 +168,8 @@ test "a tester who is no longer an apprentice can't begin" {
 test "a former author who is made a senior can't confirm their words under another's name" {
   with_crew(crew => {
     crew.hand_in(two_steps)
-    crew.sam.send(Server.managing.reassign(Seen.of(crew.summary()), crew.bo.id))
-    signed_in("admin").send(Server.people.set_role(crew.ann.id, :senior))
+    crew.reassign(crew.bo)
+    make_senior(crew.ann)
     Crew { ..crew, ann: crew.bo }.hand_in(["Open the vent", "Shut the valve."])
     crew.arrange(crew.cy)
     crew.carry_out(crew.cy, all_clear)
@@ -187,7 +186,7 @@ test "a former author who is made a senior can't confirm their words under anoth
 test "an author who is made a senior can't arrange their routine's trial" {
   with_crew(crew => {
     crew.hand_in(two_steps)
-    signed_in("admin").send(Server.people.set_role(crew.ann.id, :senior))
+    make_senior(crew.ann)
     expect crew.ann.refusal(Server.supervising.arrange(crew.id, Seen.of(1), crew.bo.id))
       .starts_with("Another senior has to")
     expect not crew.ann.send(Server.history.record(crew.id)).may_arrange

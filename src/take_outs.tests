@@ -1,42 +1,34 @@
 // A senior takes a version out of the handbook, as wrong.
 import test_tabs { BrowserTab, css }
 import server/scenarios { kill, start, wait }
-import ../share/marks { Mark }
-import ./crew { Crew, all_clear, hire, two_steps, with_crew, with_page, words }
-import ./managing
+import ./crew { Crew, all_clear, hire, three_clear, two_steps, with_crew, with_page, words }
 import ./handbook
 import ./warnings { ask_sam, question }
 import ./writing
 
 with scenarios
 
-fn pass_first_version(crew: Crew) {
-  crew.hand_in(two_steps)
-  crew.run_trial(crew.bo, all_clear)
-}
-
 const revised: [Str] = ["Open the new vent", "Shut the valve"]
 
 test "a version that was taken out gets no new trial, and its revision does" with test_tabs {
   with_crew(crew => {
-    pass_first_version(crew)
-    crew.sam.send(Server.managing.take_out_of_handbook(crew.id, 1, "A new pump"))
+    crew.pass(two_steps, crew.bo)
+    crew.take_out(1, "A new pump")
     tab = crew.sam.open_tab("/routines/{crew.id}")
     expect not tab.is_visible("Try it again unchanged") and not tab.is_visible("Tester")
     expect crew.arrange(crew.cy) fails e
       and e.message == "That version was taken out of the handbook, so it has to be revised."
 
-    crew.hand_in(revised)
-    crew.run_trial(crew.cy, all_clear)
+    crew.pass(revised, crew.cy)
     expect crew.bo.send(Server.handbook.entry(crew.id)).version == 2
   })
 }
 
 test "taking a version out doesn't stop a trial of one that was already handed in" {
   with_crew(crew => {
-    pass_first_version(crew)
+    crew.pass(two_steps, crew.bo)
     crew.hand_in(revised)
-    crew.sam.send(Server.managing.take_out_of_handbook(crew.id, 1, "A new pump"))
+    crew.take_out(1, "A new pump")
     crew.arrange(crew.cy)
     expect crew.stage() is :in_trial
 
@@ -58,7 +50,7 @@ const as_shown =
 test "the record keeps why a version was taken out, and its author is told as they revise"
     with test_tabs {
   with_crew(crew => {
-    pass_first_version(crew)
+    crew.pass(two_steps, crew.bo)
     sam = open_dialog(crew)
     sam.type("Why?", " ")
     sam.click("Take it out")
@@ -87,11 +79,10 @@ test "the record keeps why a version was taken out, and its author is told as th
 
 test "a reason that was typed for one version doesn't take out the next" with test_tabs {
   with_crew(crew => {
-    pass_first_version(crew)
+    crew.pass(two_steps, crew.bo)
     sam = open_dialog(crew)
     sam.type("Why?", "The pump was replaced")
-    crew.hand_in(revised)
-    crew.run_trial(crew.cy, all_clear)
+    crew.pass(revised, crew.cy)
     wait(3s)
     sam.click("Take it out")
     expect sam.is_visible("That version is no longer in the handbook.") and crew.stage() is :passed
@@ -106,11 +97,10 @@ const will_pass = "This version will pass, and go in the handbook."
 const reminded = "Pat took version 1 out of the handbook on Mar 1, 2027, 1:00 AM: {drains} Check that this version doesn't have the same mistake."
 
 const new_vent: [Str] = ["Open the top vent", "Shut the red valve", "Read the gauge"]
-const three_clear: List<Mark> = [:clear, :clear, :clear]
 
 fn pat_takes_out(crew: Crew) {
   wait(1h)
-  hire("Pat", :senior).send(Server.managing.take_out_of_handbook(crew.id, 1, drains))
+  crew.take_out(1, drains, by: hire("Pat", :senior))
 }
 
 test "a senior is stopped once by a take-out while they're asked, and the pass after has none"
@@ -153,8 +143,7 @@ test "the question has a take-out from before the revision, if that would pass" 
 
 test "the question has a take-out and the warnings that outlast it" with test_tabs {
   with_page((crew, kit) => {
-    crew.flag(kit, 2)
-    crew.decide(1, :upheld)
+    crew.warn(kit)
     pat_takes_out(crew)
     crew.hand_in(new_vent)
     sam = ask_sam(crew, three_clear)

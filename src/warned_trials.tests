@@ -1,25 +1,14 @@
 // A standing warning is on a trial's sheet. Each scene starts with version 1 in the handbook, by
-// Bo's trial, and with Sam's warning on its step 2, which Kit flagged.
+// Bo's trial.
 import test_tabs { BrowserTab, css }
 import server/scenarios { becomes_true }
 import ../share/wording { Step, Wording }
-import ./crew { Actor, Crew, hire, with_page }
-import ./managing { retire }
+import ./crew { Actor, Crew, danger, flag_note, hire, three_clear, with_page }
 
 with scenarios, test_tabs
 
-const note = "It drained the tank on me"
-const danger = "Do NOT shut the red valve"
 const warning = "Warning, not tested {danger} Raised on version 1. Added by Sam on Mar 1, 2027"
 const advice = "If a warning changes what you do, mark this step as needing help."
-
-fn with_warning(scene: fn(Crew, Actor)) {
-  with_page((crew, kit) => {
-    crew.flag(kit, 2, note: note)
-    crew.decide(1, :upheld, text: danger)
-    scene(crew, kit)
-  })
-}
 
 fn open_sheet(crew: Crew, reader: Actor, tester: Actor) -> BrowserTab {
   reader.open_tab("/trials/{crew.id}/{tester.id}")
@@ -45,7 +34,8 @@ const gauge = Step { id: 2, text: "Read the gauge" }
 const gloves = Step { id: 3, text: "Put on gloves" }
 
 test "a warning follows its step into a revision's trial, for whoever sees the steps, until it's lifted" {
-  with_warning((crew, _) => {
+  with_page((crew, kit) => {
+    crew.warn(kit)
     revise(crew, [gloves, vent, Step { ..valve, text: "Shut the  red valve" }, gauge])
     crew.arrange(crew.cy)
     (sam, cy) = (open_sheet(crew, crew.sam, crew.cy), open_sheet(crew, crew.cy, crew.cy))
@@ -56,7 +46,7 @@ test "a warning follows its step into a revision's trial, for whoever sees the s
     cy.click("Show the steps and begin")
     expect above_steps(cy) == ["", "", warning, ""]
     expect cy.has_text(css(".step:nth-child(3)"), advice) and not sam.is_visible(advice)
-    expect not cy.received_text().contains("Kit") and not cy.received_text().contains(note)
+    expect not cy.received_text().contains("Kit") and not cy.received_text().contains(flag_note)
 
     crew.lift(1)
     for tab in [sam, cy] {
@@ -68,7 +58,8 @@ test "a warning follows its step into a revision's trial, for whoever sees the s
 }
 
 test "a step that was reworded, given a caution or typed afresh has no warning, but the senior is asked" {
-  with_warning((crew, _) => {
+  with_page((crew, kit) => {
+    crew.warn(kit)
     changed = each(
       Step { ..valve, text: "Shut the blue valve" },
       Step { ..valve, caution: "It's hot" },
@@ -80,7 +71,7 @@ test "a step that was reworded, given a caution or typed afresh has no warning, 
     cy.click("Show the steps and begin")
     expect above_steps(cy) == ["", "", ""] and not cy.received_text().contains(danger)
 
-    crew.carry_out(crew.cy, [:clear, :clear, :clear])
+    crew.carry_out(crew.cy, three_clear)
     sam = open_sheet(crew, crew.sam, crew.cy)
     sam.click("Confirm the trial")
     expect sam.has_text(
@@ -91,12 +82,13 @@ test "a step that was reworded, given a caution or typed afresh has no warning, 
 }
 
 test "an old sheet keeps the warning through a take-out, until a later version passes" {
-  with_warning((crew, _) => {
+  with_page((crew, kit) => {
+    crew.warn(kit)
     bo = crew.bo.open_tab("/")
     bo.click(css(".own-trials a"))
     expect above_steps(bo) == ["", warning, ""] and not bo.is_visible(advice)
 
-    hire("Pat", :senior).send(Server.managing.take_out_of_handbook(crew.id, 1, "A new pump"))
+    crew.take_out(1, "A new pump", by: hire("Pat", :senior))
     bo.reload()
     expect above_steps(bo) == ["", warning, ""]
     expect not bo.received_text().contains("A new pump") and not bo.received_text().contains("Pat")
@@ -111,14 +103,15 @@ test "an old sheet keeps the warning through a take-out, until a later version p
 }
 
 test "a tester has the warning of a version that they may not read, and none of its other steps" {
-  with_warning((crew, _) => {
-    crew.sam.send(Server.managing.take_out_of_handbook(crew.id, 1, "A new pump"))
+  with_page((crew, kit) => {
+    crew.warn(kit)
+    crew.take_out(1, "A new pump")
     revise(crew, [valve, gloves])
     crew.arrange(crew.cy)
     cy = open_sheet(crew, crew.cy, crew.cy)
     cy.click("Show the steps and begin")
     expect above_steps(cy) == [warning, ""]
-    for secret in [vent.text, gauge.text, "A new pump", "Kit", note] {
+    for secret in [vent.text, gauge.text, "A new pump", "Kit", flag_note] {
       expect not cy.received_text().contains(secret)
     }
   })
@@ -133,7 +126,7 @@ test "the sheet of an earlier version has a warning on the same step, even once 
       crew.decide(step, :upheld, text: danger, version: 2)
     }
 
-    retire(crew, true)
+    crew.set_retired(true)
     expect above_steps(open_sheet(crew, crew.bo, crew.bo))
       == ["", warning.replace("version 1", "version 2"), ""]
   })

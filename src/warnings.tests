@@ -4,23 +4,16 @@ import server/scenarios { wait }
 import ../share/marks { Mark }
 import ../share/wording { Step, Wording }
 import ./agenda
-import ./crew { Actor, Crew, all_clear, hire, stuck, two_steps, with_page }
+import ./crew { Crew, all_clear, danger, flag_note, hire, stuck, three_clear, two_steps, with_page }
 import ./handbook
-import ./managing
-import ./supervising
 import ./trials { AtStake }
 import ./writing
 
 with scenarios, test_tabs
 
-fn warn(crew: Crew, kit: Actor) {
-  crew.flag(kit, 2, note: "The valve is blue now")
-  crew.decide(1, :upheld, text: "Shut the blue valve by the door")
-}
-
 const story: List<Text> = [
-  "Kit flagged it on Mar 1, 2027, 12:00 AM: The valve is blue now",
-  "Sam upheld it with a warning on Mar 1, 2027, 12:00 AM: Shut the blue valve by the door",
+  "Kit flagged it on Mar 1, 2027, 12:00 AM: {flag_note}",
+  "Sam upheld it with a warning on Mar 1, 2027, 12:00 AM: {danger}",
 ]
 
 fn beside(tab: BrowserTab, step: Int) -> List<Text> {
@@ -30,7 +23,7 @@ fn beside(tab: BrowserTab, step: Int) -> List<Text> {
 test "the author sees a warning and its note beside its step, wherever that goes" {
   set_time_limit(2m)
   with_page((crew, kit) => {
-    warn(crew, kit)
+    crew.warn(kit)
     crew.flag(kit, 1, note: "Only waiting")
     ann = crew.ann.open_tab("/routines/{crew.id}/write")
     expect [1, 2, 3].map(step => beside(ann, step)) == [[], story, []]
@@ -55,8 +48,8 @@ test "the author sees a warning and its note beside its step, wherever that goes
 
 test "a warning stands for the author through a take-out and a new version, until it's lifted" {
   with_page((crew, kit) => {
-    warn(crew, kit)
-    crew.sam.send(Server.managing.take_out_of_handbook(crew.id, 1, "A new pump"))
+    crew.warn(kit)
+    crew.take_out(1, "A new pump")
     ann = crew.ann.open_tab("/routines/{crew.id}/write")
     expect ann.count(css(".take-out")) == 1 and beside(ann, 2) == story
 
@@ -87,12 +80,11 @@ const will_pass = "This version will pass, and go in the handbook."
 
 const check_them = "on version 1 won't move to it, so check that it doesn't have the same mistakes."
 
-const sams_warning =
-  "Sam's warning on step 2, “Shut the red valve”: Shut the blue valve by the door"
+const sams_warning = "Sam's warning on step 2, “Shut the red valve”: {danger}"
 
 test "a senior is shown the warning before a revision passes, and it stays on the old version" {
   with_page((crew, kit) => {
-    warn(crew, kit)
+    crew.warn(kit)
     crew.hand_in(["Stop the pump", "Open the vent", "Shut the blue valve", "Read the gauge"])
     sam = ask_sam(crew, List.filled(4, :clear))
     expect question(sam) == "{will_pass} The 1 flag {check_them} {sams_warning}"
@@ -112,7 +104,7 @@ test "a senior is shown the warning before a revision passes, and it stays on th
 test "they're shown the waiting flags too, which then lapse, and the tester isn't" {
   with_page((crew, kit) => {
     crew.hand_in(two_steps)
-    warn(crew, kit)
+    crew.warn(kit)
     crew.flag(kit, 3, note: "It has no needle")
     crew.flag(kit, 1, note: "A mistake")
     crew.decide(3, :dismissed)
@@ -134,16 +126,16 @@ test "the question has the take-out, the steps that turned clear, the pass and t
   with_page((crew, kit) => {
     for flagger in [kit, crew.bo] { crew.flag(flagger, 2) }
     crew.decide(2, :upheld, text: "Use the blue valve")
-    crew.decide(1, :upheld, text: "Do NOT shut the red valve")
+    crew.decide(1, :upheld, text: danger)
     expect kit.open_tab("/handbook/{crew.id}").texts(css(".step-warning p"))
-      == ["Do NOT shut the red valve", "Use the blue valve"]
+      == [danger, "Use the blue valve"]
 
     crew.hand_in(["Open the top vent", "Shut the red valve", "Read the gauge"])
     crew.arrange(crew.cy)
     crew.carry_out(crew.cy, [:needed_help(""), :clear, :clear])
-    crew.sam.send(Server.supervising.send_back(crew.card(crew.cy), "Look again"))
-    crew.carry_out(crew.cy, [:clear, :clear, :clear])
-    hire("Pat", :senior).send(Server.managing.take_out_of_handbook(crew.id, 1, "A new pump"))
+    crew.send_back(crew.cy, "Look again")
+    crew.carry_out(crew.cy, three_clear)
+    crew.take_out(1, "A new pump", by: hire("Pat", :senior))
     sam = crew.sam.open_tab("/trials/{crew.id}/{crew.cy.id}")
     sam.click("Confirm the trial")
     expect question(sam)
@@ -152,7 +144,7 @@ test "the question has the take-out, the steps that turned clear, the pass and t
         "Check that this version doesn't have the same mistake.",
         "Step 1 was handed in earlier as needing help, and is now clear.",
         "{will_pass} The 2 flags {check_them}",
-        "Sam's warning on step 2, “Shut the red valve”: Do NOT shut the red valve",
+        "Sam's warning on step 2, “Shut the red valve”: {danger}",
         "Sam's warning on step 2, “Shut the red valve”: Use the blue valve",
       ].join(" ")
   })
@@ -173,7 +165,7 @@ test "on a phone, a question that lists many flags opens at its top" {
 
 test "a trial that needed help leaves the flags as they are, and doesn't ask about them" {
   with_page((crew, kit) => {
-    warn(crew, kit)
+    crew.warn(kit)
     crew.hand_in(two_steps)
     sam = ask_sam(crew, stuck)
     expect question(sam) == "It will go back to its author to revise."

@@ -80,8 +80,7 @@ fn try_seniors_calls(crew: Crew) {
   try_both(crew, Server.managing.take_out_of_handbook(crew.id, 1, "A new pump"))
   try_both(crew, Server.supervising.arrange(crew.id, Seen.of(2), crew.cy.id))
   try_both(crew, Server.supervising.call_off(crew.card(crew.cy)))
-  crew.arrange(crew.cy)
-  crew.carry_out(crew.cy, [:clear])
+  crew.try_out(crew.cy, [:clear])
   try_both(crew, Server.supervising.send_back(crew.card(crew.cy), "Again"))
   try_both(crew, Server.supervising.set_aside(crew.card(crew.cy), "Again"))
   try_both(crew, Server.managing.reassign(Seen.of(crew.summary()), crew.bo.id))
@@ -115,8 +114,7 @@ test "a tester who hasn't begun can't tell what the steps say, or where others s
 
 fn write_and_try(crew: Crew, steps: [Str], marks: [Mark]) -> Reply {
   crew.hand_in(steps)
-  crew.arrange(crew.bo)
-  crew.carry_out(crew.bo, marks)
+  crew.try_out(crew.bo, marks)
   crew.send_back(crew.bo, "Look again at: {steps[0]}")
   crew.carry_out(crew.bo, marks)
   crew.sam.client.post_call(Server.supervising.confirm(crew.card(crew.bo)))
@@ -137,8 +135,7 @@ test "a reader can't tell who flagged a step, what they said, or why that was di
 
     // The tester of a revision has the sheet on which a senior is shown the flags.
     crew.hand_in(["Open the new vent", "Shut the valve"])
-    crew.arrange(crew.cy)
-    crew.carry_out(crew.cy, all_clear)
+    crew.try_out(crew.cy, all_clear)
     for reader in [crew.bo, crew.cy] { crew.flag(reader, 1) }
   })
 }

@@ -1,37 +1,38 @@
-import test_tabs { BrowserTab, css }
+import test_tabs { css }
 import time
 import server/scenarios { wait }
 import ../share/assignment { Details }
 import ./crew { Crew, all_clear, hire, id_of, make_senior, signed_in, stuck, two_steps, with_crew }
 import ./people
+import ./screens { cards, cards_on }
 
 with scenarios
 
 // What Sam, Ann and Bo are each asked to do.
-fn cards(crew: Crew) -> List<Text> {
-  [crew.sam, crew.ann, crew.bo].map(person => {
-    tab = person.open_tab("/")
-    shown = tab.texts(css(".tasks p")).join(" ")
-    tab.close()
-    shown
-  })
+fn duties(crew: Crew) -> List<List<Text>> {
+  [crew.sam, crew.ann, crew.bo].map(person => cards(person.client))
 }
 
 test "at each stage, the routine is on the list of whoever has to act" with test_tabs {
   with_crew(crew => {
-    expect cards(crew) == ["", "Write up what you were taught.", ""]
+    expect duties(crew) == [[], ["Bleed the loop Write up what you were taught. Write"], []]
     crew.hand_in(two_steps)
-    expect cards(crew) == ["Ann has handed in version 1.", "", ""]
+    expect duties(crew) == [["Bleed the loop Ann has handed in version 1. Pick a tester"], [], []]
     crew.arrange(crew.bo)
-    expect cards(crew) == ["Bo is testing Ann's steps.", "", "Sam has asked you to test this."]
+    expect duties(crew) == [
+      ["Bleed the loop Bo is testing Ann's steps. Watch the trial"],
+      [],
+      ["Bleed the loop Sam has asked you to test this. Go to your trial"],
+    ]
     crew.carry_out(crew.bo, stuck)
-    expect cards(crew) == ["Bo has handed in their marks.", "", ""]
+    expect duties(crew)
+      == [["Bleed the loop Bo has handed in their marks. Check the marks"], [], []]
 
     tab = crew.sam.open_tab("/")
     for label in ["Check the marks", "Confirm the trial", "Yes, confirm"] { tab.click(label) }
-    expect cards(crew) == ["", "Version 1 has come back to you.", ""]
+    expect duties(crew) == [[], ["Bleed the loop Version 1 has come back to you. Revise"], []]
     crew.pass(["Open the vent", "Shut the red valve"], crew.cy)
-    expect cards(crew) == ["", "", ""]
+    expect duties(crew) == [[], [], []]
     expect crew.ann.open_tab("/").texts(css(".own-routines li")) == ["Bleed the loop Passed"]
     expect crew.bo.open_tab("/").texts(css(".own-trials li"))
       == ["Bleed the loop 1 clear, 1 needed help · Mar 1, 2027 Confirmed"]
@@ -41,8 +42,7 @@ test "at each stage, the routine is on the list of whoever has to act" with test
 test "a tester who is made a senior isn't asked to check their own marks" {
   with_crew(crew => {
     crew.hand_in(two_steps)
-    crew.arrange(crew.bo)
-    crew.carry_out(crew.bo, all_clear)
+    crew.try_out(crew.bo, all_clear)
     make_senior(crew.bo)
     expect crew.bo.send(Server.agenda.tasks()).map(it => it.duty) == []
   })
@@ -58,8 +58,7 @@ test "the soonest write-up comes first, and a senior hears of a late one" with t
     ann = crew.ann.open_tab("/")
     expect ann.texts(css(".tasks strong")) == ["Sooner", "Later", "Bleed the loop"]
     expect ann.is_visible("3 things are waiting for you.")
-    expect crew.sam.open_tab("/").texts(css(".tasks li"))
-      == ["Sooner Ann hasn't handed it in. Was due Mar 2, 2027 Open"]
+    expect cards(crew.sam.client) == ["Sooner Ann hasn't handed it in. Was due Mar 2, 2027 Open"]
   })
 }
 
@@ -70,8 +69,7 @@ test "a senior's figures count a routine that's being revised in the handbook to
     crew.hand_in(["Open the new vent", "Shut the valve"])
     tab = crew.sam.open_tab("/")
     expect tab.texts(css(".stats dd")) == ["2", "1", "0", "1"]
-    crew.arrange(crew.cy)
-    crew.carry_out(crew.cy, stuck)
+    crew.try_out(crew.cy, stuck)
     tab.reload()
     expect tab.texts(css(".stats dd")) == ["2", "0", "1", "1"]
     crew.confirm(crew.cy)
@@ -94,8 +92,6 @@ test "the three newest passes are shown, newest first" with test_tabs {
 
 // ## When an author leaves
 
-fn shown_cards(tab: BrowserTab) -> List<Text> { tab.texts(css(".tasks li")) }
-
 test "the seniors hear of each routine that's waiting for an author who has left" with test_tabs {
   with_crew(crew => {
     di = hire("Di")
@@ -115,7 +111,7 @@ test "the seniors hear of each routine that's waiting for an author who has left
     crew.set_disabled(di, true)
     wait(3s)
     for tab in [copy sam, signed_in("admin").open_tab("/")] {
-      expect shown_cards(tab) == [
+      expect cards_on(tab) == [
         "Late Di has left, so it needs another author. Was due Mar 2, 2027 Reassign",
         "Revising Di has left, so it needs another author. Reassign",
       ]
@@ -128,12 +124,11 @@ test "the seniors hear of each routine that's waiting for an author who has left
     sam.click("Reassign")
     expect sam.is_visible("Version 1 is back with Ann to revise.")
     expect not sam.is_visible("Pick another author")
-    expect shown_cards(crew.ann.open_tab("/"))[0]
-      == "Revising Version 1 has come back to you. Revise"
+    expect cards(crew.ann.client)[0] == "Revising Version 1 has come back to you. Revise"
 
     crew.set_disabled(di, false)
     sam.click("Today")
-    expect shown_cards(sam) == ["Late Di hasn't handed it in. Was due Mar 2, 2027 Open"]
+    expect cards_on(sam) == ["Late Di hasn't handed it in. Was due Mar 2, 2027 Open"]
   })
 }
 
@@ -142,10 +137,9 @@ test "they also hear when its author's invitation is withdrawn" with test_tabs {
     crew.sam.send(Server.people.invite("Ed", "ed@example.com", :apprentice))
     ed_id = id_of(crew.sam.client, "Ed")
     _ = crew.sam.send(Server.routines.assign(Details { title: "Drain" }, ed_id))
-    expect shown_cards(crew.sam.open_tab("/")) == []
+    expect cards(crew.sam.client) == []
     crew.sam.send(Server.people.withdraw(ed_id))
-    expect shown_cards(crew.sam.open_tab("/"))
-      == ["Drain Ed has left, so it needs another author. Reassign"]
+    expect cards(crew.sam.client) == ["Drain Ed has left, so it needs another author. Reassign"]
   })
 }
 

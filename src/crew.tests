@@ -188,9 +188,14 @@ pub fn Crew.set_aside(self, tester: Actor, reason: Str) {
 
 pub fn Crew.call_off(self, tester: Actor) { @sam.send(Server.supervising.call_off(@card(tester))) }
 
-pub fn Crew.run_trial(self, tester: Actor, marks: [Mark]) {
+// A trial of the latest version, up to where it waits for a senior to confirm it.
+pub fn Crew.try_out(self, tester: Actor, marks: [Mark]) {
   @arrange(tester)
   @carry_out(tester, marks)
+}
+
+pub fn Crew.run_trial(self, tester: Actor, marks: [Mark]) {
+  @try_out(tester, marks)
   @confirm(tester)
 }
 

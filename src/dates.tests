@@ -2,8 +2,8 @@
 import test_tabs { BrowserTab, css, open_blank_tab }
 import time
 import server/scenarios { wait }
-import ./binder { shown }
 import ./crew { Actor, Crew, signed_in, two_steps, with_crew }
+import ./screens { pull_lines }
 
 with scenarios, test_tabs
 
@@ -55,7 +55,7 @@ test "a page and its line on Pages to pull have Alaska's date, in winter and in 
     for routine in [winter, summer] { routine.set_retired(true) }
     for tab in tabs {
       tab.visit("/handbook/pull")
-      expect shown(tab) == [
+      expect pull_lines(tab) == [
         "Bleed the loop Version 1, confirmed on Mar 1, 2027 Retired",
         "Drain Version 1, confirmed on Jul 2, 2027 Retired",
       ]

@@ -1,20 +1,16 @@
 // A senior dismisses a flag, or upholds it with a warning, which they can later lift.
 import calls { Edit }
-import test_tabs { BrowserTab, css }
-import server/scenarios { TestClient, kill, start, wait }
+import test_tabs { css }
+import server/scenarios { kill, start, wait }
 import ../share/fate { Fate }
 import ./agenda
 import ./apprentices
 import ./crew { Actor, Crew, hire, make_senior, signed_in, two_steps, with_page }
 import ./handbook
 import ./people
+import ./screens { cards, fill_in, open_page }
 
 with scenarios, test_tabs
-
-fn answer(tab: BrowserTab, field: Str, text: Str, button: Str) {
-  tab.type(field, text)
-  tab.click(button)
-}
 
 test "an upheld flag is decided once, and its warning is on the page, on paper and in the contents" {
   with_page((crew, kit) => {
@@ -25,14 +21,14 @@ test "an upheld flag is decided once, and its warning is on the page, on paper a
     admin.click("Dismiss the flag on step 2, flagged by Kit")
     sam.click("Uphold the flag on step 2, flagged by Kit")
     for text in [Text(" "), "x".repeat(501)] {
-      answer(sam, "Warning for readers", text, "Uphold")
+      fill_in(sam, "Warning for readers", text, "Uphold")
       expect sam.is_visible("Say why, in up to 500 characters.")
     }
 
-    answer(sam, "Warning for readers", "Shut the blue valve by the door", "Uphold")
+    fill_in(sam, "Warning for readers", "Shut the blue valve by the door", "Uphold")
     expect sam.count(css("dialog[open]")) == 0
     wait(each(0s, 3s))  // The admin's page has heard of it, or it hasn't yet.
-    answer(admin, "Why?", "It's still red", "Dismiss")
+    fill_in(admin, "Why?", "It's still red", "Dismiss")
     expect admin.is_visible("That flag has already been decided.")
     expect crew.flag(kit, 2) fails e and e.message.contains("its warning still stands")
 
@@ -55,7 +51,7 @@ test "a page that's printed has its warnings, and no buttons" {
   with_page((crew, kit) => {
     crew.flag(kit, 1)
     crew.decide(1, :upheld, text: "It sticks")
-    tab = kit.open_tab("/handbook/{crew.id}")
+    tab = open_page(crew, kit)
     tab.set_printing(true)
     expect tab.texts(css(".step-body"))[0]
       == "Warning, not tested It sticks Added by Sam on Mar 1, 2027 Open the vent"
@@ -68,7 +64,7 @@ test "a dismissed flag leaves no sign for readers, and its flagger is told why, 
     crew.flag(crew.cy, 2, note: "It's blue")
     sam = crew.sam.open_tab("/routines/{crew.id}")
     sam.click("Dismiss the flag on step 2, flagged by Cy")
-    answer(sam, "Why?", "That's the other loop", "Dismiss")
+    fill_in(sam, "Why?", "That's the other loop", "Dismiss")
     story = "Dismissed Cy flagged it on Mar 1, 2027, 12:00 AM: It's blue Sam dismissed it on Mar 1, 2027, 12:00 AM: That's the other loop"
     expect crew.cy.open_tab("/").texts(css(".flag-story")) == [story]
     expect sam.count(css(".open-flags")) == 0
@@ -108,13 +104,6 @@ test "any senior but its authors decides a routine's flags, even their own" {
 }
 
 // ## Today
-
-fn cards(person: TestClient) -> List<Text> {
-  tab = person.open_tab("/")
-  shown = tab.texts(css(".tasks li"))
-  tab.close()
-  shown
-}
 
 test "each senior who may decide has one card for a routine, which counts its waiting flags" {
   with_page((crew, kit) => {
@@ -183,16 +172,16 @@ test "lifting the last warning makes the routine passed again, and the record ke
     wait(1h)
     sam = crew.sam.open_tab("/routines/{crew.id}")
     sam.click("Lift the warning on step 2, flagged by Kit")
-    answer(sam, "Why?", "The old valve is back", "Lift")
+    fill_in(sam, "Why?", "The old valve is back", "Lift")
     expect cards(crew.sam.client)
       == ["Bleed the loop Ann has left, so it needs another author. Reassign"]
     expect kit.send(Server.handbook.entry(crew.id)).warnings.map(it => it.words) == ["Warning 3"]
     expect crew.lift(1) fails e and e.message == "That flag has no standing warning."
 
     sam.click("Lift the warning on step 3, flagged by Kit")
-    answer(sam, "Why?", " ", "Lift")
+    fill_in(sam, "Why?", " ", "Lift")
     expect sam.is_visible("Say why, in up to 500 characters.") and crew.stage() is :revising
-    answer(sam, "Why?", "It's been mended", "Lift")
+    fill_in(sam, "Why?", "It's been mended", "Lift")
     expect crew.stage() is :passed and cards(crew.sam.client) == []
     expect sam.texts(css(".flag-story p")) == [
       "Kit flagged it on Mar 1, 2027, 12:00 AM: Note 2",
@@ -202,7 +191,7 @@ test "lifting the last warning makes the routine passed again, and the record ke
       "Sam upheld it with a warning on Mar 1, 2027, 12:00 AM: Warning 3",
       "Sam lifted the warning on Mar 1, 2027, 1:00 AM: It's been mended",
     ]
-    tab = kit.open_tab("/handbook/{crew.id}")
+    tab = open_page(crew, kit)
     expect tab.is_visible("Shut the red valve") and tab.count(css(".step-warning")) == 0
     crew.flag(kit, 2)
   })
@@ -242,7 +231,7 @@ test "a retired routine's flags rest, and a take-out lapses those that wait" {
 
     sam = crew.sam.open_tab("/routines/{crew.id}")
     sam.click("Lift the warning on step 2, flagged by Kit")
-    answer(sam, "Why?", "The old valve is back", "Lift")
+    fill_in(sam, "Why?", "The old valve is back", "Lift")
     expect fates(kit) == [:lapsed, :lifted] and crew.stage() is :revising
   })
 }

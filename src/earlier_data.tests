@@ -7,15 +7,14 @@
 import gzip
 import test_tabs { css }
 import server/scenarios { TestClient, anonymous, checkpoint }
-import ./binder { open_list, shown }
 import ./crew { Actor, Crew, address_of, all_clear, id_of, mailed_code, signed_in, stuck, words }
 import ./handbook
 import ./history
 import ./main { play_on }
 import ./reset
 import ./routines
+import ./screens { ask_sam, open_pages_to_pull, pull_lines, question, will_pass }
 import ./trials
-import ./warnings { question }
 import ./writing
 
 with scenarios
@@ -77,10 +76,9 @@ test "a senior is told of an earlier take-out before that version or its revisio
     }
 
     crew.carry_out(crew.cy, all_clear)
-    sam = crew.sam.open_tab("/trials/{crew.id}/{crew.cy.id}")
-    sam.click("Confirm the trial")
+    sam = ask_sam(crew, crew.cy)
     expect question(sam)
-      == "Version 1 was taken out of the handbook. Check that this version doesn't have the same mistake. This version will pass, and go in the handbook."
+      == "Version 1 was taken out of the handbook. Check that this version doesn't have the same mistake. {will_pass}"
     sam.click("Yes, confirm")
     expect crew.stage() is :passed
   })
@@ -109,7 +107,7 @@ test "a version that passes again can be taken out again, now with a reason" {
 
 // The lines of Sam's pages to pull that have this title.
 fn to_pull(crew: Crew, title: Str) -> List<Text> {
-  shown(open_list(crew.sam)).filter(line => line.starts_with(title))
+  pull_lines(open_pages_to_pull(crew.sam)).filter(line => line.starts_with(title))
 }
 
 test "an earlier take-out is listed as that, even while retired, until a later version passes"
@@ -212,7 +210,7 @@ const before_pulls: [u8] = embed "../test/journal_before_pulls.gz"
 test "pages that left before there was a list are on it as soon as the server starts"
     with test_tabs {
   with_journal(before_pulls, "Replaced", crew => {
-    expect shown(open_list(crew.sam)) == [
+    expect pull_lines(open_pages_to_pull(crew.sam)) == [
       "Replaced Version 1, confirmed on Jan 8, 2027 Replaced by version 2 Print in its place: Replaced, version 2",
       "Retired Version 1, confirmed on Jan 8, 2027 Retired",
       "Taken out Version 1, confirmed on Jan 8, 2027 Taken out Sam took version 1 out of the handbook on Jan 8, 2027, 11:30 PM: A new pump",

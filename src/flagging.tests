@@ -1,41 +1,37 @@
 // Someone flags a step of the handbook.
 import calls { Seen }
-import test_tabs { BrowserTab, css }
+import test_tabs { css }
 import server/scenarios { wait }
 import ./agenda
 import ./crew { hire, two_steps, with_page }
 import ./handbook
 import ./managing
+import ./screens { fill_in, open_page }
 
 with scenarios, test_tabs
 
 const flagged = "This step has been flagged. A senior has yet to decide."
 
-fn send_flag(tab: BrowserTab, note: Str) {
-  tab.type("What's wrong with it?", note)
-  tab.click("Flag it")
-}
-
 test "a reader flags a step with a note, once, and keeps their ticks" {
   with_page((crew, kit) => {
-    tab = kit.open_tab("/handbook/{crew.id}")
+    tab = open_page(crew, kit)
     tab.click("Step 1 is done")
     tab.click("Flag step 2")
     for note in [Text(" "), "x".repeat(501)] {
-      send_flag(tab, note)
+      fill_in(tab, "What's wrong with it?", note, "Flag it")
       expect tab.is_visible("Say why, in up to 500 characters.")
       by_hand = `{"id":"` + crew.id + `","version":1,"index":1,"note":"` + note + `"}`
       expect kit.client.post("/_calls/flagging/raise", by_hand).contains("Say why")
     }
 
     expect not tab.is_visible(flagged)
-    send_flag(tab, "The valve is blue now")
+    fill_in(tab, "What's wrong with it?", "The valve is blue now", "Flag it")
     expect tab.count(css("dialog[open]")) == 0 and tab.is_checked("Step 1 is done")
     expect tab.texts(css(".step-body"))
       == ["Open the vent Flag", "{flagged} Shut the red valve Flag", "Read the gauge Flag"]
 
     tab.click("Flag step 2")
-    send_flag(tab, "It's still blue")
+    fill_in(tab, "What's wrong with it?", "It's still blue", "Flag it")
     expect tab.is_visible("You've already flagged this step, and that's waiting for a senior.")
     expect crew.flag(kit, 4) fails e and e.message == "This version has no such step."
     crew.flag(kit, 3, note: "🧊".repeat(500))
@@ -66,7 +62,7 @@ test "other readers see which steps are flagged, and are sent no note or name" {
 
 test "a flag that was typed for one version is saved on neither once the next has passed" {
   with_page((crew, kit) => {
-    tab = kit.open_tab("/handbook/{crew.id}")
+    tab = open_page(crew, kit)
     tab.click("Flag step 1")
     tab.type("What's wrong with it?", "The vent is gone")
     crew.pass(two_steps, crew.cy)

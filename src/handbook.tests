@@ -2,6 +2,7 @@ import test_tabs { BrowserTab, css }
 import server/scenarios { anonymous, becomes_true, wait }
 import ../share/wording { Step, Wording }
 import ./crew { Actor, Crew, all_clear, hire, stuck, two_steps, with_crew, words }
+import ./screens { open_page }
 import ./supervising
 import ./trials
 
@@ -11,8 +12,7 @@ test "the handbook keeps the last version that passed, until another does" {
   with_crew(crew => {
     kit = hire("Kit", :crew)
     crew.hand_in(two_steps)
-    crew.arrange(crew.bo)
-    crew.carry_out(crew.bo, all_clear)
+    crew.try_out(crew.bo, all_clear)
     expect kit.send(Server.handbook.entries()).is_empty()
     expect kit.refusal(Server.handbook.entry(crew.id)) == "That procedure isn't in the handbook."
 
@@ -87,7 +87,7 @@ test "a reader on a phone sees the warning each time, wherever they are in the s
     with test_tabs {
   with_crew(crew => {
     publish_long(crew, "Old", crew.bo)
-    tab = hire("Kit", :crew).open_tab("/handbook/{crew.id}")
+    tab = open_page(crew, hire("Kit", :crew))
     tab.resize(390, 800)
     step = each(1, 20, 25)
     for (word, tester) in [("New", crew.cy), ("Newer", hire("Di"))] {
@@ -118,8 +118,7 @@ fn is_on_screen(tab: BrowserTab, target: Str) -> Bool {
 test "a pass names who wrote and who confirmed it, whoever else had the routine" {
   with_crew(crew => {
     crew.hand_in(two_steps)
-    crew.arrange(crew.bo)
-    crew.carry_out(crew.bo, all_clear)
+    crew.try_out(crew.bo, all_clear)
     hire("Sue", :senior).send(Server.supervising.confirm(crew.card(crew.bo)))
     crew.reassign(crew.cy)
     shown = crew.bo.send(Server.handbook.entry(crew.id))

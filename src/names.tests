@@ -39,8 +39,7 @@ test "a corrected name is in the handbook and on the record, and a blank one is 
 test "no screen still has anyone's old name" {
   with_crew(crew => {
     crew.hand_in(two_steps)
-    crew.arrange(crew.bo)
-    crew.carry_out(crew.bo, all_clear)
+    crew.try_out(crew.bo, all_clear)
     crew.send_back(crew.bo, "Look again")
     crew.carry_out(crew.bo, all_clear)
     crew.confirm(crew.bo)

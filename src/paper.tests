@@ -1,11 +1,10 @@
 // What's printed is the same whoever prints it.
 import test_tabs { BrowserTab, css }
 import server/scenarios { becomes_true, wait }
-import ./crew { Actor, Crew, two_steps, with_page }
+import ./crew { two_steps, with_page }
+import ./screens { fill_in, open_page }
 
 with scenarios, test_tabs
-
-fn open_page(crew: Crew, reader: Actor) -> BrowserTab { reader.open_tab("/handbook/{crew.id}") }
 
 fn printed_words(tab: BrowserTab) -> List<Text> {
   tab.set_printing(true)
@@ -33,8 +32,7 @@ test "whatever has happened while a page was open, it prints as it would for any
       :ticks => tab.click("Step 1 is done")
       :flags => {
         tab.click("Flag step 1")
-        tab.type("What's wrong with it?", "It sticks")
-        tab.click("Flag it")
+        fill_in(tab, "What's wrong with it?", "It sticks", "Flag it")
       }
       :half_writes_a_flag => {
         tab.click("Flag step 1")
@@ -45,7 +43,7 @@ test "whatever has happened while a page was open, it prints as it would for any
         crew.flag(kit, 1)
         crew.decide(1, :upheld)
       }
-      :is_replaced => { crew.pass(two_steps, crew.cy) }
+      :is_replaced => crew.pass(two_steps, crew.cy)
       :loses_the_network => {
         tab.set_network(:offline)
         wait(1m)

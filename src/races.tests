@@ -56,8 +56,7 @@ test "if one senior confirms as another sets aside, the handbook follows the fir
   with_crew(crew => {
     sue = hire("Sue", :senior)
     crew.hand_in(two_steps)
-    crew.arrange(crew.bo)
-    crew.carry_out(crew.bo, all_clear)
+    crew.try_out(crew.bo, all_clear)
     card = crew.card(crew.bo)
     simulate(only: [], () => {
       refusals = tasks.map_index(2, i => match i {
@@ -75,8 +74,7 @@ test "of two seniors who send marks back at once, the sheet has the one who did"
   with_crew(crew => {
     (seniors, names) = ([crew.sam, hire("Sue", :senior)], ["Sam", "Sue"])
     crew.hand_in(two_steps)
-    crew.arrange(crew.bo)
-    crew.carry_out(crew.bo, stuck)
+    crew.try_out(crew.bo, stuck)
     card = crew.card(crew.bo)
     simulate(only: [], () => {
       refusals =
@@ -112,8 +110,7 @@ test "a take-out as the next version passes either stops that or is refused" {
   with_crew(crew => {
     crew.pass(two_steps, crew.bo)
     crew.hand_in(["Open the new vent", "Shut the valve"])
-    crew.arrange(crew.cy)
-    crew.carry_out(crew.cy, all_clear)
+    crew.try_out(crew.cy, all_clear)
     at_once = [
       Server.supervising.confirm(crew.card(crew.cy)),
       Server.managing.take_out_of_handbook(crew.id, 1, "A new pump"),
@@ -171,8 +168,7 @@ test "a tester who is promoted as they begin is let in or told why not" {
 test "a confirmation and its pass are saved together, even if the server or its disk fails" {
   with_crew(crew => {
     crew.hand_in(two_steps)
-    crew.arrange(crew.bo)
-    crew.carry_out(crew.bo, all_clear)
+    crew.try_out(crew.bo, all_clear)
     confirming = Server.supervising.confirm(crew.card(crew.bo))
     same_call = crew.sam.client.with_header("idempotency-key", "confirm")
     _ = simulate(() => same_call.post_call(confirming))
@@ -222,8 +218,7 @@ test "of two seniors who decide a flag at once, the record has the one who did" 
 test "a flag that's raised as the next version passes either stops that or is refused" {
   with_page((crew, kit) => {
     crew.hand_in(two_steps)
-    crew.arrange(crew.cy)
-    crew.carry_out(crew.cy, all_clear)
+    crew.try_out(crew.cy, all_clear)
     card = crew.card(crew.cy)
     simulate(only: [], () => {
       refusals = tasks.map_index(2, i => match i {

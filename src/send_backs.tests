@@ -1,8 +1,9 @@
 // What's kept when a senior sends a tester's marks back.
 import test_tabs { css }
 import server/scenarios { kill, start, wait }
-import ./crew { Crew, signed_in, three_clear, with_crew }
+import ./crew { signed_in, three_clear, with_crew }
 import ./handbook
+import ./screens { ask_sam, question, will_go_back }
 import ./supervising
 
 with scenarios, test_tabs
@@ -12,8 +13,7 @@ const three_steps: [Str] = ["Stop the pump", "Open the vent", "Shut the valve"]
 test "a sheet keeps each send-back, and a senior is told of the steps that turned clear" {
   with_crew(crew => {
     crew.hand_in(three_steps)
-    crew.arrange(crew.bo)
-    crew.carry_out(crew.bo, [:clear, :needed_help("Which valve?"), :clear])
+    crew.try_out(crew.bo, [:clear, :needed_help("Which valve?"), :clear])
     crew.send_back(crew.bo, "Look again")
     wait(1h)
     crew.carry_out(crew.bo, [:clear, :clear, :needed_help("How far?")])
@@ -54,12 +54,6 @@ test "a sheet keeps each send-back, and a senior is told of the steps that turne
   })
 }
 
-fn question(crew: Crew) -> Text {
-  sam = crew.sam.open_tab("/trials/{crew.id}/{crew.bo.id}")
-  sam.click("Confirm the trial")
-  sam.texts(css("dialog[open] p")).join(" ")
-}
-
 test "the question names a step once, and not one that still needs help" {
   with_crew(crew => {
     crew.hand_in(three_steps)
@@ -70,18 +64,16 @@ test "the question names a step once, and not one that still needs help" {
     }
 
     crew.carry_out(crew.bo, [:clear, :needed_help(""), :needed_help("")])
-    expect question(crew)
-      == "Step 1 was handed in earlier as needing help, and is now clear. It will go back to its author to revise."
+    expect question(ask_sam(crew, crew.bo))
+      == "Step 1 was handed in earlier as needing help, and is now clear. {will_go_back}"
   })
 }
 
 test "a senior is stopped once if a step turned clear while they were being asked" {
   with_crew(crew => {
     crew.hand_in(three_steps)
-    crew.arrange(crew.bo)
-    crew.carry_out(crew.bo, three_clear)
-    sam = crew.sam.open_tab("/trials/{crew.id}/{crew.bo.id}")
-    sam.click("Confirm the trial")
+    crew.try_out(crew.bo, three_clear)
+    sam = ask_sam(crew, crew.bo)
     expect not sam.screen().contains("earlier")
 
     // The marks end as Sam saw them.

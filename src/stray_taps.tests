@@ -2,6 +2,7 @@
 import test_tabs { BrowserTab, css }
 import server/scenarios
 import ./crew { Crew, two_steps, with_crew }
+import ./screens { open_sheet }
 
 with scenarios, test_tabs
 
@@ -16,7 +17,7 @@ fn type_and_tap_outside(tab: BrowserTab, field: Str) {
 fn open_help(crew: Crew) -> BrowserTab {
   crew.hand_in(two_steps)
   crew.arrange(crew.bo)
-  tab = crew.bo.open_tab("/trials/{crew.id}/{crew.bo.id}")
+  tab = open_sheet(crew, crew.bo, crew.bo)
   tab.click("Show the steps and begin")
   tab.click("Step 1 needed help")
   tab

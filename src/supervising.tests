@@ -79,8 +79,7 @@ test "a trial can be called off until it begins, and after that it uses up the t
 test "a clear trial that was set aside can't be reopened or confirmed" {
   with_crew(crew => {
     crew.hand_in(two_steps)
-    crew.arrange(crew.bo)
-    crew.carry_out(crew.bo, all_clear)
+    crew.try_out(crew.bo, all_clear)
     crew.set_aside(crew.bo, "Nobody watched.")
     crew.bo.send(Server.trials.begin(crew.id))
     refusal = "This trial has been set aside."
@@ -118,8 +117,7 @@ test "steps are marked by the tester, between beginning and handing in, and none
 test "a senior can't confirm marks that have changed since they looked" {
   with_crew(crew => {
     crew.hand_in(two_steps)
-    crew.arrange(crew.bo)
-    crew.carry_out(crew.bo, stuck)
+    crew.try_out(crew.bo, stuck)
     as_it_was = crew.card(crew.bo)
     crew.sam.send(Server.supervising.send_back(as_it_was, "Are you sure?"))
     crew.carry_out(crew.bo, all_clear)
@@ -144,8 +142,7 @@ test "a tester can't hand in marks that were changed on another device" {
 test "neither the tester nor the author can confirm, even once they're made a senior" {
   with_crew(crew => {
     crew.hand_in(two_steps)
-    crew.arrange(crew.bo)
-    crew.carry_out(crew.bo, all_clear)
+    crew.try_out(crew.bo, all_clear)
     confirming = Server.supervising.confirm(crew.card(crew.bo))
     for person in [crew.ann, crew.bo] {
       expect person.send(confirming) fails e and e.kind is :forbidden
@@ -171,8 +168,7 @@ test "a former author who is made a senior can't confirm their words under anoth
     crew.reassign(crew.bo)
     make_senior(crew.ann)
     Crew { ..crew, ann: crew.bo }.hand_in(["Open the vent", "Shut the valve."])
-    crew.arrange(crew.cy)
-    crew.carry_out(crew.cy, all_clear)
+    crew.try_out(crew.cy, all_clear)
     expect crew.ann.refusal(Server.supervising.confirm(crew.card(crew.cy)))
       .starts_with("Another senior has to")
     expect not crew.ann.send(Server.trials.sheet(crew.id, crew.cy.id)).may_supervise

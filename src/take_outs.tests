@@ -3,7 +3,7 @@ import test_tabs { BrowserTab, css }
 import server/scenarios { kill, start, wait }
 import ./crew { Crew, all_clear, hire, three_clear, two_steps, with_crew, with_page, words }
 import ./handbook
-import ./warnings { ask_sam, question }
+import ./screens { ask_sam, open_sheet, question, will_go_back, will_pass }
 import ./writing
 
 with scenarios
@@ -58,7 +58,7 @@ test "the record keeps why a version was taken out, and its author is told as th
     sam.type("Why?", "The pump was replaced")
     sam.click("Take it out")
     expect sam.texts(css(".take-out")) == [as_shown] and sam.count(css("dialog[open]")) == 0
-    expect not crew.bo.open_tab("/trials/{crew.id}/{crew.bo.id}").screen().contains("replaced")
+    expect not open_sheet(crew, crew.bo, crew.bo).screen().contains("replaced")
 
     crew.save_draft(words(revised))
     ann = crew.ann.open_tab("/routines/{crew.id}/write")
@@ -92,8 +92,6 @@ test "a reason that was typed for one version doesn't take out the next" with te
 // ## The next pass
 
 const drains = "The red valve now drains the tank"
-const will_pass = "This version will pass, and go in the handbook."
-
 const reminded = "Pat took version 1 out of the handbook on Mar 1, 2027, 1:00 AM: {drains} Check that this version doesn't have the same mistake."
 
 const new_vent: [Str] = ["Open the top vent", "Shut the red valve", "Read the gauge"]
@@ -107,7 +105,8 @@ test "a senior is stopped once by a take-out while they're asked, and the pass a
     with test_tabs {
   with_page((crew, kit) => {
     crew.hand_in(new_vent)
-    sam = ask_sam(crew, three_clear)
+    crew.try_out(crew.cy, three_clear)
+    sam = ask_sam(crew, crew.cy)
     expect question(sam) == will_pass
     pat_takes_out(crew)
     wait(each(0s, 3s))  // The page has heard of it, or it hasn't yet.
@@ -121,7 +120,9 @@ test "a senior is stopped once by a take-out while they're asked, and the pass a
     expect kit.send(Server.handbook.entry(crew.id)).version == 2
 
     crew.hand_in(two_steps)
-    expect question(ask_sam(Crew { ..crew, cy: hire("Di") }, all_clear)) == will_pass
+    di = hire("Di")
+    crew.try_out(di, all_clear)
+    expect question(ask_sam(crew, di)) == will_pass
   })
 }
 
@@ -129,15 +130,17 @@ test "the question has a take-out from before the revision, if that would pass" 
   with_page((crew, _) => {
     pat_takes_out(crew)
     crew.hand_in(new_vent)
-    sam = ask_sam(crew, [:clear, :needed_help(""), :clear])
-    expect question(sam) == "It will go back to its author to revise."
+    crew.try_out(crew.cy, [:clear, :needed_help(""), :clear])
+    sam = ask_sam(crew, crew.cy)
+    expect question(sam) == will_go_back
     sam.click("Yes, confirm")
 
     // A version that didn't pass doesn't use the reminder up.
     crew.hand_in(two_steps)
     di = hire("Di")
-    expect question(ask_sam(Crew { ..crew, cy: di }, all_clear)) == "{reminded} {will_pass}"
-    expect not di.open_tab("/trials/{crew.id}/{di.id}").received_text().contains(drains)
+    crew.try_out(di, all_clear)
+    expect question(ask_sam(crew, di)) == "{reminded} {will_pass}"
+    expect not open_sheet(crew, di, di).received_text().contains(drains)
   })
 }
 
@@ -146,7 +149,8 @@ test "the question has a take-out and the warnings that outlast it" with test_ta
     crew.warn(kit)
     pat_takes_out(crew)
     crew.hand_in(new_vent)
-    sam = ask_sam(crew, three_clear)
+    crew.try_out(crew.cy, three_clear)
+    sam = ask_sam(crew, crew.cy)
     expect question(sam).starts_with("{reminded} {will_pass} The 1 flag on version 1")
     sam.click("Yes, confirm")
     expect crew.stage() is :passed

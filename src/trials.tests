@@ -2,6 +2,7 @@
 import test_tabs { css }
 import server/scenarios { becomes_true, kill, start, wait }
 import ./crew { all_clear, stuck, two_steps, with_crew }
+import ./screens { ask_sam, open_sheet, will_go_back }
 
 with scenarios
 
@@ -34,7 +35,7 @@ test "a tester sees the steps once they begin, and a senior watches them mark" w
       and sam.texts(css(".mark-strip .stuck")) == ["3"]
     expect sam.texts(css(".tally p")) == ["2 clear, 1 needed help"]
     sam.click("Confirm the trial")
-    expect sam.is_visible("It will go back to its author to revise.")
+    expect sam.is_visible(will_go_back)
     sam.click("Yes, confirm")
     expect becomes_true(
       5s,
@@ -46,8 +47,7 @@ test "a tester sees the steps once they begin, and a senior watches them mark" w
 test "a senior sends back marks that don't match what they saw" with test_tabs {
   with_crew(crew => {
     crew.hand_in(two_steps)
-    crew.arrange(crew.bo)
-    crew.carry_out(crew.bo, all_clear)
+    crew.try_out(crew.bo, all_clear)
     path = "/trials/{crew.id}/{crew.bo.id}"
     sam = crew.sam.open_tab(path)
     sam.click("Send back…")
@@ -72,12 +72,10 @@ test "a senior sends back marks that don't match what they saw" with test_tabs {
 test "marks last through a restart, and a confirmation through a bad network" with test_tabs {
   with_crew(crew => {
     crew.hand_in(two_steps)
-    crew.arrange(crew.bo)
-    crew.carry_out(crew.bo, all_clear)
+    crew.try_out(crew.bo, all_clear)
     kill()
     start([])
-    sam = crew.sam.open_tab("/trials/{crew.id}/{crew.bo.id}")
-    sam.click("Confirm the trial")
+    sam = ask_sam(crew, crew.bo)
     sam.set_network(each(:lost_request(1), :lost_reply(1), :repeat(5s)))
     sam.click("Yes, confirm")
     wait(45s)
@@ -90,7 +88,7 @@ test "a mark that couldn't be saved isn't shown as made" with test_tabs {
   with_crew(crew => {
     crew.hand_in(two_steps)
     crew.arrange(crew.bo)
-    bo = crew.bo.open_tab("/trials/{crew.id}/{crew.bo.id}")
+    bo = open_sheet(crew, crew.bo, crew.bo)
     bo.click("Show the steps and begin")
     bo.set_network(:offline)
     bo.click("Step 1 was clear")

@@ -3,16 +3,13 @@
 import test_tabs { BrowserTab, css }
 import server/scenarios { becomes_true }
 import ../share/wording { Step, Wording }
-import ./crew { Actor, Crew, danger, flag_note, hire, three_clear, with_page }
+import ./crew { Crew, danger, flag_note, hire, three_clear, with_page }
+import ./screens { ask_sam, open_sheet }
 
 with scenarios, test_tabs
 
 const warning = "Warning, not tested {danger} Raised on version 1. Added by Sam on Mar 1, 2027"
 const advice = "If a warning changes what you do, mark this step as needing help."
-
-fn open_sheet(crew: Crew, reader: Actor, tester: Actor) -> BrowserTab {
-  reader.open_tab("/trials/{crew.id}/{tester.id}")
-}
 
 // The warnings that are above each step's words.
 fn above_steps(tab: BrowserTab) -> List<Text> {
@@ -72,8 +69,7 @@ test "a step that was reworded, given a caution or typed afresh has no warning, 
     expect above_steps(cy) == ["", "", ""] and not cy.received_text().contains(danger)
 
     crew.carry_out(crew.cy, three_clear)
-    sam = open_sheet(crew, crew.sam, crew.cy)
-    sam.click("Confirm the trial")
+    sam = ask_sam(crew, crew.cy)
     expect sam.has_text(
       css("dialog[open]"),
       "Sam's warning on step 2, “Shut the red valve”: {danger}",

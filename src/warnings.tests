@@ -1,11 +1,11 @@
 // A version that has a warning is revised, and then replaced.
 import test_tabs { BrowserTab, css }
 import server/scenarios { wait }
-import ../share/marks { Mark }
 import ../share/wording { Step, Wording }
 import ./agenda
-import ./crew { Crew, all_clear, danger, flag_note, hire, stuck, three_clear, two_steps, with_page }
+import ./crew { all_clear, danger, flag_note, hire, stuck, three_clear, two_steps, with_page }
 import ./handbook
+import ./screens { ask_sam, open_page, question, will_go_back, will_pass }
 import ./trials { AtStake }
 import ./writing
 
@@ -65,19 +65,6 @@ test "a warning stands for the author through a take-out and a new version, unti
 
 // ## Replacing the page
 
-// Cy has handed in marks for the latest version, and Sam is asked whether to confirm them.
-pub fn ask_sam(crew: Crew, marks: [Mark]) -> BrowserTab {
-  crew.arrange(crew.cy)
-  crew.carry_out(crew.cy, marks)
-  sam = crew.sam.open_tab("/trials/{crew.id}/{crew.cy.id}")
-  sam.click("Confirm the trial")
-  sam
-}
-
-pub fn question(tab: BrowserTab) -> Text { tab.texts(css("dialog[open] p")).join(" ") }
-
-const will_pass = "This version will pass, and go in the handbook."
-
 const check_them = "on version 1 won't move to it, so check that it doesn't have the same mistakes."
 
 const sams_warning = "Sam's warning on step 2, “Shut the red valve”: {danger}"
@@ -86,7 +73,8 @@ test "a senior is shown the warning before a revision passes, and it stays on th
   with_page((crew, kit) => {
     crew.warn(kit)
     crew.hand_in(["Stop the pump", "Open the vent", "Shut the blue valve", "Read the gauge"])
-    sam = ask_sam(crew, List.filled(4, :clear))
+    crew.try_out(crew.cy, List.filled(4, :clear))
+    sam = ask_sam(crew, crew.cy)
     expect question(sam) == "{will_pass} The 1 flag {check_them} {sams_warning}"
     sam.click("Yes, confirm")
     entry = kit.send(Server.handbook.entry(crew.id))
@@ -108,7 +96,8 @@ test "they're shown the waiting flags too, which then lapse, and the tester isn'
     crew.flag(kit, 3, note: "It has no needle")
     crew.flag(kit, 1, note: "A mistake")
     crew.decide(3, :dismissed)
-    sam = ask_sam(crew, all_clear)
+    crew.try_out(crew.cy, all_clear)
+    sam = ask_sam(crew, crew.cy)
     expect question(sam)
       == "{will_pass} The 2 flags {check_them} {sams_warning} Kit's waiting flag on step 3, “Read the gauge”: It has no needle"
     expect crew.cy.send(Server.trials.sheet(crew.id, crew.cy.id)).at_stake == AtStake {}
@@ -127,17 +116,14 @@ test "the question has the take-out, the steps that turned clear, the pass and t
     for flagger in [kit, crew.bo] { crew.flag(flagger, 2) }
     crew.decide(2, :upheld, text: "Use the blue valve")
     crew.decide(1, :upheld, text: danger)
-    expect kit.open_tab("/handbook/{crew.id}").texts(css(".step-warning p"))
-      == [danger, "Use the blue valve"]
+    expect open_page(crew, kit).texts(css(".step-warning p")) == [danger, "Use the blue valve"]
 
     crew.hand_in(["Open the top vent", "Shut the red valve", "Read the gauge"])
-    crew.arrange(crew.cy)
-    crew.carry_out(crew.cy, [:needed_help(""), :clear, :clear])
+    crew.try_out(crew.cy, [:needed_help(""), :clear, :clear])
     crew.send_back(crew.cy, "Look again")
     crew.carry_out(crew.cy, three_clear)
     crew.take_out(1, "A new pump", by: hire("Pat", :senior))
-    sam = crew.sam.open_tab("/trials/{crew.id}/{crew.cy.id}")
-    sam.click("Confirm the trial")
+    sam = ask_sam(crew, crew.cy)
     expect question(sam)
       == [
         "Pat took version 1 out of the handbook on Mar 1, 2027, 12:00 AM: A new pump",
@@ -155,7 +141,8 @@ test "on a phone, a question that lists many flags opens at its top" {
   with_page((crew, kit) => {
     for step in 1..=3 { crew.flag(kit, step, note: "It's blue. ".repeat(45)) }
     crew.hand_in(two_steps)
-    sam = ask_sam(crew, all_clear)
+    crew.try_out(crew.cy, all_clear)
+    sam = ask_sam(crew, crew.cy)
     sam.click("Cancel")
     sam.resize(390, 700)
     sam.click("Confirm the trial")
@@ -167,8 +154,9 @@ test "a trial that needed help leaves the flags as they are, and doesn't ask abo
   with_page((crew, kit) => {
     crew.warn(kit)
     crew.hand_in(two_steps)
-    sam = ask_sam(crew, stuck)
-    expect question(sam) == "It will go back to its author to revise."
+    crew.try_out(crew.cy, stuck)
+    sam = ask_sam(crew, crew.cy)
+    expect question(sam) == will_go_back
     crew.flag(kit, 3)
     sam.click("Yes, confirm")
     entry = kit.send(Server.handbook.entry(crew.id))
@@ -180,7 +168,8 @@ test "a senior is stopped once if a flag is raised or upheld while they're being
   with_page((crew, kit) => {
     crew.hand_in(two_steps)
     crew.flag(kit, 1)
-    sam = ask_sam(crew, all_clear)
+    crew.try_out(crew.cy, all_clear)
+    sam = ask_sam(crew, crew.cy)
     if each(false, true) {
       crew.decide(1, :upheld, text: "Unseen")
     } else {

@@ -207,8 +207,7 @@ test "the read-through compares a revision with the last version, and a doubled 
 test "a tester's note stays beside its step while the author revises" with test_tabs {
   with_crew(crew => {
     crew.hand_in(two_steps)
-    crew.arrange(crew.bo)
-    crew.carry_out(crew.bo, stuck)
+    crew.try_out(crew.bo, stuck)
     expect crew.ann.send(Server.writing.desk(crew.id)).snags.is_empty()
     crew.confirm(crew.bo)
 

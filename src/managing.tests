@@ -1,7 +1,7 @@
 import test_tabs { css }
 import time
 import server/scenarios { wait }
-import ./crew { Crew, all_clear, stuck, two_steps, with_crew, words }
+import ./crew { Crew, two_steps, with_crew, words }
 import ./handbook
 import ./writing
 
@@ -127,26 +127,6 @@ test "a retired routine can't be read, written or tested until it's brought back
   })
 }
 
-test "a version that's taken out of the handbook stays out until a later one passes"
-    with test_tabs {
-  with_crew(crew => {
-    crew.pass(two_steps, crew.bo)
-    expect not crew.ann.open_tab("/routines/{crew.id}").is_visible("Manage")
-    expect crew.sam.refusal(Server.managing.take_out_of_handbook(crew.id, 2, "A new pump"))
-      == "That version is no longer in the handbook."
-
-    tab = crew.sam.open_tab("/routines/{crew.id}")
-    tab.click("Manage")
-    tab.click("Take it out of the handbook")
-    tab.type("Why?", "A new pump")
-    tab.click("Take it out")
-    expect tab.is_visible("Needs revising") and tab.is_visible("Passed, no longer in the handbook")
-    crew.hand_in(["Open the new vent", "Shut the valve"])
-    crew.run_trial(crew.cy, stuck)
-    expect crew.cy.send(Server.handbook.entries()).is_empty()
-  })
-}
-
 test "a senior is asked before a retired routine's old steps go back to the crew" with test_tabs {
   with_crew(crew => {
     crew.pass(two_steps, crew.bo)
@@ -156,25 +136,5 @@ test "a senior is asked before a retired routine's old steps go back to the crew
     tab.click("Bring it back")
     expect crew.cy.send(Server.handbook.entries()).is_empty()
     expect tab.has_text(css("dialog[open]"), "Version 1 will go back in the crew's handbook")
-  })
-}
-
-test "a pass can be taken out on the page just when there is one, retired or not" with test_tabs {
-  with_crew(crew => {
-    (marks, is_retired) = (each(all_clear, stuck), each(false, true))
-    crew.hand_in(two_steps)
-    crew.run_trial(crew.bo, marks)
-    crew.set_retired(is_retired)
-    tab = crew.sam.open_tab("/routines/{crew.id}")
-    tab.click("Manage")
-    expect tab.is_visible("Take it out of the handbook") == (marks == all_clear)
-    if marks == all_clear {
-      tab.click("Take it out of the handbook")
-      tab.type("Why?", "A new pump")
-      for label in ["Take it out", "Manage"] { tab.click(label) }
-    }
-
-    if is_retired { tab.click("Bring it back") }
-    expect crew.stage() is :revising and crew.cy.send(Server.handbook.entries()).is_empty()
   })
 }

@@ -1,10 +1,11 @@
 // A senior takes a version out of the handbook, as wrong.
 import test_tabs { BrowserTab, css }
 import server/scenarios { kill, start, wait }
-import ./crew { Crew, all_clear, hire, three_clear, two_steps, with_crew, with_page, words }
+import ./crew { Crew, all_clear, hire, stuck, three_clear, two_steps, with_crew, with_page, words }
 import ./handbook
 import ./screens { ask_sam, open_sheet, question, will_go_back, will_pass }
 import ./writing
+import ./managing
 
 with scenarios
 
@@ -86,6 +87,44 @@ test "a reason that was typed for one version doesn't take out the next" with te
     wait(3s)
     sam.click("Take it out")
     expect sam.is_visible("That version is no longer in the handbook.") and crew.stage() is :passed
+  })
+}
+
+test "a version that's taken out of the handbook stays out until a later one passes"
+    with test_tabs {
+  with_crew(crew => {
+    crew.pass(two_steps, crew.bo)
+    expect not crew.ann.open_tab("/routines/{crew.id}").is_visible("Manage")
+    expect crew.sam.refusal(Server.managing.take_out_of_handbook(crew.id, 2, "A new pump"))
+      == "That version is no longer in the handbook."
+
+    tab = open_dialog(crew)
+    tab.type("Why?", "A new pump")
+    tab.click("Take it out")
+    expect tab.is_visible("Needs revising") and tab.is_visible("Passed, no longer in the handbook")
+    crew.hand_in(["Open the new vent", "Shut the valve"])
+    crew.run_trial(crew.cy, stuck)
+    expect crew.cy.send(Server.handbook.entries()).is_empty()
+  })
+}
+
+test "a pass can be taken out on the page just when there is one, retired or not" with test_tabs {
+  with_crew(crew => {
+    (marks, is_retired) = (each(all_clear, stuck), each(false, true))
+    crew.hand_in(two_steps)
+    crew.run_trial(crew.bo, marks)
+    crew.set_retired(is_retired)
+    tab = crew.sam.open_tab("/routines/{crew.id}")
+    tab.click("Manage")
+    expect tab.is_visible("Take it out of the handbook") == (marks == all_clear)
+    if marks == all_clear {
+      tab.click("Take it out of the handbook")
+      tab.type("Why?", "A new pump")
+      for label in ["Take it out", "Manage"] { tab.click(label) }
+    }
+
+    if is_retired { tab.click("Bring it back") }
+    expect crew.stage() is :revising and crew.cy.send(Server.handbook.entries()).is_empty()
   })
 }
 

@@ -1,4 +1,4 @@
-// Undo is only offered while it can put a removed step back. writing.tests has where the step goes.
+// Undo puts a removed step back in its place, and is only offered while it can.
 import test_tabs { BrowserTab, css }
 import server/scenarios { wait }
 import ../share/wording { Wording, max_steps }
@@ -23,6 +23,8 @@ fn saved(crew: Crew) -> List<Text> {
 }
 
 const all_three = valve_steps.map(it => Text(it))
+
+// ## When it's offered
 
 test "Undo is offered for a step that has only a caution, and not for a blank one" {
   with_crew(crew => {
@@ -95,19 +97,47 @@ test "Undo still works after Save draft, even while that's on its way" {
   })
 }
 
-test "a step that was never saved comes back as it was typed, even after a discard" {
+test "Undo works on a full procedure, and goes once another step has taken the room" {
+  set_time_limit(2m)
   with_crew(crew => {
-    tab = open_editor(crew, valve_steps)
-    tab.click("Add a step")
-    tab.type("Step 4", "Shut the vent")
-    tab.reload()
-    for button in [
-      "Remove step 4", "Remove step 1", "Discard", "Discard them all", "Undo", "Save draft",
-    ] {
-      tab.click(button)
-    }
+    tab = open_editor(crew, List.filled(max_steps, "Wait"))
+    for button in ["Remove step 2", "Undo", "Remove step 2", "Add a step"] { tab.click(button) }
+    expect offers(tab) == 0 and in_editor(tab).size == max_steps
+  })
+}
 
-    expect saved(crew) == all_three + ["Shut the vent"]
+// ## Where the step goes
+
+test "Undo puts a step back in its place, though another has been removed since" {
+  with_crew(crew => {
+    tab = open_editor(crew, ["Stop the pump", "Wait", "Shut the valve", "Open the drain"])
+    tab.click("Remove step 3")
+    tab.click("Remove step 1")
+    tab.click(css(".toast:nth-of-type(2) button", text: "Undo"))
+    expect in_editor(tab) == ["Wait", "Shut the valve", "Open the drain"]
+  })
+}
+
+test "however steps are removed and brought back, they stay in order" (picks: [u8; 8]) {
+  set_time_limit(5m)
+  with_crew(crew => {
+    steps: [Str] = ["A", "B", "C", "D"]
+    tab = open_editor(crew, steps)
+    var shown = steps.map(it => Text(it)), removed = List<Text>()  // The newest toast is first.
+    for pick in picks {
+      choice = Int(pick) % steps.size
+      if choice < shown.size {
+        tab.click("Remove step {choice + 1}")
+        removed.insert(0, shown.remove(choice))
+      } else {
+        toast = choice - shown.size
+        tab.click(css(".toast:nth-of-type({toast + 1}) button", text: "Undo"))
+        shown.push(removed.remove(toast))
+        shown.sort()
+      }
+
+      expect in_editor(tab) == shown
+    }
   })
 }
 
@@ -124,12 +154,19 @@ test "a step goes back after those that another device has put before it" {
   })
 }
 
-test "Undo works on a full procedure, and goes once another step has taken the room" {
-  set_time_limit(2m)
+test "a step that was never saved comes back as it was typed, even after a discard" {
   with_crew(crew => {
-    tab = open_editor(crew, List.filled(max_steps, "Wait"))
-    for button in ["Remove step 2", "Undo", "Remove step 2", "Add a step"] { tab.click(button) }
-    expect offers(tab) == 0 and in_editor(tab).size == max_steps
+    tab = open_editor(crew, valve_steps)
+    tab.click("Add a step")
+    tab.type("Step 4", "Shut the vent")
+    tab.reload()
+    for button in [
+      "Remove step 4", "Remove step 1", "Discard", "Discard them all", "Undo", "Save draft",
+    ] {
+      tab.click(button)
+    }
+
+    expect saved(crew) == all_three + ["Shut the vent"]
   })
 }
 

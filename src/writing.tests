@@ -122,43 +122,6 @@ test "an author writes, reorders and removes steps, and hands them in" with test
   })
 }
 
-test "Undo puts a step back in its place, though another has been removed since" with test_tabs {
-  with_crew(crew => {
-    crew.save_draft(words(["Stop the pump", "Wait", "Shut the valve", "Open the drain"]))
-    tab = crew.ann.open_tab("/routines/{crew.id}/write")
-    tab.click("Remove step 3")
-    tab.click("Remove step 1")
-    tab.click(css(".toast:nth-of-type(2) button", text: "Undo"))
-    expect [1, 2, 3].map(number => tab.value("Step {number}"))
-      == ["Wait", "Shut the valve", "Open the drain"]
-  })
-}
-
-test "however steps are removed and brought back, they stay in order" (picks: [u8; 8])
-    with test_tabs {
-  set_time_limit(5m)
-  with_crew(crew => {
-    steps: [Str] = ["A", "B", "C", "D"]
-    crew.save_draft(words(steps))
-    tab = crew.ann.open_tab("/routines/{crew.id}/write")
-    var shown = steps.map(it => Text(it)), removed = List<Text>()  // The newest toast is first.
-    for pick in picks {
-      choice = Int(pick) % steps.size
-      if choice < shown.size {
-        tab.click("Remove step {choice + 1}")
-        removed.insert(0, shown.remove(choice))
-      } else {
-        toast = choice - shown.size
-        tab.click(css(".toast:nth-of-type({toast + 1}) button", text: "Undo"))
-        shown.push(removed.remove(toast))
-        shown.sort()
-      }
-
-      expect List.filled_by(shown.size, index => tab.value("Step {index + 1}")) == shown
-    }
-  })
-}
-
 test "steps that weren't saved are back after a reload" with test_tabs {
   with_crew(crew => {
     tab = crew.ann.open_tab("/routines/{crew.id}/write")

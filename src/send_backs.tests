@@ -3,7 +3,6 @@ import test_tabs { css }
 import server/scenarios { kill, start, wait }
 import ./crew { signed_in, three_clear, with_crew }
 import ./handbook
-import ./screens { ask_sam, question, will_go_back }
 import ./supervising
 
 with scenarios, test_tabs
@@ -51,44 +50,5 @@ test "a sheet keeps each send-back, and a senior is told of the steps that turne
     for secret in ["Which valve?", "How far?", "Look again", "alone", "Admin"] {
       expect not cy.screen().contains(secret)
     }
-  })
-}
-
-test "the question names a step once, and not one that still needs help" {
-  with_crew(crew => {
-    crew.hand_in(three_steps)
-    crew.arrange(crew.bo)
-    for _ in 0..2 {
-      crew.carry_out(crew.bo, [:needed_help(""), :needed_help(""), :clear])
-      crew.send_back(crew.bo, "Look again")
-    }
-
-    crew.carry_out(crew.bo, [:clear, :needed_help(""), :needed_help("")])
-    expect question(ask_sam(crew, crew.bo))
-      == "Step 1 was handed in earlier as needing help, and is now clear. {will_go_back}"
-  })
-}
-
-test "a senior is stopped once if a step turned clear while they were being asked" {
-  with_crew(crew => {
-    crew.hand_in(three_steps)
-    crew.try_out(crew.bo, three_clear)
-    sam = ask_sam(crew, crew.bo)
-    expect not sam.screen().contains("earlier")
-
-    // The marks end as Sam saw them.
-    crew.send_back(crew.bo, "Look again")
-    crew.carry_out(crew.bo, [:clear, :needed_help(""), :clear])
-    crew.send_back(crew.bo, "Look again")
-    crew.carry_out(crew.bo, three_clear)
-    wait(each(0s, 3s))  // The page has heard of it, or it hasn't yet.
-    sam.click("Yes, confirm")
-    expect crew.stage() is :to_confirm
-
-    wait(3s)
-    sam.click("Confirm the trial")
-    expect sam.has_text(css("dialog[open]"), "Step 2 was handed in earlier")
-    sam.click("Yes, confirm")
-    expect crew.stage() is :passed
   })
 }

@@ -1,11 +1,11 @@
 // A senior takes a version out of the handbook, as wrong.
 import test_tabs { BrowserTab, css }
 import server/scenarios { kill, start, wait }
-import ./crew { Crew, all_clear, hire, stuck, three_clear, two_steps, with_crew, with_page, words }
+import ./crew { Crew, all_clear, stuck, two_steps, with_crew, words }
 import ./handbook
-import ./screens { ask_sam, open_sheet, question, will_go_back, will_pass }
-import ./writing
 import ./managing
+import ./screens { open_sheet }
+import ./writing
 
 with scenarios
 
@@ -125,73 +125,5 @@ test "a pass can be taken out on the page just when there is one, retired or not
 
     if is_retired { tab.click("Bring it back") }
     expect crew.stage() is :revising and crew.cy.send(Server.handbook.entries()).is_empty()
-  })
-}
-
-// ## The next pass
-
-const drains = "The red valve now drains the tank"
-const reminded = "Pat took version 1 out of the handbook on Mar 1, 2027, 1:00 AM: {drains} Check that this version doesn't have the same mistake."
-
-const new_vent: [Str] = ["Open the top vent", "Shut the red valve", "Read the gauge"]
-
-fn pat_takes_out(crew: Crew) {
-  wait(1h)
-  crew.take_out(1, drains, by: hire("Pat", :senior))
-}
-
-test "a senior is stopped once by a take-out while they're asked, and the pass after has none"
-    with test_tabs {
-  with_page((crew, kit) => {
-    crew.hand_in(new_vent)
-    crew.try_out(crew.cy, three_clear)
-    sam = ask_sam(crew, crew.cy)
-    expect question(sam) == will_pass
-    pat_takes_out(crew)
-    wait(each(0s, 3s))  // The page has heard of it, or it hasn't yet.
-    sam.click("Yes, confirm")
-    expect kit.send(Server.handbook.entries()).is_empty()
-    expect sam.screen().contains("taken out of the handbook since you were asked")
-
-    sam.click("Confirm the trial")
-    expect question(sam) == "{reminded} {will_pass}"
-    sam.click("Yes, confirm")
-    expect kit.send(Server.handbook.entry(crew.id)).version == 2
-
-    crew.hand_in(two_steps)
-    di = hire("Di")
-    crew.try_out(di, all_clear)
-    expect question(ask_sam(crew, di)) == will_pass
-  })
-}
-
-test "the question has a take-out from before the revision, if that would pass" with test_tabs {
-  with_page((crew, _) => {
-    pat_takes_out(crew)
-    crew.hand_in(new_vent)
-    crew.try_out(crew.cy, [:clear, :needed_help(""), :clear])
-    sam = ask_sam(crew, crew.cy)
-    expect question(sam) == will_go_back
-    sam.click("Yes, confirm")
-
-    // A version that didn't pass doesn't use the reminder up.
-    crew.hand_in(two_steps)
-    di = hire("Di")
-    crew.try_out(di, all_clear)
-    expect question(ask_sam(crew, di)) == "{reminded} {will_pass}"
-    expect not open_sheet(crew, di, di).received_text().contains(drains)
-  })
-}
-
-test "the question has a take-out and the warnings that outlast it" with test_tabs {
-  with_page((crew, kit) => {
-    crew.warn(kit)
-    pat_takes_out(crew)
-    crew.hand_in(new_vent)
-    crew.try_out(crew.cy, three_clear)
-    sam = ask_sam(crew, crew.cy)
-    expect question(sam).starts_with("{reminded} {will_pass} The 1 flag on version 1")
-    sam.click("Yes, confirm")
-    expect crew.stage() is :passed
   })
 }

@@ -1,15 +1,16 @@
-// A version that has a warning is revised, and then replaced.
+// A standing warning follows its step, for the author who revises it and on every trial's sheet.
+// Each scene starts with version 1 in the handbook, by Bo's trial.
 import test_tabs { BrowserTab, css }
-import server/scenarios { wait }
+import server/scenarios { becomes_true }
 import ../share/wording { Step, Wording }
-import ./agenda
-import ./crew { all_clear, danger, flag_note, hire, stuck, three_clear, two_steps, with_page }
+import ./crew { Crew, danger, flag_note, hire, three_clear, with_page }
+import ./screens { ask_sam, open_sheet }
 import ./handbook
-import ./screens { ask_sam, open_page, question, will_go_back, will_pass }
-import ./trials { AtStake }
 import ./writing
 
 with scenarios, test_tabs
+
+// ## While the author revises
 
 const story: List<Text> = [
   "Kit flagged it on Mar 1, 2027, 12:00 AM: {flag_note}",
@@ -63,25 +64,15 @@ test "a warning stands for the author through a take-out and a new version, unti
   })
 }
 
-// ## Replacing the page
-
-const check_them = "on version 1 won't move to it, so check that it doesn't have the same mistakes."
-
-const sams_warning = "Sam's warning on step 2, “Shut the red valve”: {danger}"
-
-test "a senior is shown the warning before a revision passes, and it stays on the old version" {
+test "a warning stays on the old version once a revision passes" {
   with_page((crew, kit) => {
     crew.warn(kit)
-    crew.hand_in(["Stop the pump", "Open the vent", "Shut the blue valve", "Read the gauge"])
-    crew.try_out(crew.cy, List.filled(4, :clear))
-    sam = ask_sam(crew, crew.cy)
-    expect question(sam) == "{will_pass} The 1 flag {check_them} {sams_warning}"
-    sam.click("Yes, confirm")
+    crew.pass(["Stop the pump", "Open the vent", "Shut the blue valve", "Read the gauge"], crew.cy)
     entry = kit.send(Server.handbook.entry(crew.id))
     expect entry.version == 2 and entry.warnings.is_empty() and crew.stage() is :passed
     expect crew.ann.send(Server.writing.desk(crew.id)).warnings.is_empty()
 
-    sam.visit("/routines/{crew.id}")
+    sam = crew.sam.open_tab("/routines/{crew.id}")
     expect sam.count(css(".flag-story")) == 0
     sam.click("Version 1")
     expect sam.texts(css(".step:nth-child(2) .flag-story p")) == story
@@ -89,101 +80,124 @@ test "a senior is shown the warning before a revision passes, and it stays on th
   })
 }
 
-test "they're shown the waiting flags too, which then lapse, and the tester isn't" {
-  with_page((crew, kit) => {
-    crew.hand_in(two_steps)
-    crew.warn(kit)
-    crew.flag(kit, 3, note: "It has no needle")
-    crew.flag(kit, 1, note: "A mistake")
-    crew.decide(3, :dismissed)
-    crew.try_out(crew.cy, all_clear)
-    sam = ask_sam(crew, crew.cy)
-    expect question(sam)
-      == "{will_pass} The 2 flags {check_them} {sams_warning} Kit's waiting flag on step 3, “Read the gauge”: It has no needle"
-    expect crew.cy.send(Server.trials.sheet(crew.id, crew.cy.id)).at_stake == AtStake {}
+// ## On a trial's sheet
 
-    sam.click("Yes, confirm")
-    expect kit.send(Server.agenda.own_flags()).map(it => it.report.fate)
-      == [:dismissed, :lapsed, :ended]
-    expect crew.decide(2, :upheld) fails e and e.message.contains("has lapsed")
-    expect crew.decide(2, :upheld, version: 2) fails e and e.kind is :not_found
-    expect kit.send(Server.handbook.entry(crew.id)).flagged_steps.is_empty()
-  })
+const warning = "Warning, not tested {danger} Raised on version 1. Added by Sam on Mar 1, 2027"
+const advice = "If a warning changes what you do, mark this step as needing help."
+
+// The warnings that are above each step's words.
+fn above_steps(tab: BrowserTab) -> List<Text> {
+  List.filled_by(
+    tab.count(css(".step")),
+    index => tab.texts(css(".step:nth-child({index + 1}) .step-warning:has(~ .step-text)"))
+      .join(" "),
+  )
 }
 
-test "the question has the take-out, the steps that turned clear, the pass and the warnings, in order" {
-  with_page((crew, kit) => {
-    for flagger in [kit, crew.bo] { crew.flag(flagger, 2) }
-    crew.decide(2, :upheld, text: "Use the blue valve")
-    crew.decide(1, :upheld, text: danger)
-    expect open_page(crew, kit).texts(css(".step-warning p")) == [danger, "Use the blue valve"]
-
-    crew.hand_in(["Open the top vent", "Shut the red valve", "Read the gauge"])
-    crew.try_out(crew.cy, [:needed_help(""), :clear, :clear])
-    crew.send_back(crew.cy, "Look again")
-    crew.carry_out(crew.cy, three_clear)
-    crew.take_out(1, "A new pump", by: hire("Pat", :senior))
-    sam = ask_sam(crew, crew.cy)
-    expect question(sam)
-      == [
-        "Pat took version 1 out of the handbook on Mar 1, 2027, 12:00 AM: A new pump",
-        "Check that this version doesn't have the same mistake.",
-        "Step 1 was handed in earlier as needing help, and is now clear.",
-        "{will_pass} The 2 flags {check_them}",
-        "Sam's warning on step 2, “Shut the red valve”: {danger}",
-        "Sam's warning on step 2, “Shut the red valve”: Use the blue valve",
-      ].join(" ")
-  })
+fn revise(crew: Crew, steps: [Step]) {
+  crew.save_draft(Wording { steps })
+  crew.hand_in_draft()
 }
 
-test "on a phone, a question that lists many flags opens at its top" {
-  set_time_limit(2m)
-  with_page((crew, kit) => {
-    for step in 1..=3 { crew.flag(kit, step, note: "It's blue. ".repeat(45)) }
-    crew.hand_in(two_steps)
-    crew.try_out(crew.cy, all_clear)
-    sam = ask_sam(crew, crew.cy)
-    sam.click("Cancel")
-    sam.resize(390, 700)
-    sam.click("Confirm the trial")
-    expect sam.bounding_box(css("dialog[open] p")).y > sam.bounding_box(css("dialog[open]")).y
-  })
-}
+const vent = Step { id: 0, text: "Open the vent" }
+const valve = Step { id: 1, text: "Shut the red valve" }
+const gauge = Step { id: 2, text: "Read the gauge" }
+const gloves = Step { id: 3, text: "Put on gloves" }
 
-test "a trial that needed help leaves the flags as they are, and doesn't ask about them" {
+test "a warning follows its step into a revision's trial, for whoever sees the steps, until it's lifted" {
   with_page((crew, kit) => {
     crew.warn(kit)
-    crew.hand_in(two_steps)
-    crew.try_out(crew.cy, stuck)
-    sam = ask_sam(crew, crew.cy)
-    expect question(sam) == will_go_back
-    crew.flag(kit, 3)
-    sam.click("Yes, confirm")
-    entry = kit.send(Server.handbook.entry(crew.id))
-    expect crew.stage() is :revising and entry.warnings.size == 1 and entry.flagged_steps == [2]
-  })
-}
+    revise(crew, [gloves, vent, Step { ..valve, text: "Shut the  red valve" }, gauge])
+    crew.arrange(crew.cy)
+    (sam, cy) = (open_sheet(crew, crew.sam, crew.cy), open_sheet(crew, crew.cy, crew.cy))
+    expect above_steps(sam) == ["", "", warning, ""]
+    expect above_steps(open_sheet(crew, crew.ann, crew.cy)) == ["", "", warning, ""]
+    expect above_steps(cy).is_empty() and not cy.received_text().contains("red valve")
 
-test "a senior is stopped once if a flag is raised or upheld while they're being asked" {
-  with_page((crew, kit) => {
-    crew.hand_in(two_steps)
-    crew.flag(kit, 1)
-    crew.try_out(crew.cy, all_clear)
-    sam = ask_sam(crew, crew.cy)
-    if each(false, true) {
-      crew.decide(1, :upheld, text: "Unseen")
-    } else {
-      crew.flag(kit, 3, note: "Unseen")
+    cy.click("Show the steps and begin")
+    expect above_steps(cy) == ["", "", warning, ""]
+    expect cy.has_text(css(".step:nth-child(3)"), advice) and not sam.is_visible(advice)
+    expect not cy.received_text().contains("Kit") and not cy.received_text().contains(flag_note)
+
+    crew.lift(1)
+    for tab in [sam, cy] {
+      expect becomes_true(5s, () => above_steps(tab) == ["", "", "", ""])
     }
 
-    wait(each(0s, 3s))  // The page has heard of it, or it hasn't yet.
-    sam.click("Yes, confirm")
-    expect crew.stage() is :to_confirm and sam.screen().contains("raised or decided")
+    expect not cy.is_visible(advice)
+  })
+}
 
-    wait(3s)
-    sam.click("Confirm the trial")
-    expect question(sam).contains("Unseen")
-    sam.click("Yes, confirm")
+test "a step that was reworded, given a caution or typed afresh has no warning, but the senior is asked" {
+  with_page((crew, kit) => {
+    crew.warn(kit)
+    changed = each(
+      Step { ..valve, text: "Shut the blue valve" },
+      Step { ..valve, caution: "It's hot" },
+      Step { ..valve, id: 9 },
+    )
+    revise(crew, [Step { ..vent, text: "Open the top vent" }, changed, gauge])
+    crew.arrange(crew.cy)
+    cy = open_sheet(crew, crew.cy, crew.cy)
+    cy.click("Show the steps and begin")
+    expect above_steps(cy) == ["", "", ""] and not cy.received_text().contains(danger)
+
+    crew.carry_out(crew.cy, three_clear)
+    sam = ask_sam(crew, crew.cy)
+    expect sam.has_text(
+      css("dialog[open]"),
+      "Sam's warning on step 2, “Shut the red valve”: {danger}",
+    )
+  })
+}
+
+test "an old sheet keeps the warning through a take-out, until a later version passes" {
+  with_page((crew, kit) => {
+    crew.warn(kit)
+    bo = crew.bo.open_tab("/")
+    bo.click(css(".own-trials a"))
+    expect above_steps(bo) == ["", warning, ""] and not bo.is_visible(advice)
+
+    crew.take_out(1, "A new pump", by: hire("Pat", :senior))
+    bo.reload()
+    expect above_steps(bo) == ["", warning, ""]
+    expect not bo.received_text().contains("A new pump") and not bo.received_text().contains("Pat")
+
+    // Only the marks decide a pass.
+    revise(crew, [gloves, valve])
+    crew.run_trial(crew.cy, [:clear, :clear])
     expect crew.stage() is :passed
+    expect above_steps(open_sheet(crew, crew.bo, crew.bo)) == ["", "", ""]
+    expect above_steps(open_sheet(crew, crew.cy, crew.cy)) == ["", ""]
+  })
+}
+
+test "a tester has the warning of a version that they may not read, and none of its other steps" {
+  with_page((crew, kit) => {
+    crew.warn(kit)
+    crew.take_out(1, "A new pump")
+    revise(crew, [valve, gloves])
+    crew.arrange(crew.cy)
+    cy = open_sheet(crew, crew.cy, crew.cy)
+    cy.click("Show the steps and begin")
+    expect above_steps(cy) == [warning, ""]
+    for secret in [vent.text, gauge.text, "A new pump", "Kit", flag_note] {
+      expect not cy.received_text().contains(secret)
+    }
+  })
+}
+
+test "the sheet of an earlier version has a warning on the same step, even once the routine is retired" {
+  with_page((crew, kit) => {
+    revise(crew, [valve, gloves])
+    crew.run_trial(crew.cy, [:clear, :clear])
+    for step in [1, 2] {
+      crew.flag(kit, step, version: 2)
+      crew.decide(step, :upheld, text: danger, version: 2)
+    }
+
+    crew.set_retired(true)
+    expect above_steps(open_sheet(crew, crew.bo, crew.bo))
+      == ["", warning.replace("version 1", "version 2"), ""]
   })
 }

@@ -8,7 +8,7 @@ import ../share/marks { Mark }
 import ../share/wording { Step, Wording }
 import ./agenda
 import ./apprentices
-import ./binder { Line }
+import ./binder
 import ./crew { Actor, Crew, hire, signed_in, with_crew, words }
 import ./deciding
 import ./flagging
@@ -20,7 +20,7 @@ import ./model { Act, Attempt, Decision, Model, Move, Raised, Who, reason }
 import ./people
 import ./roles { Role }
 import ./supervising
-import ./trials { Scorecard }
+import ./trials { AtStake, Scorecard }
 import ./writing { Proposal }
 
 test "the server agrees with a plain model, whoever does what" (seed: u64) with scenarios {
@@ -353,22 +353,39 @@ fn decide(card: Seen<Scorecard>, model: Model, decision: Decision) -> ExportCall
 
 // ## What they see
 
-fn answer<T: Owned>(actor: Actor, call: ExportCall<T>) -> T? {
-  actor.send(call) catch refusal {
-    expect refusal.kind is :not_found | :forbidden
-    return none
+fn check_view(id: Str, actors: [Actor], model: Model, who: Who) {
+  actor = actors[Int(who)]
+  if model.has_left(who) {
+    expect actor.send(Server.agenda.tasks()) fails e and e.kind is :signed_out
+    return
   }
+
+  check_handbook(actor, model)
+  check_pages_to_pull(actor, model, who)
+  check_today(actor, model, who)
+  check_desk(id, actor, model, who)
+  check_record(id, actors, model, who)
+  check_apprentices(actor, model, who)
+  for trial in model.trials { check_sheet(id, actors, model, who, trial) }
 }
 
-fn check_flags(shown: [FlagReport], expected: [Raised]) {
-  expect shown.map(it => (it.version, it.number, it.index, it.fate, it.flagger))
-    == expected.map(it => (it.version, it.number, it.index, it.fate, Text(it.by.shown)))
-  expect shown.map(it => (it.decision?.senior, it.lifting?.senior)) == expected.map(
-    it => (it.judge.map(who => Text(who.shown)), it.lifter.map(who => Text(who.shown)))
-  )
+fn check_handbook(actor: Actor, model: Model) {
+  entries = actor.send(Server.handbook.entries())
+  expect entries.size == Int(model.published() is not none)
+  pass = model.published() else return
+  (entry, version) = (entries[0], model.versions[pass.version - 1])
+  expect entry.version == pass.version and entry.wording == wording_with(version.first_step)
+  expect [entry.author, entry.tester, entry.senior]
+    == [version.author, pass.tester, pass.senior].map(it => Text(it.shown))
+
+  (waiting, standing) = (model.flags_that_are(:waiting), model.flags_that_are(:standing))
+  expect entry.flagged_steps == [0, 1].filter(index => waiting.any(it => it.index == index))
+  expect entry.warnings.map(it => (it.index, some(it.senior)))
+    == standing.map(it => (it.index, it.judge.map(judge => Text(judge.shown))))
 }
 
-fn check_lines(shown: [Line], model: Model, who: Who) {
+fn check_pages_to_pull(actor: Actor, model: Model, who: Who) {
+  shown = actor.send(Server.binder.pages_to_pull())
   expect shown.map(it => it.version) == model.to_pull.reversed().map(it => it.0)
   for index, (_, exit) in model.to_pull.reversed() {
     line = shown[index]
@@ -384,28 +401,7 @@ fn check_lines(shown: [Line], model: Model, who: Who) {
   }
 }
 
-fn check_view(id: Str, actors: [Actor], model: Model, who: Who) {
-  actor = actors[Int(who)]
-  if model.has_left(who) {
-    expect actor.send(Server.agenda.tasks()) fails e and e.kind is :signed_out
-    return
-  }
-
-  (waiting, standing) = (model.flags_that_are(:waiting), model.flags_that_are(:standing))
-  entries = actor.send(Server.handbook.entries())
-  expect entries.size == Int(model.published() is not none)
-  if model.published() is some(pass) {
-    (entry, version) = (entries[0], model.versions[pass.version - 1])
-    expect entry.version == pass.version and entry.wording == wording_with(version.first_step)
-    expect [entry.author, entry.tester, entry.senior]
-      == [version.author, pass.tester, pass.senior].map(it => Text(it.shown))
-    expect entry.flagged_steps == [0, 1].filter(index => waiting.any(it => it.index == index))
-    expect entry.warnings.map(it => (it.index, some(it.senior)))
-      == standing.map(it => (it.index, it.judge.map(judge => Text(judge.shown))))
-  }
-
-  check_lines(actor.send(Server.binder.pages_to_pull()), model, who)
-
+fn check_today(actor: Actor, model: Model, who: Who) {
   tasks = actor.send(Server.agenda.tasks())
   expect tasks.size <= 1 and tasks.first()?.duty == model.duty_of(who)
   expect tasks.sum(it => it.flags) == model.flags_waiting_for(who)
@@ -413,65 +409,86 @@ fn check_view(id: Str, actors: [Actor], model: Model, who: Who) {
     actor.send(Server.agenda.own_flags()).map(it => it.report),
     model.flags.filter(it => it.by == who).reversed(),
   )
+}
 
+fn check_desk(id: Str, actor: Actor, model: Model, who: Who) {
   desk = answer(actor, Server.writing.desk(id))
   expect desk?.wording == if model.may_write(who) { some(desk_of(model)) } else { none }
-  if desk is some(shown) {
-    expect shown.take_outs.map(it => it.number)
-      == model.taken_out.filter(it => not it.is_answered).map(it => it.number)
-    check_flags(shown.warnings.map(it => it.flag), standing)
-  }
+  shown = desk else return
+  expect shown.take_outs.map(it => it.number)
+    == model.taken_out.filter(it => not it.is_answered).map(it => it.number)
+  check_flags(shown.warnings.map(it => it.flag), model.flags_that_are(:standing))
+}
 
+fn check_record(id: Str, actors: [Actor], model: Model, who: Who) {
+  actor = actors[Int(who)]
   record = answer(actor, Server.history.record(id))
   expect (record is not none) == model.may_follow(who)
-  if record is some(shown) {
-    expect shown.summary.stage == model.stage() and shown.summary.author == model.author.shown
-    expect shown.versions.map(it => (it.author, it.wording))
-      == model.versions.map(it => (Text(it.author.shown), wording_with(it.first_step)))
-    expect shown.versions.flat_map(it => it.reports).map(it => it.card)
-      == model.trials.map(it => card_of(id, actors, it))
-    expect actor.send(Server.history.fresh_testers(id)).count == model.fresh_testers().size
-    expect shown.versions.filter_map(it => it.take_out).map(it => (it.number, it.senior, it.reason))
-      == model.taken_out.map(it => (it.number, Text(it.senior.shown), Text(reason)))
-    check_flags(shown.versions.flat_map(it => it.flags), model.flags)
-    expect shown.may_decide == model.may_judge(who)
-    expect shown.is_stalled == model.is_stalled()
-    expect shown.passed_version == model.pass?.version
-    expect shown.versions.first_where(it => it.outcome is :in_handbook)?.number
-      == model.published()?.version
-  }
+  shown = record else return
+  expect shown.summary.stage == model.stage() and shown.summary.author == model.author.shown
+  expect shown.versions.map(it => (it.author, it.wording))
+    == model.versions.map(it => (Text(it.author.shown), wording_with(it.first_step)))
+  expect shown.versions.flat_map(it => it.reports).map(it => it.card)
+    == model.trials.map(it => card_of(id, actors, it))
+  expect actor.send(Server.history.fresh_testers(id)).count == model.fresh_testers().size
+  expect shown.versions.filter_map(it => it.take_out).map(it => (it.number, it.senior, it.reason))
+    == model.taken_out.map(it => (it.number, Text(it.senior.shown), Text(reason)))
+  check_flags(shown.versions.flat_map(it => it.flags), model.flags)
+  expect shown.may_decide == model.may_judge(who)
+  expect shown.is_stalled == model.is_stalled()
+  expect shown.passed_version == model.pass?.version
+  expect shown.versions.first_where(it => it.outcome is :in_handbook)?.number
+    == model.published()?.version
+}
 
-  standings = answer(actor, Server.apprentices.standings())
-  expect (standings is not none) == model.is_senior(who)
-  if standings is some(shown) {
-    expect shown.map(it => (it.name, not it.passed.is_empty()))
-      == Who.all
-        .filter(it => model.is_apprentice(it))
-        .map(it => (Text(it.shown), model.has_passed(it)))
-  }
+fn check_apprentices(actor: Actor, model: Model, who: Who) {
+  figures = answer(actor, Server.apprentices.standings())
+  expect (figures is not none) == model.is_senior(who)
+  shown = figures else return
+  expect shown.map(it => (it.name, not it.passed.is_empty()))
+    == Who.all
+      .filter(it => model.is_apprentice(it))
+      .map(it => (Text(it.shown), model.has_passed(it)))
+}
 
-  for trial in model.trials {
-    sheet = answer(actor, Server.trials.sheet(id, actors[Int(trial.tester)].id))
-    expect (sheet is not none) == (model.may_follow(who) or trial.tester == who)
-    shown = sheet else continue
-    may_read = model.may_follow(who) or trial.status is not :arranged
-    tested = wording_with(model.versions[trial.version - 1].first_step)
-    expect shown.wording == if may_read { some(tested) } else { none }
-    warnings = if may_read { model.warnings_on(trial.version) } else { [] }
-    expect shown.warnings.map(it => (it.index, it.version, some(it.senior)))
-      == warnings.map(it => (it.index, it.version, it.judge.map(judge => Text(judge.shown))))
-    expect shown.report.card == card_of(id, actors, trial)
-    expect shown.report.senior == trial.senior.shown and shown.report.senior_note == trial.note
-    expect shown.send_backs.map(it => (it.senior, it.marks))
-      == trial.sent_back.map(((senior, marks)) => (Text(senior.shown), marks))
-    may_pass = trial.marks == [:clear, :clear]
-      and model.allows(Move { by: who, act: :decide(trial.tester, :confirm) })
-    check_flags(
-      shown.at_stake.concerns.map(it => it.flag),
-      if may_pass { standing + waiting } else { [] },
-    )
-    take_out = if may_pass { model.last_take_out() } else { none }
-    expect shown.at_stake.take_out.map(it => (it.number, it.notice?.senior))
-      == take_out.map(it => (it.number, some(Text(it.senior.shown))))
+fn check_sheet(id: Str, actors: [Actor], model: Model, who: Who, trial: Attempt) {
+  sheet = answer(actors[Int(who)], Server.trials.sheet(id, actors[Int(trial.tester)].id))
+  expect (sheet is not none) == (model.may_follow(who) or trial.tester == who)
+  shown = sheet else return
+  may_read = model.may_follow(who) or trial.status is not :arranged
+  tested = wording_with(model.versions[trial.version - 1].first_step)
+  expect shown.wording == if may_read { some(tested) } else { none }
+  warnings = if may_read { model.warnings_on(trial.version) } else { [] }
+  expect shown.warnings.map(it => (it.index, it.version, some(it.senior)))
+    == warnings.map(it => (it.index, it.version, it.judge.map(judge => Text(judge.shown))))
+  expect shown.report.card == card_of(id, actors, trial)
+  expect shown.report.senior == trial.senior.shown and shown.report.senior_note == trial.note
+  expect shown.send_backs.map(it => (it.senior, it.marks))
+    == trial.sent_back.map(((senior, marks)) => (Text(senior.shown), marks))
+  check_at_stake(shown.at_stake, model, who, trial)
+}
+
+fn check_at_stake(shown: AtStake, model: Model, who: Who, trial: Attempt) {
+  may_pass = trial.marks == [:clear, :clear]
+    and model.allows(Move { by: who, act: :decide(trial.tester, :confirm) })
+  open_flags = model.flags_that_are(:standing) + model.flags_that_are(:waiting)
+  check_flags(shown.concerns.map(it => it.flag), if may_pass { open_flags } else { [] })
+  take_out = if may_pass { model.last_take_out() } else { none }
+  expect shown.take_out.map(it => (it.number, it.notice?.senior))
+    == take_out.map(it => (it.number, some(Text(it.senior.shown))))
+}
+
+fn check_flags(shown: [FlagReport], expected: [Raised]) {
+  expect shown.map(it => (it.version, it.number, it.index, it.fate, it.flagger))
+    == expected.map(it => (it.version, it.number, it.index, it.fate, Text(it.by.shown)))
+  expect shown.map(it => (it.decision?.senior, it.lifting?.senior)) == expected.map(
+    it => (it.judge.map(who => Text(who.shown)), it.lifter.map(who => Text(who.shown)))
+  )
+}
+
+fn answer<T: Owned>(actor: Actor, call: ExportCall<T>) -> T? {
+  actor.send(call) catch refusal {
+    expect refusal.kind is :not_found | :forbidden
+    return none
   }
 }

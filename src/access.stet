@@ -257,7 +257,7 @@ pub fn places_of_flagged(db: State, key: FlagKey, steps: [Step]) -> List<Size> {
 
   claim result.strictly_sorted((a, b) => a < b)
 
-  version = db.versions.get((key.0, key.1)) else panic("a version is never removed")
+  version = db.version_at(key.0, key.1)
   words = version.wording.read(private_rows.read_as(version.author_id()))
     else panic("its author may read it")
   flagged = words.steps[flags.flag_at(db, key).index]

@@ -70,7 +70,7 @@ pub data OwnTrial { title: Text, report: Report }
 // The trials in which the user is the tester, newest first.
 export query own_trials(user: User, db: State) -> List<OwnTrial> {
   own = access.own_trials(db, user).map(((id, trial)) => OwnTrial {
-    title: db.versions.get((id, trial.version))?.title else panic("a version is never removed"),
+    title: db.version_at(id, trial.version).title,
     report: Report(db, id, user.id, trial),
   })
 
@@ -89,10 +89,8 @@ export query own_flags(user: User, db: State) -> List<OwnFlag> {
     }
   }
 
-  own = access.own_flags(db, user).map(key => OwnFlag {
-    title: db.versions.get((key.0, key.1))?.title else panic("a version is never removed"),
-    report: FlagReport(db, key),
-  })
+  own = access.own_flags(db, user)
+    .map(key => OwnFlag { title: db.version_at(key.0, key.1).title, report: FlagReport(db, key) })
 
   own.sorted_by(it => it.report.at).reversed()
 }

@@ -60,7 +60,5 @@ fn standing_of(db: State, apprentice: Apprentice) -> Standing {
 
 // A pass is theirs for good, even if the routine is later retired or given to someone else.
 fn has_passed(db: State, id: Str, author_id: Str) -> Bool {
-  progress.trials(db, id).any(((_, trial)) => {
-    trial.is_pass() and db.versions.get((id, trial.version))?.author_id() == author_id
-  })
+  progress.passes_of(db, id).any(it => db.version_at(id, it.version).author_id() == author_id)
 }

@@ -7,9 +7,9 @@ import ./access
 import ./account { name_of }
 import ./handbook
 import ./invariants { is_valid }
-import ./progress
+import ./progress { Passed, are_its_passes, passed_at }
 import ./roles
-import ./state { State, Trial }
+import ./state { State }
 import ./take_outs { Notice }
 
 // Only the routine's author and the seniors get a take-out's notice.
@@ -29,15 +29,6 @@ pub data Line {
 }
 
 // ## What the list has to say
-
-spec fn passed_at(db: State, id: Str, number: Int, at: Moment) -> Bool {
-  any tester_id: Text {
-    db.trials.row((id, tester_id)) is some(trial)
-      and trial.version == number
-      and trial.is_pass()
-      and trial.closing?.at == at
-  }
-}
 
 spec fn has_passed(db: State, id: Str, number: Int) -> Bool {
   any at: Moment { passed_at(db, id, number, at) }
@@ -133,35 +124,6 @@ export query pages_to_pull(user: User, db: State) -> List<Line> {
   lines.sorted_by(it => (unicode.name_key(as_read(it.title)), -it.passed_at.ms()))
 }
 
-pub data Passed { version: Int, at: Moment }
-
-spec fn are_its_passes(db: State, id: Str, passes: [Passed]) -> Bool {
-  every version: Int, at: Moment {
-    passes.has(Passed { version, at }) == passed_at(db, id, version, at)
-  }
-}
-
-pub fn passes_of(db: State, id: Str) -> List<Passed> {
-  claim are_its_passes(db, id, result)
-
-  rows = db.trials.all().under(id).to_list()
-  found = rows.map(((_, trial)) => pass_of(trial))
-  prove every index in 0..rows.size {
-    identical(db.trials.row((id, rows[index].0.1)), some(rows[index].1))
-      and (found[index] is not some(pass) or passed_at(db, id, pass.version, pass.at))
-  }
-
-  prove every tester_id: Text {
-    if db.trials.row((id, tester_id)) is some(trial) { found.has(pass_of(trial)) }
-  }
-
-  found.filter_map(it => it)
-}
-
-fn pass_of(trial: Trial) -> Passed? {
-  if trial.is_pass() { Passed { version: trial.version, at: try trial.closing?.at } } else { none }
-}
-
 pub fn lines_of(db: State, user: User, id: Str) -> List<Line> {
   claim every shown in result { shown.id == id }
   claim if is_valid(db) {
@@ -174,7 +136,7 @@ pub fn lines_of(db: State, user: User, id: Str) -> List<Line> {
     }
   }
 
-  passes = passes_of(db, id)
+  passes = progress.passes_of(db, id)
   numbers = List.filled_by(progress.latest_version(db, id), index => index + 1)
   found = numbers.map(number => line(db, user, id, number, passes))
   prove every number: Int {
@@ -195,7 +157,7 @@ pub fn line(db: State, user: User, id: Str, number: Int, passes: [Passed]) -> Li
     shown.id == id and shown.version == number and (not is_known or shown.is_true(db, user))
   }
 
-  // An earlier release let a version pass again after a take-out.
+  // If it passed twice, the later sheet is the one in the binder.
   pass = try passes.filter(it => it.version == number).max_by(it => it.at)
   published = access.published(db, id)?.1.version
   if published == number { return none }
@@ -222,15 +184,11 @@ pub fn line(db: State, user: User, id: Str, number: Int, passes: [Passed]) -> Li
   Line {
     id,
     version: number,
-    title: title_of(db, id, number),
+    title: db.version_at(id, number).title,
     passed_at: pass.at,
     departure,
-    current: published.map(version => Current { version, title: title_of(db, id, version) }),
+    current: published.map(version => Current { version, title: db.version_at(id, version).title }),
   }
-}
-
-fn title_of(db: State, id: Str, number: Int) -> Text {
-  db.versions.get((id, number))?.title else panic("a version is never removed")
 }
 
 // ## Lemmas

@@ -9,7 +9,6 @@ import ./crew {
 import ./handbook
 import ./screens { ask_sam, open_page, open_sheet, question, will_go_back, will_pass }
 import ./trials { AtStake }
-import ./writing
 
 with scenarios, test_tabs
 

@@ -3,7 +3,9 @@
 import calls { Edit, ExportCall, Seen }
 import test_tabs { BrowserTab }
 import time
-import server/scenarios { Checkpoint, TestClient, anonymous, as_user, becomes_true, checkpoint, last_as_reply }
+import server/scenarios {
+  Checkpoint, TestClient, anonymous, as_user, becomes_true, checkpoint, last_as_reply,
+}
 import ../share/assignment { Area, Details }
 import ../share/fate { Verdict }
 import ../share/marks { Mark }

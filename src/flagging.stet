@@ -35,7 +35,7 @@ export mutation raise(
     )
   }
 
-  flagged = db.versions.get((id, version)) else panic("a version is never removed")
+  flagged = db.version_at(id, version)
   if index >= flagged.step_count { fail calls.invalid("This version has no such step.") }
   if access.flag_refusal(db, id, version, index, tx.user_id) is some(reason) {
     fail calls.invalid(reason)

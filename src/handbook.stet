@@ -81,7 +81,7 @@ fn find_entry(db: State, user: User, id: Str) -> Entry? {
   }
 
   (routine, pass) = try access.published(db, id)
-  version = db.versions.get((id, pass.version)) else panic("a version is never removed")
+  version = db.version_at(id, pass.version)
   closing = db.trials.get((id, pass.tester_id))?.closing else panic("a pass has a confirmed trial")
   Entry {
     id,

@@ -7,9 +7,9 @@ import ./access
 import ./account { name_of }
 import ./apprentices { Apprentice }
 import ./flags { FlagReport }
-import ./progress
+import ./progress { Passed }
 import ./routines { Summary }
-import ./state { database, State }
+import ./state { database, State, Trial }
 import ./take_outs { Notice }
 import ./trials { Report }
 
@@ -52,13 +52,17 @@ pub fn record_of(db: State, everyone: Members, user: User, now: Moment, id: Str)
   routine = access.routine(db, user, id)
   latest = progress.latest_version(db, id)
   summary = routines.summarize(db, now, id, routine)
+  (tried, passes) = (progress.trials(db, id), progress.passes_of(db, id))
   Record {
     is_stalled: progress.is_stalled(summary.stage, everyone, routine),
     summary,
     details: routine.details,
     assigned_by: name_of(db, routine.assigned_by),
     assigned_at: routine.assigned_at,
-    versions: List.filled_by(latest, index => tried_version(db, user, id, index + 1)),
+    versions: List.filled_by(
+      latest,
+      index => tried_version(db, user, id, index + 1, tried, passes),
+    ),
     open_trial: trials.open_report(db, id),
     passed_version: db.handbook.get(id)?.version,
     may_write: access.may_write(user, routine),
@@ -70,12 +74,19 @@ pub fn record_of(db: State, everyone: Members, user: User, now: Moment, id: Str)
   }
 }
 
-fn tried_version(db: State, user: User, id: Str, number: Int) -> TriedVersion {
-  version = db.versions.get((id, number)) else panic("versions are numbered from 1, with no gaps")
-  its_trials = progress.trials(db, id).filter(((_, trial)) => trial.version == number)
+fn tried_version(
+  db: State,
+  user: User,
+  id: Str,
+  number: Int,
+  tried: [(Text, Trial)],
+  passes: [Passed],
+) -> TriedVersion {
+  version = db.version_at(id, number)
+  its_trials = tried.filter(((_, trial)) => trial.version == number)
   outcome: Outcome = if access.published(db, id) is some((_, pass)) and pass.version == number {
     :in_handbook
-  } else if its_trials.any(((_, trial)) => trial.is_pass()) {
+  } else if passes.any(it => it.version == number) {
     :passed_earlier
   } else if its_trials.any(((_, trial)) => trial.status is :confirmed) {
     :needed_help

@@ -221,13 +221,13 @@ pub fn pages_to_pull(edit db: State, user: User, swap: Swap) -> Verdict fails no
   spec earlier = db
   verdict = is_blind_to(edit db, user, swap, it => binder.pages_to_pull(user, it))
   prove every id: Text {
-    if binder.passes_of(earlier, id) returns one {
-      if binder.passes_of(db, id) returns other { identical(one, other) }
+    if progress.passes_of(earlier, id) returns one {
+      if progress.passes_of(db, id) returns other { identical(one, other) }
     }
   }
 
   prove every id: Text, number: Int {
-    if binder.passes_of(db, id) returns passes {
+    if progress.passes_of(db, id) returns passes {
       if binder.line(earlier, user, id, number, passes) returns one {
         if binder.line(db, user, id, number, passes) returns other { identical(one, other) }
       }

@@ -28,62 +28,6 @@ pub fn open_trial(db: State, id: Str) -> (Text, Trial)? {
   (tester_id, trial)
 }
 
-// This stays true of a version that has left the handbook.
-pub fn has_passed(db: State, id: Str, number: Int) -> Bool {
-  claim result == any tester_id: Text {
-    db.trials.row((id, tester_id)) is some(trial) and trial.version == number and trial.is_pass()
-  }
-
-  for (key, trial) in db.trials.all().under(id).to_list() {
-    prove identical(db.trials.row((id, key.1)), some(trial))
-    if trial.version == number and trial.is_pass() { return true }
-  }
-
-  false
-}
-
-// This stays true once that later version has left the handbook too.
-pub fn has_later_pass(db: State, id: Str, number: Int) -> Bool {
-  claim result == any tester_id: Text {
-    db.trials.row((id, tester_id)) is some(trial) and trial.version > number and trial.is_pass()
-  }
-
-  for (key, trial) in db.trials.all().under(id).to_list() {
-    prove identical(db.trials.row((id, key.1)), some(trial))
-    if trial.version > number and trial.is_pass() { return true }
-  }
-
-  false
-}
-
-// Whether this is the latest version that has passed, even if it has left the handbook.
-pub spec fn is_last_pass(db: State, id: Str, number: Int) -> Bool {
-  (any tester_id: Text {
-    db.trials.row((id, tester_id)) is some(trial) and trial.is_pass() and trial.version == number
-  })
-    and (every tester_id: Text {
-      if db.trials.row((id, tester_id)) is some(trial) and trial.is_pass() {
-        trial.version <= number
-      }
-    })
-}
-
-pub fn last_pass(db: State, id: Str) -> Int? {
-  claim every number: Int { (result == number) == is_last_pass(db, id, number) }
-
-  rows = db.trials.all().under(id).to_list()
-  passes = rows.filter(((_, trial)) => trial.is_pass())
-  prove every tester_id: Text {
-    if db.trials.row((id, tester_id)) is some(trial) and trial.is_pass() {
-      passes.has(((id, tester_id), trial))
-    }
-  }
-
-  (key, last) = try passes.max_by(((_, trial)) => trial.version)
-  prove identical(db.trials.row((id, key.1)), some(last))
-  last.version
-}
-
 pub fn stage_of(db: State, id: Str) -> Stage {
   if db.routines.get(id)?.is_retired == true { return :retired }
   if open_trial(db, id) is some((_, trial)) {
@@ -122,4 +66,80 @@ pub fn obstacle_to_trial(db: State, id: Str) -> Str? {
 // A due date is for the first version, so it stops counting once that's handed in.
 pub fn due_date(db: State, id: Str, routine: Routine) -> time.Date? {
   if stage_of(db, id) is :writing { routine.details.due } else { none }
+}
+
+// ## Passes
+// These go by the trials and not by the handbook, so a version still counts once it has left.
+
+// An earlier release let a version pass again after a take-out, so one may have several of these.
+pub data Passed { version: Int, at: Moment }
+
+pub spec fn passed_at(db: State, id: Str, number: Int, at: Moment) -> Bool {
+  any tester_id: Text {
+    db.trials.row((id, tester_id)) is some(trial)
+      and trial.version == number
+      and trial.is_pass()
+      and trial.closing?.at == at
+  }
+}
+
+pub spec fn are_its_passes(db: State, id: Str, passes: [Passed]) -> Bool {
+  every version: Int, at: Moment {
+    passes.has(Passed { version, at }) == passed_at(db, id, version, at)
+  }
+}
+
+// The server's one search for passes, which the other questions about them start from.
+pub fn passes_of(db: State, id: Str) -> List<Passed> {
+  claim are_its_passes(db, id, result)
+
+  rows = db.trials.all().under(id).to_list()
+  found = rows.map(((_, trial)) => pass_of(trial))
+  prove every index in 0..rows.size {
+    identical(db.trials.row((id, rows[index].0.1)), some(rows[index].1))
+      and (found[index] is not some(pass) or passed_at(db, id, pass.version, pass.at))
+  }
+
+  prove every tester_id: Text {
+    if db.trials.row((id, tester_id)) is some(trial) { found.has(pass_of(trial)) }
+  }
+
+  found.filter_map(it => it)
+}
+
+fn pass_of(trial: Trial) -> Passed? {
+  if trial.is_pass() { Passed { version: trial.version, at: try trial.closing?.at } } else { none }
+}
+
+pub fn has_passed(db: State, id: Str, number: Int) -> Bool {
+  claim result == any tester_id: Text {
+    db.trials.row((id, tester_id)) is some(trial) and trial.version == number and trial.is_pass()
+  }
+
+  passes_of(db, id).any(it => it.version == number)
+}
+
+pub fn has_later_pass(db: State, id: Str, number: Int) -> Bool {
+  claim result == any tester_id: Text {
+    db.trials.row((id, tester_id)) is some(trial) and trial.version > number and trial.is_pass()
+  }
+
+  passes_of(db, id).any(it => it.version > number)
+}
+
+pub spec fn is_last_pass(db: State, id: Str, number: Int) -> Bool {
+  (any tester_id: Text {
+    db.trials.row((id, tester_id)) is some(trial) and trial.is_pass() and trial.version == number
+  })
+    and (every tester_id: Text {
+      if db.trials.row((id, tester_id)) is some(trial) and trial.is_pass() {
+        trial.version <= number
+      }
+    })
+}
+
+pub fn last_pass(db: State, id: Str) -> Int? {
+  claim every number: Int { (result == number) == is_last_pass(db, id, number) }
+
+  passes_of(db, id).max_by(it => it.version)?.version
 }

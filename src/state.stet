@@ -114,6 +114,11 @@ pub type State {
 
 pub State is store.Tables
 
+// For a number that came from another row, such as a trial's or a flag's, and not from a caller.
+pub fn State.version_at(self, id: Str, number: Int) -> Version {
+  @versions.get((id, number)) else panic("a version is never removed")
+}
+
 pub const database = saved_state.Database<State>.new()
 
 // Users sign in with an email address that they've shown is theirs. Their session is in a cookie.

@@ -121,7 +121,7 @@ export query sheet(user: User, db: State, id: Text, tester_id: Text) -> Sheet {
           and (roles.is_senior(user.role) or routine.author_id == user.id))))
 
   trial = access.trial(db, user, id, tester_id)
-  version = db.versions.get((id, trial.version)) else panic("a trial's version is never removed")
+  version = db.version_at(id, trial.version)
   wording = access.wording(db, user, id, trial.version)
   earlier = send_backs.of_trial(db, id, tester_id)
   may_supervise = access.may_supervise(db, user, id, tester_id, trial)

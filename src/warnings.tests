@@ -4,8 +4,8 @@ import test_tabs { BrowserTab, css }
 import server/scenarios { becomes_true }
 import ../share/wording { Step, Wording }
 import ./crew { Crew, danger, flag_note, hire, three_clear, with_page }
-import ./screens { ask_sam, open_sheet }
 import ./handbook
+import ./screens { ask_sam, open_sheet }
 import ./writing
 
 with scenarios, test_tabs

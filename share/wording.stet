@@ -54,8 +54,9 @@ pub fn Wording.tidied(self) -> Wording {
   Wording { needs: tidy(@needs), steps }
 }
 
-// Whether a reader would see no difference, whatever the steps' ids are.
-pub fn Wording.reads_like(self, other: Wording) -> Bool {
+// Whether every text is the same, character for character, whatever the steps' ids are. Unlike
+// `Step.is_unchanged_from`, this counts a doubled space as a difference.
+pub fn Wording.has_same_text_as(self, other: Wording) -> Bool {
   @needs == other.needs and @steps.map(without_id) == other.steps.map(without_id)
 }
 
@@ -78,8 +79,10 @@ test "tidying keeps every step that says something, in order" (typed: Wording) {
   expect typed.tidied().tidied() == typed.tidied()
 }
 
-expect not Wording { needs: "A wrench" }.reads_like(Wording {})
+expect not Wording { needs: "A wrench" }.has_same_text_as(Wording {})
 
-expect not Wording { steps: [Step { id: 1, caution: "Hot" }] }.reads_like(Wording {
+expect not Wording { steps: [Step { id: 1, caution: "Hot" }] }.has_same_text_as(Wording {
   steps: [Step { id: 1 }],
 })
+
+expect not Wording { needs: "A  wrench" }.has_same_text_as(Wording { needs: "A wrench" })

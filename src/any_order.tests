@@ -448,7 +448,7 @@ fn check_apprentices(actor: Actor, model: Model, who: Who) {
   expect shown.map(it => (it.name, not it.passed.is_empty()))
     == Who.all
       .filter(it => model.is_apprentice(it))
-      .map(it => (Text(it.shown), model.has_passed(it)))
+      .map(it => (Text(it.shown), model.wrote_a_pass(it)))
 }
 
 fn check_sheet(id: Str, actors: [Actor], model: Model, who: Who, trial: Attempt) {

@@ -26,8 +26,9 @@ export query list(_: Staff) -> List<Apprentice> { active(database.state(), datab
 
 pub data PassedRoutine { key id: Text, title: Text }
 
-// `tested` counts their confirmed trials of other people's routines.
-pub data Standing {
+// How an apprentice is getting on. `tested` counts their confirmed trials of other people's
+// routines.
+pub data Figures {
   id: Text,
   name: Text,
   in_progress: Int = 0,
@@ -35,30 +36,31 @@ pub data Standing {
   passed: List<PassedRoutine> = [],
 }
 
-pub Standing is fields.Fields
+pub Figures is fields.Fields
 
-export query standings(_: Staff) -> List<Standing> {
+// An export's name is its address, so renaming this one would change what callers have to send.
+export query standings(_: Staff) -> List<Figures> {
   db = database.state()
-  active(db, database.members()).map(apprentice => standing_of(db, apprentice))
+  active(db, database.members()).map(apprentice => figures_of(db, apprentice))
 }
 
-fn standing_of(db: State, apprentice: Apprentice) -> Standing {
-  var standing = Standing { id: apprentice.id, name: apprentice.name }
+fn figures_of(db: State, apprentice: Apprentice) -> Figures {
+  var figures = Figures { id: apprentice.id, name: apprentice.name }
   for (id, routine) in db.routines.all().to_list() {
     if routine.author_id == apprentice.id and progress.stage_of(db, id) is not :passed | :retired {
-      standing.in_progress += 1
+      figures.in_progress += 1
     }
 
-    if db.trials.get((id, apprentice.id))?.status == :confirmed { standing.tested += 1 }
-    if has_passed(db, id, apprentice.id) {
-      standing.passed.push(PassedRoutine { id, title: routine.details.title })
+    if db.trials.get((id, apprentice.id))?.status == :confirmed { figures.tested += 1 }
+    if wrote_a_pass(db, id, apprentice.id) {
+      figures.passed.push(PassedRoutine { id, title: routine.details.title })
     }
   }
 
-  standing
+  figures
 }
 
 // A pass is theirs for good, even if the routine is later retired or given to someone else.
-fn has_passed(db: State, id: Str, author_id: Str) -> Bool {
+fn wrote_a_pass(db: State, id: Str, author_id: Str) -> Bool {
   progress.passes_of(db, id).any(it => db.version_at(id, it.version).author_id() == author_id)
 }

@@ -136,8 +136,8 @@ test "a warning sends the latest version back to its author, and it stays in the
     expect cards(crew.ann.client) == ["Bleed the loop Version 1 has come back to you. Revise"]
     expect cards(crew.sam.client) == [] and kit.send(Server.handbook.entry(crew.id)).version == 1
     expect crew.arrange(crew.cy) fails e and e.message == "That version has already passed."
-    standings = crew.sam.send(Server.apprentices.standings())
-    expect standings[0].name == "Ann" and standings[0].passed.size == 1
+    figures = crew.sam.send(Server.apprentices.standings())
+    expect figures[0].name == "Ann" and figures[0].passed.size == 1
 
     crew.flag(kit, 3)
     crew.set_disabled(crew.ann, true)

@@ -118,7 +118,7 @@ pub fn Model.fresh_testers(self) -> List<Who> {
   Who.all.filter(who => @is_apprentice(who) and not @has_author(who) and @trial_of(who) is none)
 }
 
-pub fn Model.has_passed(self, who: Who) -> Bool {
+pub fn Model.wrote_a_pass(self, who: Who) -> Bool {
   @trials.any(it => {
     it.status is :confirmed
       and it.marks == [:clear, :clear]

@@ -26,14 +26,15 @@ pub type Swap =
   | take_out(id: Text, number: Int, other: TakeOut)
   | send_back(id: Text, tester_id: Text, number: Int, other: SendBack)
 
-type Verdict = ProofOnly<Bool>
+// Whether the answer stayed the same.
+type IsBlind = ProofOnly<Bool>
 
 inline fn is_blind_to<T: Owned, E: Owned>(
   edit db: State,
   user: User,
   swap: Swap,
   ask: fn(State) -> T fails E,
-) -> Verdict {
+) -> IsBlind {
   before = outcome(() => ask(db))
   match swap {
     :draft(id, other) => {
@@ -89,13 +90,13 @@ fn outcome<T: Owned, E: Owned>(ask: fn() -> T fails E) -> Outcome<T, E> {
 // `map`. A query that also reads the accounts can't take `db`, so it passes both to a function, and
 // that's what is proved.
 
-pub fn desk(edit db: State, user: User, swap: Swap, id: Text) -> Verdict fails nothing {
+pub fn desk(edit db: State, user: User, swap: Swap, id: Text) -> IsBlind fails nothing {
   claim result
 
   is_blind_to(edit db, user, swap, it => writing.desk(user, it, id))
 }
 
-pub fn review(edit db: State, user: User, swap: Swap, id: Text) -> Verdict fails nothing {
+pub fn review(edit db: State, user: User, swap: Swap, id: Text) -> IsBlind fails nothing {
   claim result
 
   is_blind_to(edit db, user, swap, it => writing.review(user, it, id))
@@ -113,7 +114,7 @@ spec fn keeps_warnings(one: State, other: State, id: Str, shown: Wording) -> Boo
   }
 }
 
-pub fn sheet(edit db: State, user: User, swap: Swap, id: Text, tester_id: Text) -> Verdict
+pub fn sheet(edit db: State, user: User, swap: Swap, id: Text, tester_id: Text) -> IsBlind
     fails nothing {
   claim result
     or (trials.sheet(user, old db, id, tester_id) returns before
@@ -167,51 +168,51 @@ pub fn record(
   everyone: Members,
   now: Now,
   id: Text,
-) -> Verdict fails nothing {
+) -> IsBlind fails nothing {
   claim result
 
   is_blind_to(edit db, user, swap, it => history.record_of(it, everyone, user, now, id))
 }
 
-pub fn entry(edit db: State, user: User, swap: Swap, id: Text) -> Verdict fails nothing {
+pub fn entry(edit db: State, user: User, swap: Swap, id: Text) -> IsBlind fails nothing {
   claim result
 
   is_blind_to(edit db, user, swap, it => handbook.entry(user, it, id))
 }
 
-pub fn entries(edit db: State, user: User, swap: Swap) -> Verdict fails nothing {
+pub fn entries(edit db: State, user: User, swap: Swap) -> IsBlind fails nothing {
   claim result
 
   is_blind_to(edit db, user, swap, it => handbook.entries(user, it))
 }
 
-pub fn list(edit db: State, user: User, swap: Swap, now: Now) -> Verdict fails nothing {
+pub fn list(edit db: State, user: User, swap: Swap, now: Now) -> IsBlind fails nothing {
   claim result
 
   is_blind_to(edit db, user, swap, it => routines.list(user, it, now))
 }
 
-pub fn tasks(edit db: State, user: User, swap: Swap, everyone: Members, now: Now) -> Verdict
+pub fn tasks(edit db: State, user: User, swap: Swap, everyone: Members, now: Now) -> IsBlind
     fails nothing {
   claim result
 
   is_blind_to(edit db, user, swap, it => agenda.tasks_of(it, everyone, user, now))
 }
 
-pub fn own_trials(edit db: State, user: User, swap: Swap) -> Verdict fails nothing {
+pub fn own_trials(edit db: State, user: User, swap: Swap) -> IsBlind fails nothing {
   claim result
 
   is_blind_to(edit db, user, swap, it => agenda.own_trials(user, it))
 }
 
-pub fn own_flags(edit db: State, user: User, swap: Swap) -> Verdict fails nothing {
+pub fn own_flags(edit db: State, user: User, swap: Swap) -> IsBlind fails nothing {
   claim result
 
   is_blind_to(edit db, user, swap, it => agenda.own_flags(user, it))
 }
 
 // This list tells everyone that a page was taken out, so here a swap can't add a take-out.
-pub fn pages_to_pull(edit db: State, user: User, swap: Swap) -> Verdict fails nothing {
+pub fn pages_to_pull(edit db: State, user: User, swap: Swap) -> IsBlind fails nothing {
   claim result
 
   if swap is :take_out(id, number, _) and not db.take_outs.has((id, number)) {
@@ -262,7 +263,7 @@ inline fn is_blind_to_flag<T: Owned, E: Owned>(
   key: FlagKey,
   swap: FlagSwap,
   ask: fn(State) -> T fails E,
-) -> Verdict {
+) -> IsBlind {
   flag = db.flags.get(key) else return proof_only(true)
   if may_know_all(db, user, key.0) or flag.flagger_id == user.id { return proof_only(true) }
   spec earlier = db
@@ -327,14 +328,14 @@ proof fn walks_agree(one: Flags, other: Flags, key: FlagKey) {
   }
 }
 
-pub fn flagged_entry(edit db: State, user: User, key: FlagKey, swap: FlagSwap, id: Text) -> Verdict
+pub fn flagged_entry(edit db: State, user: User, key: FlagKey, swap: FlagSwap, id: Text) -> IsBlind
     fails nothing {
   claim result
 
   is_blind_to_flag(edit db, user, key, swap, it => handbook.entry(user, it, id))
 }
 
-pub fn flagged_entries(edit db: State, user: User, key: FlagKey, swap: FlagSwap) -> Verdict
+pub fn flagged_entries(edit db: State, user: User, key: FlagKey, swap: FlagSwap) -> IsBlind
     fails nothing {
   claim result
 
@@ -348,7 +349,7 @@ pub fn flagged_sheet(
   swap: FlagSwap,
   id: Text,
   tester_id: Text,
-) -> Verdict fails nothing {
+) -> IsBlind fails nothing {
   claim result
 
   spec earlier = db

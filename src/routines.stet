@@ -37,13 +37,11 @@ pub fn summarize(db: State, now: Moment, id: Str, routine: Routine) -> Summary {
     stage: progress.stage_of(db, id),
     latest_version: progress.latest_version(db, id),
     due,
-    is_overdue: has_passed(due, now),
+    is_overdue: is_past(due, now),
   }
 }
 
-fn has_passed(date: time.Date?, now: Moment) -> Bool {
-  date is some(day) and day < village.today(now)
-}
+fn is_past(date: time.Date?, now: Moment) -> Bool { date is some(day) and day < village.today(now) }
 
 export query list(user: User, db: State, now: Now) -> List<Summary> {
   access.routines(db, user).map(((id, routine)) => summarize(db, now, id, routine))
@@ -95,7 +93,7 @@ pub fn titles_in_use(db: State, id: Str) -> List<Text> {
 }
 
 pub fn check_due(due: time.Date?, now: Moment) {
-  if has_passed(due, now) {
+  if is_past(due, now) {
     fail calls.invalid("That date has already passed.", field: "due")
   }
 }

@@ -122,7 +122,7 @@ fn obstacle_to(db: State, proposal: Proposal, previous: Wording?) -> Text? {
   }
 
   has_same_title = db.versions.get((proposal.id, last))?.title == proposal.title
-  if has_same_title and previous is some(earlier) and earlier.reads_like(proposal.wording) {
+  if has_same_title and previous is some(earlier) and earlier.has_same_text_as(proposal.wording) {
     return "Nothing has changed since version {last}."
   }
 

@@ -1,18 +1,18 @@
 // How each apprentice is getting on, for the seniors.
 import avatar { Avatar }
 import extra/data_table
-import ../../src/apprentices { Standing }
+import ../../src/apprentices { Figures }
 import ./layout { Shell }
 
 view ApprenticesScreen() at "/apprentices" in Shell {
-  live standings = await Server.apprentices.standings()
+  live everyone = await Server.apprentices.standings()
   live columns = [
     data_table.column("name", "Apprentice"),
     data_table.column("in_progress", "In progress"),
     data_table.column("tested", "Tested"),
     data_table.column("passed", "Passed", cell_class: "wrap", has_data: false),
   ]
-  live table = data_table.table(@standings, it => it.id, @columns, default_sort: "name")
+  live table = data_table.table(@everyone, it => it.id, @columns, default_sort: "name")
 
   <title>"Apprentices"</title>
   <header>
@@ -26,21 +26,21 @@ view ApprenticesScreen() at "/apprentices" in Shell {
     label="Apprentices"
     empty="No apprentices have been invited yet."
   >
-    view cell(standing, field) {
+    view cell(figures, field) {
       match field {
-        "name" => <span class="row"><Avatar name={standing.name}/><b>{standing.name}</b></span>
-        "passed" => <PassedRoutines standing={standing}/>
-        else => "{@table.cell_text(standing, field)}"
+        "name" => <span class="row"><Avatar name={figures.name}/><b>{figures.name}</b></span>
+        "passed" => <PassedRoutines figures={figures}/>
+        else => "{@table.cell_text(figures, field)}"
       }
     }
   </data_table.Table>
   if @table.page_count > 1 { <data_table.Footer table={@table}/> }
 }
 
-view PassedRoutines(standing: Standing) {
+view PassedRoutines(figures: Figures) {
   <span class="row badges">
-    if standing.passed.is_empty() { <span class="muted">"None yet"</span> }
-    for routine in standing.passed {
+    if figures.passed.is_empty() { <span class="muted">"None yet"</span> }
+    for routine in figures.passed {
       <a class="badge success" href="/routines/{routine.id}">{routine.title}</a>
     }
   </span>

@@ -7,7 +7,7 @@ import ./badges { StageBadge }
 import ./flag_views { FlagStory }
 import ./handbook_screen { EntryCards }
 import ./layout { Shell }
-import ./mark_views { tally }
+import ./mark_views { describe_marks }
 import ./task_cards { RoutineTask, TrialTask }
 import ./village_time
 
@@ -98,7 +98,7 @@ view FinishedTrials(trials: [OwnTrial]) {
         <li>
           <div>
             <a href="/trials/{card.routine_id}/{card.tester_id}">{trial.title}</a>
-            <small>"{tally(card.marks)} · {village_time.date(trial.report.at)}"</small>
+            <small>"{describe_marks(card.marks)} · {village_time.date(trial.report.at)}"</small>
           </div>
           <span class="badge">{card.status.label}</span>
         </li>

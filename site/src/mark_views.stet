@@ -9,7 +9,7 @@ table tone(mark: Mark) -> Literal {
 }
 
 // Says how many marks there are of each kind, as in "3 clear, 1 needed help".
-pub fn tally(marks: [Mark]) -> Text {
+pub fn describe_marks(marks: [Mark]) -> Text {
   counts = [
     (marks.count(mark => mark is :clear), "clear"),
     (marks.count(mark => mark is :needed_help(_)), "needed help"),
@@ -20,7 +20,7 @@ pub fn tally(marks: [Mark]) -> Text {
 
 // A numbered square for each step, which shows at a glance where the trouble was.
 pub view MarkStrip(marks: [Mark]) {
-  <span class="mark-strip" role="img" aria-label={tally(marks)}>
+  <span class="mark-strip" role="img" aria-label={describe_marks(marks)}>
     for index, mark in marks key index { <span class={tone(mark)}>"{index + 1}"</span> }
   </span>
 }

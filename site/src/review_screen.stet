@@ -17,7 +17,7 @@ view ReviewScreen(id: Text) at "/routines/{id}/review" in Shell {
       <h1>{@proposal.title}</h1>
     </hgroup>
     <Procedure wording={@proposal.wording}/>
-    if @review.previous is some(previous) and not previous.reads_like(@proposal.wording) {
+    if @review.previous is some(previous) and not previous.has_same_text_as(@proposal.wording) {
       <details>
         <summary>"Compare with version {@proposal.number - 1}"</summary>
         <Changes before={previous} after={@proposal.wording}/>

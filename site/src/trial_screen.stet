@@ -5,7 +5,7 @@ import ../../src/send_backs { SentBack }
 import ../../src/trials { Report, Sheet }
 import ./flag_views { StepWarnings }
 import ./layout { Shell }
-import ./mark_views { HelpNote, MarkNote, MarkStrip, tally }
+import ./mark_views { HelpNote, MarkNote, MarkStrip, describe_marks }
 import ./procedure { Procedure }
 import ./senior_controls { SeniorButtons }
 import ./tester_controls { HandInButton, MarkButtons }
@@ -29,7 +29,7 @@ view TrialScreen(id: Text, tester_id: Text) at "/trials/{id}/{tester_id}" in She
     if @sheet.is_tester and @card.status is :arranged {
       <Invitation id={id} senior={@sheet.report.senior}/>
     } else {
-      <Standing sheet={@sheet}/>
+      <StatusNote sheet={@sheet}/>
     }
     if @sheet.wording is some(wording) {
       <Procedure wording={wording}>
@@ -52,7 +52,7 @@ view TrialScreen(id: Text, tester_id: Text) at "/trials/{id}/{tester_id}" in She
       </Procedure>
       <div class="action-bar">
         <div class="tally">
-          <MarkStrip marks={@card.marks}/><p role="status">{tally(@card.marks)}</p>
+          <MarkStrip marks={@card.marks}/><p role="status">{describe_marks(@card.marks)}</p>
         </div>
         if @is_marking { <HandInButton card={@card}/> }
         if @sheet.may_supervise {
@@ -83,7 +83,7 @@ view Invitation(id: Str, senior: Str) {
   </div>
 }
 
-view Standing(sheet: Sheet) {
+view StatusNote(sheet: Sheet) {
   report = sheet.report
 
   match report.card.status {

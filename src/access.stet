@@ -11,6 +11,7 @@ import ./apprentices
 import ./flags
 import ./roles { Role }
 import ./state { FlagKey, Pass, Routine, State, Trial, UserName }
+import ./warnings
 
 // ## People
 
@@ -252,7 +253,7 @@ pub fn wording(db: State, user: User, id: Str, number: Int) -> Wording? {
 // they may not read the version that was flagged, so this gives out none of that version's words.
 pub fn places_of_flagged(db: State, key: FlagKey, steps: [Step]) -> List<Size> {
   claim every index: Size {
-    result.has(index) == (steps.get(index) is some(step) and flags.is_about(db, key, step))
+    result.has(index) == (steps.get(index) is some(step) and warnings.is_about(db, key, step))
   }
 
   claim result.strictly_sorted((a, b) => a < b)

@@ -4,7 +4,8 @@ import server/backend { Now, User }
 import server/members { Members }
 import ../share/stage { Stage }
 import ./access
-import ./flags { FlagReport }
+import ./flag_reports { FlagReport }
+import ./flags
 import ./progress
 import ./routines { Summary, summarize }
 import ./state { database, Routine, State }

@@ -12,7 +12,7 @@ import ./binder
 import ./crew { Actor, Crew, hire, signed_in, with_crew, words }
 import ./deciding
 import ./flagging
-import ./flags { FlagReport }
+import ./flag_reports { FlagReport }
 import ./handbook
 import ./history
 import ./managing

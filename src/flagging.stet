@@ -3,7 +3,6 @@ import calls
 import server/backend { Tx, User }
 import ../share/wording { Reason }
 import ./access
-import ./flags
 import ./state { Flag, State }
 
 // `version` is the one that they were reading, and `index` is the step's.

@@ -5,9 +5,10 @@ import ../share/assignment { Area }
 import ../share/wording { Wording }
 import ./access
 import ./account { name_of }
-import ./flags { Warning }
+import ./flags
 import ./invariants { is_valid }
 import ./state { State }
+import ./warnings { Warning }
 
 pub data Entry {
   key id: Text,
@@ -45,7 +46,7 @@ spec fn can_be_relied_on(db: State, shown: Entry) -> Bool {
     and shown.tester == name_of(db, pass.tester_id)
     and shown.senior == name_of(db, closing.senior_id)
     and shown.passed_at == closing.at
-    and flags.are_its_warnings(db, shown.id, shown.version, shown.warnings)
+    and warnings.are_right_for_page(db, shown.id, shown.version, shown.warnings)
 }
 
 // Gives them chapter by chapter, in the order of their titles.
@@ -95,6 +96,6 @@ fn find_entry(db: State, user: User, id: Str) -> Entry? {
     senior: name_of(db, closing.senior_id),
     passed_at: closing.at,
     flagged_steps: flags.flagged_steps(db, id, pass.version, version.step_count),
-    warnings: flags.warnings(db, id, pass.version),
+    warnings: warnings.for_page(db, id, pass.version),
   }
 }

@@ -6,7 +6,8 @@ import ../share/wording { Wording }
 import ./access
 import ./account { name_of }
 import ./apprentices { Apprentice }
-import ./flags { FlagReport }
+import ./flag_reports { FlagReport }
+import ./flags
 import ./progress { Passed }
 import ./routines { Summary }
 import ./state { database, State, Trial }

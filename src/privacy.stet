@@ -17,6 +17,7 @@ import ./roles
 import ./routines
 import ./state { Decision, Flag, FlagKey, Lifting, SendBack, State, TakeOut, Version }
 import ./trials
+import ./warnings
 import ./writing
 import ./progress
 
@@ -108,7 +109,7 @@ spec fn keeps_warnings(one: State, other: State, id: Str, shown: Wording) -> Boo
   every key: FlagKey {
     if key.0 == id and flags.is_standing(one, key) {
       every step in shown.steps {
-        flags.is_about(one, key, step) == flags.is_about(other, key, step)
+        warnings.is_about(one, key, step) == warnings.is_about(other, key, step)
       }
     }
   }
@@ -144,16 +145,16 @@ pub fn sheet(edit db: State, user: User, swap: Swap, id: Text, tester_id: Text) 
 
   prove every key: FlagKey, shown: Wording {
     if keeps_warnings(earlier, db, id, shown) and flags.standing(db, id).has(key) {
-      if flags.placed(earlier, key, shown.steps) returns one {
-        if flags.placed(db, key, shown.steps) returns other { identical(one, other) }
+      if warnings.placed(earlier, key, shown.steps) returns one {
+        if warnings.placed(db, key, shown.steps) returns other { identical(one, other) }
       }
     }
   }
 
   prove every shown: Wording {
     if keeps_warnings(earlier, db, id, shown) {
-      if flags.warnings_on(earlier, id, shown.steps) returns one {
-        if flags.warnings_on(db, id, shown.steps) returns other { identical(one, other) }
+      if warnings.for_sheet(earlier, id, shown.steps) returns one {
+        if warnings.for_sheet(db, id, shown.steps) returns other { identical(one, other) }
       }
     }
   }
@@ -301,8 +302,8 @@ inline fn is_blind_to_flag<T: Owned, E: Owned>(
   }
 
   prove every id: Text, version: Int {
-    if flags.warnings(earlier, id, version) returns one {
-      if flags.warnings(db, id, version) returns other { identical(one, other) }
+    if warnings.for_page(earlier, id, version) returns one {
+      if warnings.for_page(db, id, version) returns other { identical(one, other) }
     }
   }
 
@@ -357,15 +358,15 @@ pub fn flagged_sheet(
   prove identical(flags.standing(earlier, id), flags.standing(db, id))
   prove every other_key: FlagKey, steps: List<Step> {
     if flags.standing(db, id).has(other_key) {
-      if flags.placed(earlier, other_key, steps) returns one {
-        if flags.placed(db, other_key, steps) returns other { identical(one, other) }
+      if warnings.placed(earlier, other_key, steps) returns one {
+        if warnings.placed(db, other_key, steps) returns other { identical(one, other) }
       }
     }
   }
 
   prove every steps: List<Step> {
-    if flags.warnings_on(earlier, id, steps) returns one {
-      if flags.warnings_on(db, id, steps) returns other { identical(one, other) }
+    if warnings.for_sheet(earlier, id, steps) returns one {
+      if warnings.for_sheet(db, id, steps) returns other { identical(one, other) }
     }
   }
 

@@ -6,12 +6,14 @@ import ../share/wording { Wording }
 import ./access
 import ./account { name_of }
 import ./apprentices
-import ./flags { Concern, Warning }
+import ./flag_reports { Concern }
+import ./flags
 import ./progress
 import ./roles
 import ./send_backs { SentBack }
 import ./state { State, Trial }
 import ./take_outs { Reminder }
+import ./warnings { Warning }
 
 // All that a decision about a trial rests on. The page passes it back, so that nobody hands in or
 // confirms marks that they haven't seen.
@@ -68,7 +70,7 @@ pub data AtStake { concerns: List<Concern> = [], tally: Int = 0, take_out: Remin
 fn at_stake(db: State, user: User, id: Str) -> AtStake {
   keys = flags.standing(db, id) + flags.waiting(db, id)
   AtStake {
-    concerns: flags.concerns(db, user, keys),
+    concerns: flag_reports.concerns(db, user, keys),
     tally: flags.tally(db, id),
     take_out: take_outs.reminder(db, id),
   }
@@ -101,7 +103,7 @@ export query sheet(user: User, db: State, id: Text, tester_id: Text) -> Sheet {
   // Whoever sees the steps sees their warnings, and nobody else sees any.
   claim if succeeds {
     match result.wording {
-      some(words) => flags.are_warnings_on(db, id, words.steps, result.warnings)
+      some(words) => warnings.are_right_for_sheet(db, id, words.steps, result.warnings)
       none => result.warnings.is_empty()
     }
   }
@@ -129,7 +131,7 @@ export query sheet(user: User, db: State, id: Text, tester_id: Text) -> Sheet {
   Sheet {
     title: version.title,
     author: name_of(db, version.author_id()),
-    warnings: if wording is some(words) { flags.warnings_on(db, id, words.steps) } else { [] },
+    warnings: if wording is some(words) { warnings.for_sheet(db, id, words.steps) } else { [] },
     wording,
     report: Report(db, id, tester_id, trial),
     turned_clear: send_backs.turned_clear(earlier, trial.marks),

@@ -6,7 +6,8 @@ import ../share/marks { Mark }
 import ../share/wording { Note, Step, Wording }
 import ./access
 import ./account { name_of }
-import ./flags { Concern }
+import ./flag_reports { Concern }
+import ./flags
 import ./progress
 import ./state { Routine, State, Version }
 import ./take_outs { Notice }
@@ -37,7 +38,7 @@ export query desk(user: User, db: State, id: Text) -> Desk {
     wording: current_draft(db, user, id),
     snags: latest_snags(db, user, id),
     take_outs: take_outs.unanswered(db, id),
-    warnings: flags.concerns(db, user, flags.standing(db, id)),
+    warnings: flag_reports.concerns(db, user, flags.standing(db, id)),
   }
 }
 

@@ -1,7 +1,8 @@
 // How a warning is shown to every reader, and a flag to its flagger, the routine's author and the
 // seniors.
 import icons { Icon }
-import ../../src/flags { FlagReport, Remark, Warning }
+import ../../src/flag_reports { FlagReport, Remark }
+import ../../src/warnings { Warning }
 import ./village_time
 
 // Like a caution, these come before the step's words.

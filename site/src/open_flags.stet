@@ -2,7 +2,7 @@
 import ../../share/fate { Fate }
 import ../../share/wording { Reason }
 import ../../src/deciding
-import ../../src/flags { FlagReport }
+import ../../src/flag_reports { FlagReport }
 import ../../src/history { Record }
 import ./flag_views { FlagStory }
 import ./reason_dialog { ReasonDialog }

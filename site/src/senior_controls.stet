@@ -5,7 +5,7 @@ import router
 import widgets/dialog
 import ../../share/marks { are_all_clear }
 import ../../share/wording { as_read }
-import ../../src/flags { Concern }
+import ../../src/flag_reports { Concern }
 import ../../src/supervising
 import ../../src/take_outs { Reminder }
 import ../../src/trials { AtStake, Scorecard }

@@ -6,7 +6,7 @@ import router
 import extra/sortable { Sortable }
 import widgets/toasts
 import ../../share/wording { Step, Wording, max_steps, step_id_limit }
-import ../../src/flags { Concern }
+import ../../src/flag_reports { Concern }
 import ../../src/writing { Snag }
 import ./flag_views { FlagStory }
 import ./layout { Shell }

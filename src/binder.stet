@@ -124,6 +124,7 @@ export query pages_to_pull(user: User, db: State) -> List<Line> {
   lines.sorted_by(it => (unicode.name_key(as_read(it.title)), -it.passed_at.ms()))
 }
 
+// This and `line` are only public for privacy.stet's proof of `pages_to_pull`.
 pub fn lines_of(db: State, user: User, id: Str) -> List<Line> {
   claim every shown in result { shown.id == id }
   claim if is_valid(db) {

@@ -1,6 +1,13 @@
-// Proves that no reply to a query, and no refusal, depends on words that its caller may not read: a
-// draft, a version, a take-out or a send-back. Nothing calls this code. Each proof asks, swaps the
-// words for any others, and asks again.
+// Proves that the queries below keep secrets from those who may not know them. Nothing calls this
+// code. Each proof asks, swaps a secret for any other, asks again, and claims that the reply or the
+// refusal is the same. There are two kinds of secret:
+// - The words of a draft, a version, a take-out or a send-back. One exception is claimed in
+//   `sheet`: a warning there shows that the version that it was raised on had that same step.
+// - Who flagged a step, their note, and why it was dismissed or lifted. Those are under "Flags".
+//
+// The prover can't compare two runs of a long query in one go. So a run of `prove` steps works
+// outward from a small helper to the query, showing that each gives the same on `earlier`, from
+// before the swap, as on `db`. A helper may panic, hence each `if … returns`.
 import server/backend { Now, User }
 import server/members { Members }
 import server/private_rows { Private }
@@ -13,13 +20,13 @@ import ./binder
 import ./flags
 import ./handbook
 import ./history
+import ./progress
 import ./roles
 import ./routines
 import ./state { Decision, Flag, FlagKey, Lifting, SendBack, State, TakeOut, Version }
 import ./trials
 import ./warnings
 import ./writing
-import ./progress
 
 pub type Swap =
   | draft(id: Text, other: Wording)
@@ -103,8 +110,8 @@ pub fn review(edit db: State, user: User, swap: Swap, id: Text) -> IsBlind fails
   is_blind_to(edit db, user, swap, it => writing.review(user, it, id))
 }
 
-// A warning on a sheet tells its reader one thing about the version that was flagged: that it had
-// this same step.
+// The exception. A warning on a sheet tells its reader one thing about the version that was
+// flagged: that it had this same step. So `sheet` only covers the swaps that leave that as it was.
 spec fn keeps_warnings(one: State, other: State, id: Str, shown: Wording) -> Bool {
   every key: FlagKey {
     if key.0 == id and flags.is_standing(one, key) {
@@ -124,11 +131,15 @@ pub fn sheet(edit db: State, user: User, swap: Swap, id: Text, tester_id: Text) 
 
   spec earlier = db
   verdict = is_blind_to(edit db, user, swap, it => trials.sheet(user, it, id, tester_id))
+
+  // No swap changes which warnings stand, and `keeps_warnings` speaks of each of them.
   prove identical(flags.standing(earlier, id), flags.standing(db, id))
   prove every key: FlagKey {
     if flags.standing(earlier, id).has(key) { key.0 == id and flags.is_standing(earlier, key) }
   }
 
+  // This is the one read of words that may have been swapped. Its claims say which places it gives,
+  // and that they're in order, so the two lists are the same.
   prove every key: FlagKey, shown: Wording {
     if keeps_warnings(earlier, db, id, shown) and flags.standing(db, id).has(key) {
       if access.places_of_flagged(earlier, key, shown.steps) returns one {
@@ -143,6 +154,7 @@ pub fn sheet(edit db: State, user: User, swap: Swap, id: Text, tester_id: Text) 
     )
   }
 
+  // So each warning lands on the same steps, and then the sheet's whole list of them is the same.
   prove every key: FlagKey, shown: Wording {
     if keeps_warnings(earlier, db, id, shown) and flags.standing(db, id).has(key) {
       if warnings.placed(earlier, key, shown.steps) returns one {
@@ -222,12 +234,15 @@ pub fn pages_to_pull(edit db: State, user: User, swap: Swap) -> IsBlind fails no
 
   spec earlier = db
   verdict = is_blind_to(edit db, user, swap, it => binder.pages_to_pull(user, it))
+
+  // No swap touches a trial, so each routine has the same passes.
   prove every id: Text {
     if progress.passes_of(earlier, id) returns one {
       if progress.passes_of(db, id) returns other { identical(one, other) }
     }
   }
 
+  // A line is where a take-out's note is read, and it has that only for those who may know it.
   prove every id: Text, number: Int {
     if progress.passes_of(db, id) returns passes {
       if binder.line(earlier, user, id, number, passes) returns one {
@@ -236,6 +251,7 @@ pub fn pages_to_pull(edit db: State, user: User, swap: Swap) -> IsBlind fails no
     }
   }
 
+  // A swap adds no version, so each routine's lines are made for the same numbers.
   prove every id: Text {
     progress.latest_version(earlier, id) == progress.latest_version(db, id)
   }
@@ -286,6 +302,7 @@ inline fn is_blind_to_flag<T: Owned, E: Owned>(
     }
   }
 
+  // No swap changes a flag's fate, and so none changes a page's flagged steps or its warnings.
   prove every any_key: FlagKey {
     flags.fate_of(earlier, any_key) == flags.fate_of(db, any_key)
   }
@@ -355,6 +372,10 @@ pub fn flagged_sheet(
 
   spec earlier = db
   verdict = is_blind_to_flag(edit db, user, key, swap, it => trials.sheet(user, it, id, tester_id))
+
+  // A sheet's warnings can be any version's, which `is_blind_to_flag` has no step for. The same
+  // ones stand, each is placed by its flag's step and not its note, and so the whole list is the
+  // same.
   prove identical(flags.standing(earlier, id), flags.standing(db, id))
   prove every other_key: FlagKey, steps: List<Step> {
     if flags.standing(db, id).has(other_key) {

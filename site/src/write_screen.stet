@@ -12,12 +12,13 @@ import ./flag_views { FlagStory }
 import ./layout { Shell }
 import ./mark_views { MarkNote }
 import ./take_out_note { TakeOutNote }
+import ./undo { Undo, UndoOffers, step_ids }
 
 view WriteScreen(id: Text) at "/routines/{id}/write" in Shell {
   live desk = await Server.writing.desk(id)
   var draft = Draft.of(@desk.wording)
   var wants_review = false
-  var removals = List<Removal>()
+  var undo = Undo()
 
   <title>"Write: {@desk.title}"</title>
   <hgroup class="reading">
@@ -38,8 +39,7 @@ view WriteScreen(id: Text) at "/routines/{id}/write" in Shell {
     edits={edit @draft}
     key={id}
     on.submit={
-      // A step that came back while this was being saved would be missing from the read-through.
-      if @wants_review { @removals.clear() }
+      if @wants_review { @undo.end_for_read_through() }
       await Server.writing.save(id, form)
       if @wants_review {
         router.push("/routines/{id}/review")
@@ -55,12 +55,12 @@ view WriteScreen(id: Text) at "/routines/{id}/write" in Shell {
         placeholder="Tools, keys, safety gear, and who to tell"
       ></textarea>
     </label>
+    <UndoOffers undo={edit @undo} draft={edit @draft} saved={@desk.wording}/>
     <StepList
       wording={edit @draft}
-      removals={edit @removals}
-      saved_ids={@desk.wording.steps.map(step => Int(step.id))}
       snags={@desk.snags}
       warnings={@desk.warnings}
+      on.remove={@undo.remove_step(edit @draft, value, @desk.wording)}
     />
     <drafts.Autosave name="steps"/>
     <footer>
@@ -73,45 +73,8 @@ view WriteScreen(id: Text) at "/routines/{id}/write" in Shell {
 // A step's place in the draft, which is all that the sortable list needs to know of it.
 data Slot { id: Int, index: Size }
 
-// A step that Undo can put back. `number` is the one that it had.
-data Removal { key id: Int, number: Int, step: Draft<Step> }
-
-// The toast goes when this view does, so it never outlasts the draft that it would change.
-view UndoOffer(number: Int, on.answer: Bool) {
-  task offer {
-    on.answer(await toasts.show_with_button("Step {number} was removed.", "Undo"))
-  }
-}
-
-// Where a step goes among `ids`: after the nearest of them that was before it in `order`.
-fn place_of(id: Int, order: [Int], ids: [Int]) -> Size {
-  position = order.find(id) else panic("a removed step stays in the order")
-  previous = order[..position].last_where(it => ids.has(it)) else return 0
-  (ids.find(previous) else panic("it was just found")) + 1
-}
-
-// Puts back into `ids` those in `order` that it lacks, each in its place.
-fn with_removed(take ids: List<Int>, order: [Int]) -> List<Int> {
-  for id in order {
-    if not ids.has(id) { ids.insert(place_of(id, order, ids), id) }
-  }
-
-  ids
-}
-
-view StepList(
-  edit wording: Draft<Wording>,
-  edit removals: List<Removal>,
-  saved_ids: [Int],
-  snags: [Snag],
-  warnings: [Concern],
-) {
-  // Every step's id as of the last removal, including those that had gone, for Undo.
-  var last_order = List<Int>()
-
-  // Steps may have been saved elsewhere since then.
-  live order = with_removed(@last_order, saved_ids)
-  live ids: List<Int> = @wording.steps.map(step => step.id.value() else 0)
+view StepList(edit wording: Draft<Wording>, snags: [Snag], warnings: [Concern], on.remove: Size) {
+  live ids = step_ids(@wording)
   live slots = List.filled_by(@ids.size, index => Slot { id: @ids[index], index })
 
   fn add_step() {
@@ -125,37 +88,8 @@ view StepList(
     @wording.steps.insert(to, step)
   }
 
-  fn remove_step(index: Size) {
-    id = @ids[index]
-    @last_order = with_removed(@ids, @order)
-    step = @wording.steps.remove(index)
-    if step.text.text().is_blank() and step.caution.text().is_blank() { return }
-    @removals.push(Removal { id, number: index + 1, step })
-  }
-
-  // A discard or a save elsewhere may bring a step back, and a new step may take the last room.
-  task withdraw_offers {
-    restart on @ids
-
-    @removals.retain(removal => not @ids.has(removal.id) and @ids.size < max_steps)
-  }
-
-  for removal in @removals {
-    <UndoOffer
-      number={removal.number}
-      on.answer={
-        if value {
-          @wording.steps.insert(place_of(removal.id, @order, @ids), removal.step)
-        }
-        @removals.retain(other => other.id != removal.id)
-      }
-    />
-  }
   for warning in warnings if not @ids.has(warning.step.id) key warning.flag.number {
-    <div class="gone-step">
-      <p>"This warning is on a step that's gone. It said: “{warning.step.text}”"</p>
-      <FlagStory flag={warning.flag}/>
-    </div>
+    <GoneStep warning={warning}/>
   }
   <Sortable
     class="step-editors"
@@ -172,13 +106,20 @@ view StepList(
         slot={slot}
         snags={snags.filter(snag => snag.step.id == slot.id)}
         warnings={warnings.filter(warning => warning.step.id == slot.id)}
-        on.remove={remove_step(slot.index)}
+        on.remove={on.remove(slot.index)}
       />
     }
   </Sortable>
   <button type="button" class="add-step" disabled={@slots.size >= max_steps} on.click={add_step()}>
     <Icon name={icons.plus}/>"Add a step"
   </button>
+}
+
+view GoneStep(warning: Concern) {
+  <div class="gone-step">
+    <p>"This warning is on a step that's gone. It said: “{warning.step.text}”"</p>
+    <FlagStory flag={warning.flag}/>
+  </div>
 }
 
 view StepFields(edit step: Draft<Step>, slot: Slot, snags: [Snag], warnings: [Concern], on.remove) {

@@ -90,16 +90,17 @@ export mutation call_off(_: Staff, edit db: State, edit tx: Tx, seen: Seen<Score
 }
 
 // The senior vouches that the marks are what they saw. If all are clear, the version passes.
-// `seen_tally` is of the routine's flags, as they were shown in the question before this, and
+// They're stopped if the marks have changed or been sent back since `seen`. A pass is also stopped
+// if the question before this is out of date: `seen_tally` is of the flags that it showed, and
 // `seen_take_out` is the version that it said was taken out.
 export mutation confirm(
   _: Staff,
   edit db: State,
   edit tx: Tx,
   seen: Seen<Scorecard>,
-  // allow(unchecked-edit): a caller who gives none has been shown none.
+  // allow(unchecked-edit): a caller who leaves this out was shown no flag, so any flag stops them.
   seen_tally: Seen<Int> = Seen.of(0),
-  // allow(unchecked-edit): likewise.
+  // allow(unchecked-edit): a caller who leaves this out was shown no take-out, so one stops them.
   seen_take_out: Seen<Int?> = Seen.of(none),
 ) {
   spec card = seen.value

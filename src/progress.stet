@@ -93,11 +93,24 @@ pub spec fn are_its_passes(db: State, id: Str, passes: [Passed]) -> Bool {
 pub fn passes_of(db: State, id: Str) -> List<Passed> {
   claim are_its_passes(db, id, result)
 
-  rows = db.trials.all().under(id).to_list()
-  found = rows.map(((_, trial)) => pass_of(trial))
+  // These follow from that, in the form that the questions below need.
+  claim every pass in result { passed_at(db, id, pass.version, pass.at) }
+  claim every tester_id: Text {
+    if db.trials.row((id, tester_id)) is some(trial) and trial.is_pass() {
+      any pass in result { pass.version == trial.version }
+    }
+  }
+
+  rows = db.trials.all().under(id).values()
+  found = rows.map(trial => pass_of(trial))
   prove every index in 0..rows.size {
-    identical(db.trials.row((id, rows[index].0.1)), some(rows[index].1))
-      and (found[index] is not some(pass) or passed_at(db, id, pass.version, pass.at))
+    any key: (Text, Text) {
+      key.0 == id and identical(db.trials.row(key), some(rows[index]))
+    }
+  }
+
+  prove every index in 0..rows.size {
+    found[index] is not some(pass) or passed_at(db, id, pass.version, pass.at)
   }
 
   prove every tester_id: Text {
